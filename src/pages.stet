@@ -1,0 +1,48 @@
+// Splits a document's text into pages. A volume is laid out again for each retraction, so a change
+// to these rules would move text between pages that already have their numbers.
+
+const lines_per_page = 56
+const columns = 80
+
+// Returns the text of each page, with a line feed after every line. A form feed ends a page early.
+pub fn split(text: Str) -> List<Text> {
+  // Even an empty document gets a page, and so a number.
+  claim result.size >= 1
+
+  var pages = List<Text>()
+  for section in text.split('\u{c}') {
+    if section.is_blank() { continue }
+    rows = section.lines().flat_map(line => wrap(line))
+    for page in rows.chunks(lines_per_page) { pages.push(page.join("\n") + "\n") }
+  }
+
+  if pages.is_empty() { pages.push("") }
+  pages
+}
+
+// Breaks a long line after a space where it can, and keeps every character.
+fn wrap(line: Str) -> List<Str> {
+  var rows = List<Str>(), rest = line
+  loop {
+    end = row_end(rest)
+    rows.push(rest[..end])
+    rest = rest[end..]
+    if rest.is_empty() { return rows }
+  }
+}
+
+// Returns how many of the line's bytes go on its first row.
+fn row_end(line: Str) -> Int {
+  if line.size <= columns { return line.size }
+  var end = 0, width = 0
+  for char in line.chars {
+    if width == columns {
+      return line[..end].find_last(' ').map(space => space + 1) else end
+    }
+
+    end += char.utf8_size()
+    width += 1
+  }
+
+  end
+}
