@@ -1,0 +1,25 @@
+// Made-up documents for the tests of other modules.
+import ./packing { Bundle, Entry, PageCount }
+
+pub fn entry(id: Str, bytes: Size = 10, page_count: PageCount = 1) -> Entry {
+  Entry {
+    id,
+    parent: none,
+    description: "",
+    digest: id,
+    fingerprint: id,
+    is_placeholder: false,
+    page_count,
+    bytes,
+  }
+}
+
+// An email of two pages, and attachments of one page each. Each document takes up 10 bytes.
+pub fn family(id: Str, attachments: Int = 0) -> Bundle {
+  var bundle = Bundle(entry(id, page_count: 2))
+  for number in 1..=attachments {
+    bundle.attach(Entry { ..entry("{id}.{number}"), parent: id })
+  }
+
+  bundle
+}
