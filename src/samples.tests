@@ -1,4 +1,6 @@
 // Made-up documents for the tests of other modules.
+import time
+import ./ledger { Ledger, Mark }
 import ./packing { Bundle, Entry, PageCount }
 
 pub fn entry(id: Str, bytes: Size = 10, page_count: PageCount = 1) -> Entry {
@@ -22,4 +24,16 @@ pub fn family(id: Str, attachments: Int = 0) -> Bundle {
   }
 
   bundle
+}
+
+pub fn mark(id: Str, reason: Str = "privileged") -> Mark {
+  Mark { id, digest: id, reason, date: time.date(Moment.epoch()) }
+}
+
+// Has a and its attachment a.1 in one volume, and b in a second.
+pub fn two_volumes() -> Ledger {
+  var sample = Ledger("ACME")
+  sample.add_volume(family("a", 1))
+  sample.add_volume(family("b"))
+  sample
 }

@@ -1,0 +1,115 @@
+// The permanent record of a matter: which document has which page numbers, in which volume, and
+// which texts are withheld. Its claims are also tested whenever a saved ledger is read.
+import json { Json }
+import time
+import ./packing { Bundle, Entry }
+
+// Page numbers have eight digits, so that they sort as text and every stamp is the same size.
+pub type PageNumber = Int where 1 <= it <= 99_999_999
+
+pub type Prefix = Text where is_prefix(it), "must be made of letters, digits, - and _"
+
+fn is_prefix(text: Str) -> Bool {
+  text.size > 0 and text.bytes.all(byte => byte.is_letter() or byte.is_digit() or byte is '-' | '_')
+}
+
+pub data Document { entry: Entry, first_page: PageNumber, last_page: PageNumber }
+
+// A reviewer's decision to withhold the document with this id and text.
+pub data Mark { id: Text, digest: Text, reason: Text, date: time.Date }
+
+pub type Volume { pub readonly documents: List<Document> }
+  claim @documents.size > 0
+  claim every document in @documents {
+    document.last_page - document.first_page + 1 == document.entry.page_count
+  }
+  // Each document starts on the page after the one before it.
+  claim every at in 1..@documents.size {
+    @documents[at].first_page == @documents[at - 1].last_page + 1
+  }
+
+pub fn Volume.first_page(self) -> PageNumber { @documents[0].first_page }
+pub fn Volume.last_page(self) -> PageNumber { @documents[@documents.size - 1].last_page }
+
+pub data OutOfNumbers {}
+
+fn number(bundle: Bundle, start: Int) -> Volume {
+  claim if succeeds { result.first_page() == start and holds(result, bundle) }
+
+  var documents = List<Document>(), next = start
+  for entry in bundle.entries {
+    first_page = PageNumber.of(next) else fail OutOfNumbers {}
+    last_page = PageNumber.of(first_page + entry.page_count - 1) else fail OutOfNumbers {}
+    documents.push(Document { entry, first_page, last_page })
+    next = last_page + 1
+  }
+
+  Volume { documents }
+}
+
+spec fn holds(volume: Volume, bundle: Bundle) -> Bool {
+  volume.documents.map(document => document.entry) == bundle.entries
+}
+
+// `marks` goes by fingerprint, so a mark covers every duplicate, even one that's packed later.
+pub type Ledger {
+  pub readonly prefix: Prefix,
+  pub readonly volumes: List<Volume>,
+  pub readonly marks: Map<Text, List<Mark>>,
+}
+  // Page numbers start at 1, and each volume starts on the page after the one before it.
+  claim @volumes.size == 0 or @volumes[0].first_page() == 1
+  claim every at in 1..@volumes.size {
+    @volumes[at].first_page() == @volumes[at - 1].last_page() + 1
+  }
+  claim every method {
+    keeps_numbers(old self, self) and keeps_marks(old self, self)
+  }
+
+pub Ledger is Json { is_saved = true }
+pub Volume is Json
+
+spec fn keeps_numbers(was: Ledger, now: Ledger) -> Bool {
+  now.prefix == was.prefix and every at, volume in was.volumes {
+    at < now.volumes.size and now.volumes[at].documents == volume.documents
+  }
+}
+
+spec fn keeps_marks(was: Ledger, now: Ledger) -> Bool {
+  every fingerprint, _ in was.marks { now.marks.has(fingerprint) }
+}
+
+pub fn Ledger.new(take prefix: Prefix) -> Ledger { Ledger { prefix, volumes: [], marks: Map() } }
+
+pub fn Ledger.page_name(self, page: PageNumber) -> Text { "{@prefix}-{page.zero_pad(8)}" }
+pub fn Ledger.volume_name(self, at: Size) -> Text { "{@prefix}-VOL{(at + 1).zero_pad(3)}" }
+
+pub fn Ledger.documents(self) -> List<Document> { @volumes.flat_map(volume => volume.documents) }
+
+// Gives the bundle's pages the next numbers, as a new volume.
+pub fn Ledger.add_volume(edit self, bundle: Bundle) {
+  claim if succeeds {
+    @volumes.size == old @volumes.size + 1 and holds(@volumes[@volumes.size - 1], bundle)
+  }
+
+  start = if @volumes.last() is some(previous) { previous.last_page() + 1 } else { 1 }
+  @volumes.push(number(bundle, start))
+}
+
+pub fn Ledger.is_withheld(self, entry: Entry) -> Bool { @marks.has(entry.fingerprint) }
+
+// Withholds every document with this fingerprint. A document keeps the first mark that it's given.
+pub fn Ledger.withhold(edit self, fingerprint: Str, take mark: Mark) {
+  claim every other: Text {
+    @marks.has(other) == (other == fingerprint or (old @marks).has(other))
+  }
+
+  edit marks = @marks.get_or_insert(fingerprint, [])
+  if not marks.any(earlier => earlier.id == mark.id) { marks.push(mark) }
+}
+
+// Returns why a document is withheld: its own mark, or else a duplicate's.
+pub fn Ledger.mark_of(self, entry: Entry) -> Mark? {
+  marks = try @marks.get(entry.fingerprint)
+  marks.first_where(mark => mark.id == entry.id) else marks.first()
+}

@@ -1,0 +1,35 @@
+import ./samples
+
+test "numbers run on from one volume to the next" {
+  ledger = samples.two_volumes()
+  expect ledger.documents().map(document => "{document.first_page}-{document.last_page}")
+    == ["1-2", "3-3", "4-5"]
+  expect ledger.page_name(4) == "ACME-00000004" and ledger.volume_name(1) == "ACME-VOL002"
+}
+
+test "numbers run out after eight digits" {
+  var ledger = Ledger("A")
+  ledger.add_volume(Bundle(samples.entry("huge", page_count: 99_999_998)))
+  expect ledger.add_volume(Bundle(samples.entry("two", page_count: 2))) fails OutOfNumbers {}
+  ledger.add_volume(Bundle(samples.entry("last")))
+  expect ledger.add_volume(Bundle(samples.entry("more"))) fails OutOfNumbers {}
+}
+
+test "a mark covers duplicates, and each keeps its own first reason" {
+  var ledger = samples.two_volumes()
+  duplicate = Entry { ..samples.entry("copy"), fingerprint: "a" }
+  ledger.withhold("a", samples.mark("a"))
+  expect ledger.mark_of(duplicate) == samples.mark("a")
+  expect ledger.mark_of(samples.entry("b")) is none
+
+  ledger.withhold("a", samples.mark("copy", "trade secret"))
+  ledger.withhold("a", samples.mark("copy", "second thoughts"))
+  expect ledger.mark_of(duplicate) == samples.mark("copy", "trade secret")
+}
+
+test "a saved ledger with a gap or an overlap can't be read" {
+  saved = json.encode(samples.two_volumes())
+  expect json.try_decode<Ledger>(saved) == samples.two_volumes()
+  moved = each(`"first_page":5,"last_page":6`, `"first_page":3,"last_page":4`)
+  expect json.try_decode<Ledger>(saved.replace(`"first_page":4,"last_page":5`, moved)) is none
+}
