@@ -2,7 +2,7 @@
 // to these rules would move text between pages that already have their numbers.
 
 const lines_per_page = 56
-const columns = 80
+pub const columns = 80
 
 // Returns the text of each page, with a line feed after every line. A form feed ends a page early.
 pub fn split(text: Str) -> List<Text> {

@@ -3,7 +3,7 @@ import time
 import ./ledger { Ledger, Mark }
 import ./packing { Bundle, Entry, PageCount }
 
-pub fn entry(id: Str, bytes: Size = 10, page_count: PageCount = 1) -> Entry {
+pub fn entry(id: Str, bytes: Size = 1000, page_count: PageCount = 1) -> Entry {
   Entry {
     id,
     parent: none,
@@ -16,7 +16,7 @@ pub fn entry(id: Str, bytes: Size = 10, page_count: PageCount = 1) -> Entry {
   }
 }
 
-// An email of two pages, and attachments of one page each. Each document takes up 10 bytes.
+// An email of two pages, and attachments of one page each. Each document takes up 1,000 bytes.
 pub fn family(id: Str, attachments: Int = 0) -> Bundle {
   var bundle = Bundle(entry(id, page_count: 2))
   for number in 1..=attachments {

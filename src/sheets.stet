@@ -1,0 +1,86 @@
+// Lays out a volume as the other side sees it: numbered sheets, each ended by a form feed.
+import ./ledger { Document, Ledger, PageNumber, Volume }
+import ./packing { Entry, PageCount }
+import ./pages
+
+const withheld_notice = "[This document has been withheld.]\n"
+const retracted_notice = "[This page has been retracted.]\n"
+
+data Sheet { heading: Text, body: Text, page: PageNumber }
+
+fn print(ledger: Ledger, sheet: Sheet) -> Text {
+  "{sheet.heading}\n\n{sheet.body}\n{ledger.page_name(sheet.page).pad_start(pages.columns)}\n\u{c}"
+}
+
+fn heading(ledger: Ledger, first: PageNumber, last: PageNumber, parent: PageNumber?) -> Text {
+  range = "Document {ledger.page_name(first)} to {ledger.page_name(last)}"
+  if parent is some(page) { "{range}, attached to {ledger.page_name(page)}" } else { range }
+}
+
+pub data Extent { page_count: PageCount, bytes: Size }
+
+// Measures a document, or its placeholder if there's no text. Each page gets room for the longer of
+// its text and a notice, so that a retraction can't take a volume over its limit.
+pub fn measure(ledger: Ledger, text: Str?, is_attachment: Bool) -> Extent {
+  // Every page number is as wide as page 1's.
+  top = heading(ledger, 1, 1, if is_attachment { 1 } else { none })
+  margins = print(ledger, Sheet { heading: top, body: "", page: 1 }).size
+  produced = text else return Extent { page_count: 1, bytes: margins + withheld_notice.size }
+  bodies = pages.split(produced)
+  Extent {
+    page_count: bodies.size,
+    bytes: bodies.sum(body => margins + max(body.size, retracted_notice.size)),
+  }
+}
+
+// `texts` has the text of each document that isn't withheld, by its digest.
+pub fn render(ledger: Ledger, volume: Volume, texts: Map<Text, Text>) -> Text {
+  first_pages = Map.of(volume.documents, document => (document.entry.id, document.first_page))
+  var output = ""
+  for document in volume.documents {
+    parent = document.entry.parent.map(id => first_pages.get(id) else panic("a family is whole"))
+    for sheet in sheets_of(ledger, document, parent, texts) { output.add(print(ledger, sheet)) }
+  }
+
+  if output.size > volume.documents.sum(document => document.entry.bytes) {
+    panic("a volume fits the room that was measured for it")
+  }
+
+  output
+}
+
+fn sheets_of(
+  ledger: Ledger,
+  document: Document,
+  parent: PageNumber?,
+  texts: Map<Text, Text>,
+) -> List<Sheet> {
+  // Each of the document's numbers is on one sheet, whether or not it's withheld.
+  claim result.size == document.entry.page_count
+  claim every at, sheet in result { sheet.page == document.first_page + at }
+  claim if ledger.marks.has(document.entry.fingerprint) {
+    every sheet in result {
+      sheet.body == withheld_notice or sheet.body == retracted_notice
+    }
+  }
+
+  top = heading(ledger, document.first_page, document.last_page, parent)
+  var sheets = List<Sheet>()
+  for at, body in bodies_of(ledger, document.entry, texts) {
+    sheets.push(Sheet { heading: top, body, page: document.first_page + at })
+  }
+
+  sheets
+}
+
+fn bodies_of(ledger: Ledger, entry: Entry, texts: Map<Text, Text>) -> List<Text> {
+  if ledger.is_withheld(entry) {
+    notice: Text = if entry.is_placeholder { withheld_notice } else { retracted_notice }
+    return List.filled(entry.page_count, notice)
+  }
+
+  bodies =
+    pages.split(texts.get(entry.digest) else panic("the caller has read every produced text"))
+  if bodies.size != entry.page_count { panic("a text splits as it did when it was numbered") }
+  bodies
+}

@@ -1,0 +1,35 @@
+import ./packing { Bundle }
+import ./samples
+
+fn texts() -> Map<Text, Text> { Map.of_pairs([("a", "one\u{c}two"), ("a.1", "three")]) }
+
+fn sheet(top: Str, body: Str, page: Int) -> Text {
+  "{top}\n\n{body}\n\n{" ".repeat(67)}ACME-0000000{page}\n\u{c}"
+}
+
+const email = "Document ACME-00000001 to ACME-00000002"
+const attachment = "Document ACME-00000003 to ACME-00000003, attached to ACME-00000001"
+
+test "every sheet has its number, and an attachment names its email" {
+  ledger = samples.two_volumes()
+  expect render(ledger, ledger.volumes[0], texts())
+    == sheet(email, "one", 1) + sheet(email, "two", 2) + sheet(attachment, "three", 3)
+}
+
+test "a retracted document keeps a sheet for each of its numbers" {
+  var ledger = samples.two_volumes()
+  ledger.withhold("a", samples.mark("a"))
+  notice = "[This page has been retracted.]"
+  expect render(ledger, ledger.volumes[0], texts())
+    == sheet(email, notice, 1) + sheet(email, notice, 2) + sheet(attachment, "three", 3)
+}
+
+test "a document fits its room, before and after it's retracted" (parts: List<Text>) {
+  text = parts.join("\u{c}")
+  var ledger = Ledger("ACME")
+  extent = measure(ledger, text, is_attachment: false)
+  ledger.add_volume(Bundle(samples.entry("a", extent.bytes, extent.page_count)))
+  expect render(ledger, ledger.volumes[0], Map.of_pairs([("a", text)])).size <= extent.bytes
+  ledger.withhold("a", samples.mark("a"))
+  expect render(ledger, ledger.volumes[0], Map()).size <= extent.bytes
+}
