@@ -3,7 +3,11 @@
 // Numbers a lawsuit's documents and delivers them to the other side's portal. MATTER is the folder
 // that holds all that's known about one lawsuit's handover.
 import cli
+import error
 import io
+import settings
+import time
+import ./intake
 import ./ledger { Ledger, Prefix }
 import ./matter { Matter }
 import ./reports
@@ -11,12 +15,54 @@ import ./reports
 // Numbers a lawsuit's documents, and delivers them to the other side's portal in volumes.
 type Command =
   | init(matter: cli.File, InitOptions)  // start a matter in a folder of its own
-  | status(matter: cli.File)             // list the volumes
+  // number the documents in BATCH/review.csv
+  | pack(matter: cli.File, batch: cli.File, PackOptions)
+  | show(matter: cli.File, volume: Text)  // print a volume as it would be sent
+  | status(matter: cli.File)              // list the volumes
 
 Command is cli.Cli
 
 data InitOptions is cli.Cli {
   prefix: Prefix,  // what every page number starts with, such as ACME
+}
+
+data PackOptions is cli.Cli {
+  limit: SizeLimit,  // the most bytes in a volume, such as 500K or 10M
+}
+
+type SizeLimit { bytes: Int }
+
+SizeLimit is Shown {
+  fn text(self) -> Text { "{@bytes}" }
+}
+
+SizeLimit is FromText {
+  misfit = "must be a size, such as 500K or 10M"
+
+  fn read(text: Str) -> SizeLimit? {
+    SizeLimit { bytes: try settings.SizeBase.decimal.parse_size(text) }
+  }
+}
+
+fn pack(matter: Matter, batch: Path, options: PackOptions) {
+  folder = io.Folder.open_to_read(batch)
+  lines = matter.change((edit ledger) => {
+    was = copy ledger
+    intake.take_batch(matter, edit ledger, folder, options.limit.bytes, time.date(Clock.now()))
+    reports.changes(was, ledger)
+  })
+
+  if lines.is_empty() { Console.print("Nothing is new.") }
+  for line in lines { Console.print(line) }
+}
+
+fn show(matter: Matter, name: Str) {
+  ledger = matter.load()
+  for at, volume in ledger.volumes {
+    if ledger.volume_name(at) == name { return io.write_stdout(matter.render(ledger, volume)) }
+  }
+
+  fail error.other("there's no volume {name}")
 }
 
 fn status(matter: Matter) {
@@ -28,6 +74,8 @@ fn status(matter: Matter) {
 fn run(command: Command) {
   match command {
     :init(folder, options) => Matter(folder.path()).create(Ledger(options.prefix))
+    :pack(folder, batch, options) => pack(Matter(folder.path()), batch.path(), options)
+    :show(folder, name) => show(Matter(folder.path()), name)
     :status(folder) => status(Matter(folder.path()))
   }
 }

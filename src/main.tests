@@ -1,11 +1,43 @@
 // These tests run the real main on a simulated machine.
-import server/scenarios { read_file, run_command, write_file }
+import server/scenarios {
+  check_all_or_nothing, check_concurrent, read_file, run_command, write_file,
+}
+import ./texts
 
 with scenarios
 
+const header = "id,file,parent,decision,reason,description\n"
+
+const first_review = header + """
+  mail,mail.txt,,produce,,Cover email
+  prices,prices.txt,mail,produce,,Price list
+  advice,advice.txt,mail,withhold,privileged,"Advice, from counsel"
+  minutes,minutes.txt,,produce,,
+  """
+
+const second_review = header + """
+  prices2,prices.txt,,produce,,
+  advice2,advice.txt,,produce,,
+  """
+
+// Two batches. The second has duplicates of the first one's attachments.
+const batches: [(Str, [u8])] = [
+  ("one/review.csv", first_review),
+  ("one/mail.txt", "From: ann\nTo: bob\n\nSee attached."),
+  ("one/prices.txt", "Widgets cost 7.\u{c}Gadgets cost 9."),
+  ("one/advice.txt", "Settle at two million.\u{c}We would lose at trial."),
+  ("one/minutes.txt", "The board met."),
+  ("two/review.csv", second_review),
+  ("two/prices.txt", "\u{feff}Widgets cost 7.\r\nGadgets  cost 9.\r\n"),
+  ("two/advice.txt", "Settle at two million. We would lose at trial."),
+]
+
+const pack_one = "pack m one --limit 800"
+const pack_two = "pack m two --limit 1M"
+
 // Runs a story on a machine that has an empty matter in the folder m.
 fn with_matter(story: fn()) {
-  scenarios.run(main, autostart: false, () => {
+  scenarios.run(main, autostart: false, files: batches, () => {
     _ = output("init m --prefix ACME")
     story()
   })
@@ -43,4 +75,78 @@ test "a damaged ledger is reported, and never replaced" {
     _ = refusal("init m --prefix ACME")
     expect read_file("m/ledger.json") == "["
   })
+}
+
+// ## Packing
+
+test "batches are numbered in turn, with one placeholder for a withheld document or its duplicate" {
+  with_matter(() => {
+    expect output(pack_one).lines() == [
+      "Withheld advice at ACME-00000004: privileged",
+      "ACME-VOL001  ACME-00000001 to ACME-00000004  3 documents, 1 withheld",
+      "ACME-VOL002  ACME-00000005 to ACME-00000005  1 document, 0 withheld",
+    ]
+    expect output(pack_two).lines() == [
+      "Withheld advice2 at ACME-00000007: a duplicate of advice",
+      "ACME-VOL003  ACME-00000006 to ACME-00000007  2 documents, 1 withheld",
+    ]
+    for name in ["ACME-VOL001", "ACME-VOL003"] {
+      volume = output("show m {name}")
+      expect volume.contains("Widgets") and volume.contains("has been withheld")
+      expect not volume.contains("Settle")
+    }
+  })
+}
+
+test "packing a batch again numbers nothing twice" {
+  with_matter(() => {
+    _ = output(pack_one)
+    expect output(pack_one) == "Nothing is new.\n"
+  })
+}
+
+table BadBatch    | file: Str         | contents: Str                               | message: Str {
+  changed_text    | "one/minutes.txt" | "Other words."                              | "minutes is already numbered"
+  new_parent      | "one/review.csv"  | "{header}prices,prices.txt,,produce,,"      | "prices is already numbered"
+  late_attachment | "one/review.csv"  | "{first_review}\nx,mail.txt,mail,produce,," | "x can't join mail"
+  missing_file    | "one/review.csv"  | "{header}x,gone.txt,,produce,,"             | "no such file"
+  outside_file    | "one/review.csv"  | "{header}x,../m/ledger.json,,produce,,"     | "ledger.json"
+  utf16           | "one/minutes.txt" | "h\u{0}i\u{0}"                              | "isn't UTF-8 text"
+}
+
+test "a bad batch changes nothing" {
+  bad = each(BadBatch.all)
+  with_matter(() => {
+    _ = output(pack_one)
+    saved = read_file("m/ledger.json")
+    write_file(bad.file, bad.contents)
+    expect refusal(pack_one).contains(bad.message)
+    expect read_file("m/ledger.json") == saved
+  })
+}
+
+test "a family that's over the limit is refused" {
+  with_matter(() => {
+    expect refusal("pack m one --limit 0.5K").contains("mail and its attachments need 709 bytes")
+    expect run_command("pack m one --limit big").exit_code == 2
+    expect output("status m") == "Nothing has been packed.\n"
+  })
+}
+
+test "a damaged copy is noticed, and packing again mends it" {
+  with_matter(() => {
+    _ = output(pack_one)
+    write_file("m/texts/{texts.digest("The board met.")}", "Settle at two million.")
+    expect refusal("show m ACME-VOL002").contains("copy of minutes is damaged")
+    _ = output(pack_one)
+    expect output("show m ACME-VOL002").contains("The board met.")
+  })
+}
+
+test "whatever fails, a batch is packed whole or not at all" {
+  with_matter(() => check_all_or_nothing(pack_two, reads: ["status m", "show m ACME-VOL001"]))
+}
+
+test "two batches that are packed at once get different numbers" {
+  with_matter(() => check_concurrent(pack_one, pack_two, reads: ["status m"]))
 }

@@ -1,8 +1,11 @@
-// A matter's folder, which holds its ledger.
+// A matter's folder, which holds its ledger and a copy of every text.
 import error
+import file_changes
 import io
 import json
-import ./ledger { Ledger }
+import ./ledger { Ledger, Volume }
+import ./sheets
+import ./texts
 
 pub type Matter { folder: Path }
 
@@ -11,7 +14,7 @@ pub fn Matter.new(take folder: Path) -> Matter { Matter { folder } }
 fn Matter.ledger_file(self) -> Path { "{@folder}/ledger.json" }
 
 pub fn Matter.create(self, ledger: Ledger) {
-  io.make_folders(@folder)
+  io.make_private_folders("{@folder}/texts")
   io.save_new(@ledger_file(), json.encode(ledger)) catch io.Error { reason: :exists, .. } {
     fail error.other("that folder already holds a matter")
   }
@@ -23,4 +26,45 @@ pub fn Matter.load(self) -> Ledger {
   }
 
   json.decode_saved<Ledger>(saved) catch e { fail error.other("the ledger is damaged: {e}") }
+}
+
+// Every change goes through here. Other changes wait, and nothing is saved if `work` fails.
+pub fn Matter.change<T: Owned, E>(self, work: fn(edit Ledger) -> T fails E) -> T {
+  _lock = io.lock("{@folder}/")
+  var ledger = @load()
+  outcome = work(edit ledger)
+  io.save(@ledger_file(), json.encode(ledger))
+  outcome
+}
+
+// Gives `work` a function that keeps a copy of a text under its digest. The copies share their
+// syncs, and are all durable once this returns.
+pub fn Matter.store_texts<T: Owned, E>(
+  self,
+  work: fn(fn(Str) fails io.Error) -> T fails E | io.Error,
+) -> T {
+  folder = io.Folder.open_to_edit("{@folder}/texts")
+  file_changes.save_many((edit saves) => work(text => {
+    saves.stage(folder, texts.digest(text), file_changes.SaveOptions {}, add => add(text))
+  }))
+}
+
+pub fn Matter.read_text(self, id: Str, digest: Str) -> Text {
+  bytes = io.read("{@folder}/texts/{digest}")
+  if texts.digest(bytes) != digest {
+    fail error.other("the matter's copy of {id} is damaged: pack its batch again to mend it")
+  }
+
+  bytes.into_text() else panic("only UTF-8 is stored")
+}
+
+// Returns the volume as the other side is to see it.
+pub fn Matter.render(self, ledger: Ledger, volume: Volume) -> Text {
+  var produced = Map<Text, Text>()
+  for document in volume.documents {
+    entry = document.entry
+    if not ledger.is_withheld(entry) { produced[entry.digest] = @read_text(entry.id, entry.digest) }
+  }
+
+  sheets.render(ledger, volume, produced)
 }

@@ -8,3 +8,21 @@ pub fn volume_line(ledger: Ledger, at: Size) -> Text {
   contents = "{volume.documents.size.with_noun("document", "documents")}, {withheld} withheld"
   "{ledger.volume_name(at)}  {range}  {contents}"
 }
+
+// Lists the documents that a command has withheld, and the volumes that it has added.
+pub fn changes(was: Ledger, now: Ledger) -> List<Text> {
+  var lines = List<Text>()
+  for at, volume in now.volumes {
+    for document in volume.documents {
+      entry = document.entry
+      mark = now.mark_of(entry) else continue
+      if at < was.volumes.size and was.is_withheld(entry) { continue }
+      action = if entry.is_placeholder { "Withheld" } else { "Retracted" }
+      why = if mark.id == entry.id { mark.reason } else { "a duplicate of {mark.id}" }
+      lines.push("{action} {entry.id} at {now.page_name(document.first_page)}: {why}")
+    }
+  }
+
+  for at in was.volumes.size..now.volumes.size { lines.push(volume_line(now, at)) }
+  lines
+}

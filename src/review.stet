@@ -19,7 +19,7 @@ pub type Filled = Text where not it.is_blank(), "can't be blank"
 
 // Returns each email followed by its attachments, in the order of the file.
 pub fn families(text: Str) -> List<List<Row>> {
-  rows = read_rows(text) catch e { fail error.other("{e}") }
+  rows = read_rows(text) catch e { fail error.other("review.csv: {e}") }
   check_rows(rows)
   group(rows)
 }
