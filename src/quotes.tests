@@ -1,0 +1,41 @@
+fn quotes(text: Str, withheld: Str, scope: Scope = :whole_texts) -> Bool {
+  passage = passage_of("w", withheld, scope) else return false
+  Finder([passage]).quoted_by(text) is not none
+}
+
+test "a quotation is found however it's laid out" {
+  expect quotes("She wrote:\n> SETTLE at\n> two million", "Settle at two million.")
+  expect quotes("(set\u{ad}tle at the cafe\u{301})", "Settle at the CAFÉ")
+  expect quotes("他说我们会输的", "我们会输")
+}
+
+test "part of a word or of a text isn't a quotation" {
+  expect not quotes("Take note", "No")
+  expect not quotes("Settle at two", "Settle at two million")
+  expect not quotes("Anything", " \n")
+}
+
+test "an email's body counts by itself, unless it's only a few words" {
+  email = "From: ann\r\nTo: bob\r\n\r\nSettle at two million."
+  expect quotes("> Settle at two million.", email, :email_bodies_too)
+  expect not quotes("> Settle at two million.", email, :whole_texts)
+  expect not quotes("Thanks", "From: ann\n\nThanks", :email_bodies_too)
+  expect quotes("Fwd\nFrom: ann\n\nThanks", "From: ann\n\nThanks", :email_bodies_too)
+}
+
+type Word = a | ab | b
+
+fn spell(words: [Word], gap: Str) -> Text { words.map(word => word.name).join(gap) }
+
+fn has_run(words: [Word], run: [Word]) -> Bool {
+  run.size > 0 and any at in 0..=words.size - run.size { words[at..at + run.size] == run }
+}
+
+test "it agrees with a plain search" (text: List<Word>, withheld: List<List<Word>>) {
+  wanted = withheld.filter_map(run => passage_of(spell(run, " "), spell(run, ", "), :whole_texts))
+  quoted = withheld.filter(run => has_run(text, run)).map(run => spell(run, " "))
+  match Finder(wanted).quoted_by(spell(text, "\n> ")) {
+    some(id) => expect quoted.has(id)
+    none => expect quoted.is_empty()
+  }
+}
