@@ -1,16 +1,13 @@
 // Takes a batch of reviewed documents into a matter, and packs the new ones into volumes.
 import error
 import io
-import time
 import ./ledger { Ledger, Mark }
 import ./matter { Matter }
 import ./packing { Bundle, Entry }
 import ./review { Row }
-import ./sheets { Extent }
+import ./screening { Policy }
+import ./sheets
 import ./texts
-
-// What's kept in memory of a document once its text has been stored.
-data Source { row: Row, digest: Text, fingerprint: Text, extent: Extent }
 
 // `batch` holds review.csv and the files that it names. Documents that were packed before keep
 // their numbers, so a batch can safely be packed again.
@@ -19,36 +16,27 @@ pub fn take_batch(
   edit ledger: Ledger,
   batch: io.Folder,
   limit: Int,
-  today: time.Date,
+  policy: Policy,
 ) {
+  was = copy ledger
   rows = review.families(batch.read_text("review.csv"))
   families = matter.store_texts(store => rows.map(family => family.map(row => {
     text = read_document(batch, row.file)
     store(text)
-    describe(ledger, row, text)
+    entry = describe(was, row, text)
+    if row.decision is :withhold {
+      ledger.withhold(entry.fingerprint, Mark(entry, row.reason, Clock.now()))
+    }
+
+    entry
   })))
 
-  // Every mark comes first, since it also covers duplicates that are listed before it.
-  for source in families.flat_map(family => family) {
-    if source.row.decision is :withhold {
-      mark = Mark {
-        id: source.row.id,
-        digest: source.digest,
-        reason: source.row.reason,
-        date: today,
-      }
+  // Every mark comes before any number, since a withheld document takes only one page.
+  packed = Map.of(was.entries(), entry => (entry.id, entry))
+  new_families = families.filter(family => is_new(family, packed))
+  screening.settle_quotes(matter, was, edit ledger, policy, new_families.flat_map(family => family))
 
-      ledger.withhold(source.fingerprint, mark)
-    }
-  }
-
-  packed = Map.of(ledger.documents(), document => (document.entry.id, document.entry))
-  var bundles = List<Bundle>()
-  for family in families {
-    if is_new(family, packed) { bundles.push(bundle(ledger, family)) }
-  }
-
-  volumes = packing.pack(bundles, limit) catch e {
+  volumes = packing.pack(new_families.map(family => bundle(ledger, family)), limit) catch e {
     fail error.other(
       "document {e.id} and its attachments need {e.bytes} bytes, over the limit of {limit}"
     )
@@ -69,55 +57,44 @@ fn read_document(batch: io.Folder, file: Str) -> Text {
   contents.trim_prefix("\u{feff}")
 }
 
-fn describe(ledger: Ledger, row: Row, text: Str) -> Source {
-  Source {
-    row,
+fn describe(ledger: Ledger, row: Row, text: Str) -> Entry {
+  extent = sheets.measure(ledger, text, row.parent is not none)
+  Entry {
+    id: row.id,
+    parent: row.parent,
+    description: row.description,
     digest: texts.digest(text),
     fingerprint: texts.fingerprint(row.id, text),
-    extent: sheets.measure(ledger, text, row.parent is not none),
+    is_placeholder: false,
+    page_count: extent.page_count,
+    bytes: extent.bytes,
   }
 }
 
 // Fails unless the family is all new, or all packed already just as it is now.
-fn is_new(family: [Source], packed: Map<Text, Entry>) -> Bool {
-  head = family[0].row.id
-  for source in family {
-    id = source.row.id
-    if packed.get(id) is some(entry) {
-      if entry.digest != source.digest or entry.parent != source.row.parent {
-        fail error.other("document {id} is already numbered, with another text or parent")
+fn is_new(family: [Entry], packed: Map<Text, Entry>) -> Bool {
+  head = family[0].id
+  for entry in family {
+    if packed.get(entry.id) is some(earlier) {
+      if earlier.digest != entry.digest or earlier.parent != entry.parent {
+        fail error.other("document {entry.id} is already numbered, with another text or parent")
       }
     } else if packed.has(head) {
-      fail error.other("document {id} can't join {head}, whose volume is already numbered")
+      fail error.other("document {entry.id} can't join {head}, whose volume is already numbered")
     }
   }
 
   not packed.has(head)
 }
 
-fn bundle(ledger: Ledger, family: [Source]) -> Bundle {
-  var whole = Bundle(entry_for(ledger, family[0]))
-  for attachment in family[1..] { whole.attach(entry_for(ledger, attachment)) }
+fn bundle(ledger: Ledger, family: [Entry]) -> Bundle {
+  var whole = Bundle(or_placeholder(ledger, family[0]))
+  for attachment in family[1..] { whole.attach(or_placeholder(ledger, attachment)) }
   whole
 }
 
-fn entry_for(ledger: Ledger, source: Source) -> Entry {
-  row = source.row
-  is_placeholder = ledger.marks.has(source.fingerprint)
-  extent = if is_placeholder {
-    sheets.measure(ledger, none, row.parent is not none)
-  } else {
-    source.extent
-  }
-
-  Entry {
-    id: row.id,
-    parent: row.parent,
-    description: row.description,
-    digest: source.digest,
-    fingerprint: source.fingerprint,
-    is_placeholder,
-    page_count: extent.page_count,
-    bytes: extent.bytes,
-  }
+fn or_placeholder(ledger: Ledger, entry: Entry) -> Entry {
+  if not ledger.is_withheld(entry) { return entry }
+  extent = sheets.measure(ledger, none, entry.parent is not none)
+  Entry { ..entry, is_placeholder: true, page_count: extent.page_count, bytes: extent.bytes }
 }

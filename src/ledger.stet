@@ -18,6 +18,10 @@ pub data Document { entry: Entry, first_page: PageNumber, last_page: PageNumber 
 // A reviewer's decision to withhold the document with this id and text.
 pub data Mark { id: Text, digest: Text, reason: Text, date: time.Date }
 
+pub fn Mark.new(entry: Entry, reason: Str, now: Moment) -> Mark {
+  Mark { id: entry.id, digest: entry.digest, reason, date: time.date(now) }
+}
+
 pub type Volume { pub readonly documents: List<Document> }
   claim @documents.size > 0
   claim every document in @documents {
@@ -86,6 +90,8 @@ pub fn Ledger.volume_name(self, at: Size) -> Text { "{@prefix}-VOL{(at + 1).zero
 
 pub fn Ledger.documents(self) -> List<Document> { @volumes.flat_map(volume => volume.documents) }
 
+pub fn Ledger.entries(self) -> List<Entry> { @documents().map(document => document.entry) }
+
 // Gives the bundle's pages the next numbers, as a new volume.
 pub fn Ledger.add_volume(edit self, bundle: Bundle) {
   claim if succeeds {
@@ -95,6 +101,8 @@ pub fn Ledger.add_volume(edit self, bundle: Bundle) {
   start = if @volumes.last() is some(previous) { previous.last_page() + 1 } else { 1 }
   @volumes.push(number(bundle, start))
 }
+
+pub fn Ledger.all_marks(self) -> List<Mark> { @marks.values().flat_map(marks => marks) }
 
 pub fn Ledger.is_withheld(self, entry: Entry) -> Bool { @marks.has(entry.fingerprint) }
 

@@ -6,11 +6,11 @@ import cli
 import error
 import io
 import settings
-import time
 import ./intake
 import ./ledger { Ledger, Prefix }
 import ./matter { Matter }
 import ./reports
+import ./screening { Policy }
 
 // Numbers a lawsuit's documents, and delivers them to the other side's portal in volumes.
 type Command =
@@ -26,9 +26,12 @@ data InitOptions is cli.Cli {
   prefix: Prefix,  // what every page number starts with, such as ACME
 }
 
-data PackOptions is cli.Cli {
-  limit: SizeLimit,  // the most bytes in a volume, such as 500K or 10M
+data PackOptions {
+  limit: SizeLimit,          // the most bytes in a volume, such as 500K or 10M
+  quotes: Policy = :refuse,  // what to do with a document that quotes a withheld one
 }
+
+PackOptions is cli.Cli { quotes as "--quotes" }
 
 type SizeLimit { bytes: Int }
 
@@ -48,7 +51,7 @@ fn pack(matter: Matter, batch: Path, options: PackOptions) {
   folder = io.Folder.open_to_read(batch)
   lines = matter.change((edit ledger) => {
     was = copy ledger
-    intake.take_batch(matter, edit ledger, folder, options.limit.bytes, time.date(Clock.now()))
+    intake.take_batch(matter, edit ledger, folder, options.limit.bytes, options.quotes)
     reports.changes(was, ledger)
   })
 

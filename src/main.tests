@@ -150,3 +150,36 @@ test "whatever fails, a batch is packed whole or not at all" {
 test "two batches that are packed at once get different numbers" {
   with_matter(() => check_concurrent(pack_one, pack_two, reads: ["status m"]))
 }
+
+// ## Quotations
+
+// Writes the batch `name`, which has one document with that id.
+fn write_batch(name: Str, decision: Str, text: Str) {
+  write_file("{name}/review.csv", "{header}{name},text,,{decision},")
+  write_file("{name}/text", text)
+}
+
+test "a document that quotes a withheld one is refused, or withheld too" {
+  with_matter(() => {
+    _ = output(pack_one)
+    write_batch("reply", "produce,", "No!\n> Settle at two\n> million. We would lose at trial.")
+    for option in ["", "--quotes keep"] {
+      expect refusal("pack m reply --limit 1M {option}").contains("reply quotes advice")
+    }
+
+    expect output("pack m reply --limit 1M --quotes withhold").lines()[0]
+      == "Withheld reply at ACME-00000006: privileged (quotes advice)"
+  })
+}
+
+test "a document that shares only a withheld email's body can be kept" {
+  with_matter(() => {
+    write_batch("private", "withhold,privileged", "From: ann\nTo: counsel\n\nCall me when you can.")
+    write_batch("public", "produce,", "From: ann\nTo: bob\n\nCall me when you can.")
+    _ = output("pack m private --limit 1M")
+    expect refusal("pack m public --limit 1M").contains("public quotes private")
+    _ = output("pack m public --limit 1M --quotes keep")
+    _ = output(pack_one)
+    expect output("show m ACME-VOL002").contains("Call me")
+  })
+}
