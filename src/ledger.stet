@@ -1,5 +1,5 @@
-// The permanent record of a matter: which document has which page numbers, in which volume, and
-// which texts are withheld. Its claims are also tested whenever a saved ledger is read.
+// The permanent record of a matter: which document has which page numbers, in which volume, which
+// texts are withheld and what has been released. A saved ledger is tested against its claims.
 import json { Json }
 import time
 import ./packing { Bundle, Entry }
@@ -22,7 +22,16 @@ pub fn Mark.new(entry: Entry, reason: Str, now: Moment) -> Mark {
   Mark { id: entry.id, digest: entry.digest, reason, date: time.date(now) }
 }
 
-pub type Volume { pub readonly documents: List<Document> }
+// One version of a volume that the portal has been asked to release.
+pub data Revision { digest: Text, withheld_count: Size }
+
+// `confirmed` is the latest revision that the portal is known to have released, counting from 1.
+pub type Volume {
+  pub readonly documents: List<Document>,
+  pub readonly revisions: List<Revision>,
+  pub readonly confirmed: Size,
+}
+  claim @confirmed <= @revisions.size
   claim @documents.size > 0
   claim every document in @documents {
     document.last_page - document.first_page + 1 == document.entry.page_count
@@ -48,7 +57,7 @@ fn number(bundle: Bundle, start: Int) -> Volume {
     next = last_page + 1
   }
 
-  Volume { documents }
+  Volume { documents, revisions: [], confirmed: 0 }
 }
 
 spec fn holds(volume: Volume, bundle: Bundle) -> Bool {
@@ -65,6 +74,10 @@ pub type Ledger {
   claim @volumes.size == 0 or @volumes[0].first_page() == 1
   claim every at in 1..@volumes.size {
     @volumes[at].first_page() == @volumes[at - 1].last_page() + 1
+  }
+  // No volume is offered for release until the one before it is out, so released pages have no gap.
+  claim every at in 1..@volumes.size {
+    @volumes[at].revisions.size == 0 or @volumes[at - 1].confirmed > 0
   }
   claim every method {
     keeps_numbers(old self, self) and keeps_marks(old self, self)
@@ -120,4 +133,41 @@ pub fn Ledger.withhold(edit self, fingerprint: Str, take mark: Mark) {
 pub fn Ledger.mark_of(self, entry: Entry) -> Mark? {
   marks = try @marks.get(entry.fingerprint)
   marks.first_where(mark => mark.id == entry.id) else marks.first()
+}
+
+pub fn Ledger.withheld_count(self, volume: Volume) -> Size {
+  volume.documents.count(document => @is_withheld(document.entry))
+}
+
+pub table State | label: Str {
+  packed        | "packed"
+  unconfirmed   | "release not confirmed"
+  outdated      | "RETRACTION NOT SENT"
+  released      | "released"
+}
+
+pub fn Ledger.state(self, volume: Volume) -> State {
+  latest = volume.revisions.last() else return :packed
+
+  // Marks are never lifted, so the same count means the same documents.
+  if latest.withheld_count != @withheld_count(volume) { return :outdated }
+  if volume.confirmed < volume.revisions.size { :unconfirmed } else { :released }
+}
+
+// Records that the portal is about to be asked to release these contents, and returns their
+// revision's number. Another try at the same contents gets the same number.
+pub fn Ledger.offer(edit self, at: Size, digest: Str) -> Size {
+  require at < @volumes.size, at == 0 or @volumes[at - 1].confirmed > 0
+
+  revision = Revision { digest, withheld_count: @withheld_count(@volumes[at]) }
+  edit volume = @volumes[at]
+  if volume.revisions.last() != revision { volume.revisions.push(revision) }
+  volume.revisions.size
+}
+
+// Records that the portal has released the latest offer.
+pub fn Ledger.confirm(edit self, at: Size) {
+  require at < @volumes.size
+
+  @volumes[at].confirmed = @volumes[at].revisions.size
 }

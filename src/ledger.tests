@@ -33,3 +33,18 @@ test "a saved ledger with a gap or an overlap can't be read" {
   moved = each(`"first_page":5,"last_page":6`, `"first_page":3,"last_page":4`)
   expect json.try_decode<Ledger>(saved.replace(`"first_page":4,"last_page":5`, moved)) is none
 }
+
+test "a volume needs a new revision only when one of its own documents is withheld" {
+  var ledger = samples.two_volumes()
+  expect ledger.state(ledger.volumes[0]) == :packed
+  expect ledger.offer(0, "first") == 1 and ledger.offer(0, "first") == 1
+  expect ledger.state(ledger.volumes[0]) == :unconfirmed
+  ledger.confirm(0)
+  ledger.withhold("b", samples.mark("b"))
+  expect ledger.state(ledger.volumes[0]) == :released
+
+  ledger.withhold("a.1", samples.mark("a.1"))
+  expect ledger.state(ledger.volumes[0]) == :outdated
+  expect ledger.offer(0, "second") == 2
+  expect ledger.state(ledger.volumes[0]) == :unconfirmed
+}

@@ -83,12 +83,12 @@ test "batches are numbered in turn, with one placeholder for a withheld document
   with_matter(() => {
     expect output(pack_one).lines() == [
       "Withheld advice at ACME-00000004: privileged",
-      "ACME-VOL001  ACME-00000001 to ACME-00000004  3 documents, 1 withheld",
-      "ACME-VOL002  ACME-00000005 to ACME-00000005  1 document, 0 withheld",
+      "ACME-VOL001  ACME-00000001 to ACME-00000004  3 documents, 1 withheld  packed",
+      "ACME-VOL002  ACME-00000005 to ACME-00000005  1 document, 0 withheld  packed",
     ]
     expect output(pack_two).lines() == [
       "Withheld advice2 at ACME-00000007: a duplicate of advice",
-      "ACME-VOL003  ACME-00000006 to ACME-00000007  2 documents, 1 withheld",
+      "ACME-VOL003  ACME-00000006 to ACME-00000007  2 documents, 1 withheld  packed",
     ]
     for name in ["ACME-VOL001", "ACME-VOL003"] {
       volume = output("show m {name}")

@@ -4,9 +4,9 @@ import ./ledger { Ledger }
 pub fn volume_line(ledger: Ledger, at: Size) -> Text {
   volume = ledger.volumes[at]
   range = "{ledger.page_name(volume.first_page())} to {ledger.page_name(volume.last_page())}"
-  withheld = volume.documents.count(document => ledger.is_withheld(document.entry))
+  withheld = ledger.withheld_count(volume)
   contents = "{volume.documents.size.with_noun("document", "documents")}, {withheld} withheld"
-  "{ledger.volume_name(at)}  {range}  {contents}"
+  "{ledger.volume_name(at)}  {range}  {contents}  {ledger.state(volume).label}"
 }
 
 // Lists the documents that a command has withheld, and the volumes that it has added.
