@@ -1,14 +1,17 @@
 // handover COMMAND MATTER ...
 //
 // Numbers a lawsuit's documents and delivers them to the other side's portal. MATTER is the folder
-// that holds all that's known about one lawsuit's handover.
+// that holds all that's known about one lawsuit's handover. PORTAL_URL says where the portal is,
+// and PORTAL_TOKEN is its token.
 import cli
 import error
 import io
 import settings
+import ./delivery
 import ./intake
 import ./ledger { Ledger, Prefix }
 import ./matter { Matter }
+import ./portal
 import ./reports
 import ./screening { Policy }
 
@@ -18,6 +21,7 @@ type Command =
   // number the documents in BATCH/review.csv
   | pack(matter: cli.File, batch: cli.File, PackOptions)
   | show(matter: cli.File, volume: Text)  // print a volume as it would be sent
+  | deliver(matter: cli.File)             // upload, verify and release what is waiting
   | status(matter: cli.File)              // list the volumes
 
 Command is cli.Cli
@@ -68,6 +72,11 @@ fn show(matter: Matter, name: Str) {
   fail error.other("there's no volume {name}")
 }
 
+fn deliver(matter: Matter) {
+  delivery.deliver(matter, portal.from_env())
+  Console.print("Every volume is released.")
+}
+
 fn status(matter: Matter) {
   ledger = matter.load()
   if ledger.volumes.is_empty() { Console.print("Nothing has been packed.") }
@@ -79,6 +88,7 @@ fn run(command: Command) {
     :init(folder, options) => Matter(folder.path()).create(Ledger(options.prefix))
     :pack(folder, batch, options) => pack(Matter(folder.path()), batch.path(), options)
     :show(folder, name) => show(Matter(folder.path()), name)
+    :deliver(folder) => deliver(Matter(folder.path()))
     :status(folder) => status(Matter(folder.path()))
   }
 }

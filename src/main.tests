@@ -1,10 +1,15 @@
 // These tests run the real main on a simulated machine.
+import json
+import tasks
 import server/scenarios {
-  check_all_or_nothing, check_concurrent, read_file, run_command, write_file,
+  check_all_or_nothing, check_concurrent, Peers, peer_address, read_file, run_command, set_peer,
+  write_file,
 }
+import ./fake_portal { FakePortal }
 import ./texts
 
 with scenarios
+with Peers = FakePortal {}
 
 const header = "id,file,parent,decision,reason,description\n"
 
@@ -37,7 +42,8 @@ const pack_two = "pack m two --limit 1M"
 
 // Runs a story on a machine that has an empty matter in the folder m.
 fn with_matter(story: fn()) {
-  scenarios.run(main, autostart: false, files: batches, () => {
+  variables: [Str] = ["PORTAL_URL={peer_address("portal")}", "PORTAL_TOKEN=test-token"]
+  scenarios.run(main, autostart: false, settings: variables, files: batches, () => {
     _ = output("init m --prefix ACME")
     story()
   })
@@ -181,5 +187,85 @@ test "a document that shares only a withheld email's body can be kept" {
     _ = output("pack m public --limit 1M --quotes keep")
     _ = output(pack_one)
     expect output("show m ACME-VOL002").contains("Call me")
+  })
+}
+
+// ## Delivering
+
+// All that the other side can read.
+fn published() -> Text { Peers.released.values().map(volume => volume.text).join("") }
+
+test "volumes are released in order, just as they're shown, and only once" {
+  with_matter(() => {
+    _ = output(pack_one)
+    expect output("deliver m").lines() == [
+      "ACME-VOL001  ACME-00000001 to ACME-00000004  3 documents, 1 withheld  released",
+      "ACME-VOL002  ACME-00000005 to ACME-00000005  1 document, 0 withheld  released",
+      "Every volume is released.",
+    ]
+    expect published() == output("show m ACME-VOL001") + output("show m ACME-VOL002")
+    expect output("deliver m") == "Every volume is released.\n"
+  })
+}
+
+test "a volume that the portal garbles isn't released, and nor are those after it" {
+  with_matter(() => {
+    _ = output(pack_one)
+    Peers.garbles_uploads = true
+    expect refusal("deliver m").contains("ACME-VOL001: the portal's copy differs")
+    expect published() == ""
+  })
+}
+
+test "nothing goes to a portal that lacks the earlier volumes" {
+  with_matter(() => {
+    for command in [pack_one, "deliver m", pack_two] { _ = output(command) }
+    Peers.released = Map()
+    expect refusal("deliver m").contains("disagree about ACME-VOL002")
+    expect Peers.uploads.is_empty()
+  })
+}
+
+test "a ledger from an old backup can't reuse released numbers" {
+  with_matter(() => {
+    backup = read_file("m/ledger.json") else panic("init wrote it")
+    for command in [pack_one, "deliver m"] { _ = output(command) }
+    write_file("m/ledger.json", backup)
+    _ = output(pack_two)
+    expect refusal("deliver m").contains("disagree about ACME-VOL001")
+  })
+}
+
+test "a quotation that got past packing is stopped before it's uploaded" {
+  with_matter(() => {
+    write_batch("extract", "produce,", "Widgets cost 7")
+    for command in [pack_one, "pack m extract --limit 1M"] { _ = output(command) }
+    var edited = json.decode<Ledger>(read_file("m/ledger.json") else "")
+    entry = edited.volumes[2].documents[0].entry
+    edited.withhold(entry.fingerprint, ledger.Mark(entry, "by hand", Clock.now()))
+    write_file("m/ledger.json", json.encode(edited))
+    expect refusal("deliver m").contains("prices quotes extract")
+    expect Peers.uploads.is_empty() and published() == ""
+  })
+}
+
+test "whatever fails, delivering again finishes the job" {
+  with_matter(() => {
+    _ = output(pack_one)
+    if simulate(() => run_command("deliver m")).exit_code == 0 { expect Peers.released.size == 2 }
+    _ = output("deliver m")
+    expect published() == output("show m ACME-VOL001") + output("show m ACME-VOL002")
+  })
+}
+
+test "people can pack and deliver at once, to a portal that often fails" {
+  with_matter(() => {
+    _ = output(pack_one)
+    set_peer("portal", :flaky(30))
+    commands = ["deliver m", pack_two, "deliver m"]
+    _ = simulate(only: [], () => tasks.map_index(3, at => run_command(commands[at])))
+    set_peer("portal", :ok, optional: true)
+    _ = output("deliver m")
+    expect Peers.released.size == 3
   })
 }

@@ -1,7 +1,7 @@
 // Keeps withheld text from going out inside another document.
 import error
 import system
-import ./ledger { Ledger, Mark }
+import ./ledger { Ledger, Mark, Volume }
 import ./matter { Matter }
 import ./packing { Entry }
 import ./quotes { Finder, Scope }
@@ -35,6 +35,11 @@ fn Screen.search(self, matter: Matter, ledger: Ledger, entries: [Entry]) -> List
     source = @marks.first_where(mark => mark.id == id) else panic("each passage is a mark's")
     Quote { entry, source }
   })
+}
+
+// The last check before a volume is sent.
+pub fn Screen.check(self, matter: Matter, ledger: Ledger, volume: Volume) {
+  refuse_any(@search(matter, ledger, volume.documents.map(document => document.entry)))
 }
 
 // Applies the policy to the quotations that come of the marks made since `was`, or of the

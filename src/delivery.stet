@@ -1,0 +1,96 @@
+// Sends volumes to the portal: each is screened, uploaded, read back and only then released.
+import error
+import ./ledger { Ledger, Volume }
+import ./matter { Matter }
+import ./portal { Portal, Release }
+import ./reports
+import ./screening { Screen }
+
+// Sends every volume that the portal lacks, or has an old revision of.
+pub fn deliver(matter: Matter, portal: Portal) {
+  _turn = matter.lock_deliveries()
+  var screen = Screen(matter, [], :whole_texts)
+  loop {
+    ledger = matter.load()
+    at = ledger.volumes.find_where(volume => ledger.state(volume) is not :released) else return
+    marks = ledger.all_marks()
+    if screen.marks != marks { screen = Screen(matter, marks, :whole_texts) }
+    send(matter, portal, screen, ledger, at) catch e {
+      fail error.other("couldn't confirm {ledger.volume_name(at)}: {e}")
+    }
+  }
+}
+
+// The ledger isn't locked during the slow steps, so a document can still be withheld then. If one
+// is, this returns without a release, and the caller starts again from the new ledger.
+fn send(matter: Matter, portal: Portal, screen: Screen, ledger: Ledger, at: Size) {
+  claim before Portal.release(_, name, release) {
+    any Portal.verify(_, verified, bytes) returned digest {
+      verified == name
+        and digest == release.sha256
+        and any Matter.render(_, _, _) returned text { text.bytes == bytes }
+    }
+  }
+
+  claim before Portal.release(_, _, _) { Screen.check returned _ }
+
+  name = ledger.volume_name(at)
+  volume = ledger.volumes[at]
+  if at > 0 { check_history(portal, ledger, at - 1) }
+  check_history(portal, ledger, at)
+
+  screen.check(matter, ledger, volume)
+  contents = matter.render(ledger, volume)
+  portal.upload(name, contents)
+  sha256 = portal.verify(name, contents)
+
+  // This is saved first, since a release whose reply is lost may still take effect.
+  offered = matter.change((edit now) => {
+    if now.marks == ledger.marks { some(now.offer(at, sha256)) } else { none }
+  })
+
+  revision = offered else return
+  release = Release {
+    revision,
+    sha256,
+    first_page: volume.first_page(),
+    last_page: volume.last_page(),
+  }
+
+  matter.change((edit now) => release_if_current(portal, ledger, edit now, at, name, release))
+}
+
+// This runs with the ledger locked, so no mark can be made between the test and the release.
+fn release_if_current(
+  portal: Portal,
+  screened: Ledger,
+  edit now: Ledger,
+  at: Size,
+  name: Str,
+  release: Release,
+) {
+  claim before Portal.release(_, _, _) { (old now).marks == screened.marks }
+  claim before Ledger.confirm(_, _) { Portal.release returned _ }
+
+  if now.marks != screened.marks { return }
+  portal.release(name, release)
+  now.confirm(at)
+  Console.print(reports.volume_line(now, at))
+}
+
+// With the wrong portal, or a ledger from an old backup, going on could leave a gap, reuse numbers
+// or bring back a retracted document.
+fn check_history(portal: Portal, ledger: Ledger, at: Size) {
+  name = ledger.volume_name(at)
+  if not accounts_for(ledger.volumes[at], portal.current_release(name)) {
+    fail error.other(
+      "the portal and the ledger disagree about {name}: is this the right portal, and the latest ledger?"
+    )
+  }
+}
+
+fn accounts_for(volume: Volume, current: Release?) -> Bool {
+  release = current else return volume.confirmed == 0
+  max(volume.confirmed, 1) <= release.revision <= volume.revisions.size
+    and volume.revisions[release.revision - 1].digest == release.sha256
+}
