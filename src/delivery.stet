@@ -1,24 +1,48 @@
 // Sends volumes to the portal: each is screened, uploaded, read back and only then released.
 import error
-import ./ledger { Ledger, Volume }
+import ./ledger { Ledger, State, Volume }
 import ./matter { Matter }
 import ./portal { Portal, Release }
 import ./reports
 import ./screening { Screen }
 
-// Sends every volume that the portal lacks, or has an old revision of.
-pub fn deliver(matter: Matter, portal: Portal) {
+// Whether to send volumes for the first time, or only to put right those that may be out already.
+pub type Goal = everything | corrections
+
+// Sends the volumes that are due. After a failure it starts no new volume, but it goes on with the
+// corrections, since each one takes confidential text away.
+pub fn deliver(matter: Matter, goal: Goal) {
+  if next_due(matter.load(), goal, []) is none { return }
+  destination = portal.from_env()
   _turn = matter.lock_deliveries()
-  var screen = Screen(matter, [], :whole_texts)
+  var screen = Screen(matter, [], :whole_texts), failed = List<Size>()
   loop {
     ledger = matter.load()
-    at = ledger.volumes.find_where(volume => ledger.state(volume) is not :released) else return
+    at = next_due(ledger, if failed.is_empty() { goal } else { :corrections }, failed) else break
     marks = ledger.all_marks()
     if screen.marks != marks { screen = Screen(matter, marks, :whole_texts) }
-    send(matter, portal, screen, ledger, at) catch e {
-      fail error.other("couldn't confirm {ledger.volume_name(at)}: {e}")
+    send(matter, destination, screen, ledger, at) catch e {
+      Log.line("handover: {ledger.volume_name(at)}: {e}")
+      failed.push(at)
     }
   }
+
+  if not failed.is_empty() { fail error.other("the portal didn't confirm every release") }
+}
+
+fn next_due(ledger: Ledger, goal: Goal, skipped: [Size]) -> Size? {
+  for at, volume in ledger.volumes {
+    if is_due(ledger.state(volume), goal) and not skipped.has(at) { return at }
+  }
+
+  none
+}
+
+table is_due(state: State, goal: Goal) -> Bool {
+  :released                 | _            => false
+  :packed                   | :corrections => false
+  :packed                   | :everything  => true
+  :unconfirmed or :outdated | _            => true
 }
 
 // The ledger isn't locked during the slow steps, so a document can still be withheld then. If one

@@ -6,13 +6,15 @@
 import cli
 import error
 import io
+import printf
 import settings
 import ./delivery
 import ./intake
 import ./ledger { Ledger, Prefix }
 import ./matter { Matter }
-import ./portal
 import ./reports
+import ./retraction
+import ./review { Filled }
 import ./screening { Policy }
 
 // Numbers a lawsuit's documents, and delivers them to the other side's portal in volumes.
@@ -21,8 +23,9 @@ type Command =
   // number the documents in BATCH/review.csv
   | pack(matter: cli.File, batch: cli.File, PackOptions)
   | show(matter: cli.File, volume: Text)  // print a volume as it would be sent
-  | deliver(matter: cli.File)             // upload, verify and release what is waiting
-  | status(matter: cli.File)              // list the volumes
+  | deliver(matter: cli.File)  // upload, verify and release what is waiting
+  | retract(matter: cli.File, documents: Names, RetractOptions)  // withdraw, by id or page number
+  | status(matter: cli.File)  // list the volumes
 
 Command is cli.Cli
 
@@ -36,6 +39,15 @@ data PackOptions {
 }
 
 PackOptions is cli.Cli { quotes as "--quotes" }
+
+type Names = List<Text> where it.size > 0
+
+data RetractOptions {
+  reason: Filled,            // why, for the withholding log
+  quotes: Policy = :refuse,  // what to do with a document that quotes a retracted one
+}
+
+RetractOptions is cli.Cli { quotes as "--quotes" }
 
 type SizeLimit { bytes: Int }
 
@@ -51,16 +63,22 @@ SizeLimit is FromText {
   }
 }
 
-fn pack(matter: Matter, batch: Path, options: PackOptions) {
-  folder = io.Folder.open_to_read(batch)
+fn change_and_report<E>(matter: Matter, work: fn(edit Ledger) fails E) {
   lines = matter.change((edit ledger) => {
     was = copy ledger
-    intake.take_batch(matter, edit ledger, folder, options.limit.bytes, options.quotes)
+    work(edit ledger)
     reports.changes(was, ledger)
   })
 
   if lines.is_empty() { Console.print("Nothing is new.") }
-  for line in lines { Console.print(line) }
+  for line in lines { Console.print(printf.replace_control_chars(line)) }
+}
+
+fn pack(matter: Matter, batch: Path, options: PackOptions) {
+  folder = io.Folder.open_to_read(batch)
+  change_and_report(matter, (edit ledger) => {
+    intake.take_batch(matter, edit ledger, folder, options.limit.bytes, options.quotes)
+  })
 }
 
 fn show(matter: Matter, name: Str) {
@@ -73,8 +91,21 @@ fn show(matter: Matter, name: Str) {
 }
 
 fn deliver(matter: Matter) {
-  delivery.deliver(matter, portal.from_env())
+  delivery.deliver(matter, :everything)
   Console.print("Every volume is released.")
+}
+
+// The marks are saved first, so they stand even if the portal can't be reached.
+fn retract(matter: Matter, names: [Text], options: RetractOptions) {
+  change_and_report(matter, (edit ledger) => {
+    retraction.mark(matter, edit ledger, names, options.reason, options.quotes)
+  })
+
+  delivery.deliver(matter, :corrections) catch e {
+    fail error.other("the retraction is saved, but the text may be readable until you deliver: {e}")
+  }
+
+  Console.print("No released volume has the retracted text.")
 }
 
 fn status(matter: Matter) {
@@ -89,6 +120,7 @@ fn run(command: Command) {
     :pack(folder, batch, options) => pack(Matter(folder.path()), batch.path(), options)
     :show(folder, name) => show(Matter(folder.path()), name)
     :deliver(folder) => deliver(Matter(folder.path()))
+    :retract(folder, names, options) => retract(Matter(folder.path()), names, options)
     :status(folder) => status(Matter(folder.path()))
   }
 }

@@ -2,8 +2,8 @@
 import json
 import tasks
 import server/scenarios {
-  check_all_or_nothing, check_concurrent, Peers, peer_address, read_file, run_command, set_peer,
-  write_file,
+  check_all_or_nothing, check_concurrent, Behavior, set_peer_behavior, Peers, peer_address,
+  read_file, run_command, set_peer, write_file,
 }
 import ./fake_portal { FakePortal }
 import ./texts
@@ -267,5 +267,132 @@ test "people can pack and deliver at once, to a portal that often fails" {
     set_peer("portal", :ok, optional: true)
     _ = output("deliver m")
     expect Peers.released.size == 3
+  })
+}
+
+// ## Retracting
+
+const retract_prices = "retract m prices --reason 'trade secret'"
+
+fn with_both_released(story: fn()) {
+  with_matter(() => {
+    for command in [pack_one, pack_two, "deliver m"] { _ = output(command) }
+    story()
+  })
+}
+
+test "a retraction takes back a document and its duplicates, and keeps their numbers" {
+  name = each("prices", "ACME-00000003")
+  with_both_released(() => {
+    expect output("retract m {name} --reason 'trade secret'").lines() == [
+      "Retracted prices at ACME-00000002: trade secret",
+      "Retracted prices2 at ACME-00000006: a duplicate of prices",
+      "ACME-VOL001  ACME-00000001 to ACME-00000004  3 documents, 2 withheld  RETRACTION NOT SENT",
+      "ACME-VOL003  ACME-00000006 to ACME-00000007  2 documents, 2 withheld  RETRACTION NOT SENT",
+      "ACME-VOL001  ACME-00000001 to ACME-00000004  3 documents, 2 withheld  released",
+      "ACME-VOL003  ACME-00000006 to ACME-00000007  2 documents, 2 withheld  released",
+      "No released volume has the retracted text.",
+    ]
+    expect not published().contains("cost") and published().contains("See attached.")
+    expect published().count("has been retracted") == 3
+    expect output(retract_prices).starts_with("Nothing is new.")
+    expect Peers.released.values().map(volume => volume.release.revision) == [2, 1, 2]
+  })
+}
+
+test "a retraction before delivery releases nothing, and outlasts packing the batch again" {
+  with_matter(() => {
+    for command in [pack_one, retract_prices, pack_one, pack_two] { _ = output(command) }
+    expect published() == ""
+    _ = output("deliver m")
+    expect Peers.released.size == 3 and not published().contains("cost")
+  })
+}
+
+test "a retraction with a wrong name or no reason changes nothing" {
+  with_both_released(() => {
+    write_batch("ACME-00000001", "produce,", "A confusing id.")
+    _ = output("pack m ACME-00000001 --limit 1M")
+    saved = read_file("m/ledger.json")
+    expect refusal("retract m prices ACME-00000009 --reason x").contains("no document has")
+    expect refusal("retract m ACME-00000001 --reason x").contains("another's page number")
+    expect run_command("retract m prices --reason ' '").exit_code == 2
+    expect read_file("m/ledger.json") == saved
+  })
+}
+
+test "a retraction finds released quotations, and the quotations of those" {
+  with_matter(() => {
+    write_batch("memo", "produce,", "Project Falcon")
+    write_batch("mail", "produce,", "From: ann\nSubject: Project Falcon\n\nWe buy them in May.")
+    write_batch("reply", "produce,", "Good.\n> We buy them in May.")
+    for name in ["memo", "mail", "reply"] { _ = output("pack m {name} --limit 1M") }
+    _ = output("deliver m")
+    expect refusal("retract m memo --reason secret").contains("mail quotes memo")
+    _ = output("retract m memo --reason secret --quotes withhold")
+    expect not published().contains("Falcon") and not published().contains("May")
+  })
+}
+
+test "a later decision to withhold a released text is sent by the next delivery" {
+  with_both_released(() => {
+    write_batch("copy", "withhold,privileged", "The board met.")
+    expect output("pack m copy --limit 1M").contains("Retracted minutes at ACME-00000005")
+    _ = output("deliver m")
+    expect not published().contains("board")
+  })
+}
+
+test "a correction that fails is reported, and doesn't hold up the others" {
+  with_both_released(() => {
+    set_peer_behavior("portal", Behavior { path: "/volumes/ACME-VOL001", response: :status(503) })
+    expect refusal(retract_prices).contains("the text may be readable")
+    expect output("status m").count("RETRACTION NOT SENT") == 1
+    expect published().count("Widgets") == 1
+  })
+}
+
+test "a ledger from before a retraction can't bring the text back" {
+  with_both_released(() => {
+    backup = read_file("m/ledger.json") else panic("init wrote it")
+    _ = output(retract_prices)
+    write_file("m/ledger.json", backup)
+    expect refusal("retract m mail --reason x").contains("disagree about ACME-VOL001")
+    expect not published().contains("Widgets")
+  })
+}
+
+test "a document that's retracted while its volume is uploading is never released" {
+  with_matter(() => {
+    _ = output(pack_one)
+    Peers.upload_ms = 10_000
+    Peers.secrets = ["Settle", "Widgets"]
+    _ = tasks.all(
+      () => output("deliver m"),
+      () => {
+        _ = tasks.sleep(5s)
+        expect Peers.uploads.size == 1
+        output(retract_prices)
+      },
+    )
+    expect Peers.released.size == 2
+  })
+}
+
+test "whatever fails during a delivery, a retraction leaves no text, even after late calls" {
+  with_matter(() => {
+    _ = output(pack_two)
+    command = "retract m advice2 --reason privileged"
+    Peers.secrets = []
+    outcome = simulate(() => {
+      _ = run_command("deliver m")
+      run_command(command)
+    })
+
+    if outcome.exit_code != 0 { _ = output(command) }
+    expect not published().contains("Settle")
+    Peers.secrets = ["Settle"]
+    _ = output("deliver m")
+    expect published() == output("show m ACME-VOL001")
   })
 }

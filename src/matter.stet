@@ -38,10 +38,7 @@ pub fn Matter.change<T: Owned, E>(self, work: fn(edit Ledger) -> T fails E) -> T
 }
 
 // Deliveries take turns. They have a lock of their own, so that they don't hold up a change.
-pub fn Matter.lock_deliveries(self) -> io.Lock {
-  _ = @load()  // This keeps the lock file out of a folder that isn't a matter.
-  io.lock("{@folder}/delivery.lock")
-}
+pub fn Matter.lock_deliveries(self) -> io.Lock { io.lock("{@folder}/delivery.lock") }
 
 // Gives `work` a function that keeps a copy of a text under its digest. The copies share their
 // syncs, and are all durable once this returns.

@@ -9,7 +9,7 @@ pub fn volume_line(ledger: Ledger, at: Size) -> Text {
   "{ledger.volume_name(at)}  {range}  {contents}  {ledger.state(volume).label}"
 }
 
-// Lists the documents that a command has withheld, and the volumes that it has added.
+// Lists the documents that a command has withheld, and the volumes that it has added or outdated.
 pub fn changes(was: Ledger, now: Ledger) -> List<Text> {
   var lines = List<Text>()
   for at, volume in now.volumes {
@@ -23,6 +23,9 @@ pub fn changes(was: Ledger, now: Ledger) -> List<Text> {
     }
   }
 
-  for at in was.volumes.size..now.volumes.size { lines.push(volume_line(now, at)) }
+  for at, volume in now.volumes {
+    if at >= was.volumes.size or now.state(volume) is :outdated { lines.push(volume_line(now, at)) }
+  }
+
   lines
 }
