@@ -26,6 +26,8 @@ type Command =
   | deliver(matter: cli.File)  // upload, verify and release what is waiting
   | retract(matter: cli.File, documents: Names, RetractOptions)  // withdraw, by id or page number
   | status(matter: cli.File)  // list the volumes
+  | index(matter: cli.File)  // print the index, as CSV
+  | log(matter: cli.File)  // print the withholding log, as CSV
 
 Command is cli.Cli
 
@@ -122,6 +124,8 @@ fn run(command: Command) {
     :deliver(folder) => deliver(Matter(folder.path()))
     :retract(folder, names, options) => retract(Matter(folder.path()), names, options)
     :status(folder) => status(Matter(folder.path()))
+    :index(folder) => io.write_stdout(reports.index(Matter(folder.path()).load()))
+    :log(folder) => io.write_stdout(reports.withholding_log(Matter(folder.path()).load()))
   }
 }
 

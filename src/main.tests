@@ -1,4 +1,5 @@
 // These tests run the real main on a simulated machine.
+import csv
 import json
 import tasks
 import server/scenarios {
@@ -394,5 +395,31 @@ test "whatever fails during a delivery, a retraction leaves no text, even after 
     Peers.secrets = ["Settle"]
     _ = output("deliver m")
     expect published() == output("show m ACME-VOL001")
+  })
+}
+
+// ## The index and the withholding log
+
+test "the index has every document, and the log has those that are withheld" {
+  with_matter(() => {
+    for command in [pack_one, pack_two, retract_prices] { _ = output(command) }
+    expect output("index m").starts_with("\u{feff}")
+    columns = "first_page,last_page,pages,volume,id,parent,treatment,description"
+    expect output("index m").lines() == [
+      columns,
+      "ACME-00000001,ACME-00000001,1,ACME-VOL001,mail,,produced,Cover email",
+      "ACME-00000002,ACME-00000003,2,ACME-VOL001,prices,mail,retracted,Price list",
+      `ACME-00000004,ACME-00000004,1,ACME-VOL001,advice,mail,withheld,"Advice, from counsel"`,
+      "ACME-00000005,ACME-00000005,1,ACME-VOL002,minutes,,produced,",
+      "ACME-00000006,ACME-00000006,1,ACME-VOL003,prices2,,retracted,",
+      "ACME-00000007,ACME-00000007,1,ACME-VOL003,advice2,,withheld,",
+    ]
+    expect csv.rows(output("log m"), ',').map(row => "{row[0]} {row[4]}: {row[8..].join("|")}") == [
+      "first_page id: reason|marked_on|duplicate_of",
+      "ACME-00000002 prices: trade secret|2027-03-01|",
+      "ACME-00000004 advice: privileged|2027-03-01|",
+      "ACME-00000006 prices2: trade secret|2027-03-01|prices",
+      "ACME-00000007 advice2: privileged|2027-03-01|advice",
+    ]
   })
 }

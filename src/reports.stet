@@ -1,5 +1,6 @@
 // What a ledger says, for people to read.
-import ./ledger { Ledger }
+import csv
+import ./ledger { Document, Ledger }
 
 pub fn volume_line(ledger: Ledger, at: Size) -> Text {
   volume = ledger.volumes[at]
@@ -29,3 +30,56 @@ pub fn changes(was: Ledger, now: Ledger) -> List<Text> {
 
   lines
 }
+
+// Lists every document, in the order of its page numbers.
+pub fn index(ledger: Ledger) -> Text {
+  var sheet = csv.Writer.for_people(',')
+  sheet.write_row(document_columns)
+  for at, volume in ledger.volumes {
+    for document in volume.documents { sheet.write_row(document_cells(ledger, at, document)) }
+  }
+
+  finish(edit sheet)
+}
+
+// Lists every document that's withheld or retracted, and why. It has none of their text.
+pub fn withholding_log(ledger: Ledger) -> Text {
+  var sheet = csv.Writer.for_people(',')
+  sheet.write_row(document_columns + ["reason", "marked_on", "duplicate_of"])
+  for at, volume in ledger.volumes {
+    for document in volume.documents {
+      mark = ledger.mark_of(document.entry) else continue
+      original = if mark.id == document.entry.id { "" } else { mark.id }
+      sheet.write_row(document_cells(ledger, at, document) + [mark.reason, "{mark.date}", original])
+    }
+  }
+
+  finish(edit sheet)
+}
+
+const document_columns: List<Text> = [
+  "first_page", "last_page", "pages", "volume", "id", "parent", "treatment", "description",
+]
+
+fn document_cells(ledger: Ledger, volume_at: Size, document: Document) -> List<Text> {
+  entry = document.entry
+  [
+    ledger.page_name(document.first_page),
+    ledger.page_name(document.last_page),
+    "{entry.page_count}",
+    ledger.volume_name(volume_at),
+    entry.id,
+    entry.parent else "",
+    treatment(ledger.is_withheld(entry), entry.is_placeholder),
+    entry.description,
+  ]
+}
+
+table treatment(is_withheld: Bool, is_placeholder: Bool) -> Str {
+  false | _     => "produced"
+  true  | true  => "withheld"
+  true  | false => "retracted"
+}
+
+// Excel needs the byte-order mark to read UTF-8.
+fn finish(edit sheet: csv.Writer) -> Text { "\u{feff}{sheet.take_text()}" }
