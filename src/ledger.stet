@@ -86,9 +86,15 @@ pub type Ledger {
 pub Ledger is Json { is_saved = true }
 pub Volume is Json
 
+// Once a volume has been offered for release, it stays offered, with the same documents and
+// numbers.
 spec fn keeps_numbers(was: Ledger, now: Ledger) -> Bool {
   now.prefix == was.prefix and every at, volume in was.volumes {
-    at < now.volumes.size and now.volumes[at].documents == volume.documents
+    if volume.revisions.size > 0 {
+      at < now.volumes.size
+        and now.volumes[at].documents == volume.documents
+        and now.volumes[at].revisions.size >= volume.revisions.size
+    }
   }
 }
 
@@ -113,6 +119,13 @@ pub fn Ledger.add_volume(edit self, bundle: Bundle) {
 
   start = if @volumes.last() is some(previous) { previous.last_page() + 1 } else { 1 }
   @volumes.push(number(bundle, start))
+}
+
+// Drops the volumes that have never been offered for release, so that they can be packed afresh.
+pub fn Ledger.discard_unoffered(edit self) {
+  claim every volume in @volumes { volume.revisions.size > 0 }
+
+  while @volumes.last() is some(volume) and volume.revisions.is_empty() { _ = @volumes.pop() }
 }
 
 pub fn Ledger.all_marks(self) -> List<Mark> { @marks.values().flat_map(marks => marks) }

@@ -23,6 +23,7 @@ type Command =
   // number the documents in BATCH/review.csv
   | pack(matter: cli.File, batch: cli.File, PackOptions)
   | show(matter: cli.File, volume: Text)  // print a volume as it would be sent
+  | discard(matter: cli.File)  // drop the volumes that are only packed
   | deliver(matter: cli.File)  // upload, verify and release what is waiting
   | retract(matter: cli.File, documents: Names, RetractOptions)  // withdraw, by id or page number
   | status(matter: cli.File)  // list the volumes
@@ -92,6 +93,18 @@ fn show(matter: Matter, name: Str) {
   fail error.other("there's no volume {name}")
 }
 
+fn discard(matter: Matter) {
+  _ = matter.load()  // This keeps the lock file out of a folder that isn't a matter.
+  _turn = matter.lock_deliveries()
+  count = matter.change((edit ledger) => {
+    had = ledger.volumes.size
+    ledger.discard_unoffered()
+    had - ledger.volumes.size
+  })
+
+  Console.print("Discarded {count.with_noun("volume", "volumes")}.")
+}
+
 fn deliver(matter: Matter) {
   delivery.deliver(matter, :everything)
   Console.print("Every volume is released.")
@@ -121,6 +134,7 @@ fn run(command: Command) {
     :init(folder, options) => Matter(folder.path()).create(Ledger(options.prefix))
     :pack(folder, batch, options) => pack(Matter(folder.path()), batch.path(), options)
     :show(folder, name) => show(Matter(folder.path()), name)
+    :discard(folder) => discard(Matter(folder.path()))
     :deliver(folder) => deliver(Matter(folder.path()))
     :retract(folder, names, options) => retract(Matter(folder.path()), names, options)
     :status(folder) => status(Matter(folder.path()))

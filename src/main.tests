@@ -423,3 +423,35 @@ test "the index has every document, and the log has those that are withheld" {
     ]
   })
 }
+
+// ## Discarding
+
+test "volumes that the portal finds too large can be packed again, and their marks stand" {
+  with_matter(() => {
+    for command in [pack_one, "deliver m", pack_two] { _ = output(command) }
+    write_batch("memo", "produce,", "Project Falcon")
+    for command in ["pack m memo --limit 1M", "retract m memo --reason x"] { _ = output(command) }
+    too_large = Behavior { path: "/volumes/ACME-VOL003/uploads", response: :status(413) }
+    set_peer_behavior("portal", too_large)
+    expect refusal("deliver m").contains("413")
+    expect output("discard m") == "Discarded 2 volumes.\n"
+
+    set_peer("portal", :ok)
+    for command in ["pack m memo --limit 1M", "pack m two --limit 200", "deliver m"] {
+      _ = output(command)
+    }
+
+    expect Peers.released.size == 5 and not published().contains("Falcon")
+  })
+}
+
+test "whatever fails, a volume that may have been released is never discarded" {
+  with_matter(() => {
+    write_batch("long", "produce,", "One\u{c}Two")
+    write_batch("short", "produce,", "Three")
+    _ = output("pack m long --limit 1M")
+    _ = simulate(() => run_command("deliver m"))
+    for command in ["discard m", "pack m short --limit 1M", "deliver m"] { _ = output(command) }
+    expect published().starts_with(output("show m ACME-VOL001")) and published().contains("Three")
+  })
+}

@@ -37,7 +37,8 @@ pub fn Matter.change<T: Owned, E>(self, work: fn(edit Ledger) -> T fails E) -> T
   outcome
 }
 
-// Deliveries take turns. They have a lock of their own, so that they don't hold up a change.
+// Deliveries take turns, and no volume is discarded during one. They have a lock of their own, so
+// that they don't hold up a mark.
 pub fn Matter.lock_deliveries(self) -> io.Lock { io.lock("{@folder}/delivery.lock") }
 
 // Gives `work` a function that keeps a copy of a text under its digest. The copies share their
