@@ -15,13 +15,21 @@ pub fn deliver(matter: Matter, goal: Goal) {
   if next_due(matter.load(), goal, []) is none { return }
   destination = portal.from_env()
   _turn = matter.lock_deliveries()
-  var screen = Screen(matter, [], :whole_texts), failed = List<Size>()
+  var screen = Screen(matter, [], :whole_texts), failed = List<Size>(), checked = 0
   loop {
     ledger = matter.load()
     at = next_due(ledger, if failed.is_empty() { goal } else { :corrections }, failed) else break
     marks = ledger.all_marks()
     if screen.marks != marks { screen = Screen(matter, marks, :whole_texts) }
-    send(matter, destination, screen, ledger, at) catch e {
+    {
+      // A new volume depends on all those before it, whose retractions may cover its documents.
+      if ledger.state(ledger.volumes[at]) is :packed {
+        for earlier in checked..at { check_history(destination, ledger, earlier) }
+        checked = at
+      }
+
+      send(matter, destination, screen, ledger, at)
+    } catch e {
       Log.line("handover: {ledger.volume_name(at)}: {e}")
       failed.push(at)
     }
@@ -60,7 +68,6 @@ fn send(matter: Matter, portal: Portal, screen: Screen, ledger: Ledger, at: Size
 
   name = ledger.volume_name(at)
   volume = ledger.volumes[at]
-  if at > 0 { check_history(portal, ledger, at - 1) }
   check_history(portal, ledger, at)
 
   screen.check(matter, ledger, volume)

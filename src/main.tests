@@ -222,7 +222,7 @@ test "nothing goes to a portal that lacks the earlier volumes" {
   with_matter(() => {
     for command in [pack_one, "deliver m", pack_two] { _ = output(command) }
     Peers.released = Map()
-    expect refusal("deliver m").contains("disagree about ACME-VOL002")
+    expect refusal("deliver m").contains("disagree about ACME-VOL001")
     expect Peers.uploads.is_empty()
   })
 }
@@ -359,6 +359,17 @@ test "a ledger from before a retraction can't bring the text back" {
     _ = output(retract_prices)
     write_file("m/ledger.json", backup)
     expect refusal("retract m mail --reason x").contains("disagree about ACME-VOL001")
+    expect not published().contains("Widgets")
+  })
+}
+
+test "a ledger from before a retraction can't release a duplicate of the text" {
+  with_matter(() => {
+    for command in [pack_one, "deliver m", pack_two] { _ = output(command) }
+    backup = read_file("m/ledger.json") else panic("init wrote it")
+    _ = output(retract_prices)
+    write_file("m/ledger.json", backup)
+    expect refusal("deliver m").contains("disagree about ACME-VOL001")
     expect not published().contains("Widgets")
   })
 }
