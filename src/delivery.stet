@@ -60,11 +60,15 @@ fn send(matter: Matter, portal: Portal, screen: Screen, ledger: Ledger, at: Size
     any Portal.verify(_, verified, bytes) returned digest {
       verified == name
         and digest == release.sha256
-        and any Matter.render(_, _, _) returned text { text.bytes == bytes }
+        and any Matter.render(_, _, rendered) returned text {
+          rendered == ledger.volumes[at] and text.bytes == bytes
+        }
     }
   }
 
-  claim before Portal.release(_, _, _) { Screen.check returned _ }
+  claim before Portal.release(_, _, _) {
+    any Screen.check(_, _, _, screened) returned _ { screened == ledger.volumes[at] }
+  }
 
   name = ledger.volume_name(at)
   volume = ledger.volumes[at]

@@ -89,6 +89,8 @@ fn is_new(family: [Entry], packed: Map<Text, Entry>) -> Bool {
 
 fn bundle(ledger: Ledger, family: [Entry]) -> Bundle {
   var whole = Bundle(or_placeholder(ledger, family[0]))
+
+  // allow(slow-guard): the search for a parent usually stops at the first entry, the email.
   for attachment in family[1..] { whole.attach(or_placeholder(ledger, attachment)) }
   whole
 }

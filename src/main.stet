@@ -12,10 +12,14 @@ import ./delivery
 import ./intake
 import ./ledger { Ledger, Prefix }
 import ./matter { Matter }
+import ./portal { Portal }
 import ./reports
 import ./retraction
 import ./review { Filled }
 import ./screening { Policy }
+
+// Every release goes through `send`, whose claims say what has to come first.
+claim never uses Portal.release except [delivery.send]
 
 // Numbers a lawsuit's documents, and delivers them to the other side's portal in volumes.
 type Command =
