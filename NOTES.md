@@ -1,9 +1,14 @@
 # Notes
 
 ## Open questions
-- **Which portal?** SPEC.md names no API, so this program defines a small one.
+- **Which portal?** SPEC.md names no API, so README.md defines a small one. The rules below rely on
+  the portal hiding an upload until it's released, and refusing an older revision.
 - **What counts as "the text of a document marked withheld"?** Taken to be the document, its
-  duplicates, and any other document that quotes all of it.
+  duplicates, and any document that has all of its words in order. An excerpt or a paraphrase isn't
+  found, apart from an email's whole body, so those are still the reviewers' job.
+- **Can a decision to withhold be reversed,** say by a court? SPEC.md doesn't say, so it can't, even
+  before delivery. Producing the document under new numbers would fit the rules.
+- **What if a family is larger than the limit?** The batch is refused, with the size that it needs.
 
 ## Rules that must always hold
 1. Released page numbers run from 1 without gaps.
@@ -12,4 +17,27 @@
 4. A volume is never released while it contains the text of a document marked withheld.
 5. A volume is released only after the portal's copy has been read back and found identical.
 6. No volume is larger than its size limit, even after a retraction.
-7. Once a retraction reports success, the other side can read neither the document nor its duplicates.
+7. Once a retraction reports success, no released volume has the document or its duplicates.
+
+## Other rules
+- A page has 56 lines of 80 characters. A form feed starts a new one, and an empty document gets one.
+- Page numbers have eight digits. A batch that would run past them is refused.
+- Families are numbered in the order of review.csv, and each batch starts a new volume.
+- In a limit, K is 1,000 bytes and M is 1,000,000. A very short page counts as long as a notice.
+- A document that's withheld when it's packed gets one sheet. One that's retracted keeps all of its.
+- Withholding or retracting an email leaves its attachments alone, and the other way round.
+- Duplicates differ only in spacing and line breaks. Blank documents aren't duplicates of each other.
+- If duplicates have different decisions, `withhold` wins, even in a later batch. A copy that's
+  already released is then retracted by the next `deliver`.
+- Quotations are matched by whole words, ignoring case and punctuation. An email's body is what
+  follows a first paragraph with a From: line, and counts by itself if it has at least four words.
+- Packing a batch again adds only its new families and its new decisions to withhold. An id whose
+  text or parent has changed is refused, and so is a new attachment for a numbered email.
+- Links in a batch's folder aren't followed.
+- A release that was asked for and not confirmed may have happened, or may yet. So its volume can't
+  be discarded, and `retract` finishes or corrects it as if it were out.
+- A retraction stands even if the portal is down. `status` says RETRACTION NOT SENT, or that the
+  release isn't confirmed, until a `deliver` gets through.
+- `discard` frees numbers that were never offered for release, and keeps every decision to withhold.
+- The index and the log cover every packed volume, released or not, and aren't sent to the portal.
+  Their dates are in UTC.
