@@ -10,9 +10,14 @@ pub fn split(text: Str) -> List<Text> {
   claim result.size >= 1
 
   var pages = List<Text>()
-  for section in text.split('\u{c}') {
-    if section.is_blank() { continue }
-    rows = section.lines().flat_map(line => wrap(line))
+  sections = text.split('\u{c}').list()
+  for at, section in sections {
+    // A form feed at the very end starts no new page.
+    if at == sections.size - 1 and section is "" | "\n" | "\r\n" { break }
+
+    // `lines` would drop a U+FEFF at the start.
+    lines = section.trim_suffix("\n").split('\n').list()
+    rows = lines.flat_map(line => wrap(line.trim_suffix("\r")))
     for page in rows.chunks(lines_per_page) { pages.push(page.join("\n") + "\n") }
   }
 

@@ -1,12 +1,23 @@
-test "an empty document has one page" { expect split(each("", " \n", "\u{c}")) == [""] }
+test "an empty document has one page" { expect split(each("", "\n")) == [""] }
+
+test "blank pages are kept" {
+  expect split(each(" ", " \n")) == [" \n"]
+  expect split("\u{c}") == ["\n"]
+  expect split("a\u{c}\u{c}b") == ["a\n", "\n", "b\n"]
+}
 
 test "a page holds 56 lines" {
   expect split("a\n".repeat(56)) == ["a\n".repeat(56)]
   expect split("a\r\n".repeat(57)) == ["a\n".repeat(56), "a\n"]
 }
 
-test "a form feed ends a page, and makes no blank one" {
+test "a form feed ends a page, and a last one starts no other" {
   expect split("a\u{c}b\n\u{c}\n") == ["a\n", "b\n"]
+}
+
+test "a U+FEFF at the top of a page is kept" {
+  expect split("\u{feff}") == ["\u{feff}\n"]
+  expect split("a\u{c}\u{feff}b") == ["a\n", "\u{feff}b\n"]
 }
 
 test "a long line breaks after a space, or else after 80 characters" {
