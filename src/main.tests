@@ -140,6 +140,22 @@ test "a family that's over the limit is refused" {
   })
 }
 
+table LedgerDamage | good: Str         | bad: Str {
+  size             | `"bytes":157`     | `"bytes":1`
+  parent           | `"parent":"mail"` | `"parent":"nobody"`
+}
+
+test "a volume whose record is damaged isn't sent" {
+  damage = each(LedgerDamage.all)
+  with_matter(() => {
+    _ = output(pack_one)
+    saved = read_file("m/ledger.json") else panic("init wrote it")
+    write_file("m/ledger.json", saved.replace(damage.good, damage.bad))
+    expect refusal("deliver m").contains("the ledger is damaged")
+    expect Peers.uploads.is_empty() and published() == ""
+  })
+}
+
 test "a damaged copy is noticed, and packing again mends it" {
   with_matter(() => {
     _ = output(pack_one)

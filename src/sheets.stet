@@ -1,4 +1,5 @@
 // Lays out a volume as the other side sees it: numbered sheets, each ended by a form feed.
+import error
 import ./ledger { Document, Ledger, PageNumber, Volume }
 import ./packing { Entry, PageCount }
 import ./pages
@@ -38,12 +39,14 @@ pub fn render(ledger: Ledger, volume: Volume, texts: Map<Text, Text>) -> Text {
   first_pages = Map.of(volume.documents, document => (document.entry.id, document.first_page))
   var output = ""
   for document in volume.documents {
-    parent = document.entry.parent.map(id => first_pages.get(id) else panic("a family is whole"))
+    parent = document.entry.parent.map(
+      id => first_pages.get(id) else fail damaged("an attachment has lost its email")
+    )
     for sheet in sheets_of(ledger, document, parent, texts) { output.add(print(ledger, sheet)) }
   }
 
   if output.size > volume.documents.sum(document => document.entry.bytes) {
-    panic("a volume fits the room that was measured for it")
+    fail damaged("a volume is larger than it was measured to be")
   }
 
   output
@@ -56,10 +59,13 @@ fn sheets_of(
   texts: Map<Text, Text>,
 ) -> List<Sheet> {
   // Each of the document's numbers is on one sheet, whether or not it's withheld.
-  claim result.size == document.entry.page_count
-  claim every at, sheet in result { sheet.page == document.first_page + at }
+  claim if succeeds { result.size == document.entry.page_count }
+  claim if succeeds {
+    every at, sheet in result { sheet.page == document.first_page + at }
+  }
+
   claim if ledger.marks.has(document.entry.fingerprint) {
-    every sheet in result {
+    succeeds and every sheet in result {
       sheet.body == withheld_notice or sheet.body == retracted_notice
     }
   }
@@ -81,6 +87,11 @@ fn bodies_of(ledger: Ledger, entry: Entry, texts: Map<Text, Text>) -> List<Text>
 
   bodies =
     pages.split(texts.get(entry.digest) else panic("the caller has read every produced text"))
-  if bodies.size != entry.page_count { panic("a text splits as it did when it was numbered") }
+  if bodies.size != entry.page_count {
+    fail damaged("document {entry.id} has the wrong page count")
+  }
+
   bodies
 }
+
+fn damaged(problem: LogLine) -> error.Error { error.other("the ledger is damaged: {problem}") }

@@ -33,3 +33,10 @@ test "a document fits its room, before and after it's retracted" (parts: List<Te
   ledger.withhold("a", samples.mark("a"))
   expect render(ledger, ledger.volumes[0], Map()).size <= extent.bytes
 }
+
+test "a text that doesn't fill its numbered pages is refused" {
+  ledger = samples.two_volumes()
+  expect render(ledger, ledger.volumes[1], Map.of_pairs([("b", "one page")])) fails error.Error {
+    ..,
+  }
+}
