@@ -20,7 +20,7 @@
 7. Once a retraction reports success, no released volume has the document or its duplicates.
 
 ## Other rules
-- A page has 56 lines of 80 characters. A form feed starts a new one, and an empty document gets one.
+- A page has 56 lines of 80 characters. A form feed starts a new one, and blank pages are kept.
 - Page numbers have eight digits. A batch that would run past them is refused.
 - Families are numbered in the order of review.csv, and each batch starts a new volume.
 - In a limit, K is 1,000 bytes and M is 1,000,000. A very short page counts as long as a notice.

@@ -7,7 +7,7 @@ withheld, and can later retract a document and its duplicates without renumberin
 `stet build` writes the program to tmp/main. Then, with the stand-in portal in demo/:
 
 ```sh
-python3 demo/portal.py 8470 &
+python3 demo/portal.py 8470 & sleep 1
 export PORTAL_URL=http://127.0.0.1:8470 PORTAL_TOKEN=demo
 
 tmp/main init tmp/acme --prefix ACME            # start a matter, in a folder of its own
