@@ -81,7 +81,7 @@ fn send(matter: Matter, portal: Portal, screen: Screen, ledger: Ledger, at: Size
 
   // This is saved first, since a release whose reply is lost may still take effect.
   offered = matter.change((edit now) => {
-    if now.marks == ledger.marks { some(now.offer(at, sha256)) } else { none }
+    if is_current(ledger, now, at) { some(now.offer(at, sha256)) } else { none }
   })
 
   revision = offered else return
@@ -107,10 +107,19 @@ fn release_if_current(
   claim before Portal.release(_, _, _) { (old now).marks == screened.marks }
   claim before Ledger.confirm(_, _) { Portal.release returned _ }
 
-  if now.marks != screened.marks { return }
+  if not is_current(screened, now, at) { return }
   portal.release(name, release)
   now.confirm(at)
   Console.print(reports.volume_line(now, at))
+}
+
+// Returns whether a volume that was built from `screened` may still go out. Besides new marks,
+// someone may have put back a backup of the ledger.
+fn is_current(screened: Ledger, now: Ledger, at: Size) -> Bool {
+  now.marks == screened.marks
+    and at < now.volumes.size
+    and now.volumes[..at] == screened.volumes[..at]
+    and now.volumes[at].documents == screened.volumes[at].documents
 }
 
 // With the wrong portal, or a ledger from an old backup, going on could leave a gap, reuse numbers

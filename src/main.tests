@@ -253,6 +253,23 @@ test "a ledger from an old backup can't reuse released numbers" {
   })
 }
 
+test "a volume isn't released if a backup without it is put back during its upload" {
+  with_matter(() => {
+    backup = read_file("m/ledger.json") else panic("init wrote it")
+    write_batch("memo", "produce,", "Project Falcon")
+    _ = output("pack m memo --limit 1M")
+    Peers.upload_ms = 10_000
+    _ = tasks.all(
+      () => output("deliver m"),
+      () => {
+        _ = tasks.sleep(5s)
+        write_file("m/ledger.json", backup)
+      },
+    )
+    expect published() == ""
+  })
+}
+
 test "a quotation that got past packing is stopped before it's uploaded" {
   with_matter(() => {
     write_batch("extract", "produce,", "Widgets cost 7")
