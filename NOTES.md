@@ -31,6 +31,8 @@
   already released is then retracted by the next `deliver`.
 - Quotations are matched by whole words, ignoring case and punctuation. An email's body is what
   follows a first paragraph with a From: line, and counts by itself if it has at least four words.
+- A row with no space is cut after 80 characters, which can make two words of one. So both texts are
+  read as they're written and as their sheets show them. Headings, notices and stamps aren't searched.
 - Packing a batch again adds only its new families and its new decisions to withhold. An id whose
   text or parent has changed is refused, and so is a new attachment for a numbered email.
 - Links in a batch's folder aren't followed.

@@ -195,6 +195,15 @@ test "a document that quotes a withheld one is refused, or withheld too" {
   })
 }
 
+test "a quotation that only the sheet's line break sets apart is refused" {
+  with_matter(() => {
+    write_batch("plan", "withhold,privileged", "secret plan")
+    write_batch("glued", "produce,", "{"x".repeat(80)}secret plan")
+    _ = output("pack m plan --limit 1M")
+    expect refusal("pack m glued --limit 1M").contains("glued quotes plan")
+  })
+}
+
 test "a document that shares only a withheld email's body can be kept" {
   with_matter(() => {
     write_batch("private", "withhold,privileged", "From: ann\nTo: counsel\n\nCall me when you can.")

@@ -25,6 +25,17 @@ pub fn split(text: Str) -> List<Text> {
   pages
 }
 
+// Returns false only if every row of the text's pages ends at a space or at the end of a line.
+pub fn may_cut_a_word(text: Str) -> Bool {
+  var run = 0
+  for byte in text.bytes {
+    run = if byte is ' ' | '\n' { 0 } else { run + 1 }
+    if run > columns { return true }
+  }
+
+  false
+}
+
 // Breaks a long line after a space where it can, and keeps every character.
 fn wrap(line: Str) -> List<Str> {
   var rows = List<Str>(), rest = line

@@ -15,6 +15,23 @@ test "part of a word or of a text isn't a quotation" {
   expect not quotes("Anything", " \n")
 }
 
+test "a quotation is found where a sheet's line break sets it apart" {
+  full_row = each("x".repeat(80), "x".repeat(160), "{"é".repeat(79)}x")
+  expect quotes("{full_row}secret plan", "secret plan")
+  expect quotes("{"x".repeat(68)}\tsecret\tplans", "secret plan")
+  expect quotes("{"a\n".repeat(55)}{full_row}secret plan", "secret plan")
+  expect not quotes("x{full_row}secret plan", "secret plan")
+}
+
+test "a quotation is found where a sheet's line break cuts one of its words" {
+  expect quotes("{"-".repeat(77)}secret plan", "secret plan")
+
+  // The withheld text's own sheet would cut its long word in the same place.
+  withheld = "key {"k".repeat(100)}"
+  expect quotes("{"x".repeat(80)}{withheld}", withheld)
+  expect quotes("key\n{"k".repeat(80)}\n{"k".repeat(20)}", withheld)
+}
+
 test "an email's body counts by itself, unless it's only a few words" {
   email = "From: ann\r\nTo: bob\r\n\r\nSettle at two million."
   expect quotes("> Settle at two million.", email, :email_bodies_too)
@@ -37,5 +54,30 @@ test "it agrees with a plain search" (text: List<Word>, withheld: List<List<Word
   match Finder(wanted).quoted_by(spell(text, "\n> ")) {
     some(id) => expect quoted.has(id)
     none => expect quoted.is_empty()
+  }
+}
+
+// Fillers of these widths put the end of a row before, inside and after the letters that follow.
+type Width = Int where 76 <= it <= 82
+type Piece = letters(Word) | filler(Width) | space | dash | line_feed | form_feed
+
+fn Piece.text(self) -> Text {
+  match self {
+    :letters(word) => word.name
+    :filler(width) => "x".repeat(width)
+    :space => " "
+    :dash => "-"
+    :line_feed => "\n"
+    :form_feed => "\u{c}"
+  }
+}
+
+fn shows(text: Str, word: Word) -> Bool { text.split_in(ascii_set(" -\n\u{c}")).has(word.name) }
+
+test "a word is found just when the text or its sheets show it" (pieces: List<Piece>) {
+  text = pieces.map(piece => piece.text()).join("")
+  for word in Word.all {
+    expect quotes(text, word.name)
+      == (shows(text, word) or pages.split(text).any(page => shows(page, word)))
   }
 }
