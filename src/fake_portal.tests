@@ -7,12 +7,17 @@ import ./portal { Release }
 
 pub data Published { release: Release, text: Text }
 
+// What becomes of a request to release a volume.
+pub type ReleaseFate = answered | refused | reply_lost
+
 pub shared type FakePortal {
   pub uploads: Map<(Text, Text), Text> = Map(),  // by volume and hash
   pub released: Map<Text, Published> = Map(),
+  pub offered: Set<Text> = Set(),        // the volumes that it has been asked to release
   pub secrets: List<Text> = ["Settle"],  // words that no release may have
   pub garbles_uploads: Bool = false,
   pub upload_ms: Int = 0,
+  pub release_fate: ReleaseFate = :answered,
 }
 
 pub FakePortal is Peers {
@@ -42,17 +47,27 @@ pub FakePortal is Peers {
       }
       ["PUT", "volumes", name, "release"] => {
         release = json.try_decode<Release>(request.body) else return FakeResponse { status: 400 }
+        @offered.add(name)
+        failure = FakeResponse { status: 503 }
+        if @release_fate is :refused { return failure }
+        reply = if @release_fate is :reply_lost {
+          failure
+        } else {
+          FakeResponse { body: request.body }
+        }
+
         if @released.get(name) is some(current) {
-          if current.release == release { return FakeResponse { body: request.body } }
+          if current.release == release { return reply }
           if current.release.revision >= release.revision { return FakeResponse { status: 409 } }
         }
 
         text = @uploads.get((name, release.sha256)) else return missing
         expect not @secrets.any(secret => text.contains(secret))
         check_numbers(@released, name, text)
+        check_range(release, text)
         @released[name] = Published { release, text }
         @uploads.retain((key, _) => key.0 != name)
-        FakeResponse { body: request.body }
+        reply
       }
       else => missing
     }
@@ -65,6 +80,12 @@ fn margins(volume: Str) -> List<(Text, Text)> {
     lines = sheet.lines()
     ("{lines[0]}", "{lines[lines.size - 1].trim()}")
   })
+}
+
+fn check_range(release: Release, text: Str) {
+  count = release.last_page - release.first_page + 1
+  expect margins(text).map(sheet => sheet.1)
+    == List.filled_by(count, at => "ACME-{(release.first_page + at).zero_pad(8)}")
 }
 
 fn check_numbers(released: Map<Text, Published>, name: Str, text: Str) {

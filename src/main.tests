@@ -6,7 +6,8 @@ import server/scenarios {
   check_all_or_nothing, check_concurrent, Behavior, set_peer_behavior, Peers, peer_address,
   read_file, run_command, set_peer, write_file,
 }
-import ./fake_portal { FakePortal }
+import ./fake_portal { FakePortal, ReleaseFate }
+import ./model { Model, Paper, Sample }
 import ./texts
 
 with scenarios
@@ -506,5 +507,147 @@ test "whatever fails, a volume that may have been released is never discarded" {
     _ = simulate(() => run_command("deliver m"))
     for command in ["discard m", "pack m short --limit 1M", "deliver m"] { _ = output(command) }
     expect published().starts_with(output("show m ACME-VOL001")) and published().contains("Three")
+  })
+}
+
+// ## Drawn histories
+
+// An attachment belongs to the row above it. One row in four is marked `withhold`.
+data DrawnRow { sample: Sample, is_attached: Bool, votes_to_withhold: (Bool, Bool) }
+type DrawnRows = List<DrawnRow> where 1 <= it.size <= 4
+
+table Limit | bytes: Int {
+  roomy     | 1_000_000
+  middling  | 800
+  tight     | 400
+}
+
+data Packing { rows: DrawnRows, limit: Limit, withholds_quotes: Bool }
+data Retracting { pick: u8, is_by_page: Bool, withholds_quotes: Bool }
+
+type Step =
+  | pack(Packing)
+  | pack_again(batch: u8, Limit)
+  | retract(Retracting)
+  | discard
+  | deliver
+  | deliver_and_retract(Retracting)  // This makes it common to retract what has been released.
+
+data Turn { step: Step, fate: ReleaseFate? }
+type Turns = List<Turn> where it.size <= 10
+
+data History {
+  model: Model = Model {},
+  batches: List<List<List<Paper>>> = [],  // the families of each batch that has been written
+  // what the portal had when a command last said that it was up to date
+  confirmed: List<Text> = [],
+}
+
+fn History.write_batch(edit self, rows: [DrawnRow]) -> Size {
+  folder = "batch{@batches.size}"
+  var families = List<List<Paper>>(), review = copy header
+  for at, row in rows {
+    id = "{folder}-{at}"
+    parent: Text? = if row.is_attached and at > 0 { "{folder}-{at - 1}" } else { none }
+    is_marked = row.votes_to_withhold == (true, true)
+    review.add(
+      "{id},{id},{parent else ""},{if is_marked { "withhold,secret" } else { "produce," }},\n"
+    )
+    write_file("{folder}/{id}", row.sample.text)
+    if parent is none { families.push([]) }
+    families[families.size - 1].push(Paper { id, parent, sample: row.sample, is_marked })
+  }
+
+  write_file("{folder}/review.csv", review)
+  @batches.push(families)
+  @batches.size - 1
+}
+
+fn quotes_option(withholds: Bool) -> Str {
+  if withholds { "--quotes withhold" } else { "" }
+}
+
+fn History.pack(edit self, batch: Size, limit: Limit, withholds_quotes: Bool) {
+  command = "pack m batch{batch} --limit {limit.bytes} {quotes_option(withholds_quotes)}"
+  packed = @model.packed(@batches[batch], limit.bytes, withholds_quotes)
+  if packed is some(next) { @model = next }
+  @run_offline(command, should_succeed: packed is not none)
+}
+
+fn History.retract(edit self, choice: Retracting) {
+  documents = @model.documents()
+  if documents.is_empty() { return }
+  document = documents[Int(choice.pick) % documents.size]
+  name = if choice.is_by_page { model.page_name(document.last_page()) } else { document.paper.id }
+  command = "retract m {name} --reason secret {quotes_option(choice.withholds_quotes)}"
+  @model = @model.marked([Paper { ..document.paper, is_marked: true }], choice.withholds_quotes)
+    else return @run_offline(command, should_succeed: false)
+  @run_releasing(command, volume_count: Peers.offered.size)
+}
+
+fn History.discard(edit self) {
+  @model.volumes.truncate(Peers.offered.size)
+  @run_offline("discard m", should_succeed: true)
+}
+
+fn History.deliver(edit self) {
+  @run_releasing("deliver m", volume_count: @model.volumes.size)
+}
+
+fn portal_contents() -> List<Text> { Peers.released.values().map(volume => volume.text) }
+
+fn History.run_offline(self, command: Str, should_succeed: Bool) {
+  shown = portal_contents()
+  expect run_command(command).exit_code == if should_succeed { 0 } else { 1 }
+  expect portal_contents() == shown
+}
+
+// Runs a command that should bring the first `volume_count` volumes up to date on the portal.
+fn History.run_releasing(edit self, command: Str, volume_count: Size) {
+  shown = portal_contents()
+  due = List.filled_by(volume_count, at => @model.contents(at))
+  should_succeed = Peers.release_fate is :answered or due == @confirmed
+  expect run_command(command).exit_code == if should_succeed { 0 } else { 1 }
+  expect Peers.offered.size <= volume_count
+
+  // Even a command that fails may only release what's due.
+  for at, contents in portal_contents() {
+    expect Peers.released.keys()[at] == "ACME-VOL{(at + 1).zero_pad(3)}"
+    expect contents == due[at] or contents == shown.get(at)
+    expect contents.size <= @model.volumes[at].limit
+  }
+
+  if should_succeed {
+    expect portal_contents() == due
+    @confirmed = due
+  }
+}
+
+fn History.take_step(edit self, step: Step) {
+  match step {
+    :pack(packing) => @pack(@write_batch(packing.rows), packing.limit, packing.withholds_quotes)
+    :pack_again(batch, limit) => @pack(Int(batch) % @batches.size, limit, withholds_quotes: false)
+    :retract(choice) => @retract(choice)
+    :discard => @discard()
+    :deliver => @deliver()
+    :deliver_and_retract(choice) => {
+      @deliver()
+      @retract(choice)
+    }
+  }
+}
+
+test "after any history, the portal shows what a plain model would" (first: Packing, turns: Turns) {
+  set_time_limit(120s)
+  with_matter(() => {
+    var history = History {}
+    history.take_step(:pack(first))
+    for turn in turns {
+      Peers.release_fate = turn.fate else :answered
+      history.take_step(turn.step)
+    }
+
+    Peers.release_fate = :answered
+    history.deliver()
   })
 }

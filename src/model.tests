@@ -1,0 +1,126 @@
+// A slow, plain model of a matter, for the test of drawn histories. It follows SPEC.md and
+// NOTES.md, and shares no code with the program.
+
+// Samples with the same subject are duplicates.
+pub type Subject = price_list | legal_advice | reply_to_advice | forwarded_reply | glued_prices
+
+pub table Sample | subject: Subject | text: Str                        | printed: Str {
+  prices         | :price_list      | "Nuts cost 7.\u{c}Bolts cost 9." | "Nuts cost 7.\u{c}Bolts cost 9."
+  prices_copy    | :price_list      | "Nuts  cost 7.\r\nBolts cost 9." | "Nuts  cost 7.\nBolts cost 9."
+  advice         | :legal_advice    | "Pay them"                       | "Pay them"
+  reply          | :reply_to_advice | "Never!\n> PAY\n> them"          | "Never!\n> PAY\n> them"
+  forward        | :forwarded_reply | "Fwd: never pay them"            | "Fwd: never pay them"
+  glued          | :glued_prices    | glued_text                       | glued_printed
+}
+
+const glued_text: Text = "{"x".repeat(80)}Nuts cost 7. Bolts cost 9."
+const glued_printed: Text = "{"x".repeat(80)}\nNuts cost 7. Bolts cost 9."
+
+table quotes(subject: Subject, quoted: Subject) -> Bool {
+  :reply_to_advice or :forwarded_reply | :legal_advice    => true
+  :forwarded_reply                     | :reply_to_advice => true
+  :glued_prices                        | :price_list      => true
+  _                                    | _                => false
+}
+
+pub data Paper { id: Text, parent: Text?, sample: Sample, is_marked: Bool }
+
+pub data Numbered { paper: Paper, is_placeholder: Bool, first_page: Int }
+
+pub data ModelVolume { documents: List<Numbered>, limit: Int }
+
+pub data Model { volumes: List<ModelVolume> = [], withheld: Set<Subject> = Set() }
+
+const withheld_notice = "[This document has been withheld.]"
+const retracted_notice = "[This page has been retracted.]"
+
+pub fn page_name(page: Int) -> Text { "ACME-{page.zero_pad(8)}" }
+
+fn Numbered.bodies(self) -> List<Text> {
+  if @is_placeholder { return [withheld_notice] }
+  @paper.sample.printed.split('\u{c}').map(body => "{body}")
+}
+
+pub fn Numbered.last_page(self) -> Int { @first_page + @bodies().size - 1 }
+
+// `neighbors` are the documents of the same volume, among which its email has to be.
+fn Numbered.sheets(self, neighbors: [Numbered], is_withheld: Bool) -> List<Text> {
+  var heading = "Document {page_name(@first_page)} to {page_name(@last_page())}"
+  if @paper.parent is some(id) {
+    email = neighbors.first_where(other => other.paper.id == id) else panic("a family was split")
+    heading.add(", attached to {page_name(email.first_page)}")
+  }
+
+  var printed = List<Text>()
+  for at, body in @bodies() {
+    shown: Str = if is_withheld and not @is_placeholder { retracted_notice } else { body }
+    printed.push("{heading}\n\n{shown}\n\n{" ".repeat(67)}{page_name(@first_page + at)}\n\u{c}")
+  }
+
+  printed
+}
+
+// Each sheet needs room for its text or for a notice, whichever is longer.
+fn room(documents: [Numbered]) -> Int {
+  documents.sum(document => {
+    retracted = document.sheets(documents, is_withheld: true)
+    document.sheets(documents, is_withheld: false).sum(sheet => max(sheet.size, retracted[0].size))
+  })
+}
+
+pub fn Model.documents(self) -> List<Numbered> { @volumes.flat_map(volume => volume.documents) }
+
+// Returns what the other side should get as this volume, if it were released now.
+pub fn Model.contents(self, at: Size) -> Text {
+  documents = @volumes[at].documents
+  documents
+    .flat_map(document => {
+      document.sheets(documents, @withheld.has(document.paper.sample.subject))
+    })
+    .join("")
+}
+
+// Returns the matter with these papers' marks made, or none if a quotation stops that.
+pub fn Model.marked(self, papers: [Paper], withholds_quotes: Bool) -> Model? {
+  var withheld = copy @withheld
+  for paper in papers {
+    if paper.is_marked { withheld.add(paper.sample.subject) }
+  }
+
+  for paper in @documents().map(document => document.paper) + papers {
+    subject = paper.sample.subject
+    if not withheld.has(subject) and withheld.any(quoted => quotes(subject, quoted)) {
+      if not withholds_quotes { return none }
+      withheld.add(subject)
+    }
+  }
+
+  Model { ..self, withheld }
+}
+
+// Returns the matter with this batch packed, or none if it's refused.
+pub fn Model.packed(self, families: [List<Paper>], limit: Int, withholds_quotes: Bool) -> Model? {
+  var next = try @marked(families.flat_map(family => family), withholds_quotes)
+  for family in families {
+    if @documents().any(document => document.paper.id == family[0].id) { continue }
+    var documents = List<Numbered>()
+    for paper in family {
+      first_page = ((next.documents() + documents).last()?.last_page() else 0) + 1
+      documents.push(Numbered {
+        paper,
+        is_placeholder: next.withheld.has(paper.sample.subject),
+        first_page,
+      })
+    }
+
+    if room(documents) > limit { return none }
+    last = next.volumes.size - 1
+    if last >= @volumes.size and room(next.volumes[last].documents + documents) <= limit {
+      next.volumes[last].documents.extend(documents)
+    } else {
+      next.volumes.push(ModelVolume { documents, limit })
+    }
+  }
+
+  next
+}
