@@ -9,6 +9,8 @@
 - **Can a decision to withhold be reversed,** say by a court? SPEC.md doesn't say, so it can't, even
   before delivery. Producing the document under new numbers would fit the rules.
 - **What if a family is larger than the limit?** The batch is refused, with the size that it needs.
+- **Should `retract` work without the portal, if nothing has been delivered?** Its marks are saved,
+  but it exits with 1. The ledger may be an old backup, so only the portal can confirm rule 7.
 
 ## Rules that must always hold
 1. Released page numbers run from 1 without gaps.
@@ -40,6 +42,8 @@
   be discarded, and `retract` finishes or corrects it as if it were out.
 - A retraction stands even if the portal is down. `status` says RETRACTION NOT SENT, or that the
   release isn't confirmed, until a `deliver` gets through.
+- `retract` fails if the portal has a volume that the ledger never offered, or if a backup without its
+  marks is put back while it runs.
 - `discard` frees numbers that were never offered for release, and keeps every decision to withhold.
 - The index and the log cover every packed volume, released or not, and aren't sent to the portal.
   Their dates are in UTC.

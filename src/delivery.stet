@@ -7,12 +7,32 @@ import ./reports
 import ./screening { Screen }
 
 // Whether to send volumes for the first time, or only to put right those that may be out already.
-pub type Goal = everything | corrections
+type Goal = everything | corrections
 
-// Sends the volumes that are due. After a failure it starts no new volume, but it goes on with the
-// corrections, since each one takes confidential text away.
-pub fn deliver(matter: Matter, goal: Goal) {
-  if next_due(matter.load(), goal, []) is none { return }
+pub fn deliver(matter: Matter) { _ = send_due(matter, :everything) }
+
+// Takes all that `marked` withholds out of the volumes that may have been released.
+pub fn correct(matter: Matter, marked: Ledger) {
+  settled = send_due(matter, :corrections)
+  if not settled.has_marks_of(marked) {
+    fail error.other("the ledger was replaced, so retract again")
+  }
+
+  // A ledger from an old backup doesn't know of every release. Volumes go out in order, so one
+  // question is enough. A delivery that's running now would have saved its offer first.
+  next = settled.offered_count()
+  name = settled.volume_name(next)
+  if portal.from_env().current_release(name) is not none and matter.load().offered_count() <= next {
+    fail disagreement(name)
+  }
+}
+
+// Sends the volumes that are due, and returns a ledger that has none left. After a failure it
+// starts no new volume, but it goes on with the corrections, since each one takes confidential text
+// away.
+fn send_due(matter: Matter, goal: Goal) -> Ledger {
+  var ledger = matter.load()
+  if next_due(ledger, goal, []) is none { return ledger }
   destination = portal.from_env()
   _turn = matter.lock_deliveries()
   var screen = Screen(matter, [], :whole_texts), failed = List<Size>(), checked = 0
@@ -36,6 +56,7 @@ pub fn deliver(matter: Matter, goal: Goal) {
   }
 
   if not failed.is_empty() { fail error.other("the portal didn't confirm every release") }
+  ledger
 }
 
 fn next_due(ledger: Ledger, goal: Goal, skipped: [Size]) -> Size? {
@@ -126,11 +147,13 @@ fn is_current(screened: Ledger, now: Ledger, at: Size) -> Bool {
 // or bring back a retracted document.
 fn check_history(portal: Portal, ledger: Ledger, at: Size) {
   name = ledger.volume_name(at)
-  if not accounts_for(ledger.volumes[at], portal.current_release(name)) {
-    fail error.other(
-      "the portal and the ledger disagree about {name}: is this the right portal, and the latest ledger?"
-    )
-  }
+  if not accounts_for(ledger.volumes[at], portal.current_release(name)) { fail disagreement(name) }
+}
+
+fn disagreement(volume: Str) -> error.Error {
+  error.other(
+    "the portal and the ledger disagree about {volume}: is this the right portal, and the latest ledger?"
+  )
 }
 
 fn accounts_for(volume: Volume, current: Release?) -> Bool {

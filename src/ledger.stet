@@ -128,6 +128,13 @@ pub fn Ledger.discard_unoffered(edit self) {
   while @volumes.last() is some(volume) and volume.revisions.is_empty() { _ = @volumes.pop() }
 }
 
+// The volumes that have been offered for release come before all the others.
+pub fn Ledger.offered_count(self) -> Size { @volumes.count(volume => volume.revisions.size > 0) }
+
+pub fn Ledger.has_marks_of(self, earlier: Ledger) -> Bool {
+  earlier.marks.all((fingerprint, _) => @marks.has(fingerprint))
+}
+
 pub fn Ledger.all_marks(self) -> List<Mark> { @marks.values().flat_map(marks => marks) }
 
 pub fn Ledger.is_withheld(self, entry: Entry) -> Bool { @marks.has(entry.fingerprint) }

@@ -70,20 +70,22 @@ SizeLimit is FromText {
   }
 }
 
-fn change_and_report<E>(matter: Matter, work: fn(edit Ledger) fails E) {
-  lines = matter.change((edit ledger) => {
+// Returns the ledger as it was saved.
+fn change_and_report<E>(matter: Matter, work: fn(edit Ledger) fails E) -> Ledger {
+  (lines, saved) = matter.change((edit ledger) => {
     was = copy ledger
     work(edit ledger)
-    reports.changes(was, ledger)
+    (reports.changes(was, ledger), ledger)
   })
 
   if lines.is_empty() { Console.print("Nothing is new.") }
   for line in lines { Console.print(printf.replace_control_chars(line)) }
+  saved
 }
 
 fn pack(matter: Matter, batch: Path, options: PackOptions) {
   folder = io.Folder.open_to_read(batch)
-  change_and_report(matter, (edit ledger) => {
+  _ = change_and_report(matter, (edit ledger) => {
     intake.take_batch(matter, edit ledger, folder, options.limit.bytes, options.quotes)
   })
 }
@@ -110,17 +112,17 @@ fn discard(matter: Matter) {
 }
 
 fn deliver(matter: Matter) {
-  delivery.deliver(matter, :everything)
+  delivery.deliver(matter)
   Console.print("Every volume is released.")
 }
 
 // The marks are saved first, so they stand even if the portal can't be reached.
 fn retract(matter: Matter, names: [Text], options: RetractOptions) {
-  change_and_report(matter, (edit ledger) => {
+  marked = change_and_report(matter, (edit ledger) => {
     retraction.mark(matter, edit ledger, names, options.reason, options.quotes)
   })
 
-  delivery.deliver(matter, :corrections) catch e {
+  delivery.correct(matter, marked) catch e {
     fail error.other("the retraction is saved, but the text may be readable until you deliver: {e}")
   }
 

@@ -417,6 +417,63 @@ test "a ledger from before a retraction can't release a duplicate of the text" {
   })
 }
 
+test "a ledger from before a release can't say that a retraction is done" {
+  is_packed_in_backup = each(true, false)
+  with_matter(() => {
+    for command in [pack_one, "deliver m"] { _ = output(command) }
+    if is_packed_in_backup { _ = output(pack_two) }
+    backup = read_file("m/ledger.json") else panic("init wrote it")
+    for command in [pack_two, "deliver m"] { _ = output(command) }
+    write_file("m/ledger.json", backup)
+    expect refusal(retract_prices).contains("disagree about ACME-VOL003")
+    expect published().count("Widgets") == 1
+  })
+}
+
+test "a retraction that a backup undoes before it's sent isn't reported as done" {
+  with_both_released(() => {
+    backup = read_file("m/ledger.json") else panic("init wrote it")
+    Peers.upload_ms = 10_000
+    _ = tasks.all(
+      () => {
+        expect refusal(retract_prices).contains("the ledger was replaced")
+      },
+      () => {
+        _ = tasks.sleep(5s)
+        write_file("m/ledger.json", backup)
+      },
+    )
+    expect published().count("Widgets") == 2
+  })
+}
+
+test "a retraction before delivery stands, but isn't reported as done, if the portal is down" {
+  with_matter(() => {
+    _ = output(pack_one)
+    set_peer("portal", :status(503))
+    expect refusal(retract_prices).contains("the retraction is saved")
+    set_peer("portal", :ok)
+    _ = output("deliver m")
+    expect Peers.released.size == 2 and not published().contains("cost")
+  })
+}
+
+test "a retraction isn't alarmed by a release that's made while it asks the portal" {
+  with_matter(() => {
+    _ = output(pack_one)
+    set_peer("portal", :slow(10s))
+    _ = tasks.all(
+      () => output(retract_prices),
+      () => {
+        _ = tasks.sleep(5s)
+        set_peer("portal", :ok)
+        output("deliver m")
+      },
+    )
+    expect Peers.released.size == 2 and not published().contains("cost")
+  })
+}
+
 test "a document that's retracted while its volume is uploading is never released" {
   with_matter(() => {
     _ = output(pack_one)
