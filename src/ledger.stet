@@ -40,6 +40,31 @@ pub type Volume {
   claim every at in 1..@documents.size {
     @documents[at].first_page == @documents[at - 1].last_page + 1
   }
+  // No attachment is ever apart from its email.
+  claim has_whole_families(@documents)
+
+// Returns whether each attachment's email is among the documents. Every load of a ledger runs this,
+// so it looks first where the answer usually is: just before the attachment.
+fn has_whole_families(documents: [Document]) -> Bool {
+  claim result == every document in documents { has_email_among(document, documents) }
+
+  for at, document in documents {
+    invariant every earlier in documents[..at] { has_email_among(earlier, documents) }
+
+    parent = document.entry.parent else continue
+    is_found = (at > 0 and documents[at - 1].entry.parent == parent)
+      or documents[..at].find_last_where(other => other.entry.id == parent) is not none
+      or documents[at..].any(other => other.entry.id == parent)
+    if not is_found { return false }
+  }
+
+  true
+}
+
+pub spec fn has_email_among(document: Document, documents: [Document]) -> Bool {
+  document.entry.parent is none
+    or any other in documents { document.entry.parent == other.entry.id }
+}
 
 pub fn Volume.first_page(self) -> PageNumber { @documents[0].first_page }
 pub fn Volume.last_page(self) -> PageNumber { @documents[@documents.size - 1].last_page }
@@ -50,11 +75,19 @@ fn number(bundle: Bundle, start: Int) -> Volume {
   claim if succeeds { result.first_page() == start and holds(result, bundle) }
 
   var documents = List<Document>(), next = start
-  for entry in bundle.entries {
+  for at, entry in bundle.entries {
+    invariant documents.map(document => document.entry) == bundle.entries[..at]
+
     first_page = PageNumber.of(next) else fail OutOfNumbers {}
     last_page = PageNumber.of(first_page + entry.page_count - 1) else fail OutOfNumbers {}
     documents.push(Document { entry, first_page, last_page })
     next = last_page + 1
+  }
+
+  prove documents.size == bundle.entries.size
+  prove every at in 0..documents.size { documents[at].entry == bundle.entries[at] }
+  prove every at in 0..documents.size { has_email_among(documents[at], documents) } by {
+    prove packing.has_parent_among(bundle.entries[at], bundle.entries)
   }
 
   Volume { documents, revisions: [], confirmed: 0 }
