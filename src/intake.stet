@@ -1,4 +1,6 @@
 // Takes a batch of reviewed documents into a matter, and packs the new ones into volumes.
+part proofs/intake
+
 import error
 import io
 import ./ledger { Ledger, Mark }
@@ -18,35 +20,157 @@ pub fn take_batch(
   limit: Int,
   policy: Policy,
 ) {
+  // No row is lost, and nor is its parent or a decision to withhold it.
+  claim if succeeds {
+    any review.families(_) returned rows {
+      every family in rows {
+        every row in family { is_recorded(ledger, row) }
+      }
+    }
+  }
+
+  // A new id is numbered as often as it's listed, which is once, and nothing else is numbered.
+  claim if succeeds {
+    any review.families(_) returned rows {
+      every id: Text {
+        ledger.times_numbered(id)
+          == if (old ledger).times_numbered(id) > 0 {
+            (old ledger).times_numbered(id)
+          } else {
+            review.times_listed(rows, id)
+          }
+      }
+    }
+  }
+
+  // Each new volume is within the limit.
+  claim if succeeds {
+    every at in (old ledger).volumes.size..ledger.volumes.size {
+      ledger.volumes[at].room() <= limit
+    }
+  }
+
   was = copy ledger
   rows = review.families(batch.read_text("review.csv"))
-  families = matter.store_texts(store => rows.map(family => family.map(row => {
-    text = read_document(batch, row.file)
-    store(text)
-    entry = describe(was, row, text)
-    if row.decision is :withhold {
-      ledger.withhold(entry.fingerprint, Mark(entry, row.reason, Clock.now()))
-    }
-
-    entry
-  })))
+  families = read_families(matter, was, batch, rows)
+  proof described_as_listed(rows, families)
 
   // Every mark comes before any number, since a withheld document takes only one page.
-  packed = Map.of(was.entries(), entry => (entry.id, entry))
-  new_families = families.filter(family => is_new(family, packed))
+  make_marks(edit ledger, rows, families)
+  new_families = not_yet_numbered(was, families)
   screening.settle_quotes(matter, was, edit ledger, policy, new_families.flat_map(family => family))
+  add_volumes(edit ledger, new_families, limit)
+}
 
-  volumes = packing.pack(new_families.map(family => bundle(ledger, family)), limit) catch e {
+// The row's document has its numbers and its parent, and is withheld if the row says so.
+spec fn is_recorded(ledger: Ledger, row: Row) -> Bool {
+  any entry in ledger.numbered() {
+    entry.id == row.id
+      and entry.parent == row.parent
+      and (row.decision is :produce or ledger.marks.has(entry.fingerprint))
+  }
+}
+
+// Keeps a copy of each row's text, and returns the rows' entries.
+fn read_families(
+  matter: Matter,
+  ledger: Ledger,
+  batch: io.Folder,
+  rows: [List<Row>],
+) -> List<List<Entry>> {
+  claim if succeeds { are_described(rows, result) }
+
+  matter.store_texts(store => rows.map(family => family.map(row => {
+    text = read_document(batch, row.file)
+    store(text)
+    describe(ledger, row, text)
+  })))
+}
+
+fn make_marks(edit ledger: Ledger, rows: [List<Row>], families: [List<Entry>]) {
+  proved require are_described(rows, families)
+  claim ledger.volumes == old ledger.volumes
+  claim every at, family in rows {
+    every place, row in family {
+      row.decision is :produce or ledger.marks.has(families[at][place].fingerprint)
+    }
+  }
+
+  for at, family in rows {
+    for place, row in family {
+      entry = families[at][place]
+      if row.decision is :withhold {
+        ledger.withhold(entry.fingerprint, Mark(entry, row.reason, Clock.now()))
+      }
+    }
+  }
+}
+
+fn not_yet_numbered(ledger: Ledger, families: [List<Entry>]) -> List<List<Entry>> {
+  claim if succeeds {
+    every family in families {
+      result.has(family) or every entry in family { has_entry(ledger, entry) }
+    }
+  }
+
+  claim if succeeds {
+    every id: Text {
+      times_in(result, id) == if ledger.times_numbered(id) > 0 { 0 } else { times_in(families, id) }
+    }
+  }
+
+  packed = Map.of(ledger.entries(), entry => (entry.id, entry))
+  prove every id: Text { packed.has(id) == (ledger.times_numbered(id) > 0) }
+  var new_families = List<List<Entry>>()
+  for at, family in families {
+    invariant every id: Text {
+      times_in(new_families, id) == if packed.has(id) { 0 } else { times_in(families[..at], id) }
+    }
+
+    if is_new(family, packed) { new_families.push(family) }
+  }
+
+  new_families
+}
+
+fn add_volumes(edit ledger: Ledger, families: [List<Entry>], limit: Int) {
+  claim identical(ledger.marks, old ledger.marks)
+    and (old ledger).volumes.is_prefix_of(ledger.volumes)
+  claim if succeeds {
+    every family in families {
+      every entry in family { has_entry(ledger, entry) }
+    }
+  }
+
+  claim if succeeds {
+    every id: Text {
+      ledger.times_numbered(id) == (old ledger).times_numbered(id) + times_in(families, id)
+    }
+  }
+
+  claim if succeeds {
+    every at in (old ledger).volumes.size..ledger.volumes.size {
+      ledger.volumes[at].room() <= limit
+    }
+  }
+
+  bundles = families.map(family => bundle(ledger, family))
+  volumes = packing.pack(bundles, limit) catch e {
     fail error.other(
       "document {e.id} and its attachments need {e.bytes} bytes, over the limit of {limit}"
     )
   }
 
-  for volume in volumes {
+  for at, volume in volumes {
+    invariant ledger.numbered() == (old ledger).numbered() + packing.entries_of(volumes[..at])
+
     ledger.add_volume(volume) catch _ {
       fail error.other("this matter has run out of page numbers")
     }
   }
+
+  prove ledger.numbered() == (old ledger).numbered() + packing.entries_of(bundles)
+  proof bundles_hold(families, bundles)
 }
 
 fn read_document(batch: io.Folder, file: Str) -> Text {
@@ -73,10 +197,20 @@ fn describe(ledger: Ledger, row: Row, text: Str) -> Entry {
 
 // Fails unless the family is all new, or all packed already just as it is now.
 fn is_new(family: [Entry], packed: Map<Text, Entry>) -> Bool {
+  claim if succeeds {
+    every entry in family {
+      if packed.get(entry.id) is some(earlier) {
+        not result and is_same_document(earlier, entry)
+      } else {
+        result
+      }
+    }
+  }
+
   head = family[0].id
   for entry in family {
     if packed.get(entry.id) is some(earlier) {
-      if earlier.digest != entry.digest or earlier.parent != entry.parent {
+      if not is_same_document(earlier, entry) or not packed.has(head) {
         fail error.other("document {entry.id} is already numbered, with another text or parent")
       }
     } else if packed.has(head) {
@@ -87,7 +221,13 @@ fn is_new(family: [Entry], packed: Map<Text, Entry>) -> Bool {
   not packed.has(head)
 }
 
+fn is_same_document(a: Entry, b: Entry) -> Bool {
+  a.id == b.id and a.parent == b.parent and a.digest == b.digest and a.fingerprint == b.fingerprint
+}
+
 fn bundle(ledger: Ledger, family: [Entry]) -> Bundle {
+  claim are_same_documents(result.entries, family)
+
   var whole = Bundle(or_placeholder(ledger, family[0]))
 
   // allow(slow-guard): the search for a parent usually stops at the first entry, the email.

@@ -49,8 +49,6 @@ fn has_whole_families(documents: [Document]) -> Bool {
   claim result == every document in documents { has_email_among(document, documents) }
 
   for at, document in documents {
-    invariant every earlier in documents[..at] { has_email_among(earlier, documents) }
-
     parent = document.entry.parent else continue
     is_found = (at > 0 and documents[at - 1].entry.parent == parent)
       or documents[..at].find_last_where(other => other.entry.id == parent) is not none
@@ -69,6 +67,9 @@ pub spec fn has_email_among(document: Document, documents: [Document]) -> Bool {
 pub fn Volume.first_page(self) -> PageNumber { @documents[0].first_page }
 pub fn Volume.last_page(self) -> PageNumber { @documents[@documents.size - 1].last_page }
 
+// The most bytes that the volume can take up, whatever is retracted.
+pub spec fn Volume.room(self) -> Int { @documents.sum(document => document.entry.bytes) }
+
 pub data OutOfNumbers {}
 
 fn number(bundle: Bundle, start: Int) -> Volume {
@@ -84,11 +85,7 @@ fn number(bundle: Bundle, start: Int) -> Volume {
     next = last_page + 1
   }
 
-  prove documents.size == bundle.entries.size
-  prove every at in 0..documents.size { documents[at].entry == bundle.entries[at] }
-  prove every at in 0..documents.size { has_email_among(documents[at], documents) } by {
-    prove packing.has_parent_among(bundle.entries[at], bundle.entries)
-  }
+  prove every at in 0..documents.size { has_email_among(documents[at], documents) }
 
   Volume { documents, revisions: [], confirmed: 0 }
 }
@@ -142,13 +139,28 @@ pub fn Ledger.volume_name(self, at: Size) -> Text { "{@prefix}-VOL{(at + 1).zero
 
 pub fn Ledger.documents(self) -> List<Document> { @volumes.flat_map(volume => volume.documents) }
 
-pub fn Ledger.entries(self) -> List<Entry> { @documents().map(document => document.entry) }
+pub fn Ledger.entries(self) -> List<Entry> {
+  claim result == @numbered()
+
+  @volumes.flat_map(volume => volume.documents.map(document => document.entry))
+}
+
+// Every document that has page numbers, in their order.
+pub spec fn Ledger.numbered(self) -> [Entry] {
+  @volumes.flat_map(volume => volume.documents.map(document => document.entry))
+}
+
+pub spec fn Ledger.times_numbered(self, id: Str) -> Int {
+  @numbered().count(entry => entry.id == id)
+}
 
 // Gives the bundle's pages the next numbers, as a new volume.
 pub fn Ledger.add_volume(edit self, bundle: Bundle) {
   claim if succeeds {
     @volumes.size == old @volumes.size + 1 and holds(@volumes[@volumes.size - 1], bundle)
   }
+
+  claim if succeeds { @numbered() == (old self).numbered() + bundle.entries }
 
   start = if @volumes.last() is some(previous) { previous.last_page() + 1 } else { 1 }
   @volumes.push(number(bundle, start))

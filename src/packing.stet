@@ -76,4 +76,4 @@ pub fn pack(families: [Bundle], limit: Int) -> List<Bundle> {
   volumes
 }
 
-spec fn entries_of(bundles: [Bundle]) -> [Entry] { bundles.flat_map(bundle => bundle.entries) }
+pub spec fn entries_of(bundles: [Bundle]) -> [Entry] { bundles.flat_map(bundle => bundle.entries) }

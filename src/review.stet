@@ -19,9 +19,30 @@ pub type Filled = Text where not it.is_blank(), "can't be blank"
 
 // Returns each email followed by its attachments, in the order of the file.
 pub fn families(text: Str) -> List<List<Row>> {
+  // Each of the file's ids is in one family, once.
+  claim if succeeds {
+    any read_rows(_) returned rows {
+      every id: Text { times_listed(result, id) == times_in(rows, id) <= 1 }
+    }
+  }
+
   rows = read_rows(text) catch e { fail error.other("review.csv: {e}") }
   check_rows(rows)
   group(rows)
+}
+
+pub spec fn times_listed(families: [List<Row>], id: Str) -> Int {
+  families.sum(family => times_in(family, id))
+}
+
+spec fn times_in(rows: [Row], id: Str) -> Int { rows.count(row => row.id == id) }
+
+spec fn heads_in(rows: [Row], id: Str) -> Int {
+  rows.count(row => row.id == id and row.parent is none)
+}
+
+spec fn times_waiting(attachments: Map<Text, List<Row>>, id: Str) -> Int {
+  attachments.values().sum(rows => times_in(rows, id))
 }
 
 fn read_rows(text: Str) -> List<Row> {
@@ -29,8 +50,16 @@ fn read_rows(text: Str) -> List<Row> {
 }
 
 fn check_rows(rows: [Row]) {
+  claim if succeeds {
+    every id: Text { rows.count(row => row.id == id) <= 1 }
+  }
+
   var ids = Set<Text>()
-  for row in rows {
+  for at, row in rows {
+    invariant every id: Text {
+      rows[..at].count(other => other.id == id) == if ids.has(id) { 1 } else { 0 }
+    }
+
     if ids.has(row.id) { fail error.other("document {row.id} is listed twice") }
     ids.add(row.id)
     if row.decision is :withhold and row.reason.is_blank() {
@@ -51,13 +80,26 @@ fn check_rows(rows: [Row]) {
 }
 
 fn group(rows: [Row]) -> List<List<Row>> {
+  claim if succeeds {
+    every id: Text { times_listed(result, id) == times_in(rows, id) }
+  }
+
   var attachments = Map<Text, List<Row>>()
-  for row in rows {
+  for at, row in rows {
+    invariant every id: Text {
+      times_waiting(attachments, id) + heads_in(rows[..at], id) == times_in(rows[..at], id)
+    }
+
     if row.parent is some(parent) { attachments.get_or_insert(parent, []).push(row) }
   }
 
   var grouped = List<List<Row>>()
-  for row in rows {
+  for at, row in rows {
+    invariant every id: Text {
+      times_listed(grouped, id) + times_waiting(attachments, id) + heads_in(rows, id)
+        == times_in(rows, id) + heads_in(rows[..at], id)
+    }
+
     if row.parent is none { grouped.push(take_family(row, edit attachments)) }
   }
 
@@ -70,8 +112,18 @@ fn group(rows: [Row]) -> List<List<Row>> {
 
 // An attachment may be an email with attachments of its own, which come straight after it.
 fn take_family(head: Row, edit attachments: Map<Text, List<Row>>) -> List<Row> {
+  claim every id: Text {
+    times_in(result, id) + times_waiting(attachments, id)
+      == times_in([head], id) + times_waiting(old attachments, id)
+  }
+
   var family = List<Row>(), waiting: List<Row> = [head]
   while waiting.pop() is some(row) {
+    invariant every id: Text {
+      times_in(family, id) + times_in(waiting, id) + times_waiting(attachments, id)
+        == times_in([head], id) + times_waiting(old attachments, id)
+    }
+
     if attachments.swap_remove(row.id) is some(own) { waiting.extend(own.reversed()) }
     family.push(row)
   }

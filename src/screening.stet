@@ -51,6 +51,8 @@ pub fn settle_quotes(
   policy: Policy,
   incoming: [Entry] = [],
 ) {
+  claim ledger.volumes == old ledger.volumes and ledger.has_marks_of(old ledger)
+
   var found = quotes_of_new_marks(matter, was, ledger, policy.scope)
     + find_quotes(matter, ledger, incoming, ledger.all_marks(), policy.scope)
   if policy is not :withhold { return refuse_any(found) }
