@@ -54,6 +54,8 @@ pub fn Matter.store_texts<T: Owned, E>(
 }
 
 pub fn Matter.read_text(self, id: Str, digest: Str) -> Text {
+  claim if succeeds { texts.is_named(result, digest) }
+
   bytes = io.read("{@folder}/texts/{digest}")
   if texts.digest(bytes) != digest {
     fail error.other("the matter's copy of {id} is damaged: pack its batch again to mend it")
@@ -64,6 +66,10 @@ pub fn Matter.read_text(self, id: Str, digest: Str) -> Text {
 
 // Returns the volume as the other side is to see it.
 pub fn Matter.render(self, ledger: Ledger, volume: Volume) -> Text {
+  claim if succeeds {
+    sheets.is_printout(result, ledger, volume) and result.size <= volume.room()
+  }
+
   var produced = Map<Text, Text>()
   for document in volume.documents {
     entry = document.entry

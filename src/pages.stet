@@ -3,22 +3,36 @@
 
 const lines_per_page = 56
 pub const columns = 80
+pub const form_feed = '\u{c}'
 
 // Returns the text of each page, with a line feed after every line. A form feed ends a page early.
 pub fn split(text: Str) -> List<Text> {
   // Even an empty document gets a page, and so a number.
   claim result.size >= 1
 
+  // In a volume, a form feed only ever ends a sheet.
+  claim every page in result { not page.bytes.has(form_feed) }
+
   var pages = List<Text>()
-  sections = text.split('\u{c}').list()
+  sections = text.split(form_feed).list()
   for at, section in sections {
     // A form feed at the very end starts no new page.
     if at == sections.size - 1 and section is "" | "\n" | "\r\n" { break }
 
     // `lines` would drop a U+FEFF at the start.
     lines = section.trim_suffix("\n").split('\n').list()
+    prove every line in lines { not line.bytes.has(form_feed) } by {
+      parts_lack(section.trim_suffix("\n"), '\n', form_feed)
+    }
+
     rows = lines.flat_map(line => wrap(line.trim_suffix("\r")))
-    for page in rows.chunks(lines_per_page) { pages.push(page.join("\n") + "\n") }
+    prove every row in rows { not row.bytes.has(form_feed) }
+    for page in rows.chunks(lines_per_page) {
+      invariant every done in pages { not done.bytes.has(form_feed) }
+
+      prove every row in page { not row.bytes.has(form_feed) }
+      pages.push(page.join("\n") + "\n")
+    }
   }
 
   if pages.is_empty() { pages.push("") }
@@ -38,6 +52,8 @@ pub fn may_cut_a_word(text: Str) -> Bool {
 
 // Breaks a long line after a space where it can, and keeps every character.
 fn wrap(line: Str) -> List<Str> {
+  claim line.bytes.has(form_feed) or every row in result { not row.bytes.has(form_feed) }
+
   var rows = List<Str>(), rest = line
   loop {
     end = row_end(rest)
@@ -61,4 +77,9 @@ fn row_end(line: Str) -> Int {
   }
 
   end
+}
+
+proof fn parts_lack(text: [u8], separator: u8, byte: u8) {
+  require not text.has(byte)
+  claim every part in text.parts(separator) { not part.has(byte) }
 }

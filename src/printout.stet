@@ -1,0 +1,66 @@
+// What a volume's text has to be, for the claims on the code that prints and sends it.
+part of sheets
+
+// Cut at its form feeds, the text is one sheet for each of the volume's numbers, and nothing else.
+pub spec fn is_printout(text: [u8], ledger: Ledger, volume: Volume) -> Bool {
+  parts = text.parts(form_feed)
+  count = volume.last_page() - volume.first_page() + 1
+  parts.size == count + 1 and parts[count].size == 0 and every at in 0..count {
+    is_sheet(parts[at], ledger, volume, volume.first_page() + at)
+  }
+}
+
+spec fn is_sheet(text: [u8], ledger: Ledger, volume: Volume, page: Int) -> Bool {
+  any sheet: Sheet {
+    text == printed(ledger, sheet) and sheet.page == page and any document in volume.documents {
+      document.first_page <= page <= document.last_page
+        and is_heading(sheet.heading, ledger, volume, document)
+        and is_body(sheet.body, ledger, document.entry, page - document.first_page)
+    }
+  }
+}
+
+spec fn printed(ledger: Ledger, sheet: Sheet) -> [u8] {
+  sheet.heading.bytes
+    + "\n\n"
+    + sheet.body
+    + "\n"
+    + stamp(ledger, sheet.page).pad_start(80, ' ')
+    + "\n"
+}
+
+spec fn stamp(ledger: Ledger, page: Int) -> [u8] {
+  ledger.prefix.bytes + "-" + zero_padded(page, 8)
+}
+
+// A heading has only page numbers: the document's own, and an attachment's email's.
+spec fn is_heading(text: [u8], ledger: Ledger, volume: Volume, document: Document) -> Bool {
+  if document.entry.parent is none {
+    return text == heading_text(ledger, document.first_page, document.last_page, none)
+  }
+
+  any email in volume.documents {
+    document.entry.parent == email.entry.id
+      and text == heading_text(ledger, document.first_page, document.last_page, email.first_page)
+  }
+}
+
+spec fn heading_text(ledger: Ledger, first: Int, last: Int, parent: PageNumber?) -> [u8] {
+  range = "Document ".bytes + stamp(ledger, first) + " to " + stamp(ledger, last)
+  if parent is some(page) { range + ", attached to " + stamp(ledger, page) } else { range }
+}
+
+// A withheld document shows only a notice, and any other shows that page of its own text.
+spec fn is_body(body: Str, ledger: Ledger, entry: Entry, at: Int) -> Bool {
+  if ledger.marks.has(entry.fingerprint) {
+    return body == withheld_notice or body == retracted_notice
+  }
+
+  any source: Text {
+    is_page_of(body, source, at) and texts.is_named(source, entry.digest)
+  }
+}
+
+spec fn is_page_of(body: Str, source: Str, at: Int) -> Bool {
+  pages.split(source) returns _ and pages.split(source).get(at) == body
+}
