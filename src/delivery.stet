@@ -5,6 +5,7 @@ import ./matter { Matter }
 import ./portal { Portal, Release }
 import ./reports
 import ./screening { Screen }
+import ./sheets
 
 // Whether to send volumes for the first time, or only to put right those that may be out already.
 type Goal = everything | corrections
@@ -77,18 +78,28 @@ table is_due(state: State, goal: Goal) -> Bool {
 // The ledger isn't locked during the slow steps, so a document can still be withheld then. If one
 // is, this returns without a release, and the caller starts again from the new ledger.
 fn send(matter: Matter, portal: Portal, screen: Screen, ledger: Ledger, at: Size) {
+  proved require screen.is_for(ledger)
+
+  // Nothing is uploaded or released until it has been searched for all that this ledger withholds.
+  claim before Portal.upload(_, _, bytes) { is_fit_to_send(bytes, screen, ledger, at) }
+
+  // What's released has been read back, and the release has the volume's own name and numbers.
   claim before Portal.release(_, name, release) {
-    any Portal.verify(_, verified, bytes) returned digest {
-      verified == name
-        and digest == release.sha256
-        and any Matter.render(_, _, rendered) returned text {
-          rendered == ledger.volumes[at] and text.bytes == bytes
-        }
-    }
+    name == ledger.volume_name(at)
+      and release.first_page == ledger.volumes[at].first_page()
+      and release.last_page == ledger.volumes[at].last_page()
+      and any Portal.verify(_, verified, bytes) returned digest {
+        verified == name and digest == release.sha256 and is_fit_to_send(bytes, screen, ledger, at)
+      }
   }
 
+  // The ledger isn't stale: the saved one has just been read, and has the same marks.
   claim before Portal.release(_, _, _) {
-    any Screen.check(_, _, _, screened) returned _ { screened == ledger.volumes[at] }
+    last Matter.load(_) returned now
+      and now.marks == ledger.marks
+      and at < now.volumes.size
+      and now.volumes[at].documents == ledger.volumes[at].documents
+      and (at == 0 or now.volumes[at - 1].confirmed > 0)
   }
 
   name = ledger.volume_name(at)
@@ -114,6 +125,13 @@ fn send(matter: Matter, portal: Portal, screen: Screen, ledger: Ledger, at: Size
   }
 
   matter.change((edit now) => release_if_current(portal, ledger, edit now, at, name, release))
+}
+
+spec fn is_fit_to_send(bytes: [u8], screen: Screen, ledger: Ledger, at: Size) -> Bool {
+  at < ledger.volumes.size
+    and sheets.is_printout(bytes, ledger, ledger.volumes[at])
+    and bytes.size <= ledger.volumes[at].room()
+    and screen.passes(ledger, ledger.volumes[at])
 }
 
 // This runs with the ledger locked, so no mark can be made between the test and the release.

@@ -109,6 +109,8 @@ pub type Ledger {
   claim every at in 1..@volumes.size {
     @volumes[at].revisions.size == 0 or @volumes[at - 1].confirmed > 0
   }
+  // Whatever is withheld has a mark, which names the text that's to be searched for.
+  claim every _, marks in @marks { marks.size > 0 }
   claim every method {
     keeps_numbers(old self, self) and keeps_marks(old self, self)
   }
@@ -129,7 +131,9 @@ spec fn keeps_numbers(was: Ledger, now: Ledger) -> Bool {
 }
 
 spec fn keeps_marks(was: Ledger, now: Ledger) -> Bool {
-  every fingerprint, _ in was.marks { now.marks.has(fingerprint) }
+  every fingerprint, marks in was.marks {
+    now.marks.get(fingerprint) is some(kept) and marks.is_prefix_of(kept)
+  }
 }
 
 pub fn Ledger.new(take prefix: Prefix) -> Ledger { Ledger { prefix, volumes: [], marks: Map() } }
@@ -180,7 +184,13 @@ pub fn Ledger.has_marks_of(self, earlier: Ledger) -> Bool {
   earlier.marks.all((fingerprint, _) => @marks.has(fingerprint))
 }
 
-pub fn Ledger.all_marks(self) -> List<Mark> { @marks.values().flat_map(marks => marks) }
+pub fn Ledger.all_marks(self) -> List<Mark> {
+  claim every _, marks in @marks {
+    every mark in marks { result.has(mark) }
+  }
+
+  @marks.values().flat_map(marks => marks)
+}
 
 pub fn Ledger.is_withheld(self, entry: Entry) -> Bool { @marks.has(entry.fingerprint) }
 

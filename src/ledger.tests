@@ -39,6 +39,11 @@ test "a saved ledger with an attachment apart from its email can't be read" {
   expect json.try_decode<Ledger>(saved.replace(`"parent":"a"`, `"parent":"b"`)) is none
 }
 
+test "a saved ledger that withholds a text with no mark to search for can't be read" {
+  saved = json.encode(samples.two_volumes())
+  expect json.try_decode<Ledger>(saved.replace(`"marks":{}`, `"marks":{"a":[]}`)) is none
+}
+
 test "a volume needs a new revision only when one of its own documents is withheld" {
   var ledger = samples.two_volumes()
   expect ledger.state(ledger.volumes[0]) == :packed

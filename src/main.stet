@@ -10,7 +10,7 @@ import printf
 import settings
 import ./delivery
 import ./intake
-import ./ledger { Ledger, Prefix }
+import ./ledger { Ledger, Mark, Prefix }
 import ./matter { Matter }
 import ./portal { Portal }
 import ./reports
@@ -18,8 +18,28 @@ import ./retraction
 import ./review { Filled }
 import ./screening { Policy }
 
-// Every release goes through `send`, whose claims say what has to come first.
+// Every upload and release goes through `send`, whose claims say what has to come first.
+claim never uses Portal.upload except [delivery.send]
 claim never uses Portal.release except [delivery.send]
+
+claim never uses network except [
+  Portal.current_release,
+  Portal.upload,
+  Portal.verify,
+  Portal.release,
+]
+
+// The ledger is locked and read again for each release, so that no mark can slip in before it.
+claim before Portal.release(_, _, _) inside Matter.change {
+  io.lock returned _ and Matter.load returned _
+}
+
+// A mark names the text of the very document that it withholds, so that's the text that's sought.
+claim before Ledger.withhold(_, fingerprint, mark) {
+  any Mark.new(entry, _, _) returned _ {
+    entry.fingerprint == fingerprint and entry.digest == mark.digest
+  }
+}
 
 // Numbers a lawsuit's documents, and delivers them to the other side's portal in volumes.
 type Command =

@@ -42,6 +42,8 @@ pub fn Portal.verify(self, volume: Str, contents: [u8]) -> Text {
     any web.Client.request(_, _, _) returned response { response.body == contents }
   }
 
+  claim if succeeds { texts.is_named(contents, result) }
+
   digest = texts.digest(contents)
 
   // The extra room is for the body of an error.

@@ -63,7 +63,23 @@ fn end_word(edit words: Text) {
   if not words.ends_with(" ") { words.push(' ') }
 }
 
-pub type Finder { ids: List<Text>, all_enabled: List<Bool>, searcher: multi_search.StreamSearcher }
+pub type Finder {
+  ids: List<Text>,
+  all_enabled: List<Bool>,
+  searcher: multi_search.StreamSearcher,
+  wanted: ProofOnly<List<Passage>>,
+}
+
+// Proofs stop at these two: they say what a finder was given and what it answered. That the answer
+// is right is only tested.
+pub spec fn Finder.looks_for(self, id: Str, text: Str, scope: Scope) -> Bool {
+  passage_of(id, text, scope) returns _
+    and if passage_of(id, text, scope) is some(passage) { @wanted.has(passage) } else { true }
+}
+
+pub spec fn Finder.finds_nothing_in(self, text: Str) -> Bool {
+  @quoted_by(text) returns _ and @quoted_by(text) is none
+}
 
 pub fn Finder.new(wanted: [Passage]) -> Finder {
   var ids = List<Text>(), needles = List<[u8]>()
@@ -76,7 +92,7 @@ pub fn Finder.new(wanted: [Passage]) -> Finder {
 
   searcher =
     multi_search.compile_stream(needles) else panic("the withheld texts come to less than 4 GB")
-  Finder { all_enabled: List.filled(ids.size, true), ids, searcher }
+  Finder { all_enabled: List.filled(ids.size, true), ids, searcher, wanted: proof_only(wanted) }
 }
 
 // Returns the id of a document that this text quotes, as it's written or on its sheets.

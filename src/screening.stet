@@ -5,6 +5,7 @@ import ./ledger { Ledger, Mark, Volume }
 import ./matter { Matter }
 import ./packing { Entry }
 import ./quotes { Finder, Scope }
+import ./texts
 
 // What to do with a document that quotes a withheld one. Even `keep` refuses one that has the whole
 // text: it only lets through those that share an email's body.
@@ -17,18 +18,47 @@ pub table Policy | scope: Scope {
 data Quote { entry: Entry, source: Mark }
 
 // Some marks, made ready to be searched for.
-pub type Screen { pub readonly marks: List<Mark>, finder: Finder }
+pub type Screen { pub readonly marks: List<Mark>, scope: Scope, finder: Finder }
+  claim every mark in @marks {
+    any source: Text {
+      texts.is_named(source, mark.digest) and @finder.looks_for(mark.id, source, @scope)
+    }
+  }
+
+// The screen has every one of the ledger's marks.
+pub spec fn Screen.is_for(self, ledger: Ledger) -> Bool {
+  every _, marks in ledger.marks {
+    every mark in marks { @marks.has(mark) }
+  }
+}
+
+// The text of each document that's produced has been searched, and nothing was found.
+pub spec fn Screen.passes(self, ledger: Ledger, volume: Volume) -> Bool {
+  @is_for(ledger) and every document in volume.documents { @passes_entry(ledger, document.entry) }
+}
+
+spec fn Screen.passes_entry(self, ledger: Ledger, entry: Entry) -> Bool {
+  ledger.marks.has(entry.fingerprint) or any source: Text {
+    texts.is_named(source, entry.digest) and @finder.finds_nothing_in(source)
+  }
+}
 
 pub fn Screen.new(matter: Matter, take marks: List<Mark>, scope: Scope) -> Screen {
+  claim if succeeds { result.marks == marks }
+
   passages = marks.filter_map(mark => {
     quotes.passage_of(mark.id, matter.read_text(mark.id, mark.digest), scope)
   })
 
-  Screen { marks, finder: Finder(passages) }
+  Screen { marks, scope, finder: Finder(passages) }
 }
 
 // Returns those of the documents that are produced, and quote one of the marked texts.
 fn Screen.search(self, matter: Matter, ledger: Ledger, entries: [Entry]) -> List<Quote> {
+  claim if succeeds and result.is_empty() {
+    every entry in entries { @passes_entry(ledger, entry) }
+  }
+
   entries.filter_map(entry => {
     if ledger.is_withheld(entry) { return none }
     id = try @finder.quoted_by(matter.read_text(entry.id, entry.digest))
@@ -39,6 +69,9 @@ fn Screen.search(self, matter: Matter, ledger: Ledger, entries: [Entry]) -> List
 
 // The last check before a volume is sent.
 pub fn Screen.check(self, matter: Matter, ledger: Ledger, volume: Volume) {
+  proved require @is_for(ledger)
+  claim if succeeds { @passes(ledger, volume) }
+
   refuse_any(@search(matter, ledger, volume.documents.map(document => document.entry)))
 }
 
