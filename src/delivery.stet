@@ -1,6 +1,6 @@
 // Sends volumes to the portal: each is screened, uploaded, read back and only then released.
 import error
-import ./ledger { Ledger, State, Volume }
+import ./ledger { Ledger, Revision, State, Volume }
 import ./matter { Matter }
 import ./portal { Portal, Release }
 import ./reports
@@ -8,12 +8,20 @@ import ./screening { Screen }
 import ./sheets
 
 // Whether to send volumes for the first time, or only to put right those that may be out already.
-type Goal = everything | corrections
+pub type Goal = everything | corrections
 
 pub fn deliver(matter: Matter) { _ = send_due(matter, :everything) }
 
 // Takes all that `marked` withholds out of the volumes that may have been released.
 pub fn correct(matter: Matter, marked: Ledger) {
+  claim if succeeds {
+    any send_due(_, _) returned settled {
+      settled.withholds_all_of(marked)
+        and is_done(settled, :corrections)
+        and is_whole_story(settled)
+    }
+  }
+
   settled = send_due(matter, :corrections)
   if not settled.has_marks_of(marked) {
     fail error.other("the ledger was replaced, so retract again")
@@ -28,10 +36,29 @@ pub fn correct(matter: Matter, marked: Ledger) {
   }
 }
 
+// The portal has no release of the first volume that this ledger hasn't offered, unless a later
+// ledger has offered it.
+pub spec fn is_whole_story(ledger: Ledger) -> Bool {
+  (any Portal.current_release(_, name) returned none {
+    name == ledger.volume_name(ledger.offered_count())
+  }) or any Matter.load(_) returned later { later.offered_count() > ledger.offered_count() }
+}
+
+// Every volume is up to date on the portal, or else was never offered and isn't asked for.
+pub spec fn is_done(ledger: Ledger, goal: Goal) -> Bool {
+  every volume in ledger.volumes {
+    ledger.is_up_to_date(volume) or (goal is :corrections and volume.revisions.size == 0)
+  }
+}
+
 // Sends the volumes that are due, and returns a ledger that has none left. After a failure it
 // starts no new volume, but it goes on with the corrections, since each one takes confidential text
 // away.
 fn send_due(matter: Matter, goal: Goal) -> Ledger {
+  claim if succeeds {
+    is_done(result, goal) and last Matter.load(_) returned saved and identical(saved, result)
+  }
+
   var ledger = matter.load()
   if next_due(ledger, goal, []) is none { return ledger }
   destination = portal.from_env()
@@ -61,6 +88,8 @@ fn send_due(matter: Matter, goal: Goal) -> Ledger {
 }
 
 fn next_due(ledger: Ledger, goal: Goal, skipped: [Size]) -> Size? {
+  claim if result is none and skipped.is_empty() { is_done(ledger, goal) }
+
   for at, volume in ledger.volumes {
     if is_due(ledger.state(volume), goal) and not skipped.has(at) { return at }
   }
@@ -102,6 +131,11 @@ fn send(matter: Matter, portal: Portal, screen: Screen, ledger: Ledger, at: Size
       and (at == 0 or now.volumes[at - 1].confirmed > 0)
   }
 
+  // The saved ledger records this very release, and how many documents it withholds.
+  claim before Portal.release(_, _, release) {
+    last Matter.load(_) returned now and at < now.volumes.size and is_latest_offer(release, now, at)
+  }
+
   name = ledger.volume_name(at)
   volume = ledger.volumes[at]
   check_history(portal, ledger, at)
@@ -134,6 +168,14 @@ spec fn is_fit_to_send(bytes: [u8], screen: Screen, ledger: Ledger, at: Size) ->
     and screen.passes(ledger, ledger.volumes[at])
 }
 
+spec fn is_latest_offer(release: Release, ledger: Ledger, at: Size) -> Bool {
+  volume = ledger.volumes[at]
+  volume.revisions.size == release.revision
+    and volume.revisions.last() is some(offer)
+    and offer.digest == release.sha256
+    and offer.withheld_count == ledger.marked_in(volume)
+}
+
 // This runs with the ledger locked, so no mark can be made between the test and the release.
 fn release_if_current(
   portal: Portal,
@@ -144,9 +186,22 @@ fn release_if_current(
   release: Release,
 ) {
   claim before Portal.release(_, _, _) { (old now).marks == screened.marks }
-  claim before Ledger.confirm(_, _) { Portal.release returned _ }
+
+  // The only revision that's ever confirmed is the one that the portal has just released.
+  claim before Ledger.confirm(confirming, confirmed) {
+    confirmed == at
+      and at < confirming.volumes.size
+      and is_latest_offer(release, confirming, at)
+      and any Portal.release(_, _, made) returned _ { made == release }
+  }
 
   if not is_current(screened, now, at) { return }
+
+  // A backup that was put back just now may have lost the offer.
+  volume = now.volumes[at]
+  offer = Revision { digest: release.sha256, withheld_count: now.withheld_count(volume) }
+  if volume.revisions.size != release.revision or volume.revisions.last() != offer { return }
+
   portal.release(name, release)
   now.confirm(at)
   Console.print(reports.volume_line(now, at))

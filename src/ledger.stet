@@ -180,7 +180,13 @@ pub fn Ledger.discard_unoffered(edit self) {
 // The volumes that have been offered for release come before all the others.
 pub fn Ledger.offered_count(self) -> Size { @volumes.count(volume => volume.revisions.size > 0) }
 
+pub spec fn Ledger.withholds_all_of(self, earlier: Ledger) -> Bool {
+  every fingerprint, _ in earlier.marks { @marks.has(fingerprint) }
+}
+
 pub fn Ledger.has_marks_of(self, earlier: Ledger) -> Bool {
+  claim result == @withholds_all_of(earlier)
+
   earlier.marks.all((fingerprint, _) => @marks.has(fingerprint))
 }
 
@@ -214,6 +220,17 @@ pub fn Ledger.withheld_count(self, volume: Volume) -> Size {
   volume.documents.count(document => @is_withheld(document.entry))
 }
 
+pub spec fn Ledger.marked_in(self, volume: Volume) -> Int {
+  volume.documents.count(document => @marks.has(document.entry.fingerprint))
+}
+
+// The portal has confirmed the latest offer, and nothing in the volume has been withheld since.
+pub spec fn Ledger.is_up_to_date(self, volume: Volume) -> Bool {
+  volume.revisions.last() is some(latest)
+    and volume.confirmed == volume.revisions.size
+    and latest.withheld_count == @marked_in(volume)
+}
+
 pub table State | label: Str {
   packed        | "packed"
   unconfirmed   | "release not confirmed"
@@ -222,6 +239,9 @@ pub table State | label: Str {
 }
 
 pub fn Ledger.state(self, volume: Volume) -> State {
+  claim (result is :released) == @is_up_to_date(volume)
+  claim (result is :packed) == (volume.revisions.size == 0)
+
   latest = volume.revisions.last() else return :packed
 
   // Marks are never lifted, so the same count means the same documents.

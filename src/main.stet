@@ -29,6 +29,8 @@ claim never uses network except [
   Portal.release,
 ]
 
+claim never uses Ledger.confirm except [delivery.release_if_current]
+
 // The ledger is locked and read again for each release, so that no mark can slip in before it.
 claim before Portal.release(_, _, _) inside Matter.change {
   io.lock returned _ and Matter.load returned _
@@ -138,6 +140,14 @@ fn deliver(matter: Matter) {
 
 // The marks are saved first, so they stand even if the portal can't be reached.
 fn retract(matter: Matter, names: [Text], options: RetractOptions) {
+  claim if succeeds {
+    any delivery.send_due(_, _) returned settled {
+      retraction.are_withheld(settled, names)
+        and delivery.is_done(settled, :corrections)
+        and delivery.is_whole_story(settled)
+    }
+  }
+
   marked = change_and_report(matter, (edit ledger) => {
     retraction.mark(matter, edit ledger, names, options.reason, options.quotes)
   })

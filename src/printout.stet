@@ -64,3 +64,22 @@ spec fn is_body(body: Str, ledger: Ledger, entry: Entry, at: Int) -> Bool {
 spec fn is_page_of(body: Str, source: Str, at: Int) -> Bool {
   pages.split(source) returns _ and pages.split(source).get(at) == body
 }
+
+// This is why a count tells whether a released volume needs correcting. Unless the count has grown,
+// the text that went out still shows only a notice for every document that's withheld now.
+pub proof fn same_count_means_same_printout(text: [u8], was: Ledger, now: Ledger, volume: Volume) {
+  require is_printout(text, was, volume), now.prefix == was.prefix, now.withholds_all_of(was)
+  require now.marked_in(volume) == was.marked_in(volume)
+  claim is_printout(text, now, volume)
+
+  prove every document in volume.documents {
+    now.marks.has(document.entry.fingerprint) == was.marks.has(document.entry.fingerprint)
+  }
+
+  parts = text.parts(form_feed)
+  prove every at in 0..parts.size - 1 {
+    is_sheet(parts[at], now, volume, volume.first_page() + at)
+  } by {
+    same_marks_mean_same_sheet(parts[at], was, now, volume, volume.first_page() + at)
+  }
+}

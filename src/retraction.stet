@@ -6,6 +6,8 @@ import ./packing { Entry }
 import ./screening { Policy }
 
 pub fn mark(matter: Matter, edit ledger: Ledger, names: [Text], reason: Str, policy: Policy) {
+  claim if succeeds { are_withheld(ledger, names) }
+
   was = copy ledger
   for name in names {
     entry = find(ledger, name)
@@ -15,13 +17,36 @@ pub fn mark(matter: Matter, edit ledger: Ledger, names: [Text], reason: Str, pol
   screening.settle_quotes(matter, was, edit ledger, policy)
 }
 
+// Each name has been looked up, and that document's fingerprint, which its duplicates share, is
+// marked.
+pub spec fn are_withheld(ledger: Ledger, names: [Text]) -> Bool {
+  every name in names {
+    any find(_, asked) returned entry { asked == name and ledger.marks.has(entry.fingerprint) }
+  }
+}
+
 // A document goes by its id, or by any of its page numbers.
 fn find(ledger: Ledger, name: Str) -> Entry {
+  claim if succeeds { ledger.numbered().has(result) }
+  claim if succeeds {
+    every entry in ledger.numbered() { entry.id != name or entry == result }
+  }
+
   number = name.strip_prefix("{ledger.prefix}-")?.parse_digits(10)
   found = ledger.volumes.flat_map(volume => volume.documents.filter(document => {
     document.entry.id == name
       or (number is some(page) and document.first_page <= page <= document.last_page)
   }))
+
+  prove every volume in ledger.volumes {
+    every document in volume.documents { document.entry.id != name or found.has(document) }
+  }
+
+  prove every entry in ledger.numbered() {
+    any volume in ledger.volumes {
+      any document in volume.documents { document.entry == entry }
+    }
+  }
 
   match found {
     [document] => document.entry

@@ -38,3 +38,25 @@ proof fn sheet_has_no_form_feed(ledger: Ledger, sheet: Sheet) {
   require not sheet.heading.bytes.has(form_feed), not sheet.body.bytes.has(form_feed)
   claim not printed(ledger, sheet).has(form_feed)
 }
+
+proof fn same_marks_mean_same_sheet(
+  text: [u8],
+  was: Ledger,
+  now: Ledger,
+  volume: Volume,
+  page: Int,
+) {
+  require is_sheet(text, was, volume, page), now.prefix == was.prefix
+  require every document in volume.documents {
+    now.marks.has(document.entry.fingerprint) == was.marks.has(document.entry.fingerprint)
+  }
+
+  claim is_sheet(text, now, volume, page)
+
+  prove every sheet: Sheet { printed(now, sheet) == printed(was, sheet) }
+  prove every heading: Text {
+    every document in volume.documents {
+      if is_heading(heading, was, volume, document) { is_heading(heading, now, volume, document) }
+    }
+  }
+}
