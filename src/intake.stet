@@ -50,6 +50,8 @@ pub fn take_batch(
     }
   }
 
+  claim ledger.follows(old ledger)
+
   was = copy ledger
   rows = review.families(batch.read_text("review.csv"))
   families = read_families(matter, was, batch, rows)
@@ -89,7 +91,7 @@ fn read_families(
 
 fn make_marks(edit ledger: Ledger, rows: [List<Row>], families: [List<Entry>]) {
   proved require are_described(rows, families)
-  claim ledger.volumes == old ledger.volumes
+  claim ledger.volumes == old ledger.volumes and ledger.follows(old ledger)
   claim every at, family in rows {
     every place, row in family {
       row.decision is :produce or ledger.marks.has(families[at][place].fingerprint)
@@ -134,8 +136,7 @@ fn not_yet_numbered(ledger: Ledger, families: [List<Entry>]) -> List<List<Entry>
 }
 
 fn add_volumes(edit ledger: Ledger, families: [List<Entry>], limit: Int) {
-  claim identical(ledger.marks, old ledger.marks)
-    and (old ledger).volumes.is_prefix_of(ledger.volumes)
+  claim ledger.follows(old ledger) and (old ledger).volumes.is_prefix_of(ledger.volumes)
   claim if succeeds {
     every family in families {
       every entry in family { has_entry(ledger, entry) }

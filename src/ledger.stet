@@ -111,12 +111,14 @@ pub type Ledger {
   }
   // Whatever is withheld has a mark, which names the text that's to be searched for.
   claim every _, marks in @marks { marks.size > 0 }
-  claim every method {
-    keeps_numbers(old self, self) and keeps_marks(old self, self)
-  }
+  claim every method { @follows(old self) }
 
 pub Ledger is Json { is_saved = true }
 pub Volume is Json
+
+pub spec fn Ledger.follows(self, was: Ledger) -> Bool {
+  keeps_numbers(was, self) and keeps_marks(was, self)
+}
 
 // Once a volume has been offered for release, it stays offered, with the same documents and
 // numbers.

@@ -36,6 +36,14 @@ claim before Portal.release(_, _, _) inside Matter.change {
   io.lock returned _ and Matter.load returned _
 }
 
+// No command saves a ledger that has lost an offered number or a mark, and there's no other way to
+// replace the saved one.
+claim before Matter.save(_, now) inside Matter.change {
+  io.lock returned _ and last Matter.load(_) returned was and now.follows(was)
+}
+
+claim never uses files except [files.read, io.lock, Matter.create, Matter.save, Matter.store_texts]
+
 // A mark names the text of the very document that it withholds, so that's the text that's sought.
 claim before Ledger.withhold(_, fingerprint, mark) {
   any Mark.new(entry, _, _) returned _ {

@@ -33,9 +33,11 @@ pub fn Matter.change<T: Owned, E>(self, work: fn(edit Ledger) -> T fails E) -> T
   _lock = io.lock("{@folder}/")
   var ledger = @load()
   outcome = work(edit ledger)
-  io.save(@ledger_file(), json.encode(ledger))
+  @save(ledger)
   outcome
 }
+
+fn Matter.save(self, ledger: Ledger) { io.save(@ledger_file(), json.encode(ledger)) }
 
 // Deliveries take turns, and no volume is discarded during one. They have a lock of their own, so
 // that they don't hold up a mark.

@@ -7,6 +7,7 @@ import ./screening { Policy }
 
 pub fn mark(matter: Matter, edit ledger: Ledger, names: [Text], reason: Str, policy: Policy) {
   claim if succeeds { are_withheld(ledger, names) }
+  claim ledger.follows(old ledger)
 
   was = copy ledger
   for name in names {

@@ -84,7 +84,7 @@ pub fn settle_quotes(
   policy: Policy,
   incoming: [Entry] = [],
 ) {
-  claim ledger.volumes == old ledger.volumes and ledger.has_marks_of(old ledger)
+  claim ledger.volumes == old ledger.volumes and ledger.follows(old ledger)
 
   var found = quotes_of_new_marks(matter, was, ledger, policy.scope)
     + find_quotes(matter, ledger, incoming, ledger.all_marks(), policy.scope)
