@@ -491,6 +491,30 @@ test "a document that's retracted while its volume is uploading is never release
   })
 }
 
+test "a retraction that races a delivery leaves no text from the moment that it's done" {
+  with_matter(() => {
+    write_batch("memo", "produce,", "Project Falcon")
+    _ = output("pack m memo --limit 1M")
+    set_peer("portal", :slow(1s))
+
+    // The delivery makes four calls, and the retraction starts before, during or after each.
+    delay = 500ms * each(0..10)
+    _ = simulate(
+      only: [],
+      () => tasks.all(
+        () => output("deliver m"),
+        () => {
+          _ = tasks.sleep(delay)
+          _ = output("retract m memo --reason secret")
+          expect not published().contains("Falcon")
+          Peers.secrets = ["Falcon"]
+        },
+      ),
+    )
+    expect published() == output("show m ACME-VOL001")
+  })
+}
+
 test "whatever fails during a delivery, a retraction leaves no text, even after late calls" {
   with_matter(() => {
     _ = output(pack_two)
