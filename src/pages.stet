@@ -21,16 +21,11 @@ pub fn split(text: Str) -> List<Text> {
 
     // `lines` would drop a U+FEFF at the start.
     lines = section.trim_suffix("\n").split('\n').list()
-    prove every line in lines { not line.bytes.has(form_feed) } by {
-      parts_lack(section.trim_suffix("\n"), '\n', form_feed)
-    }
-
     rows = lines.flat_map(line => wrap(line.trim_suffix("\r")))
     prove every row in rows { not row.bytes.has(form_feed) }
     for page in rows.chunks(lines_per_page) {
       invariant every done in pages { not done.bytes.has(form_feed) }
 
-      prove every row in page { not row.bytes.has(form_feed) }
       pages.push(page.join("\n") + "\n")
     }
   }
@@ -77,9 +72,4 @@ fn row_end(line: Str) -> Int {
   }
 
   end
-}
-
-proof fn parts_lack(text: [u8], separator: u8, byte: u8) {
-  require not text.has(byte)
-  claim every part in text.parts(separator) { not part.has(byte) }
 }

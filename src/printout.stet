@@ -72,10 +72,6 @@ pub proof fn same_count_means_same_printout(text: [u8], was: Ledger, now: Ledger
   require now.marked_in(volume) == was.marked_in(volume)
   claim is_printout(text, now, volume)
 
-  prove every document in volume.documents {
-    now.marks.has(document.entry.fingerprint) == was.marks.has(document.entry.fingerprint)
-  }
-
   parts = text.parts(form_feed)
   prove every at in 0..parts.size - 1 {
     is_sheet(parts[at], now, volume, volume.first_page() + at)

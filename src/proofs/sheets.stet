@@ -25,18 +25,12 @@ proof fn parts_extended(text: [u8], part: [u8], end: u8) {
   if text.size > 0 {
     cut = text.find_or_end(end)
     rest = text[cut + 1..]
-    parts_join(text[..cut], end, rest + part + [end])
     parts_extended(rest, part, end)
   }
 }
 
 proof fn heading_has_no_form_feed(ledger: Ledger, first: Int, last: Int, parent: PageNumber?) {
   claim not heading_text(ledger, first, last, parent).has(form_feed)
-}
-
-proof fn sheet_has_no_form_feed(ledger: Ledger, sheet: Sheet) {
-  require not sheet.heading.bytes.has(form_feed), not sheet.body.bytes.has(form_feed)
-  claim not printed(ledger, sheet).has(form_feed)
 }
 
 proof fn same_marks_mean_same_sheet(
@@ -53,7 +47,6 @@ proof fn same_marks_mean_same_sheet(
 
   claim is_sheet(text, now, volume, page)
 
-  prove every sheet: Sheet { printed(now, sheet) == printed(was, sheet) }
   prove every heading: Text {
     every document in volume.documents {
       if is_heading(heading, was, volume, document) { is_heading(heading, now, volume, document) }
