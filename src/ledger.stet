@@ -179,8 +179,12 @@ pub fn Ledger.discard_unoffered(edit self) {
   while @volumes.last() is some(volume) and volume.revisions.is_empty() { _ = @volumes.pop() }
 }
 
-// The volumes that have been offered for release come before all the others.
-pub fn Ledger.offered_count(self) -> Size { @volumes.count(volume => volume.revisions.size > 0) }
+pub fn Ledger.offered_count(self) -> Size {
+  // The volumes that have been offered for release come before all the others.
+  claim every at, volume in @volumes { (volume.revisions.size > 0) == (at < result) }
+
+  @volumes.find_where(volume => volume.revisions.is_empty()) else @volumes.size
+}
 
 pub spec fn Ledger.withholds_all_of(self, earlier: Ledger) -> Bool {
   every fingerprint, _ in earlier.marks { @marks.has(fingerprint) }
