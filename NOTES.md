@@ -34,7 +34,8 @@
 - Quotations are matched by whole words, ignoring case and punctuation. An email's body is what
   follows a first paragraph with a From: line, and counts by itself if it has at least four words.
 - A row with no space is cut after 80 characters, which can make two words of one. So both texts are
-  read as they're written and as their sheets show them. Headings, notices and stamps aren't searched.
+  read as they're written and as their sheets show them. Headings, notices and stamps aren't
+  searched.
 - Packing a batch again adds only its new families and its new decisions to withhold. An id whose
   text or parent has changed is refused, and so is a new attachment for a numbered email.
 - Links in a batch's folder aren't followed.
@@ -42,8 +43,8 @@
   be discarded, and `retract` finishes or corrects it as if it were out.
 - A retraction stands even if the portal is down. `status` says RETRACTION NOT SENT, or that the
   release isn't confirmed, until a `deliver` gets through.
-- `retract` fails if the portal has a volume that the ledger never offered, or if a backup without its
-  marks is put back while it runs.
+- `retract` fails if the portal has a volume that the ledger never offered, or if a backup without
+  its marks is put back while it runs.
 - `discard` frees numbers that were never offered for release, and keeps every decision to withhold.
 - The index and the log cover every packed volume, released or not, and aren't sent to the portal.
   Their dates are in UTC.

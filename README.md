@@ -23,8 +23,9 @@ kill $!
 ```
 
 A command exits with 0 when it's done, 1 if it failed, and 2 for a wrong command line. After a
-failure or a crash, run it again. The matter's folder has the only record of the numbers, and a copy
-of every text, even the withheld ones, so back it up and keep it private.
+failure or a crash, run it again. `retract` saves its marks first, but only succeeds once the portal
+has answered, even before any delivery. The matter's folder has the only record of the numbers, and
+a copy of every text, even the withheld ones, so back it up and keep it private.
 
 ## A batch
 A batch is a folder of UTF-8 text files, with a review.csv like [the demo's](demo/batch/review.csv).
@@ -56,22 +57,45 @@ bearer token, so PORTAL_URL has to be https unless it's on the same computer.
 
 ## What's proved and what's tested
 **Proved,** for every input:
-- The ledger's page numbers run from 1 with no gap or overlap, and it accepts a volume for release
-  only after it has recorded the release of the one before.
-- None of the ledger's operations changes the documents or numbers of a volume that has been offered
-  for release, or lifts a decision to withhold.
-- Packing puts each attachment in the same volume as its email, loses or repeats none of the
-  documents that it's given, and keeps each volume's measured size within the limit.
-- A document gets one sheet for each of its numbers, and the body of a withheld one's is a notice.
-- A release is only asked for after that volume has passed the search for quotations, and the portal
-  has returned exactly its bytes.
+- **Numbers.** The ledger's page numbers run from 1 with no gap or overlap. A release is only asked
+  for after the ledger has recorded the release of the volume before. No command saves a ledger that
+  changes the documents or numbers of a volume that has been offered for release, or drops a mark.
+- **Packing.** When a batch is packed, each row with a new id is numbered once, and nothing else is.
+  Each row keeps its parent, and each that says `withhold` is marked. Each new volume's measured
+  size is within the limit. The proof starts at the rows: parsing review.csv, and reading,
+  fingerprinting and measuring each row's file, are only tested.
+- **Families.** In every volume of the ledger, each attachment's email is in that volume too.
+- **A volume's text** is one sheet for each of its numbers, in order, and nothing else. A sheet has
+  a heading of page numbers, a body and its number. The body is a notice if the document or a
+  duplicate is withheld, and otherwise it's that page of the document's own text. Where pages break
+  is only tested.
+- **Releasing.** What's uploaded is such a text, and each document that it produces has been
+  searched for the text of every mark, with nothing found. That the search finds every quotation is
+  only tested. A release names that upload's hash and the volume's own page range. It's only asked
+  for after the portal has returned exactly those bytes, and the saved ledger has been read again
+  and has the same marks. No other code uses the network. The form of the HTTP calls is only tested.
+- **Retracting.** `retract` only succeeds after it has read a saved ledger that withholds each named
+  document and its duplicates, and in which each offered volume's latest revision is confirmed and
+  withholds as many documents as are marked now. Since marks are never dropped, that revision shows
+  only notices for them. It has also asked the portal for the first volume that the ledger never
+  offered. Finding a document by its page number is only tested.
 
-**Checked on every run:** that a saved ledger's numbers have no gap, that a stored text matches its
-hash, that a volume fits the room that was measured for it, that the portal's releases are ones that
-the ledger made, and that nothing more was withheld between building a volume and releasing it.
+The proofs are about one run at a time. They take it that the ledger's file holds what was last
+saved, that locks keep other runs out, that different texts have different hashes, and that the
+portal behaves as described above. They don't show that a command ever succeeds, which is tested.
 
-**Only tested:** reading review.csv, finding duplicates and quotations, splitting and printing pages,
-the index and the log, sending retractions to the portal, and all that concerns crashes, power cuts,
-lost or late calls, and commands that run at the same time. test/thousands.py hands over 5,000
-documents with the built program. With 50,000 (over 200 MB) in volumes of 5 MB, packing took 8 s,
-delivering 7 s and a retraction 2 s, each in under 400 MB of memory.
+**Checked on every run:** that a saved ledger has no gap in its numbers, no split family and a mark
+for all that it withholds, that a stored text matches its hash, that a volume fits the room that was
+measured for it, that the portal's copy is identical, that the portal's releases are ones that the
+ledger made, and that nothing more was withheld between building a volume and releasing it. The
+proofs show that a volume can't go out without the checks on its texts, room, copy and marks.
+
+**Only tested,** besides the jobs named above: telling which documents are duplicates, the index and
+the log, noticing an old backup or the wrong portal, and all that concerns crashes, power cuts, lost
+or late calls, and commands that run at the same time. One test draws histories of `pack`,
+`retract`, `discard` and `deliver`, with releases that are refused or whose replies are lost, and
+compares each exit code and all that the portal shows with a plain model, src/model.tests.
+
+test/thousands.py hands over 5,000 documents with the built program. With 50,000 (over 200 MB) in
+volumes of 5 MB, packing took 12 s, delivering 10 s and a retraction 3 s, each in under 400 MB of
+memory.
