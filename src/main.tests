@@ -205,6 +205,18 @@ test "a quotation that only the sheet's line break sets apart is refused" {
   })
 }
 
+test "a withheld text is found where it runs into the words around it" {
+  with_matter(() => {
+    _ = output(pack_one)
+    write_batch(
+      "reply",
+      "produce,",
+      "AdviceSettle at two million. We would lose at trialSent by me",
+    )
+    expect refusal("pack m reply --limit 1M").contains("reply quotes advice")
+  })
+}
+
 test "a document that shares only a withheld email's body can be kept" {
   with_matter(() => {
     write_batch("private", "withhold,privileged", "From: ann\nTo: counsel\n\nCall me when you can.")
