@@ -81,3 +81,43 @@ test "a word is found just when the text or its sheets show it" (pieces: List<Pi
       == (shows(text, word) or pages.split(text).any(page => shows(page, word)))
   }
 }
+
+// What mail programs and text extractors put inside a text, or leave of its spaces.
+table Gap   | text: Str {
+  nothing   | ""
+  space     | " "
+  quoting   | "\r\n> "
+  hyphen    | "-\n"
+  soft_wrap | "=\n"
+  page      | "\u{c}"
+}
+
+test "a sentence is found whatever surrounds it and wherever it's broken" (
+  before: Text,
+  after: Text,
+  gaps: List<Gap>,
+) {
+  sentence =
+    each("We would lose at trial", "Мы проиграем это дело", "From: ann\n\nNo, we do not pay")
+  var broken = ""
+  for at, char in sentence.replace(" ", "").char_list() {
+    broken.add("{char}{(gaps.get(at) else :nothing).text}")
+  }
+
+  for scope in Scope.all {
+    expect quotes("{before}{sentence}{after}", sentence, scope)
+    expect quotes("{before}{broken}{after}", sentence, scope)
+  }
+}
+
+test "a short text is found beside any character that isn't a letter or a digit" {
+  finder = Finder([passage_of("w", "Falcon", :whole_texts) else panic("it has a word")])
+  for code in 0..0x3400 {
+    char = Char.of(u32(code)) else panic("the surrogates come later")
+    if unicode.fold_full("{char}").chars.any(c => unicode.is_letter(c) or unicode.is_digit(c)) {
+      continue
+    }
+
+    expect (char, finder.quoted_by("{char}Falcon{char}")) == (char, "w")
+  }
+}
