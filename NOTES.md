@@ -31,8 +31,10 @@
 - Duplicates differ only in spacing and line breaks. Blank documents aren't duplicates of each other.
 - If duplicates have different decisions, `withhold` wins, even in a later batch. A copy that's
   already released is then retracted by the next `deliver`.
-- Quotations are matched by whole words, ignoring case and punctuation. An email's body is what
-  follows a first paragraph with a From: line, and counts by itself if it has at least four words.
+- Quotations are matched by their letters and digits, ignoring case, spacing and punctuation. A text
+  with fewer than 16 of them has to be there as whole words.
+- An email's body is what follows a first paragraph with a From: line, and counts by itself if it
+  has at least four words.
 - A row with no space is cut after 80 characters, which can make two words of one. So both texts are
   read as they're written and as their sheets show them. Headings, notices and stamps aren't
   searched.

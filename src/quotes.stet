@@ -1,5 +1,5 @@
-// Finds one document's text inside another. Only the words count, so a quotation is found whatever
-// its case, punctuation, line breaks and > marks.
+// Finds one document's text inside another. Only letters and digits count, so a quotation is found
+// whatever its case, punctuation, line breaks and > marks.
 import unicode
 import extra/multi_search
 import ./pages
@@ -7,23 +7,40 @@ import ./pages
 // A shorter body, such as "Please see attached", turns up in other emails by chance.
 const min_body_words = 4
 
+// A text with this many letters and digits is found wherever its words begin and end. A shorter
+// one, such as "No", turns up inside other words by chance, so it has to be there as whole words.
+const min_long_letters = 16
+
 // A reply usually quotes an email's body without its headers.
 pub type Scope = whole_texts | email_bodies_too
 
-// Words to look for, and the document that they come from.
-pub type Passage { id: Text, readings: List<Text> }
+// What to look for, and the document that it comes from.
+pub type Passage { id: Text, needles: List<Text> }
 
 pub fn passage_of(id: Str, text: Str, scope: Scope) -> Passage? {
+  var needles = List<Text>()
   if scope is :email_bodies_too and email_body(text) is some(body) {
     readings = readings_of(body)
+    if readings[0].words().count() >= min_body_words {
+      needles = needles_for(readings)
 
-    // Whatever quotes the whole email quotes its body.
-    if readings[0].words().count() >= min_body_words { return Passage { id, readings } }
+      // Whatever quotes the whole email has the letters of its body.
+      if is_long(readings[0]) { return Passage { id, needles } }
+    }
   }
 
   readings = readings_of(text)
-  if readings[0].is_blank() { none } else { Passage { id, readings } }
+  if readings[0].is_blank() { return none }
+  Passage { id, needles: needles + needles_for(readings) }
 }
+
+fn needles_for(readings: [Text]) -> List<Text> {
+  readings.map(words => if is_long(words) { run_together(words) } else { words })
+}
+
+fn is_long(words: Str) -> Bool { run_together(words).char_count() >= min_long_letters }
+
+fn run_together(words: Str) -> Text { words.replace(" ", "") }
 
 // Returns a text's words as they're written, and then as its sheets show them if that's different.
 // A row that ends inside a word makes two words of it.
@@ -41,10 +58,15 @@ fn email_body(text: Str) -> Text? {
   lines[end..].join("\n")
 }
 
+// Compatible characters, such as a ligature and its letters, give the same words.
+fn words_of(text: Str) -> Text {
+  if text.is_ascii() { literal_words_of(text) } else { literal_words_of(unicode.nfkc(text)) }
+}
+
 // Returns the words in lower case, with a space on both sides of each. A letter outside ASCII is a
 // word by itself, since many scripts have no spaces.
-fn words_of(text: Str) -> Text {
-  folded = if text.is_ascii() { text.lower_ascii() } else { unicode.fold_full(unicode.nfkc(text)) }
+fn literal_words_of(text: Str) -> Text {
+  folded = if text.is_ascii() { text.lower_ascii() } else { unicode.fold_full(text) }
   var words = " "
   for char in folded.chars {
     if char is 'a'..='z' | '0'..='9' {
@@ -84,9 +106,9 @@ pub spec fn Finder.finds_nothing_in(self, text: Str) -> Bool {
 pub fn Finder.new(wanted: [Passage]) -> Finder {
   var ids = List<Text>(), needles = List<[u8]>()
   for passage in wanted {
-    for words in passage.readings {
+    for needle in passage.needles {
       ids.push(passage.id)
-      needles.push(words.bytes)
+      needles.push(needle.bytes)
     }
   }
 
@@ -97,12 +119,20 @@ pub fn Finder.new(wanted: [Passage]) -> Finder {
 
 // Returns the id of a document that this text quotes, as it's written or on its sheets.
 pub fn Finder.quoted_by(self, text: Str) -> Text? {
-  for words in readings_of(text) {
-    var search = @searcher.start(@all_enabled), skipped = List<u8>()
-    search.push(words)
-    search.finish()
-    if search.next(@searcher, edit skipped) is some(found) { return @ids[found] }
+  var readings = readings_of(text)
+
+  // Normalizing would make a footnote mark or a ™ part of the word beside it.
+  if not text.is_ascii() and unicode.nfkc(text) != text { readings.push(literal_words_of(text)) }
+  for words in readings {
+    if (@find_in(words) else @find_in(run_together(words))) is some(id) { return id }
   }
 
   none
+}
+
+fn Finder.find_in(self, haystack: Str) -> Text? {
+  var search = @searcher.start(@all_enabled), skipped = List<u8>()
+  search.push(haystack)
+  search.finish()
+  @ids[try search.next(@searcher, edit skipped)]
 }

@@ -15,6 +15,11 @@ test "part of a word or of a text isn't a quotation" {
   expect not quotes("Anything", " \n")
 }
 
+test "a text needs 16 letters or digits to be found inside other words" {
+  expect quotes("xSettle for 2000000x", "Settle for 2,000,000")
+  expect not quotes("xSettle for 200000x", "Settle for 200,000")
+}
+
 test "a quotation is found where a sheet's line break sets it apart" {
   full_row = each("x".repeat(80), "x".repeat(160), "{"é".repeat(79)}x")
   expect quotes("{full_row}secret plan", "secret plan")
