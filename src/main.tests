@@ -217,6 +217,16 @@ test "a withheld text is found where it runs into the words around it" {
   })
 }
 
+test "a document isn't withheld for part of an accented word, or for a one-word body" {
+  (withheld, innocent) = each(("No", "Joyeux Noël"), ("From: ann\n\nСпасибо", "Спасибо за заказ"))
+  with_matter(() => {
+    write_batch("short", "withhold,privileged", withheld)
+    write_batch("innocent", "produce,", innocent)
+    for name in ["short", "innocent"] { _ = output("pack m {name} --limit 1M --quotes withhold") }
+    expect output("show m ACME-VOL002").contains(innocent)
+  })
+}
+
 test "a document that shares only a withheld email's body can be kept" {
   with_matter(() => {
     write_batch("private", "withhold,privileged", "From: ann\nTo: counsel\n\nCall me when you can.")
