@@ -63,13 +63,13 @@ fn words_of(text: Str) -> Text {
   if text.is_ascii() { literal_words_of(text) } else { literal_words_of(unicode.nfkc(text)) }
 }
 
-// Returns the words in lower case, with a space on both sides of each. A letter outside ASCII is a
-// word by itself, since many scripts have no spaces.
+// Returns the words in lower case, with a space on both sides of each. A letter that has no case is
+// a word by itself, since many such scripts have no spaces.
 fn literal_words_of(text: Str) -> Text {
   folded = if text.is_ascii() { text.lower_ascii() } else { unicode.fold_full(text) }
   var words = " "
   for char in folded.chars {
-    if char is 'a'..='z' | '0'..='9' {
+    if char is 'a'..='z' | '0'..='9' or unicode.category(char) is :lowercase_letter {
       words.push_char(char)
     } else if not unicode.is_default_ignorable(char) {
       end_word(edit words)
