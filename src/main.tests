@@ -400,6 +400,32 @@ test "a retraction finds released quotations, and the quotations of those" {
   })
 }
 
+const falcon_mail = "From: ann\nTo: bob\n\nWe buy Falcon in May."
+const falcon_reply = "Good.\n> We buy Falcon in May."
+
+test "a retraction finds the body of an email that's withheld as a duplicate" {
+  with_matter(() => {
+    write_batch("flat", "produce,", falcon_mail.replace("\n", " "))
+    write_batch("mail", "produce,", falcon_mail)
+    write_batch("reply", "produce,", falcon_reply)
+    for name in ["flat", "mail", "reply"] { _ = output("pack m {name} --limit 1M") }
+    _ = output("deliver m")
+    expect refusal("retract m flat --reason secret").contains("reply quotes mail")
+  })
+}
+
+test "a quotation that was kept can be withdrawn by retracting again" {
+  with_matter(() => {
+    write_batch("mail", "produce,", falcon_mail)
+    write_batch("reply", "produce,", falcon_reply)
+    for name in ["mail", "reply"] { _ = output("pack m {name} --limit 1M") }
+    for command in ["deliver m", "retract m mail --reason x --quotes keep"] { _ = output(command) }
+    expect published().contains("Falcon")
+    _ = output("retract m mail --reason x --quotes withhold")
+    expect not published().contains("Falcon")
+  })
+}
+
 test "a later decision to withhold a released text is sent by the next delivery" {
   with_both_released(() => {
     write_batch("copy", "withhold,privileged", "The board met.")
