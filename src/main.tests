@@ -426,6 +426,36 @@ test "a quotation that was kept can be withdrawn by retracting again" {
   })
 }
 
+type Arrival = mail | reply | withheld_copy | retracted_copy
+
+test "in whatever order they come, a reply to a withheld email is withheld too" {
+  line_end = each("\n", "\n\n", " ")
+  withholding = each(Arrival.withheld_copy, Arrival.retracted_copy)
+  var arrivals: List<Arrival> = [:mail]
+  arrivals.insert(each(0..=1), :reply)
+  arrivals.insert(each(0..=2), withholding)
+  with_matter(() => {
+    for arrival in arrivals {
+      text: Text = match arrival {
+        :mail => falcon_mail
+        :reply => falcon_reply
+        else => falcon_mail.replace("\n", line_end)
+      }
+
+      decision = if arrival is :withheld_copy { "withhold,x" } else { "produce," }
+      write_batch(arrival.name, decision, text)
+      _ = output("pack m {arrival.name} --limit 1M --quotes withhold")
+      if arrival is :retracted_copy {
+        _ = output("retract m {arrival.name} --reason x --quotes withhold")
+      }
+
+      _ = output("deliver m")
+    }
+
+    expect Peers.released.size == 3 and not published().contains("Falcon")
+  })
+}
+
 test "a later decision to withhold a released text is sent by the next delivery" {
   with_both_released(() => {
     write_batch("copy", "withhold,privileged", "The board met.")
