@@ -36,6 +36,8 @@
   Chinese or Arabic, each letter counts as a word.
 - An email's body is what follows a first paragraph with a From: line, and counts by itself if it
   has at least four words.
+- A quotation that was kept isn't asked about again, unless `retract` names its source again, or a
+  copy of its source with other spacing is packed.
 - A row with no space is cut after 80 characters, which can make two words of one. So both texts are
   read as they're written and as their sheets show them. Headings, notices and stamps aren't
   searched.

@@ -10,12 +10,12 @@ pub fn mark(matter: Matter, edit ledger: Ledger, names: [Text], reason: Str, pol
   claim ledger.follows(old ledger)
 
   was = copy ledger
-  for name in names {
-    entry = find(ledger, name)
+  named = names.map(name => find(was, name))
+  for entry in named {
     ledger.withhold(entry.fingerprint, Mark(entry, reason, Clock.now()))
   }
 
-  screening.settle_quotes(matter, was, edit ledger, policy)
+  screening.settle_quotes(matter, was, edit ledger, policy, named: named)
 }
 
 // Each name has been looked up, and that document's fingerprint, which its duplicates share, is

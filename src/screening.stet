@@ -75,43 +75,58 @@ pub fn Screen.check(self, matter: Matter, ledger: Ledger, volume: Volume) {
   refuse_any(@search(matter, ledger, volume.documents.map(document => document.entry)))
 }
 
-// Applies the policy to the quotations that come of the marks made since `was`, or of the
-// `incoming` documents, which aren't in the ledger yet.
+// Applies the policy to the quotations of what has been withheld since `was`, and to those in the
+// `incoming` documents, which aren't in the ledger yet. Other quotations were settled before, and
+// nobody has to keep one twice, unless they have `named` its source again.
 pub fn settle_quotes(
   matter: Matter,
   was: Ledger,
   edit ledger: Ledger,
   policy: Policy,
   incoming: [Entry] = [],
+  named: [Entry] = [],
 ) {
   claim ledger.volumes == old ledger.volumes and ledger.follows(old ledger)
 
-  var found = quotes_of_new_marks(matter, was, ledger, policy.scope)
-    + find_quotes(matter, ledger, incoming, ledger.all_marks(), policy.scope)
+  packed = ledger.entries()
+  entries = packed + incoming
+  var settled = withheld_texts(was, packed), withheld = withheld_texts(ledger, entries)
+  for entry in named { _ = settled.swap_remove(entry.digest) }
+  var found = find_quotes(matter, ledger, packed, added(settled, withheld), policy.scope)
+    + find_quotes(matter, ledger, incoming, withheld.values(), policy.scope)
   if policy is not :withhold { return refuse_any(found) }
 
   // A document that's withheld here may be quoted in its turn.
-  entries = ledger.entries() + incoming
   while not found.is_empty() {
-    var added = List<Mark>()
     for Quote { entry, source } in found {
       mark = Mark(entry, "{source.reason} (quotes {source.id})", Clock.now())
       ledger.withhold(entry.fingerprint, mark)
-      added.push(mark)
     }
 
-    found = find_quotes(matter, ledger, entries, added, policy.scope)
+    settled = replace(edit withheld, withheld_texts(ledger, entries))
+    found = find_quotes(matter, ledger, entries, added(settled, withheld), policy.scope)
   }
 }
 
-// Packed documents are searched only for new marks, so that nobody has to keep a quotation twice.
-fn quotes_of_new_marks(matter: Matter, was: Ledger, now: Ledger, scope: Scope) -> List<Quote> {
-  var new_marks = List<Mark>()
-  for fingerprint, marks in now.marks {
-    if not was.marks.has(fingerprint) { new_marks.extend(marks) }
+// Returns a mark for each different text that's withheld, by its digest. A duplicate gets its own,
+// since its line breaks say where an email's body starts.
+fn withheld_texts(ledger: Ledger, entries: [Entry]) -> Map<Text, Mark> {
+  var by_digest = Map<Text, Mark>()
+  for mark in ledger.all_marks() {
+    if not by_digest.has(mark.digest) { by_digest[mark.digest] = mark }
   }
 
-  find_quotes(matter, now, now.entries(), new_marks, scope)
+  for entry in entries {
+    if not by_digest.has(entry.digest) and ledger.mark_of(entry) is some(mark) {
+      by_digest[entry.digest] = Mark { ..mark, id: entry.id, digest: entry.digest }
+    }
+  }
+
+  by_digest
+}
+
+fn added(was: Map<Text, Mark>, now: Map<Text, Mark>) -> List<Mark> {
+  now.values().filter(mark => not was.has(mark.digest))
 }
 
 fn find_quotes(
