@@ -658,6 +658,18 @@ test "volumes that the portal finds too large can be packed again, and their mar
   })
 }
 
+test "a retracted document isn't produced after a discard and a small edit" {
+  with_matter(() => {
+    write_batch("memo", "produce,", "Project Falcon is teh plan")
+    for command in ["pack m memo --limit 1M", "retract m memo --reason x", "discard m"] {
+      _ = output(command)
+    }
+
+    write_batch("memo", "produce,", "Project Falcon is the plan")
+    expect refusal("pack m memo --limit 1M").contains("memo was withheld")
+  })
+}
+
 test "whatever fails, a volume that may have been released is never discarded" {
   with_matter(() => {
     write_batch("long", "produce,", "One\u{c}Two")
