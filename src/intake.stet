@@ -29,6 +29,17 @@ pub fn take_batch(
     }
   }
 
+  // A document that was ever marked is withheld, even if it was discarded and its text has changed.
+  claim if succeeds {
+    any read_families(_, _, _, _) returned families {
+      every family in families {
+        every entry in family {
+          ledger.is_withheld(entry) or not (old ledger).has_marked(entry.id)
+        }
+      }
+    }
+  }
+
   // A new id is numbered as often as it's listed, which is once, and nothing else is numbered.
   claim if succeeds {
     any review.families(_) returned rows {

@@ -204,6 +204,12 @@ pub fn Ledger.all_marks(self) -> List<Mark> {
   @marks.values().flat_map(marks => marks)
 }
 
+pub spec fn Ledger.has_marked(self, id: Str) -> Bool {
+  any _, marks in @marks {
+    any mark in marks { mark.id == id }
+  }
+}
+
 pub fn Ledger.is_withheld(self, entry: Entry) -> Bool { @marks.has(entry.fingerprint) }
 
 // Withholds every document with this fingerprint. A document keeps the first mark that it's given.
