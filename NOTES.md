@@ -51,5 +51,6 @@
 - `retract` fails if the portal has a volume that the ledger never offered, or if a backup without
   its marks is put back while it runs.
 - `discard` frees numbers that were never offered for release, and keeps every decision to withhold.
+  If a marked document's text has changed when it's packed again, it can't be produced under that id.
 - The index and the log cover every packed volume, released or not, and aren't sent to the portal.
   Their dates are in UTC.

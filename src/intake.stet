@@ -73,6 +73,7 @@ pub fn take_batch(
   new_families = not_yet_numbered(was, families)
   screening.settle_quotes(matter, was, edit ledger, policy, new_families.flat_map(family => family))
   add_volumes(edit ledger, new_families, limit)
+  check_still_withheld(was, ledger, families)
 }
 
 // The row's document has its numbers and its parent, and is withheld if the row says so.
@@ -183,6 +184,24 @@ fn add_volumes(edit ledger: Ledger, families: [List<Entry>], limit: Int) {
 
   prove ledger.numbered() == (old ledger).numbered() + packing.entries_of(bundles)
   proof bundles_hold(families, bundles)
+}
+
+// A mark goes by the text, so it doesn't cover a document that was discarded and has changed since.
+fn check_still_withheld(was: Ledger, now: Ledger, families: [List<Entry>]) {
+  claim fails == any family in families {
+    any entry in family { was.has_marked(entry.id) and not now.is_withheld(entry) }
+  }
+
+  marked = Set.of(was.all_marks().map(mark => mark.id))
+  for family in families {
+    for entry in family {
+      if marked.has(entry.id) and not now.is_withheld(entry) {
+        fail error.other(
+          "document {entry.id} was withheld, with another text: withhold it, or give it a new id"
+        )
+      }
+    }
+  }
 }
 
 fn read_document(batch: io.Folder, file: Str) -> Text {

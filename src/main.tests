@@ -667,6 +667,8 @@ test "a retracted document isn't produced after a discard and a small edit" {
 
     write_batch("memo", "produce,", "Project Falcon is the plan")
     expect refusal("pack m memo --limit 1M").contains("memo was withheld")
+    write_batch("memo", "withhold,x", "Project Falcon is the plan")
+    expect output("pack m memo --limit 1M").starts_with("Withheld memo")
   })
 }
 
