@@ -10,9 +10,11 @@ pub fn mark(matter: Matter, edit ledger: Ledger, names: [Text], reason: Str, pol
   claim ledger.follows(old ledger)
 
   was = copy ledger
-  named = names.map(name => find(was, name))
-  for entry in named {
+  var named = List<Entry>()
+  for name in names {
+    entry = find(ledger, name)
     ledger.withhold(entry.fingerprint, Mark(entry, reason, Clock.now()))
+    named.push(entry)
   }
 
   screening.settle_quotes(matter, was, edit ledger, policy, named: named)
