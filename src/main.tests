@@ -495,6 +495,46 @@ test "a ledger from before a retraction can't release a duplicate of the text" {
   })
 }
 
+test "a ledger from before a retraction can't finish the refused release of a duplicate" {
+  with_matter(() => {
+    for command in [pack_one, "deliver m", pack_two] { _ = output(command) }
+    Peers.release_fate = :refused
+    _ = refusal("deliver m")
+    Peers.release_fate = :answered
+    backup = read_file("m/ledger.json") else panic("init wrote it")
+    set_peer_behavior("portal", Behavior { path: "/volumes/ACME-VOL003", response: :status(503) })
+    _ = refusal(retract_prices)
+    set_peer("portal", :ok)
+    write_file("m/ledger.json", backup)
+    expect refusal("deliver m").contains("disagree about ACME-VOL001")
+    expect not published().contains("Widgets")
+  })
+}
+
+test "a backup that's put back during a delivery can't release a retracted text's duplicate" {
+  with_matter(() => {
+    for command in [pack_one, "deliver m", pack_two] { _ = output(command) }
+    backup = read_file("m/ledger.json") else panic("init wrote it")
+    write_batch("copy", "withhold,secret", "Widgets cost 7. Gadgets cost 9.")
+    Peers.upload_ms = 10_000
+
+    // The delivery uploads VOL003, corrects VOL001, and is uploading VOL003 again after 25 s.
+    _ = tasks.all(
+      () => {
+        expect refusal("deliver m").contains("disagree about ACME-VOL001")
+      },
+      () => {
+        _ = tasks.sleep(5s)
+        _ = output("pack m copy --limit 1M")
+        _ = tasks.sleep(20s)
+        expect not published().contains("Widgets")
+        write_file("m/ledger.json", backup)
+      },
+    )
+    expect not published().contains("Widgets")
+  })
+}
+
 test "a ledger from before a release can't say that a retraction is done" {
   is_packed_in_backup = each(true, false)
   with_matter(() => {
