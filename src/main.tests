@@ -723,6 +723,61 @@ test "whatever fails, a volume that may have been released is never discarded" {
   })
 }
 
+// ## Old backups
+
+// A story with a release that fails, and a retraction that only reaches one of its volumes.
+type Event =
+  | first_batch
+  | first_delivery
+  | second_batch
+  | failed_delivery
+  | partial_retraction
+  | last_delivery
+
+fn Event.happen(self, failure: ReleaseFate) {
+  if self is :failed_delivery { Peers.release_fate = failure }
+  if self is :partial_retraction {
+    set_peer_behavior("portal", Behavior { path: "/volumes/ACME-VOL003", response: :status(503) })
+  }
+
+  _ = match self {
+    :first_batch => output(pack_one)
+    :second_batch => output(pack_two)
+    :first_delivery | :last_delivery => output("deliver m")
+    :failed_delivery => refusal("deliver m")
+    :partial_retraction => refusal(retract_prices)
+  }
+
+  Peers.release_fate = :answered
+  set_peer("portal", :ok, optional: true)
+}
+
+// Stops the story after each event, puts back each earlier ledger, and then runs `sequel`.
+fn with_each_backup(sequel: fn()) {
+  backed_up_before = each(0..Event.all.size)
+  restored_after = each(backed_up_before..Event.all.size)
+  failure = each(ReleaseFate.refused, ReleaseFate.reply_lost)
+  with_matter(() => {
+    var backups = List<Text>()
+    for event in Event.all[..restored_after + 1] {
+      backups.push(read_file("m/ledger.json") else panic("init wrote it"))
+      event.happen(failure)
+    }
+
+    write_file("m/ledger.json", backups[backed_up_before])
+    sequel()
+  })
+}
+
+test "whichever backup is put back, no release has a text that the portal shows as retracted" {
+  with_each_backup(() => {
+    if published().contains("retracted") { Peers.secrets = ["Settle", "Widgets"] }
+    for command in ["deliver m", pack_one, pack_two, "deliver m", retract_prices, "deliver m"] {
+      _ = run_command(command)
+    }
+  })
+}
+
 // ## Drawn histories
 
 // An attachment belongs to the row above it. One row in four is marked `withhold`.
