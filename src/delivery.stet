@@ -68,11 +68,16 @@ fn send_due(matter: Matter, goal: Goal) -> Ledger {
     ledger = matter.load()
     at = next_due(ledger, if failed.is_empty() { goal } else { :corrections }, failed) else break
     marks = ledger.all_marks()
-    if screen.marks != marks { screen = Screen(matter, marks, :whole_texts) }
+    if screen.marks != marks {
+      screen = Screen(matter, marks, :whole_texts)
+      checked = 0  // This may be a backup, from before a correction that has been sent.
+    }
+
     {
-      // A new volume depends on all those before it, whose retractions may cover its documents.
-      if ledger.state(ledger.volumes[at]) is :packed {
-        for earlier in checked..at { check_history(destination, ledger, earlier) }
+      // A volume that isn't out yet depends on all those before it, whose retractions may cover its
+      // documents.
+      if checked_release(destination, ledger, at) is none {
+        for earlier in checked..at { _ = checked_release(destination, ledger, earlier) }
         checked = at
       }
 
@@ -138,8 +143,6 @@ fn send(matter: Matter, portal: Portal, screen: Screen, ledger: Ledger, at: Size
 
   name = ledger.volume_name(at)
   volume = ledger.volumes[at]
-  check_history(portal, ledger, at)
-
   screen.check(matter, ledger, volume)
   contents = matter.render(ledger, volume)
   portal.upload(name, contents)
@@ -216,11 +219,13 @@ fn is_current(screened: Ledger, now: Ledger, at: Size) -> Bool {
     and now.volumes[at].documents == screened.volumes[at].documents
 }
 
-// With the wrong portal, or a ledger from an old backup, going on could leave a gap, reuse numbers
-// or bring back a retracted document.
-fn check_history(portal: Portal, ledger: Ledger, at: Size) {
+// Returns the portal's release of a volume, and fails unless this ledger made it. With the wrong
+// portal, or an old backup, going on could leave a gap, reuse numbers or bring back retracted text.
+fn checked_release(portal: Portal, ledger: Ledger, at: Size) -> Release? {
   name = ledger.volume_name(at)
-  if not accounts_for(ledger.volumes[at], portal.current_release(name)) { fail disagreement(name) }
+  current = portal.current_release(name)
+  if not accounts_for(ledger.volumes[at], current) { fail disagreement(name) }
+  current
 }
 
 fn disagreement(volume: Str) -> error.Error {
