@@ -548,6 +548,29 @@ test "a ledger from before a release can't say that a retraction is done" {
   })
 }
 
+test "a ledger from before a release can't say that a delivery is done" {
+  with_matter(() => {
+    for command in [pack_one, "deliver m"] { _ = output(command) }
+    backup = read_file("m/ledger.json") else panic("init wrote it")
+    for command in [pack_two, "deliver m"] { _ = output(command) }
+    write_file("m/ledger.json", backup)
+    write_file("one/review.csv", first_review.replace("produce,,Price", "withhold,secret,Price"))
+    _ = output(pack_one)
+    expect refusal("deliver m").contains("disagree about ACME-VOL003")
+    expect published().count("Widgets") == 1
+  })
+}
+
+test "a command isn't reported as done if the portal has gone back to an older revision" {
+  command = each(retract_prices, "deliver m")
+  with_both_released(() => {
+    earlier = copy Peers.released
+    _ = output(retract_prices)
+    Peers.released = earlier
+    expect refusal(command).contains("disagree about ACME-VOL001")
+  })
+}
+
 test "a retraction that a backup undoes before it's sent isn't reported as done" {
   with_both_released(() => {
     backup = read_file("m/ledger.json") else panic("init wrote it")
