@@ -10,7 +10,15 @@ import ./sheets
 // Whether to send volumes for the first time, or only to put right those that may be out already.
 pub type Goal = everything | corrections
 
-pub fn deliver(matter: Matter) { _ = send_due(matter, :everything) }
+pub fn deliver(matter: Matter) {
+  claim if succeeds {
+    any send_due(_, _) returned settled {
+      is_done(settled, :everything) and is_whole_story(settled)
+    }
+  }
+
+  _ = send_due(matter, :everything)
+}
 
 // Takes all that `marked` withholds out of the volumes that may have been released.
 pub fn correct(matter: Matter, marked: Ledger) {
@@ -36,12 +44,23 @@ pub fn correct(matter: Matter, marked: Ledger) {
   }
 }
 
-// The portal has no release of the first volume that this ledger hasn't offered, unless a later
-// ledger has offered it.
+// The portal has been asked about each offered volume and the one after them. It has just the
+// ledger's latest revision of each, and none of that one, unless a later ledger has offered more.
 pub spec fn is_whole_story(ledger: Ledger) -> Bool {
-  (any Portal.current_release(_, name) returned none {
-    name == ledger.volume_name(ledger.offered_count())
-  }) or any Matter.load(_) returned later { later.offered_count() > ledger.offered_count() }
+  every at in 0..=ledger.offered_count() {
+    any Portal.current_release(_, name) returned current {
+      name == ledger.volume_name(at)
+        and (is_latest(current, ledger, at)
+          or any Matter.load(_) returned later {
+            later.revision_count(at) > ledger.revision_count(at)
+          })
+    }
+  }
+}
+
+spec fn is_latest(current: Release?, ledger: Ledger, at: Size) -> Bool {
+  release = current else return ledger.revision_count(at) == 0
+  at < ledger.volumes.size and is_latest_offer(release, ledger, at)
 }
 
 // Every volume is up to date on the portal, or else was never offered and isn't asked for.

@@ -186,6 +186,11 @@ pub fn Ledger.offered_count(self) -> Size {
   @volumes.find_where(volume => volume.revisions.is_empty()) else @volumes.size
 }
 
+// A volume that hasn't been packed has none.
+pub fn Ledger.revision_count(self, at: Size) -> Size {
+  if at < @volumes.size { @volumes[at].revisions.size } else { 0 }
+}
+
 pub spec fn Ledger.withholds_all_of(self, earlier: Ledger) -> Bool {
   every fingerprint, _ in earlier.marks { @marks.has(fingerprint) }
 }
