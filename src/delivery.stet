@@ -17,7 +17,7 @@ pub fn deliver(matter: Matter) {
     }
   }
 
-  _ = send_due(matter, :everything)
+  check_whole_story(matter, send_due(matter, :everything))
 }
 
 // Takes all that `marked` withholds out of the volumes that may have been released.
@@ -35,12 +35,23 @@ pub fn correct(matter: Matter, marked: Ledger) {
     fail error.other("the ledger was replaced, so retract again")
   }
 
-  // A ledger from an old backup doesn't know of every release. Volumes go out in order, so one
-  // question is enough. A delivery that's running now would have saved its offer first.
-  next = settled.offered_count()
-  name = settled.volume_name(next)
-  if portal.from_env().current_release(name) is not none and matter.load().offered_count() <= next {
-    fail disagreement(name)
+  check_whole_story(matter, settled)
+}
+
+// The ledger or the portal may have come from an old backup, so the ledger's word isn't enough.
+fn check_whole_story(matter: Matter, settled: Ledger) {
+  proved require is_done(settled, :corrections)
+  claim if succeeds { is_whole_story(settled) }
+
+  destination = portal.from_env()
+
+  // Volumes go out in order, so one question covers all those that were never offered.
+  for at in 0..=settled.offered_count() {
+    name = settled.volume_name(at)
+    if accounts_for(settled, at, destination.current_release(name)) { continue }
+
+    // A delivery that's running now would have saved its offer first.
+    if matter.load().revision_count(at) <= settled.revision_count(at) { fail disagreement(name) }
   }
 }
 
@@ -243,7 +254,7 @@ fn is_current(screened: Ledger, now: Ledger, at: Size) -> Bool {
 fn checked_release(portal: Portal, ledger: Ledger, at: Size) -> Release? {
   name = ledger.volume_name(at)
   current = portal.current_release(name)
-  if not accounts_for(ledger.volumes[at], current) { fail disagreement(name) }
+  if not accounts_for(ledger, at, current) { fail disagreement(name) }
   current
 }
 
@@ -253,7 +264,8 @@ fn disagreement(volume: Str) -> error.Error {
   )
 }
 
-fn accounts_for(volume: Volume, current: Release?) -> Bool {
+fn accounts_for(ledger: Ledger, at: Size, current: Release?) -> Bool {
+  volume = ledger.volumes.get(at) else return current is none
   release = current else return volume.confirmed == 0
   max(volume.confirmed, 1) <= release.revision <= volume.revisions.size
     and volume.revisions[release.revision - 1].digest == release.sha256

@@ -638,8 +638,8 @@ test "a retraction that races a delivery leaves no text from the moment that it'
     _ = output("pack m memo --limit 1M")
     set_peer("portal", :slow(1s))
 
-    // The delivery makes four calls, and the retraction starts before, during or after each.
-    delay = 500ms * each(0..10)
+    // The delivery makes six calls, and the retraction starts before, during or after each.
+    delay = 500ms * each(0..14)
     _ = simulate(
       only: [],
       () => tasks.all(
