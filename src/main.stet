@@ -44,6 +44,9 @@ claim before Matter.save(_, now) inside Matter.change {
 
 claim never uses files except [files.read, io.lock, Matter.create, Matter.save, Matter.store_texts]
 
+// A plain print ends the program silently if nobody is reading, which could leave a job half done.
+claim never uses Console except [cli.read, cli.report, io.write_stdout]
+
 // A mark names the text of the very document that it withholds, so that's the text that's sought.
 claim before Ledger.withhold(_, fingerprint, mark) {
   any Mark.new(entry, _, _) returned _ {
