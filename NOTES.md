@@ -54,3 +54,4 @@
   If a marked document's text has changed when it's packed again, it can't be produced under that id.
 - The index and the log cover every packed volume, released or not, and aren't sent to the portal.
   Their dates are in UTC.
+- If its output can't be written, as after `| head`, a command finishes its work and exits with 1.

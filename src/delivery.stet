@@ -3,6 +3,7 @@ import error
 import ./ledger { Ledger, Revision, State, Volume }
 import ./matter { Matter }
 import ./portal { Portal, Release }
+import ./progress
 import ./reports
 import ./screening { Screen }
 import ./sheets
@@ -237,7 +238,7 @@ fn release_if_current(
 
   portal.release(name, release)
   now.confirm(at)
-  Console.print(reports.volume_line(now, at))
+  progress.print("{reports.volume_line(now, at)}\n")
 }
 
 // Returns whether a volume that was built from `screened` may still go out. Besides new marks,

@@ -13,6 +13,7 @@ import ./intake
 import ./ledger { Ledger, Mark, Prefix }
 import ./matter { Matter }
 import ./portal { Portal }
+import ./progress
 import ./reports
 import ./retraction
 import ./review { Filled }
@@ -103,24 +104,25 @@ SizeLimit is FromText {
   }
 }
 
-// Returns the ledger as it was saved.
-fn change_and_report<E>(matter: Matter, work: fn(edit Ledger) fails E) -> Ledger {
+// Returns a report of what changed, and the ledger as it was saved.
+fn change_and_report<E>(matter: Matter, work: fn(edit Ledger) fails E) -> (Text, Ledger) {
   (lines, saved) = matter.change((edit ledger) => {
     was = copy ledger
     work(edit ledger)
     (reports.changes(was, ledger), ledger)
   })
 
-  if lines.is_empty() { Console.print("Nothing is new.") }
-  for line in lines { Console.print(printf.replace_control_chars(line)) }
-  saved
+  if lines.is_empty() { return ("Nothing is new.\n", saved) }
+  (lines.map(line => "{printf.replace_control_chars(line)}\n").join(""), saved)
 }
 
 fn pack(matter: Matter, batch: Path, options: PackOptions) {
   folder = io.Folder.open_to_read(batch)
-  _ = change_and_report(matter, (edit ledger) => {
+  (report, _) = change_and_report(matter, (edit ledger) => {
     intake.take_batch(matter, edit ledger, folder, options.limit.bytes, options.quotes)
   })
+
+  io.write_stdout(report)
 }
 
 fn show(matter: Matter, name: Str) {
@@ -141,12 +143,12 @@ fn discard(matter: Matter) {
     had - ledger.volumes.size
   })
 
-  Console.print("Discarded {count.with_noun("volume", "volumes")}.")
+  io.write_stdout("Discarded {count.with_noun("volume", "volumes")}.\n")
 }
 
 fn deliver(matter: Matter) {
   delivery.deliver(matter)
-  Console.print("Every volume is released.")
+  io.write_stdout("Every volume is released.\n")
 }
 
 // The marks are saved first, so they stand even if the portal can't be reached.
@@ -159,21 +161,22 @@ fn retract(matter: Matter, names: [Text], options: RetractOptions) {
     }
   }
 
-  marked = change_and_report(matter, (edit ledger) => {
+  (report, marked) = change_and_report(matter, (edit ledger) => {
     retraction.mark(matter, edit ledger, names, options.reason, options.quotes)
   })
 
+  progress.print(report)
   delivery.correct(matter, marked) catch e {
     fail error.other("the retraction is saved, but the text may be readable until you deliver: {e}")
   }
 
-  Console.print("No released volume has the retracted text.")
+  io.write_stdout("No released volume has the retracted text.\n")
 }
 
 fn status(matter: Matter) {
   ledger = matter.load()
-  if ledger.volumes.is_empty() { Console.print("Nothing has been packed.") }
-  for at in 0..ledger.volumes.size { Console.print(reports.volume_line(ledger, at)) }
+  if ledger.volumes.is_empty() { io.write_stdout("Nothing has been packed.\n") }
+  for at in 0..ledger.volumes.size { io.write_stdout("{reports.volume_line(ledger, at)}\n") }
 }
 
 fn run(command: Command) {
