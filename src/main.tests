@@ -157,6 +157,17 @@ test "a volume whose record is damaged isn't sent" {
   })
 }
 
+test "a placeholder whose mark is missing from the ledger isn't replaced by its text" {
+  with_matter(() => {
+    write_batch("memo", "withhold,privileged", "Project Falcon")
+    _ = output("pack m memo --limit 1M")
+    saved = read_file("m/ledger.json") else panic("init wrote it")
+    write_file("m/ledger.json", saved.cut_text(`"marks"`).0 + `"marks":{}}`)
+    expect refusal("deliver m").contains("the ledger is damaged")
+    expect Peers.uploads.is_empty() and published() == ""
+  })
+}
+
 test "a damaged copy is noticed, and packing again mends it" {
   with_matter(() => {
     _ = output(pack_one)
