@@ -111,6 +111,11 @@ pub type Ledger {
   }
   // Whatever is withheld has a mark, which names the text that's to be searched for.
   claim every _, marks in @marks { marks.size > 0 }
+  claim every volume in @volumes {
+    every document in volume.documents {
+      not document.entry.is_placeholder or @marks.has(document.entry.fingerprint)
+    }
+  }
   claim every method { @follows(old self) }
 
 pub Ledger is Json { is_saved = true }
@@ -162,6 +167,7 @@ pub spec fn Ledger.times_numbered(self, id: Str) -> Int {
 
 // Gives the bundle's pages the next numbers, as a new volume.
 pub fn Ledger.add_volume(edit self, bundle: Bundle) {
+  require bundle.entries.all(entry => not entry.is_placeholder or @is_withheld(entry))
   claim if succeeds {
     @volumes.size == old @volumes.size + 1 and holds(@volumes[@volumes.size - 1], bundle)
   }
