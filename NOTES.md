@@ -3,11 +3,23 @@
 ## Open questions
 - **Which portal?** SPEC.md names no API, so README.md defines a small one. The rules below rely on
   the portal hiding an upload until it's released, and refusing an older revision.
+- **Should an upload that's never released be deleted?** The API has no call for it. So if a delivery
+  fails and a document is then retracted, its text stays hidden on the other side's server until that
+  volume's name is next released.
 - **What counts as "the text of a document marked withheld"?** Taken to be the document, its
-  duplicates, and any document that has all of its words in order. An excerpt or a paraphrase isn't
-  found, apart from an email's whole body, so those are still the reviewers' job.
-- **Can a decision to withhold be reversed,** say by a court? SPEC.md doesn't say, so it can't, even
-  before delivery. Producing the document under new numbers would fit the rules.
+  duplicates, and any document that has all of it, with no other words in between. So these are still
+  the reviewers' job: a paraphrase, an excerpt other than an email's whole body, a text that's split
+  between documents, a copy with page stamps inside it (even this program's), and a quotation of a
+  text that's only symbols or emoji. Matching any long run of words would find more of them, but also
+  every shared disclaimer.
+- **Can a document that has a very short withheld text be produced?** It can't: withholding a file
+  that only says "OK" stops every document with that word. A least length would bend rule 4.
+- **Can a decision to withhold be reversed,** say by a court, **or its reason corrected?** SPEC.md
+  doesn't say, so it can't, even before delivery: the command says "Nothing is new." Producing the
+  document under new numbers would fit the rules.
+- **How is a matter recovered once the portal and the ledger disagree?** Only by putting the latest
+  of each back. And a backup that has lost a mark isn't noticed unless the portal has had a release
+  since it was made. Both would need a second record of the marks.
 - **What if a family is larger than the limit?** The batch is refused, with the size that it needs.
 - **Should `retract` work without the portal, if nothing has been delivered?** Its marks are saved,
   but it exits with 1. The ledger may be an old backup, so only the portal can confirm rule 7.
@@ -43,13 +55,17 @@
   searched.
 - Packing a batch again adds only its new families and its new decisions to withhold. An id whose
   text or parent has changed is refused, and so is a new attachment for a numbered email.
-- Links in a batch's folder aren't followed.
+- Links in a batch's folder aren't followed. Other columns in review.csv are ignored, even
+  `Description` with a capital.
 - A release that was asked for and not confirmed may have happened, or may yet. So its volume can't
   be discarded, and `retract` finishes or corrects it as if it were out.
 - A retraction stands even if the portal is down. `status` says RETRACTION NOT SENT, or that the
   release isn't confirmed, until a `deliver` gets through.
-- `retract` fails if the portal has a volume that the ledger never offered, or if a backup without
-  its marks is put back while it runs.
+- `deliver` and `retract` need the portal even if nothing is due. They fail if its releases aren't
+  the ledger's latest, or it has a volume that the ledger never offered. `retract` also fails if a
+  backup without its marks is put back while it runs.
+- `retract` refuses a name that's one document's id and another's page number. A page number can
+  also be written without its zeros, as ACME-3.
 - `discard` frees numbers that were never offered for release, and keeps every decision to withhold.
   If a marked document's text has changed when it's packed again, it can't be produced under that id.
 - The index and the log cover every packed volume, released or not, and aren't sent to the portal.

@@ -61,40 +61,45 @@ bearer token, so PORTAL_URL has to be https unless it's on the same computer.
   for after the ledger has recorded the release of the volume before. No command saves a ledger that
   changes the documents or numbers of a volume that has been offered for release, or drops a mark.
 - **Packing.** When a batch is packed, each row with a new id is numbered once, and nothing else is.
-  Each row keeps its parent, and each that says `withhold` is marked. Each new volume's measured
-  size is within the limit. The proof starts at the rows: parsing review.csv, and reading,
-  fingerprinting and measuring each row's file, are only tested.
+  Each row keeps its parent, and each that says `withhold` is marked. A row whose id was marked
+  before is still withheld, whatever its text is now. Each new volume's measured size is within the
+  limit. The proof starts at the rows: parsing review.csv, and reading, fingerprinting and measuring
+  each row's file, are only tested.
 - **Families.** In every volume of the ledger, each attachment's email is in that volume too.
 - **A volume's text** is one sheet for each of its numbers, in order, and nothing else. A sheet has
   a heading of page numbers, a body and its number. The body is a notice if the document or a
   duplicate is withheld, and otherwise it's that page of the document's own text. Where pages break
   is only tested.
 - **Releasing.** What's uploaded is such a text, and each document that it produces has been
-  searched for the text of every mark, with nothing found. That the search finds every quotation is
-  only tested. A release names that upload's hash and the volume's own page range. It's only asked
-  for after the portal has returned exactly those bytes, and the saved ledger has been read again
-  and has the same marks. No other code uses the network. The form of the HTTP calls is only tested.
+  searched for every marked text that has a letter or a digit, with nothing found. That the search
+  finds every quotation is only tested. A release names that upload's hash and the volume's own page
+  range. It's only asked for after the portal has returned exactly those bytes, and the saved ledger
+  has been read again and has the same marks. No other code uses the network. The form of the HTTP
+  calls is only tested.
 - **Retracting.** `retract` only succeeds after it has read a saved ledger that withholds each named
   document and its duplicates, and in which each offered volume's latest revision is confirmed and
   withholds as many documents as are marked now. Since marks are never dropped, that revision shows
-  only notices for them. It has also asked the portal for the first volume that the ledger never
-  offered. Finding a document by its page number is only tested.
+  only notices for them. Finding a document by its page number is only tested.
+- **Success.** `deliver` and `retract` only succeed after the portal has said that it has the latest
+  revision of each offered volume, and no release of the next one. The exception is a volume for
+  which another reading of the ledger shows a newer offer, as when a delivery is running.
 
 The proofs are about one run at a time. They take it that the ledger's file holds what was last
 saved, that locks keep other runs out, that different texts have different hashes, and that the
 portal behaves as described above. They don't show that a command ever succeeds, which is tested.
 
 **Checked on every run:** that a saved ledger has no gap in its numbers, no split family and a mark
-for all that it withholds, that a stored text matches its hash, that a volume fits the room that was
+for each placeholder, that a stored text matches its hash, that a volume fits the room that was
 measured for it, that the portal's copy is identical, that the portal's releases are ones that the
 ledger made, and that nothing more was withheld between building a volume and releasing it. The
 proofs show that a volume can't go out without the checks on its texts, room, copy and marks.
 
-**Only tested,** besides the jobs named above: telling which documents are duplicates, the index and
-the log, noticing an old backup or the wrong portal, and all that concerns crashes, power cuts, lost
-or late calls, and commands that run at the same time. One test draws histories of `pack`,
-`retract`, `discard` and `deliver`, with releases that are refused or whose replies are lost, and
-compares each exit code and all that the portal shows with a plain model, src/model.tests.
+**Only tested,** besides the jobs named above: telling which documents are duplicates, finding an
+email's body and what `--quotes` does, the index and the log, noticing an old backup or the wrong
+portal before a release, and all that concerns crashes, power cuts, lost output, lost or late calls,
+and commands that run at the same time. One test draws histories of `pack`, `retract`, `discard` and
+`deliver`, with releases that are refused or whose replies are lost, and compares each exit code and
+all that the portal shows with a plain model, src/model.tests.
 
 test/thousands.py hands over 5,000 documents with the built program. With 50,000 (over 200 MB) in
 volumes of 5 MB, packing took 12 s, delivering 10 s and a retraction 3 s, each in under 400 MB of
