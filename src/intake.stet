@@ -176,6 +176,9 @@ fn add_volumes(edit ledger: Ledger, families: [List<Entry>], limit: Int) {
 
   for at, volume in volumes {
     invariant ledger.numbered() == (old ledger).numbered() + packing.entries_of(volumes[..at])
+    invariant every added in (old ledger).volumes.size..ledger.volumes.size {
+      ledger.volumes[added].room() <= limit
+    }
 
     ledger.add_volume(volume) catch _ {
       fail error.other("this matter has run out of page numbers")

@@ -173,6 +173,7 @@ pub fn Ledger.add_volume(edit self, bundle: Bundle) {
   }
 
   claim if succeeds { @numbered() == (old self).numbered() + bundle.entries }
+  claim if succeeds { @volumes[@volumes.size - 1].room() == bundle.bytes }
 
   start = if @volumes.last() is some(previous) { previous.last_page() + 1 } else { 1 }
   @volumes.push(number(bundle, start))
