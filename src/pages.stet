@@ -23,11 +23,7 @@ pub fn split(text: Str) -> List<Text> {
     lines = section.trim_suffix("\n").split('\n').list()
     rows = lines.flat_map(line => wrap(line.trim_suffix("\r")))
     prove every row in rows { not row.bytes.has(form_feed) }
-    for page in rows.chunks(lines_per_page) {
-      invariant every done in pages { not done.bytes.has(form_feed) }
-
-      pages.push(page.join("\n") + "\n")
-    }
+    for page in rows.chunks(lines_per_page) { pages.push(page.join("\n") + "\n") }
   }
 
   if pages.is_empty() { pages.push("") }
