@@ -313,14 +313,19 @@ test "a volume isn't released if a backup without it is put back during its uplo
   })
 }
 
+// Withholds a document with no search for its quotations.
+fn mark_by_hand(id: Str) {
+  var edited = json.decode<Ledger>(read_file("m/ledger.json") else "")
+  entry = edited.entries().first_where(other => other.id == id) else panic("it was packed")
+  edited.withhold(entry.fingerprint, ledger.Mark(entry, "by hand", Clock.now()))
+  write_file("m/ledger.json", json.encode(edited))
+}
+
 test "a quotation that got past packing is stopped before it's uploaded" {
   with_matter(() => {
     write_batch("extract", "produce,", "Widgets cost 7")
     for command in [pack_one, "pack m extract --limit 1M"] { _ = output(command) }
-    var edited = json.decode<Ledger>(read_file("m/ledger.json") else "")
-    entry = edited.volumes[2].documents[0].entry
-    edited.withhold(entry.fingerprint, ledger.Mark(entry, "by hand", Clock.now()))
-    write_file("m/ledger.json", json.encode(edited))
+    mark_by_hand("extract")
     expect refusal("deliver m").contains("prices quotes extract")
     expect Peers.uploads.is_empty() and published() == ""
   })
@@ -682,6 +687,72 @@ test "whatever fails during a delivery, a retraction leaves no text, even after 
     Peers.secrets = ["Settle"]
     _ = output("deliver m")
     expect published() == output("show m ACME-VOL001")
+  })
+}
+
+// ## Stamped copies
+
+const memo_text = "Our counsel advises settling\n\u{c}for up to two million dollars.\n"
+
+test "a retraction finds what was shown of the document, packed as another" {
+  with_matter(() => {
+    write_batch("memo", "produce,", memo_text)
+    for command in ["pack m memo --limit 1M", "deliver m"] { _ = output(command) }
+    write_batch("copy", "produce,", output("show m ACME-VOL001"))
+    for command in ["pack m copy --limit 1M", "deliver m"] { _ = output(command) }
+    expect refusal("retract m memo --reason x").contains("copy quotes memo")
+    _ = output("retract m memo --reason x --quotes withhold")
+    expect not published().contains("counsel")
+  })
+}
+
+// Puts each of the text's pages on a sheet of another matter.
+fn stamped(text: Str, heading: Str, prefix: Str, first_page: Int) -> Text {
+  var printed = ""
+  for at, body in text.split('\u{c}').list() {
+    stamp = "{prefix}-{(first_page + at).zero_pad(8)}"
+    printed.add("{heading}\n\n{body}\n{stamp.pad_start(80)}\n\u{c}")
+  }
+
+  printed
+}
+
+const stamped_memo: Text = stamped(memo_text, "Document P-00000001 to P-00000002", "P", 1)
+
+test "a stamped copy of a withheld document is a quotation, and not a duplicate" {
+  with_matter(() => {
+    write_file("one/review.csv", "{header}memo,memo,,withhold,privileged,\ncopy,copy,,produce,,")
+    write_file("one/memo", memo_text)
+    write_file("one/copy", stamped_memo)
+    expect refusal("pack m one --limit 1M").contains("copy quotes memo")
+    expect output("pack m one --limit 1M --quotes withhold").lines() == [
+      "Withheld memo at ACME-00000001: privileged",
+      "Withheld copy at ACME-00000002: privileged (quotes memo)",
+      "ACME-VOL001  ACME-00000001 to ACME-00000002  2 documents, 2 withheld  packed",
+    ]
+  })
+}
+
+test "the plain text of a withheld stamped copy can't be kept" {
+  heading = "Document OLD-CASE-00000041 to OLD-CASE-00000042, attached to OLD-CASE-00000040"
+  recipe = "The glaze is three parts silica\n\u{c}to one part wood ash.\n"
+  with_matter(() => {
+    write_batch("old", "withhold,trade secret", stamped(recipe, heading, "OLD-CASE", 41))
+    write_batch("plain", "produce,", "The glaze is three parts silica to one part wood ash.\n")
+    _ = output("pack m old --limit 1M")
+    expect refusal("pack m plain --limit 1M --quotes keep").contains("plain quotes old")
+  })
+}
+
+test "a stamped copy that got past packing is stopped before it's uploaded" {
+  (withheld, produced) = each((memo_text, stamped_memo[..]), (stamped_memo[..], memo_text))
+  with_matter(() => {
+    write_batch("secret", "produce,", withheld)
+    write_batch("other", "produce,", produced)
+    for name in ["other", "secret"] { _ = output("pack m {name} --limit 1M") }
+    mark_by_hand("secret")
+    expect refusal("deliver m").contains("other quotes secret")
+    expect Peers.uploads.is_empty() and published() == ""
   })
 }
 
