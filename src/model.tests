@@ -2,7 +2,13 @@
 // NOTES.md, and shares no code with the program.
 
 // Samples with the same subject are duplicates.
-pub type Subject = price_list | legal_advice | reply_to_advice | forwarded_reply | glued_prices
+pub type Subject =
+  | price_list
+  | legal_advice
+  | reply_to_advice
+  | forwarded_reply
+  | glued_prices
+  | stamped_prices
 
 pub table Sample | subject: Subject | text: Str                        | printed: Str {
   prices         | :price_list      | "Nuts cost 7.\u{c}Bolts cost 9." | "Nuts cost 7.\u{c}Bolts cost 9."
@@ -11,15 +17,21 @@ pub table Sample | subject: Subject | text: Str                        | printed
   reply          | :reply_to_advice | "Never!\n> PAY\n> them"          | "Never!\n> PAY\n> them"
   forward        | :forwarded_reply | "Fwd: never pay them"            | "Fwd: never pay them"
   glued          | :glued_prices    | glued_text                       | glued_printed
+  stamped        | :stamped_prices  | stamped_text                     | stamped_text
 }
 
 const glued_text: Text = "{"x".repeat(80)}Nuts cost 7. Bolts cost 9."
 const glued_printed: Text = "{"x".repeat(80)}\nNuts cost 7. Bolts cost 9."
+const stamped_text: Text = "{old_sheet("Nuts cost 7.", 1)}\u{c}{old_sheet("Bolts cost 9.", 2)}"
+
+fn old_sheet(body: Str, page: Int) -> Text {
+  "Document OLD-00000001 to OLD-00000002\n\n{body}\n\n{" ".repeat(68)}OLD-0000000{page}"
+}
 
 table quotes(subject: Subject, quoted: Subject) -> Bool {
   :reply_to_advice or :forwarded_reply | :legal_advice    => true
   :forwarded_reply                     | :reply_to_advice => true
-  :glued_prices                        | :price_list      => true
+  :glued_prices or :stamped_prices     | :price_list      => true
   _                                    | _                => false
 }
 

@@ -1,3 +1,8 @@
+import ./ledger { Ledger, Prefix }
+import ./packing { Bundle, Entry }
+import ./samples
+import ./sheets
+
 fn quotes(text: Str, withheld: Str, scope: Scope = :whole_texts) -> Bool {
   passage = passage_of("w", withheld, scope) else return false
   Finder([passage]).quoted_by(text) is not none
@@ -144,4 +149,74 @@ test "a short text is found beside any character that isn't a letter or a digit"
 
     expect (char, finder.quoted_by("{char}Falcon{char}")) == (char, "w")
   }
+}
+
+// ## Stamped copies
+
+// The longest prefix makes a heading that's wrapped when its sheet is printed on another.
+table Lawsuit | prefix: Str {
+  short       | "P"
+  numbered    | "OLD-CASE_2"
+  long        | "SMITH-AND-SONS-V-JONES-BROTHERS-00000001"
+}
+
+data Printing { lawsuit: Lawsuit, is_attachment: Bool }
+
+// Returns a volume that has the text, on the program's own sheets.
+fn Printing.of(self, text: Str) -> Text {
+  var matter = Ledger(Prefix.of("{@lawsuit.prefix}") else panic("each prefix is valid"))
+  extent = sheets.measure(matter, text, @is_attachment)
+  entry = samples.entry("text", extent.bytes, extent.page_count)
+  var family = Bundle(if @is_attachment { samples.entry("cover") } else { entry })
+  if @is_attachment { family.attach(Entry { ..entry, parent: "cover" }) }
+  matter.add_volume(family)
+  sheets.render(matter, matter.volumes[0], Map.of_pairs([("cover", ""), ("text", text)]))
+}
+
+// What a memo may say that looks like a part of a sheet.
+type Content = plain(Piece) | full_page | page_number(Lawsuit) | sheet(Printing)
+
+fn Content.text(self) -> Text {
+  match self {
+    :plain(piece) => piece.text()
+    :full_page => "line\n".repeat(55)
+    :page_number(lawsuit) => "\n{"{lawsuit.prefix}-00000001".pad_start(80)}\n"
+    :sheet(printing) => printing.of("exhibit")
+  }
+}
+
+test "any text and its sheets quote each other" (middle: List<Content>, printing: Printing) {
+  text = "Pay {middle.map(part => part.text()).join("")}\u{c}them"
+  copied = printing.of(text)
+  for scope in Scope.all {
+    expect quotes("See below.\n{copied}Regards", text, scope) and quotes(text, copied, scope)
+  }
+}
+
+// What may become of sheets before they come back.
+type Handling = untouched | windows_lines | no_form_feeds | extracted | quoted
+
+fn Handling.of(self, text: Str) -> Text {
+  lines = text.replace("\u{c}", "").lines()
+  match self {
+    :untouched => text
+    :windows_lines => text.replace("\n", "\r\n")
+    :no_form_feeds => lines.join("\n")
+    :extracted => lines.filter(line => not line.is_blank()).map(line => line.trim()).join("\n")
+    :quoted => lines.map(line => "> {line}").join("\n")
+  }
+}
+
+type Printings = List<Printing> where 1 <= it.size <= 3
+
+test "a memo and a copy of its copies quote each other, however the copy came back" (
+  middle: List<Piece>,
+  printings: Printings,
+  handling: Handling,
+) {
+  cited = Lawsuit.all.map(lawsuit => "{lawsuit.prefix}-00777777\n").join("")
+  memo = "Read these:\n{cited}{middle.map(piece => piece.text()).join("")}\u{c}Then pay."
+  var copied = copy memo
+  for printing in printings { copied = printing.of(copied) }
+  expect quotes(handling.of(copied), memo) and quotes(memo, handling.of(copied))
 }
