@@ -9,7 +9,7 @@
 - **What counts as "the text of a document marked withheld"?** Taken to be the document, its
   duplicates, and any document that has all of it, with no other words in between. So these are still
   the reviewers' job: a paraphrase, an excerpt other than an email's whole body, a text that's split
-  between documents, a copy with page stamps inside it (even this program's), and a quotation of a
+  between documents, a copy with another program's page stamps inside it, and a quotation of a
   text that's only symbols or emoji. Matching any long run of words would find more of them, but also
   every shared disclaimer.
 - **Can a document that has a very short withheld text be produced?** It can't: withholding a file
@@ -28,7 +28,8 @@
 1. Released page numbers run from 1 without gaps.
 2. A released page number is never reused or changed, even when its document is retracted.
 3. An email and its attachments always share a volume.
-4. A volume is never released while it contains the text of a document marked withheld.
+4. A volume is never released while it contains the whole text of a document marked withheld, even
+   between this program's headings and stamps.
 5. A volume is released only after the portal's copy has been read back and found identical.
 6. No volume is larger than its size limit, even after a retraction.
 7. Once a retraction reports success, no released volume has the document or its duplicates.
@@ -51,8 +52,10 @@
 - A quotation that was kept isn't asked about again, unless `retract` names its source again, or a
   copy of its source with other spacing is packed.
 - A row with no space is cut after 80 characters, which can make two words of one. So both texts are
-  read as they're written and as their sheets show them. Headings, notices and stamps aren't
-  searched.
+  read as they're written and as their sheets show them. The headings, notices and stamps that a
+  volume adds aren't searched.
+- A heading or a stamp inside a text still counts if it's indented, wrapped or quoted with >. A stamp
+  needs the prefix of one of that text's headings, so another party's number is part of the text.
 - Packing a batch again adds only its new families and its new decisions to withhold. An id whose
   text or parent has changed is refused, and so is a new attachment for a numbered email.
 - Links in a batch's folder aren't followed. Other columns in review.csv are ignored, even

@@ -44,6 +44,10 @@ all of a withheld email's body, `pack` and `retract` name that document and chan
 `--quotes withhold` to withhold those too, or `--quotes keep` to produce the ones that share only an
 email's body. A document that has a whole withheld text can't be kept.
 
+A text with one of this program's sheet headings, under any prefix, is also read without its heading
+and stamp lines. So a stamped copy quotes its original, and the other way round. Other stamps and
+footers can hide a quotation, and are the reviewers' job.
+
 ## The portal
 A volume is one text file, with a form feed after each sheet. Every call has PORTAL_TOKEN as its
 bearer token, so PORTAL_URL has to be https unless it's on the same computer.

@@ -31,6 +31,7 @@ fn old_sheet(body: Str, page: Int) -> Text {
 table quotes(subject: Subject, quoted: Subject) -> Bool {
   :reply_to_advice or :forwarded_reply | :legal_advice    => true
   :forwarded_reply                     | :reply_to_advice => true
+  :glued_prices or :price_list         | :stamped_prices  => true
   :glued_prices or :stamped_prices     | :price_list      => true
   _                                    | _                => false
 }

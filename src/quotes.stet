@@ -2,6 +2,7 @@
 // whatever its case, punctuation, line breaks and > marks.
 import unicode
 import extra/multi_search
+import ./margins
 import ./pages
 
 // A shorter body, such as "Please see attached", turns up in other emails by chance.
@@ -18,6 +19,12 @@ pub type Scope = whole_texts | email_bodies_too
 pub type Passage { id: Text, needles: List<Text> }
 
 pub fn passage_of(id: Str, text: Str, scope: Scope) -> Passage? {
+  var needles = needles_of(text, scope)
+  for bare in margins.removed_from(text) { needles += needles_of(bare, scope) }
+  if needles.is_empty() { none } else { Passage { id, needles } }
+}
+
+fn needles_of(text: Str, scope: Scope) -> List<Text> {
   var needles = List<Text>()
   if scope is :email_bodies_too and email_body(text) is some(body) {
     readings = readings_of(body)
@@ -25,13 +32,13 @@ pub fn passage_of(id: Str, text: Str, scope: Scope) -> Passage? {
       needles = needles_for(readings)
 
       // Whatever quotes the whole email has the letters of its body.
-      if is_long(readings[0]) { return Passage { id, needles } }
+      if is_long(readings[0]) { return needles }
     }
   }
 
   readings = readings_of(text)
-  if readings[0].is_blank() { return none }
-  Passage { id, needles: needles + needles_for(readings) }
+  if readings[0].is_blank() { return [] }
+  needles + needles_for(readings)
 }
 
 fn needles_for(readings: [Text]) -> List<Text> {
@@ -117,8 +124,18 @@ pub fn Finder.new(wanted: [Passage]) -> Finder {
   Finder { all_enabled: List.filled(ids.size, true), ids, searcher, wanted: proof_only(wanted) }
 }
 
-// Returns the id of a document that this text quotes, as it's written or on its sheets.
+// Returns the id of a document that this text quotes, with or without any headings and stamps.
 pub fn Finder.quoted_by(self, text: Str) -> Text? {
+  if @quoted_in(text) is some(id) { return id }
+  for bare in margins.removed_from(text) {
+    if @quoted_in(bare) is some(id) { return id }
+  }
+
+  none
+}
+
+// Searches the text as it's written, and as its sheets show it.
+fn Finder.quoted_in(self, text: Str) -> Text? {
   var readings = readings_of(text)
 
   // Normalizing would make a footnote mark or a ™ part of the word beside it.

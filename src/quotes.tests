@@ -153,6 +153,37 @@ test "a short text is found beside any character that isn't a letter or a digit"
 
 // ## Stamped copies
 
+test "only a line that's one of this program's headings lets stamps be left out" {
+  (line, is_heading) = each(
+    ("Document P-00000001 to P-00000002", true),
+    ("Document P-00000002 to P-00000003, attached to P-00000001", true),
+    ("", false),
+    ("Document P-1 to P-2", false),
+    ("Document P-00000001 to Q-00000002", false),
+    ("Document P-00000001 to P-00000002 is missing", false),
+    ("See Document P-00000001 to P-00000002", false),
+  )
+  expect quotes("{line}\nPay\nP-00000001\nthem", "Pay them") == is_heading
+}
+
+test "other stamps and footers are part of the text" {
+  footer = each("Page 1 of 2", "DEF-00000001", "P-001", "See P-00000001")
+  text = "Document P-00000001 to P-00000002\nPay\n{footer}\nthem"
+  expect not quotes(text, "Pay them") and not quotes("Pay them", text)
+}
+
+test "headings and stamps can still be quoted, and by themselves they match nothing else" {
+  blank_sheet = "Document P-00000001 to P-00000001\n\n\n  P-00000001\n\u{c}"
+  expect quotes("Fwd\n{blank_sheet}", blank_sheet) and quotes(blank_sheet, "P-00000001")
+  expect not quotes("Anything at all", blank_sheet)
+}
+
+test "a stamped email's body counts by itself" {
+  email = Printing { lawsuit: :short, is_attachment: false }.of("From: ann\n\nPay them\u{c}in May.")
+  expect quotes("> Pay them in May.", email, :email_bodies_too)
+  expect not quotes("> Pay them in May.", email, :whole_texts)
+}
+
 // The longest prefix makes a heading that's wrapped when its sheet is printed on another.
 table Lawsuit | prefix: Str {
   short       | "P"
@@ -191,6 +222,13 @@ test "any text and its sheets quote each other" (middle: List<Content>, printing
   for scope in Scope.all {
     expect quotes("See below.\n{copied}Regards", text, scope) and quotes(text, copied, scope)
   }
+}
+
+test "half of a wrapped heading at the foot of a sheet doesn't swallow the stamp" {
+  printing = Printing { lawsuit: :long, is_attachment: false }
+  exhibit = printing.of("exhibit")
+  text = "Pay {exhibit}{"line\n".repeat(55)}{exhibit}\u{c}them"
+  expect quotes(printing.of(text), text)
 }
 
 // What may become of sheets before they come back.
