@@ -756,6 +756,17 @@ test "a stamped copy that got past packing is stopped before it's uploaded" {
   })
 }
 
+test "a delivery searches for a stamped copy that's only withheld as a duplicate" {
+  with_matter(() => {
+    write_batch("memo", "produce,", memo_text)
+    write_batch("copy", "produce,", stamped_memo)
+    write_batch("flat", "produce,", stamped_memo.replace("\n", " "))
+    for name in ["memo", "copy", "flat"] { _ = output("pack m {name} --limit 1M") }
+    mark_by_hand("flat")
+    expect refusal("deliver m").contains("memo quotes copy")
+  })
+}
+
 // ## The index and the withholding log
 
 test "the index has every document, and the log has those that are withheld" {
