@@ -98,7 +98,7 @@ fn send_due(matter: Matter, goal: Goal) -> Ledger {
   loop {
     ledger = matter.load()
     at = next_due(ledger, if failed.is_empty() { goal } else { :corrections }, failed) else break
-    marks = ledger.all_marks()
+    marks = screening.all_sources(ledger)
     if screen.marks != marks {
       screen = Screen(matter, marks, :whole_texts)
       checked = 0  // This may be a backup, from before a correction that has been sent.

@@ -108,8 +108,27 @@ pub fn settle_quotes(
   }
 }
 
+// Returns the ledger's marks, and one more for each withheld duplicate with other spacing.
+pub fn all_sources(ledger: Ledger) -> List<Mark> {
+  claim every _, marks in ledger.marks {
+    every mark in marks { result.has(mark) }
+  }
+
+  duplicates = ledger.volumes.flat_map(volume => volume.documents.filter_map(document => {
+    entry = document.entry
+    mark = try ledger.mark_of(entry)
+    if mark.digest == entry.digest { none } else { for_duplicate(mark, entry) }
+  }))
+
+  ledger.all_marks() + duplicates
+}
+
+fn for_duplicate(mark: Mark, entry: Entry) -> Mark {
+  Mark { ..mark, id: entry.id, digest: entry.digest }
+}
+
 // Returns a mark for each different text that's withheld, by its digest. A duplicate gets its own,
-// since its line breaks say where an email's body starts.
+// since its line breaks say where an email's body starts, and which words are headings and stamps.
 fn withheld_texts(ledger: Ledger, entries: [Entry]) -> Map<Text, Mark> {
   var by_digest = Map<Text, Mark>()
   for mark in ledger.all_marks() {
@@ -118,7 +137,7 @@ fn withheld_texts(ledger: Ledger, entries: [Entry]) -> Map<Text, Mark> {
 
   for entry in entries {
     if not by_digest.has(entry.digest) and ledger.mark_of(entry) is some(mark) {
-      by_digest[entry.digest] = Mark { ..mark, id: entry.id, digest: entry.digest }
+      by_digest[entry.digest] = for_duplicate(mark, entry)
     }
   }
 
