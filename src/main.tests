@@ -767,6 +767,52 @@ test "a delivery searches for a stamped copy that's only withheld as a duplicate
   })
 }
 
+// ## Kept quotations
+
+const recall_rows = """
+  advice,advice,,withhold,trade secret,Email about the recall
+  reply,reply,,produce,,Reply
+  """
+
+const pack_recall = "pack m recall --limit 1M"
+
+// Writes a batch whose files are an email, and a reply that quotes its body.
+fn write_recall(rows: Str) {
+  write_file("recall/review.csv", "{header}{rows}")
+  write_file("recall/advice", "From: Counsel\n\nDo not mention the recall to anyone.\n")
+  write_file("recall/reply", "From: Sales\n\nAgreed.\n> Do not mention the recall to anyone.\n")
+}
+
+test "packing names each quotation that it keeps, once" {
+  with_matter(() => {
+    write_recall(recall_rows)
+    expect output("{pack_recall} --quotes keep").lines() == [
+      "Withheld advice at ACME-00000001: trade secret",
+      "Kept reply at ACME-00000002: quotes advice",
+      "ACME-VOL001  ACME-00000001 to ACME-00000002  2 documents, 1 withheld  packed",
+    ]
+    expect output("{pack_recall} --quotes keep") == "Nothing is new.\n"
+  })
+}
+
+test "a retraction names each quotation that it keeps, and doesn't say that the text is gone" {
+  with_matter(() => {
+    write_recall("reply,reply,,produce,,\nadvice,advice,,produce,,")
+    for command in [pack_recall, "deliver m"] { _ = output(command) }
+    expect output("retract m advice --reason x --quotes keep").lines() == [
+      "Kept reply at ACME-00000001: quotes advice",
+      "Retracted advice at ACME-00000002: x",
+      "ACME-VOL001  ACME-00000001 to ACME-00000002  2 documents, 1 withheld  RETRACTION NOT SENT",
+      "ACME-VOL001  ACME-00000001 to ACME-00000002  2 documents, 1 withheld  released",
+      "Only the kept quotations remain.",
+    ]
+    expect output("retract m advice --reason x --quotes keep").lines()
+      == ["Kept reply at ACME-00000001: quotes advice", "Only the kept quotations remain."]
+    expect output("retract m advice reply --reason x --quotes keep").lines().last()
+      == "No released volume has the retracted text."
+  })
+}
+
 // ## The index and the withholding log
 
 test "the index has every document, and the log has those that are withheld" {
