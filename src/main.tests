@@ -7,7 +7,7 @@ import server/scenarios {
   read_file, run_command, set_peer, write_file,
 }
 import ./fake_portal { FakePortal, ReleaseFate }
-import ./model { Model, Paper, Sample }
+import ./model { Model, OnQuotes, Paper, Sample }
 import ./texts
 
 with scenarios
@@ -444,6 +444,17 @@ test "a quotation that was kept can be withdrawn by retracting again" {
 
 type Arrival = mail | reply | withheld_copy | retracted_copy
 
+// A copy of the email has `line_end` in place of its line feeds.
+fn Arrival.write_batch(self, id: Str, line_end: Str) {
+  text: Text = match self {
+    :mail => falcon_mail
+    :reply => falcon_reply
+    else => falcon_mail.replace("\n", line_end)
+  }
+
+  write_batch(id, if self is :withheld_copy { "withhold,x" } else { "produce," }, text)
+}
+
 test "in whatever order they come, a reply to a withheld email is withheld too" {
   line_end = each("\n", "\n\n", " ")
   withholding = each(Arrival.withheld_copy, Arrival.retracted_copy)
@@ -452,14 +463,7 @@ test "in whatever order they come, a reply to a withheld email is withheld too" 
   arrivals.insert(each(0..=2), withholding)
   with_matter(() => {
     for arrival in arrivals {
-      text: Text = match arrival {
-        :mail => falcon_mail
-        :reply => falcon_reply
-        else => falcon_mail.replace("\n", line_end)
-      }
-
-      decision = if arrival is :withheld_copy { "withhold,x" } else { "produce," }
-      write_batch(arrival.name, decision, text)
+      arrival.write_batch(arrival.name, line_end)
       _ = output("pack m {arrival.name} --limit 1M --quotes withhold")
       if arrival is :retracted_copy {
         _ = output("retract m {arrival.name} --reason x --quotes withhold")
@@ -813,6 +817,38 @@ test "a retraction names each quotation that it keeps, and doesn't say that the 
   })
 }
 
+// Tries the command with `refuse`, undoes that, and returns the ids that it then names with `keep`.
+fn kept_by(command: Str) -> List<Text> {
+  saved = read_file("m/ledger.json") else panic("init wrote it")
+  refused = run_command(command).stderr
+  write_file("m/ledger.json", saved)
+  printed = output("{command} --quotes keep")
+  kept =
+    printed.lines().filter_map(line => line.strip_prefix("Kept ").map(rest => "{rest.cut(' ').0}"))
+  expect kept.size == refused.count(" quotes ")
+    and kept.all(id => refused.contains(" {id} quotes "))
+  kept
+}
+
+test "in whatever order they come, keep names just the replies that refuse would" {
+  line_end = each("\n", " ")
+  var arrivals: List<Arrival> = [:reply, :reply]
+  arrivals.insert(each(0..=2), :mail)
+  arrivals.insert(each(0..=3), each(Arrival.withheld_copy, Arrival.retracted_copy))
+  with_matter(() => {
+    var kept = List<Text>(), replies = List<Text>()
+    for at, arrival in arrivals {
+      id = "{arrival.name}{at}"
+      arrival.write_batch(id, line_end)
+      if arrival is :reply { replies.push(id) }
+      kept += kept_by("pack m {id} --limit 1M")
+      if arrival is :retracted_copy { kept += kept_by("retract m {id} --reason x") }
+    }
+
+    expect kept == replies
+  })
+}
+
 // ## The index and the withholding log
 
 test "the index has every document, and the log has those that are withheld" {
@@ -952,8 +988,8 @@ table Limit | bytes: Int {
   tight     | 400
 }
 
-data Packing { rows: DrawnRows, limit: Limit, withholds_quotes: Bool }
-data Retracting { pick: u8, is_by_page: Bool, withholds_quotes: Bool }
+data Packing { rows: DrawnRows, limit: Limit, on_quotes: OnQuotes }
+data Retracting { pick: u8, is_by_page: Bool, on_quotes: OnQuotes }
 
 type Step =
   | pack(Packing)
@@ -967,6 +1003,7 @@ data Turn { step: Step, fate: ReleaseFate? }
 type Turns = List<Turn> where it.size <= 10
 
 data History {
+  samples: List<Sample>,  // those that its batches are made of
   model: Model = Model {},
   batches: List<List<List<Paper>>> = [],  // the families of each batch that has been written
   // what the portal had when a command last said that it was up to date
@@ -983,9 +1020,10 @@ fn History.write_batch(edit self, rows: [DrawnRow]) -> Size {
     review.add(
       "{id},{id},{parent else ""},{if is_marked { "withhold,secret" } else { "produce," }},\n"
     )
-    write_file("{folder}/{id}", row.sample.text)
+    sample = @samples[Int(row.sample) % @samples.size]
+    write_file("{folder}/{id}", sample.text)
     if parent is none { families.push([]) }
-    families[families.size - 1].push(Paper { id, parent, sample: row.sample, is_marked })
+    families[families.size - 1].push(Paper { id, parent, sample, is_marked })
   }
 
   write_file("{folder}/review.csv", review)
@@ -993,13 +1031,13 @@ fn History.write_batch(edit self, rows: [DrawnRow]) -> Size {
   @batches.size - 1
 }
 
-fn quotes_option(withholds: Bool) -> Str {
-  if withholds { "--quotes withhold" } else { "" }
+fn quotes_option(on_quotes: OnQuotes) -> Text {
+  if on_quotes is :refuse { "" } else { "--quotes {on_quotes.name}" }
 }
 
-fn History.pack(edit self, batch: Size, limit: Limit, withholds_quotes: Bool) {
-  command = "pack m batch{batch} --limit {limit.bytes} {quotes_option(withholds_quotes)}"
-  packed = @model.packed(@batches[batch], limit.bytes, withholds_quotes)
+fn History.pack(edit self, batch: Size, limit: Limit, on_quotes: OnQuotes) {
+  command = "pack m batch{batch} --limit {limit.bytes} {quotes_option(on_quotes)}"
+  packed = @model.packed(@batches[batch], limit.bytes, on_quotes)
   if packed is some(next) { @model = next }
   @run_offline(command, should_succeed: packed is not none)
 }
@@ -1009,9 +1047,12 @@ fn History.retract(edit self, choice: Retracting) {
   if documents.is_empty() { return }
   document = documents[Int(choice.pick) % documents.size]
   name = if choice.is_by_page { model.page_name(document.last_page()) } else { document.paper.id }
-  command = "retract m {name} --reason secret {quotes_option(choice.withholds_quotes)}"
-  @model = @model.marked([Paper { ..document.paper, is_marked: true }], choice.withholds_quotes)
-    else return @run_offline(command, should_succeed: false)
+  command = "retract m {name} --reason secret {quotes_option(choice.on_quotes)}"
+  @model = @model.marked(
+    [Paper { ..document.paper, is_marked: true }],
+    choice.on_quotes,
+    retracted: document.paper.sample.subject,
+  ) else return @run_offline(command, should_succeed: false)
   @run_releasing(command, volume_count: Peers.offered.size)
 }
 
@@ -1026,9 +1067,23 @@ fn History.deliver(edit self) {
 
 fn portal_contents() -> List<Text> { Peers.released.values().map(volume => volume.text) }
 
-fn History.run_offline(self, command: Str, should_succeed: Bool) {
+fn History.run(edit self, command: Str, should_succeed: Bool) {
+  outcome = run_command(command)
+  expect outcome.exit_code == if should_succeed { 0 } else { 1 }
+
+  // What's kept is named, even if the portal then fails.
+  kept = @model.documents().filter(document => @model.just_kept.has(document.paper.id))
+  lines = outcome.stdout.lines()
+  expect lines.filter(line => line.starts_with("Kept")).map(line => "{line.cut(':').0}")
+    == kept.map(document => "Kept {document.paper.id} at {model.page_name(document.first_page)}")
+  expect lines.has("Only the kept quotations remain.")
+    == (should_succeed and command.starts_with("retract") and not kept.is_empty())
+  @model.just_kept = Set()
+}
+
+fn History.run_offline(edit self, command: Str, should_succeed: Bool) {
   shown = portal_contents()
-  expect run_command(command).exit_code == if should_succeed { 0 } else { 1 }
+  @run(command, should_succeed)
   expect portal_contents() == shown
 }
 
@@ -1037,7 +1092,7 @@ fn History.run_releasing(edit self, command: Str, volume_count: Size) {
   shown = portal_contents()
   due = List.filled_by(volume_count, at => @model.contents(at))
   should_succeed = Peers.release_fate is :answered or due == @confirmed
-  expect run_command(command).exit_code == if should_succeed { 0 } else { 1 }
+  @run(command, should_succeed)
   expect Peers.offered.size <= volume_count
 
   // Even a command that fails may only release what's due.
@@ -1055,8 +1110,8 @@ fn History.run_releasing(edit self, command: Str, volume_count: Size) {
 
 fn History.take_step(edit self, step: Step) {
   match step {
-    :pack(packing) => @pack(@write_batch(packing.rows), packing.limit, packing.withholds_quotes)
-    :pack_again(batch, limit) => @pack(Int(batch) % @batches.size, limit, withholds_quotes: false)
+    :pack(packing) => @pack(@write_batch(packing.rows), packing.limit, packing.on_quotes)
+    :pack_again(batch, limit) => @pack(Int(batch) % @batches.size, limit, :refuse)
     :retract(choice) => @retract(choice)
     :discard => @discard()
     :deliver => @deliver()
@@ -1067,10 +1122,9 @@ fn History.take_step(edit self, step: Step) {
   }
 }
 
-test "after any history, the portal shows what a plain model would" (first: Packing, turns: Turns) {
-  set_time_limit(120s)
+fn check_history(samples: [Sample], first: Packing, turns: [Turn]) {
   with_matter(() => {
-    var history = History {}
+    var history = History { samples }
     history.take_step(:pack(first))
     for turn in turns {
       Peers.release_fate = turn.fate else :answered
@@ -1080,4 +1134,20 @@ test "after any history, the portal shows what a plain model would" (first: Pack
     Peers.release_fate = :answered
     history.deliver()
   })
+}
+
+// These have histories of their own, so that related samples often meet.
+const thread: List<Sample> = [:mail, :yes, :no]
+
+test "after any history, the portal shows what a plain model would" (first: Packing, turns: Turns) {
+  set_time_limit(120s)
+  check_history(Sample.all.filter(sample => not thread.has(sample)), first, turns)
+}
+
+test "in any history of an email and its replies, what's kept is named" (
+  first: Packing,
+  turns: Turns,
+) {
+  set_time_limit(120s)
+  check_history(thread, first, turns)
 }

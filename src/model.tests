@@ -9,6 +9,9 @@ pub type Subject =
   | forwarded_reply
   | glued_prices
   | stamped_prices
+  | email
+  | assent
+  | dissent
 
 pub table Sample | subject: Subject | text: Str                        | printed: Str {
   prices         | :price_list      | "Nuts cost 7.\u{c}Bolts cost 9." | "Nuts cost 7.\u{c}Bolts cost 9."
@@ -18,6 +21,9 @@ pub table Sample | subject: Subject | text: Str                        | printed
   forward        | :forwarded_reply | "Fwd: never pay them"            | "Fwd: never pay them"
   glued          | :glued_prices    | glued_text                       | glued_printed
   stamped        | :stamped_prices  | stamped_text                     | stamped_text
+  mail           | :email           | "From: ann\n\nWe buy in May."    | "From: ann\n\nWe buy in May."
+  yes            | :assent          | "Yes\n> We buy in May."          | "Yes\n> We buy in May."
+  no             | :dissent         | "No\n> We buy in May."           | "No\n> We buy in May."
 }
 
 const glued_text: Text = "{"x".repeat(80)}Nuts cost 7. Bolts cost 9."
@@ -36,13 +42,25 @@ table quotes(subject: Subject, quoted: Subject) -> Bool {
   _                                    | _                => false
 }
 
+table quotes_body(subject: Subject, quoted: Subject) -> Bool {
+  :assent or :dissent | :email => true
+  _                   | _      => false
+}
+
+// The value of --quotes.
+pub type OnQuotes = refuse | withhold | keep
+
 pub data Paper { id: Text, parent: Text?, sample: Sample, is_marked: Bool }
 
 pub data Numbered { paper: Paper, is_placeholder: Bool, first_page: Int }
 
 pub data ModelVolume { documents: List<Numbered>, limit: Int }
 
-pub data Model { volumes: List<ModelVolume> = [], withheld: Set<Subject> = Set() }
+pub data Model {
+  volumes: List<ModelVolume> = [],
+  withheld: Set<Subject> = Set(),
+  just_kept: Set<Text> = Set(),  // the ids of the quotations that the latest command kept
+}
 
 const withheld_notice = "[This document has been withheld.]"
 const retracted_notice = "[This page has been retracted.]"
@@ -94,26 +112,41 @@ pub fn Model.contents(self, at: Size) -> Text {
 }
 
 // Returns the matter with these papers' marks made, or none if a quotation stops that.
-pub fn Model.marked(self, papers: [Paper], withholds_quotes: Bool) -> Model? {
-  var withheld = copy @withheld
+pub fn Model.marked(
+  self,
+  papers: [Paper],
+  on_quotes: OnQuotes,
+  retracted: Subject? = none,
+) -> Model? {
+  var withheld = copy @withheld, just_kept = Set<Text>()
   for paper in papers {
     if paper.is_marked { withheld.add(paper.sample.subject) }
   }
 
-  for paper in @documents().map(document => document.paper) + papers {
+  numbered = @documents().map(document => document.paper)
+  for paper in numbered + papers {
     subject = paper.sample.subject
-    if not withheld.has(subject) and withheld.any(quoted => quotes(subject, quoted)) {
-      if not withholds_quotes { return none }
-      withheld.add(subject)
+    if withheld.has(subject) { continue }
+    is_new = not numbered.any(other => other.id == paper.id)
+    has_whole = withheld.any(quoted => quotes(subject, quoted))
+    has_body = withheld.any(quoted => {
+      quotes_body(subject, quoted) and (is_new or not @withheld.has(quoted) or quoted == retracted)
+    })
+
+    if not has_whole and not has_body { continue }
+    match on_quotes {
+      :withhold => withheld.add(subject)
+      :keep if not has_whole => just_kept.add(paper.id)
+      else => return none
     }
   }
 
-  Model { ..self, withheld }
+  Model { ..self, withheld, just_kept }
 }
 
 // Returns the matter with this batch packed, or none if it's refused.
-pub fn Model.packed(self, families: [List<Paper>], limit: Int, withholds_quotes: Bool) -> Model? {
-  var next = try @marked(families.flat_map(family => family), withholds_quotes)
+pub fn Model.packed(self, families: [List<Paper>], limit: Int, on_quotes: OnQuotes) -> Model? {
+  var next = try @marked(families.flat_map(family => family), on_quotes)
   for family in families {
     if @documents().any(document => document.paper.id == family[0].id) { continue }
     var documents = List<Numbered>()
