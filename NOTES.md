@@ -33,6 +33,7 @@
 5. A volume is released only after the portal's copy has been read back and found identical.
 6. No volume is larger than its size limit, even after a retraction.
 7. Once a retraction reports success, no released volume has the document or its duplicates.
+8. Every quotation that a command keeps is named to the user.
 
 ## Other rules
 - A page has 56 lines of 80 characters. A form feed starts a new one, and blank pages are kept.

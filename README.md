@@ -42,7 +42,9 @@ A batch is a folder of UTF-8 text files, with a review.csv like [the demo's](dem
 Withholding a document also withholds its duplicates. If some other document quotes all of it, or
 all of a withheld email's body, `pack` and `retract` name that document and change nothing. Add
 `--quotes withhold` to withhold those too, or `--quotes keep` to produce the ones that share only an
-email's body. A document that has a whole withheld text can't be kept.
+email's body. A document that has a whole withheld text can't be kept. Each one that's kept is
+named, as in `Kept reply at P-00000004: quotes advice`, and `retract` then ends with "Only the kept
+quotations remain."
 
 A text with one of this program's sheet headings, under any prefix, is also read without its heading
 and stamp lines. So a stamped copy quotes its original, and the other way round. Other stamps and

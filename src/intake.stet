@@ -7,19 +7,19 @@ import ./ledger { Ledger, Mark }
 import ./matter { Matter }
 import ./packing { Bundle, Entry }
 import ./review { Row }
-import ./screening { Policy }
+import ./screening { Policy, Quote }
 import ./sheets
 import ./texts
 
 // `batch` holds review.csv and the files that it names. Documents that were packed before keep
-// their numbers, so a batch can safely be packed again.
+// their numbers, so a batch can safely be packed again. Returns the quotations that it keeps.
 pub fn take_batch(
   matter: Matter,
   edit ledger: Ledger,
   batch: io.Folder,
   limit: Int,
   policy: Policy,
-) {
+) -> List<Quote> {
   // No row is lost, and nor is its parent or a decision to withhold it.
   claim if succeeds {
     any review.families(_) returned rows {
@@ -71,9 +71,11 @@ pub fn take_batch(
   // Every mark comes before any number, since a withheld document takes only one page.
   make_marks(edit ledger, rows, families)
   new_families = not_yet_numbered(was, families)
-  screening.settle_quotes(matter, was, edit ledger, policy, new_families.flat_map(family => family))
+  incoming = new_families.flat_map(family => family)
+  kept = screening.settle_quotes(matter, was, edit ledger, policy, incoming)
   add_volumes(edit ledger, new_families, limit)
   check_still_withheld(was, ledger, families)
+  kept
 }
 
 // The row's document has its numbers and its parent, and is withheld if the row says so.

@@ -17,7 +17,7 @@ import ./progress
 import ./reports
 import ./retraction
 import ./review { Filled }
-import ./screening { Policy }
+import ./screening { Policy, Quote }
 
 // Every upload and release goes through `send`, whose claims say what has to come first.
 claim never uses Portal.upload except [delivery.send]
@@ -104,25 +104,26 @@ SizeLimit is FromText {
   }
 }
 
-// Returns a report of what changed, and the ledger as it was saved.
-fn change_and_report<E>(matter: Matter, work: fn(edit Ledger) fails E) -> (Text, Ledger) {
-  (lines, saved) = matter.change((edit ledger) => {
-    was = copy ledger
-    work(edit ledger)
-    (reports.changes(was, ledger), ledger)
-  })
+data Outcome { report: Text, saved: Ledger, has_kept_quotes: Bool }
 
-  if lines.is_empty() { return ("Nothing is new.\n", saved) }
-  (lines.map(line => "{printf.replace_control_chars(line)}\n").join(""), saved)
+// `work` returns the quotations that it keeps, so that the report can name them.
+fn change_and_report<E>(matter: Matter, work: fn(edit Ledger) -> List<Quote> fails E) -> Outcome {
+  matter.change((edit ledger) => {
+    was = copy ledger
+    kept = work(edit ledger)
+    lines = reports.changes(was, ledger, kept).map(line => "{printf.replace_control_chars(line)}\n")
+    report: Text = if lines.is_empty() { "Nothing is new.\n" } else { lines.join("") }
+    Outcome { report, saved: ledger, has_kept_quotes: not kept.is_empty() }
+  })
 }
 
 fn pack(matter: Matter, batch: Path, options: PackOptions) {
   folder = io.Folder.open_to_read(batch)
-  (report, _) = change_and_report(matter, (edit ledger) => {
+  outcome = change_and_report(matter, (edit ledger) => {
     intake.take_batch(matter, edit ledger, folder, options.limit.bytes, options.quotes)
   })
 
-  io.write_stdout(report)
+  io.write_stdout(outcome.report)
 }
 
 fn show(matter: Matter, name: Str) {
@@ -161,15 +162,16 @@ fn retract(matter: Matter, names: [Text], options: RetractOptions) {
     }
   }
 
-  (report, marked) = change_and_report(matter, (edit ledger) => {
+  outcome = change_and_report(matter, (edit ledger) => {
     retraction.mark(matter, edit ledger, names, options.reason, options.quotes)
   })
 
-  progress.print(report)
-  delivery.correct(matter, marked) catch e {
+  progress.print(outcome.report)
+  delivery.correct(matter, outcome.saved) catch e {
     fail error.other("the retraction is saved, but the text may be readable until you deliver: {e}")
   }
 
+  if outcome.has_kept_quotes { return io.write_stdout("Only the kept quotations remain.\n") }
   io.write_stdout("No released volume has the retracted text.\n")
 }
 

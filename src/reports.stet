@@ -1,6 +1,7 @@
 // What a ledger says, for people to read.
 import csv
 import ./ledger { Document, Ledger }
+import ./screening { Quote }
 
 pub fn volume_line(ledger: Ledger, at: Size) -> Text {
   volume = ledger.volumes[at]
@@ -10,17 +11,24 @@ pub fn volume_line(ledger: Ledger, at: Size) -> Text {
   "{ledger.volume_name(at)}  {range}  {contents}  {ledger.state(volume).label}"
 }
 
-// Lists the documents that a command has withheld, and the volumes that it has added or outdated.
-pub fn changes(was: Ledger, now: Ledger) -> List<Text> {
+// Lists the documents that a command has withheld or kept, and the volumes that it has added or
+// outdated.
+pub fn changes(was: Ledger, now: Ledger, kept: [Quote]) -> List<Text> {
+  sources = Map.of(kept, quote => (quote.entry.id, quote.source.id))
   var lines = List<Text>()
   for at, volume in now.volumes {
     for document in volume.documents {
       entry = document.entry
-      mark = now.mark_of(entry) else continue
-      if at < was.volumes.size and was.is_withheld(entry) { continue }
-      action = if entry.is_placeholder { "Withheld" } else { "Retracted" }
-      why = if mark.id == entry.id { mark.reason } else { "a duplicate of {mark.id}" }
-      lines.push("{action} {entry.id} at {now.page_name(document.first_page)}: {why}")
+      was_withheld = at < was.volumes.size and was.is_withheld(entry)
+      if not was_withheld and now.mark_of(entry) is some(mark) {
+        action = if entry.is_placeholder { "Withheld" } else { "Retracted" }
+        why = if mark.id == entry.id { mark.reason } else { "a duplicate of {mark.id}" }
+        lines.push("{action} {locate(now, document)}: {why}")
+      }
+
+      if sources.get(entry.id) is some(source) {
+        lines.push("Kept {locate(now, document)}: quotes {source}")
+      }
     }
   }
 
@@ -29,6 +37,10 @@ pub fn changes(was: Ledger, now: Ledger) -> List<Text> {
   }
 
   lines
+}
+
+fn locate(ledger: Ledger, document: Document) -> Text {
+  "{document.entry.id} at {ledger.page_name(document.first_page)}"
 }
 
 // Lists every document, in the order of its page numbers.

@@ -3,9 +3,16 @@ import error
 import ./ledger { Ledger, Mark }
 import ./matter { Matter }
 import ./packing { Entry }
-import ./screening { Policy }
+import ./screening { Policy, Quote }
 
-pub fn mark(matter: Matter, edit ledger: Ledger, names: [Text], reason: Str, policy: Policy) {
+// Returns the quotations that it keeps.
+pub fn mark(
+  matter: Matter,
+  edit ledger: Ledger,
+  names: [Text],
+  reason: Str,
+  policy: Policy,
+) -> List<Quote> {
   claim if succeeds { are_withheld(ledger, names) }
   claim ledger.follows(old ledger)
 

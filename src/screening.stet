@@ -9,13 +9,9 @@ import ./texts
 
 // What to do with a document that quotes a withheld one. Even `keep` refuses one that has the whole
 // text: it only lets through those that share an email's body.
-pub table Policy | scope: Scope {
-  refuse         | :email_bodies_too
-  withhold       | :email_bodies_too
-  keep           | :whole_texts
-}
+pub type Policy = refuse | withhold | keep
 
-data Quote { entry: Entry, source: Mark }
+pub data Quote { entry: Entry, source: Mark }
 
 // Some marks, made ready to be searched for.
 pub type Screen { pub readonly marks: List<Mark>, scope: Scope, finder: Finder }
@@ -77,7 +73,7 @@ pub fn Screen.check(self, matter: Matter, ledger: Ledger, volume: Volume) {
 
 // Applies the policy to the quotations of what has been withheld since `was`, and to those in the
 // `incoming` documents, which aren't in the ledger yet. Other quotations were settled before, and
-// nobody has to keep one twice, unless they have `named` its source again.
+// nobody has to keep one twice, unless they have `named` its source again. Returns those it keeps.
 pub fn settle_quotes(
   matter: Matter,
   was: Ledger,
@@ -85,16 +81,25 @@ pub fn settle_quotes(
   policy: Policy,
   incoming: [Entry] = [],
   named: [Entry] = [],
-) {
+) -> List<Quote> {
   claim ledger.volumes == old ledger.volumes and ledger.follows(old ledger)
 
   packed = ledger.entries()
   entries = packed + incoming
   var settled = withheld_texts(was, packed), withheld = withheld_texts(ledger, entries)
   for entry in named { _ = settled.swap_remove(entry.digest) }
-  var found = find_quotes(matter, ledger, packed, added(settled, withheld), policy.scope)
-    + find_quotes(matter, ledger, incoming, withheld.values(), policy.scope)
-  if policy is not :withhold { return refuse_any(found) }
+  unsettled = added(settled, withheld)
+  in_packed = find_quotes(matter, ledger, packed, unsettled, :email_bodies_too)
+  in_incoming = find_quotes(matter, ledger, incoming, withheld.values(), :email_bodies_too)
+  var found = in_packed + in_incoming
+  if policy is :refuse { refuse_any(found) }
+  if policy is :keep {
+    refuse_any(
+      whole_quotes(matter, ledger, in_packed, unsettled)
+        + whole_quotes(matter, ledger, in_incoming, withheld.values())
+    )
+    return found
+  }
 
   // A document that's withheld here may be quoted in its turn.
   while not found.is_empty() {
@@ -104,8 +109,10 @@ pub fn settle_quotes(
     }
 
     settled = replace(edit withheld, withheld_texts(ledger, entries))
-    found = find_quotes(matter, ledger, entries, added(settled, withheld), policy.scope)
+    found = find_quotes(matter, ledger, entries, added(settled, withheld), :email_bodies_too)
   }
+
+  []
 }
 
 // Returns the ledger's marks, and one more for each withheld duplicate with other spacing.
@@ -157,6 +164,11 @@ fn find_quotes(
 ) -> List<Quote> {
   if entries.is_empty() or marks.is_empty() { return [] }
   Screen(matter, marks, scope).search(matter, ledger, entries)
+}
+
+// A document that was found to have one email's body may also have all of another text.
+fn whole_quotes(matter: Matter, ledger: Ledger, found: [Quote], marks: [Mark]) -> List<Quote> {
+  find_quotes(matter, ledger, found.map(quote => quote.entry), marks, :whole_texts)
 }
 
 fn refuse_any(found: [Quote]) {
