@@ -875,6 +875,96 @@ test "the index has every document, and the log has those that are withheld" {
   })
 }
 
+// ## Corrections
+
+// Returns each logged document's id, description, reason, date and original.
+fn logged() -> List<Text> {
+  csv.rows(output("log m"), ',')[1..].map(row => "{row[4]}: {row[7..].join("|")}")
+}
+
+test "packing again corrects a reason and a description, and keeps the date" {
+  with_matter(() => {
+    write_recall(recall_rows)
+    _ = output("{pack_recall} --quotes keep")
+    _ = tasks.sleep(48h)
+    write_recall(
+      "advice,advice,,withhold,privileged,Email giving legal advice\nreply,reply,,produce,,"
+    )
+    expect output(pack_recall) == "Corrected advice at ACME-00000001\n"
+    expect output(pack_recall) == "Nothing is new.\n"
+    write_file("recall/review.csv", "id,file,parent,decision,reason\nreply,reply,,produce,")
+    expect output(pack_recall) == "Nothing is new.\n"
+    expect output("index m").lines()[1..] == [
+      "ACME-00000001,ACME-00000001,1,ACME-VOL001,advice,,withheld,Email giving legal advice",
+      "ACME-00000002,ACME-00000002,1,ACME-VOL001,reply,,produced,Reply",
+    ]
+    expect logged() == ["advice: Email giving legal advice|privileged|2027-03-01|"]
+  })
+}
+
+test "retracting again corrects a reason, which a duplicate follows until it has its own" {
+  with_both_released(() => {
+    released = copy Peers.released
+    _ = tasks.sleep(48h)
+    expect output("retract m advice --reason private").lines()
+      == ["Corrected advice at ACME-00000004", "No released volume has the retracted text."]
+    expect logged()[1] == "advice2: |private|2027-03-01|advice"
+    expect output("retract m advice2 --reason own").starts_with("Corrected advice2 at")
+    _ = output("retract m advice --reason last")
+    expect logged()
+      == ["advice: Advice, from counsel|last|2027-03-01|", "advice2: |own|2027-03-01|"]
+    expect Peers.released == released
+  })
+}
+
+test "a refused command corrects nothing, and Corrected comes before Kept" {
+  with_matter(() => {
+    write_recall("reply,reply,,produce,,Old\nadvice,advice,,produce,,Old")
+    _ = output(pack_recall)
+    write_recall(recall_rows)
+    expect refusal(pack_recall).contains("reply quotes advice")
+    expect output("index m").count("Old") == 2
+    expect output("{pack_recall} --quotes keep").lines() == [
+      "Corrected reply at ACME-00000001",
+      "Kept reply at ACME-00000001: quotes advice",
+      "Retracted advice at ACME-00000002: trade secret",
+    ]
+    expect refusal("retract m advice --reason other").contains("reply quotes advice")
+    expect logged() == ["advice: Email about the recall|trade secret|2027-03-01|"]
+  })
+}
+
+test "a document that was discarded takes its new reason" {
+  with_matter(() => {
+    for reason in ["old", "new"] {
+      write_batch("memo", "withhold,{reason}", "Project Falcon")
+      expect output("pack m memo --limit 1M").lines()[0]
+        == "Withheld memo at ACME-00000001: {reason}"
+      _ = output("discard m")
+    }
+  })
+}
+
+test "a correction during a delivery is kept, and causes no second revision" {
+  with_matter(() => {
+    write_recall(recall_rows)
+    _ = output("{pack_recall} --quotes keep")
+    shown = output("show m ACME-VOL001")
+    write_recall("advice,advice,,withhold,privileged,Advice")
+    set_peer("portal", :slow(1s))
+    delay = 500ms + 1s * each(0..6)
+    _ = tasks.all(
+      () => output("deliver m"),
+      () => {
+        _ = tasks.sleep(delay)
+        output(pack_recall)
+      },
+    )
+    expect logged() == ["advice: Advice|privileged|2027-03-01|"]
+    expect published() == shown and Peers.released.values()[0].release.revision == 1
+  })
+}
+
 // ## Discarding
 
 test "volumes that the portal finds too large can be packed again, and their marks stand" {
