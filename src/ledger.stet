@@ -230,6 +230,13 @@ pub fn Ledger.withhold(edit self, fingerprint: Str, take mark: Mark) {
     @marks.has(other) == (other == fingerprint or (old @marks).has(other))
   }
 
+  // The latest reason is the one that's reported.
+  claim every entry: Entry {
+    if entry.id == mark.id and entry.fingerprint == fingerprint {
+      @mark_of(entry) is some(own) and own.id == mark.id and own.reason == mark.reason
+    }
+  }
+
   edit marks = @marks.get_or_insert(fingerprint, [])
   if not marks.any(earlier => earlier.id == mark.id) { marks.push(mark) }
 }

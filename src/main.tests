@@ -2,11 +2,13 @@
 import csv
 import json
 import tasks
+import time
 import server/scenarios {
   check_all_or_nothing, check_concurrent, Behavior, set_peer_behavior, Peers, peer_address,
   read_file, run_command, set_peer, write_file,
 }
 import ./fake_portal { FakePortal, ReleaseFate }
+import ./logbook { Filing, Logbook, Ruling, Wording }
 import ./model { Model, OnQuotes, Paper, Sample }
 import ./texts
 
@@ -962,6 +964,65 @@ test "a correction during a delivery is kept, and causes no second revision" {
     )
     expect logged() == ["advice: Advice|privileged|2027-03-01|"]
     expect published() == shown and Peers.released.values()[0].release.revision == 1
+  })
+}
+
+type Rulings = List<Ruling> where 1 <= it.size <= 4
+type Amendment = pack(Rulings) | retract(Filing, Wording)
+type Amendments = List<Amendment> where 3 <= it.size <= 6
+
+fn pack_rulings(rulings: [Ruling]) -> Text {
+  var review = copy header
+  for Ruling { filing, reason, description } in rulings {
+    decision = if reason is some(words) { "withhold,{words.name}" } else { "produce," }
+    review.add("{filing.name},{filing.name},,{decision},{description?.name else ""}\n")
+    write_file("filings/{filing.name}", filing.text)
+  }
+
+  write_file("filings/review.csv", review)
+  output("pack m filings --limit 1M --quotes withhold")
+}
+
+// Makes the amendment in the model and in the matter, and returns what the command printed.
+fn Amendment.make(self, edit book: Logbook) -> Text {
+  today = "{time.date(Clock.now())}"
+  match self {
+    :pack(drawn) => {
+      rulings = Map.of(drawn, ruling => (ruling.filing, ruling)).values()  // No id is listed twice.
+      book.apply(rulings, today)
+      pack_rulings(rulings)
+    }
+    :retract(filing, reason) => {
+      book.apply([Ruling { filing, reason, description: none }], today)
+      output("retract m {filing.name} --reason {reason.name} --quotes withhold")
+    }
+  }
+}
+
+test "the index and the log have the latest words, and corrections change nothing else" (
+  amendments: Amendments,
+) {
+  set_time_limit(120s)
+  with_matter(() => {
+    var book = Logbook()
+    _ = pack_rulings(Filing.all.map(filing => Ruling { filing, reason: none, description: none }))
+    _ = output("deliver m")
+    for amendment in amendments {
+      _ = tasks.sleep(24h)
+      was = copy book
+      volume = output("status m") + output("show m ACME-VOL001")
+      printed = amendment.make(edit book)
+      expect printed.lines().filter(line => line.contains(" at ")).map(line => "{line.cut(':').0}")
+        == book.lines_since(was)
+      expect logged() == book.log()
+      expect csv.rows(output("index m"), ',')[1..].map(row => row[7]) == book.descriptions()
+      if book.log().size == was.log().size {
+        expect output("status m") + output("show m ACME-VOL001") == volume
+        expect not printed.contains("VOL001")
+      }
+
+      _ = output("deliver m")
+    }
   })
 }
 
