@@ -34,6 +34,7 @@
 6. No volume is larger than its size limit, even after a retraction.
 7. Once a retraction reports success, no released volume has the document or its duplicates.
 8. Every quotation that a command keeps is named to the user.
+9. A correction never changes a page number, a volume's bytes or what is withheld.
 
 ## Other rules
 - A page has 56 lines of 80 characters. A form feed starts a new one, and blank pages are kept.
@@ -57,14 +58,17 @@
   volume adds aren't searched.
 - A heading or a stamp inside a text still counts if it's indented, wrapped or quoted with >. A stamp
   needs the prefix of one of that text's headings, so another party's number is part of the text.
-- Packing a batch again adds only its new families and its new decisions to withhold. An id whose
-  text or parent has changed is refused, and so is a new attachment for a numbered email.
+- Packing a batch again adds only its new families, decisions to withhold and corrections. An id
+  whose text or parent has changed is refused, and so is a new attachment for a numbered email.
+- Packing an old review.csv again puts its words back, since they're then the latest given.
+- Giving a withheld duplicate a reason of its own is a correction, even in the same words. It keeps
+  its `marked_on`, and the log stops calling it a duplicate.
 - Links in a batch's folder aren't followed. Other columns in review.csv are ignored, even
   `Description` with a capital.
 - A release that was asked for and not confirmed may have happened, or may yet. So its volume can't
   be discarded, and `retract` finishes or corrects it as if it were out.
-- A retraction stands even if the portal is down. `status` says RETRACTION NOT SENT, or that the
-  release isn't confirmed, until a `deliver` gets through.
+- A retraction stands even if the portal is down, and so does a reason that it corrects. `status`
+  says RETRACTION NOT SENT, or that the release isn't confirmed, until a `deliver` gets through.
 - `deliver` and `retract` need the portal even if nothing is due. They fail if its releases aren't
   the ledger's latest, or it has a volume that the ledger never offered. `retract` also fails if a
   backup without its marks is put back while it runs.

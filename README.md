@@ -50,6 +50,14 @@ A text with one of this program's sheet headings, under any prefix, is also read
 and stamp lines. So a stamped copy quotes its original, and the other way round. Other stamps and
 footers can hide a quotation, and are the reviewers' job.
 
+## Corrections
+To correct a reason or a description, change its row and pack the batch again. `retract --reason`
+also replaces a reason, and the latest one given wins. An empty description leaves the old one.
+
+The command prints `Corrected advice at P-00000003`, and the index and the log show the new words,
+with the same `marked_on`. No volume has to be sent again. Duplicates with no reason of their own
+follow, but a document that was withheld for quoting keeps its reason until you correct that too.
+
 ## The portal
 A volume is one text file, with a form feed after each sheet. Every call has PORTAL_TOKEN as its
 bearer token, so PORTAL_URL has to be https unless it's on the same computer.

@@ -3,6 +3,7 @@ part proofs/intake
 
 import error
 import io
+import time
 import ./ledger { Ledger, Mark }
 import ./matter { Matter }
 import ./packing { Bundle, Entry }
@@ -12,7 +13,8 @@ import ./sheets
 import ./texts
 
 // `batch` holds review.csv and the files that it names. Documents that were packed before keep
-// their numbers, so a batch can safely be packed again. Returns the quotations that it keeps.
+// their numbers, so a batch can safely be packed again, to correct their reasons and descriptions.
+// Returns the quotations that it keeps.
 pub fn take_batch(
   matter: Matter,
   edit ledger: Ledger,
@@ -75,6 +77,11 @@ pub fn take_batch(
   kept = screening.settle_quotes(matter, was, edit ledger, policy, incoming)
   add_volumes(edit ledger, new_families, limit)
   check_still_withheld(was, ledger, families)
+  prove every family in rows {
+    every row in family { is_recorded(ledger, row) }
+  }
+
+  correct_descriptions(edit ledger, rows)
   kept
 }
 
@@ -112,14 +119,27 @@ fn make_marks(edit ledger: Ledger, rows: [List<Row>], families: [List<Entry>]) {
     }
   }
 
+  today = time.date(Clock.now())
+  dates = Map.of(ledger.entries(), entry => (entry.id, ledger.marked_on(entry) else today))
   for at, family in rows {
     for place, row in family {
       entry = families[at][place]
       if row.decision is :withhold {
-        ledger.withhold(entry.fingerprint, Mark(entry, row.reason, Clock.now()))
+        ledger.withhold(entry.fingerprint, Mark(entry, row.reason, dates.get(entry.id) else today))
       }
     }
   }
+}
+
+fn correct_descriptions(edit ledger: Ledger, rows: [List<Row>]) {
+  claim ledger.is_rewording_of(old ledger) and identical(ledger.marks, old ledger.marks)
+  claim every id: Text { ledger.times_numbered(id) == (old ledger).times_numbered(id) }
+  claim every row: Row {
+    if is_recorded(old ledger, row) { is_recorded(ledger, row) }
+  }
+
+  described = rows.flat_map(family => family.filter(row => not row.description.is_blank()))
+  ledger.redescribe(Map.of(described, row => (row.id, row.description)))
 }
 
 fn not_yet_numbered(ledger: Ledger, families: [List<Entry>]) -> List<List<Entry>> {

@@ -18,8 +18,8 @@ pub data Document { entry: Entry, first_page: PageNumber, last_page: PageNumber 
 // A reviewer's decision to withhold the document with this id and text.
 pub data Mark { id: Text, digest: Text, reason: Text, date: time.Date }
 
-pub fn Mark.new(entry: Entry, reason: Str, now: Moment) -> Mark {
-  Mark { id: entry.id, digest: entry.digest, reason, date: time.date(now) }
+pub fn Mark.new(entry: Entry, reason: Str, date: time.Date) -> Mark {
+  Mark { id: entry.id, digest: entry.digest, reason, date }
 }
 
 // One version of a volume that the portal has been asked to release.
@@ -126,20 +126,34 @@ pub spec fn Ledger.follows(self, was: Ledger) -> Bool {
 }
 
 // Once a volume has been offered for release, it stays offered, with the same documents and
-// numbers.
+// numbers. Only their descriptions may be corrected.
 spec fn keeps_numbers(was: Ledger, now: Ledger) -> Bool {
   now.prefix == was.prefix and every at, volume in was.volumes {
     if volume.revisions.size > 0 {
       at < now.volumes.size
-        and now.volumes[at].documents == volume.documents
+        and now.volumes[at].has_documents_of(volume)
         and now.volumes[at].revisions.size >= volume.revisions.size
     }
   }
 }
 
+// The documents are the same in all but their descriptions.
+pub spec fn Volume.has_documents_of(self, other: Volume) -> Bool {
+  @documents.size == other.documents.size and every at, document in @documents {
+    earlier = other.documents[at]
+    document == Document {
+      ..earlier,
+      entry: Entry { ..earlier.entry, description: document.entry.description },
+    }
+  }
+}
+
+// No mark is dropped or moved, and only its reason may be corrected.
 spec fn keeps_marks(was: Ledger, now: Ledger) -> Bool {
   every fingerprint, marks in was.marks {
-    now.marks.get(fingerprint) is some(kept) and marks.is_prefix_of(kept)
+    now.marks.get(fingerprint) is some(kept)
+      and marks.size <= kept.size
+      and every at, mark in marks { kept[at] == Mark { ..mark, reason: kept[at].reason } }
   }
 }
 
@@ -224,11 +238,13 @@ pub spec fn Ledger.has_marked(self, id: Str) -> Bool {
 
 pub fn Ledger.is_withheld(self, entry: Entry) -> Bool { @marks.has(entry.fingerprint) }
 
-// Withholds every document with this fingerprint. A document keeps the first mark that it's given.
+// Withholds every document with this fingerprint. A document's second mark only changes its reason.
 pub fn Ledger.withhold(edit self, fingerprint: Str, take mark: Mark) {
   claim every other: Text {
     @marks.has(other) == (other == fingerprint or (old @marks).has(other))
   }
+
+  claim if (old @marks).has(fingerprint) { @is_rewording_of(old self) }
 
   // The latest reason is the one that's reported.
   claim every entry: Entry {
@@ -238,7 +254,48 @@ pub fn Ledger.withhold(edit self, fingerprint: Str, take mark: Mark) {
   }
 
   edit marks = @marks.get_or_insert(fingerprint, [])
-  if not marks.any(earlier => earlier.id == mark.id) { marks.push(mark) }
+  match marks.find_where(earlier => earlier.id == mark.id) {
+    some(at) => marks[at].reason = mark.reason
+    none => marks.push(mark)
+  }
+}
+
+// Replaces the description of each document whose id is a key.
+pub fn Ledger.redescribe(edit self, descriptions: Map<Text, Text>) {
+  claim @is_rewording_of(old self) and identical(@marks, old @marks)
+  claim @numbered() == (old self).numbered().map(entry => redescribed(entry, descriptions))
+
+  @volumes = @volumes.map(volume => volume.redescribed(descriptions))
+}
+
+fn Volume.redescribed(self, descriptions: Map<Text, Text>) -> Volume {
+  claim result.has_documents_of(self)
+  claim result.documents.map(document => document.entry)
+    == @documents.map(document => document.entry).map(entry => redescribed(entry, descriptions))
+
+  documents = @documents.map(document => Document {
+    ..document,
+    entry: redescribed(document.entry, descriptions),
+  })
+
+  Volume { ..self, documents }
+}
+
+fn redescribed(entry: Entry, descriptions: Map<Text, Text>) -> Entry {
+  Entry { ..entry, description: descriptions.get(entry.id) else entry.description }
+}
+
+// The ledgers have the same numbers and releases, and withhold the same texts.
+pub spec fn Ledger.is_rewording_of(self, was: Ledger) -> Bool {
+  @prefix == was.prefix
+    and @withholds_all_of(was)
+    and was.withholds_all_of(self)
+    and @volumes.size == was.volumes.size
+    and every at, volume in @volumes {
+      volume.has_documents_of(was.volumes[at])
+        and volume.revisions == was.volumes[at].revisions
+        and volume.confirmed == was.volumes[at].confirmed
+    }
 }
 
 // Returns why a document is withheld: its own mark, or else a duplicate's.
@@ -246,6 +303,9 @@ pub fn Ledger.mark_of(self, entry: Entry) -> Mark? {
   marks = try @marks.get(entry.fingerprint)
   marks.first_where(mark => mark.id == entry.id) else marks.first()
 }
+
+// A numbered duplicate keeps this date in the log when it's given a reason of its own.
+pub fn Ledger.marked_on(self, entry: Entry) -> time.Date? { @mark_of(entry)?.date }
 
 pub fn Ledger.withheld_count(self, volume: Volume) -> Size {
   volume.documents.count(document => @is_withheld(document.entry))

@@ -15,7 +15,7 @@ test "numbers run out after eight digits" {
   expect ledger.add_volume(Bundle(samples.entry("more"))) fails OutOfNumbers {}
 }
 
-test "a mark covers duplicates, and each keeps its own first reason" {
+test "a mark covers duplicates, and each has its own latest reason" {
   var ledger = samples.two_volumes()
   duplicate = Entry { ..samples.entry("copy"), fingerprint: "a" }
   ledger.withhold("a", samples.mark("a"))
@@ -24,7 +24,8 @@ test "a mark covers duplicates, and each keeps its own first reason" {
 
   ledger.withhold("a", samples.mark("copy", "trade secret"))
   ledger.withhold("a", samples.mark("copy", "second thoughts"))
-  expect ledger.mark_of(duplicate) == samples.mark("copy", "trade secret")
+  expect ledger.mark_of(duplicate) == samples.mark("copy", "second thoughts")
+  expect ledger.mark_of(samples.entry("a")) == samples.mark("a")
 }
 
 test "a saved ledger with a gap or an overlap can't be read" {

@@ -319,7 +319,7 @@ test "a volume isn't released if a backup without it is put back during its uplo
 fn mark_by_hand(id: Str) {
   var edited = json.decode<Ledger>(read_file("m/ledger.json") else "")
   entry = edited.entries().first_where(other => other.id == id) else panic("it was packed")
-  edited.withhold(entry.fingerprint, ledger.Mark(entry, "by hand", Clock.now()))
+  edited.withhold(entry.fingerprint, ledger.Mark(entry, "by hand", time.date(Clock.now())))
   write_file("m/ledger.json", json.encode(edited))
 }
 

@@ -79,3 +79,20 @@ pub proof fn same_count_means_same_printout(text: [u8], was: Ledger, now: Ledger
     same_marks_mean_same_sheet(parts[at], was, now, volume, volume.first_page() + at)
   }
 }
+
+// After a correction, each volume has the same text and is no more due than it was.
+pub proof fn rewording_changes_no_volume(text: [u8], was: Ledger, now: Ledger, at: Size) {
+  require now.is_rewording_of(was), at < was.volumes.size, is_printout(text, was, was.volumes[at])
+  claim is_printout(text, now, now.volumes[at])
+  claim now.is_up_to_date(now.volumes[at]) == was.is_up_to_date(was.volumes[at])
+
+  earlier = was.volumes[at]
+  volume = now.volumes[at]
+  same_count_means_same_printout(text, was, now, earlier)
+  parts = text.parts(form_feed)
+  prove every place in 0..parts.size - 1 {
+    is_sheet(parts[place], now, volume, earlier.first_page() + place)
+  } by {
+    same_documents_mean_same_sheet(parts[place], now, earlier, volume, earlier.first_page() + place)
+  }
+}

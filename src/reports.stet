@@ -11,19 +11,22 @@ pub fn volume_line(ledger: Ledger, at: Size) -> Text {
   "{ledger.volume_name(at)}  {range}  {contents}  {ledger.state(volume).label}"
 }
 
-// Lists the documents that a command has withheld or kept, and the volumes that it has added or
-// outdated.
+// Lists the documents that a command has withheld, corrected or kept, and the volumes that it has
+// added or outdated.
 pub fn changes(was: Ledger, now: Ledger, kept: [Quote]) -> List<Text> {
   sources = Map.of(kept, quote => (quote.entry.id, quote.source.id))
   var lines = List<Text>()
   for at, volume in now.volumes {
-    for document in volume.documents {
+    was_numbered = at < was.volumes.size
+    for place, document in volume.documents {
       entry = document.entry
-      was_withheld = at < was.volumes.size and was.is_withheld(entry)
+      was_withheld = was_numbered and was.is_withheld(entry)
       if not was_withheld and now.mark_of(entry) is some(mark) {
         action = if entry.is_placeholder { "Withheld" } else { "Retracted" }
         why = if mark.id == entry.id { mark.reason } else { "a duplicate of {mark.id}" }
         lines.push("{action} {locate(now, document)}: {why}")
+      } else if was_numbered and own_words(was, at, place) != own_words(now, at, place) {
+        lines.push("Corrected {locate(now, document)}")
       }
 
       if sources.get(entry.id) is some(source) {
@@ -37,6 +40,13 @@ pub fn changes(was: Ledger, now: Ledger, kept: [Quote]) -> List<Text> {
   }
 
   lines
+}
+
+// Returns a document's description, and its reason unless that's a duplicate's.
+fn own_words(ledger: Ledger, volume_at: Size, place: Size) -> (Text, Text?) {
+  entry = ledger.volumes[volume_at].documents[place].entry
+  mark = ledger.mark_of(entry)
+  (entry.description, if mark?.id == entry.id { mark?.reason } else { none })
 }
 
 fn locate(ledger: Ledger, document: Document) -> Text {

@@ -1,5 +1,6 @@
 // Withholds documents that already have their numbers.
 import error
+import time
 import ./ledger { Ledger, Mark }
 import ./matter { Matter }
 import ./packing { Entry }
@@ -20,7 +21,8 @@ pub fn mark(
   var named = List<Entry>()
   for name in names {
     entry = find(ledger, name)
-    ledger.withhold(entry.fingerprint, Mark(entry, reason, Clock.now()))
+    date = ledger.marked_on(entry) else time.date(Clock.now())
+    ledger.withhold(entry.fingerprint, Mark(entry, reason, date))
     named.push(entry)
   }
 

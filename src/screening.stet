@@ -1,6 +1,7 @@
 // Keeps withheld text from going out inside another document.
 import error
 import system
+import time
 import ./ledger { Ledger, Mark, Volume }
 import ./matter { Matter }
 import ./packing { Entry }
@@ -104,7 +105,7 @@ pub fn settle_quotes(
   // A document that's withheld here may be quoted in its turn.
   while not found.is_empty() {
     for Quote { entry, source } in found {
-      mark = Mark(entry, "{source.reason} (quotes {source.id})", Clock.now())
+      mark = Mark(entry, "{source.reason} (quotes {source.id})", time.date(Clock.now()))
       ledger.withhold(entry.fingerprint, mark)
     }
 

@@ -53,3 +53,22 @@ proof fn same_marks_mean_same_sheet(
     }
   }
 }
+
+proof fn same_documents_mean_same_sheet(
+  text: [u8],
+  ledger: Ledger,
+  was: Volume,
+  now: Volume,
+  page: Int,
+) {
+  require is_sheet(text, ledger, was, page), now.has_documents_of(was)
+  claim is_sheet(text, ledger, now, page)
+
+  prove every heading: Text {
+    every at, document in was.documents {
+      if is_heading(heading, ledger, was, document) {
+        is_heading(heading, ledger, now, now.documents[at])
+      }
+    }
+  }
+}
