@@ -23,8 +23,13 @@ pub fn removed_from(text: Str) -> List<Text> {
 
   prefixes = Set.of(headings.map(heading => heading.prefix))
   var readings: List<Text> = [sheets.flat_map(lines => without_outermost(lines)).join("\n")]
-  readings.push_unique(without_all(sheets, name => headings.any(heading => heading.covers(name))))
-  readings.push_unique(without_all(sheets, name => prefixes.has(name.prefix)))
+  readings.push_unique(without_all(sheets, (name, _) => prefixes.has(name.prefix)))
+
+  // A page that's only cited has no heading, while a stamp's is close above it.
+  readings.push_unique(without_all(sheets, (name, above) => {
+    prefixes.has(name.prefix) and above.find_last_where(heading => heading.covers(name)) is not none
+  }))
+
   readings
 }
 
@@ -41,13 +46,17 @@ fn without_outermost(lines: [Line]) -> List<Text> {
   kept
 }
 
-// This also reads a copy of a copy, and one that has lost its form feeds.
-fn without_all(sheets: [List<Line>], is_stamp: fn(PageName) -> Bool) -> Text {
-  var kept = List<Str>()
+// This also reads a copy of a copy, and one that has lost its form feeds. `is_stamp` is given the
+// headings above the line.
+fn without_all(sheets: [List<Line>], is_stamp: fn(PageName, [Heading]) -> Bool) -> Text {
+  var kept = List<Str>(), above = List<Heading>()
   for lines in sheets {
     for line in lines {
-      is_margin = line.kind is :heading(_) or (line.kind is :page_name(name) and is_stamp(name))
-      if not is_margin { kept.push(line.text) }
+      match line.kind {
+        :heading(heading) => above.push(heading)
+        :page_name(name) if is_stamp(name, above) => {}
+        else => kept.push(line.text)
+      }
     }
   }
 
