@@ -79,3 +79,4 @@
 - The index and the log cover every packed volume, released or not, and aren't sent to the portal.
   Their dates are in UTC.
 - If its output can't be written, as after `| head`, a command finishes its work and exits with 1.
+  If it kept a quotation, its report goes to standard error instead.

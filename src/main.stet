@@ -13,7 +13,6 @@ import ./intake
 import ./ledger { Ledger, Mark, Prefix }
 import ./matter { Matter }
 import ./portal { Portal }
-import ./progress
 import ./reports
 import ./retraction
 import ./review { Filled }
@@ -106,6 +105,14 @@ SizeLimit is FromText {
 
 data Outcome { report: Text, saved: Ledger, has_kept_quotes: Bool }
 
+// A quotation is only kept once, so it's named on standard error if the output is lost.
+fn Outcome.print(self) {
+  io.write_stdout(@report) catch e {
+    if @has_kept_quotes { io.print_error(@report.trim_end()) }
+    fail e
+  }
+}
+
 // `work` returns the quotations that it keeps, so that the report can name them.
 fn change_and_report<E>(matter: Matter, work: fn(edit Ledger) -> List<Quote> fails E) -> Outcome {
   matter.change((edit ledger) => {
@@ -123,7 +130,7 @@ fn pack(matter: Matter, batch: Path, options: PackOptions) {
     intake.take_batch(matter, edit ledger, folder, options.limit.bytes, options.quotes)
   })
 
-  io.write_stdout(outcome.report)
+  outcome.print()
 }
 
 fn show(matter: Matter, name: Str) {
@@ -166,7 +173,7 @@ fn retract(matter: Matter, names: [Text], options: RetractOptions) {
     retraction.mark(matter, edit ledger, names, options.reason, options.quotes)
   })
 
-  progress.print(outcome.report)
+  outcome.print() catch _ {}  // The work has to go on, and the last line reports the failure.
   delivery.correct(matter, outcome.saved) catch e {
     fail error.other("the retraction is saved, but the text may be readable until you deliver: {e}")
   }
