@@ -1,28 +1,9 @@
 # Notes
 
 ## Open questions
-- **Which portal?** SPEC.md names no API, so README.md defines a small one. The rules below rely on
-  the portal hiding an upload until it's released, and refusing an older revision.
-- **Should an upload that's never released be deleted?** The API has no call for it. So if a delivery
-  fails and a document is then retracted, its text stays hidden on the other side's server until that
-  volume's name is next released.
-- **What counts as "the text of a document marked withheld"?** Taken to be the document, its
-  duplicates, and any document that has all of it, with no other words in between. So these are still
-  the reviewers' job: a paraphrase, an excerpt other than an email's whole body, a text that's split
-  between documents, a copy with another program's page stamps inside it, and a quotation of a
-  text that's only symbols or emoji. Matching any long run of words would find more of them, but also
-  every shared disclaimer.
-- **Can a document that has a very short withheld text be produced?** It can't: withholding a file
-  that only says "OK" stops every document with that word. A least length would bend rule 4.
-- **Can a decision to withhold be reversed,** say by a court, **or its reason corrected?** SPEC.md
-  doesn't say, so it can't, even before delivery: the command says "Nothing is new." Producing the
-  document under new numbers would fit the rules.
-- **How is a matter recovered once the portal and the ledger disagree?** Only by putting the latest
-  of each back. And a backup that has lost a mark isn't noticed unless the portal has had a release
-  since it was made. Both would need a second record of the marks.
-- **What if a family is larger than the limit?** The batch is refused, with the size that it needs.
-- **Should `retract` work without the portal, if nothing has been delivered?** Its marks are saved,
-  but it exits with 1. The ledger may be an old backup, so only the portal can confirm rule 7.
+- **Should the matter keep a list of the kept quotations?** They're named just after the ledger is
+  saved, so a `pack` that's killed in between misses rule 8, and packing again doesn't name them.
+  Retracting their source again does.
 
 ## Rules that must always hold
 1. Released page numbers run from 1 without gaps.

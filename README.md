@@ -47,8 +47,7 @@ named, as in `Kept reply at P-00000004: quotes advice`, and `retract` then ends 
 quotations remain."
 
 A text with one of this program's sheet headings, under any prefix, is also read without its heading
-and stamp lines. So a stamped copy quotes its original, and the other way round. Other stamps and
-footers can hide a quotation, and are the reviewers' job.
+and stamp lines. So a stamped copy quotes its original, and the other way round.
 
 ## Corrections
 To correct a reason or a description, change its row and pack the batch again. `retract --reason`
@@ -57,6 +56,21 @@ also replaces a reason, and the latest one given wins. An empty description leav
 The command prints `Corrected advice at P-00000003`, and the index and the log show the new words,
 with the same `marked_on`. No volume has to be sent again. Duplicates with no reason of their own
 follow, but a document that was withheld for quoting keeps its reason until you correct that too.
+
+## Limits
+- These aren't found, and are the reviewers' job: a copy with other stamps or footers inside it, an
+  excerpt other than an email's whole body, a paraphrase, a text that's split between documents, and
+  a quotation of symbols or emoji alone.
+- A very short withheld text stops every document that has it, even if it's only "OK".
+- A decision to withhold can't be reversed, even before delivery.
+- An email and its attachments that are over the limit are refused, with the size that they need.
+- An upload that's never released stays hidden on the portal, even after a retraction, until that
+  volume is next released.
+- If the portal and the ledger disagree, the only way to recover is to restore the latest of each. A
+  backup that has lost a mark isn't noticed unless the portal has had a release since it was made,
+  and one that has lost only a correction isn't noticed at all.
+- Released volumes aren't searched again by themselves. To check them for a withheld text, as after
+  an upgrade of this program, `retract` that document again with the reason that it has.
 
 ## The portal
 A volume is one text file, with a form feed after each sheet. Every call has PORTAL_TOKEN as its
@@ -73,7 +87,8 @@ bearer token, so PORTAL_URL has to be https unless it's on the same computer.
 **Proved,** for every input:
 - **Numbers.** The ledger's page numbers run from 1 with no gap or overlap. A release is only asked
   for after the ledger has recorded the release of the volume before. No command saves a ledger that
-  changes the documents or numbers of a volume that has been offered for release, or drops a mark.
+  drops a mark, or changes the documents or numbers of a volume that has been offered for release,
+  apart from their descriptions.
 - **Packing.** When a batch is packed, each row with a new id is numbered once, and nothing else is.
   Each row keeps its parent, and each that says `withhold` is marked. A row whose id was marked
   before is still withheld, whatever its text is now. Each new volume's measured size is within the
@@ -94,6 +109,9 @@ bearer token, so PORTAL_URL has to be https unless it's on the same computer.
   document and its duplicates, and in which each offered volume's latest revision is confirmed and
   withholds as many documents as are marked now. Since marks are never dropped, that revision shows
   only notices for them. Finding a document by its page number is only tested.
+- **Correcting.** Replacing a description or a withheld document's reason in the ledger changes no
+  page number, no volume's text and nothing that's withheld, and makes no volume due. That the
+  commands pass on the latest words, and change nothing else along with them, is only tested.
 - **Success.** `deliver` and `retract` only succeed after the portal has said that it has the latest
   revision of each offered volume, and no release of the next one. The exception is a volume for
   which another reading of the ledger shows a newer offer, as when a delivery is running.
@@ -109,11 +127,12 @@ ledger made, and that nothing more was withheld between building a volume and re
 proofs show that a volume can't go out without the checks on its texts, room, copy and marks.
 
 **Only tested,** besides the jobs named above: telling which documents are duplicates, finding an
-email's body and what `--quotes` does, the index and the log, noticing an old backup or the wrong
-portal before a release, and all that concerns crashes, power cuts, lost output, lost or late calls,
-and commands that run at the same time. One test draws histories of `pack`, `retract`, `discard` and
-`deliver`, with releases that are refused or whose replies are lost, and compares each exit code and
-all that the portal shows with a plain model, src/model.tests.
+email's body, reading past headings and stamps, what `--quotes` does and names, the index and the
+log, noticing an old backup or the wrong portal before a release, and all that concerns crashes,
+power cuts, lost output, lost or late calls, and commands that run at the same time. Two tests draw
+histories of `pack`, `retract`, `discard` and `deliver`, with releases that are refused or whose
+replies are lost, and compare each exit code, each Kept line and all that the portal shows with a
+plain model, src/model.tests. Another compares drawn corrections with src/logbook.tests.
 
 test/thousands.py hands over 5,000 documents with the built program. With 50,000 (over 200 MB) in
 volumes of 5 MB, packing took 12 s, delivering 10 s and a retraction 3 s, each in under 400 MB of
