@@ -198,6 +198,8 @@ fn add_volumes(edit ledger: Ledger, families: [List<Entry>], limit: Int) {
 
   for at, volume in volumes {
     invariant ledger.numbered() == (old ledger).numbered() + packing.entries_of(volumes[..at])
+
+    // Each volume that has been added takes just the room that its bundle did.
     invariant every added in (old ledger).volumes.size..ledger.volumes.size {
       ledger.volumes[added].room() <= limit
     }

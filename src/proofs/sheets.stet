@@ -63,12 +63,4 @@ proof fn same_documents_mean_same_sheet(
 ) {
   require is_sheet(text, ledger, was, page), now.has_documents_of(was)
   claim is_sheet(text, ledger, now, page)
-
-  prove every heading: Text {
-    every at, document in was.documents {
-      if is_heading(heading, ledger, was, document) {
-        is_heading(heading, ledger, now, now.documents[at])
-      }
-    }
-  }
 }
