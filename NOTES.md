@@ -1,21 +1,26 @@
 # Notes
 
 ## Open questions
-- **Should the matter keep a list of the kept quotations?** They're named just after the ledger is
-  saved, so a `pack` that's killed in between misses rule 8, and packing again doesn't name them.
-  Retracting their source again does.
+- **Should a description or a reason that has a redacted passage be refused?** For now they're
+  printed as they were given, in the index and the log, which aren't sent to the portal.
 
 ## Rules that must always hold
 1. Released page numbers run from 1 without gaps.
 2. A released page number is never reused or changed, even when its document is retracted.
 3. An email and its attachments always share a volume.
 4. A volume is never released while it contains the whole text of a document marked withheld, even
-   between this program's headings and stamps.
+   between this program's headings and stamps, unless all of that quotation is hidden.
 5. A volume is released only after the portal's copy has been read back and found identical.
 6. No volume is larger than its size limit, even after a retraction.
 7. Once a retraction reports success, no released volume has the document or its duplicates.
-8. Every quotation that a command keeps is named to the user.
+8. Every quotation that a command keeps is named to the user, unless the command is killed first.
 9. A correction never changes a page number, a volume's bytes or what is withheld.
+10. No volume is released showing a redacted passage, and once `redact` succeeds, no released volume
+    shows one.
+11. A redaction changes only the characters that it hides. No page number changes, and no volume
+    grows.
+12. A redaction is never lifted, even by `discard`.
+13. A preview changes nothing in the matter or on the portal.
 
 ## Other rules
 - A page has 56 lines of 80 characters. A form feed starts a new one, and blank pages are kept.
@@ -61,3 +66,19 @@
   Their dates are in UTC.
 - If its output can't be written, as after `| head`, a command finishes its work and exits with 1.
   If it kept a quotation, its report goes to standard error instead.
+- Two texts are the same passage if the search can't tell them apart, as with `Ann` and `ANN!`.
+  Giving one again keeps its date.
+- A list of passages needs its header, and other columns are ignored. Its rows are numbered as in a
+  spreadsheet, where the header is row 1.
+- A passage that's only in withheld documents is accepted, and is hidden in later batches. No
+  document changes, so the command says "Nothing is new."
+- A heading or a stamp that's in a document's own text is hidden if it's in the middle of an
+  occurrence. An accent that makes one letter with the last letter is hidden too, with its own `#`.
+- A quotation is wholly hidden if each of its letters and digits is, by any number of passages.
+- `--quotes redact` hides a whole email where it's quoted with its headers. If withheld documents
+  share a text or a body, the passage takes the first one's reason. That reason only changes when
+  the passage is given again.
+- A redacted document is Corrected if its rows in the log change and nothing more of it is hidden, as
+  when a new passage with another reason is inside a hidden one.
+- A redaction stands even if the portal is down, and `redact` fails if a backup without it is put
+  back while it runs.
