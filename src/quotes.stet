@@ -1,7 +1,7 @@
 // Finds one document's text inside another. Only letters and digits count, so a quotation is found
 // whatever its case, punctuation, line breaks and > marks.
 import unicode
-import extra/multi_search
+import ./automaton { Automaton }
 import ./margins
 import ./pages
 
@@ -92,12 +92,7 @@ fn end_word(edit words: Text) {
   if not words.ends_with(" ") { words.push(' ') }
 }
 
-pub type Finder {
-  ids: List<Text>,
-  all_enabled: List<Bool>,
-  searcher: multi_search.StreamSearcher,
-  wanted: ProofOnly<List<Passage>>,
-}
+pub type Finder { ids: List<Text>, automaton: Automaton, wanted: ProofOnly<List<Passage>> }
 
 // Proofs stop at these two: they say what a finder was given and what it answered. That the answer
 // is right is only tested.
@@ -119,9 +114,7 @@ pub fn Finder.new(wanted: [Passage]) -> Finder {
     }
   }
 
-  searcher =
-    multi_search.compile_stream(needles) else panic("the withheld texts come to less than 4 GB")
-  Finder { all_enabled: List.filled(ids.size, true), ids, searcher, wanted: proof_only(wanted) }
+  Finder { ids, automaton: Automaton(needles), wanted: proof_only(wanted) }
 }
 
 // Returns the id of a document that this text quotes, with or without any headings and stamps.
@@ -148,8 +141,6 @@ fn Finder.quoted_in(self, text: Str) -> Text? {
 }
 
 fn Finder.find_in(self, haystack: Str) -> Text? {
-  var search = @searcher.start(@all_enabled), skipped = List<u8>()
-  search.push(haystack)
-  search.finish()
-  @ids[try search.next(@searcher, edit skipped)]
+  first = try @automaton.longest_matches(haystack).min_by(found => (found.start, -found.end))
+  @ids[@automaton.needles_of(first)[0]]
 }
