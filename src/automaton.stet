@@ -94,7 +94,7 @@ fn Automaton.step(self, from: u32, byte: u8) -> u32 {
   }
 }
 
-// Returns the longest match that ends at each place, in order. `shorter` leads to the others.
+// Returns the longest match that ends at each place, in order. Any other is inside one of these.
 pub fn Automaton.longest_matches(self, text: [u8]) -> List<Match> {
   var found = List<Match>(), node = root
   for at, byte in text {
@@ -105,9 +105,18 @@ pub fn Automaton.longest_matches(self, text: [u8]) -> List<Match> {
   found
 }
 
-// Returns the next longest match that ends where this one does.
-pub fn Automaton.shorter(self, found: Match) -> Match? {
-  @match_at(found.end, @endings[found.ending].shorter)
+// Returns every match, in order of its end and then of its start.
+pub fn Automaton.all_matches(self, text: [u8]) -> List<Match> {
+  var found = List<Match>()
+  for longest in @longest_matches(text) {
+    var ending = longest.ending
+    while @match_at(longest.end, ending) is some(next) {
+      found.push(next)
+      ending = @endings[ending].shorter
+    }
+  }
+
+  found
 }
 
 // Returns where the needle was in the list. If it was given more than once, the first is first.

@@ -1,16 +1,9 @@
 // Returns the end, the start and the needle of each match.
 fn all_matches(needles: [Text], text: Str) -> List<(Int, Int, Int)> {
   automaton = Automaton(needles.map(needle => needle.bytes))
-  var found = List<(Int, Int, Int)>()
-  for longest in automaton.longest_matches(text) {
-    var next: Match? = longest
-    while next is some(one) {
-      for needle in automaton.needles_of(one) { found.push((one.end, one.start, needle)) }
-      next = automaton.shorter(one)
-    }
-  }
-
-  found
+  automaton.all_matches(text).flat_map(found => {
+    automaton.needles_of(found).map(needle => (found.end, found.start, Int(needle)))
+  })
 }
 
 expect all_matches(["aa", "a", "", "aa"], "aab") == [(1, 0, 1), (2, 0, 0), (2, 0, 3), (2, 1, 1)]

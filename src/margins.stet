@@ -13,20 +13,34 @@ data Heading { prefix: Prefix, first_page: Int, last_page: Int }
 type Kind = heading(Heading) | page_name(PageName) | other
 data Line { text: Text, kind: Kind }
 
+pub fn removed_from(text: Str) -> List<Text> { without_margins(text, _ => none) }
+
+// Leaves spaces for the headings and stamps, so that the rest of the text keeps its place.
+pub fn blanked_in(text: Str) -> List<Text> { without_margins(text, line => blank(line)) }
+
+fn blank(line: Str) -> Text {
+  var spaces = ""
+  for byte in line.bytes {
+    spaces.push(if byte is '\r' | '\n' { byte } else { ' ' })
+  }
+
+  spaces
+}
+
 // Returns nothing unless the text has a heading. A document may itself have a line like a stamp, as
-// in a list of pages to read, so there can be several answers.
-pub fn removed_from(text: Str) -> List<Text> {
+// in a list of pages to read, so there can be several answers. `erase` gives what's left of a line.
+fn without_margins(text: Str, erase: fn(Str) -> Text?) -> List<Text> {
   if not text.contains("Document") { return [] }
   sheets = text.split(form_feed).map(sheet => lines_of(sheet))
   headings = sheets.flat_map(lines => lines.filter_map(line => line.heading()))
   if headings.is_empty() { return [] }
 
   prefixes = Set.of(headings.map(heading => heading.prefix))
-  var readings: List<Text> = [sheets.flat_map(lines => without_outermost(lines)).join("\n")]
-  readings.push_unique(without_all(sheets, (name, _) => prefixes.has(name.prefix)))
+  var readings: List<Text> = [sheets.flat_map(lines => without_outermost(lines, erase)).join("\n")]
+  readings.push_unique(without_all(sheets, erase, (name, _) => prefixes.has(name.prefix)))
 
   // A page that's only cited has no heading, while a stamp's is close above it.
-  readings.push_unique(without_all(sheets, (name, above) => {
+  readings.push_unique(without_all(sheets, erase, (name, above) => {
     prefixes.has(name.prefix) and above.find_last_where(heading => heading.covers(name)) is not none
   }))
 
@@ -34,29 +48,44 @@ pub fn removed_from(text: Str) -> List<Text> {
 }
 
 // Undoes one printing of a sheet, whatever its body says.
-fn without_outermost(lines: [Line]) -> List<Text> {
-  var kept = lines.map(line => line.text)
-  top = lines.find_where(line => line.kind is :heading(_)) else return kept
+fn without_outermost(lines: [Line], erase: fn(Str) -> Text?) -> List<Text> {
+  top = lines.find_where(line => line.kind is :heading(_)) else return lines.map(line => line.text)
   foot = lines[top..].find_last_where(line => {
     line.kind is :page_name(name) and lines[top].heading()?.prefix == name.prefix
   })
 
-  if foot is some(below) { _ = kept.remove(top + below) }
-  _ = kept.remove(top)
+  var kept = List<Text>()
+  for at, line in lines {
+    if at != top and foot != at - top {
+      kept.push(line.text)
+    } else if erase(line.text) is some(left) {
+      kept.push(left)
+    }
+  }
+
   kept
 }
 
 // This also reads a copy of a copy, and one that has lost its form feeds. `is_stamp` is given the
 // headings above the line.
-fn without_all(sheets: [List<Line>], is_stamp: fn(PageName, [Heading]) -> Bool) -> Text {
-  var kept = List<Str>(), above = List<Heading>()
+fn without_all(
+  sheets: [List<Line>],
+  erase: fn(Str) -> Text?,
+  is_stamp: fn(PageName, [Heading]) -> Bool,
+) -> Text {
+  var kept = List<Text>(), above = List<Heading>()
   for lines in sheets {
     for line in lines {
       match line.kind {
         :heading(heading) => above.push(heading)
         :page_name(name) if is_stamp(name, above) => {}
-        else => kept.push(line.text)
+        else => {
+          kept.push(line.text)
+          continue
+        }
       }
+
+      if erase(line.text) is some(left) { kept.push(left) }
     }
   }
 

@@ -30,6 +30,11 @@ pub fn split(text: Str) -> List<Text> {
   pages
 }
 
+// Returns the text with a line feed for each line or page break. Its other bytes are its pages'.
+pub fn with_plain_breaks(text: Str) -> Text {
+  text.replace("\u{c}", "\n").trim_suffix("\r").replace("\r\n", "\n")
+}
+
 // Returns false only if every row of the text's pages ends at a space or at the end of a line.
 pub fn may_cut_a_word(text: Str) -> Bool {
   var run = 0

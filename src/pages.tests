@@ -38,3 +38,9 @@ test "pages keep every character, and stay inside their margins" (piece: Text, c
     expect page.lines().size <= 56 and page.lines().all(line => line.char_count() <= 80)
   }
 }
+
+test "a text with plain breaks has the same other bytes as its pages" {
+  gaps = ["", "\r", "\n", "\u{c}", "a".repeat(79)]
+  text = List.filled_by(4, _ => gaps[each(0..gaps.size)]).join("")
+  expect with_plain_breaks(text).replace("\n", "") == split(text).join("").replace("\n", "")
+}

@@ -1,9 +1,9 @@
 // Finds one document's text inside another. Only letters and digits count, so a quotation is found
 // whatever its case, punctuation, line breaks and > marks.
-import unicode
-import ./automaton { Automaton }
+import ./automaton { Automaton, Match }
 import ./margins
-import ./pages
+import ./readings { run_together }
+import ./spans { Span }
 
 // A shorter body, such as "Please see attached", turns up in other emails by chance.
 const min_body_words = 4
@@ -27,35 +27,27 @@ pub fn passage_of(id: Str, text: Str, scope: Scope) -> Passage? {
 fn needles_of(text: Str, scope: Scope) -> List<Text> {
   var needles = List<Text>()
   if scope is :email_bodies_too and email_body(text) is some(body) {
-    readings = readings_of(body)
-    if readings[0].words().count() >= min_body_words {
-      needles = needles_for(readings)
+    wordings = wordings_of(body)
+    if wordings[0].words().count() >= min_body_words {
+      needles = needles_for(wordings)
 
       // Whatever quotes the whole email has the letters of its body.
-      if is_long(readings[0]) { return needles }
+      if is_long(wordings[0]) { return needles }
     }
   }
 
-  readings = readings_of(text)
-  if readings[0].is_blank() { return [] }
-  needles + needles_for(readings)
+  wordings = wordings_of(text)
+  if wordings[0].is_blank() { return [] }
+  needles + needles_for(wordings)
 }
 
-fn needles_for(readings: [Text]) -> List<Text> {
-  readings.map(words => if is_long(words) { run_together(words) } else { words })
+fn wordings_of(text: Str) -> List<Text> { readings.of(text).map(reading => reading.words) }
+
+fn needles_for(wordings: [Text]) -> List<Text> {
+  wordings.map(words => if is_long(words) { run_together(words) } else { words })
 }
 
 fn is_long(words: Str) -> Bool { run_together(words).char_count() >= min_long_letters }
-
-fn run_together(words: Str) -> Text { words.replace(" ", "") }
-
-// Returns a text's words as they're written, and then as its sheets show them if that's different.
-// A row that ends inside a word makes two words of it.
-fn readings_of(text: Str) -> List<Text> {
-  var readings: List<Text> = [words_of(text)]
-  if pages.may_cut_a_word(text) { readings.push_unique(words_of(pages.split(text).join(""))) }
-  readings
-}
 
 // An email starts with a block of headers that has a From line, and ends at a blank line.
 fn email_body(text: Str) -> Text? {
@@ -65,34 +57,12 @@ fn email_body(text: Str) -> Text? {
   lines[end..].join("\n")
 }
 
-// Compatible characters, such as a ligature and its letters, give the same words.
-fn words_of(text: Str) -> Text {
-  if text.is_ascii() { literal_words_of(text) } else { literal_words_of(unicode.nfkc(text)) }
+pub type Finder {
+  ids: List<Text>,
+  owners: List<Size>,  // which passage each needle is from
+  automaton: Automaton,
+  wanted: ProofOnly<List<Passage>>,
 }
-
-// Returns the words in lower case, with a space on both sides of each. A letter that has no case is
-// a word by itself, since many such scripts have no spaces.
-fn literal_words_of(text: Str) -> Text {
-  folded = if text.is_ascii() { text.lower_ascii() } else { unicode.fold_full(text) }
-  var words = " "
-  for char in folded.chars {
-    if char is 'a'..='z' | '0'..='9' or unicode.category(char) is :lowercase_letter {
-      words.push_char(char)
-    } else if not unicode.is_default_ignorable(char) {
-      end_word(edit words)
-      if unicode.is_letter(char) or unicode.is_digit(char) { words.add("{char} ") }
-    }
-  }
-
-  end_word(edit words)
-  words
-}
-
-fn end_word(edit words: Text) {
-  if not words.ends_with(" ") { words.push(' ') }
-}
-
-pub type Finder { ids: List<Text>, automaton: Automaton, wanted: ProofOnly<List<Passage>> }
 
 // Proofs stop at these two: they say what a finder was given and what it answered. That the answer
 // is right is only tested.
@@ -106,41 +76,54 @@ pub spec fn Finder.finds_nothing_in(self, text: Str) -> Bool {
 }
 
 pub fn Finder.new(wanted: [Passage]) -> Finder {
-  var ids = List<Text>(), needles = List<[u8]>()
-  for passage in wanted {
+  var owners = List<Size>(), needles = List<[u8]>()
+  for at, passage in wanted {
     for needle in passage.needles {
-      ids.push(passage.id)
+      owners.push(at)
       needles.push(needle.bytes)
     }
   }
 
-  Finder { ids, automaton: Automaton(needles), wanted: proof_only(wanted) }
+  ids = wanted.map(passage => passage.id)
+  Finder { ids, owners, automaton: Automaton(needles), wanted: proof_only(wanted) }
 }
 
 // Returns the id of a document that this text quotes, with or without any headings and stamps.
 pub fn Finder.quoted_by(self, text: Str) -> Text? {
-  if @quoted_in(text) is some(id) { return id }
-  for bare in margins.removed_from(text) {
-    if @quoted_in(bare) is some(id) { return id }
+  for version in versions_of(text) {
+    for reading in readings.to_search(version) {
+      for haystack in [reading.words, run_together(reading.words)] {
+        matches = @automaton.longest_matches(haystack)
+        first = matches.min_by(found => (found.start, -found.end)) else continue
+        return @ids[@owners[@automaton.needles_of(first)[0]]]
+      }
+    }
   }
 
   none
 }
 
-// Searches the text as it's written, and as its sheets show it.
-fn Finder.quoted_in(self, text: Str) -> Text? {
-  var readings = readings_of(text)
-
-  // Normalizing would make a footnote mark or a ™ part of the word beside it.
-  if not text.is_ascii() and unicode.nfkc(text) != text { readings.push(literal_words_of(text)) }
-  for words in readings {
-    if (@find_in(words) else @find_in(run_together(words))) is some(id) { return id }
+// Returns the parts of the text that each passage covers, by its place in the finder's list. An
+// occurrence doesn't count if all its letters and digits are `hidden`.
+pub fn Finder.occurrences(self, text: Str, hidden: [Span] = []) -> Map<Size, List<Span>> {
+  var places = Map<Size, List<Span>>()
+  for version in versions_of(text) {
+    for reading in readings.to_search(version) {
+      for haystack in [reading.words, run_together(reading.words)] {
+        matches = @automaton.all_matches(haystack)
+        for at, located in reading.locate(haystack, matches.map(found => span_of(found)), hidden) {
+          place = located else continue
+          for needle in @automaton.needles_of(matches[at]) {
+            places.get_or_insert(@owners[needle], []).push(place)
+          }
+        }
+      }
+    }
   }
 
-  none
+  Map.of_pairs(places.map((passage, found) => (passage, spans.merged(found))))
 }
 
-fn Finder.find_in(self, haystack: Str) -> Text? {
-  first = try @automaton.longest_matches(haystack).min_by(found => (found.start, -found.end))
-  @ids[@automaton.needles_of(first)[0]]
-}
+fn versions_of(text: Str) -> List<Text> { ["{text}"] + margins.blanked_in(text) }
+
+fn span_of(found: Match) -> Span { Span { start: found.start, end: found.end } }

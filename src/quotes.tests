@@ -1,5 +1,7 @@
+import unicode
 import ./ledger { Ledger, Prefix }
 import ./packing { Bundle, Entry }
+import ./pages
 import ./samples
 import ./sheets
 
@@ -257,4 +259,71 @@ test "a memo and a copy of its copies quote each other, however the copy came ba
   var copied = copy memo
   for printing in printings { copied = printing.of(copied) }
   expect quotes(handling.of(copied), memo) and quotes(memo, handling.of(copied))
+}
+
+// ## Occurrences
+
+// Returns each stretch of the text that the passage covers, without its line breaks.
+fn covered(text: Str, wanted: Str, hidden: [Span] = []) -> List<Text> {
+  passage = passage_of("w", wanted, :whole_texts) else return []
+  places = Finder([passage]).occurrences(text, hidden)
+  shown = pages.split(text).join("").replace("\n", "")
+  places.values().flat_map(found => found.map(span => "{shown[span.start..span.end]}"))
+}
+
+test "an occurrence runs from its first letter or digit to its last" {
+  expect covered("(Ann), Annual, ANN!", "ann.") == ["Ann", "ANN"]
+  expect covered("é: Pay\r\n> them,\u{c}now.", "pay them now") == ["Pay> them,now"]
+  expect covered("xSettle for 2000000x", "Settle for 2,000,000") == ["Settle for 2000000"]
+  expect covered("{"é".repeat(80)}Ann x", "Ann") == ["Ann"]
+}
+
+test "occurrences that overlap are all found" {
+  expect covered("no no no, yes", "no no") == ["no no no"]
+  expect covered("x{"ab".repeat(9)}ax", "ab".repeat(8)) == ["ab".repeat(9)]
+}
+
+test "an occurrence is traced through characters that are read as others" {
+  (found, wanted) = each(
+    ("cafe\u{301}", "CAFÉ"),
+    ("Straße", "strasse"),
+    ("\u{fb01}n\u{ad}al", "final"),
+    ("Ａｎｎ", "Ann"),
+    ("\u{1112}\u{1161}\u{11ab}", "한"),
+    ("ｶﾞ", "ガ"),
+  )
+  expect covered("ß™ İ\n½ e\u{301} «{found}» ß", wanted) == [found]
+  expect covered("ß Falcon™ flies", "Falcon") == ["Falcon"]
+  expect covered("他说，我们会输的", "我们会输") == ["我们会输"]
+}
+
+test "a word keeps its place between any texts" (before: Text, after: Text) {
+  expect covered("{before} Falcon {after} FALCON", "falcon")
+    == covered(before, "falcon") + ["Falcon"] + covered(after, "falcon") + ["FALCON"]
+}
+
+test "a word keeps its place after any character, whole or in its parts" {
+  for block in 0..0x200 {
+    chars = List.filled_by(256, at => Char.of(u32(block * 256 + at))).filter_map(char => char)
+    text = chars.map(char => "{char}{unicode.nfd("{char}")}a{char}\u{301}").join("")
+    expect (block, covered("{text} Falcon", "Falcon")) == (block, ["Falcon"])
+  }
+}
+
+test "an occurrence only stops counting once each of its letters is hidden" {
+  (pay, them) = (Span { start: 0, end: 3 }, Span { start: 5, end: 9 })
+  expect covered("Pay, them", "pay them", [pay, them]) == []
+  expect covered("Pay, them", "pay them", [each(pay, them)]) == ["Pay, them"]
+  expect covered("Pay 5them", "pay 5them", [pay, them]) == ["Pay 5them"]
+  expect covered("Pay, them. PAY THEM", "pay them", [pay, them]) == ["PAY THEM"]
+}
+
+test "an occurrence is placed in a copy of its copies, however the copy came back" (
+  printings: Printings,
+  handling: Handling,
+) {
+  var copied = "Now pay\u{c}them all."
+  for printing in printings { copied = printing.of(copied) }
+  found = covered(handling.of(copied), "Pay them")
+  expect found.size == 1 and found[0].starts_with("pay") and found[0].ends_with("them")
 }
