@@ -1,6 +1,6 @@
 // Sends volumes to the portal: each is screened, uploaded, read back and only then released.
 import error
-import ./ledger { Ledger, Revision, State, Volume }
+import ./ledger { Ledger, State, Volume }
 import ./matter { Matter }
 import ./portal { Portal, Release }
 import ./progress
@@ -134,10 +134,10 @@ fn next_due(ledger: Ledger, goal: Goal, skipped: [Size]) -> Size? {
 }
 
 table is_due(state: State, goal: Goal) -> Bool {
-  :released                 | _            => false
-  :packed                   | :corrections => false
-  :packed                   | :everything  => true
-  :unconfirmed or :outdated | _            => true
+  :released                                | _            => false
+  :packed                                  | :corrections => false
+  :packed                                  | :everything  => true
+  :unconfirmed or :outdated or :unredacted | _            => true
 }
 
 // The ledger isn't locked during the slow steps, so a document can still be withheld then. If one
@@ -158,16 +158,18 @@ fn send(matter: Matter, portal: Portal, screen: Screen, ledger: Ledger, at: Size
       }
   }
 
-  // The ledger isn't stale: the saved one has just been read, and has the same marks.
+  // The ledger isn't stale: the saved one has just been read, and has the same marks and
+  // redactions.
   claim before Portal.release(_, _, _) {
     last Matter.load(_) returned now
       and now.marks == ledger.marks
+      and now.redactions == ledger.redactions
       and at < now.volumes.size
       and now.volumes[at].documents == ledger.volumes[at].documents
       and (at == 0 or now.volumes[at - 1].confirmed > 0)
   }
 
-  // The saved ledger records this very release, and how many documents it withholds.
+  // The saved ledger records this very release, and how much it withholds and hides.
   claim before Portal.release(_, _, release) {
     last Matter.load(_) returned now and at < now.volumes.size and is_latest_offer(release, now, at)
   }
@@ -207,7 +209,7 @@ spec fn is_latest_offer(release: Release, ledger: Ledger, at: Size) -> Bool {
   volume.revisions.size == release.revision
     and volume.revisions.last() is some(offer)
     and offer.digest == release.sha256
-    and offer.withheld_count == ledger.marked_in(volume)
+    and ledger.is_reflected_in(offer, volume)
 }
 
 // This runs with the ledger locked, so no mark can be made between the test and the release.
@@ -219,7 +221,9 @@ fn release_if_current(
   name: Str,
   release: Release,
 ) {
-  claim before Portal.release(_, _, _) { (old now).marks == screened.marks }
+  claim before Portal.release(_, _, _) {
+    (old now).marks == screened.marks and (old now).redactions == screened.redactions
+  }
 
   // The only revision that's ever confirmed is the one that the portal has just released.
   claim before Ledger.confirm(confirming, confirmed) {
@@ -233,7 +237,7 @@ fn release_if_current(
 
   // A backup that was put back just now may have lost the offer.
   volume = now.volumes[at]
-  offer = Revision { digest: release.sha256, withheld_count: now.withheld_count(volume) }
+  offer = now.revision_of(volume, release.sha256)
   if volume.revisions.size != release.revision or volume.revisions.last() != offer { return }
 
   portal.release(name, release)
@@ -241,10 +245,11 @@ fn release_if_current(
   progress.print("{reports.volume_line(now, at)}\n")
 }
 
-// Returns whether a volume that was built from `screened` may still go out. Besides new marks,
-// someone may have put back a backup of the ledger.
+// Returns whether a volume that was built from `screened` may still go out. Besides new marks and
+// redactions, someone may have put back a backup of the ledger.
 fn is_current(screened: Ledger, now: Ledger, at: Size) -> Bool {
   now.marks == screened.marks
+    and now.redactions == screened.redactions
     and at < now.volumes.size
     and now.volumes[..at] == screened.volumes[..at]
     and now.volumes[at].documents == screened.volumes[at].documents

@@ -1,8 +1,11 @@
 // The permanent record of a matter: which document has which page numbers, in which volume, which
-// texts are withheld and what has been released. A saved ledger is tested against its claims.
+// texts are withheld or redacted, and what has been released. A saved ledger is tested against its
+// claims.
 import json { Json }
 import time
 import ./packing { Bundle, Entry }
+import ./redactions { Redactions }
+import ./spans { Span }
 
 // Page numbers have eight digits, so that they sort as text and every stamp is the same size.
 pub type PageNumber = Int where 1 <= it <= 99_999_999
@@ -23,7 +26,7 @@ pub fn Mark.new(entry: Entry, reason: Str, date: time.Date) -> Mark {
 }
 
 // One version of a volume that the portal has been asked to release.
-pub data Revision { digest: Text, withheld_count: Size }
+pub data Revision { digest: Text, withheld_count: Size, hidden_count: Size = 0 }
 
 // `confirmed` is the latest revision that the portal is known to have released, counting from 1.
 pub type Volume {
@@ -99,6 +102,7 @@ pub type Ledger {
   pub readonly prefix: Prefix,
   pub readonly volumes: List<Volume>,
   pub readonly marks: Map<Text, List<Mark>>,
+  pub readonly redactions: Redactions = Redactions(),
 }
   // Page numbers start at 1, and each volume starts on the page after the one before it.
   claim @volumes.size == 0 or @volumes[0].first_page() == 1
@@ -122,7 +126,7 @@ pub Ledger is Json { is_saved = true }
 pub Volume is Json
 
 pub spec fn Ledger.follows(self, was: Ledger) -> Bool {
-  keeps_numbers(was, self) and keeps_marks(was, self)
+  keeps_numbers(was, self) and keeps_marks(was, self) and @redactions.follows(was.redactions)
 }
 
 // Once a volume has been offered for release, it stays offered, with the same documents and
@@ -285,11 +289,12 @@ fn redescribed(entry: Entry, descriptions: Map<Text, Text>) -> Entry {
   Entry { ..entry, description: descriptions.get(entry.id) else entry.description }
 }
 
-// The ledgers have the same numbers and releases, and withhold the same texts.
+// The ledgers have the same numbers and releases, and withhold and hide the same.
 pub spec fn Ledger.is_rewording_of(self, was: Ledger) -> Bool {
   @prefix == was.prefix
     and @withholds_all_of(was)
     and was.withholds_all_of(self)
+    and identical(@redactions.hidden, was.redactions.hidden)
     and @volumes.size == was.volumes.size
     and every at, volume in @volumes {
       volume.has_documents_of(was.volumes[at])
@@ -315,17 +320,48 @@ pub spec fn Ledger.marked_in(self, volume: Volume) -> Int {
   volume.documents.count(document => @marks.has(document.entry.fingerprint))
 }
 
-// The portal has confirmed the latest offer, and nothing in the volume has been withheld since.
+pub fn Ledger.redact(edit self, take extended: Redactions) {
+  proved require extended.follows(@redactions)
+
+  @redactions = extended
+}
+
+// A withheld document shows only notices, so it has nothing to hide.
+pub fn Ledger.hidden_in(self, entry: Entry) -> [Span] {
+  if @is_withheld(entry) { [] } else { @redactions.hidden_in(entry.digest) }
+}
+
+pub fn Ledger.is_redacted(self, entry: Entry) -> Bool { not @hidden_in(entry).is_empty() }
+
+pub spec fn Ledger.spans_in(self, volume: Volume) -> Int {
+  volume.documents.sum(document => @hidden_in(document.entry).size)
+}
+
+// Describes the volume's contents as they'd be sent now, given their digest.
+pub fn Ledger.revision_of(self, volume: Volume, digest: Str) -> Revision {
+  claim result.digest == digest and @is_reflected_in(result, volume)
+
+  hidden_count = volume.documents.sum(document => @hidden_in(document.entry).size)
+  Revision { digest, withheld_count: @withheld_count(volume), hidden_count }
+}
+
+// The revision withholds and hides as much of the volume as this ledger does.
+pub spec fn Ledger.is_reflected_in(self, revision: Revision, volume: Volume) -> Bool {
+  revision.withheld_count == @marked_in(volume) and revision.hidden_count == @spans_in(volume)
+}
+
+// The portal has confirmed the latest offer, and nothing more has been withheld or hidden since.
 pub spec fn Ledger.is_up_to_date(self, volume: Volume) -> Bool {
   volume.revisions.last() is some(latest)
     and volume.confirmed == volume.revisions.size
-    and latest.withheld_count == @marked_in(volume)
+    and @is_reflected_in(latest, volume)
 }
 
 pub table State | label: Str {
   packed        | "packed"
   unconfirmed   | "release not confirmed"
   outdated      | "RETRACTION NOT SENT"
+  unredacted    | "REDACTION NOT SENT"
   released      | "released"
 }
 
@@ -335,8 +371,10 @@ pub fn Ledger.state(self, volume: Volume) -> State {
 
   latest = volume.revisions.last() else return :packed
 
-  // Marks are never lifted, so the same count means the same documents.
-  if latest.withheld_count != @withheld_count(volume) { return :outdated }
+  // Marks and redactions are never lifted, so the same counts mean the same contents.
+  due = @revision_of(volume, latest.digest)
+  if latest.withheld_count != due.withheld_count { return :outdated }
+  if latest.hidden_count != due.hidden_count { return :unredacted }
   if volume.confirmed < volume.revisions.size { :unconfirmed } else { :released }
 }
 
@@ -345,7 +383,7 @@ pub fn Ledger.state(self, volume: Volume) -> State {
 pub fn Ledger.offer(edit self, at: Size, digest: Str) -> Size {
   require at < @volumes.size, at == 0 or @volumes[at - 1].confirmed > 0
 
-  revision = Revision { digest, withheld_count: @withheld_count(@volumes[at]) }
+  revision = @revision_of(@volumes[at], digest)
   edit volume = @volumes[at]
   if volume.revisions.last() != revision { volume.revisions.push(revision) }
   volume.revisions.size

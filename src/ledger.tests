@@ -59,3 +59,29 @@ test "a volume needs a new revision only when one of its own documents is withhe
   expect ledger.offer(0, "second") == 2
   expect ledger.state(ledger.volumes[0]) == :unconfirmed
 }
+
+test "a volume needs a new revision when more of it is hidden, unless that's withheld anyway" {
+  var ledger = samples.two_volumes()
+  _ = ledger.offer(0, "first")
+  ledger.confirm(0)
+  samples.hide(edit ledger, "b", 0, 1)
+  expect ledger.state(ledger.volumes[0]) == :released
+  samples.hide(edit ledger, "a", 0, 1)
+  expect ledger.state(ledger.volumes[0]).label == "REDACTION NOT SENT"
+  ledger.withhold("a", samples.mark("a"))
+  expect ledger.state(ledger.volumes[0]).label == "RETRACTION NOT SENT"
+
+  _ = ledger.offer(0, "second")
+  ledger.confirm(0)
+  samples.hide(edit ledger, "a", 1, 2)
+  expect ledger.state(ledger.volumes[0]) == :released
+}
+
+test "a ledger from before redactions opens, with nothing due" {
+  saved = `{"prefix":"P","marks":{},"volumes":[{"documents":[{"entry":{"id":"a","parent":null,`
+    + `"description":"","digest":"a","fingerprint":"a","is_placeholder":false,"page_count":1,`
+    + `"bytes":200},"first_page":1,"last_page":1}],`
+    + `"revisions":[{"digest":"first","withheld_count":0}],"confirmed":1}]}`
+  ledger = json.decode_saved<Ledger>(saved)
+  expect ledger.state(ledger.volumes[0]) == :released
+}

@@ -30,6 +30,23 @@ pub fn split(text: Str) -> List<Text> {
   pages
 }
 
+// A place in a document is the number of bytes before it, apart from line and page breaks.
+pub spec fn width(text: [u8]) -> Int { text.count(byte => byte != '\n') }
+
+pub spec fn start_of(pages: [Text], at: Int) -> Int { pages[..at].sum(page => width(page)) }
+
+// Returns the place where each page starts, and then where the last one ends.
+pub fn starts(pages: [Text]) -> List<Int> {
+  claim result.size == pages.size + 1 and every at, start in result { start == start_of(pages, at) }
+
+  var places: List<Int> = [0]
+  for at, page in pages {
+    places.push(places[at] + page.bytes.count(byte => byte != '\n'))
+  }
+
+  places
+}
+
 // Returns the text with a line feed for each line or page break. Its other bytes are its pages'.
 pub fn with_plain_breaks(text: Str) -> Text {
   text.replace("\u{c}", "\n").trim_suffix("\r").replace("\r\n", "\n")

@@ -50,19 +50,23 @@ spec fn heading_text(ledger: Ledger, first: Int, last: Int, parent: PageNumber?)
   if parent is some(page) { range + ", attached to " + stamp(ledger, page) } else { range }
 }
 
-// A withheld document shows only a notice, and any other shows that page of its own text.
+// A withheld document shows only a notice, and any other shows that page of its own text, without
+// what's hidden.
 spec fn is_body(body: Str, ledger: Ledger, entry: Entry, at: Int) -> Bool {
   if ledger.marks.has(entry.fingerprint) {
     return body == withheld_notice or body == retracted_notice
   }
 
   any source: Text {
-    is_page_of(body, source, at) and texts.is_named(source, entry.digest)
+    is_page_of(body, source, at, ledger.redactions.hidden_in(entry.digest))
+      and texts.is_named(source, entry.digest)
   }
 }
 
-spec fn is_page_of(body: Str, source: Str, at: Int) -> Bool {
-  pages.split(source) returns _ and pages.split(source).get(at) == body
+spec fn is_page_of(body: Str, source: Str, at: Int, hidden: [Span]) -> Bool {
+  pages.split(source) returns _
+    and pages.split(source).get(at) is some(page)
+    and body == blackout.blacked_out(page, pages.start_of(pages.split(source), at), hidden)
 }
 
 // This is why a count tells whether a released volume needs correcting. Unless the count has grown,

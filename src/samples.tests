@@ -2,6 +2,7 @@
 import time
 import ./ledger { Ledger, Mark }
 import ./packing { Bundle, Entry, PageCount }
+import ./spans { Span }
 
 pub fn entry(id: Str, bytes: Size = 1000, page_count: PageCount = 1) -> Entry {
   Entry {
@@ -36,4 +37,11 @@ pub fn two_volumes() -> Ledger {
   sample.add_volume(family("a", 1))
   sample.add_volume(family("b"))
   sample
+}
+
+// Hides one more span of the document with this id.
+pub fn hide(edit sample: Ledger, id: Str, start: Size, end: Size) {
+  var redactions = copy sample.redactions
+  redactions.hide(id, [], [Span { start, end }])
+  sample.redact(redactions)
 }

@@ -2,9 +2,11 @@
 part printout, proofs/sheets
 
 import error
+import ./blackout
 import ./ledger { Document, Ledger, PageNumber, Volume }
 import ./packing { Entry, PageCount }
 import ./pages { form_feed }
+import ./spans { Span }
 import ./texts
 
 const withheld_notice = "[This document has been withheld.]\n"
@@ -136,7 +138,8 @@ fn bodies_of(ledger: Ledger, entry: Entry, sources: Map<Text, Text>) -> List<Tex
     fail damaged("document {entry.id} has the wrong page count")
   }
 
-  bodies
+  blackout.apply(bodies, ledger.redactions.hidden_in(entry.digest))
+    else fail damaged("document {entry.id} has half a character hidden")
 }
 
 fn damaged(problem: LogLine) -> error.Error { error.other("the ledger is damaged: {problem}") }

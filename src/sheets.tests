@@ -40,3 +40,19 @@ test "a text that doesn't fill its numbered pages is refused" {
     ..,
   }
 }
+
+test "each hidden character becomes a #, and the breaks, headings and stamps stay" {
+  var ledger = samples.two_volumes()
+  samples.hide(edit ledger, "a", 1, 9)
+  sources: Map<Text, Text> = Map.of_pairs([("a", "on é\r\n\r\n\t\u{c}会wo"), ("a.1", "three")])
+  expect render(ledger, ledger.volumes[0], sources)
+    == sheet(email, "o###\n\n#", 1) + sheet(email, "#wo", 2) + sheet(attachment, "three", 3)
+}
+
+test "a ledger that hides half a character is refused" {
+  var ledger = samples.two_volumes()
+  samples.hide(edit ledger, "b", 0, 1)
+  expect render(ledger, ledger.volumes[1], Map.of_pairs([("b", "é\u{c}é")])) fails error.Error {
+    ..,
+  }
+}

@@ -1,0 +1,75 @@
+// The part of the ledger that says which passages are redacted, and what that hides of each text.
+import json { Json }
+import time
+import ./spans { Span }
+
+// A passage goes by its needles, which are what's searched for.
+pub data Redaction { needles: List<Text>, reason: Text, date: time.Date }
+
+// The first and last of a text's pages that have a passage. All three count from 0.
+pub data Sighting { passage: Size, first_page: Size, last_page: Size }
+
+// The maps go by a text's digest. A span is only added for what wasn't hidden yet, so a text has
+// more spans just when more of it is hidden.
+pub type Redactions {
+  pub readonly passages: List<Redaction>,
+  pub readonly hidden: Map<Text, List<Span>>,
+  sightings: Map<Text, List<Sighting>>,
+}
+  claim every _, sightings in @sightings {
+    every sighting in sightings { sighting.passage < @passages.size }
+  }
+  claim every method { @follows(old self) }
+
+pub Redactions is Json
+
+pub fn Redactions.new() -> Redactions {
+  Redactions { passages: [], hidden: Map(), sightings: Map() }
+}
+
+// No passage is lifted or given another date, and nothing that was hidden is shown again.
+pub spec fn Redactions.follows(self, was: Redactions) -> Bool {
+  was.passages.size <= @passages.size
+    and every at, passage in was.passages {
+      @passages[at].needles == passage.needles and @passages[at].date == passage.date
+    }
+    and every digest, hidden in was.hidden {
+      @hidden.get(digest) is some(kept) and hidden.is_prefix_of(kept)
+    }
+}
+
+pub fn Redactions.hidden_in(self, digest: Str) -> [Span] { @hidden.get(digest) else [] }
+
+// Returns each passage's place in the list. Giving one again only changes its reason.
+pub fn Redactions.add(edit self, given: [Redaction]) -> List<Size> {
+  claim identical(@hidden, old @hidden)
+  claim result.size == given.size and every at, place in result {
+    place < @passages.size and @passages[place].needles == given[at].needles
+  }
+
+  var known = Map<List<Text>, Size>(), places = List<Size>()
+  for at, passage in @passages { known[passage.needles] = at }
+  for passage in given {
+    place = known.get(passage.needles) else @passages.size
+    if place < @passages.size {
+      @passages[place].reason = passage.reason
+    } else {
+      @passages.push(passage)
+    }
+
+    known[passage.needles] = place
+    places.push(place)
+  }
+
+  places
+}
+
+// Records the passages that were found in a text, and the spans that they newly hide.
+pub fn Redactions.hide(edit self, digest: Str, found: [Sighting], added: [Span]) {
+  require found.all(sighting => sighting.passage < @passages.size)
+
+  @hidden.get_or_insert(digest, []).extend(added)
+  edit sightings = @sightings.get_or_insert(digest, [])
+  known = Set.of(sightings.map(sighting => sighting.passage))
+  sightings.extend(found.filter(sighting => not known.has(sighting.passage)))
+}
