@@ -4,21 +4,23 @@ part proofs/intake
 import error
 import io
 import time
+import ./hiding
 import ./ledger { Ledger, Mark }
-import ./matter { Matter }
+import ./matter { Batch, Matter, read_document }
 import ./packing { Bundle, Entry }
+import ./passage_list { PassageList }
 import ./review { Row }
 import ./screening { Policy, Quote }
 import ./sheets
 import ./texts
 
-// `batch` holds review.csv and the files that it names. Documents that were packed before keep
-// their numbers, so a batch can safely be packed again, to correct their reasons and descriptions.
-// Returns the quotations that it keeps.
+// `folder` holds review.csv, the files that it names and any redactions.csv. Documents that were
+// packed before keep their numbers, so a batch can safely be packed again, to correct their reasons
+// and descriptions. Returns the quotations that it keeps.
 pub fn take_batch(
   matter: Matter,
   edit ledger: Ledger,
-  batch: io.Folder,
+  folder: Path,
   limit: Int,
   policy: Policy,
 ) -> List<Quote> {
@@ -33,7 +35,7 @@ pub fn take_batch(
 
   // A document that was ever marked is withheld, even if it was discarded and its text has changed.
   claim if succeeds {
-    any read_families(_, _, _, _) returned families {
+    any read_families(_, _, _) returned families {
       every family in families {
         every entry in family {
           ledger.is_withheld(entry) or not (old ledger).has_marked(entry.id)
@@ -66,15 +68,23 @@ pub fn take_batch(
   claim ledger.follows(old ledger)
 
   was = copy ledger
-  rows = review.families(batch.read_text("review.csv"))
-  families = read_families(matter, was, batch, rows)
+  opened = io.Folder.open_to_read(folder)
+  rows = review.families(opened.read_text("review.csv"))
+  passages = read_passages(opened)
+  families = read_families(was, opened, rows)
+  batch = Batch { folder, files: files_by_digest(rows, families) }
+  sources = matter.with_batch(batch)
   proof described_as_listed(rows, families)
 
   // Every mark comes before any number, since a withheld document takes only one page.
   make_marks(edit ledger, rows, families)
   new_families = not_yet_numbered(was, families)
   incoming = new_families.flat_map(family => family)
-  kept = screening.settle_quotes(matter, was, edit ledger, policy, incoming)
+  hiding.redact_listed(sources, edit ledger, passages, incoming)
+
+  // Settling reads other batches' texts, and a damaged one mustn't stop these from being mended.
+  matter.store_texts(batch)
+  kept = screening.settle_quotes(sources, was, edit ledger, policy, incoming)
   add_volumes(edit ledger, new_families, limit)
   check_still_withheld(was, ledger, families)
   prove every family in rows {
@@ -94,20 +104,28 @@ spec fn is_recorded(ledger: Ledger, row: Row) -> Bool {
   }
 }
 
-// Keeps a copy of each row's text, and returns the rows' entries.
-fn read_families(
-  matter: Matter,
-  ledger: Ledger,
-  batch: io.Folder,
-  rows: [List<Row>],
-) -> List<List<Entry>> {
+fn read_families(ledger: Ledger, batch: io.Folder, rows: [List<Row>]) -> List<List<Entry>> {
   claim if succeeds { are_described(rows, result) }
 
-  matter.store_texts(store => rows.map(family => family.map(row => {
-    text = read_document(batch, row.file)
-    store(text)
-    describe(ledger, row, text)
-  })))
+  rows.map(family => family.map(row => describe(ledger, row, read_document(batch, row.file))))
+}
+
+fn files_by_digest(rows: [List<Row>], families: [List<Entry>]) -> Map<Text, Text> {
+  var files = Map<Text, Text>()
+  for at, family in rows {
+    for place, row in family { files[families[at][place].digest] = row.file }
+  }
+
+  files
+}
+
+fn read_passages(batch: io.Folder) -> PassageList {
+  file = "redactions.csv"
+  contents = batch.read_text(file) catch io.Error { reason: :missing, .. } {
+    return PassageList { file, rows: [] }
+  }
+
+  passage_list.parse(file, contents)
 }
 
 fn make_marks(edit ledger: Ledger, rows: [List<Row>], families: [List<Entry>]) {
@@ -229,14 +247,6 @@ fn check_still_withheld(was: Ledger, now: Ledger, families: [List<Entry>]) {
       }
     }
   }
-}
-
-fn read_document(batch: io.Folder, file: Str) -> Text {
-  contents = batch.read_text(file)
-
-  // UTF-16 can pass for UTF-8, and its duplicates would then go unnoticed.
-  if contents.has(0) { fail error.other("the file {file} isn't UTF-8 text") }
-  contents.trim_prefix("\u{feff}")
 }
 
 fn describe(ledger: Ledger, row: Row, text: Str) -> Entry {

@@ -4,7 +4,7 @@
 import json { Json }
 import time
 import ./packing { Bundle, Entry }
-import ./redactions { Redactions }
+import ./redactions { Ground, Redactions }
 import ./spans { Span }
 
 // Page numbers have eight digits, so that they sort as text and every stamp is the same size.
@@ -332,6 +332,11 @@ pub fn Ledger.hidden_in(self, entry: Entry) -> [Span] {
 }
 
 pub fn Ledger.is_redacted(self, entry: Entry) -> Bool { not @hidden_in(entry).is_empty() }
+
+// Returns why a document is redacted.
+pub fn Ledger.grounds(self, entry: Entry) -> List<Ground> {
+  if @is_withheld(entry) { [] } else { @redactions.grounds(entry.digest) }
+}
 
 pub spec fn Ledger.spans_in(self, volume: Volume) -> Int {
   volume.documents.sum(document => @hidden_in(document.entry).size)

@@ -125,9 +125,8 @@ fn change_and_report<E>(matter: Matter, work: fn(edit Ledger) -> List<Quote> fai
 }
 
 fn pack(matter: Matter, batch: Path, options: PackOptions) {
-  folder = io.Folder.open_to_read(batch)
   outcome = change_and_report(matter, (edit ledger) => {
-    intake.take_batch(matter, edit ledger, folder, options.limit.bytes, options.quotes)
+    intake.take_batch(matter, edit ledger, batch, options.limit.bytes, options.quotes)
   })
 
   outcome.print()

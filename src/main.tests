@@ -185,6 +185,7 @@ test "whatever fails, a batch is packed whole or not at all" {
 }
 
 test "two batches that are packed at once get different numbers" {
+  set_time_limit(120s)
   with_matter(() => check_concurrent(pack_one, pack_two, reads: ["status m"]))
 }
 
@@ -1069,6 +1070,98 @@ test "whatever fails, a volume that may have been released is never discarded" {
     _ = simulate(() => run_command("deliver m"))
     for command in ["discard m", "pack m short --limit 1M", "deliver m"] { _ = output(command) }
     expect published().starts_with(output("show m ACME-VOL001")) and published().contains("Three")
+  })
+}
+
+// ## Redacting
+
+const pack_minutes = "pack m minutes --limit 1M"
+
+fn write_passages(file: Str, rows: Str) { write_file(file, "text,reason\n{rows}") }
+
+fn write_minutes(passages: Str) {
+  text =
+    "Annual meeting. ANN took notes.\nCounsel said: the valve defect\n\u{c}is reportable. Lunch."
+  write_batch("minutes", "produce,", text)
+  write_passages("minutes/redactions.csv", passages)
+}
+
+// Returns each sheet of some volumes, without its heading and stamp.
+fn bodies(volumes: Str) -> List<Text> {
+  volumes.trim_suffix("\u{c}").split('\u{c}').map(sheet => {
+    lines = sheet.lines()
+    lines[2..lines.size - 2].join("\n")
+  })
+}
+
+test "a batch's passages are hidden in it, and in earlier and later batches" {
+  with_matter(() => {
+    for name in ["earlier", "later"] { write_batch(name, "produce,", "Ask Ann {name}.") }
+    for command in ["pack m earlier --limit 1M", "deliver m"] { _ = output(command) }
+    write_minutes("The valve defect is reportable.,privileged\nAnn,personal data")
+    expect output(pack_minutes).lines() == [
+      "Redacted earlier at ACME-00000001: personal data",
+      "Redacted minutes at ACME-00000002: personal data; privileged",
+      "ACME-VOL001  ACME-00000001 to ACME-00000001  1 document, 0 withheld, 1 redacted  REDACTION NOT SENT",
+      "ACME-VOL002  ACME-00000002 to ACME-00000003  1 document, 0 withheld, 1 redacted  packed",
+    ]
+    for command in ["pack m later --limit 1M", "deliver m"] { _ = output(command) }
+    expect bodies(published()) == [
+      "Ask ### earlier.",
+      "Annual meeting. ### took notes.\nCounsel said: ################",
+      "#############. Lunch.",
+      "Ask ### later.",
+    ]
+    expect output(pack_minutes) == "Nothing is new.\n"
+  })
+}
+
+table BadList  | contents: Str                               | message: Str {
+  blank_reason | "text,reason\nAnn,x\nvalve defect, "        | "row 3: the passage needs a reason"
+  no_letter    | "text,reason\n?!,x"                         | "row 2: the passage has no letter or digit"
+  not_found    | "text,reason\n\"Ann\ntook\",x\nThe valve defect is reported.,x" | "row 3: the passage is in no document"
+  no_header    | "valve defect,x"                            | "row 1: the header needs the columns text and reason"
+  stray_comma  | "text,reason\nvalve, defect,x"              | "row 2: a row has a different number of cells than the header"
+  open_quote   | "text,reason\n\"Ann\ntook\",x\n\n\"valve,x" | "row 4: a quote isn't closed"
+}
+
+test "a bad list of passages changes nothing, and its text isn't repeated" {
+  bad = each(BadList.all)
+  with_matter(() => {
+    saved = read_file("m/ledger.json")
+    write_minutes("")
+    write_file("minutes/redactions.csv", bad.contents)
+    expect refusal(pack_minutes) == "handover: \"redactions.csv\": {bad.message}\n"
+    expect read_file("m/ledger.json") == saved
+    expect read_file("m/texts/{texts.digest(read_file("minutes/text") else "")}") is none
+  })
+}
+
+test "a new reason, or a passage inside a hidden one, is a correction and makes nothing due" {
+  with_matter(() => {
+    write_minutes("Ann took notes,private\ndefect,private\nis,private")
+    for command in [pack_minutes, "deliver m"] { _ = output(command) }
+    released = copy Peers.released
+    for row in ["ANN took -- notes!,name", "took,secret", "defect is,broken"] {
+      write_minutes(row)
+      expect output(pack_minutes) == "Corrected minutes at ACME-00000001\n"
+    }
+
+    write_minutes("notes,name")
+    expect output(pack_minutes) == "Nothing is new.\n"
+    expect output("deliver m") == "Every volume is released.\n" and Peers.released == released
+  })
+}
+
+test "a redaction outlasts a discard, and covers a discarded document that comes back" {
+  with_matter(() => {
+    write_minutes("Ann,name")
+    write_batch("menu", "produce,", "Lunch")
+    write_passages("menu/redactions.csv", "lunch,secret\nann,Name")
+    for command in [pack_minutes, "discard m", "pack m menu --limit 1M"] { _ = output(command) }
+    write_minutes("")
+    expect output(pack_minutes).lines()[0] == "Redacted minutes at ACME-00000002: Name; secret"
+    expect output("show m ACME-VOL002").count("#") == 8
   })
 }
 

@@ -7,9 +7,35 @@ import ./ledger { Ledger, Volume }
 import ./sheets
 import ./texts
 
-pub type Matter { folder: Path }
+pub type Matter { folder: Path, batch: Batch? = none }
+
+// A batch that's being packed, and the file that has each of its texts, by digest.
+pub data Batch { folder: Path, files: Map<Text, Text> }
 
 pub fn Matter.new(take folder: Path) -> Matter { Matter { folder } }
+
+// Returns the same matter, which reads the batch's texts from their own files. So they can be
+// searched before anything is stored.
+pub fn Matter.with_batch(self, take batch: Batch) -> Matter { Matter { ..self, batch } }
+
+pub fn read_document(batch: io.Folder, file: Str) -> Text {
+  contents = batch.read_text(file)
+
+  // UTF-16 can pass for UTF-8, and its duplicates would then go unnoticed.
+  if contents.has(0) { fail error.other("the file {file} isn't UTF-8 text") }
+  contents.trim_prefix("\u{feff}")
+}
+
+fn Batch.read_again(self, file: Str, digest: Str) -> Text {
+  claim if succeeds { texts.is_named(result, digest) }
+
+  text = read_document(io.Folder.open_to_read(@folder), file)
+  if texts.digest(text) != digest {
+    fail error.other("the file {file} changed while it was being packed")
+  }
+
+  text
+}
 
 fn Matter.ledger_file(self) -> Path { "{@folder}/ledger.json" }
 
@@ -43,20 +69,24 @@ fn Matter.save(self, ledger: Ledger) { io.save(@ledger_file(), json.encode(ledge
 // that they don't hold up a mark.
 pub fn Matter.lock_deliveries(self) -> io.Lock { io.lock("{@folder}/delivery.lock") }
 
-// Gives `work` a function that keeps a copy of a text under its digest. The copies share their
-// syncs, and are all durable once this returns.
-pub fn Matter.store_texts<T: Owned, E>(
-  self,
-  work: fn(fn(Str) fails io.Error) -> T fails E | io.Error,
-) -> T {
+// Keeps a copy of each of the batch's texts under its digest. The copies share their syncs, and are
+// all durable once this returns.
+pub fn Matter.store_texts(self, batch: Batch) {
   folder = io.Folder.open_to_edit("{@folder}/texts")
-  file_changes.save_many((edit saves) => work(text => {
-    saves.stage(folder, texts.digest(text), file_changes.SaveOptions {}, add => add(text))
-  }))
+  file_changes.save_many((edit saves) => {
+    for digest, file in batch.files {
+      text = batch.read_again(file, digest)
+      saves.stage(folder, digest, file_changes.SaveOptions {}, add => add(text))
+    }
+  })
 }
 
 pub fn Matter.read_text(self, id: Str, digest: Str) -> Text {
   claim if succeeds { texts.is_named(result, digest) }
+
+  if @batch is some(batch) and batch.files.get(digest) is some(file) {
+    return batch.read_again(file, digest)
+  }
 
   bytes = io.read("{@folder}/texts/{digest}")
   if texts.digest(bytes) != digest {

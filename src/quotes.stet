@@ -15,12 +15,13 @@ const min_long_letters = 16
 // A reply usually quotes an email's body without its headers.
 pub type Scope = whole_texts | email_bodies_too
 
-// What to look for, and the document that it comes from.
-pub type Passage { id: Text, needles: List<Text> }
+// What to look for, and what to call it: a withheld document's id, or a redaction's reason.
+pub data Passage { id: Text, needles: List<Text> }
 
 pub fn passage_of(id: Str, text: Str, scope: Scope) -> Passage? {
   var needles = needles_of(text, scope)
   for bare in margins.removed_from(text) { needles += needles_of(bare, scope) }
+  needles.dedup()
   if needles.is_empty() { none } else { Passage { id, needles } }
 }
 

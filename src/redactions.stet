@@ -73,3 +73,21 @@ pub fn Redactions.hide(edit self, digest: Str, found: [Sighting], added: [Span])
   known = Set.of(sightings.map(sighting => sighting.passage))
   sightings.extend(found.filter(sighting => not known.has(sighting.passage)))
 }
+
+// A text's pages from the first that's hidden for a reason to the last, and the earliest date.
+pub data Ground { reason: Text, first_page: Size, last_page: Size, date: time.Date }
+
+// Returns one for each of a text's distinct reasons, in byte order.
+pub fn Redactions.grounds(self, digest: Str) -> List<Ground> {
+  sightings = @sightings.get(digest) else return []
+  var by_reason = Map<Text, Ground>()
+  for Sighting { passage, first_page, last_page } in sightings {
+    Redaction { reason, date, .. } = @passages[passage]
+    edit ground = by_reason.get_or_insert(reason, Ground { reason, first_page, last_page, date })
+    ground.first_page = min(ground.first_page, first_page)
+    ground.last_page = max(ground.last_page, last_page)
+    ground.date = min(ground.date, date)
+  }
+
+  by_reason.values().sorted_by(ground => ground.reason[..])
+}

@@ -1,18 +1,21 @@
 // What a ledger says, for people to read.
 import csv
 import ./ledger { Document, Ledger }
+import ./redactions { Ground }
 import ./screening { Quote }
 
 pub fn volume_line(ledger: Ledger, at: Size) -> Text {
   volume = ledger.volumes[at]
   range = "{ledger.page_name(volume.first_page())} to {ledger.page_name(volume.last_page())}"
   withheld = ledger.withheld_count(volume)
-  contents = "{volume.documents.size.with_noun("document", "documents")}, {withheld} withheld"
+  var contents = "{volume.documents.size.with_noun("document", "documents")}, {withheld} withheld"
+  redacted = volume.documents.count(document => ledger.is_redacted(document.entry))
+  if redacted > 0 { contents.add(", {redacted} redacted") }
   "{ledger.volume_name(at)}  {range}  {contents}  {ledger.state(volume).label}"
 }
 
-// Lists the documents that a command has withheld, corrected or kept, and the volumes that it has
-// added or outdated.
+// Lists the documents that a command has withheld, redacted, corrected or kept, and the volumes
+// that it has added or outdated.
 pub fn changes(was: Ledger, now: Ledger, kept: [Quote]) -> List<Text> {
   sources = Map.of(kept, quote => (quote.entry.id, quote.source.id))
   var lines = List<Text>()
@@ -21,10 +24,14 @@ pub fn changes(was: Ledger, now: Ledger, kept: [Quote]) -> List<Text> {
     for place, document in volume.documents {
       entry = document.entry
       was_withheld = was_numbered and was.is_withheld(entry)
+      had_hidden = if was_numbered { was.hidden_in(entry).size } else { 0 }
       if not was_withheld and now.mark_of(entry) is some(mark) {
         action = if entry.is_placeholder { "Withheld" } else { "Retracted" }
         why = if mark.id == entry.id { mark.reason } else { "a duplicate of {mark.id}" }
         lines.push("{action} {locate(now, document)}: {why}")
+      } else if now.hidden_in(entry).size > had_hidden {
+        reasons = now.grounds(entry).map(ground => ground.reason).join("; ")
+        lines.push("Redacted {locate(now, document)}: {reasons}")
       } else if was_numbered and own_words(was, at, place) != own_words(now, at, place) {
         lines.push("Corrected {locate(now, document)}")
       }
@@ -36,17 +43,19 @@ pub fn changes(was: Ledger, now: Ledger, kept: [Quote]) -> List<Text> {
   }
 
   for at, volume in now.volumes {
-    if at >= was.volumes.size or now.state(volume) is :outdated { lines.push(volume_line(now, at)) }
+    if at >= was.volumes.size or now.state(volume) is :outdated | :unredacted {
+      lines.push(volume_line(now, at))
+    }
   }
 
   lines
 }
 
-// Returns a document's description, and its reason unless that's a duplicate's.
-fn own_words(ledger: Ledger, volume_at: Size, place: Size) -> (Text, Text?) {
+// Returns a document's description, its reason unless that's a duplicate's, and why it's redacted.
+fn own_words(ledger: Ledger, volume_at: Size, place: Size) -> (Text, Text?, List<Ground>) {
   entry = ledger.volumes[volume_at].documents[place].entry
   mark = ledger.mark_of(entry)
-  (entry.description, if mark?.id == entry.id { mark?.reason } else { none })
+  (entry.description, if mark?.id == entry.id { mark?.reason } else { none }, ledger.grounds(entry))
 }
 
 fn locate(ledger: Ledger, document: Document) -> Text {

@@ -23,14 +23,30 @@ pub fn coverage(spans: [Span], size: Size) -> List<Bool> {
 // Puts spans in order, and joins those that overlap or touch.
 pub fn merged(spans: [Span]) -> List<Span> {
   var joined = List<Span>()
-  for span in spans.sorted_by(span => span.start) {
-    if joined.size > 0 and span.start <= joined[joined.size - 1].end {
-      edit last = joined[joined.size - 1]
-      last.end = max(last.end, span.end)
-    } else {
-      joined.push(span)
+  for span in spans.sorted_by(span => span.start) { join(edit joined, span) }
+  joined
+}
+
+// Returns the parts of the spans that `taken` doesn't cover.
+pub fn without(spans: [Span], taken: [Span]) -> List<Span> {
+  wanted = merged(spans)
+  last = wanted.last() else return []
+  is_taken = coverage(taken, last.end)
+  var left = List<Span>()
+  for span in wanted {
+    for at in span.start..span.end {
+      if not is_taken[at] { join(edit left, Span { start: at, end: at + 1 }) }
     }
   }
 
-  joined
+  left
+}
+
+fn join(edit spans: List<Span>, next: Span) {
+  if spans.size > 0 and next.start <= spans[spans.size - 1].end {
+    edit last = spans[spans.size - 1]
+    last.end = max(last.end, next.end)
+  } else {
+    spans.push(next)
+  }
 }

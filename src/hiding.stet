@@ -1,0 +1,80 @@
+// Finds redacted passages in a matter's documents, and records what they hide.
+import time
+import ./ledger { Ledger }
+import ./matter { Matter }
+import ./packing { Entry }
+import ./pages
+import ./passage_list { PassageList }
+import ./quotes { Finder, Passage }
+import ./redactions { Redaction, Redactions, Sighting }
+import ./spans { Span }
+
+// Hides the list's new passages in the numbered documents, and every passage in the `incoming`
+// ones, which aren't in the ledger yet.
+pub fn redact_listed(matter: Matter, edit ledger: Ledger, list: PassageList, incoming: [Entry]) {
+  claim only_redacts(old ledger, ledger)
+
+  today = time.date(Clock.now())
+  known = ledger.redactions.passages.size
+  var redactions = copy ledger.redactions
+  listed = redactions.add(list.rows.map(row => Redaction {
+    needles: row.needles,
+    reason: row.reason,
+    date: today,
+  }))
+
+  all = List.filled_by(redactions.passages.size, at => Size(at))
+  var found = hide(matter, edit redactions, all[known..], ledger.entries())
+  found.add_all(hide(matter, edit redactions, all, incoming))
+  for at, row in list.rows {
+    if listed[at] >= known and not found.has(listed[at]) {
+      fail passage_list.problem(list.file, row.number, "the passage is in no document")
+    }
+  }
+
+  ledger.redact(redactions)
+}
+
+// No page number, volume or mark has changed, and no redaction has been lifted.
+pub spec fn only_redacts(was: Ledger, now: Ledger) -> Bool {
+  identical(now.volumes, was.volumes) and identical(now.marks, was.marks) and now.follows(was)
+}
+
+// Hides the `sought` passages in these documents, and returns those that it found.
+fn hide(
+  matter: Matter,
+  edit redactions: Redactions,
+  sought: [Size],
+  entries: [Entry],
+) -> Set<Size> {
+  claim redactions.follows(old redactions)
+
+  var found = Set<Size>()
+  if sought.is_empty() or entries.is_empty() { return found }
+  finder = finder_for(sought.map(at => redactions.passages[at]))
+  for entry in entries {
+    text = matter.read_text(entry.id, entry.digest)
+    occurrences = finder.occurrences(text)
+    if occurrences.is_empty() { continue }
+    starts = pages.starts(pages.split(text))
+    sightings = occurrences.map((at, places) => sighting(sought[at], places, starts))
+    covered = occurrences.values().flat_map(places => places)
+    added = spans.without(covered, redactions.hidden_in(entry.digest))
+    redactions.hide(entry.digest, sightings, added)
+    found.extend(sightings.map(seen => seen.passage))
+  }
+
+  found
+}
+
+fn finder_for(passages: [Redaction]) -> Finder {
+  Finder(passages.map(passage => Passage { id: passage.reason, needles: passage.needles }))
+}
+
+fn sighting(passage: Size, places: [Span], page_starts: [Int]) -> Sighting {
+  Sighting {
+    passage,
+    first_page: page_starts.partition_point(start => start <= places[0].start) - 1,
+    last_page: page_starts.partition_point(start => start < places[places.size - 1].end) - 1,
+  }
+}
