@@ -1165,6 +1165,29 @@ test "a redaction outlasts a discard, and covers a discarded document that comes
   })
 }
 
+test "the log has a row for each of a redacted document's reasons, until it's retracted" {
+  with_matter(() => {
+    write_batch("memo", "produce,", "One\u{c}\u{c}Bob pays\u{c}Ann\u{c}\u{c}Six")
+    for rows in ["Ann,old", "Bob,name\nann,name\npays,Secret"] {
+      write_passages("memo/redactions.csv", rows)
+      _ = output("pack m memo --limit 1M")
+      _ = tasks.sleep(24h)
+    }
+
+    expect output("index m").lines()[1..]
+      == ["ACME-00000001,ACME-00000006,6,ACME-VOL001,memo,,redacted,"]
+    expect output("log m").lines()[1..] == [
+      "ACME-00000003,ACME-00000003,1,ACME-VOL001,memo,,redacted,,Secret,2027-03-02,",
+      "ACME-00000003,ACME-00000004,2,ACME-VOL001,memo,,redacted,,name,2027-03-01,",
+    ]
+    _ = output("retract m memo --reason x")
+    expect logged() == ["memo: |x|2027-03-03|"] and not output("show m ACME-VOL001").has('#')
+    expect not (output("status m") + output("index m")).contains("redacted")
+    write_passages("memo/redactions.csv", "Ann,other\nSix,number")
+    expect output("pack m memo --limit 1M") == "Nothing is new.\n"
+  })
+}
+
 // ## Old backups
 
 // A story with a release that fails, and a retraction that only reaches one of its volumes.

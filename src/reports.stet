@@ -1,6 +1,7 @@
 // What a ledger says, for people to read.
 import csv
-import ./ledger { Document, Ledger }
+import ./ledger { Document, Ledger, PageNumber }
+import ./packing { Entry }
 import ./redactions { Ground }
 import ./screening { Quote }
 
@@ -73,12 +74,19 @@ pub fn index(ledger: Ledger) -> Text {
   finish(edit sheet)
 }
 
-// Lists every document that's withheld or retracted, and why. It has none of their text.
+// Lists every document that's withheld, retracted or redacted, and why. It has none of their text.
 pub fn withholding_log(ledger: Ledger) -> Text {
   var sheet = csv.Writer.for_people(',')
   sheet.write_row(document_columns + ["reason", "marked_on", "duplicate_of"])
   for at, volume in ledger.volumes {
     for document in volume.documents {
+      for ground in ledger.grounds(document.entry) {
+        first = document.first_page + ground.first_page
+        cells =
+          range_cells(ledger, at, document.entry, first, document.first_page + ground.last_page)
+        sheet.write_row(cells + [ground.reason, "{ground.date}", ""])
+      }
+
       mark = ledger.mark_of(document.entry) else continue
       original = if mark.id == document.entry.id { "" } else { mark.id }
       sheet.write_row(document_cells(ledger, at, document) + [mark.reason, "{mark.date}", original])
@@ -93,23 +101,33 @@ const document_columns: List<Text> = [
 ]
 
 fn document_cells(ledger: Ledger, volume_at: Size, document: Document) -> List<Text> {
-  entry = document.entry
+  range_cells(ledger, volume_at, document.entry, document.first_page, document.last_page)
+}
+
+fn range_cells(
+  ledger: Ledger,
+  volume_at: Size,
+  entry: Entry,
+  first: PageNumber,
+  last: PageNumber,
+) -> List<Text> {
   [
-    ledger.page_name(document.first_page),
-    ledger.page_name(document.last_page),
-    "{entry.page_count}",
+    ledger.page_name(first),
+    ledger.page_name(last),
+    "{last - first + 1}",
     ledger.volume_name(volume_at),
     entry.id,
     entry.parent else "",
-    treatment(ledger.is_withheld(entry), entry.is_placeholder),
+    treatment(ledger.is_withheld(entry), entry.is_placeholder, ledger.is_redacted(entry)),
     entry.description,
   ]
 }
 
-table treatment(is_withheld: Bool, is_placeholder: Bool) -> Str {
-  false | _     => "produced"
-  true  | true  => "withheld"
-  true  | false => "retracted"
+table treatment(is_withheld: Bool, is_placeholder: Bool, is_redacted: Bool) -> Str {
+  false | _     | false => "produced"
+  false | _     | true  => "redacted"
+  true  | true  | _     => "withheld"
+  true  | false | _     => "retracted"
 }
 
 // Excel needs the byte-order mark to read UTF-8.
