@@ -21,11 +21,12 @@ pub fn deliver(matter: Matter) {
   check_whole_story(matter, send_due(matter, :everything))
 }
 
-// Takes all that `marked` withholds out of the volumes that may have been released.
+// Takes all that `marked` withholds or hides out of the volumes that may have been released.
 pub fn correct(matter: Matter, marked: Ledger) {
   claim if succeeds {
     any send_due(_, _) returned settled {
       settled.withholds_all_of(marked)
+        and settled.redactions.follows(marked.redactions)
         and is_done(settled, :corrections)
         and is_whole_story(settled)
     }
@@ -34,6 +35,10 @@ pub fn correct(matter: Matter, marked: Ledger) {
   settled = send_due(matter, :corrections)
   if not settled.has_marks_of(marked) {
     fail error.other("the ledger was replaced, so retract again")
+  }
+
+  if not settled.redactions.has_all_of(marked.redactions) {
+    fail error.other("the ledger was replaced, so redact again")
   }
 
   check_whole_story(matter, settled)

@@ -9,10 +9,21 @@ import ./quotes { Finder, Passage }
 import ./redactions { Redaction, Redactions, Sighting }
 import ./spans { Span }
 
-// Hides the list's new passages in the numbered documents, and every passage in the `incoming`
-// ones, which aren't in the ledger yet.
-pub fn redact_listed(matter: Matter, edit ledger: Ledger, list: PassageList, incoming: [Entry]) {
+// Which of a list's passages to look for in the numbered documents. They've been searched for the
+// old ones already, so packing a batch again needn't read the whole matter.
+pub type Sweep = new_only | all_listed
+
+// Hides the list's passages in the numbered documents, and every passage in the `incoming` ones,
+// which aren't in the ledger yet.
+pub fn redact_listed(
+  matter: Matter,
+  edit ledger: Ledger,
+  list: PassageList,
+  sweep: Sweep,
+  incoming: [Entry] = [],
+) {
   claim only_redacts(old ledger, ledger)
+  claim if succeeds { are_redacted(ledger, list) }
 
   today = time.date(Clock.now())
   known = ledger.redactions.passages.size
@@ -24,7 +35,8 @@ pub fn redact_listed(matter: Matter, edit ledger: Ledger, list: PassageList, inc
   }))
 
   all = List.filled_by(redactions.passages.size, at => Size(at))
-  var found = hide(matter, edit redactions, all[known..], ledger.entries())
+  sought = Set.of(listed.filter(at => at >= known or sweep is :all_listed)).keys()
+  var found = hide(matter, edit redactions, sought, ledger.entries())
   found.add_all(hide(matter, edit redactions, all, incoming))
   for at, row in list.rows {
     if listed[at] >= known and not found.has(listed[at]) {
@@ -33,6 +45,12 @@ pub fn redact_listed(matter: Matter, edit ledger: Ledger, list: PassageList, inc
   }
 
   ledger.redact(redactions)
+}
+
+pub spec fn are_redacted(ledger: Ledger, list: PassageList) -> Bool {
+  every row in list.rows {
+    any passage in ledger.redactions.passages { passage.needles == row.needles }
+  }
 }
 
 // No page number, volume or mark has changed, and no redaction has been lifted.

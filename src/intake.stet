@@ -80,7 +80,7 @@ pub fn take_batch(
   make_marks(edit ledger, rows, families)
   new_families = not_yet_numbered(was, families)
   incoming = new_families.flat_map(family => family)
-  hiding.redact_listed(sources, edit ledger, passages, incoming)
+  hiding.redact_listed(sources, edit ledger, passages, :new_only, incoming)
 
   // Settling reads other batches' texts, and a damaged one mustn't stop these from being mended.
   matter.store_texts(batch)

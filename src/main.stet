@@ -9,9 +9,11 @@ import io
 import printf
 import settings
 import ./delivery
+import ./hiding
 import ./intake
 import ./ledger { Ledger, Mark, Prefix }
 import ./matter { Matter }
+import ./passage_list
 import ./portal { Portal }
 import ./reports
 import ./retraction
@@ -36,8 +38,8 @@ claim before Portal.release(_, _, _) inside Matter.change {
   io.lock returned _ and Matter.load returned _
 }
 
-// No command saves a ledger that has lost an offered number or a mark, and there's no other way to
-// replace the saved one.
+// No command saves a ledger that has lost an offered number, a mark or a redaction, and there's no
+// other way to replace the saved one.
 claim before Matter.save(_, now) inside Matter.change {
   io.lock returned _ and last Matter.load(_) returned was and now.follows(was)
 }
@@ -63,6 +65,7 @@ type Command =
   | discard(matter: cli.File)  // drop the volumes that are only packed
   | deliver(matter: cli.File)  // upload, verify and release what is waiting
   | retract(matter: cli.File, documents: Names, RetractOptions)  // withdraw, by id or page number
+  | redact(matter: cli.File, file: cli.File)  // hide the passages that a CSV file lists
   | status(matter: cli.File)  // list the volumes
   | index(matter: cli.File)  // print the index, as CSV
   | log(matter: cli.File)  // print the withholding log, as CSV
@@ -110,6 +113,13 @@ fn Outcome.print(self) {
   io.write_stdout(@report) catch e {
     if @has_kept_quotes { io.print_error(@report.trim_end()) }
     fail e
+  }
+}
+
+fn Outcome.send_corrections(self, matter: Matter, change: LogLine) {
+  @print() catch _ {}  // The work has to go on, and the last line reports the failure.
+  delivery.correct(matter, @saved) catch e {
+    fail error.other("the {change} is saved, but the text may be readable until you deliver: {e}")
   }
 }
 
@@ -172,13 +182,29 @@ fn retract(matter: Matter, names: [Text], options: RetractOptions) {
     retraction.mark(matter, edit ledger, names, options.reason, options.quotes)
   })
 
-  outcome.print() catch _ {}  // The work has to go on, and the last line reports the failure.
-  delivery.correct(matter, outcome.saved) catch e {
-    fail error.other("the retraction is saved, but the text may be readable until you deliver: {e}")
-  }
-
+  outcome.send_corrections(matter, "retraction")
   if outcome.has_kept_quotes { return io.write_stdout("Only the kept quotations remain.\n") }
   io.write_stdout("No released volume has the retracted text.\n")
+}
+
+// The passages are saved first too.
+fn redact(matter: Matter, file: Path) {
+  claim if succeeds {
+    any delivery.send_due(_, _) returned settled {
+      (any passage_list.parse(_, _) returned list { hiding.are_redacted(settled, list) })
+        and delivery.is_done(settled, :corrections)
+        and delivery.is_whole_story(settled)
+    }
+  }
+
+  list = passage_list.parse(file.display(), io.read_text(file))
+  outcome = change_and_report(matter, (edit ledger) => {
+    hiding.redact_listed(matter, edit ledger, list, :all_listed)
+    []
+  })
+
+  outcome.send_corrections(matter, "redaction")
+  io.write_stdout("No released volume shows the redacted text.\n")
 }
 
 fn status(matter: Matter) {
@@ -195,6 +221,7 @@ fn run(command: Command) {
     :discard(folder) => discard(Matter(folder.path()))
     :deliver(folder) => deliver(Matter(folder.path()))
     :retract(folder, names, options) => retract(Matter(folder.path()), names, options)
+    :redact(folder, file) => redact(Matter(folder.path()), file.path())
     :status(folder) => status(Matter(folder.path()))
     :index(folder) => io.write_stdout(reports.index(Matter(folder.path()).load()))
     :log(folder) => io.write_stdout(reports.withholding_log(Matter(folder.path()).load()))

@@ -29,7 +29,7 @@ const second_review = header + """
   advice2,advice.txt,,produce,,
   """
 
-// Two batches. The second has duplicates of the first one's attachments.
+// Two batches. The second has duplicates of the first one's attachments. Both have the passage.
 const batches: [(Str, [u8])] = [
   ("one/review.csv", first_review),
   ("one/mail.txt", "From: ann\nTo: bob\n\nSee attached."),
@@ -39,6 +39,7 @@ const batches: [(Str, [u8])] = [
   ("two/review.csv", second_review),
   ("two/prices.txt", "\u{feff}Widgets cost 7.\r\nGadgets  cost 9.\r\n"),
   ("two/advice.txt", "Settle at two million. We would lose at trial."),
+  ("widgets.csv", "text,reason\nwidgets,trade secret"),
 ]
 
 const pack_one = "pack m one --limit 800"
@@ -1185,6 +1186,97 @@ test "the log has a row for each of a redacted document's reasons, until it's re
     expect not (output("status m") + output("index m")).contains("redacted")
     write_passages("memo/redactions.csv", "Ann,other\nSix,number")
     expect output("pack m memo --limit 1M") == "Nothing is new.\n"
+  })
+}
+
+const redact_widgets = "redact m widgets.csv"
+
+test "redact corrects the volumes that may be out, and releases no others" {
+  with_matter(() => {
+    for command in [pack_one, "deliver m", pack_two] { _ = output(command) }
+    volume = "ACME-VOL001  ACME-00000001 to ACME-00000004  3 documents, 1 withheld, 1 redacted"
+    expect output(redact_widgets).lines() == [
+      "Redacted prices at ACME-00000002: trade secret",
+      "Redacted prices2 at ACME-00000006: trade secret",
+      "{volume}  REDACTION NOT SENT",
+      "{volume}  released",
+      "No released volume shows the redacted text.",
+    ]
+    expect bodies(published())[1..3] == ["####### cost 7.", "Gadgets cost 9."]
+    expect output(redact_widgets).starts_with("Nothing is new.")
+    expect Peers.released.values().map(out => out.release.revision) == [2, 1]
+
+    write_passages("more.csv", "Gadgets,x\nGizmos,x")
+    expect refusal("redact m more.csv").contains(`"more.csv": row 3`)
+    expect output("show m ACME-VOL001").contains("Gadgets")
+  })
+}
+
+test "a redaction stands, but isn't reported as done, if the portal is down" {
+  with_both_released(() => {
+    set_peer("portal", :status(503))
+    expect refusal(redact_widgets).contains("the redaction is saved")
+    expect output("status m").count("REDACTION NOT SENT") == 2
+    _ = refusal("retract m mail --reason x")
+    expect output("status m").lines()[0].ends_with("2 withheld, 1 redacted  RETRACTION NOT SENT")
+    set_peer("portal", :ok)
+    _ = output("deliver m")
+    expect not published().contains("Widgets")
+  })
+}
+
+test "a redaction that a backup undoes before it's sent isn't reported as done" {
+  with_both_released(() => {
+    backup = read_file("m/ledger.json") else panic("init wrote it")
+    Peers.upload_ms = 10_000
+    _ = tasks.all(
+      () => {
+        expect refusal(redact_widgets).contains("the ledger was replaced")
+      },
+      () => {
+        _ = tasks.sleep(5s)
+        write_file("m/ledger.json", backup)
+      },
+    )
+  })
+}
+
+test "a redaction that races a delivery leaves no text from the moment that it's done" {
+  with_matter(() => {
+    write_batch("memo", "produce,", "Widgets sell.")
+    _ = output("pack m memo --limit 1M")
+    set_peer("portal", :slow(1s))
+    delay = 500ms * each(0..14)
+    _ = simulate(
+      only: [],
+      () => tasks.all(
+        () => output("deliver m"),
+        () => {
+          _ = tasks.sleep(delay)
+          _ = output(redact_widgets)
+          expect not published().contains("Widgets")
+          Peers.secrets = ["Widgets"]
+        },
+      ),
+    )
+    expect bodies(published()) == ["####### sell."]
+  })
+}
+
+test "whatever fails during a delivery, a redaction leaves no text, even after late calls" {
+  with_matter(() => {
+    write_batch("memo", "produce,", "Widgets sell.")
+    _ = output("pack m memo --limit 1M")
+    outcome = simulate(() => {
+      _ = run_command("deliver m")
+      run_command(redact_widgets)
+    })
+
+    if outcome.exit_code != 0 { _ = output(redact_widgets) }
+    expect not published().contains("Widgets")
+    Peers.secrets = ["Widgets"]
+    _ = output("deliver m")
+    expect bodies(published()) == ["####### sell."]
   })
 }
 

@@ -38,6 +38,21 @@ pub spec fn Redactions.follows(self, was: Redactions) -> Bool {
     }
 }
 
+pub fn Redactions.has_all_of(self, was: Redactions) -> Bool {
+  claim result == @follows(was)
+
+  if was.passages.size > @passages.size { return false }
+  for at, passage in was.passages {
+    if @passages[at].needles != passage.needles or @passages[at].date != passage.date {
+      return false
+    }
+  }
+
+  was.hidden.all((digest, hidden) => {
+    @hidden.get(digest) is some(kept) and kept.first_items(hidden.size) == hidden
+  })
+}
+
 pub fn Redactions.hidden_in(self, digest: Str) -> [Span] { @hidden.get(digest) else [] }
 
 // Returns each passage's place in the list. Giving one again only changes its reason.
