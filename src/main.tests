@@ -1280,6 +1280,48 @@ test "whatever fails during a delivery, a redaction leaves no text, even after l
   })
 }
 
+// ## Hidden quotations
+
+test "a wholly hidden quotation doesn't count, under any policy or in a delivery" {
+  policy = each(Policy.all)
+  with_matter(() => {
+    _ = output(pack_one)
+    write_batch("reply", "produce,", "No! Settle at two million. We would lose at trial.")
+    write_passages("reply/redactions.csv", "Settle at two million,x\nWe would lose at trial,x")
+    expect output("pack m reply --limit 1M --quotes {policy.name}").lines()[..2] == [
+      "Redacted reply at ACME-00000006: x",
+      "ACME-VOL003  ACME-00000006 to ACME-00000006  1 document, 0 withheld, 1 redacted  packed",
+    ]
+    _ = output("deliver m")
+    expect bodies(published()).last() == "No! #####################. ######################."
+  })
+}
+
+test "a partly hidden quotation still counts, even if only an email's headers show" {
+  (secret, passage) =
+    each(("Pay Ann ninety thousand to settle.", "Ann"), (falcon_mail, "We buy Falcon in May"))
+  with_matter(() => {
+    write_batch("note", "withhold,privileged", secret)
+    _ = output("pack m note --limit 1M")
+    write_batch("cover", "produce,", "He wrote: {secret}")
+    write_passages("cover/redactions.csv", "{passage},x")
+    for policy in ["refuse", "keep"] {
+      expect refusal("pack m cover --limit 1M --quotes {policy}").contains("cover quotes note")
+    }
+
+    expect output("pack m cover --limit 1M --quotes withhold").starts_with("Withheld cover")
+  })
+}
+
+test "a partly hidden quotation that got past packing is stopped before it's uploaded" {
+  with_matter(() => {
+    write_batch("extract", "produce,", "Widgets cost 7")
+    for command in [pack_one, "pack m extract --limit 1M", redact_widgets] { _ = output(command) }
+    mark_by_hand("extract")
+    expect refusal("deliver m").contains("prices quotes extract") and Peers.uploads.is_empty()
+  })
+}
+
 // ## Old backups
 
 // A story with a release that fails, and a retraction that only reaches one of its volumes.

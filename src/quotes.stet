@@ -2,7 +2,7 @@
 // whatever its case, punctuation, line breaks and > marks.
 import ./automaton { Automaton, Match }
 import ./margins
-import ./readings { run_together }
+import ./readings { Reading, run_together }
 import ./spans { Span }
 
 // A shorter body, such as "Please see attached", turns up in other emails by chance.
@@ -65,15 +65,15 @@ pub type Finder {
   wanted: ProofOnly<List<Passage>>,
 }
 
-// Proofs stop at these two: they say what a finder was given and what it answered. That the answer
+// Proofs stop at these: they say what a finder was given and what it answered. That the answer
 // is right is only tested.
 pub spec fn Finder.looks_for(self, id: Str, text: Str, scope: Scope) -> Bool {
   passage_of(id, text, scope) returns _
     and if passage_of(id, text, scope) is some(passage) { @wanted.has(passage) } else { true }
 }
 
-pub spec fn Finder.finds_nothing_in(self, text: Str) -> Bool {
-  @quoted_by(text) returns _ and @quoted_by(text) is none
+pub spec fn Finder.finds_nothing_in(self, text: Str, hidden: [Span]) -> Bool {
+  @quoted_by(text, hidden) returns _ and @quoted_by(text, hidden) is none
 }
 
 pub fn Finder.new(wanted: [Passage]) -> Finder {
@@ -89,12 +89,13 @@ pub fn Finder.new(wanted: [Passage]) -> Finder {
   Finder { ids, owners, automaton: Automaton(needles), wanted: proof_only(wanted) }
 }
 
-// Returns the id of a document that this text quotes, with or without any headings and stamps.
-pub fn Finder.quoted_by(self, text: Str) -> Text? {
+// Returns the id of a document that this text quotes, with or without any headings and stamps. A
+// quotation doesn't count if all its letters and digits are `hidden`.
+pub fn Finder.quoted_by(self, text: Str, hidden: [Span] = []) -> Text? {
   for version in versions_of(text) {
     for reading in readings.to_search(version) {
       for haystack in [reading.words, run_together(reading.words)] {
-        matches = @automaton.longest_matches(haystack)
+        matches = showing(@automaton.longest_matches(haystack), reading, haystack, hidden)
         first = matches.min_by(found => (found.start, -found.end)) else continue
         return @ids[@owners[@automaton.needles_of(first)[0]]]
       }
@@ -104,8 +105,8 @@ pub fn Finder.quoted_by(self, text: Str) -> Text? {
   none
 }
 
-// Returns the parts of the text that each passage covers, by its place in the finder's list. An
-// occurrence doesn't count if all its letters and digits are `hidden`.
+// Returns the parts of the text that each passage covers, by its place in the finder's list. These
+// are all the occurrences that `quoted_by` chooses from.
 pub fn Finder.occurrences(self, text: Str, hidden: [Span] = []) -> Map<Size, List<Span>> {
   var places = Map<Size, List<Span>>()
   for version in versions_of(text) {
@@ -123,6 +124,21 @@ pub fn Finder.occurrences(self, text: Str, hidden: [Span] = []) -> Map<Size, Lis
   }
 
   Map.of_pairs(places.map((passage, found) => (passage, spans.merged(found))))
+}
+
+fn showing(
+  take matches: List<Match>,
+  reading: Reading,
+  haystack: Str,
+  hidden: [Span],
+) -> List<Match> {
+  if hidden.is_empty() { return matches }
+  var left = List<Match>()
+  for at, place in reading.locate(haystack, matches.map(found => span_of(found)), hidden) {
+    if place is not none { left.push(matches[at]) }
+  }
+
+  left
 }
 
 fn versions_of(text: Str) -> List<Text> { ["{text}"] + margins.blanked_in(text) }

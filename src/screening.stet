@@ -29,14 +29,15 @@ pub spec fn Screen.is_for(self, ledger: Ledger) -> Bool {
   }
 }
 
-// The text of each document that's produced has been searched, and nothing was found.
+// The text of each document that's produced has been searched, and nothing was found showing.
 pub spec fn Screen.passes(self, ledger: Ledger, volume: Volume) -> Bool {
   @is_for(ledger) and every document in volume.documents { @passes_entry(ledger, document.entry) }
 }
 
 spec fn Screen.passes_entry(self, ledger: Ledger, entry: Entry) -> Bool {
   ledger.marks.has(entry.fingerprint) or any source: Text {
-    texts.is_named(source, entry.digest) and @finder.finds_nothing_in(source)
+    texts.is_named(source, entry.digest)
+      and @finder.finds_nothing_in(source, ledger.hidden_in(entry))
   }
 }
 
@@ -58,7 +59,7 @@ fn Screen.search(self, matter: Matter, ledger: Ledger, entries: [Entry]) -> List
 
   entries.filter_map(entry => {
     if ledger.is_withheld(entry) { return none }
-    id = try @finder.quoted_by(matter.read_text(entry.id, entry.digest))
+    id = try @finder.quoted_by(matter.read_text(entry.id, entry.digest), ledger.hidden_in(entry))
     source = @marks.first_where(mark => mark.id == id) else panic("each passage is a mark's")
     Quote { entry, source }
   })
@@ -90,8 +91,8 @@ pub fn settle_quotes(
   var settled = withheld_texts(was, packed), withheld = withheld_texts(ledger, entries)
   for entry in named { _ = settled.swap_remove(entry.digest) }
   unsettled = added(settled, withheld)
-  in_packed = find_quotes(matter, ledger, packed, unsettled, :email_bodies_too)
-  in_incoming = find_quotes(matter, ledger, incoming, withheld.values(), :email_bodies_too)
+  in_packed = all_quotes(matter, ledger, packed, unsettled)
+  in_incoming = all_quotes(matter, ledger, incoming, withheld.values())
   var found = in_packed + in_incoming
   if policy is :refuse { refuse_any(found) }
   if policy is :keep {
@@ -110,7 +111,7 @@ pub fn settle_quotes(
     }
 
     settled = replace(edit withheld, withheld_texts(ledger, entries))
-    found = find_quotes(matter, ledger, entries, added(settled, withheld), :email_bodies_too)
+    found = all_quotes(matter, ledger, entries, added(settled, withheld))
   }
 
   []
@@ -165,6 +166,19 @@ fn find_quotes(
 ) -> List<Quote> {
   if entries.is_empty() or marks.is_empty() { return [] }
   Screen(matter, marks, scope).search(matter, ledger, entries)
+}
+
+// Returns the documents that show a marked text or an email's body. The body usually stands for the
+// whole email in the search, but it may be hidden while the headers show.
+fn all_quotes(matter: Matter, ledger: Ledger, entries: [Entry], marks: [Mark]) -> List<Quote> {
+  found = find_quotes(matter, ledger, entries, marks, :email_bodies_too)
+  var by_id = Map.of(found, quote => (quote.entry.id, quote))
+  redacted = entries.filter(entry => ledger.is_redacted(entry) and not by_id.has(entry.id))
+  for quote in find_quotes(matter, ledger, redacted, marks, :whole_texts) {
+    by_id[quote.entry.id] = quote
+  }
+
+  entries.filter_map(entry => by_id.get(entry.id))
 }
 
 // A document that was found to have one email's body may also have all of another text.
