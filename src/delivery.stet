@@ -1,5 +1,6 @@
 // Sends volumes to the portal: each is screened, uploaded, read back and only then released.
 import error
+import ./hiding { Checker }
 import ./ledger { Ledger, State, Volume }
 import ./matter { Matter }
 import ./portal { Portal, Release }
@@ -99,7 +100,8 @@ fn send_due(matter: Matter, goal: Goal) -> Ledger {
   if next_due(ledger, goal, []) is none { return ledger }
   destination = portal.from_env()
   _turn = matter.lock_deliveries()
-  var screen = Screen(matter, [], :whole_texts), failed = List<Size>(), checked = 0
+  var screen = Screen(matter, [], :whole_texts), checker = Checker([])
+  var failed = List<Size>(), checked = 0
   loop {
     ledger = matter.load()
     at = next_due(ledger, if failed.is_empty() { goal } else { :corrections }, failed) else break
@@ -107,6 +109,11 @@ fn send_due(matter: Matter, goal: Goal) -> Ledger {
     if screen.marks != marks {
       screen = Screen(matter, marks, :whole_texts)
       checked = 0  // This may be a backup, from before a correction that has been sent.
+    }
+
+    if checker.passages != ledger.redactions.passages {
+      checker = Checker(ledger.redactions.passages)
+      checked = 0
     }
 
     {
@@ -117,7 +124,7 @@ fn send_due(matter: Matter, goal: Goal) -> Ledger {
         checked = at
       }
 
-      send(matter, destination, screen, ledger, at)
+      send(matter, destination, screen, checker, ledger, at)
     } catch e {
       Log.line("handover: {ledger.volume_name(at)}: {e}")
       failed.push(at)
@@ -147,11 +154,19 @@ table is_due(state: State, goal: Goal) -> Bool {
 
 // The ledger isn't locked during the slow steps, so a document can still be withheld then. If one
 // is, this returns without a release, and the caller starts again from the new ledger.
-fn send(matter: Matter, portal: Portal, screen: Screen, ledger: Ledger, at: Size) {
-  proved require screen.is_for(ledger)
+fn send(
+  matter: Matter,
+  portal: Portal,
+  screen: Screen,
+  checker: Checker,
+  ledger: Ledger,
+  at: Size,
+) {
+  proved require screen.is_for(ledger), checker.passages == ledger.redactions.passages
 
-  // Nothing is uploaded or released until it has been searched for all that this ledger withholds.
-  claim before Portal.upload(_, _, bytes) { is_fit_to_send(bytes, screen, ledger, at) }
+  // Nothing is uploaded or released until it has been searched for all that this ledger withholds
+  // or redacts.
+  claim before Portal.upload(_, _, bytes) { is_fit_to_send(bytes, screen, checker, ledger, at) }
 
   // What's released has been read back, and the release has the volume's own name and numbers.
   claim before Portal.release(_, name, release) {
@@ -159,7 +174,9 @@ fn send(matter: Matter, portal: Portal, screen: Screen, ledger: Ledger, at: Size
       and release.first_page == ledger.volumes[at].first_page()
       and release.last_page == ledger.volumes[at].last_page()
       and any Portal.verify(_, verified, bytes) returned digest {
-        verified == name and digest == release.sha256 and is_fit_to_send(bytes, screen, ledger, at)
+        verified == name
+          and digest == release.sha256
+          and is_fit_to_send(bytes, screen, checker, ledger, at)
       }
   }
 
@@ -182,6 +199,7 @@ fn send(matter: Matter, portal: Portal, screen: Screen, ledger: Ledger, at: Size
   name = ledger.volume_name(at)
   volume = ledger.volumes[at]
   screen.check(matter, ledger, volume)
+  checker.check(matter, ledger, volume)
   contents = matter.render(ledger, volume)
   portal.upload(name, contents)
   sha256 = portal.verify(name, contents)
@@ -202,11 +220,18 @@ fn send(matter: Matter, portal: Portal, screen: Screen, ledger: Ledger, at: Size
   matter.change((edit now) => release_if_current(portal, ledger, edit now, at, name, release))
 }
 
-spec fn is_fit_to_send(bytes: [u8], screen: Screen, ledger: Ledger, at: Size) -> Bool {
+spec fn is_fit_to_send(
+  bytes: [u8],
+  screen: Screen,
+  checker: Checker,
+  ledger: Ledger,
+  at: Size,
+) -> Bool {
   at < ledger.volumes.size
     and sheets.is_printout(bytes, ledger, ledger.volumes[at])
     and bytes.size <= ledger.volumes[at].room()
     and screen.passes(ledger, ledger.volumes[at])
+    and checker.passes(ledger, ledger.volumes[at])
 }
 
 spec fn is_latest_offer(release: Release, ledger: Ledger, at: Size) -> Bool {

@@ -1280,6 +1280,38 @@ test "whatever fails during a delivery, a redaction leaves no text, even after l
   })
 }
 
+test "a passage that a damaged ledger shows isn't uploaded, and redacting again hides it" {
+  with_matter(() => {
+    for command in [pack_one, redact_widgets] { _ = output(command) }
+    saved = read_file("m/ledger.json") else panic("init wrote it")
+    write_file("m/ledger.json", saved.replace(`"start":0,"end":7`, `"start":0,"end":6`))
+    expect refusal("deliver m").contains("prices shows a passage") and Peers.uploads.is_empty()
+    for command in [redact_widgets, "deliver m"] { _ = output(command) }
+    expect published().contains("####### cost")
+  })
+}
+
+test "a backup that's put back during a delivery can't release a passage that was hidden" {
+  with_matter(() => {
+    for command in [pack_one, "deliver m", pack_two] { _ = output(command) }
+    backup = read_file("m/ledger.json") else panic("init wrote it")
+    write_passages("two/redactions.csv", "Widgets,x")
+    Peers.upload_ms = 10_000
+    _ = tasks.all(
+      () => {
+        expect refusal("deliver m").contains("disagree about ACME-VOL001")
+      },
+      () => {
+        _ = tasks.sleep(5s)
+        _ = output(pack_two)
+        _ = tasks.sleep(20s)
+        write_file("m/ledger.json", backup)
+      },
+    )
+    expect not published().contains("Widgets")
+  })
+}
+
 // ## Hidden quotations
 
 test "a wholly hidden quotation doesn't count, under any policy or in a delivery" {

@@ -72,6 +72,10 @@ pub spec fn Finder.looks_for(self, id: Str, text: Str, scope: Scope) -> Bool {
     and if passage_of(id, text, scope) is some(passage) { @wanted.has(passage) } else { true }
 }
 
+pub spec fn Finder.has_needles(self, needles: [Text]) -> Bool {
+  any passage in @wanted { passage.needles == needles }
+}
+
 pub spec fn Finder.finds_nothing_in(self, text: Str, hidden: [Span]) -> Bool {
   @quoted_by(text, hidden) returns _ and @quoted_by(text, hidden) is none
 }
