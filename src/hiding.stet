@@ -49,6 +49,18 @@ pub fn redact_listed(
   ledger.redact(redactions)
 }
 
+// Redacts passages whose ids are their reasons. `entries` has every document, numbered or not.
+pub fn redact_quoted(matter: Matter, edit ledger: Ledger, quoted: [Passage], entries: [Entry]) {
+  claim only_redacts(old ledger, ledger)
+
+  date = time.date(Clock.now())
+  var redactions = copy ledger.redactions
+  added =
+    redactions.add(quoted.map(part => Redaction { needles: part.needles, reason: part.id, date }))
+  _ = hide(matter, edit redactions, added, entries)
+  ledger.redact(redactions)
+}
+
 pub spec fn are_redacted(ledger: Ledger, list: PassageList) -> Bool {
   every row in list.rows {
     any passage in ledger.redactions.passages { passage.needles == row.needles }

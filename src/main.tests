@@ -1354,6 +1354,45 @@ test "a partly hidden quotation that got past packing is stopped before it's upl
   })
 }
 
+test "--quotes redact hides each text and body that a document quotes, and nothing unquoted" {
+  with_matter(() => {
+    write_batch("falcon", "produce,", falcon_mail)
+    write_batch("reply", "produce,", "{falcon_reply}\nThe board met, at last.")
+    for name in ["one", "falcon", "reply"] { _ = output("pack m {name} --limit 1M") }
+    _ = output("deliver m")
+    lines =
+      output("retract m falcon minutes --reason x --quotes redact").lines().map(line => "{line}")
+    expect lines[2] == "Redacted reply at ACME-00000007: x (quotes falcon); x (quotes minutes)"
+    expect lines.last() == "No released volume has the retracted text."
+    expect bodies(published()).last() == "Good.\n> ####################.\n#############, at last."
+
+    // Only the body was quoted, so the whole email isn't a passage yet.
+    write_batch("forward", "produce,", "FYI\n{falcon_mail}")
+    expect refusal("pack m forward --limit 1M").contains("forward quotes falcon")
+    for command in ["pack m forward --limit 1M --quotes redact", "deliver m"] {
+      _ = output(command)
+    }
+
+    expect bodies(published()).last() == "FYI\n#########\n#######\n\n####################."
+  })
+}
+
+test "--quotes redact hides a stamped copy, and a quotation that was kept before" {
+  with_matter(() => {
+    write_batch("mail", "withhold,x", falcon_mail)
+    write_batch("reply", "produce,", falcon_reply)
+    for name in ["mail", "reply"] { _ = output("pack m {name} --limit 1M --quotes keep") }
+    heading = "Document P-00000001 to P-00000002"
+    write_batch("copy", "produce,", stamped("We buy\u{c}Falcon in May.", heading, "P", 1))
+    for command in ["pack m copy --limit 1M --quotes redact", "deliver m"] { _ = output(command) }
+    expect bodies(published())[1..] == [
+      "Good.\n> ####################.",
+      "{heading}\n\n######\n{"#".repeat(80)}",
+      "{"#".repeat(heading.size)}\n\n#############.\n{"P-00000002".pad_start(80)}",
+    ]
+  })
+}
+
 // ## Old backups
 
 // A story with a release that fails, and a retraction that only reaches one of its volumes.

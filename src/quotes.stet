@@ -19,27 +19,34 @@ pub type Scope = whole_texts | email_bodies_too
 pub data Passage { id: Text, needles: List<Text> }
 
 pub fn passage_of(id: Str, text: Str, scope: Scope) -> Passage? {
-  var needles = needles_of(text, scope)
-  for bare in margins.removed_from(text) { needles += needles_of(bare, scope) }
+  gather(id, text, version => needles_of(version, scope))
+}
+
+// Returns a passage for the whole text, and another for an email's body if that counts by itself.
+pub fn parts_of(id: Str, text: Str) -> List<Passage> {
+  body = gather(id, text, version => needles_for(body_wordings(version)))
+  [passage_of(id, text, :whole_texts), body].filter_map(part => part)
+}
+
+fn gather(id: Str, text: Str, needles_in: fn(Str) -> List<Text>) -> Passage? {
+  var needles = needles_in(text)
+  for bare in margins.removed_from(text) { needles += needles_in(bare) }
   needles.dedup()
   if needles.is_empty() { none } else { Passage { id, needles } }
 }
 
 fn needles_of(text: Str, scope: Scope) -> List<Text> {
-  var needles = List<Text>()
-  if scope is :email_bodies_too and email_body(text) is some(body) {
-    wordings = wordings_of(body)
-    if wordings[0].words().count() >= min_body_words {
-      needles = needles_for(wordings)
+  body: List<Text> = if scope is :email_bodies_too { body_wordings(text) } else { [] }
 
-      // Whatever quotes the whole email has the letters of its body.
-      if is_long(wordings[0]) { return needles }
-    }
-  }
+  // Whatever quotes the whole email has the letters of its body.
+  if body.first() is some(words) and is_long(words) { return needles_for(body) }
+  whole = wordings_of(text)
+  if whole[0].is_blank() { [] } else { needles_for(body + whole) }
+}
 
-  wordings = wordings_of(text)
-  if wordings[0].is_blank() { return [] }
-  needles + needles_for(wordings)
+fn body_wordings(text: Str) -> List<Text> {
+  wordings = wordings_of(email_body(text) else return [])
+  if wordings[0].words().count() >= min_body_words { wordings } else { [] }
 }
 
 fn wordings_of(text: Str) -> List<Text> { readings.of(text).map(reading => reading.words) }

@@ -2,15 +2,16 @@
 import error
 import system
 import time
+import ./hiding
 import ./ledger { Ledger, Mark, Volume }
 import ./matter { Matter }
 import ./packing { Entry }
-import ./quotes { Finder, Scope }
+import ./quotes { Finder, Passage, Scope }
 import ./texts
 
 // What to do with a document that quotes a withheld one. Even `keep` refuses one that has the whole
-// text: it only lets through those that share an email's body.
-pub type Policy = refuse | withhold | keep
+// text: it only lets through those that share an email's body. `redact` hides what's quoted.
+pub type Policy = refuse | withhold | keep | redact
 
 pub data Quote { entry: Entry, source: Mark }
 
@@ -103,10 +104,17 @@ pub fn settle_quotes(
     return found
   }
 
+  if policy is :redact {
+    quoted = quoted_parts(matter, ledger, in_packed, unsettled)
+      + quoted_parts(matter, ledger, in_incoming, withheld.values())
+    hiding.redact_quoted(matter, edit ledger, distinct(quoted), entries)
+    return []
+  }
+
   // A document that's withheld here may be quoted in its turn.
   while not found.is_empty() {
     for Quote { entry, source } in found {
-      mark = Mark(entry, "{source.reason} (quotes {source.id})", time.date(Clock.now()))
+      mark = Mark(entry, reason_for_quoting(source), time.date(Clock.now()))
       ledger.withhold(entry.fingerprint, mark)
     }
 
@@ -115,6 +123,38 @@ pub fn settle_quotes(
   }
 
   []
+}
+
+fn reason_for_quoting(source: Mark) -> Text { "{source.reason} (quotes {source.id})" }
+
+// Returns each marked text and email body that shows in the documents that were found, under the
+// reason for redacting it. A document may show several, though its Quote only names one.
+fn quoted_parts(matter: Matter, ledger: Ledger, found: [Quote], marks: [Mark]) -> List<Passage> {
+  if found.is_empty() { return [] }
+  parts = distinct(marks.flat_map(mark => {
+    quotes.parts_of(reason_for_quoting(mark), matter.read_text(mark.id, mark.digest))
+  }))
+
+  finder = Finder(parts)
+  var shown = Set<Size>()
+  for Quote { entry, .. } in found {
+    text = matter.read_text(entry.id, entry.digest)
+    shown.extend(finder.occurrences(text, ledger.hidden_in(entry)).keys())
+  }
+
+  shown.map(at => parts[at])
+}
+
+// Keeps the first of any that are the same passage, as that's the one that a refusal names.
+fn distinct(take passages: List<Passage>) -> List<Passage> {
+  var seen = Set<List<Text>>(), firsts = List<Passage>()
+  for passage in take passages {
+    if seen.has(passage.needles) { continue }
+    seen.add(passage.needles)
+    firsts.push(passage)
+  }
+
+  firsts
 }
 
 // Returns the ledger's marks, and one more for each withheld duplicate with other spacing.
