@@ -23,6 +23,7 @@ pub fn take_batch(
   folder: Path,
   limit: Int,
   policy: Policy,
+  is_preview: Bool,
 ) -> List<Quote> {
   // No row is lost, and nor is its parent or a decision to withhold it.
   claim if succeeds {
@@ -66,6 +67,7 @@ pub fn take_batch(
   }
 
   claim ledger.follows(old ledger)
+  claim if is_preview { Matter.store_texts never called }
 
   was = copy ledger
   opened = io.Folder.open_to_read(folder)
@@ -83,7 +85,7 @@ pub fn take_batch(
   hiding.redact_listed(sources, edit ledger, passages, :new_only, incoming)
 
   // Settling reads other batches' texts, and a damaged one mustn't stop these from being mended.
-  matter.store_texts(batch)
+  if not is_preview { matter.store_texts(batch) }
   kept = screening.settle_quotes(sources, was, edit ledger, policy, incoming)
   add_volumes(edit ledger, new_families, limit)
   check_still_withheld(was, ledger, families)

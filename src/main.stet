@@ -65,7 +65,7 @@ type Command =
   | discard(matter: cli.File)  // drop the volumes that are only packed
   | deliver(matter: cli.File)  // upload, verify and release what is waiting
   | retract(matter: cli.File, documents: Names, RetractOptions)  // withdraw, by id or page number
-  | redact(matter: cli.File, file: cli.File)  // hide the passages that a CSV file lists
+  | redact(matter: cli.File, file: cli.File, RedactOptions)  // hide the passages that FILE lists
   | status(matter: cli.File)  // list the volumes
   | index(matter: cli.File)  // print the index, as CSV
   | log(matter: cli.File)  // print the withholding log, as CSV
@@ -79,6 +79,7 @@ data InitOptions is cli.Cli {
 data PackOptions {
   limit: SizeLimit,          // the most bytes in a volume, such as 500K or 10M
   quotes: Policy = :refuse,  // what to do with a document that quotes a withheld one
+  preview: Bool,             // say what would happen, and change nothing
 }
 
 PackOptions is cli.Cli { quotes as "--quotes" }
@@ -88,9 +89,14 @@ type Names = List<Text> where it.size > 0
 data RetractOptions {
   reason: Filled,            // why, for the withholding log
   quotes: Policy = :refuse,  // what to do with a document that quotes a retracted one
+  preview: Bool,             // say what would happen, and change nothing
 }
 
 RetractOptions is cli.Cli { quotes as "--quotes" }
+
+data RedactOptions is cli.Cli {
+  preview: Bool,  // say what would happen, and change nothing
+}
 
 type SizeLimit { bytes: Int }
 
@@ -106,7 +112,7 @@ SizeLimit is FromText {
   }
 }
 
-data Outcome { report: Text, saved: Ledger, has_kept_quotes: Bool }
+data Outcome { report: Text, ledger: Ledger, has_kept_quotes: Bool }
 
 // A quotation is only kept once, so it's named on standard error if the output is lost.
 fn Outcome.print(self) {
@@ -116,30 +122,51 @@ fn Outcome.print(self) {
   }
 }
 
+fn Outcome.print_preview(self) { io.write_stdout("{@report}Nothing was changed.\n") }
+
 fn Outcome.send_corrections(self, matter: Matter, change: LogLine) {
   @print() catch _ {}  // The work has to go on, and the last line reports the failure.
-  delivery.correct(matter, @saved) catch e {
+  delivery.correct(matter, @ledger) catch e {
     fail error.other("the {change} is saved, but the text may be readable until you deliver: {e}")
   }
 }
 
-// `work` returns the quotations that it keeps, so that the report can name them.
-fn change_and_report<E>(matter: Matter, work: fn(edit Ledger) -> List<Quote> fails E) -> Outcome {
-  matter.change((edit ledger) => {
-    was = copy ledger
-    kept = work(edit ledger)
-    lines = reports.changes(was, ledger, kept).map(line => "{printf.replace_control_chars(line)}\n")
-    report: Text = if lines.is_empty() { "Nothing is new.\n" } else { lines.join("") }
-    Outcome { report, saved: ledger, has_kept_quotes: not kept.is_empty() }
-  })
+// `work` returns the quotations that it keeps, so that the report can name them. A preview does the
+// same work on a ledger that's never saved.
+fn change_and_report<E>(
+  matter: Matter,
+  preview: Bool,
+  work: fn(edit Ledger) -> List<Quote> fails E,
+) -> Outcome {
+  if not preview {
+    return matter.change((edit ledger) => report_on(edit ledger, work))
+  }
+
+  var unsaved = matter.load()
+  report_on(edit unsaved, work)
+}
+
+fn report_on<E>(edit ledger: Ledger, work: fn(edit Ledger) -> List<Quote> fails E) -> Outcome {
+  was = copy ledger
+  kept = work(edit ledger)
+  lines = reports.changes(was, ledger, kept).map(line => "{printf.replace_control_chars(line)}\n")
+  report: Text = if lines.is_empty() { "Nothing is new.\n" } else { lines.join("") }
+  Outcome { report, ledger, has_kept_quotes: not kept.is_empty() }
 }
 
 fn pack(matter: Matter, batch: Path, options: PackOptions) {
-  outcome = change_and_report(matter, (edit ledger) => {
-    intake.take_batch(matter, edit ledger, batch, options.limit.bytes, options.quotes)
+  outcome = change_and_report(matter, options.preview, (edit ledger) => {
+    intake.take_batch(
+      matter,
+      edit ledger,
+      batch,
+      options.limit.bytes,
+      options.quotes,
+      options.preview,
+    )
   })
 
-  outcome.print()
+  if options.preview { outcome.print_preview() } else { outcome.print() }
 }
 
 fn show(matter: Matter, name: Str) {
@@ -170,7 +197,7 @@ fn deliver(matter: Matter) {
 
 // The marks are saved first, so they stand even if the portal can't be reached.
 fn retract(matter: Matter, names: [Text], options: RetractOptions) {
-  claim if succeeds {
+  claim if succeeds and not options.preview {
     any delivery.send_due(_, _) returned settled {
       retraction.are_withheld(settled, names)
         and delivery.is_done(settled, :corrections)
@@ -178,18 +205,19 @@ fn retract(matter: Matter, names: [Text], options: RetractOptions) {
     }
   }
 
-  outcome = change_and_report(matter, (edit ledger) => {
+  outcome = change_and_report(matter, options.preview, (edit ledger) => {
     retraction.mark(matter, edit ledger, names, options.reason, options.quotes)
   })
 
+  if options.preview { return outcome.print_preview() }
   outcome.send_corrections(matter, "retraction")
   if outcome.has_kept_quotes { return io.write_stdout("Only the kept quotations remain.\n") }
   io.write_stdout("No released volume has the retracted text.\n")
 }
 
 // The passages are saved first too.
-fn redact(matter: Matter, file: Path) {
-  claim if succeeds {
+fn redact(matter: Matter, file: Path, options: RedactOptions) {
+  claim if succeeds and not options.preview {
     any delivery.send_due(_, _) returned settled {
       (any passage_list.parse(_, _) returned list { hiding.are_redacted(settled, list) })
         and delivery.is_done(settled, :corrections)
@@ -198,11 +226,12 @@ fn redact(matter: Matter, file: Path) {
   }
 
   list = passage_list.parse(file.display(), io.read_text(file))
-  outcome = change_and_report(matter, (edit ledger) => {
+  outcome = change_and_report(matter, options.preview, (edit ledger) => {
     hiding.redact_listed(matter, edit ledger, list, :all_listed)
     []
   })
 
+  if options.preview { return outcome.print_preview() }
   outcome.send_corrections(matter, "redaction")
   io.write_stdout("No released volume shows the redacted text.\n")
 }
@@ -213,7 +242,28 @@ fn status(matter: Matter) {
   for at in 0..ledger.volumes.size { io.write_stdout("{reports.volume_line(ledger, at)}\n") }
 }
 
+spec fn is_preview(command: Command) -> Bool {
+  match command {
+    :pack(_, _, options) => options.preview
+    :retract(_, _, options) => options.preview
+    :redact(_, _, options) => options.preview
+    else => false
+  }
+}
+
 fn run(command: Command) {
+  // The claims at the top of this file leave no other way to change a file or to use the network.
+  claim if is_preview(command) {
+    io.lock never called
+      and Matter.create never called
+      and Matter.save never called
+      and Matter.store_texts never called
+      and Portal.current_release never called
+      and Portal.upload never called
+      and Portal.verify never called
+      and Portal.release never called
+  }
+
   match command {
     :init(folder, options) => Matter(folder.path()).create(Ledger(options.prefix))
     :pack(folder, batch, options) => pack(Matter(folder.path()), batch.path(), options)
@@ -221,7 +271,7 @@ fn run(command: Command) {
     :discard(folder) => discard(Matter(folder.path()))
     :deliver(folder) => deliver(Matter(folder.path()))
     :retract(folder, names, options) => retract(Matter(folder.path()), names, options)
-    :redact(folder, file) => redact(Matter(folder.path()), file.path())
+    :redact(folder, file, options) => redact(Matter(folder.path()), file.path(), options)
     :status(folder) => status(Matter(folder.path()))
     :index(folder) => io.write_stdout(reports.index(Matter(folder.path()).load()))
     :log(folder) => io.write_stdout(reports.withholding_log(Matter(folder.path()).load()))

@@ -5,7 +5,7 @@ import tasks
 import time
 import server/scenarios {
   check_all_or_nothing, check_concurrent, Behavior, set_peer_behavior, Peers, peer_address,
-  read_file, run_command, set_peer, write_file,
+  main_host, read_file, run_command, set_peer, write_file,
 }
 import ./fake_portal { FakePortal, ReleaseFate }
 import ./logbook { Filing, Logbook, Ruling, Wording }
@@ -1389,6 +1389,123 @@ test "--quotes redact hides a stamped copy, and a quotation that was kept before
       "Good.\n> ####################.",
       "{heading}\n\n######\n{"#".repeat(80)}",
       "{"#".repeat(heading.size)}\n\n#############.\n{"P-00000002".pad_start(80)}",
+    ]
+  })
+}
+
+// ## Previews
+
+fn all_files() -> Map<Text, List<u8>> {
+  var files = Map<Text, List<u8>>()
+  main_host().edit_disk(disk => { files = copy disk.files })
+  files
+}
+
+test "a preview says what the command would, with no portal, and changes no file" {
+  command = each(
+    pack_recall,
+    "{pack_recall} --quotes keep",
+    "{pack_recall} --quotes redact",
+    "pack m recall --limit 10 --quotes withhold",
+    pack_one,
+    retract_prices,
+    "retract m nothing --reason x",
+    redact_widgets,
+    "redact m one/review.csv",
+  )
+  with_both_released(() => {
+    write_recall(recall_rows)
+    write_passages("recall/redactions.csv", "Agreed,x\nboard,y")
+    files = all_files()
+    set_peer("portal", :status(503), optional: true)
+    preview = run_command("{command} --preview")
+    expect all_files() == files
+
+    set_peer("portal", :ok, optional: true)
+    real = run_command(command)
+    expect (preview.exit_code, preview.stderr) == (real.exit_code, real.stderr)
+    offline = real.stdout.lines().filter(line => not line.contains(" released"))
+    expect preview.stdout.lines()
+      == if real.exit_code == 0 { offline + ["Nothing was changed."] } else { [] }
+  })
+}
+
+// ## A whole story
+
+fn write_recall_with_minutes() {
+  write_file(
+    "one/review.csv",
+    header + """
+      advice,advice.txt,,withhold,privileged,
+      reply,reply.txt,,produce,,
+      minutes,minutes.txt,reply,produce,,
+      memo,memo.txt,,produce,,
+      """,
+  )
+  write_file("one/advice.txt", "From: Counsel\n\nDo not mention the recall to anyone.\n")
+  write_file(
+    "one/reply.txt",
+    "From: Sales\n\nAgreed, and I told Ann.\n> Do not mention the\n> recall to anyone.\n",
+  )
+  write_file(
+    "one/minutes.txt",
+    "Annual meeting. ANN took notes.\nCounsel said: the valve defect\n\u{c}is reportable. Lunch followed.\n",
+  )
+  write_file("one/memo.txt", "Planning starts in May.\n")
+}
+
+test "listed and quoted passages are hidden, corrected and reported over several batches" {
+  with_matter(() => {
+    write_recall_with_minutes()
+    pack_first = "pack m one --limit 1M --quotes redact"
+    write_passages(
+      "one/redactions.csv",
+      "Ann,personal data\nThe valve defect is reported.,privileged",
+    )
+    expect refusal(pack_first).contains("redactions.csv")
+    write_passages(
+      "one/redactions.csv",
+      "Ann,personal data\nThe valve defect is reportable.,privileged",
+    )
+    expect output(pack_first).lines() == [
+      "Withheld advice at ACME-00000001: privileged",
+      "Redacted reply at ACME-00000002: personal data; privileged (quotes advice)",
+      "Redacted minutes at ACME-00000003: personal data; privileged",
+      "ACME-VOL001  ACME-00000001 to ACME-00000005  4 documents, 1 withheld, 2 redacted  packed",
+    ]
+    write_passages("more.csv", "starts in May,trade secret")
+    expect output("redact m more.csv --preview")
+      == "Redacted memo at ACME-00000005: trade secret\nNothing was changed.\n"
+    expect bodies(output("show m ACME-VOL001")) == [
+      "[This document has been withheld.]",
+      "From: Sales\n\nAgreed, and I told ###.\n> ##################\n##################.",
+      "Annual meeting. ### took notes.\nCounsel said: ################",
+      "#############. Lunch followed.",
+      "Planning starts in May.",
+    ]
+
+    write_batch("forward", "produce,", "From: Plant\n\nFYI: do not mention the recall to anyone!\n")
+    write_passages("forward/redactions.csv", "ann,employee name")
+    expect output("pack m forward --limit 1M").lines() == [
+      "Corrected reply at ACME-00000002",
+      "Corrected minutes at ACME-00000003",
+      "Redacted forward at ACME-00000006: privileged (quotes advice)",
+      "ACME-VOL002  ACME-00000006 to ACME-00000006  1 document, 0 withheld, 1 redacted  packed",
+    ]
+
+    write_file(
+      "three/review.csv",
+      "{header}note,note,,withhold,privileged,\ncover,cover,,produce,,",
+    )
+    write_file("three/note", "Pay Ann ninety thousand to settle.\n")
+    write_file("three/cover", "He wrote: pay Ann ninety thousand to settle.\n")
+    expect refusal("pack m three --limit 1M --quotes keep").contains("cover quotes note")
+    expect output("index m").lines()[1..] == [
+      "ACME-00000001,ACME-00000001,1,ACME-VOL001,advice,,withheld,",
+      "ACME-00000002,ACME-00000002,1,ACME-VOL001,reply,,redacted,",
+      "ACME-00000003,ACME-00000004,2,ACME-VOL001,minutes,reply,redacted,",
+      "ACME-00000005,ACME-00000005,1,ACME-VOL001,memo,,produced,",
+      "ACME-00000006,ACME-00000006,1,ACME-VOL002,forward,,redacted,",
     ]
   })
 }
