@@ -66,8 +66,8 @@
   Their dates are in UTC.
 - If its output can't be written, as after `| head`, a command finishes its work and exits with 1.
   If it kept a quotation, its report goes to standard error instead.
-- Two texts are the same passage if the search can't tell them apart, as with `Ann` and `ANN!`.
-  Giving one again keeps its date.
+- Two texts are the same passage if they have the same letters and digits, and if they're short,
+  the same words. Giving one again keeps its date.
 - A list of passages needs its header, and other columns are ignored. Its rows are numbered as in a
   spreadsheet, where the header is row 1.
 - A passage that's only in withheld documents is accepted, and is hidden in later batches. No

@@ -9,6 +9,7 @@ import server/scenarios {
 }
 import ./fake_portal { FakePortal, ReleaseFate }
 import ./logbook { Filing, Logbook, Ruling, Wording }
+import ./marker { Original }
 import ./model { Model, OnQuotes, Paper, Sample }
 import ./texts
 
@@ -1154,6 +1155,13 @@ test "a new reason, or a passage inside a hidden one, is a correction and makes 
   })
 }
 
+test "a passage is the same one even if a row would cut its word" {
+  with_matter(() => {
+    write_minutes("Ann,old\n{"-".repeat(78)}Ann,new")
+    expect output(pack_minutes).lines()[0] == "Redacted minutes at ACME-00000001: new"
+  })
+}
+
 test "a redaction outlasts a discard, and covers a discarded document that comes back" {
   with_matter(() => {
     write_minutes("Ann,name")
@@ -1309,6 +1317,75 @@ test "a backup that's put back during a delivery can't release a passage that wa
       },
     )
     expect not published().contains("Widgets")
+  })
+}
+
+// The filler puts the end of a row among the letters that follow it.
+table Scrap   | text: Str {
+  word        | "ab "
+  letter      | "A"
+  accented    | "é"
+  long_word   | "abababab"
+  dash        | "-"
+  filler      | row_filler
+  quoted_line | "\r\n> "
+  page        | "\u{c}"
+}
+
+const row_filler: Text = "-".repeat(78)
+
+type Scraps = List<Scrap> where 4 <= it.size <= 30
+data Excerpt { start: u8, size: u8, reason: Wording }
+type Excerpts = List<Excerpt> where 2 <= it.size <= 5
+
+fn Excerpt.of(self, scraps: [Scrap]) -> Text {
+  chosen = scraps[Int(@start) % scraps.size..].first_items(1 + Int(@size) % 5)
+  chosen.map(scrap => scrap.text).join("")
+}
+
+fn shown_pages() -> Text { bodies(output("show m ACME-VOL001")).join("\u{c}") }
+
+// `given` has each passage's text and latest reason.
+fn expected_log(original: Original, given: [(Text, Wording)]) -> List<Text> {
+  Wording.all.filter_map(reason => {
+    passages = given.filter(passage => passage.1 == reason).map(passage => passage.0)
+    has_marks = original.marked(passages).split('\u{c}').map(page => page.has('#'))
+    first = try has_marks.find(true)
+    last = try has_marks.find_last_where(is_marked => is_marked)
+    "{model.page_name(first + 1)} {model.page_name(last + 1)} {reason.name}"
+  })
+}
+
+test "whatever is redacted, the pages, the report and the log are a plain model's" (
+  scraps: Scraps,
+  excerpts: Excerpts,
+) {
+  set_time_limit(120s)
+  text = scraps.map(scrap => scrap.text).join("")
+  with_matter(() => {
+    write_batch("memo", "produce,", text)
+    for command in ["pack m memo --limit 1M", "deliver m"] { _ = output(command) }
+    original = Original { text, printed: shown_pages() }
+    var given = Map<Text, (Text, Wording)>(), revision = 1
+    for excerpt in excerpts {
+      (pages, log) = (shown_pages(), expected_log(original, given.values()))
+      passage = excerpt.of(scraps)
+      write_passages("more.csv", "\"{passage}\",{excerpt.reason.name}")
+      outcome = run_command("redact m more.csv")
+      is_found = not original.occurrences(passage).is_empty()
+      expect outcome.exit_code == if is_found { 0 } else { 1 }
+      if is_found { given[marker.key_of(passage)] = (passage, excerpt.reason) }
+
+      expect shown_pages() == original.marked(given.values().map(row => row.0))
+      new_log = csv.rows(output("log m"), ',')[1..].map(row => "{row[0]} {row[1]} {row[8]}")
+      expect new_log == expected_log(original, given.values())
+      hides_more = shown_pages() != pages
+      expect outcome.stdout.starts_with("Redacted") == hides_more
+      expect outcome.stdout.starts_with("Corrected") == (new_log != log and not hides_more)
+      if hides_more { revision += 1 }
+      expect Peers.released.values()[0].release.revision == revision
+      expect published() == output("show m ACME-VOL001")
+    }
   })
 }
 

@@ -3,8 +3,12 @@ import json { Json }
 import time
 import ./spans { Span }
 
-// A passage goes by its needles, which are what's searched for.
+// `needles` are what's searched for.
 pub data Redaction { needles: List<Text>, reason: Text, date: time.Date }
+
+// The first needle says which passage this is. Any others depend on how it was laid out, so a
+// passage that's given in two ways may be recorded twice.
+fn Redaction.key(self) -> List<Text> { @needles.first_items(1) }
 
 // The first and last of a text's pages that have a passage. All three count from 0.
 pub data Sighting { passage: Size, first_page: Size, last_page: Size }
@@ -66,14 +70,14 @@ pub fn Redactions.add(edit self, given: [Redaction]) -> List<Size> {
   for at, passage in @passages { known[passage.needles] = at }
   for passage in given {
     place = known.get(passage.needles) else @passages.size
-    if place < @passages.size {
-      @passages[place].reason = passage.reason
-    } else {
-      @passages.push(passage)
-    }
-
+    if place == @passages.size { @passages.push(passage) }
     known[passage.needles] = place
     places.push(place)
+  }
+
+  reasons = Map.of(given, passage => (passage.key(), passage.reason))
+  for edit passage in @passages {
+    if reasons.get(passage.key()) is some(latest) { passage.reason = latest }
   }
 
   places
