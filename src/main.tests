@@ -10,7 +10,7 @@ import server/scenarios {
 import ./fake_portal { FakePortal, ReleaseFate }
 import ./logbook { Filing, Logbook, Ruling, Wording }
 import ./marker { Original }
-import ./model { Model, OnQuotes, Paper, Sample }
+import ./model { Model, OnQuotes, Paper, Phrase, Sample }
 import ./texts
 
 with scenarios
@@ -1661,6 +1661,7 @@ type Step =
   | pack(Packing)
   | pack_again(batch: u8, Limit)
   | retract(Retracting)
+  | redact(Phrase)
   | discard
   | deliver
   | deliver_and_retract(Retracting)  // This makes it common to retract what has been released.
@@ -1722,6 +1723,13 @@ fn History.retract(edit self, choice: Retracting) {
   @run_releasing(command, volume_count: Peers.offered.size)
 }
 
+fn History.redact(edit self, phrase: Phrase) {
+  write_passages("more.csv", "\"{phrase.text}\",private")
+  command = "redact m more.csv"
+  @model = @model.redacted(phrase) else return @run_offline(command, should_succeed: false)
+  @run_releasing(command, volume_count: Peers.offered.size)
+}
+
 fn History.discard(edit self) {
   @model.volumes.truncate(Peers.offered.size)
   @run_offline("discard m", should_succeed: true)
@@ -1779,6 +1787,7 @@ fn History.take_step(edit self, step: Step) {
     :pack(packing) => @pack(@write_batch(packing.rows), packing.limit, packing.on_quotes)
     :pack_again(batch, limit) => @pack(Int(batch) % @batches.size, limit, :refuse)
     :retract(choice) => @retract(choice)
+    :redact(phrase) => @redact(phrase)
     :discard => @discard()
     :deliver => @deliver()
     :deliver_and_retract(choice) => {

@@ -1,5 +1,6 @@
 // A slow, plain model of a matter, for the test of drawn histories. It follows SPEC.md and
 // NOTES.md, and shares no code with the program.
+import ./marker { Original }
 
 // Samples with the same subject are duplicates.
 pub type Subject =
@@ -48,7 +49,21 @@ table quotes_body(subject: Subject, quoted: Subject) -> Bool {
 }
 
 // The value of --quotes.
-pub type OnQuotes = refuse | withhold | keep
+pub type OnQuotes = refuse | withhold | keep | redact
+
+// What may be redacted. Some of these hide part of a quotation, and others the rest of it.
+pub table Phrase | text: Str {
+  refusal        | "never pay"
+  payee          | "THEM"
+  two_pages      | "7, bolts"
+  plan           | "we buy in May"
+}
+
+fn Sample.original(self) -> Original { Original { text: @text, printed: @printed } }
+
+fn Subject.text(self) -> Str {
+  Sample.all.first_where(sample => sample.subject == self)?.text else panic("each has a sample")
+}
 
 pub data Paper { id: Text, parent: Text?, sample: Sample, is_marked: Bool }
 
@@ -59,6 +74,7 @@ pub data ModelVolume { documents: List<Numbered>, limit: Int }
 pub data Model {
   volumes: List<ModelVolume> = [],
   withheld: Set<Subject> = Set(),
+  passages: List<Text> = [],
   just_kept: Set<Text> = Set(),  // the ids of the quotations that the latest command kept
 }
 
@@ -67,15 +83,20 @@ const retracted_notice = "[This page has been retracted.]"
 
 pub fn page_name(page: Int) -> Text { "ACME-{page.zero_pad(8)}" }
 
-fn Numbered.bodies(self) -> List<Text> {
+fn Numbered.bodies(self, passages: [Text] = []) -> List<Text> {
   if @is_placeholder { return [withheld_notice] }
-  @paper.sample.printed.split('\u{c}').map(body => "{body}")
+  @paper.sample.original().marked(passages).split('\u{c}').map(body => "{body}")
 }
 
 pub fn Numbered.last_page(self) -> Int { @first_page + @bodies().size - 1 }
 
 // `neighbors` are the documents of the same volume, among which its email has to be.
-fn Numbered.sheets(self, neighbors: [Numbered], is_withheld: Bool) -> List<Text> {
+fn Numbered.sheets(
+  self,
+  neighbors: [Numbered],
+  is_withheld: Bool,
+  passages: [Text] = [],
+) -> List<Text> {
   var heading = "Document {page_name(@first_page)} to {page_name(@last_page())}"
   if @paper.parent is some(id) {
     email = neighbors.first_where(other => other.paper.id == id) else panic("a family was split")
@@ -83,7 +104,7 @@ fn Numbered.sheets(self, neighbors: [Numbered], is_withheld: Bool) -> List<Text>
   }
 
   var printed = List<Text>()
-  for at, body in @bodies() {
+  for at, body in @bodies(passages) {
     shown: Str = if is_withheld and not @is_placeholder { retracted_notice } else { body }
     printed.push("{heading}\n\n{shown}\n\n{" ".repeat(67)}{page_name(@first_page + at)}\n\u{c}")
   }
@@ -106,7 +127,7 @@ pub fn Model.contents(self, at: Size) -> Text {
   documents = @volumes[at].documents
   documents
     .flat_map(document => {
-      document.sheets(documents, @withheld.has(document.paper.sample.subject))
+      document.sheets(documents, @withheld.has(document.paper.sample.subject), @passages)
     })
     .join("")
 }
@@ -118,7 +139,7 @@ pub fn Model.marked(
   on_quotes: OnQuotes,
   retracted: Subject? = none,
 ) -> Model? {
-  var withheld = copy @withheld, just_kept = Set<Text>()
+  var withheld = copy @withheld, just_kept = Set<Text>(), passages = copy @passages
   for paper in papers {
     if paper.is_marked { withheld.add(paper.sample.subject) }
   }
@@ -128,20 +149,34 @@ pub fn Model.marked(
     subject = paper.sample.subject
     if withheld.has(subject) { continue }
     is_new = not numbered.any(other => other.id == paper.id)
-    has_whole = withheld.any(quoted => quotes(subject, quoted))
-    has_body = withheld.any(quoted => {
+    original = paper.sample.original()
+    wholes = withheld.keys()
+      .filter(quoted => quotes(subject, quoted) and original.shows(quoted.text(), @passages))
+    has_body = original.shows(Phrase.plan.text, @passages) and withheld.any(quoted => {
       quotes_body(subject, quoted) and (is_new or not @withheld.has(quoted) or quoted == retracted)
     })
 
-    if not has_whole and not has_body { continue }
+    if wholes.is_empty() and not has_body { continue }
     match on_quotes {
       :withhold => withheld.add(subject)
-      :keep if not has_whole => just_kept.add(paper.id)
+      :keep if wholes.is_empty() => just_kept.add(paper.id)
+      :redact => {
+        for quoted in wholes { passages.push_unique(quoted.text()) }
+        if has_body { passages.push_unique(Phrase.plan.text) }
+      }
       else => return none
     }
   }
 
-  Model { ..self, withheld, just_kept }
+  Model { ..self, withheld, just_kept, passages }
+}
+
+// Returns the matter with the phrase redacted, or none if it's new and in no document.
+pub fn Model.redacted(self, phrase: Phrase) -> Model? {
+  is_known = @passages.any(passage => marker.key_of(passage) == marker.key_of(phrase.text))
+  is_found = @documents().any(document => document.paper.sample.original().shows(phrase.text, []))
+  if not is_known and not is_found { return none }
+  Model { ..self, passages: @passages + ["{phrase.text}"] }
 }
 
 // Returns the matter with this batch packed, or none if it's refused.
