@@ -20,6 +20,34 @@ pub spec fn blacked_out(page: [u8], start: Int, hidden: [Span]) -> [u8] {
 
 spec fn starts_char(byte: u8) -> Bool { byte < 0x80 or byte >= 0xc0 }
 
+pub proof fn hiding_more_never_grows(page: [u8], start: Int, was: [Span], now: [Span]) {
+  require was.is_prefix_of(now)
+  claim blacked_out(page, start, now).size <= blacked_out(page, start, was).size
+
+  if page.size > 0 {
+    hiding_more_never_grows(page[..page.size - 1], start, was, now)
+  }
+}
+
+// What's shown would be the same whichever characters had been hidden in those places.
+pub proof fn hidden_text_leaves_no_trace(page: [u8], other: [u8], start: Int, hidden: [Span]) {
+  require page.size == other.size
+  require every at, byte in page {
+    other[at] == byte
+      or (spans.covers(hidden, start + pages.width(page[..at]))
+        and byte != '\n'
+        and other[at] != '\n'
+        and starts_char(other[at]) == starts_char(byte))
+  }
+
+  claim blacked_out(page, start, hidden) == blacked_out(other, start, hidden)
+  claim pages.width(page) == pages.width(other)
+
+  if page.size > 0 {
+    hidden_text_leaves_no_trace(page[..page.size - 1], other[..page.size - 1], start, hidden)
+  }
+}
+
 // Returns none if a span begins or ends inside a character, so that what's left isn't text.
 pub fn apply(bodies: [Text], hidden: [Span]) -> List<Text>? {
   claim if result is some(shown) {
@@ -33,15 +61,25 @@ pub fn apply(bodies: [Text], hidden: [Span]) -> List<Text>? {
   is_hidden = spans.coverage(hidden, starts[bodies.size])
   var shown = List<Text>()
   for at, body in bodies {
-    shown.push(try black_out(body, starts[at], is_hidden).into_text())
+    invariant shown.size == at and every done in 0..at {
+      shown[done] == blacked_out(bodies[done], pages.start_of(bodies, done), hidden)
+    }
+
+    shown.push(try black_out(body, starts[at], is_hidden, proof_only(hidden)).into_text())
   }
 
   shown
 }
 
-fn black_out(page: [u8], start: Int, is_hidden: [Bool]) -> List<u8> {
+fn black_out(page: [u8], start: Int, is_hidden: [Bool], hidden: ProofOnly<List<Span>>) -> List<u8> {
+  proved require every at, is_covered in is_hidden { is_covered == spans.covers(hidden, at) }
+  claim result == blacked_out(page, start, hidden)
+
   var shown = List<u8>(), place = start
-  for byte in page {
+  for at, byte in page {
+    invariant place == start + pages.width(page[..at])
+    invariant shown == blacked_out(page[..at], start, hidden)
+
     if byte == '\n' or not is_hidden[place] {
       shown.push(byte)
     } else if byte is not 0x80..=0xbf {

@@ -67,6 +67,13 @@ pub spec fn are_redacted(ledger: Ledger, list: PassageList) -> Bool {
   }
 }
 
+pub proof fn stay_redacted(was: Ledger, list: PassageList) {
+  require are_redacted(was, list)
+  claim every now: Ledger {
+    if now.redactions.follows(was.redactions) { are_redacted(now, list) }
+  }
+}
+
 // No page number, volume or mark has changed, and no redaction has been lifted.
 pub spec fn only_redacts(was: Ledger, now: Ledger) -> Bool {
   identical(now.volumes, was.volumes) and identical(now.marks, was.marks) and now.follows(was)
@@ -92,6 +99,8 @@ fn hide(
     sightings = occurrences.map((at, places) => sighting(sought[at], places, starts))
     covered = occurrences.values().flat_map(places => places)
     added = spans.without(covered, redactions.hidden_in(entry.digest))
+
+    // allow(slow-guard): it checks each sighting once, as recording them does.
     redactions.hide(entry.digest, sightings, added)
     found.extend(sightings.map(seen => seen.passage))
   }

@@ -294,6 +294,7 @@ pub spec fn Ledger.is_rewording_of(self, was: Ledger) -> Bool {
   @prefix == was.prefix
     and @withholds_all_of(was)
     and was.withholds_all_of(self)
+    and @redactions.follows(was.redactions)
     and identical(@redactions.hidden, was.redactions.hidden)
     and @volumes.size == was.volumes.size
     and every at, volume in @volumes {

@@ -232,6 +232,7 @@ fn redact(matter: Matter, file: Path, options: RedactOptions) {
   })
 
   if options.preview { return outcome.print_preview() }
+  proof hiding.stay_redacted(outcome.ledger, list)
   outcome.send_corrections(matter, "redaction")
   io.write_stdout("No released volume shows the redacted text.\n")
 }

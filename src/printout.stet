@@ -69,13 +69,16 @@ spec fn is_page_of(body: Str, source: Str, at: Int, hidden: [Span]) -> Bool {
     and body == blackout.blacked_out(page, pages.start_of(pages.split(source), at), hidden)
 }
 
-// This is why a count tells whether a released volume needs correcting. Unless the count has grown,
-// the text that went out still shows only a notice for every document that's withheld now.
+// This is why two counts tell whether a released volume needs correcting. Unless one has changed,
+// the text that went out still shows only a notice for every document that's withheld now, and
+// hides all that's hidden now.
 pub proof fn same_count_means_same_printout(text: [u8], was: Ledger, now: Ledger, volume: Volume) {
   require is_printout(text, was, volume), now.prefix == was.prefix, now.withholds_all_of(was)
   require now.marked_in(volume) == was.marked_in(volume)
+  require now.redactions.follows(was.redactions), now.spans_in(volume) == was.spans_in(volume)
   claim is_printout(text, now, volume)
 
+  same_counts_mean_same_spans(was, now, volume)
   parts = text.parts(form_feed)
   prove every at in 0..parts.size - 1 {
     is_sheet(parts[at], now, volume, volume.first_page() + at)
@@ -92,6 +95,13 @@ pub proof fn rewording_changes_no_volume(text: [u8], was: Ledger, now: Ledger, a
 
   earlier = was.volumes[at]
   volume = now.volumes[at]
+  prove now.spans_in(earlier) == was.spans_in(earlier)
+  prove every place in 0..earlier.documents.size {
+    now.hidden_in(volume.documents[place].entry) == was.hidden_in(earlier.documents[place].entry)
+  }
+
+  prove now.spans_in(volume) == was.spans_in(earlier)
+  prove now.marked_in(volume) == was.marked_in(earlier)
   same_count_means_same_printout(text, was, now, earlier)
   parts = text.parts(form_feed)
   prove every place in 0..parts.size - 1 {

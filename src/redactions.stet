@@ -61,26 +61,48 @@ pub fn Redactions.hidden_in(self, digest: Str) -> [Span] { @hidden.get(digest) e
 
 // Returns each passage's place in the list. Giving one again only changes its reason.
 pub fn Redactions.add(edit self, given: [Redaction]) -> List<Size> {
-  claim identical(@hidden, old @hidden)
-  claim result.size == given.size and every at, place in result {
-    place < @passages.size and @passages[place].needles == given[at].needles
-  }
+  claim identical(@hidden, old @hidden) and are_places(result, given, @passages)
+
+  places = @add_new(given)
+  reasons = Map.of(given, passage => (passage.key(), passage.reason))
+  @passages = @passages.map(passage => Redaction {
+    ..passage,
+    reason: reasons.get(passage.key()) else passage.reason,
+  })
+
+  places
+}
+
+fn Redactions.add_new(edit self, given: [Redaction]) -> List<Size> {
+  claim identical(@hidden, old @hidden) and are_places(result, given, @passages)
 
   var known = Map<List<Text>, Size>(), places = List<Size>()
-  for at, passage in @passages { known[passage.needles] = at }
-  for passage in given {
+  for at, passage in @passages {
+    invariant is_index(known, @passages)
+
+    known[passage.needles] = at
+  }
+
+  for at, passage in given {
+    invariant is_index(known, @passages) and are_places(places, given[..at], @passages)
+
     place = known.get(passage.needles) else @passages.size
     if place == @passages.size { @passages.push(passage) }
     known[passage.needles] = place
     places.push(place)
   }
 
-  reasons = Map.of(given, passage => (passage.key(), passage.reason))
-  for edit passage in @passages {
-    if reasons.get(passage.key()) is some(latest) { passage.reason = latest }
-  }
-
   places
+}
+
+pub spec fn are_places(places: [Size], given: [Redaction], passages: [Redaction]) -> Bool {
+  places.size == given.size and every at, place in places {
+    place < passages.size and passages[place].needles == given[at].needles
+  }
+}
+
+spec fn is_index(known: Map<List<Text>, Size>, passages: [Redaction]) -> Bool {
+  every needles, place in known { place < passages.size and passages[place].needles == needles }
 }
 
 // Records the passages that were found in a text, and the spans that they newly hide.

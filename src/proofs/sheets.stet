@@ -33,6 +33,28 @@ proof fn heading_has_no_form_feed(ledger: Ledger, first: Int, last: Int, parent:
   claim not heading_text(ledger, first, last, parent).has(form_feed)
 }
 
+proof fn same_counts_mean_same_spans(was: Ledger, now: Ledger, volume: Volume) {
+  require now.withholds_all_of(was), now.redactions.follows(was.redactions)
+  require now.marked_in(volume) == was.marked_in(volume),
+    now.spans_in(volume) == was.spans_in(volume)
+  claim every document in volume.documents {
+    now.marks.has(document.entry.fingerprint) == was.marks.has(document.entry.fingerprint)
+      and now.hidden_in(document.entry) == was.hidden_in(document.entry)
+  }
+
+  prove every document in volume.documents {
+    now.marks.has(document.entry.fingerprint) == was.marks.has(document.entry.fingerprint)
+  }
+
+  prove every document in volume.documents {
+    was.hidden_in(document.entry).is_prefix_of(now.hidden_in(document.entry))
+  }
+
+  prove every document in volume.documents {
+    was.hidden_in(document.entry).size == now.hidden_in(document.entry).size
+  }
+}
+
 proof fn same_marks_mean_same_sheet(
   text: [u8],
   was: Ledger,
@@ -43,6 +65,7 @@ proof fn same_marks_mean_same_sheet(
   require is_sheet(text, was, volume, page), now.prefix == was.prefix
   require every document in volume.documents {
     now.marks.has(document.entry.fingerprint) == was.marks.has(document.entry.fingerprint)
+      and now.hidden_in(document.entry) == was.hidden_in(document.entry)
   }
 
   claim is_sheet(text, now, volume, page)
