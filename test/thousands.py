@@ -1,10 +1,11 @@
 #!/usr/bin/env python3
-# Hands thousands of documents to the demo portal with the built program, retracts one, and checks
-# the rules against what the portal holds.
+# Hands thousands of documents to the demo portal with the built program, retracts one, redacts a
+# hundred words, and checks the rules against what the portal holds.
 import csv
 import os
 import pathlib
 import random
+import re
 import subprocess
 import sys
 import time
@@ -86,3 +87,13 @@ numbers = check_portal(texts, parents, withheld)
 duplicate = next(name for name in reversed(list(texts)[49::50]) if texts[name] not in withheld)
 handover("retract", "matter", duplicate, "--reason", "trade secret")
 assert check_portal(texts, parents, withheld | {texts[duplicate]}) == numbers
+
+names = [f"word{number}" for number in range(99)] + ["café"]
+pathlib.Path("names.csv").write_bytes(("text,reason\n" + ",name\n".join(names + [""])).encode())
+pattern = re.compile(rf"\b({'|'.join(names)})\b")
+expected = [
+    pattern.sub(lambda found: "#" * len(found[0]), contents.decode())
+    for _, contents in portal.released.values()
+]
+handover("redact", "matter", "names.csv")
+assert [contents.decode() for _, contents in portal.released.values()] == expected
