@@ -1,7 +1,8 @@
 # Handover
 A command that numbers a lawsuit's documents and delivers them to the other side's portal in
 volumes. It keeps each email with its attachments, puts a placeholder sheet in place of whatever is
-withheld, and can later retract a document and its duplicates without renumbering anything.
+withheld, and can later redact passages, or retract a document and its duplicates, without
+renumbering anything.
 
 ## Try it
 `stet build` writes the program to tmp/main. Then, with the stand-in portal in demo/:
@@ -15,6 +16,8 @@ tmp/main pack tmp/acme demo/batch --limit 10M   # number a batch, and pack it in
 tmp/main show tmp/acme ACME-VOL001              # read a volume before it goes
 tmp/main deliver tmp/acme                       # upload, verify and release
 tmp/main retract tmp/acme PRICES-1 --reason "trade secret"   # by id, or by any page number
+tmp/main redact tmp/acme demo/passages.csv --preview         # see what would be hidden
+tmp/main redact tmp/acme demo/passages.csv
 tmp/main status tmp/acme
 tmp/main index tmp/acme > tmp/index.csv
 tmp/main log tmp/acme > tmp/withholding-log.csv
@@ -23,9 +26,9 @@ kill $!
 ```
 
 A command exits with 0 when it's done, 1 if it failed, and 2 for a wrong command line. After a
-failure or a crash, run it again. `retract` saves its marks first, but only succeeds once the portal
+failure or a crash, run it again. `retract` and `redact` save first, but only succeed once the portal
 has answered, even before any delivery. The matter's folder has the only record of the numbers, and
-a copy of every text, even the withheld ones, so back it up and keep it private.
+a copy of every text, even what's withheld or redacted, so back it up and keep it private.
 
 ## A batch
 A batch is a folder of UTF-8 text files, with a review.csv like [the demo's](demo/batch/review.csv).
@@ -41,17 +44,37 @@ A batch is a folder of UTF-8 text files, with a review.csv like [the demo's](dem
 
 Withholding a document also withholds its duplicates. If some other document quotes all of it, or
 all of a withheld email's body, `pack` and `retract` name that document and change nothing. Add
-`--quotes withhold` to withhold those too, or `--quotes keep` to produce the ones that share only an
-email's body. A document that has a whole withheld text can't be kept. Each one that's kept is
-named, as in `Kept reply at P-00000004: quotes advice`, and `retract` then ends with "Only the kept
-quotations remain."
+`--quotes withhold` to withhold those too, `--quotes redact` to hide what they quote, or
+`--quotes keep` to produce the ones that share only an email's body. A document that has a whole
+withheld text can't be kept. Each one that's kept is named, as in
+`Kept reply at P-00000004: quotes advice`, and `retract` then ends with "Only the kept quotations
+remain." A quotation that's wholly hidden doesn't count, but one that's partly hidden does.
 
 A text with one of this program's sheet headings, under any prefix, is also read without its heading
 and stamp lines. So a stamped copy quotes its original, and the other way round.
 
+## Redactions
+To hide passages and hand over the rest, list them in the batch's redactions.csv, with the columns
+`text` and `reason`. `redact MATTER FILE` takes [such a list](demo/passages.csv) later, and corrects
+the volumes that may be out. A blank reason, a text with no letter or digit, or a new passage that's
+in no document is refused by its row, and nothing changes.
+
+A passage is hidden wherever it occurs in the matter, in later batches too. It's found as quotations
+are, whatever its case, spacing and punctuation, and as whole words if it has fewer than 16 letters
+and digits. From its first letter or digit to its last, each character becomes `#`. Rows, pages and
+numbers stay as they were.
+
+The command prints `Redacted reply at P-00000004: personal data; privileged`. The index calls the
+document `redacted`, and the log has a row for each reason, with the pages that it spans. A volume
+that may be out is REDACTION NOT SENT until `deliver`, `redact` or `retract` has corrected it.
+
+None of this can be undone, so `pack`, `retract` and `redact` take `--preview`. It refuses or
+reports as the command would, changes nothing and needs no portal.
+
 ## Corrections
 To correct a reason or a description, change its row and pack the batch again. `retract --reason`
-also replaces a reason, and the latest one given wins. An empty description leaves the old one.
+also replaces a reason, and the latest one given wins. An empty description leaves the old one. To
+correct a passage's reason, give the passage again.
 
 The command prints `Corrected advice at P-00000003`, and the index and the log show the new words,
 with the same `marked_on`. No volume has to be sent again. Duplicates with no reason of their own
@@ -62,13 +85,19 @@ follow, but a document that was withheld for quoting keeps its reason until you 
   excerpt other than an email's whole body, a paraphrase, a text that's split between documents, and
   a quotation of symbols or emoji alone.
 - A very short withheld text stops every document that has it, even if it's only "OK".
-- A decision to withhold can't be reversed, even before delivery.
+- A decision to withhold or to redact can't be reversed, even before delivery or by `discard`.
+- A redaction shows how long its passage is. It isn't applied to ids, descriptions or reasons, so
+  keep the passage out of those.
+- A `pack` that's killed between saving and printing doesn't name the quotations that it kept, and
+  nor does packing again. To see them, `retract` their source again with `--quotes keep --preview`.
+- Don't use a version of this program from before redactions on a matter that has some. It would
+  drop them, and show their text.
 - An email and its attachments that are over the limit are refused, with the size that they need.
 - An upload that's never released stays hidden on the portal, even after a retraction, until that
   volume is next released.
 - If the portal and the ledger disagree, the only way to recover is to restore the latest of each. A
-  backup that has lost a mark isn't noticed unless the portal has had a release since it was made,
-  and one that has lost only a correction isn't noticed at all.
+  backup that has lost a mark or a redaction isn't noticed unless the portal has had a release since
+  it was made, and one that has lost only a correction isn't noticed at all.
 - Released volumes aren't searched again by themselves. To check them for a withheld text, as after
   an upgrade of this program, `retract` that document again with the reason that it has.
 
@@ -97,24 +126,34 @@ bearer token, so PORTAL_URL has to be https unless it's on the same computer.
 - **Families.** In every volume of the ledger, each attachment's email is in that volume too.
 - **A volume's text** is one sheet for each of its numbers, in order, and nothing else. A sheet has
   a heading of page numbers, a body and its number. The body is a notice if the document or a
-  duplicate is withheld, and otherwise it's that page of the document's own text. Where pages break
-  is only tested.
+  duplicate is withheld, and otherwise it's that page of the document's own text, with `#` for just
+  the characters that the ledger hides. Where pages break is only tested.
 - **Releasing.** What's uploaded is such a text, and each document that it produces has been
-  searched for every marked text that has a letter or a digit, with nothing found. That the search
-  finds every quotation is only tested. A release names that upload's hash and the volume's own page
-  range. It's only asked for after the portal has returned exactly those bytes, and the saved ledger
-  has been read again and has the same marks. No other code uses the network. The form of the HTTP
+  searched for every marked text that has a letter or a digit, and for every redacted passage, with
+  nothing found showing. That the search finds every occurrence, and knows which are wholly hidden,
+  is only tested. A release names that upload's hash and the volume's own page range. It's only
+  asked for after the portal has returned exactly those bytes, and the saved ledger has been read
+  again and has the same marks and redactions. No other code uses the network. The form of the HTTP
   calls is only tested.
 - **Retracting.** `retract` only succeeds after it has read a saved ledger that withholds each named
   document and its duplicates, and in which each offered volume's latest revision is confirmed and
   withholds as many documents as are marked now. Since marks are never dropped, that revision shows
   only notices for them. Finding a document by its page number is only tested.
+- **Redacting.** `redact` only succeeds after it has read a saved ledger that has each listed
+  passage, and in which each offered volume's latest revision is confirmed and hides as much as that
+  ledger does. No command saves a ledger that drops a passage or shows what was hidden. Recording a
+  redaction changes no page number, no volume's documents and nothing that's withheld. A page keeps
+  its number of rows and characters, never grows as more is hidden, and shows nothing of which
+  characters were hidden. Reading the list, and that what's hidden is just the passages'
+  occurrences, are only tested.
+- **Previews.** A command with `--preview` changes no file and doesn't use the network, and so isn't
+  a success in the sense of this list. That it says what the command would is only tested.
 - **Correcting.** Replacing a description or a withheld document's reason in the ledger changes no
   page number, no volume's text and nothing that's withheld, and makes no volume due. That the
   commands pass on the latest words, and change nothing else along with them, is only tested.
-- **Success.** `deliver` and `retract` only succeed after the portal has said that it has the latest
-  revision of each offered volume, and no release of the next one. The exception is a volume for
-  which another reading of the ledger shows a newer offer, as when a delivery is running.
+- **Success.** `deliver`, `retract` and `redact` only succeed after the portal has said that it has
+  the latest revision of each offered volume, and no release of the next one. The exception is a
+  volume for which another reading of the ledger shows a newer offer, as when a delivery is running.
 
 The proofs are about one run at a time. They take it that the ledger's file holds what was last
 saved, that locks keep other runs out, that different texts have different hashes, and that the
@@ -123,17 +162,20 @@ portal behaves as described above. They don't show that a command ever succeeds,
 **Checked on every run:** that a saved ledger has no gap in its numbers, no split family and a mark
 for each placeholder, that a stored text matches its hash, that a volume fits the room that was
 measured for it, that the portal's copy is identical, that the portal's releases are ones that the
-ledger made, and that nothing more was withheld between building a volume and releasing it. The
-proofs show that a volume can't go out without the checks on its texts, room, copy and marks.
+ledger made, that no redacted passage shows in a volume, and that nothing more was withheld or
+redacted between building it and releasing it. The proofs show that a volume can't go out without
+the checks on its texts, room, copy, marks and passages.
 
 **Only tested,** besides the jobs named above: telling which documents are duplicates, finding an
 email's body, reading past headings and stamps, what `--quotes` does and names, the index and the
 log, noticing an old backup or the wrong portal before a release, and all that concerns crashes,
 power cuts, lost output, lost or late calls, and commands that run at the same time. Two tests draw
-histories of `pack`, `retract`, `discard` and `deliver`, with releases that are refused or whose
-replies are lost, and compare each exit code, each Kept line and all that the portal shows with a
-plain model, src/model.tests. Another compares drawn corrections with src/logbook.tests.
+histories of `pack`, `retract`, `redact`, `discard` and `deliver`, with releases that are refused or
+whose replies are lost, and compare each exit code, each Kept line and all that the portal shows
+with a plain model, src/model.tests. Others compare drawn corrections with src/logbook.tests, and
+drawn redactions with src/marker.tests.
 
 test/thousands.py hands over 5,000 documents with the built program. With 50,000 (over 200 MB) in
-volumes of 5 MB, packing took 12 s, delivering 10 s and a retraction 3 s, each in under 400 MB of
-memory.
+volumes of 5 MB, packing took 21 s, delivering 15 s and a retraction 6 s, each in under 400 MB of
+memory. Redacting 10,000 passages and sending every volume again took 42 s and 430 MB. Packing 5,000
+replies with `--quotes redact` took 41 s and 700 MB.

@@ -1,0 +1,2 @@
+text,reason
+bob@acme.example,personal data
