@@ -77,6 +77,7 @@ fn black_out(page: [u8], start: Int, is_hidden: [Bool], hidden: ProofOnly<List<S
 
   var shown = List<u8>(), place = start
   for at, byte in page {
+    // Each step is one of `blacked_out`'s, on the bytes so far.
     invariant place == start + pages.width(page[..at])
     invariant shown == blacked_out(page[..at], start, hidden)
 

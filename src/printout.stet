@@ -96,10 +96,6 @@ pub proof fn rewording_changes_no_volume(text: [u8], was: Ledger, now: Ledger, a
   earlier = was.volumes[at]
   volume = now.volumes[at]
   prove now.spans_in(earlier) == was.spans_in(earlier)
-  prove every place in 0..earlier.documents.size {
-    now.hidden_in(volume.documents[place].entry) == was.hidden_in(earlier.documents[place].entry)
-  }
-
   prove now.spans_in(volume) == was.spans_in(earlier)
   prove now.marked_in(volume) == was.marked_in(earlier)
   same_count_means_same_printout(text, was, now, earlier)

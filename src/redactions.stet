@@ -77,11 +77,7 @@ fn Redactions.add_new(edit self, given: [Redaction]) -> List<Size> {
   claim identical(@hidden, old @hidden) and are_places(result, given, @passages)
 
   var known = Map<List<Text>, Size>(), places = List<Size>()
-  for at, passage in @passages {
-    invariant is_index(known, @passages)
-
-    known[passage.needles] = at
-  }
+  for at, passage in @passages { known[passage.needles] = at }
 
   for at, passage in given {
     invariant is_index(known, @passages) and are_places(places, given[..at], @passages)
