@@ -78,7 +78,7 @@
 - `--quotes redact` hides a whole email where it's quoted with its headers. If withheld documents
   share a text or a body, the passage takes the first one's reason. That reason only changes when
   the passage is given again.
-- A redacted document is Corrected if its rows in the log change and nothing more of it is hidden, as
-  when a new passage with another reason is inside a hidden one.
+- A redacted document is Corrected if its rows in the log change and nothing more of it is hidden,
+  as when a new passage with another reason is inside a hidden one.
 - A redaction stands even if the portal is down, and `redact` fails if a backup without it is put
   back while it runs.

@@ -88,6 +88,8 @@ follow, but a document that was withheld for quoting keeps its reason until you 
 - A decision to withhold or to redact can't be reversed, even before delivery or by `discard`.
 - A redaction shows how long its passage is. It isn't applied to ids, descriptions or reasons, so
   keep the passage out of those.
+- Searches go by the original text. So a copy that comes back with `#` in it doesn't quote its
+  original, and words that only meet once a passage between them is hidden aren't a passage.
 - A `pack` that's killed between saving and printing doesn't name the quotations that it kept, and
   nor does packing again. To see them, `retract` their source again with `--quotes keep --preview`.
 - Don't use a version of this program from before redactions on a matter that has some. It would
@@ -146,8 +148,8 @@ bearer token, so PORTAL_URL has to be https unless it's on the same computer.
   its number of rows and characters, never grows as more is hidden, and shows nothing of which
   characters were hidden. Reading the list, and that what's hidden is just the passages'
   occurrences, are only tested.
-- **Previews.** A command with `--preview` changes no file and doesn't use the network, and so isn't
-  a success in the sense of this list. That it says what the command would is only tested.
+- **Previews.** A command with `--preview` changes no file and doesn't use the network. What this
+  list says of succeeding is for the real command. That the two say the same is only tested.
 - **Correcting.** Replacing a description or a withheld document's reason in the ledger changes no
   page number, no volume's text and nothing that's withheld, and makes no volume due. That the
   commands pass on the latest words, and change nothing else along with them, is only tested.
