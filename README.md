@@ -26,9 +26,10 @@ kill $!
 ```
 
 A command exits with 0 when it's done, 1 if it failed, and 2 for a wrong command line. After a
-failure or a crash, run it again. `retract` and `redact` save first, but only succeed once the portal
-has answered, even before any delivery. The matter's folder has the only record of the numbers, and
-a copy of every text, even what's withheld or redacted, so back it up and keep it private.
+failure or a crash, run it again. `retract` and `redact` save first, but only succeed once the
+portal has answered, even before any delivery. The matter's folder has the only record of the
+numbers, and a copy of every text, even what's withheld or redacted, so back it up and keep it
+private.
 
 ## A batch
 A batch is a folder of UTF-8 text files, with a review.csv like [the demo's](demo/batch/review.csv).

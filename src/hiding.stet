@@ -27,21 +27,19 @@ pub fn redact_listed(
   claim only_redacts(old ledger, ledger)
   claim if succeeds { are_redacted(ledger, list) }
 
-  today = time.date(Clock.now())
+  date = time.date(Clock.now())
+  given = list.rows.map(row => Redaction { needles: row.needles, reason: row.reason, date })
   known = ledger.redactions.passages.size
   var redactions = copy ledger.redactions
-  listed = redactions.add(list.rows.map(row => Redaction {
-    needles: row.needles,
-    reason: row.reason,
-    date: today,
-  }))
-
+  listed = redactions.add(given)
   all = List.filled_by(redactions.passages.size, at => Size(at))
   sought = Set.of(listed.filter(at => at >= known or sweep is :all_listed)).keys()
   var found = hide(matter, edit redactions, sought, ledger.entries())
   found.add_all(hide(matter, edit redactions, all, incoming))
+
+  old_keys = Set.of(ledger.redactions.passages.map(passage => passage.key()))
   for at, row in list.rows {
-    if listed[at] >= known and not found.has(listed[at]) {
+    if not old_keys.has(given[at].key()) and not found.has(listed[at]) {
       fail passage_list.problem(list.file, row.number, "the passage is in no document")
     }
   }

@@ -1159,6 +1159,10 @@ test "a passage is the same one even if a row would cut its word" {
   with_matter(() => {
     write_minutes("Ann,old\n{"-".repeat(78)}Ann,new")
     expect output(pack_minutes).lines()[0] == "Redacted minutes at ACME-00000001: new"
+
+    // It isn't new, so it needn't be in a document.
+    write_passages("more.csv", "{"-".repeat(79)}Ann,newer")
+    for command in ["discard m", "redact m more.csv"] { _ = output(command) }
   })
 }
 
@@ -1356,29 +1360,31 @@ fn expected_log(original: Original, given: [(Text, Wording)]) -> List<Text> {
   })
 }
 
-test "whatever is redacted, the pages, the report and the log are a plain model's" (
-  scraps: Scraps,
-  excerpts: Excerpts,
-) {
-  set_time_limit(120s)
+fn check_redactions(scraps: [Scrap], excerpts: [Excerpt]) {
   text = scraps.map(scrap => scrap.text).join("")
   with_matter(() => {
     write_batch("memo", "produce,", text)
     for command in ["pack m memo --limit 1M", "deliver m"] { _ = output(command) }
     original = Original { text, printed: shown_pages() }
-    var given = Map<Text, (Text, Wording)>(), revision = 1
+    var given = List<(Text, Wording)>(), revision = 1
     for excerpt in excerpts {
-      (pages, log) = (shown_pages(), expected_log(original, given.values()))
+      (pages, log) = (shown_pages(), expected_log(original, given))
       passage = excerpt.of(scraps)
       write_passages("more.csv", "\"{passage}\",{excerpt.reason.name}")
       outcome = run_command("redact m more.csv")
-      is_found = not original.occurrences(passage).is_empty()
-      expect outcome.exit_code == if is_found { 0 } else { 1 }
-      if is_found { given[marker.key_of(passage)] = (passage, excerpt.reason) }
+      var is_accepted = not original.occurrences(passage).is_empty()
+      for edit earlier in given {
+        if marker.key_of(earlier.0) != marker.key_of(passage) { continue }
+        earlier.1 = excerpt.reason
+        is_accepted = true
+      }
 
-      expect shown_pages() == original.marked(given.values().map(row => row.0))
+      expect outcome.exit_code == if is_accepted { 0 } else { 1 }
+      if is_accepted { given.push((passage, excerpt.reason)) }
+
+      expect shown_pages() == original.marked(given.map(row => row.0))
       new_log = csv.rows(output("log m"), ',')[1..].map(row => "{row[0]} {row[1]} {row[8]}")
-      expect new_log == expected_log(original, given.values())
+      expect new_log == expected_log(original, given)
       hides_more = shown_pages() != pages
       expect outcome.stdout.starts_with("Redacted") == hides_more
       expect outcome.stdout.starts_with("Corrected") == (new_log != log and not hides_more)
@@ -1387,6 +1393,19 @@ test "whatever is redacted, the pages, the report and the log are a plain model'
       expect published() == output("show m ACME-VOL001")
     }
   })
+}
+
+test "whatever is redacted, the pages, the report and the log are a plain model's" (
+  scraps: Scraps,
+  excerpts: Excerpts,
+) {
+  set_time_limit(120s)
+  check_redactions(scraps, excerpts)
+}
+
+test "a passage is found where rows cut it and the document in the same place" {
+  excerpt = Excerpt { start: 3, size: 2, reason: :first }
+  check_redactions([:letter, :filler, :accented, :word, :filler, :long_word], [excerpt])
 }
 
 // ## Hidden quotations

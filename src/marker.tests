@@ -43,13 +43,26 @@ fn starts_with(text: [Letter], wanted: [Letter]) -> Bool {
   not is_short or text.size == wanted.size or text[wanted.size].starts_word
 }
 
+// A sheet cuts a run with no space after each 80 characters.
+fn cut_into_rows(text: Str) -> Text {
+  var rows = "", run = 0
+  for char in text.chars {
+    run = if char == ' ' or is_break(char) { 0 } else { run + 1 }
+    rows.push_char(char)
+    if run > 0 and run % 80 == 0 { rows.push('\n') }
+  }
+
+  rows
+}
+
 // A document as it's written, and as its pages show it.
 pub data Original { text: Text, printed: Text }
 
 // Returns the places of each occurrence's letters.
 pub fn Original.occurrences(self, passage: Str) -> List<List<Int>> {
   var found = List<List<Int>>()
-  for wanted in [letters_of(passage, false), letters_of(passage, true)] {
+  cut = cut_into_rows(passage)
+  for wanted in [letters_of(passage, false), letters_of(passage, true), letters_of(cut, false)] {
     for text in [letters_of(@text, false), letters_of(@text, true), letters_of(@printed, false)] {
       for at in 0..text.size {
         if starts_with(text[at..], wanted) {

@@ -8,7 +8,7 @@ pub data Redaction { needles: List<Text>, reason: Text, date: time.Date }
 
 // The first needle says which passage this is. Any others depend on how it was laid out, so a
 // passage that's given in two ways may be recorded twice.
-fn Redaction.key(self) -> List<Text> { @needles.first_items(1) }
+pub fn Redaction.key(self) -> List<Text> { @needles.first_items(1) }
 
 // The first and last of a text's pages that have a passage. All three count from 0.
 pub data Sighting { passage: Size, first_page: Size, last_page: Size }
