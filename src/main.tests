@@ -1489,6 +1489,78 @@ test "--quotes redact hides a stamped copy, and a quotation that was kept before
   })
 }
 
+// ## Numbers
+
+fn write_payroll() {
+  rows = ["form", "payroll", "invoice"].map(id => "{id},{id},,produce,,\n")
+  write_file("one/review.csv", header + rows.join(""))
+  write_file(
+    "one/form",
+    "Asa Lee\nSSN: 123-45-6789\nPhone: (555) 867-5309\nAccount AB1234567, fee $1,250.00\n",
+  )
+  write_file("one/payroll", "Lee,123456789,5558675309\n")
+  write_file("one/invoice", "Paid as a bonus: 125000\nOrder 91234567890\nCall 2125550100\n")
+  write_passages(
+    "one/redactions.csv",
+    """
+      123-45-6789,personal data
+      5558675309,personal data
+      Asa,name
+      "1,250.00",price
+      AB-1234567,account
+      """,
+  )
+}
+
+test "a number is hidden however it's punctuated, and its spellings are one passage" {
+  with_matter(() => {
+    write_payroll()
+    expect output("pack m one --limit 1M").lines() == [
+      "Redacted form at ACME-00000001: account; name; personal data; price",
+      "Redacted payroll at ACME-00000002: personal data",
+      "ACME-VOL001  ACME-00000001 to ACME-00000003  3 documents, 0 withheld, 2 redacted  packed",
+    ]
+    expect bodies(output("show m ACME-VOL001")) == [
+      "### Lee\nSSN: ###########\nPhone: (#############\nAccount #########, fee $########",
+      "Lee,#########,##########",
+      "Paid as a bonus: 125000\nOrder 91234567890\nCall 2125550100",
+    ]
+    write_passages("more.csv", "212-555-0100,personal data")
+    expect output("redact m more.csv --preview")
+      == "Redacted invoice at ACME-00000003: personal data\nNothing was changed.\n"
+
+    _ = tasks.sleep(24h)
+    write_batch("letter", "produce,", "Ref 123.456.789 is on file.\n")
+    write_passages("letter/redactions.csv", "123456789,SSN")
+    expect output("pack m letter --limit 1M").lines() == [
+      "Corrected form at ACME-00000001",
+      "Corrected payroll at ACME-00000002",
+      "Redacted letter at ACME-00000004: SSN",
+      "ACME-VOL002  ACME-00000004 to ACME-00000004  1 document, 0 withheld, 1 redacted  packed",
+    ]
+    expect logged().last() == "letter: |SSN|2027-03-01|"
+  })
+}
+
+test "a withheld number is a quotation however it's punctuated" {
+  with_matter(() => {
+    write_file(
+      "one/review.csv",
+      "{header}note,note,,withhold,trade secret,\ncover,cover,,produce,,",
+    )
+    write_file("one/note", "Acct 12-34567\n")
+    write_file("one/cover", "Use acct 1234567 today.\n")
+    expect refusal("pack m one --limit 1M").contains("cover quotes note")
+    expect output("pack m one --limit 1M --quotes redact").lines() == [
+      "Withheld note at ACME-00000001: trade secret",
+      "Redacted cover at ACME-00000002: trade secret (quotes note)",
+      "ACME-VOL001  ACME-00000001 to ACME-00000002  2 documents, 1 withheld, 1 redacted  packed",
+    ]
+    expect bodies(output("show m ACME-VOL001"))
+      == ["[This document has been withheld.]", "Use ############ today."]
+  })
+}
+
 // ## Previews
 
 fn all_files() -> Map<Text, List<u8>> {
