@@ -1361,26 +1361,32 @@ fn expected_log(original: Original, given: [(Text, Wording)]) -> List<Text> {
 }
 
 fn check_redactions(scraps: [Scrap], excerpts: [Excerpt]) {
-  text = scraps.map(scrap => scrap.text).join("")
+  check_passages(
+    scraps.map(scrap => scrap.text).join(""),
+    excerpts.map(excerpt => (excerpt.of(scraps), excerpt.reason)),
+  )
+}
+
+// Releases the text, and then redacts each passage in turn.
+fn check_passages(text: Str, passages: [(Text, Wording)]) {
   with_matter(() => {
     write_batch("memo", "produce,", text)
     for command in ["pack m memo --limit 1M", "deliver m"] { _ = output(command) }
     original = Original { text, printed: shown_pages() }
     var given = List<(Text, Wording)>(), revision = 1
-    for excerpt in excerpts {
+    for (passage, reason) in passages {
       (pages, log) = (shown_pages(), expected_log(original, given))
-      passage = excerpt.of(scraps)
-      write_passages("more.csv", "\"{passage}\",{excerpt.reason.name}")
+      write_passages("more.csv", "\"{passage}\",{reason.name}")
       outcome = run_command("redact m more.csv")
       var is_accepted = not original.occurrences(passage).is_empty()
       for edit earlier in given {
         if marker.key_of(earlier.0) != marker.key_of(passage) { continue }
-        earlier.1 = excerpt.reason
+        earlier.1 = reason
         is_accepted = true
       }
 
       expect outcome.exit_code == if is_accepted { 0 } else { 1 }
-      if is_accepted { given.push((passage, excerpt.reason)) }
+      if is_accepted { given.push((passage, reason)) }
 
       expect shown_pages() == original.marked(given.map(row => row.0))
       new_log = csv.rows(output("log m"), ',')[1..].map(row => "{row[0]} {row[1]} {row[8]}")
@@ -1559,6 +1565,53 @@ test "a withheld number is a quotation however it's punctuated" {
     expect bodies(output("show m ACME-VOL001"))
       == ["[This document has been withheld.]", "Use ############ today."]
   })
+}
+
+// These are on both sides of the limits of 7 digits and of 16 letters and digits.
+table Reference | letters: Str {
+  six_digits    | "ab123456"
+  seven_digits  | "1234567"
+  eight_digits  | "91234567"
+  fifteen       | "ab1234567cdefgh"
+  sixteen       | "ab1234567cdefghi"
+}
+
+data Cut { after: u8, divider: Divider }
+data Spelling { reference: Reference, cuts: Cuts }
+type Cuts = List<Cut> where it.size <= 3
+
+table Divider | text: Str {
+  dash        | "-"
+  bracket     | ") "
+  quoted_line | "\r\n> "
+  page        | "\u{c}"
+}
+
+fn Spelling.text(self) -> Text {
+  letters = @reference.letters
+  var text = ""
+  for at, char in letters.char_list() {
+    text.push_char(char)
+    for cut in @cuts {
+      if Int(cut.after) % letters.size == at { text.add(cut.divider.text) }
+    }
+  }
+
+  text
+}
+
+type Spellings = List<Spelling> where 2 <= it.size <= 6
+type Listing = List<(Spelling, Wording)> where 2 <= it.size <= 4
+
+test "however numbers are spelled, the portal, the report and the log are a plain model's" (
+  written: Spellings,
+  listed: Listing,
+) {
+  set_time_limit(120s)
+  check_passages(
+    "{written.map(spelling => spelling.text()).join(", ")} end",
+    listed.map(((spelling, reason)) => (spelling.text(), reason)),
+  )
 }
 
 // ## Previews

@@ -24,23 +24,27 @@ fn letters_of(text: Str, skips_margins: Bool) -> List<Letter> {
   letters
 }
 
+// It matters where a short text's words are divided, unless it has seven digits or more.
+fn is_word_for_word(letters: [Letter]) -> Bool {
+  letters.size < 16 and letters.count(letter => letter.char is '0'..='9') < 7
+}
+
 // Texts with the same key are the same passage. It's empty if there's no letter or digit.
 pub fn key_of(passage: Str) -> Text {
   letters = letters_of(passage, skips_margins: false)
-  letters
-    .map(letter => "{if letter.starts_word and letters.size < 16 { " " } else { "" }}{letter.char}")
-    .join("")
+  gap = if is_word_for_word(letters) { " " } else { "" }
+  letters.map(letter => "{if letter.starts_word { gap } else { "" }}{letter.char}").join("")
 }
 
 fn starts_with(text: [Letter], wanted: [Letter]) -> Bool {
-  is_short = wanted.size < 16
   if wanted.is_empty() or text.size < wanted.size { return false }
   for at, letter in wanted {
     if text[at].char != letter.char { return false }
-    if is_short and text[at].starts_word != letter.starts_word { return false }
+    if text[at].starts_word != letter.starts_word and is_word_for_word(wanted) { return false }
   }
 
-  not is_short or text.size == wanted.size or text[wanted.size].starts_word
+  ends_word = text.size == wanted.size or text[wanted.size].starts_word
+  wanted.size >= 16 or (text[0].starts_word and ends_word)
 }
 
 // A sheet cuts a run with no space after each 80 characters.

@@ -1,5 +1,6 @@
 import unicode
 import ./ledger { Ledger, Prefix }
+import ./marker { Original }
 import ./packing { Bundle, Entry }
 import ./pages
 import ./samples
@@ -326,4 +327,47 @@ test "an occurrence is placed in a copy of its copies, however the copy came bac
   for printing in printings { copied = printing.of(copied) }
   found = covered(handling.of(copied), "Pay them")
   expect found.size == 1 and found[0].starts_with("pay") and found[0].ends_with("them")
+}
+
+// ## Numbers
+
+// These are mostly ones, so that drawn texts often have the same digits, divided another way.
+table Figure | text: Str {
+  one        | "1"
+  three      | "111"
+  four       | "1111"
+  other      | "2"
+  letter     | "A"
+}
+
+data Group { figure: Figure, gap: Gap }
+type Groups = List<Group> where 1 <= it.size <= 6
+
+fn written(groups: [Group]) -> Text {
+  groups.map(group => "{group.figure.text}{group.gap.text}").join("")
+}
+
+test "figures are found just where a plain model finds them, however either text is divided" (
+  parts: List<Groups>,
+  wanted: List<Groups>,
+  hidden_size: u8,
+) {
+  set_time_limit(120s)
+  text = parts.map(part => written(part)).join(" ")
+  original = Original { text, printed: pages.split(text).join("") }
+  passages = wanted.map(groups => written(groups))
+  finder = Finder(passages.filter_map(passage => passage_of(passage, passage, :whole_texts)))
+  hidden = [Span { start: 0, end: hidden_size }]
+  found = finder.occurrences(text, hidden)
+  for at, passage in passages {
+    expected = original.occurrences(passage)
+      .map(places => Span { start: places[0], end: places[places.size - 1] + 1 })
+      .filter(span => span.end > hidden_size)
+    expect (found.get(at) else []) == spans.merged(expected)
+  }
+
+  match finder.quoted_by(text, hidden) {
+    some(id) => expect found.keys().any(at => passages[at] == id)
+    none => expect found.is_empty()
+  }
 }
