@@ -1,8 +1,7 @@
 # Notes
 
 ## Open questions
-- **Should a description or a reason that has a redacted passage be refused?** For now they're
-  printed as they were given, in the index and the log, which aren't sent to the portal.
+None.
 
 ## Rules that must always hold
 1. Released page numbers run from 1 without gaps.
@@ -21,6 +20,10 @@
     grows.
 12. A redaction is never lifted, even by `discard`.
 13. A preview changes nothing in the matter or on the portal.
+14. Once `redact` succeeds, no released volume shows a listed number of seven or more digits as whole
+    words, however it's punctuated.
+15. A text that's in a document word for word is always found. A short one with fewer than seven
+    digits is found in no other way.
 
 ## Other rules
 - A page has 56 lines of 80 characters. A form feed starts a new one, and blank pages are kept.
@@ -33,8 +36,9 @@
 - If duplicates have different decisions, `withhold` wins, even in a later batch. A copy that's
   already released is then retracted by the next `deliver`.
 - Quotations are matched by their letters and digits, ignoring case, spacing and punctuation. A text
-  with fewer than 16 of them has to be there as whole words. In a script with no capitals, such as
-  Chinese or Arabic, each letter counts as a word.
+  with fewer than 16 of them has to be there as whole words, and as the same words unless it has
+  seven or more digits. Those may be of any script, and needn't be next to each other. In a script
+  with no capitals, such as Chinese or Arabic, each letter counts as a word.
 - An email's body is what follows a first paragraph with a From: line, and counts by itself if it
   has at least four words.
 - A quotation that was kept isn't asked about again, unless `retract` names its source again, or a
@@ -66,8 +70,8 @@
   Their dates are in UTC.
 - If its output can't be written, as after `| head`, a command finishes its work and exits with 1.
   If it kept a quotation, its report goes to standard error instead.
-- Two texts are the same passage if they have the same letters and digits, and if they're short,
-  the same words. Giving one again keeps its date.
+- Two texts are the same passage if they have the same letters and digits, and if they're short
+  and have fewer than seven digits, the same words. Giving one again keeps its date.
 - A list of passages needs its header, and other columns are ignored. Its rows are numbered as in a
   spreadsheet, where the header is row 1.
 - A passage that's only in withheld documents is accepted, and is hidden in later batches. No

@@ -61,9 +61,16 @@ the volumes that may be out. A blank reason, a text with no letter or digit, or 
 in no document is refused by its row, and nothing changes.
 
 A passage is hidden wherever it occurs in the matter, in later batches too. It's found as quotations
-are, whatever its case, spacing and punctuation, and as whole words if it has fewer than 16 letters
-and digits. From its first letter or digit to its last, each character becomes `#`. Rows, pages and
-numbers stay as they were.
+are, by its letters and digits, in any case:
+
+| A text with | Is found |
+|-|-|
+| 16 or more letters and digits | Whatever its spacing and punctuation, even inside other words |
+| Fewer, of which 7 or more are digits | As one or more whole words, however either is divided. So `123-45-6789` and `123456789` are one passage, which isn't found in `91234567890` |
+| Fewer, with at most 6 digits | Only word for word, with any spacing or punctuation between the words. **List each spelling** (see Limits) |
+
+From its first letter or digit to its last, each character becomes `#`. Rows, pages and numbers stay
+as they were.
 
 The command prints `Redacted reply at P-00000004: personal data; privileged`. The index calls the
 document `redacted`, and the log has a row for each reason, with the pages that it spans. A volume
@@ -85,10 +92,14 @@ follow, but a document that was withheld for quoting keeps its reason until you 
 - These aren't found, and are the reviewers' job: a copy with other stamps or footers inside it, an
   excerpt other than an email's whole body, a paraphrase, a text that's split between documents, and
   a quotation of symbols or emoji alone.
+- A text with fewer than 16 letters and digits, of which at most six are digits, is matched word for
+  word, since hiding can't be undone. `Asa` doesn't hide "as a", and nor does `1,250.00` hide
+  `125000` or `1250.00`. List each spelling that you want hidden.
 - A very short withheld text stops every document that has it, even if it's only "OK".
 - A decision to withhold or to redact can't be reversed, even before delivery or by `discard`.
-- A redaction shows how long its passage is. It isn't applied to ids, descriptions or reasons, so
-  keep the passage out of those.
+- A redaction shows how long its passage is. It isn't applied to ids, descriptions or reasons. One
+  that has the passage isn't refused, and the index and the log print it as given, so keep the
+  passage out of those.
 - Searches go by the original text. So a copy that comes back with `#` in it doesn't quote its
   original, and words that only meet once a passage between them is hidden aren't a passage.
 - A `pack` that's killed between saving and printing doesn't name the quotations that it kept, and

@@ -1567,6 +1567,18 @@ test "a withheld number is a quotation however it's punctuated" {
   })
 }
 
+test "a number that withheld documents spell in two ways is redacted for the first one's reason" {
+  with_matter(() => {
+    write_batch("first", "withhold,x", "Acct 12-34567")
+    write_batch("second", "withhold,y", "Acct 1234567")
+    for name in ["first", "second"] { _ = output("pack m {name} --limit 1M") }
+    write_batch("cover", "produce,", "Use acct 1234567 today.")
+    expect refusal("pack m cover --limit 1M").contains("cover quotes first")
+    expect output("pack m cover --limit 1M --quotes redact").lines()[0]
+      == "Redacted cover at ACME-00000003: x (quotes first)"
+  })
+}
+
 // These are on both sides of the limits of 7 digits and of 16 letters and digits.
 table Reference | letters: Str {
   six_digits    | "ab123456"

@@ -2,6 +2,7 @@
 // whatever its case, punctuation, line breaks and > marks.
 import ./automaton { Automaton, Match }
 import ./margins
+import ./numbers { Hit, NumberFinder }
 import ./readings { Reading, run_together }
 import ./spans { Span }
 
@@ -67,8 +68,9 @@ fn email_body(text: Str) -> Text? {
 
 pub type Finder {
   ids: List<Text>,
-  owners: List<Size>,  // which passage each needle is from
-  automaton: Automaton,
+  owners: List<Size>,    // which passage each needle is from
+  automaton: Automaton,  // for the needles that aren't numbers
+  numbers: NumberFinder,
   wanted: ProofOnly<List<Passage>>,
 }
 
@@ -88,16 +90,22 @@ pub spec fn Finder.finds_nothing_in(self, text: Str, hidden: [Span]) -> Bool {
 }
 
 pub fn Finder.new(wanted: [Passage]) -> Finder {
-  var owners = List<Size>(), needles = List<[u8]>()
+  var owners = List<Size>(), needles = List<Str>()
   for at, passage in wanted {
     for needle in passage.needles {
       owners.push(at)
-      needles.push(needle.bytes)
+      needles.push(needle)
     }
   }
 
-  ids = wanted.map(passage => passage.id)
-  Finder { ids, owners, automaton: Automaton(needles), wanted: proof_only(wanted) }
+  others = needles.map(needle => if numbers.is_number(needle) { "".bytes } else { needle.bytes })
+  Finder {
+    ids: wanted.map(passage => passage.id),
+    owners,
+    automaton: Automaton(others),
+    numbers: NumberFinder(needles),
+    wanted: proof_only(wanted),
+  }
 }
 
 // Returns the id of a document that this text quotes, with or without any headings and stamps. A
@@ -106,9 +114,10 @@ pub fn Finder.quoted_by(self, text: Str, hidden: [Span] = []) -> Text? {
   for version in versions_of(text) {
     for reading in readings.to_search(version) {
       for haystack in [reading.words, run_together(reading.words)] {
-        matches = showing(@automaton.longest_matches(haystack), reading, haystack, hidden)
-        first = matches.min_by(found => (found.start, -found.end)) else continue
-        return @ids[@owners[@automaton.needles_of(first)[0]]]
+        hits = @with_numbers(@automaton.longest_matches(haystack), haystack)
+        shown = showing(hits, reading, haystack, hidden)
+        first = shown.min_by(hit => (hit.span.start, -hit.span.end)) else continue
+        return @ids[@owners[first.needles[0]]]
       }
     }
   }
@@ -123,12 +132,10 @@ pub fn Finder.occurrences(self, text: Str, hidden: [Span] = []) -> Map<Size, Lis
   for version in versions_of(text) {
     for reading in readings.to_search(version) {
       for haystack in [reading.words, run_together(reading.words)] {
-        matches = @automaton.all_matches(haystack)
-        for at, located in reading.locate(haystack, matches.map(found => span_of(found)), hidden) {
+        hits = @with_numbers(@automaton.all_matches(haystack), haystack)
+        for at, located in reading.locate(haystack, hits.map(hit => hit.span), hidden) {
           place = located else continue
-          for needle in @automaton.needles_of(matches[at]) {
-            places.get_or_insert(@owners[needle], []).push(place)
-          }
+          for needle in hits[at].needles { places.get_or_insert(@owners[needle], []).push(place) }
         }
       }
     }
@@ -137,21 +144,25 @@ pub fn Finder.occurrences(self, text: Str, hidden: [Span] = []) -> Map<Size, Lis
   Map.of_pairs(places.map((passage, found) => (passage, spans.merged(found))))
 }
 
-fn showing(
-  take matches: List<Match>,
-  reading: Reading,
-  haystack: Str,
-  hidden: [Span],
-) -> List<Match> {
-  if hidden.is_empty() { return matches }
-  var left = List<Match>()
-  for at, place in reading.locate(haystack, matches.map(found => span_of(found)), hidden) {
-    if place is not none { left.push(matches[at]) }
+// Returns the automaton's matches in a haystack, and then the numbers in it.
+fn Finder.with_numbers(self, matches: [Match], haystack: Str) -> List<Hit> {
+  var hits = matches.map(found => Hit {
+    span: Span { start: found.start, end: found.end },
+    needles: @automaton.needles_of(found),
+  })
+
+  hits.append(@numbers.hits(haystack))
+  hits
+}
+
+fn showing(take hits: List<Hit>, reading: Reading, haystack: Str, hidden: [Span]) -> List<Hit> {
+  if hidden.is_empty() { return hits }
+  var left = List<Hit>()
+  for at, place in reading.locate(haystack, hits.map(hit => hit.span), hidden) {
+    if place is not none { left.push(hits[at]) }
   }
 
   left
 }
 
 fn versions_of(text: Str) -> List<Text> { ["{text}"] + margins.blanked_in(text) }
-
-fn span_of(found: Match) -> Span { Span { start: found.start, end: found.end } }

@@ -371,3 +371,25 @@ test "figures are found just where a plain model finds them, however either text
     none => expect found.is_empty()
   }
 }
+
+test "a short text needs seven digits to be found however it's divided" {
+  expect covered("(555) 867-5309, 5558675309", "555.867.5309") == ["555) 867-5309", "5558675309"]
+  expect covered("AB 1234567, ab1234567", "A-B123-4567") == ["AB 1234567", "ab1234567"]
+  expect not quotes("125000", "1,250.00") and not quotes("ab123456", "AB 123456")
+  expect not quotes("Paid as a bonus", "Asa")
+}
+
+test "a number isn't found inside a longer word, which doesn't keep a shorter one from being found" {
+  expect not quotes(each("91234567890", "x123-45-6789", "123-45-67890"), "123-45-6789")
+  wanted = ["91234567", "1234567"].filter_map(number => passage_of(number, number, :whole_texts))
+  expect Finder(wanted).quoted_by("89 123-4567") == "1234567"
+}
+
+test "a number is found in other scripts, across sheets and where a row cuts it" {
+  expect covered("电话１２３－４５６７。", "1234567") == ["１２３－４５６７"]
+  expect covered("é AB-١٢٣-٤٥٦٧", "A B ١٢٣٤٥٦٧") == ["AB-١٢٣-٤٥٦٧"]
+  expect covered("SSN 123456789²", "123-45-6789") == ["123456789"]
+  expect covered("{"x".repeat(80)}123456789", "123-45-6789") == ["123456789"]
+  copied = Printing { lawsuit: :short, is_attachment: false }.of("123-\u{c}4567")
+  expect quotes(copied, "1234567") and quotes("1234567", copied)
+}

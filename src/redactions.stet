@@ -1,14 +1,15 @@
 // The part of the ledger that says which passages are redacted, and what that hides of each text.
 import json { Json }
 import time
+import ./numbers
 import ./spans { Span }
 
 // `needles` are what's searched for.
 pub data Redaction { needles: List<Text>, reason: Text, date: time.Date }
 
-// The first needle says which passage this is. Any others depend on how it was laid out, so a
-// passage that's given in two ways may be recorded twice.
-pub fn Redaction.key(self) -> List<Text> { @needles.first_items(1) }
+// The first needle says which passage this is. Any others depend on how it was laid out, and a
+// number's on how it was divided, so a passage that's given in two ways may be recorded twice.
+pub fn Redaction.key(self) -> List<Text> { @needles.first_items(1).map(numbers.undivided) }
 
 // The first and last of a text's pages that have a passage. All three count from 0.
 pub data Sighting { passage: Size, first_page: Size, last_page: Size }

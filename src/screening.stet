@@ -5,6 +5,7 @@ import time
 import ./hiding
 import ./ledger { Ledger, Mark, Volume }
 import ./matter { Matter }
+import ./numbers
 import ./packing { Entry }
 import ./quotes { Finder, Passage, Scope }
 import ./texts
@@ -149,8 +150,9 @@ fn quoted_parts(matter: Matter, ledger: Ledger, found: [Quote], marks: [Mark]) -
 fn distinct(take passages: List<Passage>) -> List<Passage> {
   var seen = Set<List<Text>>(), firsts = List<Passage>()
   for passage in take passages {
-    if seen.has(passage.needles) { continue }
-    seen.add(passage.needles)
+    needles = passage.needles.map(numbers.undivided)
+    if seen.has(needles) { continue }
+    seen.add(needles)
     firsts.push(passage)
   }
 
