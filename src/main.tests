@@ -1626,6 +1626,84 @@ test "however numbers are spelled, the portal, the report and the log are a plai
   )
 }
 
+// ## Numbers that an earlier version saved
+
+// Puts redactions in the ledger, as the JSON that a version that went word for word saved.
+fn save_redactions(passages: Str, hidden: Str, sightings: Str) {
+  saved = read_file("m/ledger.json") else panic("init wrote it")
+  fields = `"passages":[` + passages + `],"hidden":{` + hidden + `},"sightings":{` + sightings + "}"
+  write_file("m/ledger.json", "{saved.cut_text(`"passages":`).0}{fields}}}")
+}
+
+// Yesterday, 123-45-6789 was redacted and the volume was released with two other spellings showing.
+fn with_missed_number(story: fn()) {
+  form = "SSN: 123-45-6789\u{c}Again: 123 456 789"
+  hidden = "\"{texts.digest(form)}\":" + `[{"start":5,"end":16}]`
+  with_matter(() => {
+    write_file("one/review.csv", "{header}form,form,,produce,,\npayroll,payroll,,produce,,")
+    write_file("one/form", form)
+    write_file("one/payroll", "Lee,123456789")
+    _ = output("pack m one --limit 1M")
+
+    // The passage comes after the delivery, which would refuse to show it.
+    save_redactions("", hidden, "")
+    _ = output("deliver m")
+    save_redactions(
+      `{"needles":[" 123 45 6789 "],"reason":"private","date":"2027-03-01"}`,
+      hidden,
+      "\"{texts.digest(form)}\":" + `[{"passage":0,"first_page":0,"last_page":0}]`,
+    )
+    expect output("status m").ends_with("1 redacted  released\n")
+    _ = tasks.sleep(24h)
+    story()
+  })
+}
+
+test "a saved number is hidden in later batches, and no volume is sent showing it" {
+  with_missed_number(() => {
+    write_batch("letter", "produce,", "Ref 123.456.789")
+    for command in ["pack m letter --limit 1M", "deliver m"] { _ = output(command) }
+    expect bodies(published()).last() == "Ref ###########"
+
+    released = copy Peers.released
+    expect refusal("retract m payroll --reason x").contains("form shows a passage")
+    expect Peers.released == released and Peers.uploads.is_empty()
+  })
+}
+
+test "redact with the old list hides what was missed, and the log has all of its pages" {
+  with_missed_number(() => {
+    write_passages("old.csv", "123-45-6789,private")
+    expect output("redact m old.csv").lines()[..2]
+      == ["Redacted form at ACME-00000001: private", "Redacted payroll at ACME-00000003: private"]
+    expect bodies(published()) == ["SSN: ###########", "Again: ###########", "Lee,#########"]
+    expect output("log m").lines()[1..] == [
+      "ACME-00000001,ACME-00000002,2,ACME-VOL001,form,,redacted,,private,2027-03-01,",
+      "ACME-00000003,ACME-00000003,1,ACME-VOL001,payroll,,redacted,,private,2027-03-01,",
+    ]
+    expect output("redact m old.csv").starts_with("Nothing is new.")
+  })
+}
+
+test "another spelling of a saved number hides what was missed, and keeps its date" {
+  command = each("redact m one/redactions.csv", "pack m one --limit 1M")
+  with_missed_number(() => {
+    write_passages("one/redactions.csv", "123456789,SSN")
+    for next in [command, "deliver m"] { _ = output(next) }
+    expect bodies(published()) == ["SSN: ###########", "Again: ###########", "Lee,#########"]
+    expect logged() == ["form: |SSN|2027-03-01|", "payroll: |SSN|2027-03-01|"]
+  })
+}
+
+test "redact doesn't succeed while a saved number shows, even if it isn't listed" {
+  with_missed_number(() => {
+    write_batch("memo", "produce,", "Ask Ann")
+    write_passages("more.csv", "Ann,name")
+    for command in ["pack m memo --limit 1M", "redact m more.csv"] { _ = output(command) }
+    expect bodies(published()) == ["SSN: ###########", "Again: ###########", "Lee,#########"]
+  })
+}
+
 // ## Previews
 
 fn all_files() -> Map<Text, List<u8>> {
