@@ -1635,26 +1635,31 @@ fn save_redactions(passages: Str, hidden: Str, sightings: Str) {
   write_file("m/ledger.json", "{saved.cut_text(`"passages":`).0}{fields}}}")
 }
 
-// Yesterday, 123-45-6789 was redacted and the volume was released with two other spellings showing.
+// Packs and releases the first batch as that version did, and waits a day.
+fn release_as_before(needle: Str, hidden: Str, sightings: Str) {
+  _ = output("pack m one --limit 1M")
+
+  // The passage comes after the delivery, which would refuse to show it.
+  save_redactions("", hidden, "")
+  _ = output("deliver m")
+  passage = `{"needles":["` + needle + `"],"reason":"private","date":"2027-03-01"}`
+  save_redactions(passage, hidden, sightings)
+  expect output("status m").ends_with("  released\n")
+  _ = tasks.sleep(24h)
+}
+
+// 123-45-6789 was redacted, and the volume was released with two other spellings showing.
 fn with_missed_number(story: fn()) {
   form = "SSN: 123-45-6789\u{c}Again: 123 456 789"
-  hidden = "\"{texts.digest(form)}\":" + `[{"start":5,"end":16}]`
   with_matter(() => {
     write_file("one/review.csv", "{header}form,form,,produce,,\npayroll,payroll,,produce,,")
     write_file("one/form", form)
     write_file("one/payroll", "Lee,123456789")
-    _ = output("pack m one --limit 1M")
-
-    // The passage comes after the delivery, which would refuse to show it.
-    save_redactions("", hidden, "")
-    _ = output("deliver m")
-    save_redactions(
-      `{"needles":[" 123 45 6789 "],"reason":"private","date":"2027-03-01"}`,
-      hidden,
-      "\"{texts.digest(form)}\":" + `[{"passage":0,"first_page":0,"last_page":0}]`,
+    release_as_before(
+      " 123 45 6789 ",
+      hidden: "\"{texts.digest(form)}\":" + `[{"start":5,"end":16}]`,
+      sightings: "\"{texts.digest(form)}\":" + `[{"passage":0,"first_page":0,"last_page":0}]`,
     )
-    expect output("status m").ends_with("1 redacted  released\n")
-    _ = tasks.sleep(24h)
     story()
   })
 }
@@ -1701,6 +1706,57 @@ test "redact doesn't succeed while a saved number shows, even if it isn't listed
     write_passages("more.csv", "Ann,name")
     for command in ["pack m memo --limit 1M", "redact m more.csv"] { _ = output(command) }
     expect bodies(published()) == ["SSN: ###########", "Again: ###########", "Lee,#########"]
+  })
+}
+
+// A spelling of one number, by how many digits come before its dash.
+type Dash = Int where 1 <= it <= 3
+type DashedPages = List<Dash> where 1 <= it.size <= 4
+type DashedDocuments = List<DashedPages> where 1 <= it.size <= 3
+
+fn dashed(dash: Dash) -> Text { "{"1234567"[..dash]}-{"1234567"[dash..]}" }
+
+// Each page has only the number, and it was hidden where it had the `saved` spelling.
+fn release_dashed(documents: [DashedPages], saved: Dash) {
+  var review = copy header, hidden = Map<Text, Text>(), sightings = Map<Text, Text>()
+  for at, dashes in documents {
+    text = dashes.map(dash => dashed(dash)).join("\u{c}")
+    review.add("d{at},d{at},,produce,,\n")
+    write_file("one/d{at}", text)
+    found = List.filled_by(dashes.size, page => page).filter(page => dashes[page] == saved)
+    (some(first), some(last)) = (found.first(), found.last()) else continue
+    digest = texts.digest(text)
+    places = found.map(page => "\{\"start\":{page * 8},\"end\":{page * 8 + 8}}").join(",")
+    hidden[digest] = "\"{digest}\":[{places}]"
+    sightings[digest] =
+      "\"{digest}\":[\{\"passage\":0,\"first_page\":{first},\"last_page\":{last}}]"
+  }
+
+  write_file("one/review.csv", review)
+  needle = " {dashed(saved).replace("-", " ")} "
+  release_as_before(needle, hidden.values().join(","), sightings.values().join(","))
+}
+
+test "whatever an earlier version missed, after redact it's as if it had missed nothing" (
+  documents: DashedDocuments,
+  saved: Dash,
+  packed: Dash?,
+  listed: Dash?,
+) {
+  set_time_limit(120s)
+  with_matter(() => {
+    release_dashed(documents, saved)
+    if packed is some(dash) {
+      write_passages("one/redactions.csv", "{dashed(dash)},private")
+      _ = output("pack m one --limit 1M")
+      expect logged().all(row => row.ends_with("|private|2027-03-01|"))
+    }
+
+    write_passages("more.csv", listed.map(dash => "{dashed(dash)},private") else "")
+    _ = output("redact m more.csv")
+    expect bodies(published()) == documents.flat_map(dashes => dashes.map(_ => "#".repeat(8)))
+    expect output("log m").lines()[1..].map(row => "{row}")
+      == output("index m").lines()[1..].map(row => "{row},private,2027-03-01,")
   })
 }
 
