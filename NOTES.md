@@ -72,6 +72,10 @@ None.
   If it kept a quotation, its report goes to standard error instead.
 - Two texts are the same passage if they have the same letters and digits, and if they're short
   and have fewer than seven digits, the same words. Giving one again keeps its date.
+- `redact` also looks again for every saved number, listed or not. `pack` only looks in earlier
+  batches for a passage, or a spelling of one, that the matter hasn't saved.
+- If an earlier version saved two spellings of a number with different reasons, the log has both
+  reasons until either spelling is given again.
 - A list of passages needs its header, and other columns are ignored. Its rows are numbered as in a
   spreadsheet, where the header is row 1.
 - A passage that's only in withheld documents is accepted, and is hidden in later batches. No

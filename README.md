@@ -79,6 +79,16 @@ that may be out is REDACTION NOT SENT until `deliver`, `redact` or `retract` has
 None of this can be undone, so `pack`, `retract` and `redact` take `--preview`. It refuses or
 reports as the command would, changes nothing and needs no portal.
 
+### After upgrading
+Earlier versions matched numbers word for word, so released volumes may show a redacted number in
+another spelling. **Run `redact MATTER FILE` with your old list, on each matter.** A batch's
+redactions.csv will do as FILE. That hides what was missed of every number that the matter has
+saved, and corrects the released volumes. Until then, later batches hide those numbers, but a volume
+that shows one isn't sent, even for a retraction, and `status` doesn't warn of it.
+
+A short withheld text with a number may have been missed too. To check for it, `retract` that
+document again with the reason that it has.
+
 ## Corrections
 To correct a reason or a description, change its row and pack the batch again. `retract --reason`
 also replaces a reason, and the latest one given wins. An empty description leaves the old one. To

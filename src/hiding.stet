@@ -3,6 +3,7 @@ import error
 import time
 import ./ledger { Ledger, Volume }
 import ./matter { Matter }
+import ./numbers
 import ./packing { Entry }
 import ./pages
 import ./passage_list { PassageList }
@@ -11,9 +12,10 @@ import ./redactions { Redaction, Redactions, Sighting }
 import ./spans { Span }
 import ./texts
 
-// Which of a list's passages to look for in the numbered documents. They've been searched for the
-// old ones already, so packing a batch again needn't read the whole matter.
-pub type Sweep = new_only | all_listed
+// Which passages to look for in the numbered documents. They've been searched for the old ones
+// already, so packing a batch again needn't read the whole matter. But an earlier version missed a
+// number's other spellings, and those that `--quotes redact` saved aren't on any list.
+pub type Sweep = new_only | listed_and_numbers
 
 // Hides the list's passages in the numbered documents, and every passage in the `incoming` ones,
 // which aren't in the ledger yet.
@@ -33,8 +35,13 @@ pub fn redact_listed(
   var redactions = copy ledger.redactions
   listed = redactions.add(given)
   all = List.filled_by(redactions.passages.size, at => Size(at))
-  sought = Set.of(listed.filter(at => at >= known or sweep is :all_listed)).keys()
-  var found = hide(matter, edit redactions, sought, ledger.entries())
+  sought = match sweep {
+    :new_only => listed.filter(at => at >= known)
+    :listed_and_numbers => listed
+      + all.filter(at => redactions.passages[at].needles.any(text => numbers.is_number(text)))
+  }
+
+  var found = hide(matter, edit redactions, Set.of(sought).keys(), ledger.entries())
   found.add_all(hide(matter, edit redactions, all, incoming))
 
   old_keys = Set.of(ledger.redactions.passages.map(passage => passage.key()))

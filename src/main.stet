@@ -227,7 +227,7 @@ fn redact(matter: Matter, file: Path, options: RedactOptions) {
 
   list = passage_list.parse(file.display(), io.read_text(file))
   outcome = change_and_report(matter, options.preview, (edit ledger) => {
-    hiding.redact_listed(matter, edit ledger, list, :all_listed)
+    hiding.redact_listed(matter, edit ledger, list, :listed_and_numbers)
     []
   })
 

@@ -64,7 +64,17 @@ pub fn Redactions.hidden_in(self, digest: Str) -> [Span] { @hidden.get(digest) e
 pub fn Redactions.add(edit self, given: [Redaction]) -> List<Size> {
   claim identical(@hidden, old @hidden) and are_places(result, given, @passages)
 
-  places = @add_new(given)
+  var dates = Map<List<Text>, time.Date>()
+  for passage in @passages {
+    edit earliest = dates.get_or_insert(passage.key(), passage.date)
+    earliest = min(earliest, passage.date)
+  }
+
+  places = @add_new(given.map(passage => Redaction {
+    ..passage,
+    date: dates.get(passage.key()) else passage.date,
+  }))
+
   reasons = Map.of(given, passage => (passage.key(), passage.reason))
   @passages = @passages.map(passage => Redaction {
     ..passage,
@@ -102,14 +112,15 @@ spec fn is_index(known: Map<List<Text>, Size>, passages: [Redaction]) -> Bool {
   every needles, place in known { place < passages.size and passages[place].needles == needles }
 }
 
-// Records the passages that were found in a text, and the spans that they newly hide.
+// Records the passages that were found in a text, and the spans that they newly hide. One that's
+// found on more pages than an earlier version found it on gets a second sighting.
 pub fn Redactions.hide(edit self, digest: Str, found: [Sighting], added: [Span]) {
   require found.all(sighting => sighting.passage < @passages.size)
 
   @hidden.get_or_insert(digest, []).extend(added)
   edit sightings = @sightings.get_or_insert(digest, [])
-  known = Set.of(sightings.map(sighting => sighting.passage))
-  sightings.extend(found.filter(sighting => not known.has(sighting.passage)))
+  known = Set.of(sightings)
+  sightings.extend(found.filter(sighting => not known.has(sighting)))
 }
 
 // A text's pages from the first that's hidden for a reason to the last, and the earliest date.
