@@ -1,6 +1,6 @@
 #!/usr/bin/env python3
 # Hands thousands of documents to the demo portal with the built program, retracts one, redacts a
-# hundred words, and checks the rules against what the portal holds.
+# hundred words and a number, and checks the rules against what the portal holds.
 import csv
 import os
 import pathlib
@@ -15,6 +15,7 @@ import portal
 
 COUNT = int(os.environ.get("DOCUMENTS", 5000))
 LIMIT = int(os.environ.get("LIMIT", 1_000_000))
+SPELLINGS = ["5558675309", "555-867-5309", "555.8675309"]
 
 
 def handover(*arguments):
@@ -29,6 +30,7 @@ def write_batch():
     """Returns each document's text and parent, and the texts that are withheld."""
     rng = random.Random(1)
     words = [f"word{number}" for number in range(5000)] + ["café", "\n", "\n\n"]
+    words += SPELLINGS + ["95558675309"]
     texts, parents, withheld = {}, {}, set()
     rows = ["id,file,parent,decision,reason"]
     os.mkdir("batch")
@@ -89,8 +91,9 @@ handover("retract", "matter", duplicate, "--reason", "trade secret")
 assert check_portal(texts, parents, withheld | {texts[duplicate]}) == numbers
 
 names = [f"word{number}" for number in range(99)] + ["café"]
-pathlib.Path("names.csv").write_bytes(("text,reason\n" + ",name\n".join(names + [""])).encode())
-pattern = re.compile(rf"\b({'|'.join(names)})\b")
+rows = "".join(f"{text},private\n" for text in names + ["(555) 867 5309"])
+pathlib.Path("names.csv").write_bytes(f"text,reason\n{rows}".encode())
+pattern = re.compile(rf"\b({'|'.join(map(re.escape, names + SPELLINGS))})\b")
 expected = [
     pattern.sub(lambda found: "#" * len(found[0]), contents.decode())
     for _, contents in portal.released.values()
