@@ -1,7 +1,9 @@
 # Notes
 
 ## Open questions
-None.
+- **Should a number be hidden if it only becomes a whole word once another passage is hidden?** With
+  `Confidential account number` and `123-45-6789` listed, `Confidential account number123456789`
+  keeps its digits. For now searches go by the original text, where they're inside a longer word.
 
 ## Rules that must always hold
 1. Released page numbers run from 1 without gaps.
@@ -20,8 +22,8 @@ None.
     grows.
 12. A redaction is never lifted, even by `discard`.
 13. A preview changes nothing in the matter or on the portal.
-14. Once `redact` succeeds, no released volume shows a listed number of seven or more digits as whole
-    words, however it's punctuated.
+14. Once `redact` succeeds, no released volume shows a listed number of seven or more digits as
+    whole words of the original text, however it's punctuated.
 15. A text that's in a document word for word is always found. A short one with fewer than seven
     digits is found in no other way.
 

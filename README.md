@@ -111,7 +111,8 @@ follow, but a document that was withheld for quoting keeps its reason until you 
   that has the passage isn't refused, and the index and the log print it as given, so keep the
   passage out of those.
 - Searches go by the original text. So a copy that comes back with `#` in it doesn't quote its
-  original, and words that only meet once a passage between them is hidden aren't a passage.
+  original, and words that only meet once a passage between them is hidden aren't a passage. Nor is
+  the rest of a word, even a listed number, that's left when a long passage hides part of that word.
 - A `pack` that's killed between saving and printing doesn't name the quotations that it kept, and
   nor does packing again. To see them, `retract` their source again with `--quotes keep --preview`.
 - Don't use a version of this program from before redactions on a matter that has some. It would
@@ -190,16 +191,19 @@ ledger made, that no redacted passage shows in a volume, and that nothing more w
 redacted between building it and releasing it. The proofs show that a volume can't go out without
 the checks on its texts, room, copy, marks and passages.
 
-**Only tested,** besides the jobs named above: telling which documents are duplicates, finding an
-email's body, reading past headings and stamps, what `--quotes` does and names, the index and the
-log, noticing an old backup or the wrong portal before a release, and all that concerns crashes,
-power cuts, lost output, lost or late calls, and commands that run at the same time. Two tests draw
-histories of `pack`, `retract`, `redact`, `discard` and `deliver`, with releases that are refused or
-whose replies are lost, and compare each exit code, each Kept line and all that the portal shows
-with a plain model, src/model.tests. Others compare drawn corrections with src/logbook.tests, and
-drawn redactions with src/marker.tests.
+**Only tested,** besides the jobs named above: finding a number in its other spellings, hiding what
+an earlier version missed, telling which documents are duplicates, finding an email's body, reading
+past headings and stamps, what `--quotes` does and names, the index and the log, noticing an old
+backup or the wrong portal before a release, and all that concerns crashes, power cuts, lost output,
+lost or late calls, and commands that run at the same time. Two tests draw histories of `pack`,
+`retract`, `redact`, `discard` and `deliver`, with releases that are refused or whose replies are
+lost, and compare each exit code, each Kept line and all that the portal shows with a plain model,
+src/model.tests. Others compare drawn corrections with src/logbook.tests, and drawn redactions and
+spellings of numbers with src/marker.tests.
 
 test/thousands.py hands over 5,000 documents with the built program. With 50,000 (over 200 MB) in
 volumes of 5 MB, packing took 21 s, delivering 15 s and a retraction 6 s, each in under 400 MB of
 memory. Redacting 10,000 passages and sending every volume again took 42 s and 430 MB. Packing 5,000
-replies with `--quotes redact` took 41 s and 700 MB.
+replies with `--quotes redact` took 41 s and 700 MB. On a faster machine, redacting 10,000 numbers
+that were in two spellings took 28 s and 370 MB, and a later `redact` of one phrase took 11 s, since
+it looks for those numbers again.
