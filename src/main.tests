@@ -1303,6 +1303,17 @@ test "a passage that a damaged ledger shows isn't uploaded, and redacting again 
   })
 }
 
+test "the log refuses a damaged ledger that has a redaction outside its document" {
+  (first, last) = each((0, 2), (2, 0), (0, 99_999_999), (99_999_999, 0))
+  with_matter(() => {
+    for command in [pack_one, redact_widgets] { _ = output(command) }
+    saved = read_file("m/ledger.json") else panic("init wrote it")
+    damaged = "\"first_page\":{first},\"last_page\":{last}"
+    write_file("m/ledger.json", saved.replace(`"first_page":0,"last_page":0`, damaged))
+    expect refusal("log m").contains("the ledger is damaged")
+  })
+}
+
 test "a backup that's put back during a delivery can't release a passage that was hidden" {
   with_matter(() => {
     for command in [pack_one, "deliver m", pack_two] { _ = output(command) }
