@@ -185,11 +185,12 @@ saved, that locks keep other runs out, that different texts have different hashe
 portal behaves as described above. They don't show that a command ever succeeds, which is tested.
 
 **Checked on every run:** that a saved ledger has no gap in its numbers, no split family and a mark
-for each placeholder, that a stored text matches its hash, that a volume fits the room that was
-measured for it, that the portal's copy is identical, that the portal's releases are ones that the
-ledger made, that no redacted passage shows in a volume, and that nothing more was withheld or
-redacted between building it and releasing it. The proofs show that a volume can't go out without
-the checks on its texts, room, copy, marks and passages.
+for each placeholder, that a stored text matches its hash, that a redaction's pages in the log are
+its document's, that a volume fits the room that was measured for it, that the portal's copy is
+identical, that the portal's releases are ones that the ledger made, that no redacted passage shows
+in a volume, and that nothing more was withheld or redacted between building it and releasing it.
+The proofs show that a volume can't go out without the checks on its texts, room, copy, marks and
+passages.
 
 **Only tested,** besides the jobs named above: finding a number in its other spellings, hiding what
 an earlier version missed, telling which documents are duplicates, finding an email's body, reading

@@ -1,5 +1,6 @@
 // What a ledger says, for people to read.
 import csv
+import error
 import ./ledger { Document, Ledger, PageNumber }
 import ./packing { Entry }
 import ./redactions { Ground }
@@ -81,6 +82,10 @@ pub fn withholding_log(ledger: Ledger) -> Text {
   for at, volume in ledger.volumes {
     for document in volume.documents {
       for ground in ledger.grounds(document.entry) {
+        if not (ground.first_page <= ground.last_page < document.entry.page_count) {
+          fail error.other("the ledger is damaged: a redaction is outside {document.entry.id}")
+        }
+
         first = document.first_page + ground.first_page
         cells =
           range_cells(ledger, at, document.entry, first, document.first_page + ground.last_page)
