@@ -1,16 +1,16 @@
 # Notes
 
 ## Open questions
-- **Should a number be hidden if it only becomes a whole word once another passage is hidden?** With
-  `Confidential account number` and `123-45-6789` listed, `Confidential account number123456789`
-  keeps its digits. For now searches go by the original text, where they're inside a longer word.
+- **Should a legend that a volume adds count as a withheld or redacted text?** If `confidential` is
+  redacted, or is the last word of a withheld text, a page's legend still shows that word. For now
+  it's like a heading or a stamp: it's always printed, and isn't searched.
 
 ## Rules that must always hold
 1. Released page numbers run from 1 without gaps.
 2. A released page number is never reused or changed, even when its document is retracted.
 3. An email and its attachments always share a volume.
 4. A volume is never released while it contains the whole text of a document marked withheld, even
-   between this program's headings and stamps, unless all of that quotation is hidden.
+   between this program's headings, legends and stamps, unless all of that quotation is hidden.
 5. A volume is released only after the portal's copy has been read back and found identical.
 6. No volume is larger than its size limit, even after a retraction.
 7. Once a retraction reports success, no released volume has the document or its duplicates.
@@ -26,12 +26,16 @@
     whole words of the original text, however it's punctuated.
 15. A text that's in a document word for word is always found. A short one with fewer than seven
     digits is found in no other way.
+16. Every produced page of a document with a legend carries it, each time its volume is released,
+    and no other page gains one.
+17. A legend changes no page number, and none of a document's text.
 
 ## Other rules
 - A page has 56 lines of 80 characters. A form feed starts a new one, and blank pages are kept.
 - Page numbers have eight digits. A batch that would run past them is refused.
 - Families are numbered in the order of review.csv, and each batch starts a new volume.
 - In a limit, K is 1,000 bytes and M is 1,000,000. A very short page counts as long as a notice.
+  A legend counts too, so it can move a family to the next volume, or put it over the limit.
 - A document that's withheld when it's packed gets one sheet. One that's retracted keeps all of its.
 - Withholding or retracting an email leaves its attachments alone, and the other way round.
 - Duplicates differ only in spacing and line breaks. Blank documents aren't duplicates of each other.
@@ -46,17 +50,22 @@
 - A quotation that was kept isn't asked about again, unless `retract` names its source again, or a
   copy of its source with other spacing is packed.
 - A row with no space is cut after 80 characters, which can make two words of one. So both texts are
-  read as they're written and as their sheets show them. The headings, notices and stamps that a
-  volume adds aren't searched.
+  read as they're written and as their sheets show them. The headings, notices, legends and stamps
+  that a volume adds aren't searched.
 - A heading or a stamp inside a text still counts if it's indented, wrapped or quoted with >. A stamp
   needs the prefix of one of that text's headings, so another party's number is part of the text.
+- A legend inside a text counts in the same ways, if it's directly above such a stamp. Blank lines
+  may come between them only if the stamp has left the right margin. The text is read both with and
+  without its legends, unless its sheets have nothing else.
 - Packing a batch again adds only its new families, decisions to withhold and corrections. An id
   whose text or parent has changed is refused, and so is a new attachment for a numbered email.
+- A legend's value has to be in lower case, and spaces around it are ignored. A withheld document's
+  legend is checked and fixed like any other, though no page shows it.
 - Packing an old review.csv again puts its words back, since they're then the latest given.
 - Giving a withheld duplicate a reason of its own is a correction, even in the same words. It keeps
   its `marked_on`, and the log stops calling it a duplicate.
 - Links in a batch's folder aren't followed. Other columns in review.csv are ignored, even
-  `Description` with a capital.
+  `Description` with a capital. Only `legend` is refused in other capitals.
 - A release that was asked for and not confirmed may have happened, or may yet. So its volume can't
   be discarded, and `retract` finishes or corrects it as if it were out.
 - A retraction stands even if the portal is down, and so does a reason that it corrects. `status`
@@ -82,7 +91,7 @@
   spreadsheet, where the header is row 1.
 - A passage that's only in withheld documents is accepted, and is hidden in later batches. No
   document changes, so the command says "Nothing is new."
-- A heading or a stamp that's in a document's own text is hidden if it's in the middle of an
+- A heading, legend or stamp that's in a document's own text is hidden if it's in the middle of an
   occurrence. An accent that makes one letter with the last letter is hidden too, with its own `#`.
 - A quotation is wholly hidden if each of its letters and digits is, by any number of passages.
 - `--quotes redact` hides a whole email where it's quoted with its headers. If withheld documents
