@@ -1,4 +1,5 @@
 // Packs families, each an email with its attachments, into volumes under a size limit.
+import ./legends { Legend }
 
 // A document that has been measured, and has no page numbers yet.
 pub data Entry {
@@ -9,7 +10,8 @@ pub data Entry {
   fingerprint: Text,     // is the same for its duplicates
   is_placeholder: Bool,  // it was withheld from the start, so one sheet stands for all of it
   page_count: PageCount,
-  bytes: Size,  // the most that it can take up in a volume, even once it's retracted
+  bytes: Size,               // the most that it can take up in a volume, even once it's retracted
+  legend: Legend = :absent,  // as its row gave it, even if it's withheld
 }
 
 pub type PageCount = Size where it >= 1

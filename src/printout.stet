@@ -16,6 +16,7 @@ spec fn is_sheet(text: [u8], ledger: Ledger, volume: Volume, page: Int) -> Bool 
       document.first_page <= page <= document.last_page
         and is_heading(sheet.heading, ledger, volume, document)
         and is_body(sheet.body, ledger, document.entry, page - document.first_page)
+        and sheet.legend == legend_due(ledger, document.entry)
     }
   }
 }
@@ -25,8 +26,23 @@ spec fn printed(ledger: Ledger, sheet: Sheet) -> [u8] {
     + "\n\n"
     + sheet.body
     + "\n"
+    + legend_text(sheet.legend)
     + stamp(ledger, sheet.page).pad_start(80, ' ')
     + "\n"
+}
+
+// The words are the protective order's.
+spec fn legend_text(legend: Legend) -> Str {
+  match legend {
+    :absent => ""
+    :confidential => "CONFIDENTIAL\n"
+    :attorneys_only => "HIGHLY CONFIDENTIAL - ATTORNEYS' EYES ONLY\n"
+  }
+}
+
+// A produced page has its own document's legend, whatever is hidden, and a notice has none.
+spec fn legend_due(ledger: Ledger, entry: Entry) -> Legend {
+  if ledger.marks.has(entry.fingerprint) { :absent } else { entry.legend }
 }
 
 spec fn stamp(ledger: Ledger, page: Int) -> [u8] {

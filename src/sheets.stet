@@ -4,6 +4,7 @@ part printout, proofs/sheets
 import error
 import ./blackout
 import ./ledger { Document, Ledger, PageNumber, Volume }
+import ./legends { Legend }
 import ./packing { Entry, PageCount }
 import ./pages { form_feed }
 import ./spans { Span }
@@ -12,12 +13,13 @@ import ./texts
 const withheld_notice = "[This document has been withheld.]\n"
 const retracted_notice = "[This page has been retracted.]\n"
 
-data Sheet { heading: Text, body: Text, page: PageNumber }
+data Sheet { heading: Text, body: Text, legend: Legend, page: PageNumber }
 
 fn print(ledger: Ledger, sheet: Sheet) -> Text {
   claim result == printed(ledger, sheet) + [form_feed]
 
-  "{sheet.heading}\n\n{sheet.body}\n{ledger.page_name(sheet.page).pad_start(pages.columns)}\n\u{c}"
+  number = ledger.page_name(sheet.page).pad_start(pages.columns)
+  "{sheet.heading}\n\n{sheet.body}\n{sheet.legend.line()}{number}\n\u{c}"
 }
 
 fn heading(ledger: Ledger, first: PageNumber, last: PageNumber, parent: PageNumber?) -> Text {
@@ -30,16 +32,22 @@ fn heading(ledger: Ledger, first: PageNumber, last: PageNumber, parent: PageNumb
 pub data Extent { page_count: PageCount, bytes: Size }
 
 // Measures a document, or its placeholder if there's no text. Each page gets room for the longer of
-// its text and a notice, so that a retraction can't take a volume over its limit.
-pub fn measure(ledger: Ledger, text: Str?, is_attachment: Bool) -> Extent {
+// a notice and its text with its legend, so that a retraction can't take a volume over its limit.
+pub fn measure(
+  ledger: Ledger,
+  text: Str?,
+  is_attachment: Bool,
+  legend: Legend = :absent,
+) -> Extent {
   // Every page number is as wide as page 1's.
   top = heading(ledger, 1, 1, if is_attachment { 1 } else { none })
-  margins = print(ledger, Sheet { heading: top, body: "", page: 1 }).size
+  margins = print(ledger, Sheet { heading: top, body: "", legend: :absent, page: 1 }).size
   produced = text else return Extent { page_count: 1, bytes: margins + withheld_notice.size }
   bodies = pages.split(produced)
+  legend_bytes = legend.line().size
   Extent {
     page_count: bodies.size,
-    bytes: bodies.sum(body => margins + max(body.size, retracted_notice.size)),
+    bytes: bodies.sum(body => margins + max(body.size + legend_bytes, retracted_notice.size)),
   }
 }
 
@@ -106,14 +114,16 @@ fn sheets_of(
     every at, sheet in result {
       sheet.heading == heading_text(ledger, document.first_page, document.last_page, parent)
         and is_body(sheet.body, ledger, document.entry, at)
+        and sheet.legend == legend_due(ledger, document.entry)
         and not sheet.body.bytes.has(form_feed)
     }
   }
 
   top = heading(ledger, document.first_page, document.last_page, parent)
+  legend: Legend = if ledger.is_withheld(document.entry) { :absent } else { document.entry.legend }
   var sheets = List<Sheet>()
   for at, body in bodies_of(ledger, document.entry, sources) {
-    sheets.push(Sheet { heading: top, body, page: document.first_page + at })
+    sheets.push(Sheet { heading: top, body, legend, page: document.first_page + at })
   }
 
   sheets

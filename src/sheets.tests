@@ -24,11 +24,14 @@ test "a retracted document keeps a sheet for each of its numbers" {
     == sheet(email, notice, 1) + sheet(email, notice, 2) + sheet(attachment, "three", 3)
 }
 
-test "a document fits its room, before and after it's retracted" (parts: List<Text>) {
+test "a document fits its room, before and after it's retracted" (
+  parts: List<Text>,
+  legend: Legend,
+) {
   text = parts.join("\u{c}")
   var ledger = Ledger("ACME")
-  extent = measure(ledger, text, is_attachment: false)
-  ledger.add_volume(Bundle(samples.entry("a", extent.bytes, extent.page_count)))
+  extent = measure(ledger, text, is_attachment: false, legend: legend)
+  ledger.add_volume(Bundle(Entry { ..samples.entry("a", extent.bytes, extent.page_count), legend }))
   expect render(ledger, ledger.volumes[0], Map.of_pairs([("a", text)])).size <= extent.bytes
   ledger.withhold("a", samples.mark("a"))
   expect render(ledger, ledger.volumes[0], Map()).size <= extent.bytes
@@ -55,4 +58,27 @@ test "a ledger that hides half a character is refused" {
   expect render(ledger, ledger.volumes[1], Map.of_pairs([("b", "é\u{c}é")])) fails error.Error {
     ..,
   }
+}
+
+fn measured_and_rendered(text: Str, legend: Legend) -> (Extent, Text) {
+  var ledger = Ledger("ACME")
+  extent = measure(ledger, text, is_attachment: false, legend: legend)
+  ledger.add_volume(Bundle(Entry { ..samples.entry("a", extent.bytes, extent.page_count), legend }))
+  (extent, render(ledger, ledger.volumes[0], Map.of_pairs([("a", text)])))
+}
+
+test "a legend adds a line above each number, and changes nothing else" (parts: List<Text>) {
+  (legend, words) = each(
+    (Legend.confidential, "CONFIDENTIAL"),
+    (Legend.attorneys_only, "HIGHLY CONFIDENTIAL - ATTORNEYS' EYES ONLY"),
+  )
+  text = "{"line\n".repeat(56)}{parts.join("\u{c}")}"
+  number = "{" ".repeat(67)}ACME-"
+  expect measured_and_rendered(text, legend).1
+    == measured_and_rendered(text, :absent).1.replace(number, "{words}\n{number}")
+}
+
+test "a short page needs no room for both its legend and a notice" {
+  (extent, shown) = measured_and_rendered("one\u{c}two", :attorneys_only)
+  expect extent.bytes == shown.size
 }
