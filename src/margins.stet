@@ -1,21 +1,23 @@
-// Reads a copy of this program's sheets without their headings and stamps, whatever their prefix.
+// Reads a copy of this program's sheets without their headings, legends and stamps, whatever their
+// prefix.
 import ./ledger { Prefix }
+import ./legends { Legend }
 import ./pages { form_feed }
 
-// A heading has up to seven words, and with a long prefix each may be wrapped onto its own row.
-const max_heading_rows = 7
+// A heading or a legend has up to seven words, and each may be wrapped onto its own row.
+const max_wrapped_rows = 7
 
-const padding = ascii_set(" \t\r>")
+const padding = ascii_set(" \t\r\n>")
 
 data PageName { prefix: Prefix, number: Int }
 data Heading { prefix: Prefix, first_page: Int, last_page: Int }
 
-type Kind = heading(Heading) | page_name(PageName) | other
+type Kind = heading(Heading) | page_name(PageName) | legend | blank | other
 data Line { text: Text, kind: Kind }
 
 pub fn removed_from(text: Str) -> List<Text> { without_margins(text, _ => none) }
 
-// Leaves spaces for the headings and stamps, so that the rest of the text keeps its place.
+// Leaves spaces for the margins, so that the rest of the text keeps its place.
 pub fn blanked_in(text: Str) -> List<Text> { without_margins(text, line => blank(line)) }
 
 fn blank(line: Str) -> Text {
@@ -27,69 +29,112 @@ fn blank(line: Str) -> Text {
   spaces
 }
 
-// Returns nothing unless the text has a heading. A document may itself have a line like a stamp, as
-// in a list of pages to read, so there can be several answers. `erase` gives what's left of a line.
+// Returns nothing unless the text has a heading. A document may itself have a line like a stamp or
+// a legend, as in a list of pages to read, so there can be several answers. `erase` gives what's
+// left of a line.
 fn without_margins(text: Str, erase: fn(Str) -> Text?) -> List<Text> {
   if not text.contains("Document") { return [] }
   sheets = text.split(form_feed).map(sheet => lines_of(sheet))
-  headings = sheets.flat_map(lines => lines.filter_map(line => line.heading()))
+  headings = sheets.flat_map(sheet => sheet.filter_map(line => line.heading()))
   if headings.is_empty() { return [] }
 
+  // Each choice says which of the lines are headings and stamps.
   prefixes = Set.of(headings.map(heading => heading.prefix))
-  var readings: List<Text> = [sheets.flat_map(lines => without_outermost(lines, erase)).join("\n")]
-  readings.push_unique(without_all(sheets, erase, (name, _) => prefixes.has(name.prefix)))
+  var choices: List<List<Bool>> = [sheets.flat_map(sheet => outermost_margins(sheet))]
+  lines = sheets.flat_map(sheet => sheet)
+  choices.push_unique(all_margins(lines, (name, _) => prefixes.has(name.prefix)))
 
   // A page that's only cited has no heading, while a stamp's is close above it.
-  readings.push_unique(without_all(sheets, erase, (name, above) => {
+  choices.push_unique(all_margins(lines, (name, above) => {
     prefixes.has(name.prefix) and above.find_last_where(heading => heading.covers(name)) is not none
   }))
+
+  var readings = List<Text>()
+  for is_margin in choices {
+    bare = erased(lines, with_legends(lines, is_margin), erase)
+
+    // A blank sheet's legend would turn up in other documents by chance.
+    if not bare.trim_chars(padding).is_empty() {
+      readings.push_unique(erased(lines, is_margin, erase))
+    }
+
+    readings.push_unique(bare)
+  }
 
   readings
 }
 
-// Undoes one printing of a sheet, whatever its body says.
-fn without_outermost(lines: [Line], erase: fn(Str) -> Text?) -> List<Text> {
-  top = lines.find_where(line => line.kind is :heading(_)) else return lines.map(line => line.text)
-  foot = lines[top..].find_last_where(line => {
-    line.kind is :page_name(name) and lines[top].heading()?.prefix == name.prefix
-  })
-
+fn erased(lines: [Line], is_margin: [Bool], erase: fn(Str) -> Text?) -> Text {
   var kept = List<Text>()
   for at, line in lines {
-    if at != top and foot != at - top {
+    if not is_margin[at] {
       kept.push(line.text)
     } else if erase(line.text) is some(left) {
       kept.push(left)
     }
   }
 
-  kept
+  kept.join("\n")
+}
+
+// Finds what one printing added to a sheet, whatever its body says.
+fn outermost_margins(lines: [Line]) -> List<Bool> {
+  top = lines.find_where(line => line.kind is :heading(_))
+    else return List.filled(lines.size, false)
+  foot = lines[top..].find_last_where(line => {
+    line.kind is :page_name(name) and lines[top].heading()?.prefix == name.prefix
+  })
+
+  List.filled_by(lines.size, at => at == top or foot == at - top)
 }
 
 // This also reads a copy of a copy, and one that has lost its form feeds. `is_stamp` is given the
 // headings above the line.
-fn without_all(
-  sheets: [List<Line>],
-  erase: fn(Str) -> Text?,
-  is_stamp: fn(PageName, [Heading]) -> Bool,
-) -> Text {
-  var kept = List<Text>(), above = List<Heading>()
-  for lines in sheets {
-    for line in lines {
-      match line.kind {
-        :heading(heading) => above.push(heading)
-        :page_name(name) if is_stamp(name, above) => {}
-        else => {
-          kept.push(line.text)
-          continue
-        }
-      }
+fn all_margins(lines: [Line], is_stamp: fn(PageName, [Heading]) -> Bool) -> List<Bool> {
+  var is_margin = List<Bool>(), above = List<Heading>()
+  for line in lines {
+    if line.heading() is some(heading) { above.push(heading) }
+    is_margin.push(
+      line.kind is :heading(_) or (line.kind is :page_name(name) and is_stamp(name, above))
+    )
+  }
 
-      if erase(line.text) is some(left) { kept.push(left) }
+  is_margin
+}
+
+// Adds the legend above each of the stamps. In a copy of a copy, one sheet's foot and the next
+// one's heading may come between the two, each with its blank line.
+fn with_legends(lines: [Line], is_margin: [Bool]) -> List<Bool> {
+  var extended = copy is_margin, body = List<Size>(), open_sheets = 0
+  for at, line in lines {
+    if not is_margin[at] {
+      beside = lines[max(at - 1, 0)..min(at + 2, lines.size)]
+      if line.kind is not :blank or beside.all(other => other.kind is not :heading(_)) {
+        body.push(at)
+      }
+    } else if line.kind is :heading(_) {
+      if open_sheets == 0 { body.clear() }
+      open_sheets += 1
+    } else {
+      if take_foot(lines, line, edit body) is some(legend) { extended[legend] = true }
+      if open_sheets > 0 { open_sheets -= 1 }
     }
   }
 
-  kept.join("\n")
+  extended
+}
+
+// `body` lists the lines above the stamp. Takes its legend and its blank line off the end, and
+// returns the legend.
+fn take_foot(lines: [Line], stamp: Line, edit body: List<Size>) -> Size? {
+  // A stamp that was wrapped leaves its spaces behind, as a blank line.
+  if stamp.text.size < pages.columns {
+    while body.last() is some(at) and lines[at].kind is :blank { _ = body.pop() }
+  }
+
+  legend = if body.last() is some(at) and lines[at].kind is :legend { body.pop() } else { none }
+  if body.last() is some(at) and lines[at].kind is :blank { _ = body.pop() }
+  legend
 }
 
 fn Line.heading(self) -> Heading? {
@@ -116,12 +161,19 @@ fn lines_of(sheet: Str) -> List<Line> {
 fn first_line(rows: [Str]) -> (Kind, Size) {
   first = rows[0].trim_chars(padding)
   if parse_page_name(first) is some(name) { return (:page_name(name), 1) }
-  if not first.starts_with("Document") { return (:other, 1) }
+  if first.is_empty() { return (:blank, 1) }
+  opening = first.cut(' ').0
+  if not first.starts_with("Document")
+      and not Legend.all.any(legend => legend.words.starts_with(opening)) {
+    return (:other, 1)
+  }
+
   var words = List<Str>()
-  for at, row in rows.first_items(max_heading_rows) {
+  for at, row in rows.first_items(max_wrapped_rows) {
     if row.is_blank() { break }
     words.extend(row.trim_chars(padding).words().list())
     if parse_heading(words) is some(heading) { return (:heading(heading), at + 1) }
+    if Legend.all.any(legend => legend.words == words.join(" ")) { return (:legend, at + 1) }
   }
 
   (:other, 1)

@@ -108,7 +108,7 @@ pub fn Finder.new(wanted: [Passage]) -> Finder {
   }
 }
 
-// Returns the id of a document that this text quotes, with or without any headings and stamps. A
+// Returns the id of a document that this text quotes, with or without any sheets' margins. A
 // quotation doesn't count if all its letters and digits are `hidden`.
 pub fn Finder.quoted_by(self, text: Str, hidden: [Span] = []) -> Text? {
   for version in versions_of(text) {

@@ -1,5 +1,6 @@
 import unicode
 import ./ledger { Ledger, Prefix }
+import ./legends { Legend }
 import ./marker { Original }
 import ./packing { Bundle, Entry }
 import ./pages
@@ -194,13 +195,13 @@ table Lawsuit | prefix: Str {
   long        | "SMITH-AND-SONS-V-JONES-BROTHERS-00000001"
 }
 
-data Printing { lawsuit: Lawsuit, is_attachment: Bool }
+data Printing { lawsuit: Lawsuit, is_attachment: Bool, legend: Legend = :absent }
 
 // Returns a volume that has the text, on the program's own sheets.
 fn Printing.of(self, text: Str) -> Text {
   var matter = Ledger(Prefix.of("{@lawsuit.prefix}") else panic("each prefix is valid"))
-  extent = sheets.measure(matter, text, @is_attachment)
-  entry = samples.entry("text", extent.bytes, extent.page_count)
+  extent = sheets.measure(matter, text, @is_attachment, @legend)
+  entry = Entry { ..samples.entry("text", extent.bytes, extent.page_count), legend: @legend }
   var family = Bundle(if @is_attachment { samples.entry("cover") } else { entry })
   if @is_attachment { family.attach(Entry { ..entry, parent: "cover" }) }
   matter.add_volume(family)
@@ -208,13 +209,14 @@ fn Printing.of(self, text: Str) -> Text {
 }
 
 // What a memo may say that looks like a part of a sheet.
-type Content = plain(Piece) | full_page | page_number(Lawsuit) | sheet(Printing)
+type Content = plain(Piece) | full_page | page_number(Lawsuit) | legend(Legend) | sheet(Printing)
 
 fn Content.text(self) -> Text {
   match self {
     :plain(piece) => piece.text()
     :full_page => "line\n".repeat(55)
     :page_number(lawsuit) => "\n{"{lawsuit.prefix}-00000001".pad_start(80)}\n"
+    :legend(legend) => "\n{legend.line()}"
     :sheet(printing) => printing.of("exhibit")
   }
 }
@@ -260,6 +262,55 @@ test "a memo and a copy of its copies quote each other, however the copy came ba
   var copied = copy memo
   for printing in printings { copied = printing.of(copied) }
   expect quotes(handling.of(copied), memo) and quotes(memo, handling.of(copied))
+}
+
+// ## Legends on stamped copies
+
+fn sheets_with(legend: Legend, text: Str) -> Text {
+  Printing { lawsuit: :short, is_attachment: false, legend }.of(text)
+}
+
+fn quote_each_other(a: Str, b: Str) -> Bool { quotes(a, b) and quotes(b, a) }
+
+test "a memo that has a legend typed into it is found in its copy, however that came back" {
+  memo = "CONFIDENTIAL\nPay\nCONFIDENTIAL\u{c}them\u{c}now\n\nCONFIDENTIAL"
+  copied = sheets_with(each(Legend.all), memo)
+  handling = each(Handling.all)
+  expect quote_each_other(handling.of(copied), memo)
+  expect quotes(handling.of(copied + sheets_with(each(Legend.all), "")), memo)
+}
+
+test "a legend is read past when another printing puts its stamp on the next sheet" {
+  memo = "{"line\n".repeat(each(49..=56))}{each(Legend.all).line()}\u{c}Then pay."
+  expect quote_each_other(sheets_with(each(Legend.all), sheets_with(each(Legend.all), memo)), memo)
+}
+
+test "a legend is read past when its sheet is quoted, and then printed again" {
+  memo = "{"line\n".repeat(each(49..=56))}\u{c}Then pay."
+  reply = Handling.quoted.of(sheets_with(:attorneys_only, memo))
+  expect quote_each_other(sheets_with(each(Legend.all), reply), memo)
+}
+
+test "only a legend that's in its place above a stamp is left out" {
+  stamp = "P-00000001".pad_start(80)
+  (foot, is_margin) = each(
+    ("CONFIDENTIAL\n{stamp}", true),
+    ("  HIGHLY CONFIDENTIAL -\n  ATTORNEYS' EYES ONLY\n  {stamp}", true),
+    ("CONFIDENTIAL\n\n{stamp.trim()}", true),
+    ("CONFIDENTIAL\n\n{stamp}", false),
+    ("CONFIDENTIAL\nCONFIDENTIAL\n{stamp}", false),
+    ("{stamp}\nCONFIDENTIAL", false),
+    ("CONFIDENTIAL DRAFT\n{stamp}", false),
+    ("Confidential\n{stamp}", false),
+  )
+  copied = "Document P-00000001 to P-00000002\n\nPay\n\n{foot}\n\u{c}them"
+  expect (quotes(copied, "Pay them"), quotes("Pay them", copied)) == (is_margin, is_margin)
+}
+
+test "a copy's legend can still be quoted, and by itself it matches nothing else" {
+  blank_sheet = sheets_with(:confidential, "")
+  expect quotes(blank_sheet, "confidential") and quotes("Fwd\n{blank_sheet}", blank_sheet)
+  expect not quotes("This is confidential.", blank_sheet)
 }
 
 // ## Occurrences
