@@ -252,7 +252,8 @@ fn check_still_withheld(was: Ledger, now: Ledger, families: [List<Entry>]) {
 }
 
 fn describe(ledger: Ledger, row: Row, text: Str) -> Entry {
-  extent = sheets.measure(ledger, text, row.parent is not none)
+  legend = row.parse_legend()
+  extent = sheets.measure(ledger, text, row.parent is not none, legend)
   Entry {
     id: row.id,
     parent: row.parent,
@@ -262,6 +263,7 @@ fn describe(ledger: Ledger, row: Row, text: Str) -> Entry {
     is_placeholder: false,
     page_count: extent.page_count,
     bytes: extent.bytes,
+    legend,
   }
 }
 
@@ -282,6 +284,10 @@ fn is_new(family: [Entry], packed: Map<Text, Entry>) -> Bool {
     if packed.get(entry.id) is some(earlier) {
       if not is_same_document(earlier, entry) or not packed.has(head) {
         fail error.other("document {entry.id} is already numbered, with another text or parent")
+      }
+
+      if entry.legend is not :absent and entry.legend != earlier.legend {
+        fail error.other("document {entry.id} is already numbered, so its legend can't change")
       }
     } else if packed.has(head) {
       fail error.other("document {entry.id} can't join {head}, whose volume is already numbered")

@@ -1888,6 +1888,172 @@ test "listed and quoted passages are hidden, corrected and reported over several
   })
 }
 
+// ## Legends
+
+const legend_header = "id,file,parent,decision,reason,description,legend\n"
+const eyes_only = "HIGHLY CONFIDENTIAL - ATTORNEYS' EYES ONLY"
+const pack_sales = "pack m sales --limit 1M"
+
+fn write_sales(prices: Str = "attorneys-only", flyer: Str = "", advice: Str = "confidential") {
+  rows = """
+    mail,mail.txt,,produce,,,confidential
+    prices,prices.txt,mail,produce,,,{prices}
+    flyer,flyer.txt,mail,produce,,,{flyer}
+    advice,advice.txt,,withhold,privileged,,{advice}
+    """
+  write_file("sales/review.csv", legend_header + rows)
+  write_file("sales/mail.txt", "From: Sales\n\nPrices attached. Call 555-867-5309.\n")
+  write_file("sales/prices.txt", "Valves cost 40.\n\u{c}Pumps cost 90.\n")
+  write_file("sales/flyer.txt", "Open day in May.\n")
+  write_file("sales/advice.txt", "Settle before the trial begins.\n")
+  write_passages("sales/redactions.csv", "5558675309,personal data")
+}
+
+// Writes the batch `name`, which has one produced document with that id.
+fn write_with_legend(name: Str, legend: Str, text: Str) {
+  write_file("{name}/review.csv", "{legend_header}{name},text,,produce,,,{legend}")
+  write_file("{name}/text", text)
+}
+
+// Returns the line above each sheet's number.
+fn legends_of(volumes: Str) -> List<Text> {
+  volumes.trim_suffix("\u{c}").split('\u{c}').map(sheet => "{sheet.lines().last_items(2)[0]}")
+}
+
+test "each produced page has its own document's legend, above its number" {
+  with_matter(() => {
+    write_sales()
+    expect output(pack_sales).lines() == [
+      "Redacted mail at ACME-00000001: personal data",
+      "Withheld advice at ACME-00000005: privileged",
+      "ACME-VOL001  ACME-00000001 to ACME-00000005  4 documents, 1 withheld, 1 redacted  packed",
+    ]
+    prices = "Document ACME-00000002 to ACME-00000003, attached to ACME-00000001"
+    flyer = "Document ACME-00000004 to ACME-00000004, attached to ACME-00000001"
+    mail = "From: Sales\n\nPrices attached. Call ############."
+    stamp = "{" ".repeat(67)}ACME-0000000"
+    expect output("show m ACME-VOL001")
+      == [
+        "Document ACME-00000001 to ACME-00000001\n\n{mail}\n\nCONFIDENTIAL\n{stamp}1\n\u{c}",
+        "{prices}\n\nValves cost 40.\n\n{eyes_only}\n{stamp}2\n\u{c}",
+        "{prices}\n\nPumps cost 90.\n\n{eyes_only}\n{stamp}3\n\u{c}",
+        "{flyer}\n\nOpen day in May.\n\n{stamp}4\n\u{c}",
+        "Document ACME-00000005 to ACME-00000005\n\n[This document has been withheld.]\n\n{stamp}5\n\u{c}",
+      ].join("")
+  })
+}
+
+test "packing again with the same legend, or an empty cell, leaves it alone" {
+  with_matter(() => {
+    write_sales()
+    _ = output(pack_sales)
+    saved = read_file("m/ledger.json")
+    write_sales(prices: each("", "attorneys-only"), advice: each("", "confidential"))
+    expect output(pack_sales) == "Nothing is new.\n" and read_file("m/ledger.json") == saved
+  })
+}
+
+test "a numbered document can't get another legend, or a first one, until it's discarded" {
+  (id, prices, flyer, advice, shown) = each(
+    ("prices", "confidential", "", "", "CONFIDENTIAL|CONFIDENTIAL|CONFIDENTIAL||"),
+    ("flyer", "", "confidential", "", "CONFIDENTIAL|||CONFIDENTIAL|"),
+    ("advice", "", "", "attorneys-only", "CONFIDENTIAL||||"),
+  )
+  with_matter(() => {
+    write_sales()
+    _ = output(pack_sales)
+    write_sales(prices, flyer, advice)
+    files = all_files()
+    expect refusal(pack_sales).contains("document {id} is already numbered, so its legend")
+    expect all_files() == files
+    for command in ["discard m", pack_sales] { _ = output(command) }
+    expect legends_of(output("show m ACME-VOL001")).join("|") == shown
+  })
+}
+
+test "an unknown legend, or a column headed Legend, is named and changes nothing" {
+  (column, cell, named) = each(
+    ("legend", "secret", "budget"),
+    ("legend", "Confidential", "budget"),
+    ("legend", "attorneys_only", "budget"),
+    ("Legend", "confidential", "Legend"),
+  )
+  row = "budget,text,,{each("produce,", "withhold,privileged")},,{cell}"
+  with_matter(() => {
+    write_file("budget/review.csv", "{header.trim()},{column}\n{row}")
+    write_file("budget/text", "Spend less next year.\n")
+    files = all_files()
+    outcome = run_command("pack m budget --limit 1M")
+    expect (outcome.exit_code, outcome.stdout) == (1, "") and outcome.stderr.contains(named)
+    expect all_files() == files
+  })
+}
+
+test "each release has the legends, but a duplicate or a retracted page doesn't" {
+  with_matter(() => {
+    write_sales()
+    write_with_legend("copy", "", "Valves cost 40.\n\u{c}Pumps cost 90.\n")
+    write_passages("more.csv", "pumps,trade secret")
+    for command in [pack_sales, "pack m copy --limit 1M"] { _ = output(command) }
+    for command in ["deliver m", "redact m more.csv"] {
+      _ = output(command)
+      expect legends_of(published()) == ["CONFIDENTIAL", eyes_only, eyes_only, "", "", "", ""]
+    }
+
+    _ = output("retract m copy --reason secret")
+    expect legends_of(published()) == ["CONFIDENTIAL", "", "", "", "", "", ""]
+  })
+}
+
+test "a legend counts toward the limit" {
+  with_matter(() => {
+    write_with_legend("memo", "attorneys-only", memo_text)
+    _ = output("pack m memo --limit 1M")
+    size = output("show m ACME-VOL001").size
+    _ = output("discard m")
+    expect refusal("pack m memo --limit {size - 1}").contains("need {size} bytes")
+    _ = output("pack m memo --limit {size}")
+  })
+}
+
+test "a page keeps its legend when that word is redacted or withheld" {
+  with_matter(() => {
+    write_with_legend("memo", "confidential", "This is confidential.")
+    write_passages("memo/redactions.csv", "confidential,private")
+    write_batch("cover", "withhold,private", "CONFIDENTIAL")
+    for name in ["memo", "cover"] { _ = output("pack m {name} --limit 1M") }
+    _ = output("deliver m")
+    expect published().contains("This is ############.\n\nCONFIDENTIAL\n")
+  })
+}
+
+test "a copy that comes back with legends is redacted and retracted with its original" {
+  with_matter(() => {
+    write_with_legend("memo", each("confidential", "attorneys-only"), memo_text)
+    _ = output("pack m memo --limit 1M")
+    write_with_legend("copy", "confidential", output("show m ACME-VOL001"))
+    for command in ["pack m copy --limit 1M", "deliver m"] { _ = output(command) }
+    legends = legends_of(published())
+    write_passages("more.csv", "settling for up to,privileged")
+    _ = output("redact m more.csv")
+    expect not published().contains("settling") and legends_of(published()) == legends
+    expect refusal("retract m memo --reason x").contains("copy quotes memo")
+    expect refusal("retract m copy --reason x").contains("memo quotes copy")
+  })
+}
+
+test "a ledger from before legends opens, and its pages have none" {
+  with_matter(() => {
+    for command in [pack_one, "deliver m"] { _ = output(command) }
+    saved = read_file("m/ledger.json") else panic("init wrote it")
+    earlier = saved.replace(`,"legend":"absent"`, "")
+    expect not earlier.contains("legend")
+    write_file("m/ledger.json", earlier)
+    expect output("show m ACME-VOL001") + output("show m ACME-VOL002") == published()
+    expect output(pack_one) == "Nothing is new.\n"
+  })
+}
+
 // ## Old backups
 
 // A story with a release that fails, and a retraction that only reaches one of its volumes.

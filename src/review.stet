@@ -1,6 +1,10 @@
 // Reads the reviewers' decisions from a CSV file, and groups its rows into families.
 import csv
 import error
+import unicode
+import ./legends { Legend }
+
+const cell_padding = ascii_set(" \t")
 
 pub type Decision = produce | withhold
 
@@ -11,11 +15,21 @@ pub data Row {
   decision: Decision,
   reason: Text,
   description: Text = "",
+  legend: Text = "",
 }
 
 Row is csv.Csv
 
 pub type Filled = Text where not it.is_blank(), "can't be blank"
+
+pub fn Row.parse_legend(self) -> Legend {
+  claim if succeeds { result.cell == @legend }
+  claim succeeds == (@legend is "" | "confidential" | "attorneys-only")
+
+  Legend.all.first_where(legend => legend.cell == @legend) else fail error.other(
+    "document {@id} has the legend {@legend}: give confidential, attorneys-only or an empty cell"
+  )
+}
 
 // Returns each email followed by its attachments, in the order of the file.
 pub fn families(text: Str) -> List<List<Row>> {
@@ -46,7 +60,15 @@ spec fn times_waiting(attachments: Map<Text, List<Row>>, id: Str) -> Int {
 }
 
 fn read_rows(text: Str) -> List<Row> {
-  csv.decode<Row>(text, ',', csv.RecordOptions { allow_missing: ["description"], trim_cells: true })
+  // Ignoring such a column would leave pages unprotected.
+  for name in csv.named_reader(text, ',').names {
+    if unicode.lower(unicode.trim(name)) == "legend" and name.trim_chars(cell_padding) != "legend" {
+      fail error.other("the column {name} has to be headed legend, in lower case")
+    }
+  }
+
+  options = csv.RecordOptions { allow_missing: ["description", "legend"], trim_cells: true }
+  csv.decode<Row>(text, ',', options)
 }
 
 fn check_rows(rows: [Row]) {

@@ -53,3 +53,22 @@ test "every row is in the same family as its parent, once" (picks: List<u8?>) {
     for at in 1..family.size { expect family[..at].any(row => family[at].parent == row.id) }
   }
 }
+
+test "a legend column in other capitals is refused by name, even beside the right one" {
+  name = each("Legend", "LEGEND", " legenD ", "legend\u{a0}")
+  others = each("", "legend,")
+  message = refusal("id,file,parent,decision,reason,{others}{name}\n")
+  expect message.contains("has to be headed legend")
+    and message.contains(name.trim().first_bytes(6))
+}
+
+test "spaces around a legend and its heading are ignored" {
+  rows = families("id,file,parent,decision,reason, legend\t\na,f,,produce,, attorneys-only ")
+  expect rows[0][0].parse_legend() == :attorneys_only
+}
+
+test "a second legend column is refused, since one of them would be ignored" {
+  second = each("legend", " legend")
+  expect refusal("id,file,parent,decision,reason,legend,{second}\na,f,,produce,,,confidential")
+    .starts_with("review.csv: ")
+}
