@@ -10,7 +10,7 @@ import server/scenarios {
 import ./fake_portal { FakePortal, ReleaseFate }
 import ./logbook { Filing, Logbook, Ruling, Wording }
 import ./marker { Original }
-import ./model { Model, OnQuotes, Paper, Phrase, Sample }
+import ./model { Model, OnQuotes, Paper, Phrase, Protection, Sample }
 import ./texts
 
 with scenarios
@@ -2112,7 +2112,13 @@ test "whichever backup is put back, no release has a text that the portal shows 
 // ## Drawn histories
 
 // An attachment belongs to the row above it. One row in four is marked `withhold`.
-data DrawnRow { sample: Sample, is_attached: Bool, votes_to_withhold: (Bool, Bool) }
+data DrawnRow {
+  sample: Sample,
+  is_attached: Bool,
+  votes_to_withhold: (Bool, Bool),
+  protection: Protection,
+}
+
 type DrawnRows = List<DrawnRow> where 1 <= it.size <= 4
 
 table Limit | bytes: Int {
@@ -2127,6 +2133,7 @@ data Retracting { pick: u8, is_by_page: Bool, on_quotes: OnQuotes }
 type Step =
   | pack(Packing)
   | pack_again(batch: u8, Limit)
+  | pack_with_legend(batch: u8, Protection)  // The batch's first row gets this legend.
   | retract(Retracting)
   | redact(Phrase)
   | discard
@@ -2146,23 +2153,30 @@ data History {
 
 fn History.write_batch(edit self, rows: [DrawnRow]) -> Size {
   folder = "batch{@batches.size}"
-  var families = List<List<Paper>>(), review = copy header
+  var families = List<List<Paper>>()
   for at, row in rows {
     id = "{folder}-{at}"
     parent: Text? = if row.is_attached and at > 0 { "{folder}-{at - 1}" } else { none }
     is_marked = row.votes_to_withhold == (true, true)
-    review.add(
-      "{id},{id},{parent else ""},{if is_marked { "withhold,secret" } else { "produce," }},\n"
-    )
     sample = @samples[Int(row.sample) % @samples.size]
     write_file("{folder}/{id}", sample.text)
     if parent is none { families.push([]) }
-    families[families.size - 1].push(Paper { id, parent, sample, is_marked })
+    families[families.size - 1].push(Paper {
+      id,
+      parent,
+      sample,
+      is_marked,
+      protection: row.protection,
+    })
   }
 
-  write_file("{folder}/review.csv", review)
   @batches.push(families)
   @batches.size - 1
+}
+
+fn review_row(paper: Paper) -> Text {
+  decision = if paper.is_marked { "withhold,secret" } else { "produce," }
+  "{paper.id},{paper.id},{paper.parent else ""},{decision},,{paper.protection.cell}\n"
 }
 
 fn quotes_option(on_quotes: OnQuotes) -> Text {
@@ -2170,6 +2184,8 @@ fn quotes_option(on_quotes: OnQuotes) -> Text {
 }
 
 fn History.pack(edit self, batch: Size, limit: Limit, on_quotes: OnQuotes) {
+  rows = @batches[batch].flat_map(family => family.map(review_row))
+  write_file("batch{batch}/review.csv", legend_header + rows.join(""))
   command = "pack m batch{batch} --limit {limit.bytes} {quotes_option(on_quotes)}"
   packed = @model.packed(@batches[batch], limit.bytes, on_quotes)
   if packed is some(next) { @model = next }
@@ -2253,6 +2269,11 @@ fn History.take_step(edit self, step: Step) {
   match step {
     :pack(packing) => @pack(@write_batch(packing.rows), packing.limit, packing.on_quotes)
     :pack_again(batch, limit) => @pack(Int(batch) % @batches.size, limit, :refuse)
+    :pack_with_legend(pick, protection) => {
+      batch = Int(pick) % @batches.size
+      @batches[batch][0][0].protection = protection
+      @pack(batch, :roomy, :refuse)
+    }
     :retract(choice) => @retract(choice)
     :redact(phrase) => @redact(phrase)
     :discard => @discard()

@@ -8,11 +8,14 @@ fn is_break(char: Char) -> Bool { char is '\r' | '\n' | '\u{c}' }
 
 fn letters_of(text: Str, skips_margins: Bool) -> List<Letter> {
   var letters = List<Letter>(), place = 0
-  for line in text.split_in(ascii_set("\r\n\u{c}")) {
+  lines = text.split_in(ascii_set("\r\n\u{c}")).list()
+  for at, line in lines {
+    is_legend =
+      line == "CONFIDENTIAL" and lines.get(at + 1) is some(next) and next.trim().starts_with("OLD-")
     var starts_word = true
     for char in line.lower_ascii().chars {
       is_letter = char is 'a'..='z' | '0'..='9' | 'é'
-      if is_letter and not (skips_margins and line.contains("OLD-")) {
+      if is_letter and not (skips_margins and (is_legend or line.contains("OLD-"))) {
         letters.push(Letter { char, place, starts_word })
       }
 

@@ -10,37 +10,42 @@ pub type Subject =
   | forwarded_reply
   | glued_prices
   | stamped_prices
+  | protected_prices
   | email
   | assent
   | dissent
 
-pub table Sample | subject: Subject | text: Str                        | printed: Str {
-  prices         | :price_list      | "Nuts cost 7.\u{c}Bolts cost 9." | "Nuts cost 7.\u{c}Bolts cost 9."
-  prices_copy    | :price_list      | "Nuts  cost 7.\r\nBolts cost 9." | "Nuts  cost 7.\nBolts cost 9."
-  advice         | :legal_advice    | "Pay them"                       | "Pay them"
-  reply          | :reply_to_advice | "Never!\n> PAY\n> them"          | "Never!\n> PAY\n> them"
-  forward        | :forwarded_reply | "Fwd: never pay them"            | "Fwd: never pay them"
-  glued          | :glued_prices    | glued_text                       | glued_printed
-  stamped        | :stamped_prices  | stamped_text                     | stamped_text
-  mail           | :email           | "From: ann\n\nWe buy in May."    | "From: ann\n\nWe buy in May."
-  yes            | :assent          | "Yes\n> We buy in May."          | "Yes\n> We buy in May."
-  no             | :dissent         | "No\n> We buy in May."           | "No\n> We buy in May."
+pub table Sample | subject: Subject  | text: Str                        | printed: Str {
+  prices         | :price_list       | "Nuts cost 7.\u{c}Bolts cost 9." | "Nuts cost 7.\u{c}Bolts cost 9."
+  prices_copy    | :price_list       | "Nuts  cost 7.\r\nBolts cost 9." | "Nuts  cost 7.\nBolts cost 9."
+  advice         | :legal_advice     | "Pay them"                       | "Pay them"
+  reply          | :reply_to_advice  | "Never!\n> PAY\n> them"          | "Never!\n> PAY\n> them"
+  forward        | :forwarded_reply  | "Fwd: never pay them"            | "Fwd: never pay them"
+  glued          | :glued_prices     | glued_text                       | glued_printed
+  stamped        | :stamped_prices   | stamped_text                     | stamped_text
+  protected      | :protected_prices | protected_text                   | protected_text
+  mail           | :email            | "From: ann\n\nWe buy in May."    | "From: ann\n\nWe buy in May."
+  yes            | :assent           | "Yes\n> We buy in May."          | "Yes\n> We buy in May."
+  no             | :dissent          | "No\n> We buy in May."           | "No\n> We buy in May."
 }
 
 const glued_text: Text = "{"x".repeat(80)}Nuts cost 7. Bolts cost 9."
 const glued_printed: Text = "{"x".repeat(80)}\nNuts cost 7. Bolts cost 9."
 const stamped_text: Text = "{old_sheet("Nuts cost 7.", 1)}\u{c}{old_sheet("Bolts cost 9.", 2)}"
+const protected_text: Text = stamped_text.replace(".\n\n", ".\n\nCONFIDENTIAL\n")
 
 fn old_sheet(body: Str, page: Int) -> Text {
   "Document OLD-00000001 to OLD-00000002\n\n{body}\n\n{" ".repeat(68)}OLD-0000000{page}"
 }
 
 table quotes(subject: Subject, quoted: Subject) -> Bool {
-  :reply_to_advice or :forwarded_reply | :legal_advice    => true
-  :forwarded_reply                     | :reply_to_advice => true
-  :glued_prices or :price_list         | :stamped_prices  => true
-  :glued_prices or :stamped_prices     | :price_list      => true
-  _                                    | _                => false
+  :reply_to_advice or :forwarded_reply | :legal_advice                  => true
+  :forwarded_reply                     | :reply_to_advice               => true
+  :glued_prices or :price_list         | :stamped_prices                => true
+  :glued_prices or :stamped_prices     | :price_list                    => true
+  :glued_prices or :price_list or :stamped_prices | :protected_prices   => true
+  :protected_prices                    | :price_list or :stamped_prices => true
+  _                                    | _                              => false
 }
 
 table quotes_body(subject: Subject, quoted: Subject) -> Bool {
@@ -65,7 +70,14 @@ fn Subject.text(self) -> Str {
   Sample.all.first_where(sample => sample.subject == self)?.text else panic("each has a sample")
 }
 
-pub data Paper { id: Text, parent: Text?, sample: Sample, is_marked: Bool }
+// What a row says in the legend column, and what that puts on a page.
+pub table Protection | cell: Str        | line: Str {
+  unprotected        | ""               | ""
+  confidential       | "confidential"   | "CONFIDENTIAL\n"
+  eyes_only          | "attorneys-only" | "HIGHLY CONFIDENTIAL - ATTORNEYS' EYES ONLY\n"
+}
+
+pub data Paper { id: Text, parent: Text?, sample: Sample, is_marked: Bool, protection: Protection }
 
 pub data Numbered { paper: Paper, is_placeholder: Bool, first_page: Int }
 
@@ -106,7 +118,9 @@ fn Numbered.sheets(
   var printed = List<Text>()
   for at, body in @bodies(passages) {
     shown: Str = if is_withheld and not @is_placeholder { retracted_notice } else { body }
-    printed.push("{heading}\n\n{shown}\n\n{" ".repeat(67)}{page_name(@first_page + at)}\n\u{c}")
+    legend: Str = if is_withheld or @is_placeholder { "" } else { @paper.protection.line }
+    stamp = "{" ".repeat(67)}{page_name(@first_page + at)}"
+    printed.push("{heading}\n\n{shown}\n\n{legend}{stamp}\n\u{c}")
   }
 
   printed
@@ -179,10 +193,17 @@ pub fn Model.redacted(self, phrase: Phrase) -> Model? {
   Model { ..self, passages: @passages + ["{phrase.text}"] }
 }
 
+fn Model.has_other_legend(self, paper: Paper) -> Bool {
+  paper.protection is not :unprotected and @documents().any(document => {
+    document.paper.id == paper.id and document.paper.protection != paper.protection
+  })
+}
+
 // Returns the matter with this batch packed, or none if it's refused.
 pub fn Model.packed(self, families: [List<Paper>], limit: Int, on_quotes: OnQuotes) -> Model? {
   var next = try @marked(families.flat_map(family => family), on_quotes)
   for family in families {
+    if family.any(paper => @has_other_legend(paper)) { return none }
     if @documents().any(document => document.paper.id == family[0].id) { continue }
     var documents = List<Numbered>()
     for paper in family {

@@ -16,6 +16,16 @@ import portal
 COUNT = int(os.environ.get("DOCUMENTS", 5000))
 LIMIT = int(os.environ.get("LIMIT", 1_000_000))
 SPELLINGS = ["5558675309", "555-867-5309", "555.8675309"]
+LEGENDS = [
+    ("", []),
+    ("confidential", ["CONFIDENTIAL"]),
+    ("attorneys-only", ["HIGHLY CONFIDENTIAL - ATTORNEYS' EYES ONLY"]),
+]
+
+
+def legend_of(name):
+    """Returns the document's cell in review.csv, and the lines that it adds to a page."""
+    return LEGENDS[int(name[1:]) % len(LEGENDS)]
 
 
 def handover(*arguments):
@@ -32,7 +42,7 @@ def write_batch():
     words = [f"word{number}" for number in range(5000)] + ["café", "\n", "\n\n"]
     words += SPELLINGS + ["95558675309"]
     texts, parents, withheld = {}, {}, set()
-    rows = ["id,file,parent,decision,reason"]
+    rows = ["id,file,parent,decision,reason,legend"]
     os.mkdir("batch")
     for number in range(COUNT):
         name = f"D{number}"
@@ -47,7 +57,7 @@ def write_batch():
             decision = "withhold,privileged"
             withheld.add(texts[name])
         pathlib.Path("batch", name).write_text(texts[name], encoding="utf-8")
-        rows.append(f"{name},{name},{parents[name]},{decision}")
+        rows.append(f"{name},{name},{parents[name]},{decision},{legend_of(name)[0]}")
     pathlib.Path("batch/review.csv").write_text("\n".join(rows))
     return texts, parents, withheld
 
@@ -59,7 +69,7 @@ def check_portal(texts, parents, withheld):
         assert len(contents) <= LIMIT, volume
         for sheet in contents.decode().split("\f")[:-1]:
             _, *body, stamp = sheet.splitlines()
-            pages.append((volume, " ".join(body)))
+            pages.append((volume, body))
             assert stamp.strip() == f"ACME-{len(pages):08}", stamp
 
     index = {row["id"]: row for row in csv.DictReader(handover("index", "matter"))}
@@ -70,9 +80,12 @@ def check_portal(texts, parents, withheld):
         assert row["volume"] == index[parents[name] or name]["volume"], name
         if texts[name] in withheld:
             notices = ["[This document has been withheld.]", "[This page has been retracted.]"]
-            assert all(body.strip() in notices for _, body in own), name
+            assert all(" ".join(body).strip() in notices for _, body in own), name
         else:
-            assert " ".join(body for _, body in own).split() == texts[name].split(), name
+            foot = [""] + legend_of(name)[1]
+            assert all(body[-len(foot) :] == foot for _, body in own), name
+            lines = [line for _, body in own for line in body[: -len(foot)]]
+            assert " ".join(lines).split() == texts[name].split(), name
 
     logged = [row["id"] for row in csv.DictReader(handover("log", "matter"))]
     assert logged == [name for name in texts if texts[name] in withheld]
