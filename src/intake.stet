@@ -59,6 +59,15 @@ pub fn take_batch(
     }
   }
 
+  claim if succeeds {
+    any review.families(_) returned rows { has_legends_of(old ledger, ledger, rows) }
+  }
+
+  // A numbered document keeps its legend, even if its volume is only packed.
+  claim if succeeds {
+    every entry in (old ledger).numbered() { has_legend(ledger, entry.id, entry.legend.cell) }
+  }
+
   // Each new volume is within the limit.
   claim if succeeds {
     every at in (old ledger).volumes.size..ledger.volumes.size {
@@ -93,6 +102,15 @@ pub fn take_batch(
     every row in family { is_recorded(ledger, row) }
   }
 
+  prove every family in families {
+    every entry in family {
+      if was.times_numbered(entry.id) == 0 or entry.legend is not :absent {
+        has_legend(ledger, entry.id, entry.legend.cell)
+      }
+    }
+  }
+
+  prove has_legends_of(was, ledger, rows)
   correct_descriptions(edit ledger, rows)
   kept
 }
@@ -104,6 +122,20 @@ spec fn is_recorded(ledger: Ledger, row: Row) -> Bool {
       and entry.parent == row.parent
       and (row.decision is :produce or ledger.marks.has(entry.fingerprint))
   }
+}
+
+// A new document has its own row's legend, and no row's legend is ever ignored.
+spec fn has_legends_of(was: Ledger, now: Ledger, rows: [List<Row>]) -> Bool {
+  every family in rows {
+    every row in family {
+      if was.times_numbered(row.id) == 0 or row.legend != "" { has_legend(now, row.id, row.legend) }
+    }
+  }
+}
+
+// The document is numbered, with the legend that review.csv writes as `cell`.
+spec fn has_legend(ledger: Ledger, id: Str, cell: Str) -> Bool {
+  any entry in ledger.numbered() { entry.id == id and entry.legend.cell == cell }
 }
 
 fn read_families(ledger: Ledger, batch: io.Folder, rows: [List<Row>]) -> List<List<Entry>> {
@@ -158,6 +190,12 @@ fn correct_descriptions(edit ledger: Ledger, rows: [List<Row>]) {
     if is_recorded(old ledger, row) { is_recorded(ledger, row) }
   }
 
+  claim every id: Text {
+    every cell: Text {
+      if has_legend(old ledger, id, cell) { has_legend(ledger, id, cell) }
+    }
+  }
+
   described = rows.flat_map(family => family.filter(row => not row.description.is_blank()))
   ledger.redescribe(Map.of(described, row => (row.id, row.description)))
 }
@@ -165,7 +203,9 @@ fn correct_descriptions(edit ledger: Ledger, rows: [List<Row>]) {
 fn not_yet_numbered(ledger: Ledger, families: [List<Entry>]) -> List<List<Entry>> {
   claim if succeeds {
     every family in families {
-      result.has(family) or every entry in family { has_entry(ledger, entry) }
+      result.has(family) or every entry in family {
+        any earlier in ledger.numbered() { is_repeat(earlier, entry) }
+      }
     }
   }
 
@@ -272,7 +312,7 @@ fn is_new(family: [Entry], packed: Map<Text, Entry>) -> Bool {
   claim if succeeds {
     every entry in family {
       if packed.get(entry.id) is some(earlier) {
-        not result and is_same_document(earlier, entry)
+        not result and is_repeat(earlier, entry)
       } else {
         result
       }

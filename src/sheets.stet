@@ -78,6 +78,7 @@ pub fn render(ledger: Ledger, volume: Volume, sources: Map<Text, Text>) -> Text 
       invariant is_printed_before(output, ledger, volume, document.first_page + place)
 
       proof heading_has_no_form_feed(ledger, document.first_page, document.last_page, parent)
+      proof sheet_has_no_form_feed(ledger, sheet)
       proof one_more_sheet(output, printed(ledger, sheet), ledger, volume, sheet.page)
       output.add(print(ledger, sheet))
     }

@@ -1,11 +1,13 @@
 // Terms and lemmas that link the stages of `take_batch`.
 part of intake
 
-// Each entry has the id and the parent of the row in the same place.
+// Each entry has the id, the parent and the legend of the row in the same place.
 spec fn are_described(rows: [List<Row>], families: [List<Entry>]) -> Bool {
   families.size == rows.size and every at, family in families {
     family.size == rows[at].size and every place, entry in family {
-      entry.id == rows[at][place].id and entry.parent == rows[at][place].parent
+      entry.id == rows[at][place].id
+        and entry.parent == rows[at][place].parent
+        and entry.legend.cell == rows[at][place].legend
     }
   }
 }
@@ -16,11 +18,20 @@ spec fn times_in(families: [List<Entry>], id: Str) -> Int {
 
 // The ledger has this document, though it may have made a placeholder of it.
 spec fn has_entry(ledger: Ledger, entry: Entry) -> Bool {
-  any numbered in ledger.numbered() { is_same_document(numbered, entry) }
+  any numbered in ledger.numbered() {
+    is_same_document(numbered, entry) and numbered.legend == entry.legend
+  }
+}
+
+// A document that's packed again may leave out its legend.
+spec fn is_repeat(earlier: Entry, entry: Entry) -> Bool {
+  is_same_document(earlier, entry) and (entry.legend is :absent or entry.legend == earlier.legend)
 }
 
 spec fn are_same_documents(a: [Entry], b: [Entry]) -> Bool {
-  a.size == b.size and every at in 0..a.size { is_same_document(a[at], b[at]) }
+  a.size == b.size and every at in 0..a.size {
+    is_same_document(a[at], b[at]) and a[at].legend == b[at].legend
+  }
 }
 
 proof fn described_as_listed(rows: [List<Row>], families: [List<Entry>]) {

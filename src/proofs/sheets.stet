@@ -33,6 +33,13 @@ proof fn heading_has_no_form_feed(ledger: Ledger, first: Int, last: Int, parent:
   claim not heading_text(ledger, first, last, parent).has(form_feed)
 }
 
+proof fn sheet_has_no_form_feed(ledger: Ledger, sheet: Sheet) {
+  require not sheet.heading.bytes.has(form_feed), not sheet.body.bytes.has(form_feed)
+  claim not printed(ledger, sheet).has(form_feed)
+
+  prove not legend_text(sheet.legend).bytes.has(form_feed) by { cases sheet.legend }
+}
+
 proof fn same_counts_mean_same_spans(was: Ledger, now: Ledger, volume: Volume) {
   require now.withholds_all_of(was), now.redactions.follows(was.redactions)
   require now.marked_in(volume) == was.marked_in(volume),
