@@ -42,6 +42,7 @@ A batch is a folder of UTF-8 text files, with a review.csv like [the demo's](dem
 | `decision` | `produce` or `withhold` |
 | `reason` | Why it's withheld. Empty if it's produced |
 | `description` | Optional words for the index and the log |
+| `legend` | Optional: `confidential` or `attorneys-only` (see Legends) |
 
 Withholding a document also withholds its duplicates. If some other document quotes all of it, or
 all of a withheld email's body, `pack` and `retract` name that document and change nothing. Add
@@ -51,8 +52,27 @@ withheld text can't be kept. Each one that's kept is named, as in
 `Kept reply at P-00000004: quotes advice`, and `retract` then ends with "Only the kept quotations
 remain." A quotation that's wholly hidden doesn't count, but one that's partly hidden does.
 
-A text with one of this program's sheet headings, under any prefix, is also read without its heading
-and stamp lines. So a stamped copy quotes its original, and the other way round.
+A text with one of this program's sheet headings, under any prefix, is also read without its
+heading, legend and stamp lines. So a stamped copy quotes its original, and the other way round.
+
+## Legends
+| `legend` | Each of the document's pages says |
+|-|-|
+| empty | nothing |
+| `confidential` | `CONFIDENTIAL` |
+| `attorneys-only` | `HIGHLY CONFIDENTIAL - ATTORNEYS' EYES ONLY` |
+
+The legend has a line of its own, at the left margin, directly above the page's number. It isn't one
+of the page's 56 lines, so it moves no text and no number, but it counts toward a volume's size.
+
+Each document goes by its own row, so attachments and duplicates don't inherit a legend. A redacted
+page keeps its legend, and a placeholder or a retracted page has none. Any other value is refused,
+and so is a column headed `Legend` or with any other capitals, and then nothing changes.
+
+**A numbered document's legend is fixed.** Packing it again with the same value or an empty cell
+leaves it alone. Giving it another, or a first one, is refused. After `discard` its row counts
+afresh, but a volume that has been offered for release can't be discarded, so check the legends with
+`show` before you deliver.
 
 ## Redactions
 To hide passages and hand over the rest, list them in the batch's redactions.csv, with the columns
@@ -107,6 +127,12 @@ follow, but a document that was withheld for quoting keeps its reason until you 
   `125000` or `1250.00`. List each spelling that you want hidden.
 - A very short withheld text stops every document that has it, even if it's only "OK".
 - A decision to withhold or to redact can't be reversed, even before delivery or by `discard`.
+- A legend can't be added, changed or removed once its document is numbered, short of `discard`.
+- The legend that a volume adds isn't searched, so it shows even if its words are redacted or
+  withheld.
+- In a copy that has lost its blank lines or its stamps' indents, a legend that was typed as a
+  page's last line looks like a printed one. The copy is read with all such lines and with none, so
+  its original may be missed if it has both kinds above its stamps, as a copy of a copy may.
 - A redaction shows how long its passage is. It isn't applied to ids, descriptions or reasons. One
   that has the passage isn't refused, and the index and the log print it as given, so keep the
   passage out of those.
@@ -116,7 +142,7 @@ follow, but a document that was withheld for quoting keeps its reason until you 
 - A `pack` that's killed between saving and printing doesn't name the quotations that it kept, and
   nor does packing again. To see them, `retract` their source again with `--quotes keep --preview`.
 - Don't use a version of this program from before redactions on a matter that has some. It would
-  drop them, and show their text.
+  drop them, and show their text. One from before legends would drop those in the same way.
 - An email and its attachments that are over the limit are refused, with the size that they need.
 - An upload that's never released stays hidden on the portal, even after a retraction, until that
   volume is next released.
@@ -150,9 +176,15 @@ bearer token, so PORTAL_URL has to be https unless it's on the same computer.
   each row's file, are only tested.
 - **Families.** In every volume of the ledger, each attachment's email is in that volume too.
 - **A volume's text** is one sheet for each of its numbers, in order, and nothing else. A sheet has
-  a heading of page numbers, a body and its number. The body is a notice if the document or a
-  duplicate is withheld, and otherwise it's that page of the document's own text, with `#` for just
-  the characters that the ledger hides. Where pages break is only tested.
+  a heading of page numbers, a body, any legend and its number. The body is a notice if the document
+  or a duplicate is withheld, and otherwise it's that page of the document's own text, with `#` for
+  just the characters that the ledger hides. Where pages break is only tested.
+- **Legends.** A newly numbered document has its own row's legend. Packing changes no numbered
+  document's legend, and doesn't succeed if a row gives another. No command changes one in a volume
+  that has been offered for release. In every upload, each produced page has just its document's
+  legend, directly above its number, and a notice has none. A page's body doesn't depend on its
+  legend. Reading the column, refusing its other capitals and leaving room for a legend are only
+  tested.
 - **Releasing.** What's uploaded is such a text, and each document that it produces has been
   searched for every marked text that has a letter or a digit, and for every redacted passage, with
   nothing found showing. That the search finds every occurrence, and knows which are wholly hidden,
@@ -194,13 +226,13 @@ passages.
 
 **Only tested,** besides the jobs named above: finding a number in its other spellings, hiding what
 an earlier version missed, telling which documents are duplicates, finding an email's body, reading
-past headings and stamps, what `--quotes` does and names, the index and the log, noticing an old
-backup or the wrong portal before a release, and all that concerns crashes, power cuts, lost output,
-lost or late calls, and commands that run at the same time. Two tests draw histories of `pack`,
-`retract`, `redact`, `discard` and `deliver`, with releases that are refused or whose replies are
-lost, and compare each exit code, each Kept line and all that the portal shows with a plain model,
-src/model.tests. Others compare drawn corrections with src/logbook.tests, and drawn redactions and
-spellings of numbers with src/marker.tests.
+past headings, legends and stamps, what `--quotes` does and names, the index and the log, noticing
+an old backup or the wrong portal before a release, and all that concerns crashes, power cuts, lost
+output, lost or late calls, and commands that run at the same time. Two tests draw histories of
+`pack`, `retract`, `redact`, `discard` and `deliver`, with legends, and releases that are refused or
+whose replies are lost, and compare each exit code, each Kept line and all that the portal shows
+with a plain model, src/model.tests. Others compare drawn corrections with src/logbook.tests, and
+drawn redactions and spellings of numbers with src/marker.tests.
 
 test/thousands.py hands over 5,000 documents with the built program. With 50,000 (over 200 MB) in
 volumes of 5 MB, packing took 21 s, delivering 15 s and a retraction 6 s, each in under 400 MB of
