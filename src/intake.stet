@@ -190,14 +190,13 @@ fn correct_descriptions(edit ledger: Ledger, rows: [List<Row>]) {
     if is_recorded(old ledger, row) { is_recorded(ledger, row) }
   }
 
-  claim every id: Text {
-    every cell: Text {
-      if has_legend(old ledger, id, cell) { has_legend(ledger, id, cell) }
-    }
-  }
+  claim every entry in (old ledger).numbered() { has_legend(ledger, entry.id, entry.legend.cell) }
 
   described = rows.flat_map(family => family.filter(row => not row.description.is_blank()))
   ledger.redescribe(Map.of(described, row => (row.id, row.description)))
+
+  // Only descriptions have changed, and none of the claims about entries reads them.
+  prove are_same_documents(ledger.numbered(), (old ledger).numbered())
 }
 
 fn not_yet_numbered(ledger: Ledger, families: [List<Entry>]) -> List<List<Entry>> {
