@@ -37,7 +37,7 @@ proof fn sheet_has_no_form_feed(ledger: Ledger, sheet: Sheet) {
   require not sheet.heading.bytes.has(form_feed), not sheet.body.bytes.has(form_feed)
   claim not printed(ledger, sheet).has(form_feed)
 
-  prove not legend_text(sheet.legend).bytes.has(form_feed) by { cases sheet.legend }
+  prove not legend_text(sheet.legend).bytes.has(form_feed)
 }
 
 proof fn same_counts_mean_same_spans(was: Ledger, now: Ledger, volume: Volume) {
