@@ -164,6 +164,9 @@ bearer token, so PORTAL_URL has to be https unless it's on the same computer.
 | `GET /volumes/NAME/release` | Returns that JSON for the current release, or 404 |
 
 ## What's proved and what's tested
+The *ledger* is the matter's saved record, and a *mark* is a decision to withhold. A volume is
+*offered* once the portal may have been asked to release it.
+
 **Proved,** for every input:
 - **Numbers.** The ledger's page numbers run from 1 with no gap or overlap. A release is only asked
   for after the ledger has recorded the release of the volume before. No command saves a ledger that
@@ -172,37 +175,33 @@ bearer token, so PORTAL_URL has to be https unless it's on the same computer.
 - **Packing.** When a batch is packed, each row with a new id is numbered once, and nothing else is.
   Each row keeps its parent, and each that says `withhold` is marked. A row whose id was marked
   before is still withheld, whatever its text is now. Each new volume's measured size is within the
-  limit. The proof starts at the rows: parsing review.csv, and reading, fingerprinting and measuring
-  each row's file, are only tested.
+  limit. Reading review.csv, and reading and measuring each row's file, are only tested.
 - **Families.** In every volume of the ledger, each attachment's email is in that volume too.
 - **A volume's text** is one sheet for each of its numbers, in order, and nothing else. A sheet has
   a heading of page numbers, a body, any legend and its number. The body is a notice if the document
   or a duplicate is withheld, and otherwise it's that page of the document's own text, with `#` for
-  just the characters that the ledger hides. Where pages break is only tested.
+  just the characters that the ledger hides. Splitting a text into pages, without losing any of it,
+  is only tested.
 - **Legends.** A newly numbered document has its own row's legend. Packing changes no numbered
   document's legend, and doesn't succeed if a row gives another. No command changes one in a volume
   that has been offered for release. In every upload, each produced page has just its document's
   legend, directly above its number, and a notice has none. A page's body doesn't depend on its
-  legend. Reading the column, refusing its other capitals and leaving room for a legend are only
-  tested.
-- **Releasing.** What's uploaded is such a text, and each document that it produces has been
-  searched for every marked text that has a letter or a digit, and for every redacted passage, with
-  nothing found showing. That the search finds every occurrence, and knows which are wholly hidden,
-  is only tested. A release names that upload's hash and the volume's own page range. It's only
-  asked for after the portal has returned exactly those bytes, and the saved ledger has been read
-  again and has the same marks and redactions. No other code uses the network. The form of the HTTP
-  calls is only tested.
-- **Retracting.** `retract` only succeeds after it has read a saved ledger that withholds each named
-  document and its duplicates, and in which each offered volume's latest revision is confirmed and
-  withholds as many documents as are marked now. Since marks are never dropped, that revision shows
-  only notices for them. Finding a document by its page number is only tested.
-- **Redacting.** `redact` only succeeds after it has read a saved ledger that has each listed
-  passage, and in which each offered volume's latest revision is confirmed and hides as much as that
-  ledger does. No command saves a ledger that drops a passage or shows what was hidden. Recording a
-  redaction changes no page number, no volume's documents and nothing that's withheld. A page keeps
-  its number of rows and characters, never grows as more is hidden, and shows nothing of which
-  characters were hidden. Reading the list, and that what's hidden is just the passages'
-  occurrences, are only tested.
+  legend. Which value in review.csv means which legend, refusing a column headed `Legend` and
+  leaving room for a legend are only tested.
+- **Releasing.** Only a volume's text is uploaded, and only after the search for withheld texts and
+  redacted passages has found none showing in the documents that it produces. A release names that
+  upload's hash and the volume's own page range. It's only asked for after the portal has returned
+  exactly those bytes, and the saved ledger has been read again and has the same marks and
+  redactions. No other code uses the network. The form of the HTTP calls is only tested.
+- **Retracting.** `retract` only succeeds once the saved ledger withholds each named document and
+  its duplicates, and records that each offered volume was last released with only notices for
+  them. Finding a document by its page number is only tested.
+- **Redacting.** `redact` only succeeds once the saved ledger has each listed passage, and records
+  that each offered volume was last released with `#` for all that the ledger hides. No command
+  saves a ledger that drops a passage or shows what was hidden. Recording a redaction changes no
+  page number, no volume's documents and nothing that's withheld. A page keeps its number of rows
+  and characters, never grows as more is hidden, and doesn't show what the hidden characters were.
+  Reading the list is only tested.
 - **Previews.** A command with `--preview` changes no file and doesn't use the network. What this
   list says of succeeding is for the real command. That the two say the same is only tested.
 - **Correcting.** Replacing a description or a withheld document's reason in the ledger changes no
@@ -212,6 +211,11 @@ bearer token, so PORTAL_URL has to be https unless it's on the same computer.
   the latest revision of each offered volume, and no release of the next one. The exception is a
   volume for which another reading of the ledger shows a newer offer, as when a delivery is running.
 
+**The search for withheld texts and redacted passages is only tested.** That covers what it looks
+for, what it finds and which characters are then hidden. It's proved to run before every upload, but
+not to find every occurrence, nor to leave unrelated documents and words alone.
+[REVIEWS.md](REVIEWS.md) has cases of both.
+
 The proofs are about one run at a time. They take it that the ledger's file holds what was last
 saved, that locks keep other runs out, that different texts have different hashes, and that the
 portal behaves as described above. They don't show that a command ever succeeds, which is tested.
@@ -219,10 +223,10 @@ portal behaves as described above. They don't show that a command ever succeeds,
 **Checked on every run:** that a saved ledger has no gap in its numbers, no split family and a mark
 for each placeholder, that a stored text matches its hash, that a redaction's pages in the log are
 its document's, that a volume fits the room that was measured for it, that the portal's copy is
-identical, that the portal's releases are ones that the ledger made, that no redacted passage shows
-in a volume, and that nothing more was withheld or redacted between building it and releasing it.
-The proofs show that a volume can't go out without the checks on its texts, room, copy, marks and
-passages.
+identical, that the portal's releases are ones that the ledger made, that the search finds no
+redacted passage showing in a volume, and that nothing more was withheld or redacted between
+building it and releasing it. The proofs show that a volume can't go out without the checks on its
+texts, room, copy, marks and passages.
 
 **Only tested,** besides the jobs named above: finding a number in its other spellings, hiding what
 an earlier version missed, telling which documents are duplicates, finding an email's body, reading
