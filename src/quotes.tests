@@ -313,6 +313,61 @@ test "a copy's legend can still be quoted, and by itself it matches nothing else
   expect not quotes("This is confidential.", blank_sheet)
 }
 
+// ## Emails' bodies
+
+// CR LF becomes the last of these when it's converted a second time.
+table LineEnd | text: Str {
+  unix        | "\n"
+  windows     | "\r\n"
+  old_mac     | "\r"
+  doubled     | "\r\r\n"
+}
+
+table Indent | text: Str {
+  flush      | ""
+  spaces     | "   "
+  tab        | "\t"
+  no_break   | "\u{a0}"
+}
+
+type Few = Int where 0 <= it <= 2
+
+// `banners` counts the paragraphs above the headers, and `from_at` the headers above From:.
+data Layout { banners: Few, from_at: Few, extra_blanks: Few, indent: Indent, line_end: LineEnd }
+
+fn Layout.email(self, body: Str) -> Text {
+  blanks = "{@indent.text}\n".repeat(@extra_blanks)
+  var headers: List<Text> = ["To: bo", "Re: x"]
+  headers.insert(@from_at, "FROM: al")
+  block = headers.map(header => "{@indent.text}{header}\n").join("")
+  banners = "Not from:\nus\n\n{blanks}".repeat(@banners)
+  "{blanks}{banners}{block}\n{blanks}{body}".replace("\n", @line_end.text)
+}
+
+test "a body is all that follows the first From: in two paragraphs, however they're laid out" (
+  layout: Layout,
+  printing: Printing?,
+) {
+  body = each("No, we do\n\nnot pay them now.", "From: cy\n\nnot pay them now.")
+  written = layout.email(body)
+  email = printing.map(sheet => sheet.of(written)) else written
+  expect quotes("Agreed.\n> {body}", email, :email_bodies_too) == (layout.banners < 2)
+  expect not quotes("not pay them now.", email, :email_bodies_too)
+  expect quotes("Fwd\n{written}", email, :email_bodies_too)
+}
+
+test "a stray CR in the headers doesn't make them part of the body" {
+  email = "From: ann{each("\r\r", "\n\r", "\r \r")}To: bob\n\nWe do not pay."
+  expect quotes("> We do not pay.", email, :email_bodies_too)
+}
+
+test "a copy's stamp is no part of a body" {
+  printing = Printing { lawsuit: each(Lawsuit.all), is_attachment: false }
+  body = each("", "Thanks a lot")
+  (first, second) = (printing.of("From: ann\n\n{body}"), printing.of("From: bob\n\n{body}"))
+  expect not quotes(first, second, :email_bodies_too)
+}
+
 // ## Occurrences
 
 // Returns each stretch of the text that the passage covers, without its line breaks.
