@@ -45,8 +45,8 @@
   with fewer than 16 of them has to be there as whole words, and as the same words unless it has
   seven or more digits. Those may be of any script, and needn't be next to each other. In a script
   with no capitals, such as Chinese or Arabic, each letter counts as a word.
-- An email's body is what follows a first paragraph with a From: line, and counts by itself if it
-  has at least four words.
+- A From: line may be in any capitals. A text with a CR that's not before an LF is read for a body
+  both with that CR as a line end and without, and both bodies count.
 - A quotation that was kept isn't asked about again, unless `retract` names its source again, or a
   copy of its source with other spacing is packed.
 - A row with no space is cut after 80 characters, which can make two words of one. So both texts are

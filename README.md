@@ -52,6 +52,10 @@ withheld text can't be kept. Each one that's kept is named, as in
 `Kept reply at P-00000004: quotes advice`, and `retract` then ends with "Only the kept quotations
 remain." A quotation that's wholly hidden doesn't count, but one that's partly hidden does.
 
+An email's headers are the first of a text's first two paragraphs to have a From: line, indented or
+not, so a banner may come above them. Its body is all that follows, and counts by itself if it has
+at least four words. A blank line ends a paragraph, and lines may end in LF, CR LF or CR alone.
+
 A text with one of this program's sheet headings, under any prefix, is also read without its
 heading, legend and stamp lines. So a stamped copy quotes its original, and the other way round.
 
@@ -122,6 +126,12 @@ follow, but a document that was withheld for quoting keeps its reason until you 
 - These aren't found, and are the reviewers' job: a copy with other stamps or footers inside it, an
   excerpt other than an email's whole body, a paraphrase, a text that's split between documents, and
   a quotation of symbols or emoji alone.
+- An email has no body to search for if its From: line is in the third paragraph or later, has
+  anything but an indent before it, such as `>`, or is in another language, such as `Von:`. The body
+  starts at the first blank line below From:. So a reply that quotes just the message is missed if
+  no blank line follows the headers, or if one comes among the later headers, as it does where they
+  run onto a stamped copy's second page. The whole email is still searched for.
+- A CR alone only ends a line for finding a body. On a page it starts no new row.
 - A text with fewer than 16 letters and digits, of which at most six are digits, is matched word for
   word, since hiding can't be undone. `Asa` doesn't hide "as a", and nor does `1,250.00` hide
   `125000` or `1250.00`. List each spelling that you want hidden.

@@ -15,6 +15,10 @@ data Heading { prefix: Prefix, first_page: Int, last_page: Int }
 type Kind = heading(Heading) | page_name(PageName) | legend | blank | other
 data Line { text: Text, kind: Kind }
 
+pub fn has_heading(text: Str) -> Bool {
+  text.split(form_feed).any(sheet => lines_of(sheet).any(line => line.kind is :heading(_)))
+}
+
 pub fn removed_from(text: Str) -> List<Text> { without_margins(text, _ => none) }
 
 // Leaves spaces for the margins, so that the rest of the text keeps its place.

@@ -9,6 +9,9 @@ import ./spans { Span }
 // A shorter body, such as "Please see attached", turns up in other emails by chance.
 const min_body_words = 4
 
+// An email's headers are one of its first two paragraphs, since a banner may come above them.
+const opening_paragraphs = 2
+
 // A text with this many letters and digits is found wherever its words begin and end. A shorter
 // one, such as "No", turns up inside other words by chance, so it has to be there as whole words.
 const min_long_letters = 16
@@ -20,20 +23,26 @@ pub type Scope = whole_texts | email_bodies_too
 pub data Passage { id: Text, needles: List<Text> }
 
 pub fn passage_of(id: Str, text: Str, scope: Scope) -> Passage? {
-  gather(id, text, version => needles_of(version, scope))
+  var needles = gather(text, version => needles_of(version, scope))
+  if scope is :email_bodies_too { needles += body_needles_by_returns(text) }
+  passage_with(id, needles)
 }
 
 // Returns a passage for the whole text, and another for an email's body if that counts by itself.
 pub fn parts_of(id: Str, text: Str) -> List<Passage> {
-  body = gather(id, text, version => needles_for(body_wordings(version)))
+  body = passage_with(id, body_needles(text) + body_needles_by_returns(text))
   [passage_of(id, text, :whole_texts), body].filter_map(part => part)
 }
 
-fn gather(id: Str, text: Str, needles_in: fn(Str) -> List<Text>) -> Passage? {
-  var needles = needles_in(text)
-  for bare in margins.removed_from(text) { needles += needles_in(bare) }
+fn passage_with(id: Str, take needles: List<Text>) -> Passage? {
   needles.dedup()
   if needles.is_empty() { none } else { Passage { id, needles } }
+}
+
+fn gather(text: Str, needles_in: fn(Str) -> List<Text>) -> List<Text> {
+  var needles = needles_in(text)
+  for bare in margins.removed_from(text) { needles += needles_in(bare) }
+  needles
 }
 
 fn needles_of(text: Str, scope: Scope) -> List<Text> {
@@ -43,6 +52,20 @@ fn needles_of(text: Str, scope: Scope) -> List<Text> {
   if body.first() is some(words) and is_long(words) { return needles_for(body) }
   whole = wordings_of(text)
   if whole[0].is_blank() { [] } else { needles_for(body + whole) }
+}
+
+fn body_needles(text: Str) -> List<Text> {
+  gather(text, version => needles_for(body_wordings(version)))
+}
+
+// Lets a CR end a line by itself. This is a second reading, since the CR may only be a stray, as in
+// CR CR LF, and would then end the headers early.
+fn body_needles_by_returns(text: Str) -> List<Text> {
+  if text.count("\r") == text.count("\r\n") { return [] }
+
+  // A sheet may end a row just after a CR and an indent, which doesn't make a blank line.
+  rows = text.split('\n').map(row => row.trim_end_chars(" ").trim_suffix("\r"))
+  body_needles(rows.join("\n").replace("\r", "\n"))
 }
 
 fn body_wordings(text: Str) -> List<Text> {
@@ -58,12 +81,25 @@ fn needles_for(wordings: [Text]) -> List<Text> {
 
 fn is_long(words: Str) -> Bool { run_together(words).char_count() >= min_long_letters }
 
-// An email starts with a block of headers that has a From line, and ends at a blank line.
+// Returns what follows the headers, which are the first paragraph to have a From line.
 fn email_body(text: Str) -> Text? {
-  lines = text.trim_start().lines()
-  end = try lines.find_where(line => line.is_blank())
-  if not lines[..end].any(line => line.lower_ascii().starts_with("from:")) { return none }
-  lines[end..].join("\n")
+  lines = text.lines()
+  var rest = lines[..]
+  for _ in 0..opening_paragraphs {
+    rest = rest[(try rest.find_where(line => not line.is_blank()))..]
+    paragraph = rest[..try rest.find_where(line => line.is_blank())]
+    rest = rest[paragraph.size..]
+    if paragraph.any(is_from_line) { return rest.join("\n") }
+
+    // A sheet's heading isn't a banner. A copy's body is found once its margins are removed.
+    if margins.has_heading(paragraph.join("\n")) { break }
+  }
+
+  none
+}
+
+fn is_from_line(line: Str) -> Bool {
+  line.lower_ascii().cut_text("from:") is (indent, some(_)) and indent.is_blank()
 }
 
 pub type Finder {
