@@ -1162,6 +1162,19 @@ test "a bad list of passages changes nothing, and its text isn't repeated" {
   })
 }
 
+test "a batch's Redactions.csv is read, and a second list is refused" {
+  with_matter(() => {
+    write_batch("form", "produce,", "Dana Whitlock, 123-45-6789\n")
+    write_passages("form/Redactions.csv", "123-45-6789,personal data")
+    _ = output("pack m form --limit 1M")
+    expect shown_pages() == "Dana Whitlock, ###########"
+
+    write_passages("two/redactions.csv", "Dana Whitlock,personal data")
+    write_passages("two/REDACTIONS.CSV", "123-45-6789,personal data")
+    expect refusal(pack_two).contains("REDACTIONS.CSV")
+  })
+}
+
 test "a new reason, or a passage inside a hidden one, is a correction and makes nothing due" {
   with_matter(() => {
     write_minutes("Ann took notes,private\ndefect,private\nis,private")
