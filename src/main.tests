@@ -1175,6 +1175,39 @@ test "a batch's Redactions.csv is read, and a second list is refused" {
   })
 }
 
+// Which of the characters of "redactions.csv" are capitals, in each of a batch's lists.
+type ListNames = List<[Bool; 14]> where 1 <= it.size <= 3
+
+fn list_name(is_capital: [Bool; 14]) -> Text {
+  var name = ""
+  for at, is_upper in is_capital {
+    name.add((if is_upper { "REDACTIONS.CSV" } else { "redactions.csv" })[at..at + 1])
+  }
+
+  name
+}
+
+test "whatever its capitals, each list is either applied or named in a refusal" (drawn: ListNames) {
+  set_time_limit(120s)
+  names = Set.of(drawn.map(list_name)).keys()
+  with_matter(() => {
+    write_batch("memo", "produce,", "Ask Ann or Bob.")
+    for name in names { write_passages("memo/{name}", "Ann,name") }
+    for name in ["old-redactions.csv", "Redactions.csv.bak"] {
+      write_passages("memo/{name}", "Bob,name")
+    }
+
+    files = all_files()
+    if names.size == 1 {
+      _ = output("pack m memo --limit 1M")
+      expect shown_pages() == "Ask ### or Bob."
+    } else {
+      message = refusal("pack m memo --limit 1M")
+      expect names.all(name => message.contains(name)) and all_files() == files
+    }
+  })
+}
+
 test "a new reason, or a passage inside a hidden one, is a correction and makes nothing due" {
   with_matter(() => {
     write_minutes("Ann took notes,private\ndefect,private\nis,private")
