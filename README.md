@@ -82,7 +82,8 @@ afresh, but a volume that has been offered for release can't be discarded, so ch
 To hide passages and hand over the rest, list them in the batch's redactions.csv, with the columns
 `text` and `reason`. `redact MATTER FILE` takes [such a list](demo/passages.csv) later, and corrects
 the volumes that may be out. A blank reason, a text with no letter or digit, or a new passage that's
-in no document is refused by its row, and nothing changes.
+in no document is refused by its row, and nothing changes. The batch's list may have any capitals in
+its name, as in `Redactions.csv`, but a batch with two such files is refused.
 
 A passage is hidden wherever it occurs in the matter, in later batches too. It's found as quotations
 are, by its letters and digits, in any case:

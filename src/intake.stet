@@ -3,6 +3,7 @@ part proofs/intake
 
 import error
 import io
+import system
 import time
 import ./hiding
 import ./ledger { Ledger, Mark }
@@ -154,12 +155,15 @@ fn files_by_digest(rows: [List<Row>], families: [List<Entry>]) -> Map<Text, Text
 }
 
 fn read_passages(batch: io.Folder) -> PassageList {
-  file = "redactions.csv"
-  contents = batch.read_text(file) catch io.Error { reason: :missing, .. } {
-    return PassageList { file, rows: [] }
+  usual = "redactions.csv"
+  files = batch.list_names().filter(name => name.equals_no_case_ascii(usual))
+  if files.size > 1 {
+    names = system.unquoted_line(files.join(", "))
+    fail error.other("the batch has more than one list of passages: {names}")
   }
 
-  passage_list.parse(file, contents)
+  file = files.first() else return PassageList { file: usual, rows: [] }
+  passage_list.parse(file, batch.read_text(file))
 }
 
 fn make_marks(edit ledger: Ledger, rows: [List<Row>], families: [List<Entry>]) {
