@@ -1840,6 +1840,46 @@ test "whatever an earlier version missed, after redact it's as if it had missed 
   })
 }
 
+// ## Signs such as ™
+
+const zorvex_memo = "Zorvex™ is late. Zorvex uses cobalt."
+
+test "a passage with ™ is hidden where it's written without one" {
+  with_matter(() => {
+    write_batch("one", "produce,", zorvex_memo)
+    write_passages("more.csv", "Zorvex™,private")
+    for command in [pack_one, "deliver m", "redact m more.csv"] { _ = output(command) }
+    expect bodies(published()) == ["####### is late. ###### uses cobalt."]
+  })
+}
+
+test "redact with the old list hides what an earlier version missed of a passage with ™" {
+  with_matter(() => {
+    write_batch("one", "produce,", zorvex_memo)
+    digest = "\"{texts.digest(zorvex_memo)}\":"
+    release_as_before(
+      " zorvextm ",
+      hidden: digest + `[{"start":0,"end":9}]`,
+      sightings: digest + `[{"passage":0,"first_page":0,"last_page":0}]`,
+    )
+    write_passages("old.csv", "Zorvex™,secret")
+    _ = output("redact m old.csv")
+    expect bodies(published()) == ["####### is late. ###### uses cobalt."]
+    expect logged() == ["one: |secret|2027-03-01|"]
+    expect output("redact m old.csv").starts_with("Nothing is new.")
+  })
+}
+
+test "a withheld text or body is found in a reply that leaves out its ™ or ℠" {
+  advice = "{each("", "From: ann\n\n")}Zorvex{each("™", "℠")} infringes their patent."
+  with_matter(() => {
+    write_batch("mail", "withhold,privileged", advice)
+    write_batch("reply", "produce,", "Agreed.\n> Zorvex infringes their patent.")
+    _ = output("pack m mail --limit 1M")
+    expect refusal("pack m reply --limit 1M").contains("reply quotes mail")
+  })
+}
+
 // ## Previews
 
 fn all_files() -> Map<Text, List<u8>> {
