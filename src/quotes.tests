@@ -155,6 +155,74 @@ test "a short text is found beside any character that isn't a letter or a digit"
   }
 }
 
+// ## Signs such as ™
+
+test "a short text is found without whichever symbol it has, and nothing else is" {
+  set_time_limit(120s)
+  for code in 0..0x20000 {
+    char = Char.of(u32(code)) else continue
+    if not unicode.is_punctuation_or_symbol(char) or unicode.script(char) is :han { continue }
+    expect (char, covered("Ask Falcon, or Falcons.", "Falcon{char}")) == (char, ["Falcon"])
+  }
+}
+
+test "a Chinese radical stands for its letter, and can't be left out" {
+  expect covered("山田、本田", "\u{2f2d}田") == ["山田"]
+}
+
+table Sign   | text: Str {
+  unmarked   | ""
+  registered | "®"
+  trademark  | "™"
+  service    | "℠"
+  numero     | " №"
+}
+
+// A word's sign, and whether it has a ligature, a wide letter or an accent that's typed apart.
+data Dress { sign: Sign, is_typeset: Bool }
+
+fn dressed(dresses: [Dress]) -> Text {
+  spellings = [
+    ("fig", "\u{fb01}g"),
+    ("café", "cafe\u{301}"),
+    ("Zorvex", "Ｚorvex"),
+    ("late", "ｌate"),
+  ]
+  var text = ""
+  for at, dress in dresses {
+    (plain, typeset) = spellings[at]
+    text.add("{if dress.is_typeset { typeset } else { plain }}{dress.sign.text} ")
+  }
+
+  text
+}
+
+test "a text or a body is found whichever signs it has, and whichever its quotation has" (
+  sought: [Dress; 4],
+  quoted: [Dress; 4],
+) {
+  for count in 1..=4 {
+    (wanted, text) = (dressed(sought[..count]), dressed(quoted[..count]))
+    found = covered("Re™: {text}and more", wanted)
+    expect found.size == 1
+      and text.strip_prefix(found[0]) is some(rest)
+      and not rest.chars.any(char => unicode.is_letter(char))
+  }
+
+  expect quotes(dressed(quoted), "From: ann\n\n{dressed(sought)}", :email_bodies_too)
+}
+
+test "a sign is still read as its letters, and may be left out from inside a word" {
+  expect covered("ZorvexTM, Zorvex™, Zorvex℠", "Zorvex™") == ["ZorvexTM", "Zorvex™", "Zorvex"]
+  expect covered("ZorvexPlus, Zorvex Plus", "Zorvex™Plus") == ["ZorvexPlus", "Zorvex Plus"]
+  expect covered("Use ™ or ℠ here", "™") == ["™"]
+}
+
+test "a raised digit, a fraction or a numeral isn't left out" {
+  (wanted, other) = each(("10²", "10"), ("1½", "1"), ("Henry Ⅷ", "Henry"), ("CO₂", "Co."))
+  expect not quotes(other, wanted)
+}
+
 // ## Stamped copies
 
 test "only a line that's one of this program's headings lets stamps be left out" {
