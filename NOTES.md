@@ -1,9 +1,9 @@
 # Notes
 
 ## Open questions
-- **Should a legend that a volume adds count as a withheld or redacted text?** If `confidential` is
-  redacted, or is the last word of a withheld text, a page's legend still shows that word. For now
-  it's like a heading or a stamp: it's always printed, and isn't searched.
+- **Should a footnote mark be left out of a withheld or redacted text, as ™ is?** Then `Zorvex¹`
+  would hide `Zorvex`, but `10²` would hide every `10`, for good. For now only symbols are left out,
+  and a raised digit has to be there.
 
 ## Rules that must always hold
 1. Released page numbers run from 1 without gaps.
@@ -82,7 +82,10 @@
 - If its output can't be written, as after `| head`, a command finishes its work and exits with 1.
   If it kept a quotation, its report goes to standard error instead.
 - Two texts are the same passage if they have the same letters and digits, and if they're short
-  and have fewer than seven digits, the same words. Giving one again keeps its date.
+  and have fewer than seven digits, the same words. Giving one again keeps its date. Here a sign
+  counts as its letters, so `Zorvex™` and `Zorvex` are two passages, each with its own reason.
+- A sign inside a word is read both as a space and as nothing. A Chinese radical isn't a sign: it's
+  read as its letter.
 - `redact` also looks again for every saved number, listed or not. `pack` only looks in earlier
   batches for a passage, or a spelling of one, that the matter hasn't saved.
 - If an earlier version saved two spellings of a number with different reasons, the log has both

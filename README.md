@@ -94,6 +94,10 @@ are, by its letters and digits, in any case:
 | Fewer, of which 7 or more are digits | As one or more whole words, however either is divided. So `123-45-6789` and `123456789` are one passage, which isn't found in `91234567890` |
 | Fewer, with at most 6 digits | Only word for word, with any spacing or punctuation between the words. **List each spelling** (see Limits) |
 
+A *sign* is a symbol that stands for letters, such as ™, ℠, №, ℃ or Ⓡ. Passages, withheld texts and
+documents are all read both with their signs spelled out and without them. So `Zorvex™` hides
+`Zorvex™`, `ZorvexTM` and `Zorvex`.
+
 From its first letter or digit to its last, each character becomes `#`. Rows, pages and numbers stay
 as they were.
 
@@ -110,6 +114,10 @@ another spelling. **Run `redact MATTER FILE` with your old list, on each matter.
 redactions.csv will do as FILE. That hides what was missed of every number that the matter has
 saved, and corrects the released volumes. Until then, later batches hide those numbers, but a volume
 that shows one isn't sent, even for a retraction, and `status` doesn't warn of it.
+
+They also missed a passage with a sign, such as `Zorvex™`, wherever it's written without one. The
+matter didn't save the sign, so **run `redact` with each old list that has one.** Until then it's
+missed in later batches too, and nothing warns of it.
 
 A short withheld text with a number may have been missed too. To check for it, `retract` that
 document again with the reason that it has.
@@ -136,6 +144,9 @@ follow, but a document that was withheld for quoting keeps its reason until you 
 - A text with fewer than 16 letters and digits, of which at most six are digits, is matched word for
   word, since hiding can't be undone. `Asa` doesn't hide "as a", and nor does `1,250.00` hide
   `125000` or `1250.00`. List each spelling that you want hidden.
+- A sign is left out like any other symbol, so `№ 5` hides every `5`, as `#5` does. A raised digit,
+  a fraction or a numeral such as Ⅳ isn't a sign, so `10²` doesn't hide `10`, and a text with a
+  footnote mark isn't found where it's written without it.
 - A very short withheld text stops every document that has it, even if it's only "OK".
 - A decision to withhold or to redact can't be reversed, even before delivery or by `discard`.
 - A legend can't be added, changed or removed once its document is numbered, short of `discard`.

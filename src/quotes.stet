@@ -49,9 +49,8 @@ fn needles_of(text: Str, scope: Scope) -> List<Text> {
   body: List<Text> = if scope is :email_bodies_too { body_wordings(text) } else { [] }
 
   // Whatever quotes the whole email has the letters of its body.
-  if body.first() is some(words) and is_long(words) { return needles_for(body) }
-  whole = wordings_of(text)
-  if whole[0].is_blank() { [] } else { needles_for(body + whole) }
+  if not body.is_empty() and body.all(is_long) { return needles_for(body) }
+  needles_for(body + wordings_of(text))
 }
 
 fn body_needles(text: Str) -> List<Text> {
@@ -70,10 +69,13 @@ fn body_needles_by_returns(text: Str) -> List<Text> {
 
 fn body_wordings(text: Str) -> List<Text> {
   wordings = wordings_of(email_body(text) else return [])
-  if wordings[0].words().count() >= min_body_words { wordings } else { [] }
+  normal = wordings.first() else return []
+  if normal.words().count() >= min_body_words { wordings } else { [] }
 }
 
-fn wordings_of(text: Str) -> List<Text> { readings.of(text).map(reading => reading.words) }
+fn wordings_of(text: Str) -> List<Text> {
+  readings.of(text).map(reading => reading.words).filter(words => not words.is_blank())
+}
 
 fn needles_for(wordings: [Text]) -> List<Text> {
   wordings.map(words => if is_long(words) { run_together(words) } else { words })

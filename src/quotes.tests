@@ -162,7 +162,7 @@ test "a short text is found without whichever symbol it has, and nothing else is
   for code in 0..0x20000 {
     char = Char.of(u32(code)) else continue
     if not unicode.is_punctuation_or_symbol(char) or unicode.script(char) is :han { continue }
-    expect (char, covered("Ask Falcon, or Falcons.", "Falcon{char}")) == (char, ["Falcon"])
+    expect (char, covered("Ask Falcon, or Falconry.", "Falcon{char}")) == (char, ["Falcon"])
   }
 }
 

@@ -3,15 +3,30 @@ import unicode
 import ./pages
 import ./spans { Span }
 
+// All but `literal` normalize the text, which spells out a sign such as ™ unless that's taken out.
+type Form = normal | sign_as_space | sign_as_nothing | literal
+
 // `lines` is the text that was read, with a line feed for each break.
-pub type Reading { pub readonly words: Text, lines: Text, is_literal: Bool }
+pub type Reading { pub readonly words: Text, lines: Text, form: Form }
+
+// Returns the readings of a text that's sought. The first is the normal one, which a saved passage
+// is known by. Writers often leave a sign out, so the text is read without those too.
+pub fn of(text: Str) -> List<Reading> {
+  var readings = in_form(text, :normal)
+  if text.is_ascii() or not text.chars.any(is_sign) { return readings }
+  for reading in in_form(text, :sign_as_space) + in_form(text, :sign_as_nothing) {
+    if readings.all(other => other.words != reading.words) { readings.push(reading) }
+  }
+
+  readings
+}
 
 // Reads a text as it's written, and then as its sheets show it if that's different. A row that ends
 // inside a word makes two words of it.
-pub fn of(text: Str) -> List<Reading> {
-  var readings: List<Reading> = [Reading(pages.with_plain_breaks(text))]
+fn in_form(text: Str, form: Form) -> List<Reading> {
+  var readings: List<Reading> = [Reading(pages.with_plain_breaks(text), form)]
   if pages.may_cut_a_word(text) {
-    shown = Reading(pages.split(text).join(""))
+    shown = Reading(pages.split(text).join(""), form)
     if shown.words != readings[0].words { readings.push(shown) }
   }
 
@@ -22,23 +37,49 @@ pub fn of(text: Str) -> List<Reading> {
 pub fn to_search(text: Str) -> List<Reading> {
   var readings = of(text)
 
-  // Normalizing would make a footnote mark or a ™ part of the word beside it.
+  // Normalizing would make a footnote mark part of the word beside it.
   if not is_normal(text) {
-    lines = pages.with_plain_breaks(text)
-    readings.push(Reading { words: literal_words_of(lines), lines, is_literal: true })
+    readings.push(Reading(pages.with_plain_breaks(text), :literal))
   }
 
   readings
 }
 
-fn Reading.new(take lines: Text) -> Reading {
-  Reading { words: words_of(lines), lines, is_literal: false }
+fn Reading.new(take lines: Text, form: Form) -> Reading {
+  Reading { words: form.words_of(lines), lines, form }
 }
 
 pub fn run_together(words: Str) -> Text { words.replace(" ", "") }
 
+fn Form.words_of(self, text: Str) -> Text {
+  match self {
+    :normal => normal_words_of(text)
+    :sign_as_space => normal_words_of(replace_signs(text, ' '))
+    // A word joiner is ignored, but keeps its neighbors from combining, which tracing relies on.
+    :sign_as_nothing => normal_words_of(replace_signs(text, '\u{2060}'))
+    :literal => literal_words_of(text)
+  }
+}
+
+// A sign is a symbol that normalizing spells out. A Chinese radical isn't one, since text
+// extractors put those in place of letters.
+fn is_sign(char: Char) -> Bool {
+  unicode.category(char) is :other_symbol | :currency_symbol
+    and unicode.script(char) is not :han
+    and not normal_words_of("{char}").is_blank()
+}
+
+fn replace_signs(text: Str, substitute: Char) -> Text {
+  var replaced = ""
+  for char in text.chars {
+    replaced.push_char(if is_sign(char) { substitute } else { char })
+  }
+
+  replaced
+}
+
 // Compatible characters, such as a ligature and its letters, give the same words.
-fn words_of(text: Str) -> Text {
+fn normal_words_of(text: Str) -> Text {
   if text.is_ascii() { literal_words_of(text) } else { literal_words_of(unicode.nfkc(text)) }
 }
 
@@ -139,14 +180,13 @@ fn Reading.letter_bytes(self, part: Str) -> Int {
     return part.bytes.count(byte => byte.is_letter() or byte.is_digit())
   }
 
-  words = if @is_literal { literal_words_of(part) } else { words_of(part) }
-  words.bytes.count(byte => byte != ' ')
+  @form.words_of(part).bytes.count(byte => byte != ' ')
 }
 
 // A unit is one character, or several that normalizing changes together, as it does an e and its
 // accent. So a line's letters are just those of its units.
 fn Reading.each_unit(self, line: Str, visit: fn(Str)) {
-  if @is_literal or is_normal(line) { return each_char(line, visit) }
+  if @form is :literal or is_normal(line) { return each_char(line, visit) }
   var rest = line
   while not rest.is_empty() {
     cluster = first_cluster(rest)
