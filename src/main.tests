@@ -845,6 +845,19 @@ test "a retraction names each quotation that it keeps, and doesn't say that the 
   })
 }
 
+test "retracting a duplicate again withdraws the reply that was kept" {
+  with_matter(() => {
+    write_batch("mail", "produce,", "From: ann@example.com\n\n{settle_body}")
+    write_batch("flat", "produce,", "From: ann@example.com\n{settle_body}")
+    write_batch("reply", "produce,", settle_reply)
+    for name in ["mail", "flat", "reply"] { _ = output("pack m {name} --limit 1M") }
+    for command in ["deliver m", "retract m flat --reason x --quotes keep"] { _ = output(command) }
+    expect output("retract m flat --reason x --quotes withhold").lines()[0]
+      == "Retracted reply at ACME-00000003: x (quotes mail)"
+    expect not published().contains("settle")
+  })
+}
+
 // Tries the command with `refuse`, undoes that, and returns the ids that it then names with `keep`.
 fn kept_by(command: Str) -> List<Text> {
   saved = read_file("m/ledger.json") else panic("init wrote it")
