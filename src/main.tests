@@ -858,6 +858,53 @@ test "retracting a duplicate again withdraws the reply that was kept" {
   })
 }
 
+// These are duplicates, but only `mail` has the body that the reply quotes.
+table Spacing | line_end: Str {
+  mail        | "\n"
+  flat        | " "
+  doubled     | "\n\n"
+}
+
+type Retractions = List<(Spacing, Policy)> where 1 <= it.size <= 3
+
+// Releases the duplicates and the reply, which is kept if one of them is `marked`. A marked email
+// may be discarded, which leaves only its mark.
+fn release_thread(marked: Spacing?, discards_mail: Bool) {
+  for spacing in Spacing.all {
+    decision = if marked == spacing { "withhold,x" } else { "produce," }
+    write_batch(spacing.name, decision, falcon_mail.replace("\n", spacing.line_end))
+    _ = output("pack m {spacing.name} --limit 1M")
+    if discards_mail and spacing is :mail { _ = output("discard m") }
+  }
+
+  write_batch("reply", "produce,", falcon_reply)
+  for command in ["pack m reply --limit 1M --quotes keep", "deliver m"] { _ = output(command) }
+}
+
+test "whatever came before, retracting any duplicate deals with a reply that shows" (
+  retractions: Retractions,
+) {
+  set_time_limit(120s)
+  marked = each(none, some(Spacing.mail), some(Spacing.flat))
+  discards_mail = marked == :mail and retractions.all(step => step.0 is not :mail)
+  with_matter(() => {
+    release_thread(marked, discards_mail)
+    for (spacing, policy) in retractions {
+      showed = published().contains("> We buy Falcon")
+      outcome = run_command("retract m {spacing.name} --reason x --quotes {policy.name}")
+      if showed and policy is :refuse {
+        expect outcome.exit_code == 1 and outcome.stderr.contains("reply quotes mail")
+      } else if showed and policy is :keep {
+        expect outcome.stdout.contains("Kept reply")
+        expect outcome.stdout.ends_with("Only the kept quotations remain.\n")
+      } else {
+        expect outcome.stdout.ends_with("No released volume has the retracted text.\n")
+        expect not published().contains("Falcon")
+      }
+    }
+  })
+}
+
 // Tries the command with `refuse`, undoes that, and returns the ids that it then names with `keep`.
 fn kept_by(command: Str) -> List<Text> {
   saved = read_file("m/ledger.json") else panic("init wrote it")
