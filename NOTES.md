@@ -29,6 +29,8 @@
 16. Every produced page of a document with a legend carries it, each time its volume is released,
     and no other page gains one.
 17. A legend changes no page number, and none of a document's text.
+18. `retract` never says that no released volume has the text while one shows a quotation of that
+    document or of a duplicate.
 
 ## Other rules
 - A page has 56 lines of 80 characters. A form feed starts a new one, and blank pages are kept.
@@ -47,8 +49,8 @@
   with no capitals, such as Chinese or Arabic, each letter counts as a word.
 - A From: line may be in any capitals. A text with a CR that's not before an LF is read for a body
   both with that CR as a line end and without, and both bodies count.
-- A quotation that was kept isn't asked about again, unless `retract` names its source again, or a
-  copy of its source with other spacing is packed.
+- A quotation that was kept isn't asked about again, unless `retract` names its source or a
+  duplicate of that, or a copy of its source with other spacing is packed.
 - A row with no space is cut after 80 characters, which can make two words of one. So both texts are
   read as they're written and as their sheets show them. The headings, notices, legends and stamps
   that a volume adds aren't searched.

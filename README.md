@@ -50,7 +50,8 @@ all of a withheld email's body, `pack` and `retract` name that document and chan
 `--quotes keep` to produce the ones that share only an email's body. A document that has a whole
 withheld text can't be kept. Each one that's kept is named, as in
 `Kept reply at P-00000004: quotes advice`, and `retract` then ends with "Only the kept quotations
-remain." A quotation that's wholly hidden doesn't count, but one that's partly hidden does.
+remain." A quotation that's wholly hidden doesn't count, but one that's partly hidden does. Every
+`retract` looks afresh for quotations of the documents that it names, and of all their duplicates.
 
 An email's headers are the first of a text's first two paragraphs to have a From: line, indented or
 not, so a banner may come above them. Its body is all that follows, and counts by itself if it has
@@ -140,6 +141,8 @@ follow, but a document that was withheld for quoting keeps its reason until you 
   starts at the first blank line below From:. So a reply that quotes just the message is missed if
   no blank line follows the headers, or if one comes among the later headers, as it does where they
   run onto a stamped copy's second page. The whole email is still searched for.
+- `discard` forgets a document that was only withheld as a duplicate. If it was the only copy with a
+  blank line after its headers, that body isn't searched for until it's packed again.
 - A CR alone only ends a line for finding a body. On a page it starts no new row.
 - A text with fewer than 16 letters and digits, of which at most six are digits, is matched word for
   word, since hiding can't be undone. `Asa` doesn't hide "as a", and nor does `1,250.00` hide

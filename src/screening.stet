@@ -77,7 +77,8 @@ pub fn Screen.check(self, matter: Matter, ledger: Ledger, volume: Volume) {
 
 // Applies the policy to the quotations of what has been withheld since `was`, and to those in the
 // `incoming` documents, which aren't in the ledger yet. Other quotations were settled before, and
-// nobody has to keep one twice, unless they have `named` its source again. Returns those it keeps.
+// nobody has to keep one twice, unless they have `named` its source again, or a duplicate of that.
+// Returns those it keeps.
 pub fn settle_quotes(
   matter: Matter,
   was: Ledger,
@@ -91,7 +92,7 @@ pub fn settle_quotes(
   packed = ledger.entries()
   entries = packed + incoming
   var settled = withheld_texts(was, packed), withheld = withheld_texts(ledger, entries)
-  for entry in named { _ = settled.swap_remove(entry.digest) }
+  for digest in with_duplicates(ledger, packed, named) { _ = settled.swap_remove(digest) }
   unsettled = added(settled, withheld)
   in_packed = all_quotes(matter, ledger, packed, unsettled)
   in_incoming = all_quotes(matter, ledger, incoming, withheld.values())
@@ -124,6 +125,19 @@ pub fn settle_quotes(
   }
 
   []
+}
+
+// Returns the digests of the named documents and of all their duplicates. One that was discarded is
+// only known by its mark.
+fn with_duplicates(ledger: Ledger, packed: [Entry], named: [Entry]) -> List<Text> {
+  fingerprints = Set.of(named.map(entry => entry.fingerprint))
+  duplicates = packed.filter(entry => fingerprints.has(entry.fingerprint))
+  var digests = duplicates.map(entry => entry.digest)
+  for fingerprint, marks in ledger.marks {
+    if fingerprints.has(fingerprint) { digests += marks.map(mark => mark.digest) }
+  }
+
+  digests
 }
 
 fn reason_for_quoting(source: Mark) -> Text { "{source.reason} (quotes {source.id})" }
