@@ -2211,6 +2211,39 @@ test "a copy that comes back with legends is redacted and retracted with its ori
   })
 }
 
+// Returns what `show` prints of a text in a matter of its own, which is called `prefix`.
+fn shown_elsewhere(prefix: Str, legend: Str, text: Str) -> Text {
+  write_with_legend("elsewhere", legend, text)
+  for command in ["init {prefix} --prefix {prefix}", "pack {prefix} elsewhere --limit 1M"] {
+    _ = output(command)
+  }
+
+  output("show {prefix} {prefix}-VOL001")
+}
+
+test "a document that shares only a legend with a retracted copy stays out" {
+  (legend, secret, innocent) = each(
+    (
+      "attorneys-only",
+      "From: ann@example.com\nSubject: FW: draft settlement\n",
+      "Widgets cost 12.00\n",
+    ),
+    ("confidential", "################\n", "Lunch is at noon.\n"),
+    (
+      "confidential",
+      "From: ann@example.com\n\nPlease keep this\n",
+      "So please keep this confidential.\n",
+    ),
+  )
+  with_matter(() => {
+    write_batch("secret", "produce,", shown_elsewhere("Q", legend, secret))
+    write_batch("innocent", "produce,", shown_elsewhere("R", legend, innocent))
+    for name in ["secret", "innocent"] { _ = output("pack m {name} --limit 1M") }
+    for command in ["deliver m", "retract m secret --reason x"] { _ = output(command) }
+    expect published().contains(innocent) and not published().contains(secret)
+  })
+}
+
 test "a ledger from before legends opens, and its pages have none" {
   with_matter(() => {
     for command in [pack_one, "deliver m"] { _ = output(command) }
