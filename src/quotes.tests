@@ -381,6 +381,49 @@ test "a copy's legend can still be quoted, and by itself it matches nothing else
   expect not quotes("This is confidential.", blank_sheet)
 }
 
+// Little or nothing to search for. Redacting a name leaves its sign.
+table Remnant | text: Str {
+  word        | "keep "
+  hidden      | "#### "
+  sign        | "######™ "
+  rule        | "\n-----\n"
+  page        | "\u{c}"
+}
+
+type Remnants = List<Remnant> where it.size <= 5
+
+test "a copy with legends stops the same documents as a copy without them" (
+  remnants: Remnants,
+  printings: Printings,
+  handling: Handling?,
+) {
+  own = remnants.map(remnant => remnant.text).join("")
+  var marked = "{each("", "From: ann\n\n", "Draft\n\nFrom: ann\n\n")}{own}"
+  var plain = copy marked
+  for printing in printings {
+    marked = printing.of(marked)
+    plain = Printing { ..printing, legend: :absent }.of(plain)
+  }
+
+  // With no other handling, the copies come back double-spaced.
+  copies =
+    [marked, plain].map(text => handling.map(way => way.of(text)) else text.replace("\n", "\n\n"))
+  for legend in Legend.all {
+    for other in [sheets_with(legend, "Widgets\u{c}"), "Lunch: {own}{legend.words}"] {
+      for scope in Scope.all {
+        expect quotes(other, copies[0], scope) == quotes(other, copies[1], scope)
+      }
+    }
+  }
+}
+
+test "a legend that's typed is still a copy's text, and one of its body's words" {
+  copied = sheets_with(each(Legend.all), "{each("", "\n\n")}CONFIDENTIAL")
+  expect quotes("This is confidential.", copied)
+  email = sheets_with(each(Legend.all), "From: ann\n\nPlease keep this\n\nCONFIDENTIAL")
+  expect quotes("So please keep this confidential.", email, :email_bodies_too)
+}
+
 // ## Emails' bodies
 
 // CR LF becomes the last of these when it's converted a second time.
