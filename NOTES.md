@@ -57,8 +57,8 @@
 - A heading or a stamp inside a text still counts if it's indented, wrapped or quoted with >. A stamp
   needs the prefix of one of that text's headings, so another party's number is part of the text.
 - A legend inside a text counts in the same ways, if it's directly above such a stamp. Blank lines
-  may come between them only if the stamp has left the right margin. The text is read both with and
-  without its legends, unless its sheets have nothing else.
+  may come between them only if the stamp has left the right margin, or the whole text is
+  double-spaced. The text is read both with and without its legends.
 - Packing a batch again adds only its new families, decisions to withhold and corrections. An id
   whose text or parent has changed is refused, and so is a new attachment for a numbered email.
 - A legend's value has to be in lower case, and spaces around it are ignored. A withheld document's

@@ -58,7 +58,9 @@ not, so a banner may come above them. Its body is all that follows, and counts b
 at least four words. A blank line ends a paragraph, and lines may end in LF, CR LF or CR alone.
 
 A text with one of this program's sheet headings, under any prefix, is also read without its
-heading, legend and stamp lines. So a stamped copy quotes its original, and the other way round.
+heading, legend and stamp lines. So a stamped copy quotes its original, and the other way round. A
+printed legend is never searched for by itself, even if its page is all `#`, and doesn't count
+toward a body's four words.
 
 ## Legends
 | `legend` | Each of the document's pages says |

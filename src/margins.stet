@@ -15,14 +15,19 @@ data Heading { prefix: Prefix, first_page: Int, last_page: Int }
 type Kind = heading(Heading) | page_name(PageName) | legend | blank | other
 data Line { text: Text, kind: Kind }
 
+// One way to read a text. If it keeps some printed legends, `bare` is the same without them.
+pub data Version { text: Text, bare: Text? = none }
+
 pub fn has_heading(text: Str) -> Bool {
   text.split(form_feed).any(sheet => lines_of(sheet).any(line => line.kind is :heading(_)))
 }
 
-pub fn removed_from(text: Str) -> List<Text> { without_margins(text, _ => none) }
+pub fn removed_from(text: Str) -> List<Version> { without_margins(text, _ => none) }
 
 // Leaves spaces for the margins, so that the rest of the text keeps its place.
-pub fn blanked_in(text: Str) -> List<Text> { without_margins(text, line => blank(line)) }
+pub fn blanked_in(text: Str) -> List<Text> {
+  without_margins(text, line => blank(line)).map(version => version.text)
+}
 
 fn blank(line: Str) -> Text {
   var spaces = ""
@@ -36,7 +41,7 @@ fn blank(line: Str) -> Text {
 // Returns nothing unless the text has a heading. A document may itself have a line like a stamp or
 // a legend, as in a list of pages to read, so there can be several answers. `erase` gives what's
 // left of a line.
-fn without_margins(text: Str, erase: fn(Str) -> Text?) -> List<Text> {
+fn without_margins(text: Str, erase: fn(Str) -> Text?) -> List<Version> {
   if not text.contains("Document") { return [] }
   sheets = text.split(form_feed).map(sheet => lines_of(sheet))
   headings = sheets.flat_map(sheet => sheet.filter_map(line => line.heading()))
@@ -53,19 +58,22 @@ fn without_margins(text: Str, erase: fn(Str) -> Text?) -> List<Text> {
     prefixes.has(name.prefix) and above.find_last_where(heading => heading.covers(name)) is not none
   }))
 
-  var readings = List<Text>()
+  is_spread = is_double_spaced(text)
+  var versions = List<Version>()
   for is_margin in choices {
-    bare = erased(lines, with_legends(lines, is_margin), erase)
-
-    // A blank sheet's legend would turn up in other documents by chance.
-    if not bare.trim_chars(padding).is_empty() {
-      readings.push_unique(erased(lines, is_margin, erase))
-    }
-
-    readings.push_unique(bare)
+    full = erased(lines, is_margin, erase)
+    bare = erased(lines, with_legends(lines, is_margin, is_spread), erase)
+    if full != bare { versions.push_unique(Version { text: full, bare }) }
+    versions.push_unique(Version { text: bare })
   }
 
-  readings
+  versions
+}
+
+// Its line feeds come in pairs, and there are two pairs below a heading.
+fn is_double_spaced(text: Str) -> Bool {
+  plain = text.replace("\r", "")
+  plain.contains("\n\n\n\n") and plain.count("\n") == 2 * plain.count("\n\n")
 }
 
 fn erased(lines: [Line], is_margin: [Bool], erase: fn(Str) -> Text?) -> Text {
@@ -108,7 +116,7 @@ fn all_margins(lines: [Line], is_stamp: fn(PageName, [Heading]) -> Bool) -> List
 
 // Adds the legend above each of the stamps. In a copy of a copy, one sheet's foot and the next
 // one's heading may come between the two, each with its blank line.
-fn with_legends(lines: [Line], is_margin: [Bool]) -> List<Bool> {
+fn with_legends(lines: [Line], is_margin: [Bool], is_spread: Bool) -> List<Bool> {
   var extended = copy is_margin, body = List<Size>(), open_sheets = 0
   for at, line in lines {
     if not is_margin[at] {
@@ -120,7 +128,9 @@ fn with_legends(lines: [Line], is_margin: [Bool]) -> List<Bool> {
       if open_sheets == 0 { body.clear() }
       open_sheets += 1
     } else {
-      if take_foot(lines, line, edit body) is some(legend) { extended[legend] = true }
+      // A stamp that was wrapped leaves its spaces behind, as a blank line.
+      has_gap = is_spread or line.text.size < pages.columns
+      if take_foot(lines, has_gap, edit body) is some(legend) { extended[legend] = true }
       if open_sheets > 0 { open_sheets -= 1 }
     }
   }
@@ -128,11 +138,10 @@ fn with_legends(lines: [Line], is_margin: [Bool]) -> List<Bool> {
   extended
 }
 
-// `body` lists the lines above the stamp. Takes its legend and its blank line off the end, and
-// returns the legend.
-fn take_foot(lines: [Line], stamp: Line, edit body: List<Size>) -> Size? {
-  // A stamp that was wrapped leaves its spaces behind, as a blank line.
-  if stamp.text.size < pages.columns {
+// `body` lists the lines above a stamp. Takes any gap, its legend and its blank line off the end,
+// and returns the legend.
+fn take_foot(lines: [Line], has_gap: Bool, edit body: List<Size>) -> Size? {
+  if has_gap {
     while body.last() is some(at) and lines[at].kind is :blank { _ = body.pop() }
   }
 

@@ -1,7 +1,7 @@
 // Finds one document's text inside another. Only letters and digits count, so a quotation is found
 // whatever its case, punctuation, line breaks and > marks.
 import ./automaton { Automaton, Match }
-import ./margins
+import ./margins { Version }
 import ./numbers { Hit, NumberFinder }
 import ./readings { Reading, run_together }
 import ./spans { Span }
@@ -39,18 +39,18 @@ fn passage_with(id: Str, take needles: List<Text>) -> Passage? {
   if needles.is_empty() { none } else { Passage { id, needles } }
 }
 
-fn gather(text: Str, needles_in: fn(Str) -> List<Text>) -> List<Text> {
-  var needles = needles_in(text)
-  for bare in margins.removed_from(text) { needles += needles_in(bare) }
+fn gather(text: Str, needles_in: fn(Version) -> List<Text>) -> List<Text> {
+  var needles = needles_in(Version { text })
+  for version in margins.removed_from(text) { needles += needles_in(version) }
   needles
 }
 
-fn needles_of(text: Str, scope: Scope) -> List<Text> {
-  body: List<Text> = if scope is :email_bodies_too { body_wordings(text) } else { [] }
+fn needles_of(version: Version, scope: Scope) -> List<Text> {
+  body: List<Text> = if scope is :email_bodies_too { body_wordings(version) } else { [] }
 
   // Whatever quotes the whole email has the letters of its body.
   if not body.is_empty() and body.all(is_long) { return needles_for(body) }
-  needles_for(body + wordings_of(text))
+  needles_for(body + counted_wordings(version, min_words: 1))
 }
 
 fn body_needles(text: Str) -> List<Text> {
@@ -67,14 +67,25 @@ fn body_needles_by_returns(text: Str) -> List<Text> {
   body_needles(rows.join("\n").replace("\r", "\n"))
 }
 
-fn body_wordings(text: Str) -> List<Text> {
-  wordings = wordings_of(email_body(text) else return [])
-  normal = wordings.first() else return []
-  if normal.words().count() >= min_body_words { wordings } else { [] }
+fn body_wordings(version: Version) -> List<Text> {
+  text = email_body(version.text) else return []
+  bare = version.bare.map(whole => email_body(whole) else "")
+  counted_wordings(Version { text, bare }, min_body_words)
 }
 
-fn wordings_of(text: Str) -> List<Text> {
-  readings.of(text).map(reading => reading.words).filter(words => not words.is_blank())
+// Returns nothing if the text has too few words. A printed legend's don't count, since unrelated
+// documents share those.
+fn counted_wordings(version: Version, min_words: Int) -> List<Text> {
+  if version.bare is some(bare)
+      and readings.of(bare).any(reading => reading.words.words().count() < min_words) {
+    return []
+  }
+
+  wordings = readings.of(version.text).map(reading => reading.words)
+  if wordings[0].words().count() < min_words { return [] }
+
+  // Nothing is left of a text that's all signs, once they're taken out.
+  wordings.filter(words => not words.is_blank())
 }
 
 fn needles_for(wordings: [Text]) -> List<Text> {

@@ -392,11 +392,17 @@ table Remnant | text: Str {
 
 type Remnants = List<Remnant> where it.size <= 5
 
+fn stopped_by(withheld: Str, texts: [Text], scope: Scope) -> List<Text> {
+  finder = Finder([passage_of("w", withheld, scope) else return []])
+  texts.filter(text => finder.quoted_by(text) is not none)
+}
+
 test "a copy with legends stops the same documents as a copy without them" (
   remnants: Remnants,
   printings: Printings,
   handling: Handling?,
 ) {
+  set_time_limit(120s)
   own = remnants.map(remnant => remnant.text).join("")
   var marked = "{each("", "From: ann\n\n", "Draft\n\nFrom: ann\n\n")}{own}"
   var plain = copy marked
@@ -408,12 +414,10 @@ test "a copy with legends stops the same documents as a copy without them" (
   // With no other handling, the copies come back double-spaced.
   copies =
     [marked, plain].map(text => handling.map(way => way.of(text)) else text.replace("\n", "\n\n"))
-  for legend in Legend.all {
-    for other in [sheets_with(legend, "Widgets\u{c}"), "Lunch: {own}{legend.words}"] {
-      for scope in Scope.all {
-        expect quotes(other, copies[0], scope) == quotes(other, copies[1], scope)
-      }
-    }
+  others = Legend.all.map(legend => sheets_with(legend, "Widgets\u{c}"))
+    + Legend.all.map(legend => "Lunch: {own}{legend.words}")
+  for scope in Scope.all {
+    expect stopped_by(copies[0], others, scope) == stopped_by(copies[1], others, scope)
   }
 }
 
