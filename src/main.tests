@@ -2244,6 +2244,18 @@ test "a document that shares only a legend with a retracted copy stays out" {
   })
 }
 
+test "a copy is stopped though its legend's apostrophe or hyphen has changed" {
+  (plain, typeset) = each(("S' E", "S’ E"), (" - ", " – "), (" - ATTORNEYS'", " – ATTORNEYS’"))
+  merger = "The merger price is to be set at\u{c}forty million dollars in the spring.\n"
+  with_matter(() => {
+    write_batch("merger", "withhold,privileged", merger)
+    shown = shown_elsewhere("Q", "attorneys-only", merger)
+    write_batch("curly", "produce,", shown.replace(plain, typeset))
+    _ = output("pack m merger --limit 1M")
+    expect refusal("pack m curly --limit 1M").contains("curly quotes merger")
+  })
+}
+
 test "a ledger from before legends opens, and its pages have none" {
   with_matter(() => {
     for command in [pack_one, "deliver m"] { _ = output(command) }
