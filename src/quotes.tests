@@ -428,6 +428,44 @@ test "a legend that's typed is still a copy's text, and one of its body's words"
   expect quotes("So please keep this confidential.", email, :email_bodies_too)
 }
 
+// What an editor or a text extractor may put around a legend's words.
+table Punctuation | text: Str {
+  nothing         | ""
+  space           | " "
+  no_break        | "\u{a0}"
+  curly           | "’ "
+  modifier        | "\u{2bc} "
+  en_dash         | " – "
+  em_dash         | "—"
+  unknown         | "\u{fffd}"
+  stars           | "**"
+}
+
+test "a legend is known by its letters, whatever its punctuation" (
+  marks: [Punctuation; 6],
+  wraps: [Bool; 5],
+  handling: Handling,
+) {
+  legend = each(Legend.confidential, Legend.attorneys_only)
+  var typeset = "{marks[5].text}"
+  for at, word in legend.words.replace("-", "").replace("'", "").words().list() {
+    typeset.add("{if at > 0 and wraps[at] { "\n" } else { "" }}{word}{marks[at].text}")
+  }
+
+  copies = ["Pay\u{c}them", "####"].map(text => {
+    handling.of(sheets_with(legend, text).replace(legend.words, typeset))
+  })
+
+  expect quote_each_other(copies[0], "Pay them")
+  expect not quotes(copies[0], copies[1])
+}
+
+test "a typed line that only has a legend's letters is found in a copy of its copy" {
+  memo = "Pay\n[CONFIDENTIAL]\u{c}them"
+  copied = sheets_with(each(Legend.all), sheets_with(each(Legend.all), memo))
+  expect quote_each_other(each(Handling.all).of(copied), memo)
+}
+
 // ## Emails' bodies
 
 // CR LF becomes the last of these when it's converted a second time.
