@@ -60,7 +60,7 @@ at least four words. A blank line ends a paragraph, and lines may end in LF, CR 
 A text with one of this program's sheet headings, under any prefix, is also read without its
 heading, legend and stamp lines. So a stamped copy quotes its original, and the other way round. A
 printed legend is never searched for by itself, even if its page is all `#`, and doesn't count
-toward a body's four words.
+toward a body's four words. It's recognized by its capital letters, whatever its punctuation.
 
 ## Legends
 | `legend` | Each of the document's pages says |
@@ -159,7 +159,11 @@ follow, but a document that was withheld for quoting keeps its reason until you 
   withheld.
 - In a copy that has lost its blank lines or its stamps' indents, a legend that was typed as a
   page's last line looks like a printed one. The copy is read with all such lines and with none, so
-  its original may be missed if it has both kinds above its stamps, as a copy of a copy may.
+  its original may be missed if it has both kinds above its stamps, as a copy of a copy may. Nor
+  does such a line count toward a body's four words.
+- A double-spaced copy may be missed. Its legends are recognized if every line break in the file was
+  doubled. Otherwise one with a blank line between it and a stamp at the right margin is taken for
+  the document's own text.
 - A redaction shows how long its passage is. It isn't applied to ids, descriptions or reasons. One
   that has the passage isn't refused, and the index and the log print it as given, so keep the
   passage out of those.
@@ -255,9 +259,10 @@ redacted passage showing in a volume, and that nothing more was withheld or reda
 building it and releasing it. The proofs show that a volume can't go out without the checks on its
 texts, room, copy, marks and passages.
 
-**Only tested,** besides the jobs named above: finding a number in its other spellings, hiding what
-an earlier version missed, telling which documents are duplicates, finding an email's body, reading
-past headings, legends and stamps, what `--quotes` does and names, the index and the log, noticing
+**Only tested,** besides the jobs named above: finding a number in its other spellings or a text
+without its signs, hiding what an earlier version missed, finding a batch's list of passages,
+telling which documents are duplicates, finding an email's body, reading past headings, legends and
+stamps, what `--quotes` does and names, what `retract` says remains, the index and the log, noticing
 an old backup or the wrong portal before a release, and all that concerns crashes, power cuts, lost
 output, lost or late calls, and commands that run at the same time. Two tests draw histories of
 `pack`, `retract`, `redact`, `discard` and `deliver`, with legends, and releases that are refused or

@@ -1,5 +1,6 @@
 // Reads a copy of this program's sheets without their headings, legends and stamps, whatever their
 // prefix.
+import unicode
 import ./ledger { Prefix }
 import ./legends { Legend }
 import ./pages { form_feed }
@@ -9,10 +10,13 @@ const max_wrapped_rows = 7
 
 const padding = ascii_set(" \t\r\n>")
 
+const legend_letters: List<Text> = Legend.all.map(legend => letters_of(legend.words))
+
 data PageName { prefix: Prefix, number: Int }
 data Heading { prefix: Prefix, first_page: Int, last_page: Int }
 
-type Kind = heading(Heading) | page_name(PageName) | legend | blank | other
+// An exact legend has just the punctuation that this program prints.
+type Kind = heading(Heading) | page_name(PageName) | legend(is_exact: Bool) | blank | other
 data Line { text: Text, kind: Kind }
 
 // One way to read a text. If it keeps some printed legends, `bare` is the same without them.
@@ -61,9 +65,17 @@ fn without_margins(text: Str, erase: fn(Str) -> Text?) -> List<Version> {
   is_spread = is_double_spaced(text)
   var versions = List<Version>()
   for is_margin in choices {
-    full = erased(lines, is_margin, erase)
-    bare = erased(lines, with_legends(lines, is_margin, is_spread), erase)
-    if full != bare { versions.push_unique(Version { text: full, bare }) }
+    with_all = with_legends(lines, is_margin, is_spread)
+    bare = erased(lines, with_all, erase)
+
+    // A line such as [CONFIDENTIAL] may be the document's own, in a copy that has printed ones too.
+    with_exact =
+      List.filled_by(lines.size, at => with_all[at] and lines[at].kind is not :legend(false))
+    for is_erased in [is_margin, with_exact] {
+      if is_erased == with_all { continue }
+      versions.push_unique(Version { text: erased(lines, is_erased, erase), bare })
+    }
+
     versions.push_unique(Version { text: bare })
   }
 
@@ -145,7 +157,7 @@ fn take_foot(lines: [Line], has_gap: Bool, edit body: List<Size>) -> Size? {
     while body.last() is some(at) and lines[at].kind is :blank { _ = body.pop() }
   }
 
-  legend = if body.last() is some(at) and lines[at].kind is :legend { body.pop() } else { none }
+  legend = if body.last() is some(at) and lines[at].kind is :legend(_) { body.pop() } else { none }
   if body.last() is some(at) and lines[at].kind is :blank { _ = body.pop() }
   legend
 }
@@ -175,21 +187,36 @@ fn first_line(rows: [Str]) -> (Kind, Size) {
   first = rows[0].trim_chars(padding)
   if parse_page_name(first) is some(name) { return (:page_name(name), 1) }
   if first.is_empty() { return (:blank, 1) }
-  opening = first.cut(' ').0
-  if not first.starts_with("Document")
-      and not Legend.all.any(legend => legend.words.starts_with(opening)) {
-    return (:other, 1)
-  }
+  if not first.starts_with("Document") and not may_start_legend(first) { return (:other, 1) }
 
   var words = List<Str>()
   for at, row in rows.first_items(max_wrapped_rows) {
     if row.is_blank() { break }
     words.extend(row.trim_chars(padding).words().list())
     if parse_heading(words) is some(heading) { return (:heading(heading), at + 1) }
-    if Legend.all.any(legend => legend.words == words.join(" ")) { return (:legend, at + 1) }
+    written = words.join(" ")
+    if legend_letters.has(letters_of(written)) {
+      return (:legend(Legend.all.any(legend => legend.words == written)), at + 1)
+    }
   }
 
   (:other, 1)
+}
+
+fn may_start_legend(row: Str) -> Bool {
+  (_, rest) = unicode.split_prefix_where(row, char => not is_letter_or_digit(char))
+  (opening, _) = unicode.split_prefix_where(rest, is_letter_or_digit)
+  not opening.is_empty() and legend_letters.any(letters => letters.starts_with(opening))
+}
+
+fn letters_of(text: Str) -> Text {
+  unicode.split_where(text, char => not is_letter_or_digit(char)).join("")
+}
+
+// Unicode calls some apostrophes modifier letters.
+fn is_letter_or_digit(char: Char) -> Bool {
+  unicode.is_digit(char)
+    or (unicode.is_letter(char) and unicode.category(char) is not :modifier_letter)
 }
 
 fn parse_heading(words: [Str]) -> Heading? {
