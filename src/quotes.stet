@@ -74,11 +74,11 @@ fn body_wordings(version: Version) -> List<Text> {
 }
 
 // Returns nothing if the text has too few words. A printed legend's don't count, since unrelated
-// documents share those.
+// documents share those, and no reading may be left with only them.
 fn counted_wordings(version: Version, min_words: Int) -> List<Text> {
-  if version.bare is some(bare)
-      and readings.of(bare).any(reading => reading.words.words().count() < min_words) {
-    return []
+  if version.bare is some(bare) {
+    own = readings.of(bare).map(reading => reading.words.words().count())
+    if own[0] < min_words or own.has(0) { return [] }
   }
 
   wordings = readings.of(version.text).map(reading => reading.words)

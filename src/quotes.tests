@@ -428,6 +428,11 @@ test "a legend that's typed is still a copy's text, and one of its body's words"
   expect quotes("So please keep this confidential.", email, :email_bodies_too)
 }
 
+test "a body whose fourth word is a sign is still found with its legends in it" {
+  email = sheets_with(:confidential, "From: ann\n\nPay invoice\u{c}№ 5")
+  expect quotes("Pay invoice CONFIDENTIAL № 5 CONFIDENTIAL", email, :email_bodies_too)
+}
+
 // What an editor or a text extractor may put around a legend's words.
 table Punctuation | text: Str {
   nothing         | ""
