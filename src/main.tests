@@ -858,6 +858,22 @@ test "retracting a duplicate again withdraws the reply that was kept" {
   })
 }
 
+test "a reply that packing kept is withdrawn by retracting the duplicate that was withheld" {
+  with_matter(() => {
+    write_recall("mail,mail,,produce,,\nflat,flat,,withhold,privileged,\nreply,reply,,produce,,")
+    write_file("recall/mail", "From: ann@example.com\n\n{settle_body}")
+    write_file("recall/flat", "From: ann@example.com\n{settle_body}")
+    write_file("recall/reply", settle_reply)
+    expect output("{pack_recall} --quotes keep").lines()[..3] == [
+      "Withheld mail at ACME-00000001: a duplicate of flat",
+      "Withheld flat at ACME-00000002: privileged",
+      "Kept reply at ACME-00000003: quotes mail",
+    ]
+    expect output("retract m flat --reason privileged --quotes withhold --preview")
+      == "Retracted reply at ACME-00000003: privileged (quotes mail)\nNothing was changed.\n"
+  })
+}
+
 // These are duplicates, but only `mail` has the body that the reply quotes.
 table Spacing | line_end: Str {
   mail        | "\n"
