@@ -122,8 +122,10 @@ They also missed a passage with a sign, such as `Zorvex™`, wherever it's writt
 matter didn't save the sign, so **run `redact` with each old list that has one.** Until then it's
 missed in later batches too, and nothing warns of it.
 
-A short withheld text with a number may have been missed too. To check for it, `retract` that
-document again with the reason that it has.
+A short withheld text with a number may have been missed too, and so may a withheld text with a sign,
+or the body of an email with a banner, indented headers or CR line ends. To check for it, `retract`
+that document again with the reason that it has. If a batch's list had a capital in its name, pack
+that batch again, and deliver.
 
 ## Corrections
 To correct a reason or a description, change its row and pack the batch again. `retract --reason`
@@ -159,8 +161,8 @@ follow, but a document that was withheld for quoting keeps its reason until you 
   withheld.
 - In a copy that has lost its blank lines or its stamps' indents, a legend that was typed as a
   page's last line looks like a printed one. The copy is read with all such lines and with none, so
-  its original may be missed if it has both kinds above its stamps, as a copy of a copy may. Nor
-  does such a line count toward a body's four words.
+  its original may be missed if it has both kinds above its stamps, as a copy of a copy may. Such
+  a line doesn't count toward a body's four words either.
 - A double-spaced copy may be missed. Its legends are recognized if every line break in the file was
   doubled. Otherwise one with a blank line between it and a stamp at the right margin is taken for
   the document's own text.
