@@ -118,9 +118,9 @@ redactions.csv will do as FILE. That hides what was missed of every number that 
 saved, and corrects the released volumes. Until then, later batches hide those numbers, but a volume
 that shows one isn't sent, even for a retraction, and `status` doesn't warn of it.
 
-They also missed a passage with a sign, such as `Zorvex™`, wherever it's written without one. The
-matter didn't save the sign, so **run `redact` with each old list that has one.** Until then it's
-missed in later batches too, and nothing warns of it.
+They also missed a passage with a sign, such as `Zorvex™`, wherever it's written without one, and
+sometimes the other way round. The matter didn't save the sign, so **run `redact` with each of your
+old lists.** Until then such a passage is missed in later batches too, and nothing warns of it.
 
 A short withheld text with a number may have been missed too, and so may a withheld text with a sign,
 or the body of an email with a banner, indented headers or CR line ends. To check for it, `retract`
