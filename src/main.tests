@@ -1,16 +1,19 @@
 // These tests run the real main on a simulated machine.
 import csv
-import json
 import tasks
 import time
 import server/scenarios {
   check_all_or_nothing, check_concurrent, Behavior, set_peer_behavior, Peers, peer_address,
-  main_host, read_file, run_command, set_peer, write_file,
+  read_file, run_command, set_peer, write_file,
 }
 import ./fake_portal { FakePortal, ReleaseFate }
 import ./logbook { Filing, Logbook, Ruling, Wording }
 import ./marker { Original }
 import ./model { Model, OnQuotes, Paper, Phrase, Protection, Sample }
+import ./stories/steps {
+  all_files, bodies, logged, mark_by_hand, output, published, refusal, replace_ledger, saved_ledger,
+  shown_pages,
+}
 import ./texts
 
 with scenarios
@@ -55,20 +58,6 @@ fn with_matter(story: fn()) {
   })
 }
 
-// Runs a command that has to succeed.
-fn output(command: Str) -> Text {
-  outcome = run_command(command)
-  expect (outcome.exit_code, outcome.stderr) == (0, "")
-  outcome.stdout
-}
-
-// Runs a command that has to fail, and returns its message.
-fn refusal(command: Str) -> Text {
-  outcome = run_command(command)
-  expect outcome.exit_code == 1
-  outcome.stderr
-}
-
 // ## Starting a matter
 
 test "a matter is started once, with a prefix that's safe in a name" {
@@ -82,10 +71,10 @@ test "a matter is started once, with a prefix that's safe in a name" {
 
 test "a damaged ledger is reported, and never replaced" {
   with_matter(() => {
-    write_file("m/ledger.json", "[")
+    replace_ledger("[")
     expect refusal("status m").contains("the ledger is damaged")
     _ = refusal("init m --prefix ACME")
-    expect read_file("m/ledger.json") == "["
+    expect saved_ledger() == "["
   })
 }
 
@@ -130,10 +119,10 @@ test "a bad batch changes nothing" {
   bad = each(BadBatch.all)
   with_matter(() => {
     _ = output(pack_one)
-    saved = read_file("m/ledger.json")
+    saved = saved_ledger()
     write_file(bad.file, bad.contents)
     expect refusal(pack_one).contains(bad.message)
-    expect read_file("m/ledger.json") == saved
+    expect saved_ledger() == saved
   })
 }
 
@@ -154,8 +143,8 @@ test "a volume whose record is damaged isn't sent" {
   damage = each(LedgerDamage.all)
   with_matter(() => {
     _ = output(pack_one)
-    saved = read_file("m/ledger.json") else panic("init wrote it")
-    write_file("m/ledger.json", saved.replace(damage.good, damage.bad))
+    saved = saved_ledger()
+    replace_ledger(saved.replace(damage.good, damage.bad))
     expect refusal("deliver m").contains("the ledger is damaged")
     expect Peers.uploads.is_empty() and published() == ""
   })
@@ -165,8 +154,8 @@ test "a placeholder whose mark is missing from the ledger isn't replaced by its 
   with_matter(() => {
     write_batch("memo", "withhold,privileged", "Project Falcon")
     _ = output("pack m memo --limit 1M")
-    saved = read_file("m/ledger.json") else panic("init wrote it")
-    write_file("m/ledger.json", saved.cut_text(`"marks"`).0 + `"marks":{}}`)
+    saved = saved_ledger()
+    replace_ledger(saved.cut_text(`"marks"`).0 + `"marks":{}}`)
     expect refusal("deliver m").contains("the ledger is damaged")
     expect Peers.uploads.is_empty() and published() == ""
   })
@@ -280,9 +269,6 @@ test "a body is found under a banner, indented headers or lines that end in CR" 
 
 // ## Delivering
 
-// All that the other side can read.
-fn published() -> Text { Peers.released.values().map(volume => volume.text).join("") }
-
 test "volumes are released in order, just as they're shown, and only once" {
   with_matter(() => {
     _ = output(pack_one)
@@ -316,9 +302,9 @@ test "nothing goes to a portal that lacks the earlier volumes" {
 
 test "a ledger from an old backup can't reuse released numbers" {
   with_matter(() => {
-    backup = read_file("m/ledger.json") else panic("init wrote it")
+    backup = saved_ledger()
     for command in [pack_one, "deliver m"] { _ = output(command) }
-    write_file("m/ledger.json", backup)
+    replace_ledger(backup)
     _ = output(pack_two)
     expect refusal("deliver m").contains("disagree about ACME-VOL001")
   })
@@ -326,7 +312,7 @@ test "a ledger from an old backup can't reuse released numbers" {
 
 test "a volume isn't released if a backup without it is put back during its upload" {
   with_matter(() => {
-    backup = read_file("m/ledger.json") else panic("init wrote it")
+    backup = saved_ledger()
     write_batch("memo", "produce,", "Project Falcon")
     _ = output("pack m memo --limit 1M")
     Peers.upload_ms = 10_000
@@ -334,19 +320,11 @@ test "a volume isn't released if a backup without it is put back during its uplo
       () => output("deliver m"),
       () => {
         _ = tasks.sleep(5s)
-        write_file("m/ledger.json", backup)
+        replace_ledger(backup)
       },
     )
     expect published() == ""
   })
-}
-
-// Withholds a document with no search for its quotations.
-fn mark_by_hand(id: Str) {
-  var edited = json.decode<Ledger>(read_file("m/ledger.json") else "")
-  entry = edited.entries().first_where(other => other.id == id) else panic("it was packed")
-  edited.withhold(entry.fingerprint, ledger.Mark(entry, "by hand", time.date(Clock.now())))
-  write_file("m/ledger.json", json.encode(edited))
 }
 
 test "a quotation that got past packing is stopped before it's uploaded" {
@@ -423,11 +401,11 @@ test "a retraction with a wrong name or no reason changes nothing" {
   with_both_released(() => {
     write_batch("ACME-00000001", "produce,", "A confusing id.")
     _ = output("pack m ACME-00000001 --limit 1M")
-    saved = read_file("m/ledger.json")
+    saved = saved_ledger()
     expect refusal("retract m prices ACME-00000009 --reason x").contains("no document has")
     expect refusal("retract m ACME-00000001 --reason x").contains("another's page number")
     expect run_command("retract m prices --reason ' '").exit_code == 2
-    expect read_file("m/ledger.json") == saved
+    expect saved_ledger() == saved
   })
 }
 
@@ -524,9 +502,9 @@ test "a correction that fails is reported, and doesn't hold up the others" {
 
 test "a ledger from before a retraction can't bring the text back" {
   with_both_released(() => {
-    backup = read_file("m/ledger.json") else panic("init wrote it")
+    backup = saved_ledger()
     _ = output(retract_prices)
-    write_file("m/ledger.json", backup)
+    replace_ledger(backup)
     expect refusal("retract m mail --reason x").contains("disagree about ACME-VOL001")
     expect not published().contains("Widgets")
   })
@@ -535,9 +513,9 @@ test "a ledger from before a retraction can't bring the text back" {
 test "a ledger from before a retraction can't release a duplicate of the text" {
   with_matter(() => {
     for command in [pack_one, "deliver m", pack_two] { _ = output(command) }
-    backup = read_file("m/ledger.json") else panic("init wrote it")
+    backup = saved_ledger()
     _ = output(retract_prices)
-    write_file("m/ledger.json", backup)
+    replace_ledger(backup)
     expect refusal("deliver m").contains("disagree about ACME-VOL001")
     expect not published().contains("Widgets")
   })
@@ -549,11 +527,11 @@ test "a ledger from before a retraction can't finish the refused release of a du
     Peers.release_fate = :refused
     _ = refusal("deliver m")
     Peers.release_fate = :answered
-    backup = read_file("m/ledger.json") else panic("init wrote it")
+    backup = saved_ledger()
     set_peer_behavior("portal", Behavior { path: "/volumes/ACME-VOL003", response: :status(503) })
     _ = refusal(retract_prices)
     set_peer("portal", :ok)
-    write_file("m/ledger.json", backup)
+    replace_ledger(backup)
     expect refusal("deliver m").contains("disagree about ACME-VOL001")
     expect not published().contains("Widgets")
   })
@@ -562,7 +540,7 @@ test "a ledger from before a retraction can't finish the refused release of a du
 test "a backup that's put back during a delivery can't release a retracted text's duplicate" {
   with_matter(() => {
     for command in [pack_one, "deliver m", pack_two] { _ = output(command) }
-    backup = read_file("m/ledger.json") else panic("init wrote it")
+    backup = saved_ledger()
     write_batch("copy", "withhold,secret", "Widgets cost 7. Gadgets cost 9.")
     Peers.upload_ms = 10_000
 
@@ -576,7 +554,7 @@ test "a backup that's put back during a delivery can't release a retracted text'
         _ = output("pack m copy --limit 1M")
         _ = tasks.sleep(20s)
         expect not published().contains("Widgets")
-        write_file("m/ledger.json", backup)
+        replace_ledger(backup)
       },
     )
     expect not published().contains("Widgets")
@@ -588,9 +566,9 @@ test "a ledger from before a release can't say that a retraction is done" {
   with_matter(() => {
     for command in [pack_one, "deliver m"] { _ = output(command) }
     if is_packed_in_backup { _ = output(pack_two) }
-    backup = read_file("m/ledger.json") else panic("init wrote it")
+    backup = saved_ledger()
     for command in [pack_two, "deliver m"] { _ = output(command) }
-    write_file("m/ledger.json", backup)
+    replace_ledger(backup)
     expect refusal(retract_prices).contains("disagree about ACME-VOL003")
     expect published().count("Widgets") == 1
   })
@@ -599,9 +577,9 @@ test "a ledger from before a release can't say that a retraction is done" {
 test "a ledger from before a release can't say that a delivery is done" {
   with_matter(() => {
     for command in [pack_one, "deliver m"] { _ = output(command) }
-    backup = read_file("m/ledger.json") else panic("init wrote it")
+    backup = saved_ledger()
     for command in [pack_two, "deliver m"] { _ = output(command) }
-    write_file("m/ledger.json", backup)
+    replace_ledger(backup)
     write_file("one/review.csv", first_review.replace("produce,,Price", "withhold,secret,Price"))
     _ = output(pack_one)
     expect refusal("deliver m").contains("disagree about ACME-VOL003")
@@ -621,7 +599,7 @@ test "a command isn't reported as done if the portal has gone back to an older r
 
 test "a retraction that a backup undoes before it's sent isn't reported as done" {
   with_both_released(() => {
-    backup = read_file("m/ledger.json") else panic("init wrote it")
+    backup = saved_ledger()
     Peers.upload_ms = 10_000
     _ = tasks.all(
       () => {
@@ -629,7 +607,7 @@ test "a retraction that a backup undoes before it's sent isn't reported as done"
       },
       () => {
         _ = tasks.sleep(5s)
-        write_file("m/ledger.json", backup)
+        replace_ledger(backup)
       },
     )
     expect published().count("Widgets") == 2
@@ -923,9 +901,9 @@ test "whatever came before, retracting any duplicate deals with a reply that sho
 
 // Tries the command with `refuse`, undoes that, and returns the ids that it then names with `keep`.
 fn kept_by(command: Str) -> List<Text> {
-  saved = read_file("m/ledger.json") else panic("init wrote it")
+  saved = saved_ledger()
   refused = run_command(command).stderr
-  write_file("m/ledger.json", saved)
+  replace_ledger(saved)
   printed = output("{command} --quotes keep")
   kept =
     printed.lines().filter_map(line => line.strip_prefix("Kept ").map(rest => "{rest.cut(' ').0}"))
@@ -980,11 +958,6 @@ test "the index has every document, and the log has those that are withheld" {
 }
 
 // ## Corrections
-
-// Returns each logged document's id, description, reason, date and original.
-fn logged() -> List<Text> {
-  csv.rows(output("log m"), ',')[1..].map(row => "{row[4]}: {row[7..].join("|")}")
-}
 
 test "packing again corrects a reason and a description, and keeps the date" {
   with_matter(() => {
@@ -1187,14 +1160,6 @@ fn write_minutes(passages: Str) {
   write_passages("minutes/redactions.csv", passages)
 }
 
-// Returns each sheet of some volumes, without its heading and stamp.
-fn bodies(volumes: Str) -> List<Text> {
-  volumes.trim_suffix("\u{c}").split('\u{c}').map(sheet => {
-    lines = sheet.lines()
-    lines[2..lines.size - 2].join("\n")
-  })
-}
-
 test "a batch's passages are hidden in it, and in earlier and later batches" {
   with_matter(() => {
     for name in ["earlier", "later"] { write_batch(name, "produce,", "Ask Ann {name}.") }
@@ -1229,11 +1194,11 @@ table BadList  | contents: Str                               | message: Str {
 test "a bad list of passages changes nothing, and its text isn't repeated" {
   bad = each(BadList.all)
   with_matter(() => {
-    saved = read_file("m/ledger.json")
+    saved = saved_ledger()
     write_minutes("")
     write_file("minutes/redactions.csv", bad.contents)
     expect refusal(pack_minutes) == "handover: \"redactions.csv\": {bad.message}\n"
-    expect read_file("m/ledger.json") == saved
+    expect saved_ledger() == saved
     expect read_file("m/texts/{texts.digest(read_file("minutes/text") else "")}") is none
   })
 }
@@ -1384,7 +1349,7 @@ test "a redaction stands, but isn't reported as done, if the portal is down" {
 
 test "a redaction that a backup undoes before it's sent isn't reported as done" {
   with_both_released(() => {
-    backup = read_file("m/ledger.json") else panic("init wrote it")
+    backup = saved_ledger()
     Peers.upload_ms = 10_000
     _ = tasks.all(
       () => {
@@ -1392,7 +1357,7 @@ test "a redaction that a backup undoes before it's sent isn't reported as done" 
       },
       () => {
         _ = tasks.sleep(5s)
-        write_file("m/ledger.json", backup)
+        replace_ledger(backup)
       },
     )
   })
@@ -1440,8 +1405,8 @@ test "whatever fails during a delivery, a redaction leaves no text, even after l
 test "a passage that a damaged ledger shows isn't uploaded, and redacting again hides it" {
   with_matter(() => {
     for command in [pack_one, redact_widgets] { _ = output(command) }
-    saved = read_file("m/ledger.json") else panic("init wrote it")
-    write_file("m/ledger.json", saved.replace(`"start":0,"end":7`, `"start":0,"end":6`))
+    saved = saved_ledger()
+    replace_ledger(saved.replace(`"start":0,"end":7`, `"start":0,"end":6`))
     expect refusal("deliver m").contains("prices shows a passage") and Peers.uploads.is_empty()
     for command in [redact_widgets, "deliver m"] { _ = output(command) }
     expect published().contains("####### cost")
@@ -1452,9 +1417,9 @@ test "the log refuses a damaged ledger that has a redaction outside its document
   (first, last) = each((0, 2), (2, 0), (0, 99_999_999), (99_999_999, 0))
   with_matter(() => {
     for command in [pack_one, redact_widgets] { _ = output(command) }
-    saved = read_file("m/ledger.json") else panic("init wrote it")
+    saved = saved_ledger()
     damaged = "\"first_page\":{first},\"last_page\":{last}"
-    write_file("m/ledger.json", saved.replace(`"first_page":0,"last_page":0`, damaged))
+    replace_ledger(saved.replace(`"first_page":0,"last_page":0`, damaged))
     expect refusal("log m").contains("the ledger is damaged")
   })
 }
@@ -1462,7 +1427,7 @@ test "the log refuses a damaged ledger that has a redaction outside its document
 test "a backup that's put back during a delivery can't release a passage that was hidden" {
   with_matter(() => {
     for command in [pack_one, "deliver m", pack_two] { _ = output(command) }
-    backup = read_file("m/ledger.json") else panic("init wrote it")
+    backup = saved_ledger()
     write_passages("two/redactions.csv", "Widgets,x")
     Peers.upload_ms = 10_000
     _ = tasks.all(
@@ -1473,7 +1438,7 @@ test "a backup that's put back during a delivery can't release a passage that wa
         _ = tasks.sleep(5s)
         _ = output(pack_two)
         _ = tasks.sleep(20s)
-        write_file("m/ledger.json", backup)
+        replace_ledger(backup)
       },
     )
     expect not published().contains("Widgets")
@@ -1502,8 +1467,6 @@ fn Excerpt.of(self, scraps: [Scrap]) -> Text {
   chosen = scraps[Int(@start) % scraps.size..].first_items(1 + Int(@size) % 5)
   chosen.map(scrap => scrap.text).join("")
 }
-
-fn shown_pages() -> Text { bodies(output("show m ACME-VOL001")).join("\u{c}") }
 
 // `given` has each passage's text and latest reason.
 fn expected_log(original: Original, given: [(Text, Wording)]) -> List<Text> {
@@ -1786,9 +1749,9 @@ test "however numbers are spelled, the portal, the report and the log are a plai
 
 // Puts redactions in the ledger, as the JSON that a version that went word for word saved.
 fn save_redactions(passages: Str, hidden: Str, sightings: Str) {
-  saved = read_file("m/ledger.json") else panic("init wrote it")
+  saved = saved_ledger()
   fields = `"passages":[` + passages + `],"hidden":{` + hidden + `},"sightings":{` + sightings + "}"
-  write_file("m/ledger.json", "{saved.cut_text(`"passages":`).0}{fields}}}")
+  replace_ledger("{saved.cut_text(`"passages":`).0}{fields}}}")
 }
 
 // Packs and releases the first batch as that version did, and waits a day.
@@ -1958,12 +1921,6 @@ test "a withheld text or body is found in a reply that leaves out its ™ or ℠
 
 // ## Previews
 
-fn all_files() -> Map<Text, List<u8>> {
-  var files = Map<Text, List<u8>>()
-  main_host().edit_disk(disk => { files = copy disk.files })
-  files
-}
-
 test "a preview says what the command would, with no portal, and changes no file" {
   command = each(
     pack_recall,
@@ -2132,9 +2089,9 @@ test "packing again with the same legend, or an empty cell, leaves it alone" {
   with_matter(() => {
     write_sales()
     _ = output(pack_sales)
-    saved = read_file("m/ledger.json")
+    saved = saved_ledger()
     write_sales(prices: each("", "attorneys-only"), advice: each("", "confidential"))
-    expect output(pack_sales) == "Nothing is new.\n" and read_file("m/ledger.json") == saved
+    expect output(pack_sales) == "Nothing is new.\n" and saved_ledger() == saved
   })
 }
 
@@ -2275,10 +2232,10 @@ test "a copy is stopped though its legend's apostrophe or hyphen has changed" {
 test "a ledger from before legends opens, and its pages have none" {
   with_matter(() => {
     for command in [pack_one, "deliver m"] { _ = output(command) }
-    saved = read_file("m/ledger.json") else panic("init wrote it")
+    saved = saved_ledger()
     earlier = saved.replace(`,"legend":"absent"`, "")
     expect not earlier.contains("legend")
-    write_file("m/ledger.json", earlier)
+    replace_ledger(earlier)
     expect output("show m ACME-VOL001") + output("show m ACME-VOL002") == published()
     expect output(pack_one) == "Nothing is new.\n"
   })
@@ -2321,11 +2278,11 @@ fn with_each_backup(sequel: fn()) {
   with_matter(() => {
     var backups = List<Text>()
     for event in Event.all[..restored_after + 1] {
-      backups.push(read_file("m/ledger.json") else panic("init wrote it"))
+      backups.push(saved_ledger())
       event.happen(failure)
     }
 
-    write_file("m/ledger.json", backups[backed_up_before])
+    replace_ledger(backups[backed_up_before])
     sequel()
   })
 }
