@@ -10,6 +10,7 @@ import ./fake_portal { FakePortal, ReleaseFate }
 import ./logbook { Filing, Logbook, Ruling, Wording }
 import ./marker { Original }
 import ./model { Model, OnQuotes, Paper, Phrase, Protection, Sample }
+import ./stories/batches { Item, write_batch, write_passages, write_single }
 import ./stories/steps {
   all_files, bodies, logged, mark_by_hand, output, published, refusal, replace_ledger, saved_ledger,
   shown_pages,
@@ -34,7 +35,7 @@ const second_review = header + """
   """
 
 // Two batches. The second has duplicates of the first one's attachments. Both have the passage.
-const batches: [(Str, [u8])] = [
+const given_files: [(Str, [u8])] = [
   ("one/review.csv", first_review),
   ("one/mail.txt", "From: ann\nTo: bob\n\nSee attached."),
   ("one/prices.txt", "Widgets cost 7.\u{c}Gadgets cost 9."),
@@ -52,7 +53,7 @@ const pack_two = "pack m two --limit 1M"
 // Runs a story on a machine that has an empty matter in the folder m.
 fn with_matter(story: fn()) {
   variables: [Str] = ["PORTAL_URL={peer_address("portal")}", "PORTAL_TOKEN=test-token"]
-  scenarios.run(main, autostart: false, settings: variables, files: batches, () => {
+  scenarios.run(main, autostart: false, settings: variables, files: given_files, () => {
     _ = output("init m --prefix ACME")
     story()
   })
@@ -152,7 +153,7 @@ test "a volume whose record is damaged isn't sent" {
 
 test "a placeholder whose mark is missing from the ledger isn't replaced by its text" {
   with_matter(() => {
-    write_batch("memo", "withhold,privileged", "Project Falcon")
+    write_single("memo", "Project Falcon", reason: "privileged")
     _ = output("pack m memo --limit 1M")
     saved = saved_ledger()
     replace_ledger(saved.cut_text(`"marks"`).0 + `"marks":{}}`)
@@ -182,16 +183,10 @@ test "two batches that are packed at once get different numbers" {
 
 // ## Quotations
 
-// Writes the batch `name`, which has one document with that id.
-fn write_batch(name: Str, decision: Str, text: Str) {
-  write_file("{name}/review.csv", "{header}{name},text,,{decision},")
-  write_file("{name}/text", text)
-}
-
 test "a document that quotes a withheld one is refused, or withheld too" {
   with_matter(() => {
     _ = output(pack_one)
-    write_batch("reply", "produce,", "No!\n> Settle at two\n> million. We would lose at trial.")
+    write_single("reply", "No!\n> Settle at two\n> million. We would lose at trial.")
     for option in ["", "--quotes keep"] {
       expect refusal("pack m reply --limit 1M {option}").contains("reply quotes advice")
     }
@@ -203,8 +198,8 @@ test "a document that quotes a withheld one is refused, or withheld too" {
 
 test "a quotation that only the sheet's line break sets apart is refused" {
   with_matter(() => {
-    write_batch("plan", "withhold,privileged", "secret plan")
-    write_batch("glued", "produce,", "{"x".repeat(80)}secret plan")
+    write_single("plan", "secret plan", reason: "privileged")
+    write_single("glued", "{"x".repeat(80)}secret plan")
     _ = output("pack m plan --limit 1M")
     expect refusal("pack m glued --limit 1M").contains("glued quotes plan")
   })
@@ -213,11 +208,7 @@ test "a quotation that only the sheet's line break sets apart is refused" {
 test "a withheld text is found where it runs into the words around it" {
   with_matter(() => {
     _ = output(pack_one)
-    write_batch(
-      "reply",
-      "produce,",
-      "AdviceSettle at two million. We would lose at trialSent by me",
-    )
+    write_single("reply", "AdviceSettle at two million. We would lose at trialSent by me")
     expect refusal("pack m reply --limit 1M").contains("reply quotes advice")
   })
 }
@@ -225,8 +216,8 @@ test "a withheld text is found where it runs into the words around it" {
 test "a document isn't withheld for part of an accented word, or for a one-word body" {
   (withheld, innocent) = each(("No", "Joyeux Noël"), ("From: ann\n\nСпасибо", "Спасибо за заказ"))
   with_matter(() => {
-    write_batch("short", "withhold,privileged", withheld)
-    write_batch("innocent", "produce,", innocent)
+    write_single("short", withheld, reason: "privileged")
+    write_single("innocent", innocent)
     for name in ["short", "innocent"] { _ = output("pack m {name} --limit 1M --quotes withhold") }
     expect output("show m ACME-VOL002").contains(innocent)
   })
@@ -234,8 +225,8 @@ test "a document isn't withheld for part of an accented word, or for a one-word 
 
 test "a document that shares only a withheld email's body can be kept" {
   with_matter(() => {
-    write_batch("private", "withhold,privileged", "From: ann\nTo: counsel\n\nCall me when you can.")
-    write_batch("public", "produce,", "From: ann\nTo: bob\n\nCall me when you can.")
+    write_single("private", "From: ann\nTo: counsel\n\nCall me when you can.", reason: "privileged")
+    write_single("public", "From: ann\nTo: bob\n\nCall me when you can.")
     _ = output("pack m private --limit 1M")
     expect refusal("pack m public --limit 1M").contains("public quotes private")
     _ = output("pack m public --limit 1M --quotes keep")
@@ -254,12 +245,12 @@ test "a body is found under a banner, indented headers or lines that end in CR" 
     "From: ann@example.com\r\r",
   )
   with_matter(() => {
-    write_batch("reply", "produce,", settle_reply)
-    write_batch("mail", "withhold,privileged", headers + settle_body)
+    write_single("reply", settle_reply)
+    write_single("mail", headers + settle_body, reason: "privileged")
     _ = output("pack m reply --limit 1M")
     expect refusal("pack m mail --limit 1M").contains("reply quotes mail")
 
-    write_batch("mail", "produce,", headers + settle_body)
+    write_single("mail", headers + settle_body)
     for command in ["pack m mail --limit 1M", "deliver m"] { _ = output(command) }
     expect refusal("retract m mail --reason x").contains("reply quotes mail")
     _ = output("retract m mail --reason x --quotes redact")
@@ -313,7 +304,7 @@ test "a ledger from an old backup can't reuse released numbers" {
 test "a volume isn't released if a backup without it is put back during its upload" {
   with_matter(() => {
     backup = saved_ledger()
-    write_batch("memo", "produce,", "Project Falcon")
+    write_single("memo", "Project Falcon")
     _ = output("pack m memo --limit 1M")
     Peers.upload_ms = 10_000
     _ = tasks.all(
@@ -329,7 +320,7 @@ test "a volume isn't released if a backup without it is put back during its uplo
 
 test "a quotation that got past packing is stopped before it's uploaded" {
   with_matter(() => {
-    write_batch("extract", "produce,", "Widgets cost 7")
+    write_single("extract", "Widgets cost 7")
     for command in [pack_one, "pack m extract --limit 1M"] { _ = output(command) }
     mark_by_hand("extract")
     expect refusal("deliver m").contains("prices quotes extract")
@@ -399,7 +390,7 @@ test "a retraction before delivery releases nothing, and outlasts packing the ba
 
 test "a retraction with a wrong name or no reason changes nothing" {
   with_both_released(() => {
-    write_batch("ACME-00000001", "produce,", "A confusing id.")
+    write_single("ACME-00000001", "A confusing id.")
     _ = output("pack m ACME-00000001 --limit 1M")
     saved = saved_ledger()
     expect refusal("retract m prices ACME-00000009 --reason x").contains("no document has")
@@ -411,9 +402,9 @@ test "a retraction with a wrong name or no reason changes nothing" {
 
 test "a retraction finds released quotations, and the quotations of those" {
   with_matter(() => {
-    write_batch("memo", "produce,", "Project Falcon")
-    write_batch("mail", "produce,", "From: ann\nSubject: Project Falcon\n\nWe buy them in May.")
-    write_batch("reply", "produce,", "Good.\n> We buy them in May.")
+    write_single("memo", "Project Falcon")
+    write_single("mail", "From: ann\nSubject: Project Falcon\n\nWe buy them in May.")
+    write_single("reply", "Good.\n> We buy them in May.")
     for name in ["memo", "mail", "reply"] { _ = output("pack m {name} --limit 1M") }
     _ = output("deliver m")
     expect refusal("retract m memo --reason secret").contains("mail quotes memo")
@@ -427,9 +418,9 @@ const falcon_reply = "Good.\n> We buy Falcon in May."
 
 test "a retraction finds the body of an email that's withheld as a duplicate" {
   with_matter(() => {
-    write_batch("flat", "produce,", falcon_mail.replace("\n", " "))
-    write_batch("mail", "produce,", falcon_mail)
-    write_batch("reply", "produce,", falcon_reply)
+    write_single("flat", falcon_mail.replace("\n", " "))
+    write_single("mail", falcon_mail)
+    write_single("reply", falcon_reply)
     for name in ["flat", "mail", "reply"] { _ = output("pack m {name} --limit 1M") }
     _ = output("deliver m")
     expect refusal("retract m flat --reason secret").contains("reply quotes mail")
@@ -438,8 +429,8 @@ test "a retraction finds the body of an email that's withheld as a duplicate" {
 
 test "a quotation that was kept can be withdrawn by retracting again" {
   with_matter(() => {
-    write_batch("mail", "produce,", falcon_mail)
-    write_batch("reply", "produce,", falcon_reply)
+    write_single("mail", falcon_mail)
+    write_single("reply", falcon_reply)
     for name in ["mail", "reply"] { _ = output("pack m {name} --limit 1M") }
     for command in ["deliver m", "retract m mail --reason x --quotes keep"] { _ = output(command) }
     expect published().contains("Falcon")
@@ -451,14 +442,14 @@ test "a quotation that was kept can be withdrawn by retracting again" {
 type Arrival = mail | reply | withheld_copy | retracted_copy
 
 // A copy of the email has `line_end` in place of its line feeds.
-fn Arrival.write_batch(self, id: Str, line_end: Str) {
+fn Arrival.write(self, id: Str, line_end: Str) {
   text: Text = match self {
     :mail => falcon_mail
     :reply => falcon_reply
     else => falcon_mail.replace("\n", line_end)
   }
 
-  write_batch(id, if self is :withheld_copy { "withhold,x" } else { "produce," }, text)
+  write_single(id, text, reason: if self is :withheld_copy { "x" } else { "" })
 }
 
 test "in whatever order they come, a reply to a withheld email is withheld too" {
@@ -469,7 +460,7 @@ test "in whatever order they come, a reply to a withheld email is withheld too" 
   arrivals.insert(each(0..=2), withholding)
   with_matter(() => {
     for arrival in arrivals {
-      arrival.write_batch(arrival.name, line_end)
+      arrival.write(arrival.name, line_end)
       _ = output("pack m {arrival.name} --limit 1M --quotes withhold")
       if arrival is :retracted_copy {
         _ = output("retract m {arrival.name} --reason x --quotes withhold")
@@ -484,7 +475,7 @@ test "in whatever order they come, a reply to a withheld email is withheld too" 
 
 test "a later decision to withhold a released text is sent by the next delivery" {
   with_both_released(() => {
-    write_batch("copy", "withhold,privileged", "The board met.")
+    write_single("copy", "The board met.", reason: "privileged")
     expect output("pack m copy --limit 1M").contains("Retracted minutes at ACME-00000005")
     _ = output("deliver m")
     expect not published().contains("board")
@@ -541,7 +532,7 @@ test "a backup that's put back during a delivery can't release a retracted text'
   with_matter(() => {
     for command in [pack_one, "deliver m", pack_two] { _ = output(command) }
     backup = saved_ledger()
-    write_batch("copy", "withhold,secret", "Widgets cost 7. Gadgets cost 9.")
+    write_single("copy", "Widgets cost 7. Gadgets cost 9.", reason: "secret")
     Peers.upload_ms = 10_000
 
     // The delivery uploads VOL003, corrects VOL001, and is uploading VOL003 again after 25 s.
@@ -660,7 +651,7 @@ test "a document that's retracted while its volume is uploading is never release
 
 test "a retraction that races a delivery leaves no text from the moment that it's done" {
   with_matter(() => {
-    write_batch("memo", "produce,", "Project Falcon")
+    write_single("memo", "Project Falcon")
     _ = output("pack m memo --limit 1M")
     set_peer("portal", :slow(1s))
 
@@ -706,9 +697,9 @@ const memo_text = "Our counsel advises settling\n\u{c}for up to two million doll
 
 test "a retraction finds what was shown of the document, packed as another" {
   with_matter(() => {
-    write_batch("memo", "produce,", memo_text)
+    write_single("memo", memo_text)
     for command in ["pack m memo --limit 1M", "deliver m"] { _ = output(command) }
-    write_batch("copy", "produce,", output("show m ACME-VOL001"))
+    write_single("copy", output("show m ACME-VOL001"))
     for command in ["pack m copy --limit 1M", "deliver m"] { _ = output(command) }
     expect refusal("retract m memo --reason x").contains("copy quotes memo")
     _ = output("retract m memo --reason x --quotes withhold")
@@ -731,11 +722,12 @@ const stamped_memo: Text = stamped(memo_text, "Document P-00000001 to P-00000002
 
 test "a stamped copy of a withheld document is a quotation, and not a duplicate" {
   with_matter(() => {
-    write_file("one/review.csv", "{header}memo,memo,,withhold,privileged,\ncopy,copy,,produce,,")
-    write_file("one/memo", memo_text)
-    write_file("one/copy", stamped_memo)
-    expect refusal("pack m one --limit 1M").contains("copy quotes memo")
-    expect output("pack m one --limit 1M --quotes withhold").lines() == [
+    write_batch("memo", [
+      Item { id: "memo", text: memo_text, reason: "privileged" },
+      Item { id: "copy", text: stamped_memo },
+    ])
+    expect refusal("pack m memo --limit 1M").contains("copy quotes memo")
+    expect output("pack m memo --limit 1M --quotes withhold").lines() == [
       "Withheld memo at ACME-00000001: privileged",
       "Withheld copy at ACME-00000002: privileged (quotes memo)",
       "ACME-VOL001  ACME-00000001 to ACME-00000002  2 documents, 2 withheld  packed",
@@ -747,8 +739,8 @@ test "the plain text of a withheld stamped copy can't be kept" {
   heading = "Document OLD-CASE-00000041 to OLD-CASE-00000042, attached to OLD-CASE-00000040"
   recipe = "The glaze is three parts silica\n\u{c}to one part wood ash.\n"
   with_matter(() => {
-    write_batch("old", "withhold,trade secret", stamped(recipe, heading, "OLD-CASE", 41))
-    write_batch("plain", "produce,", "The glaze is three parts silica to one part wood ash.\n")
+    write_single("old", stamped(recipe, heading, "OLD-CASE", 41), reason: "trade secret")
+    write_single("plain", "The glaze is three parts silica to one part wood ash.\n")
     _ = output("pack m old --limit 1M")
     expect refusal("pack m plain --limit 1M --quotes keep").contains("plain quotes old")
   })
@@ -757,8 +749,8 @@ test "the plain text of a withheld stamped copy can't be kept" {
 test "a stamped copy that got past packing is stopped before it's uploaded" {
   (withheld, produced) = each((memo_text, stamped_memo[..]), (stamped_memo[..], memo_text))
   with_matter(() => {
-    write_batch("secret", "produce,", withheld)
-    write_batch("other", "produce,", produced)
+    write_single("secret", withheld)
+    write_single("other", produced)
     for name in ["other", "secret"] { _ = output("pack m {name} --limit 1M") }
     mark_by_hand("secret")
     expect refusal("deliver m").contains("other quotes secret")
@@ -768,9 +760,9 @@ test "a stamped copy that got past packing is stopped before it's uploaded" {
 
 test "a delivery searches for a stamped copy that's only withheld as a duplicate" {
   with_matter(() => {
-    write_batch("memo", "produce,", memo_text)
-    write_batch("copy", "produce,", stamped_memo)
-    write_batch("flat", "produce,", stamped_memo.replace("\n", " "))
+    write_single("memo", memo_text)
+    write_single("copy", stamped_memo)
+    write_single("flat", stamped_memo.replace("\n", " "))
     for name in ["memo", "copy", "flat"] { _ = output("pack m {name} --limit 1M") }
     mark_by_hand("flat")
     expect refusal("deliver m").contains("memo quotes copy")
@@ -779,23 +771,25 @@ test "a delivery searches for a stamped copy that's only withheld as a duplicate
 
 // ## Kept quotations
 
-const recall_rows = """
-  advice,advice,,withhold,trade secret,Email about the recall
-  reply,reply,,produce,,Reply
-  """
+const recall_mail = "From: Counsel\n\nDo not mention the recall to anyone.\n"
+const recall_reply = "From: Sales\n\nAgreed.\n> Do not mention the recall to anyone.\n"
+
+// A withheld email, and a reply that quotes its body.
+const recall: List<Item> = [
+  Item {
+    id: "advice",
+    text: recall_mail,
+    reason: "trade secret",
+    description: "Email about the recall",
+  },
+  Item { id: "reply", text: recall_reply, description: "Reply" },
+]
 
 const pack_recall = "pack m recall --limit 1M"
 
-// Writes a batch whose files are an email, and a reply that quotes its body.
-fn write_recall(rows: Str) {
-  write_file("recall/review.csv", "{header}{rows}")
-  write_file("recall/advice", "From: Counsel\n\nDo not mention the recall to anyone.\n")
-  write_file("recall/reply", "From: Sales\n\nAgreed.\n> Do not mention the recall to anyone.\n")
-}
-
 test "packing names each quotation that it keeps, once" {
   with_matter(() => {
-    write_recall(recall_rows)
+    write_batch("recall", recall)
     expect output("{pack_recall} --quotes keep").lines() == [
       "Withheld advice at ACME-00000001: trade secret",
       "Kept reply at ACME-00000002: quotes advice",
@@ -807,7 +801,10 @@ test "packing names each quotation that it keeps, once" {
 
 test "a retraction names each quotation that it keeps, and doesn't say that the text is gone" {
   with_matter(() => {
-    write_recall("reply,reply,,produce,,\nadvice,advice,,produce,,")
+    write_batch("recall", [
+      Item { id: "reply", text: recall_reply },
+      Item { id: "advice", text: recall_mail },
+    ])
     for command in [pack_recall, "deliver m"] { _ = output(command) }
     expect output("retract m advice --reason x --quotes keep").lines() == [
       "Kept reply at ACME-00000001: quotes advice",
@@ -825,9 +822,9 @@ test "a retraction names each quotation that it keeps, and doesn't say that the 
 
 test "retracting a duplicate again withdraws the reply that was kept" {
   with_matter(() => {
-    write_batch("mail", "produce,", "From: ann@example.com\n\n{settle_body}")
-    write_batch("flat", "produce,", "From: ann@example.com\n{settle_body}")
-    write_batch("reply", "produce,", settle_reply)
+    write_single("mail", "From: ann@example.com\n\n{settle_body}")
+    write_single("flat", "From: ann@example.com\n{settle_body}")
+    write_single("reply", settle_reply)
     for name in ["mail", "flat", "reply"] { _ = output("pack m {name} --limit 1M") }
     for command in ["deliver m", "retract m flat --reason x --quotes keep"] { _ = output(command) }
     expect output("retract m flat --reason x --quotes withhold").lines()[0]
@@ -838,11 +835,12 @@ test "retracting a duplicate again withdraws the reply that was kept" {
 
 test "a reply that packing kept is withdrawn by retracting the duplicate that was withheld" {
   with_matter(() => {
-    write_recall("mail,mail,,produce,,\nflat,flat,,withhold,privileged,\nreply,reply,,produce,,")
-    write_file("recall/mail", "From: ann@example.com\n\n{settle_body}")
-    write_file("recall/flat", "From: ann@example.com\n{settle_body}")
-    write_file("recall/reply", settle_reply)
-    expect output("{pack_recall} --quotes keep").lines()[..3] == [
+    write_batch("thread", [
+      Item { id: "mail", text: "From: ann@example.com\n\n{settle_body}" },
+      Item { id: "flat", text: "From: ann@example.com\n{settle_body}", reason: "privileged" },
+      Item { id: "reply", text: settle_reply },
+    ])
+    expect output("pack m thread --limit 1M --quotes keep").lines()[..3] == [
       "Withheld mail at ACME-00000001: a duplicate of flat",
       "Withheld flat at ACME-00000002: privileged",
       "Kept reply at ACME-00000003: quotes mail",
@@ -865,13 +863,13 @@ type Retractions = List<(Spacing, Policy)> where 1 <= it.size <= 3
 // may be discarded, which leaves only its mark.
 fn release_thread(marked: Spacing?, discards_mail: Bool) {
   for spacing in Spacing.all {
-    decision = if marked == spacing { "withhold,x" } else { "produce," }
-    write_batch(spacing.name, decision, falcon_mail.replace("\n", spacing.line_end))
+    reason = if marked == spacing { "x" } else { "" }
+    write_single(spacing.name, falcon_mail.replace("\n", spacing.line_end), reason)
     _ = output("pack m {spacing.name} --limit 1M")
     if discards_mail and spacing is :mail { _ = output("discard m") }
   }
 
-  write_batch("reply", "produce,", falcon_reply)
+  write_single("reply", falcon_reply)
   for command in ["pack m reply --limit 1M --quotes keep", "deliver m"] { _ = output(command) }
 }
 
@@ -921,7 +919,7 @@ test "in whatever order they come, keep names just the replies that refuse would
     var kept = List<Text>(), replies = List<Text>()
     for at, arrival in arrivals {
       id = "{arrival.name}{at}"
-      arrival.write_batch(id, line_end)
+      arrival.write(id, line_end)
       if arrival is :reply { replies.push(id) }
       kept += kept_by("pack m {id} --limit 1M")
       if arrival is :retracted_copy { kept += kept_by("retract m {id} --reason x") }
@@ -961,12 +959,11 @@ test "the index has every document, and the log has those that are withheld" {
 
 test "packing again corrects a reason and a description, and keeps the date" {
   with_matter(() => {
-    write_recall(recall_rows)
+    write_batch("recall", recall)
     _ = output("{pack_recall} --quotes keep")
     _ = tasks.sleep(48h)
-    write_recall(
-      "advice,advice,,withhold,privileged,Email giving legal advice\nreply,reply,,produce,,"
-    )
+    advice = Item { ..recall[0], reason: "privileged", description: "Email giving legal advice" }
+    write_batch("recall", [advice, Item { id: "reply", text: recall_reply }])
     expect output(pack_recall) == "Corrected advice at ACME-00000001\n"
     expect output(pack_recall) == "Nothing is new.\n"
     write_file("recall/review.csv", "id,file,parent,decision,reason\nreply,reply,,produce,")
@@ -996,9 +993,12 @@ test "retracting again corrects a reason, which a duplicate follows until it has
 
 test "a refused command corrects nothing, and Corrected comes before Kept" {
   with_matter(() => {
-    write_recall("reply,reply,,produce,,Old\nadvice,advice,,produce,,Old")
+    write_batch("recall", [
+      Item { id: "reply", text: recall_reply, description: "Old" },
+      Item { id: "advice", text: recall_mail, description: "Old" },
+    ])
     _ = output(pack_recall)
-    write_recall(recall_rows)
+    write_batch("recall", recall)
     expect refusal(pack_recall).contains("reply quotes advice")
     expect output("index m").count("Old") == 2
     expect output("{pack_recall} --quotes keep").lines() == [
@@ -1014,7 +1014,7 @@ test "a refused command corrects nothing, and Corrected comes before Kept" {
 test "a document that was discarded takes its new reason" {
   with_matter(() => {
     for reason in ["old", "new"] {
-      write_batch("memo", "withhold,{reason}", "Project Falcon")
+      write_single("memo", "Project Falcon", reason: "{reason}")
       expect output("pack m memo --limit 1M").lines()[0]
         == "Withheld memo at ACME-00000001: {reason}"
       _ = output("discard m")
@@ -1024,10 +1024,10 @@ test "a document that was discarded takes its new reason" {
 
 test "a correction during a delivery is kept, and causes no second revision" {
   with_matter(() => {
-    write_recall(recall_rows)
+    write_batch("recall", recall)
     _ = output("{pack_recall} --quotes keep")
     shown = output("show m ACME-VOL001")
-    write_recall("advice,advice,,withhold,privileged,Advice")
+    write_batch("recall", [Item { ..recall[0], reason: "privileged", description: "Advice" }])
     set_peer("portal", :slow(1s))
     delay = 500ms + 1s * each(0..6)
     _ = tasks.all(
@@ -1047,14 +1047,14 @@ type Amendment = pack(Rulings) | retract(Filing, Wording)
 type Amendments = List<Amendment> where 3 <= it.size <= 6
 
 fn pack_rulings(rulings: [Ruling]) -> Text {
-  var review = copy header
-  for Ruling { filing, reason, description } in rulings {
-    decision = if reason is some(words) { "withhold,{words.name}" } else { "produce," }
-    review.add("{filing.name},{filing.name},,{decision},{description?.name else ""}\n")
-    write_file("filings/{filing.name}", filing.text)
-  }
+  items = rulings.map(ruling => Item {
+    id: ruling.filing.name,
+    text: ruling.filing.text,
+    reason: ruling.reason?.name else "",
+    description: ruling.description?.name else "",
+  })
 
-  write_file("filings/review.csv", review)
+  write_batch("filings", items)
   output("pack m filings --limit 1M --quotes withhold")
 }
 
@@ -1106,7 +1106,7 @@ test "the index and the log have the latest words, and corrections change nothin
 test "volumes that the portal finds too large can be packed again, and their marks stand" {
   with_matter(() => {
     for command in [pack_one, "deliver m", pack_two] { _ = output(command) }
-    write_batch("memo", "produce,", "Project Falcon")
+    write_single("memo", "Project Falcon")
     for command in ["pack m memo --limit 1M", "retract m memo --reason x"] { _ = output(command) }
     too_large = Behavior { path: "/volumes/ACME-VOL003/uploads", response: :status(413) }
     set_peer_behavior("portal", too_large)
@@ -1124,22 +1124,22 @@ test "volumes that the portal finds too large can be packed again, and their mar
 
 test "a retracted document isn't produced after a discard and a small edit" {
   with_matter(() => {
-    write_batch("memo", "produce,", "Project Falcon is teh plan")
+    write_single("memo", "Project Falcon is teh plan")
     for command in ["pack m memo --limit 1M", "retract m memo --reason x", "discard m"] {
       _ = output(command)
     }
 
-    write_batch("memo", "produce,", "Project Falcon is the plan")
+    write_single("memo", "Project Falcon is the plan")
     expect refusal("pack m memo --limit 1M").contains("memo was withheld")
-    write_batch("memo", "withhold,x", "Project Falcon is the plan")
+    write_single("memo", "Project Falcon is the plan", reason: "x")
     expect output("pack m memo --limit 1M").starts_with("Withheld memo")
   })
 }
 
 test "whatever fails, a volume that may have been released is never discarded" {
   with_matter(() => {
-    write_batch("long", "produce,", "One\u{c}Two")
-    write_batch("short", "produce,", "Three")
+    write_single("long", "One\u{c}Two")
+    write_single("short", "Three")
     _ = output("pack m long --limit 1M")
     _ = simulate(() => run_command("deliver m"))
     for command in ["discard m", "pack m short --limit 1M", "deliver m"] { _ = output(command) }
@@ -1151,18 +1151,17 @@ test "whatever fails, a volume that may have been released is never discarded" {
 
 const pack_minutes = "pack m minutes --limit 1M"
 
-fn write_passages(file: Str, rows: Str) { write_file(file, "text,reason\n{rows}") }
+const minutes_text =
+  "Annual meeting. ANN took notes.\nCounsel said: the valve defect\n\u{c}is reportable. Lunch."
 
 fn write_minutes(passages: Str) {
-  text =
-    "Annual meeting. ANN took notes.\nCounsel said: the valve defect\n\u{c}is reportable. Lunch."
-  write_batch("minutes", "produce,", text)
+  write_single("minutes", minutes_text)
   write_passages("minutes/redactions.csv", passages)
 }
 
 test "a batch's passages are hidden in it, and in earlier and later batches" {
   with_matter(() => {
-    for name in ["earlier", "later"] { write_batch(name, "produce,", "Ask Ann {name}.") }
+    for name in ["earlier", "later"] { write_single(name, "Ask Ann {name}.") }
     for command in ["pack m earlier --limit 1M", "deliver m"] { _ = output(command) }
     write_minutes("The valve defect is reportable.,privileged\nAnn,personal data")
     expect output(pack_minutes).lines() == [
@@ -1199,20 +1198,21 @@ test "a bad list of passages changes nothing, and its text isn't repeated" {
     write_file("minutes/redactions.csv", bad.contents)
     expect refusal(pack_minutes) == "handover: \"redactions.csv\": {bad.message}\n"
     expect saved_ledger() == saved
-    expect read_file("m/texts/{texts.digest(read_file("minutes/text") else "")}") is none
+    expect read_file("m/texts/{texts.digest(minutes_text)}") is none
   })
 }
 
 test "a batch's Redactions.csv is read, and a second list is refused" {
   with_matter(() => {
-    write_batch("form", "produce,", "Dana Whitlock, 123-45-6789\n")
+    write_single("form", "Dana Whitlock, 123-45-6789\n")
     write_passages("form/Redactions.csv", "123-45-6789,personal data")
     _ = output("pack m form --limit 1M")
     expect shown_pages() == "Dana Whitlock, ###########"
 
-    write_passages("two/redactions.csv", "Dana Whitlock,personal data")
-    write_passages("two/REDACTIONS.CSV", "123-45-6789,personal data")
-    expect refusal(pack_two).contains("REDACTIONS.CSV")
+    write_single("note", "Call Dana Whitlock.")
+    write_passages("note/redactions.csv", "Dana Whitlock,personal data")
+    write_passages("note/REDACTIONS.CSV", "123-45-6789,personal data")
+    expect refusal("pack m note --limit 1M").contains("REDACTIONS.CSV")
   })
 }
 
@@ -1232,7 +1232,7 @@ test "whatever its capitals, each list is either applied or named in a refusal" 
   set_time_limit(120s)
   names = Set.of(drawn.map(list_name)).keys()
   with_matter(() => {
-    write_batch("memo", "produce,", "Ask Ann or Bob.")
+    write_single("memo", "Ask Ann or Bob.")
     for name in names { write_passages("memo/{name}", "Ann,name") }
     for name in ["old-redactions.csv", "Redactions.csv.bak"] {
       write_passages("memo/{name}", "Bob,name")
@@ -1279,7 +1279,7 @@ test "a passage is the same one even if a row would cut its word" {
 test "a redaction outlasts a discard, and covers a discarded document that comes back" {
   with_matter(() => {
     write_minutes("Ann,name")
-    write_batch("menu", "produce,", "Lunch")
+    write_single("menu", "Lunch")
     write_passages("menu/redactions.csv", "lunch,secret\nann,Name")
     for command in [pack_minutes, "discard m", "pack m menu --limit 1M"] { _ = output(command) }
     write_minutes("")
@@ -1290,7 +1290,7 @@ test "a redaction outlasts a discard, and covers a discarded document that comes
 
 test "the log has a row for each of a redacted document's reasons, until it's retracted" {
   with_matter(() => {
-    write_batch("memo", "produce,", "One\u{c}\u{c}Bob pays\u{c}Ann\u{c}\u{c}Six")
+    write_single("memo", "One\u{c}\u{c}Bob pays\u{c}Ann\u{c}\u{c}Six")
     for rows in ["Ann,old", "Bob,name\nann,name\npays,Secret"] {
       write_passages("memo/redactions.csv", rows)
       _ = output("pack m memo --limit 1M")
@@ -1365,7 +1365,7 @@ test "a redaction that a backup undoes before it's sent isn't reported as done" 
 
 test "a redaction that races a delivery leaves no text from the moment that it's done" {
   with_matter(() => {
-    write_batch("memo", "produce,", "Widgets sell.")
+    write_single("memo", "Widgets sell.")
     _ = output("pack m memo --limit 1M")
     set_peer("portal", :slow(1s))
     delay = 500ms * each(0..14)
@@ -1387,7 +1387,7 @@ test "a redaction that races a delivery leaves no text from the moment that it's
 
 test "whatever fails during a delivery, a redaction leaves no text, even after late calls" {
   with_matter(() => {
-    write_batch("memo", "produce,", "Widgets sell.")
+    write_single("memo", "Widgets sell.")
     _ = output("pack m memo --limit 1M")
     outcome = simulate(() => {
       _ = run_command("deliver m")
@@ -1489,7 +1489,7 @@ fn check_redactions(scraps: [Scrap], excerpts: [Excerpt]) {
 // Releases the text, and then redacts each passage in turn.
 fn check_passages(text: Str, passages: [(Text, Wording)]) {
   with_matter(() => {
-    write_batch("memo", "produce,", text)
+    write_single("memo", text)
     for command in ["pack m memo --limit 1M", "deliver m"] { _ = output(command) }
     original = Original { text, printed: shown_pages() }
     var given = List<(Text, Wording)>(), revision = 1
@@ -1539,7 +1539,7 @@ test "a wholly hidden quotation doesn't count, under any policy or in a delivery
   policy = each(Policy.all)
   with_matter(() => {
     _ = output(pack_one)
-    write_batch("reply", "produce,", "No! Settle at two million. We would lose at trial.")
+    write_single("reply", "No! Settle at two million. We would lose at trial.")
     write_passages("reply/redactions.csv", "Settle at two million,x\nWe would lose at trial,x")
     expect output("pack m reply --limit 1M --quotes {policy.name}").lines()[..2] == [
       "Redacted reply at ACME-00000006: x",
@@ -1554,9 +1554,9 @@ test "a partly hidden quotation still counts, even if only an email's headers sh
   (secret, passage) =
     each(("Pay Ann ninety thousand to settle.", "Ann"), (falcon_mail, "We buy Falcon in May"))
   with_matter(() => {
-    write_batch("note", "withhold,privileged", secret)
+    write_single("note", secret, reason: "privileged")
     _ = output("pack m note --limit 1M")
-    write_batch("cover", "produce,", "He wrote: {secret}")
+    write_single("cover", "He wrote: {secret}")
     write_passages("cover/redactions.csv", "{passage},x")
     for policy in ["refuse", "keep"] {
       expect refusal("pack m cover --limit 1M --quotes {policy}").contains("cover quotes note")
@@ -1568,7 +1568,7 @@ test "a partly hidden quotation still counts, even if only an email's headers sh
 
 test "a partly hidden quotation that got past packing is stopped before it's uploaded" {
   with_matter(() => {
-    write_batch("extract", "produce,", "Widgets cost 7")
+    write_single("extract", "Widgets cost 7")
     for command in [pack_one, "pack m extract --limit 1M", redact_widgets] { _ = output(command) }
     mark_by_hand("extract")
     expect refusal("deliver m").contains("prices quotes extract") and Peers.uploads.is_empty()
@@ -1577,8 +1577,8 @@ test "a partly hidden quotation that got past packing is stopped before it's upl
 
 test "--quotes redact hides each text and body that a document quotes, and nothing unquoted" {
   with_matter(() => {
-    write_batch("falcon", "produce,", falcon_mail)
-    write_batch("reply", "produce,", "{falcon_reply}\nThe board met, at last.")
+    write_single("falcon", falcon_mail)
+    write_single("reply", "{falcon_reply}\nThe board met, at last.")
     for name in ["one", "falcon", "reply"] { _ = output("pack m {name} --limit 1M") }
     _ = output("deliver m")
     lines =
@@ -1588,7 +1588,7 @@ test "--quotes redact hides each text and body that a document quotes, and nothi
     expect bodies(published()).last() == "Good.\n> ####################.\n#############, at last."
 
     // Only the body was quoted, so the whole email isn't a passage yet.
-    write_batch("forward", "produce,", "FYI\n{falcon_mail}")
+    write_single("forward", "FYI\n{falcon_mail}")
     expect refusal("pack m forward --limit 1M").contains("forward quotes falcon")
     for command in ["pack m forward --limit 1M --quotes redact", "deliver m"] {
       _ = output(command)
@@ -1600,11 +1600,11 @@ test "--quotes redact hides each text and body that a document quotes, and nothi
 
 test "--quotes redact hides a stamped copy, and a quotation that was kept before" {
   with_matter(() => {
-    write_batch("mail", "withhold,x", falcon_mail)
-    write_batch("reply", "produce,", falcon_reply)
+    write_single("mail", falcon_mail, reason: "x")
+    write_single("reply", falcon_reply)
     for name in ["mail", "reply"] { _ = output("pack m {name} --limit 1M --quotes keep") }
     heading = "Document P-00000001 to P-00000002"
-    write_batch("copy", "produce,", stamped("We buy\u{c}Falcon in May.", heading, "P", 1))
+    write_single("copy", stamped("We buy\u{c}Falcon in May.", heading, "P", 1))
     for command in ["pack m copy --limit 1M --quotes redact", "deliver m"] { _ = output(command) }
     expect bodies(published())[1..] == [
       "Good.\n> ####################.",
@@ -1616,31 +1616,28 @@ test "--quotes redact hides a stamped copy, and a quotation that was kept before
 
 // ## Numbers
 
-fn write_payroll() {
-  rows = ["form", "payroll", "invoice"].map(id => "{id},{id},,produce,,\n")
-  write_file("one/review.csv", header + rows.join(""))
-  write_file(
-    "one/form",
-    "Asa Lee\nSSN: 123-45-6789\nPhone: (555) 867-5309\nAccount AB1234567, fee $1,250.00\n",
-  )
-  write_file("one/payroll", "Lee,123456789,5558675309\n")
-  write_file("one/invoice", "Paid as a bonus: 125000\nOrder 91234567890\nCall 2125550100\n")
-  write_passages(
-    "one/redactions.csv",
-    """
-      123-45-6789,personal data
-      5558675309,personal data
-      Asa,name
-      "1,250.00",price
-      AB-1234567,account
-      """,
-  )
-}
+const payroll: List<Item> = [
+  Item {
+    id: "form",
+    text: "Asa Lee\nSSN: 123-45-6789\nPhone: (555) 867-5309\nAccount AB1234567, fee $1,250.00\n",
+  },
+  Item { id: "payroll", text: "Lee,123456789,5558675309\n" },
+  Item { id: "invoice", text: "Paid as a bonus: 125000\nOrder 91234567890\nCall 2125550100\n" },
+]
+
+const payroll_passages = """
+  123-45-6789,personal data
+  5558675309,personal data
+  Asa,name
+  "1,250.00",price
+  AB-1234567,account
+  """
 
 test "a number is hidden however it's punctuated, and its spellings are one passage" {
   with_matter(() => {
-    write_payroll()
-    expect output("pack m one --limit 1M").lines() == [
+    write_batch("payroll", payroll)
+    write_passages("payroll/redactions.csv", payroll_passages)
+    expect output("pack m payroll --limit 1M").lines() == [
       "Redacted form at ACME-00000001: account; name; personal data; price",
       "Redacted payroll at ACME-00000002: personal data",
       "ACME-VOL001  ACME-00000001 to ACME-00000003  3 documents, 0 withheld, 2 redacted  packed",
@@ -1655,7 +1652,7 @@ test "a number is hidden however it's punctuated, and its spellings are one pass
       == "Redacted invoice at ACME-00000003: personal data\nNothing was changed.\n"
 
     _ = tasks.sleep(24h)
-    write_batch("letter", "produce,", "Ref 123.456.789 is on file.\n")
+    write_single("letter", "Ref 123.456.789 is on file.\n")
     write_passages("letter/redactions.csv", "123456789,SSN")
     expect output("pack m letter --limit 1M").lines() == [
       "Corrected form at ACME-00000001",
@@ -1669,14 +1666,12 @@ test "a number is hidden however it's punctuated, and its spellings are one pass
 
 test "a withheld number is a quotation however it's punctuated" {
   with_matter(() => {
-    write_file(
-      "one/review.csv",
-      "{header}note,note,,withhold,trade secret,\ncover,cover,,produce,,",
-    )
-    write_file("one/note", "Acct 12-34567\n")
-    write_file("one/cover", "Use acct 1234567 today.\n")
-    expect refusal("pack m one --limit 1M").contains("cover quotes note")
-    expect output("pack m one --limit 1M --quotes redact").lines() == [
+    write_batch("account", [
+      Item { id: "note", text: "Acct 12-34567\n", reason: "trade secret" },
+      Item { id: "cover", text: "Use acct 1234567 today.\n" },
+    ])
+    expect refusal("pack m account --limit 1M").contains("cover quotes note")
+    expect output("pack m account --limit 1M --quotes redact").lines() == [
       "Withheld note at ACME-00000001: trade secret",
       "Redacted cover at ACME-00000002: trade secret (quotes note)",
       "ACME-VOL001  ACME-00000001 to ACME-00000002  2 documents, 1 withheld, 1 redacted  packed",
@@ -1688,10 +1683,10 @@ test "a withheld number is a quotation however it's punctuated" {
 
 test "a number that withheld documents spell in two ways is redacted for the first one's reason" {
   with_matter(() => {
-    write_batch("first", "withhold,x", "Acct 12-34567")
-    write_batch("second", "withhold,y", "Acct 1234567")
+    write_single("first", "Acct 12-34567", reason: "x")
+    write_single("second", "Acct 1234567", reason: "y")
     for name in ["first", "second"] { _ = output("pack m {name} --limit 1M") }
-    write_batch("cover", "produce,", "Use acct 1234567 today.")
+    write_single("cover", "Use acct 1234567 today.")
     expect refusal("pack m cover --limit 1M").contains("cover quotes first")
     expect output("pack m cover --limit 1M --quotes redact").lines()[0]
       == "Redacted cover at ACME-00000003: x (quotes first)"
@@ -1754,9 +1749,9 @@ fn save_redactions(passages: Str, hidden: Str, sightings: Str) {
   replace_ledger("{saved.cut_text(`"passages":`).0}{fields}}}")
 }
 
-// Packs and releases the first batch as that version did, and waits a day.
+// Packs and releases the batch `legacy` as that version did, and waits a day.
 fn release_as_before(needle: Str, hidden: Str, sightings: Str) {
-  _ = output("pack m one --limit 1M")
+  _ = output("pack m legacy --limit 1M")
 
   // The passage comes after the delivery, which would refuse to show it.
   save_redactions("", hidden, "")
@@ -1771,9 +1766,10 @@ fn release_as_before(needle: Str, hidden: Str, sightings: Str) {
 fn with_missed_number(story: fn()) {
   form = "SSN: 123-45-6789\u{c}Again: 123 456 789"
   with_matter(() => {
-    write_file("one/review.csv", "{header}form,form,,produce,,\npayroll,payroll,,produce,,")
-    write_file("one/form", form)
-    write_file("one/payroll", "Lee,123456789")
+    write_batch("legacy", [
+      Item { id: "form", text: form },
+      Item { id: "payroll", text: "Lee,123456789" },
+    ])
     release_as_before(
       " 123 45 6789 ",
       hidden: "\"{texts.digest(form)}\":" + `[{"start":5,"end":16}]`,
@@ -1785,7 +1781,7 @@ fn with_missed_number(story: fn()) {
 
 test "a saved number is hidden in later batches, and no volume is sent showing it" {
   with_missed_number(() => {
-    write_batch("letter", "produce,", "Ref 123.456.789")
+    write_single("letter", "Ref 123.456.789")
     for command in ["pack m letter --limit 1M", "deliver m"] { _ = output(command) }
     expect bodies(published()).last() == "Ref ###########"
 
@@ -1810,9 +1806,9 @@ test "redact with the old list hides what was missed, and the log has all of its
 }
 
 test "another spelling of a saved number hides what was missed, and keeps its date" {
-  command = each("redact m one/redactions.csv", "pack m one --limit 1M")
+  command = each("redact m legacy/redactions.csv", "pack m legacy --limit 1M")
   with_missed_number(() => {
-    write_passages("one/redactions.csv", "123456789,SSN")
+    write_passages("legacy/redactions.csv", "123456789,SSN")
     for next in [command, "deliver m"] { _ = output(next) }
     expect bodies(published()) == ["SSN: ###########", "Again: ###########", "Lee,#########"]
     expect logged() == ["form: |SSN|2027-03-01|", "payroll: |SSN|2027-03-01|"]
@@ -1821,7 +1817,7 @@ test "another spelling of a saved number hides what was missed, and keeps its da
 
 test "redact doesn't succeed while a saved number shows, even if it isn't listed" {
   with_missed_number(() => {
-    write_batch("memo", "produce,", "Ask Ann")
+    write_single("memo", "Ask Ann")
     write_passages("more.csv", "Ann,name")
     for command in ["pack m memo --limit 1M", "redact m more.csv"] { _ = output(command) }
     expect bodies(published()) == ["SSN: ###########", "Again: ###########", "Lee,#########"]
@@ -1837,11 +1833,10 @@ fn dashed(dash: Dash) -> Text { "{"1234567"[..dash]}-{"1234567"[dash..]}" }
 
 // Each page has only the number, and it was hidden where it had the `saved` spelling.
 fn release_dashed(documents: [DashedPages], saved: Dash) {
-  var review = copy header, hidden = Map<Text, Text>(), sightings = Map<Text, Text>()
+  var items = List<Item>(), hidden = Map<Text, Text>(), sightings = Map<Text, Text>()
   for at, dashes in documents {
     text = dashes.map(dash => dashed(dash)).join("\u{c}")
-    review.add("d{at},d{at},,produce,,\n")
-    write_file("one/d{at}", text)
+    items.push(Item { id: "d{at}", text })
     found = List.filled_by(dashes.size, page => page).filter(page => dashes[page] == saved)
     (some(first), some(last)) = (found.first(), found.last()) else continue
     digest = texts.digest(text)
@@ -1851,7 +1846,7 @@ fn release_dashed(documents: [DashedPages], saved: Dash) {
       "\"{digest}\":[\{\"passage\":0,\"first_page\":{first},\"last_page\":{last}}]"
   }
 
-  write_file("one/review.csv", review)
+  write_batch("legacy", items)
   needle = " {dashed(saved).replace("-", " ")} "
   release_as_before(needle, hidden.values().join(","), sightings.values().join(","))
 }
@@ -1866,8 +1861,8 @@ test "whatever an earlier version missed, after redact it's as if it had missed 
   with_matter(() => {
     release_dashed(documents, saved)
     if packed is some(dash) {
-      write_passages("one/redactions.csv", "{dashed(dash)},private")
-      _ = output("pack m one --limit 1M")
+      write_passages("legacy/redactions.csv", "{dashed(dash)},private")
+      _ = output("pack m legacy --limit 1M")
       expect logged().all(row => row.ends_with("|private|2027-03-01|"))
     }
 
@@ -1885,16 +1880,19 @@ const zorvex_memo = "Zorvex™ is late. Zorvex uses cobalt."
 
 test "a passage with ™ is hidden where it's written without one" {
   with_matter(() => {
-    write_batch("one", "produce,", zorvex_memo)
+    write_single("memo", zorvex_memo)
     write_passages("more.csv", "Zorvex™,private")
-    for command in [pack_one, "deliver m", "redact m more.csv"] { _ = output(command) }
+    for command in ["pack m memo --limit 1M", "deliver m", "redact m more.csv"] {
+      _ = output(command)
+    }
+
     expect bodies(published()) == ["####### is late. ###### uses cobalt."]
   })
 }
 
 test "redact with the old list hides what an earlier version missed of a passage with ™" {
   with_matter(() => {
-    write_batch("one", "produce,", zorvex_memo)
+    write_single("legacy", zorvex_memo)
     digest = "\"{texts.digest(zorvex_memo)}\":"
     release_as_before(
       " zorvextm ",
@@ -1904,7 +1902,7 @@ test "redact with the old list hides what an earlier version missed of a passage
     write_passages("old.csv", "Zorvex™,secret")
     _ = output("redact m old.csv")
     expect bodies(published()) == ["####### is late. ###### uses cobalt."]
-    expect logged() == ["one: |secret|2027-03-01|"]
+    expect logged() == ["legacy: |secret|2027-03-01|"]
     expect output("redact m old.csv").starts_with("Nothing is new.")
   })
 }
@@ -1912,8 +1910,8 @@ test "redact with the old list hides what an earlier version missed of a passage
 test "a withheld text or body is found in a reply that leaves out its ™ or ℠" {
   advice = "{each("", "From: ann\n\n")}Zorvex{each("™", "℠")} infringes their patent."
   with_matter(() => {
-    write_batch("mail", "withhold,privileged", advice)
-    write_batch("reply", "produce,", "Agreed.\n> Zorvex infringes their patent.")
+    write_single("mail", advice, reason: "privileged")
+    write_single("reply", "Agreed.\n> Zorvex infringes their patent.")
     _ = output("pack m mail --limit 1M")
     expect refusal("pack m reply --limit 1M").contains("reply quotes mail")
   })
@@ -1934,7 +1932,7 @@ test "a preview says what the command would, with no portal, and changes no file
     "redact m one/review.csv",
   )
   with_both_released(() => {
-    write_recall(recall_rows)
+    write_batch("recall", recall)
     write_passages("recall/redactions.csv", "Agreed,x\nboard,y")
     files = all_files()
     set_peer("portal", :status(503), optional: true)
@@ -1952,39 +1950,31 @@ test "a preview says what the command would, with no portal, and changes no file
 
 // ## A whole story
 
-fn write_recall_with_minutes() {
-  write_file(
-    "one/review.csv",
-    header + """
-      advice,advice.txt,,withhold,privileged,
-      reply,reply.txt,,produce,,
-      minutes,minutes.txt,reply,produce,,
-      memo,memo.txt,,produce,,
-      """,
-  )
-  write_file("one/advice.txt", "From: Counsel\n\nDo not mention the recall to anyone.\n")
-  write_file(
-    "one/reply.txt",
-    "From: Sales\n\nAgreed, and I told Ann.\n> Do not mention the\n> recall to anyone.\n",
-  )
-  write_file(
-    "one/minutes.txt",
-    "Annual meeting. ANN took notes.\nCounsel said: the valve defect\n\u{c}is reportable. Lunch followed.\n",
-  )
-  write_file("one/memo.txt", "Planning starts in May.\n")
-}
+const meeting: List<Item> = [
+  Item { id: "advice", text: recall_mail, reason: "privileged" },
+  Item {
+    id: "reply",
+    text: "From: Sales\n\nAgreed, and I told Ann.\n> Do not mention the\n> recall to anyone.\n",
+  },
+  Item {
+    id: "minutes",
+    text: "Annual meeting. ANN took notes.\nCounsel said: the valve defect\n\u{c}is reportable. Lunch followed.\n",
+    parent: "reply",
+  },
+  Item { id: "memo", text: "Planning starts in May.\n" },
+]
 
 test "listed and quoted passages are hidden, corrected and reported over several batches" {
   with_matter(() => {
-    write_recall_with_minutes()
-    pack_first = "pack m one --limit 1M --quotes redact"
+    write_batch("meeting", meeting)
+    pack_first = "pack m meeting --limit 1M --quotes redact"
     write_passages(
-      "one/redactions.csv",
+      "meeting/redactions.csv",
       "Ann,personal data\nThe valve defect is reported.,privileged",
     )
     expect refusal(pack_first).contains("redactions.csv")
     write_passages(
-      "one/redactions.csv",
+      "meeting/redactions.csv",
       "Ann,personal data\nThe valve defect is reportable.,privileged",
     )
     expect output(pack_first).lines() == [
@@ -2004,7 +1994,7 @@ test "listed and quoted passages are hidden, corrected and reported over several
       "Planning starts in May.",
     ]
 
-    write_batch("forward", "produce,", "From: Plant\n\nFYI: do not mention the recall to anyone!\n")
+    write_single("forward", "From: Plant\n\nFYI: do not mention the recall to anyone!\n")
     write_passages("forward/redactions.csv", "ann,employee name")
     expect output("pack m forward --limit 1M").lines() == [
       "Corrected reply at ACME-00000002",
@@ -2013,12 +2003,10 @@ test "listed and quoted passages are hidden, corrected and reported over several
       "ACME-VOL002  ACME-00000006 to ACME-00000006  1 document, 0 withheld, 1 redacted  packed",
     ]
 
-    write_file(
-      "three/review.csv",
-      "{header}note,note,,withhold,privileged,\ncover,cover,,produce,,",
-    )
-    write_file("three/note", "Pay Ann ninety thousand to settle.\n")
-    write_file("three/cover", "He wrote: pay Ann ninety thousand to settle.\n")
+    write_batch("three", [
+      Item { id: "note", text: "Pay Ann ninety thousand to settle.\n", reason: "privileged" },
+      Item { id: "cover", text: "He wrote: pay Ann ninety thousand to settle.\n" },
+    ])
     expect refusal("pack m three --limit 1M --quotes keep").contains("cover quotes note")
     expect output("index m").lines()[1..] == [
       "ACME-00000001,ACME-00000001,1,ACME-VOL001,advice,,withheld,",
@@ -2032,29 +2020,41 @@ test "listed and quoted passages are hidden, corrected and reported over several
 
 // ## Legends
 
-const legend_header = "id,file,parent,decision,reason,description,legend\n"
 const eyes_only = "HIGHLY CONFIDENTIAL - ATTORNEYS' EYES ONLY"
 const pack_sales = "pack m sales --limit 1M"
 
-fn write_sales(prices: Str = "attorneys-only", flyer: Str = "", advice: Str = "confidential") {
-  rows = """
-    mail,mail.txt,,produce,,,confidential
-    prices,prices.txt,mail,produce,,,{prices}
-    flyer,flyer.txt,mail,produce,,,{flyer}
-    advice,advice.txt,,withhold,privileged,,{advice}
-    """
-  write_file("sales/review.csv", legend_header + rows)
-  write_file("sales/mail.txt", "From: Sales\n\nPrices attached. Call 555-867-5309.\n")
-  write_file("sales/prices.txt", "Valves cost 40.\n\u{c}Pumps cost 90.\n")
-  write_file("sales/flyer.txt", "Open day in May.\n")
-  write_file("sales/advice.txt", "Settle before the trial begins.\n")
-  write_passages("sales/redactions.csv", "5558675309,personal data")
+const price_list = "Valves cost 40.\n\u{c}Pumps cost 90.\n"
+
+// Each parameter is that document's legend.
+fn sales(
+  prices: Str = "attorneys-only",
+  flyer: Str = "",
+  advice: Str = "confidential",
+) -> List<Item> {
+  [
+    Item {
+      id: "mail",
+      text: "From: Sales\n\nPrices attached. Call 555-867-5309.\n",
+      legend: "confidential",
+    },
+    Item { id: "prices", text: price_list, parent: "mail", legend: prices },
+    Item { id: "flyer", text: "Open day in May.\n", parent: "mail", legend: flyer },
+    Item {
+      id: "advice",
+      text: "Settle before the trial begins.\n",
+      reason: "privileged",
+      legend: advice,
+    },
+  ]
 }
 
-// Writes the batch `name`, which has one produced document with that id.
-fn write_with_legend(name: Str, legend: Str, text: Str) {
-  write_file("{name}/review.csv", "{legend_header}{name},text,,produce,,,{legend}")
-  write_file("{name}/text", text)
+// The batch is written, and not yet packed.
+fn with_sales(story: fn()) {
+  with_matter(() => {
+    write_batch("sales", sales())
+    write_passages("sales/redactions.csv", "5558675309,personal data")
+    story()
+  })
 }
 
 // Returns the line above each sheet's number.
@@ -2063,8 +2063,7 @@ fn legends_of(volumes: Str) -> List<Text> {
 }
 
 test "each produced page has its own document's legend, above its number" {
-  with_matter(() => {
-    write_sales()
+  with_sales(() => {
     expect output(pack_sales).lines() == [
       "Redacted mail at ACME-00000001: personal data",
       "Withheld advice at ACME-00000005: privileged",
@@ -2086,11 +2085,13 @@ test "each produced page has its own document's legend, above its number" {
 }
 
 test "packing again with the same legend, or an empty cell, leaves it alone" {
-  with_matter(() => {
-    write_sales()
+  with_sales(() => {
     _ = output(pack_sales)
     saved = saved_ledger()
-    write_sales(prices: each("", "attorneys-only"), advice: each("", "confidential"))
+    write_batch(
+      "sales",
+      sales(prices: each("", "attorneys-only"), advice: each("", "confidential")),
+    )
     expect output(pack_sales) == "Nothing is new.\n" and saved_ledger() == saved
   })
 }
@@ -2101,10 +2102,9 @@ test "a numbered document can't get another legend, or a first one, until it's d
     ("flyer", "", "confidential", "", "CONFIDENTIAL|||CONFIDENTIAL|"),
     ("advice", "", "", "attorneys-only", "CONFIDENTIAL||||"),
   )
-  with_matter(() => {
-    write_sales()
+  with_sales(() => {
     _ = output(pack_sales)
-    write_sales(prices, flyer, advice)
+    write_batch("sales", sales(prices, flyer, advice))
     files = all_files()
     expect refusal(pack_sales).contains("document {id} is already numbered, so its legend")
     expect all_files() == files
@@ -2132,9 +2132,8 @@ test "an unknown legend, or a column headed Legend, is named and changes nothing
 }
 
 test "each release has the legends, but a duplicate or a retracted page doesn't" {
-  with_matter(() => {
-    write_sales()
-    write_with_legend("copy", "", "Valves cost 40.\n\u{c}Pumps cost 90.\n")
+  with_sales(() => {
+    write_single("copy", price_list)
     write_passages("more.csv", "pumps,trade secret")
     for command in [pack_sales, "pack m copy --limit 1M"] { _ = output(command) }
     for command in ["deliver m", "redact m more.csv"] {
@@ -2149,7 +2148,7 @@ test "each release has the legends, but a duplicate or a retracted page doesn't"
 
 test "a legend counts toward the limit" {
   with_matter(() => {
-    write_with_legend("memo", "attorneys-only", memo_text)
+    write_single("memo", memo_text, legend: "attorneys-only")
     _ = output("pack m memo --limit 1M")
     size = output("show m ACME-VOL001").size
     _ = output("discard m")
@@ -2160,9 +2159,9 @@ test "a legend counts toward the limit" {
 
 test "a page keeps its legend when that word is redacted or withheld" {
   with_matter(() => {
-    write_with_legend("memo", "confidential", "This is confidential.")
+    write_single("memo", "This is confidential.", legend: "confidential")
     write_passages("memo/redactions.csv", "confidential,private")
-    write_batch("cover", "withhold,private", "CONFIDENTIAL")
+    write_single("cover", "CONFIDENTIAL", reason: "private")
     for name in ["memo", "cover"] { _ = output("pack m {name} --limit 1M") }
     _ = output("deliver m")
     expect published().contains("This is ############.\n\nCONFIDENTIAL\n")
@@ -2171,9 +2170,9 @@ test "a page keeps its legend when that word is redacted or withheld" {
 
 test "a copy that comes back with legends is redacted and retracted with its original" {
   with_matter(() => {
-    write_with_legend("memo", each("confidential", "attorneys-only"), memo_text)
+    write_single("memo", memo_text, legend: each("confidential", "attorneys-only"))
     _ = output("pack m memo --limit 1M")
-    write_with_legend("copy", "confidential", output("show m ACME-VOL001"))
+    write_single("copy", output("show m ACME-VOL001"), legend: "confidential")
     for command in ["pack m copy --limit 1M", "deliver m"] { _ = output(command) }
     legends = legends_of(published())
     write_passages("more.csv", "settling for up to,privileged")
@@ -2186,7 +2185,7 @@ test "a copy that comes back with legends is redacted and retracted with its ori
 
 // Returns what `show` prints of a text in a matter of its own, which is called `prefix`.
 fn shown_elsewhere(prefix: Str, legend: Str, text: Str) -> Text {
-  write_with_legend("elsewhere", legend, text)
+  write_single("elsewhere", text, legend: legend)
   for command in ["init {prefix} --prefix {prefix}", "pack {prefix} elsewhere --limit 1M"] {
     _ = output(command)
   }
@@ -2209,8 +2208,8 @@ test "a document that shares only a legend with a retracted copy stays out" {
     ),
   )
   with_matter(() => {
-    write_batch("secret", "produce,", shown_elsewhere("Q", legend, secret))
-    write_batch("innocent", "produce,", shown_elsewhere("R", legend, innocent))
+    write_single("secret", shown_elsewhere("Q", legend, secret))
+    write_single("innocent", shown_elsewhere("R", legend, innocent))
     for name in ["secret", "innocent"] { _ = output("pack m {name} --limit 1M") }
     for command in ["deliver m", "retract m secret --reason x"] { _ = output(command) }
     expect published().contains(innocent) and not published().contains(secret)
@@ -2221,9 +2220,9 @@ test "a copy is stopped though its legend's apostrophe or hyphen has changed" {
   (plain, typeset) = each(("S' E", "S’ E"), (" - ", " – "), (" - ATTORNEYS'", " – ATTORNEYS’"))
   merger = "The merger price is to be set at\u{c}forty million dollars in the spring.\n"
   with_matter(() => {
-    write_batch("merger", "withhold,privileged", merger)
+    write_single("merger", merger, reason: "privileged")
     shown = shown_elsewhere("Q", "attorneys-only", merger)
-    write_batch("curly", "produce,", shown.replace(plain, typeset))
+    write_single("curly", shown.replace(plain, typeset))
     _ = output("pack m merger --limit 1M")
     expect refusal("pack m curly --limit 1M").contains("curly quotes merger")
   })
@@ -2338,7 +2337,7 @@ data History {
   confirmed: List<Text> = [],
 }
 
-fn History.write_batch(edit self, rows: [DrawnRow]) -> Size {
+fn History.add_batch(edit self, rows: [DrawnRow]) -> Size {
   folder = "batch{@batches.size}"
   var families = List<List<Paper>>()
   for at, row in rows {
@@ -2346,7 +2345,6 @@ fn History.write_batch(edit self, rows: [DrawnRow]) -> Size {
     parent: Text? = if row.is_attached and at > 0 { "{folder}-{at - 1}" } else { none }
     is_marked = row.votes_to_withhold == (true, true)
     sample = @samples[Int(row.sample) % @samples.size]
-    write_file("{folder}/{id}", sample.text)
     if parent is none { families.push([]) }
     families[families.size - 1].push(Paper {
       id,
@@ -2361,9 +2359,14 @@ fn History.write_batch(edit self, rows: [DrawnRow]) -> Size {
   @batches.size - 1
 }
 
-fn review_row(paper: Paper) -> Text {
-  decision = if paper.is_marked { "withhold,secret" } else { "produce," }
-  "{paper.id},{paper.id},{paper.parent else ""},{decision},,{paper.protection.cell}\n"
+fn item_of(paper: Paper) -> Item {
+  Item {
+    id: paper.id,
+    text: paper.sample.text,
+    reason: if paper.is_marked { "secret" } else { "" },
+    parent: paper.parent else "",
+    legend: paper.protection.cell,
+  }
 }
 
 fn quotes_option(on_quotes: OnQuotes) -> Text {
@@ -2371,8 +2374,7 @@ fn quotes_option(on_quotes: OnQuotes) -> Text {
 }
 
 fn History.pack(edit self, batch: Size, limit: Limit, on_quotes: OnQuotes) {
-  rows = @batches[batch].flat_map(family => family.map(review_row))
-  write_file("batch{batch}/review.csv", legend_header + rows.join(""))
+  write_batch("batch{batch}", @batches[batch].flat_map(family => family.map(item_of)))
   command = "pack m batch{batch} --limit {limit.bytes} {quotes_option(on_quotes)}"
   packed = @model.packed(@batches[batch], limit.bytes, on_quotes)
   if packed is some(next) { @model = next }
@@ -2454,7 +2456,7 @@ fn History.run_releasing(edit self, command: Str, volume_count: Size) {
 
 fn History.take_step(edit self, step: Step) {
   match step {
-    :pack(packing) => @pack(@write_batch(packing.rows), packing.limit, packing.on_quotes)
+    :pack(packing) => @pack(@add_batch(packing.rows), packing.limit, packing.on_quotes)
     :pack_again(batch, limit) => @pack(Int(batch) % @batches.size, limit, :refuse)
     :pack_with_legend(pick, protection) => {
       batch = Int(pick) % @batches.size
