@@ -3,19 +3,19 @@ import csv
 import tasks
 import time
 import server/scenarios {
-  check_all_or_nothing, check_concurrent, Behavior, set_peer_behavior, Peers, peer_address,
-  read_file, run_command, set_peer, write_file,
+  Behavior, Peers, check_all_or_nothing, check_concurrent, peer_address, read_file, run_command,
+  set_peer, set_peer_behavior, write_file,
 }
 import ./fake_portal { FakePortal, ReleaseFate }
 import ./logbook { Filing, Logbook, Ruling, Wording }
 import ./marker { Original }
 import ./model { Model, OnQuotes, Paper, Phrase, Protection, Sample }
+import ./texts
 import ./stories/batches { Item, write_batch, write_passages, write_single }
 import ./stories/steps {
-  all_files, bodies, logged, mark_by_hand, output, published, refusal, replace_ledger, saved_ledger,
-  shown_pages,
+  all_files, bodies, logged, mark_by_hand, output, pack_all, published, refusal, replace_ledger,
+  run_all, saved_ledger, shown_pages,
 }
-import ./texts
 
 with scenarios
 with Peers = FakePortal {}
@@ -251,7 +251,7 @@ test "a body is found under a banner, indented headers or lines that end in CR" 
     expect refusal("pack m mail --limit 1M").contains("reply quotes mail")
 
     write_single("mail", headers + settle_body)
-    for command in ["pack m mail --limit 1M", "deliver m"] { _ = output(command) }
+    run_all(["pack m mail --limit 1M", "deliver m"])
     expect refusal("retract m mail --reason x").contains("reply quotes mail")
     _ = output("retract m mail --reason x --quotes redact")
     expect published().contains("Agreed.") and not published().contains("settle")
@@ -284,7 +284,7 @@ test "a volume that the portal garbles isn't released, and nor are those after i
 
 test "nothing goes to a portal that lacks the earlier volumes" {
   with_matter(() => {
-    for command in [pack_one, "deliver m", pack_two] { _ = output(command) }
+    run_all([pack_one, "deliver m", pack_two])
     Peers.released = Map()
     expect refusal("deliver m").contains("disagree about ACME-VOL001")
     expect Peers.uploads.is_empty()
@@ -294,7 +294,7 @@ test "nothing goes to a portal that lacks the earlier volumes" {
 test "a ledger from an old backup can't reuse released numbers" {
   with_matter(() => {
     backup = saved_ledger()
-    for command in [pack_one, "deliver m"] { _ = output(command) }
+    run_all([pack_one, "deliver m"])
     replace_ledger(backup)
     _ = output(pack_two)
     expect refusal("deliver m").contains("disagree about ACME-VOL001")
@@ -321,7 +321,7 @@ test "a volume isn't released if a backup without it is put back during its uplo
 test "a quotation that got past packing is stopped before it's uploaded" {
   with_matter(() => {
     write_single("extract", "Widgets cost 7")
-    for command in [pack_one, "pack m extract --limit 1M"] { _ = output(command) }
+    run_all([pack_one, "pack m extract --limit 1M"])
     mark_by_hand("extract")
     expect refusal("deliver m").contains("prices quotes extract")
     expect Peers.uploads.is_empty() and published() == ""
@@ -355,7 +355,7 @@ const retract_prices = "retract m prices --reason 'trade secret'"
 
 fn with_both_released(story: fn()) {
   with_matter(() => {
-    for command in [pack_one, pack_two, "deliver m"] { _ = output(command) }
+    run_all([pack_one, pack_two, "deliver m"])
     story()
   })
 }
@@ -381,7 +381,7 @@ test "a retraction takes back a document and its duplicates, and keeps their num
 
 test "a retraction before delivery releases nothing, and outlasts packing the batch again" {
   with_matter(() => {
-    for command in [pack_one, retract_prices, pack_one, pack_two] { _ = output(command) }
+    run_all([pack_one, retract_prices, pack_one, pack_two])
     expect published() == ""
     _ = output("deliver m")
     expect Peers.released.size == 3 and not published().contains("cost")
@@ -405,7 +405,7 @@ test "a retraction finds released quotations, and the quotations of those" {
     write_single("memo", "Project Falcon")
     write_single("mail", "From: ann\nSubject: Project Falcon\n\nWe buy them in May.")
     write_single("reply", "Good.\n> We buy them in May.")
-    for name in ["memo", "mail", "reply"] { _ = output("pack m {name} --limit 1M") }
+    pack_all(["memo", "mail", "reply"])
     _ = output("deliver m")
     expect refusal("retract m memo --reason secret").contains("mail quotes memo")
     _ = output("retract m memo --reason secret --quotes withhold")
@@ -421,7 +421,7 @@ test "a retraction finds the body of an email that's withheld as a duplicate" {
     write_single("flat", falcon_mail.replace("\n", " "))
     write_single("mail", falcon_mail)
     write_single("reply", falcon_reply)
-    for name in ["flat", "mail", "reply"] { _ = output("pack m {name} --limit 1M") }
+    pack_all(["flat", "mail", "reply"])
     _ = output("deliver m")
     expect refusal("retract m flat --reason secret").contains("reply quotes mail")
   })
@@ -431,8 +431,8 @@ test "a quotation that was kept can be withdrawn by retracting again" {
   with_matter(() => {
     write_single("mail", falcon_mail)
     write_single("reply", falcon_reply)
-    for name in ["mail", "reply"] { _ = output("pack m {name} --limit 1M") }
-    for command in ["deliver m", "retract m mail --reason x --quotes keep"] { _ = output(command) }
+    pack_all(["mail", "reply"])
+    run_all(["deliver m", "retract m mail --reason x --quotes keep"])
     expect published().contains("Falcon")
     _ = output("retract m mail --reason x --quotes withhold")
     expect not published().contains("Falcon")
@@ -503,7 +503,7 @@ test "a ledger from before a retraction can't bring the text back" {
 
 test "a ledger from before a retraction can't release a duplicate of the text" {
   with_matter(() => {
-    for command in [pack_one, "deliver m", pack_two] { _ = output(command) }
+    run_all([pack_one, "deliver m", pack_two])
     backup = saved_ledger()
     _ = output(retract_prices)
     replace_ledger(backup)
@@ -514,7 +514,7 @@ test "a ledger from before a retraction can't release a duplicate of the text" {
 
 test "a ledger from before a retraction can't finish the refused release of a duplicate" {
   with_matter(() => {
-    for command in [pack_one, "deliver m", pack_two] { _ = output(command) }
+    run_all([pack_one, "deliver m", pack_two])
     Peers.release_fate = :refused
     _ = refusal("deliver m")
     Peers.release_fate = :answered
@@ -530,7 +530,7 @@ test "a ledger from before a retraction can't finish the refused release of a du
 
 test "a backup that's put back during a delivery can't release a retracted text's duplicate" {
   with_matter(() => {
-    for command in [pack_one, "deliver m", pack_two] { _ = output(command) }
+    run_all([pack_one, "deliver m", pack_two])
     backup = saved_ledger()
     write_single("copy", "Widgets cost 7. Gadgets cost 9.", reason: "secret")
     Peers.upload_ms = 10_000
@@ -555,10 +555,10 @@ test "a backup that's put back during a delivery can't release a retracted text'
 test "a ledger from before a release can't say that a retraction is done" {
   is_packed_in_backup = each(true, false)
   with_matter(() => {
-    for command in [pack_one, "deliver m"] { _ = output(command) }
+    run_all([pack_one, "deliver m"])
     if is_packed_in_backup { _ = output(pack_two) }
     backup = saved_ledger()
-    for command in [pack_two, "deliver m"] { _ = output(command) }
+    run_all([pack_two, "deliver m"])
     replace_ledger(backup)
     expect refusal(retract_prices).contains("disagree about ACME-VOL003")
     expect published().count("Widgets") == 1
@@ -567,9 +567,9 @@ test "a ledger from before a release can't say that a retraction is done" {
 
 test "a ledger from before a release can't say that a delivery is done" {
   with_matter(() => {
-    for command in [pack_one, "deliver m"] { _ = output(command) }
+    run_all([pack_one, "deliver m"])
     backup = saved_ledger()
-    for command in [pack_two, "deliver m"] { _ = output(command) }
+    run_all([pack_two, "deliver m"])
     replace_ledger(backup)
     write_file("one/review.csv", first_review.replace("produce,,Price", "withhold,secret,Price"))
     _ = output(pack_one)
@@ -698,9 +698,9 @@ const memo_text = "Our counsel advises settling\n\u{c}for up to two million doll
 test "a retraction finds what was shown of the document, packed as another" {
   with_matter(() => {
     write_single("memo", memo_text)
-    for command in ["pack m memo --limit 1M", "deliver m"] { _ = output(command) }
+    run_all(["pack m memo --limit 1M", "deliver m"])
     write_single("copy", output("show m ACME-VOL001"))
-    for command in ["pack m copy --limit 1M", "deliver m"] { _ = output(command) }
+    run_all(["pack m copy --limit 1M", "deliver m"])
     expect refusal("retract m memo --reason x").contains("copy quotes memo")
     _ = output("retract m memo --reason x --quotes withhold")
     expect not published().contains("counsel")
@@ -751,7 +751,7 @@ test "a stamped copy that got past packing is stopped before it's uploaded" {
   with_matter(() => {
     write_single("secret", withheld)
     write_single("other", produced)
-    for name in ["other", "secret"] { _ = output("pack m {name} --limit 1M") }
+    pack_all(["other", "secret"])
     mark_by_hand("secret")
     expect refusal("deliver m").contains("other quotes secret")
     expect Peers.uploads.is_empty() and published() == ""
@@ -763,7 +763,7 @@ test "a delivery searches for a stamped copy that's only withheld as a duplicate
     write_single("memo", memo_text)
     write_single("copy", stamped_memo)
     write_single("flat", stamped_memo.replace("\n", " "))
-    for name in ["memo", "copy", "flat"] { _ = output("pack m {name} --limit 1M") }
+    pack_all(["memo", "copy", "flat"])
     mark_by_hand("flat")
     expect refusal("deliver m").contains("memo quotes copy")
   })
@@ -805,7 +805,7 @@ test "a retraction names each quotation that it keeps, and doesn't say that the 
       Item { id: "reply", text: recall_reply },
       Item { id: "advice", text: recall_mail },
     ])
-    for command in [pack_recall, "deliver m"] { _ = output(command) }
+    run_all([pack_recall, "deliver m"])
     expect output("retract m advice --reason x --quotes keep").lines() == [
       "Kept reply at ACME-00000001: quotes advice",
       "Retracted advice at ACME-00000002: x",
@@ -825,8 +825,8 @@ test "retracting a duplicate again withdraws the reply that was kept" {
     write_single("mail", "From: ann@example.com\n\n{settle_body}")
     write_single("flat", "From: ann@example.com\n{settle_body}")
     write_single("reply", settle_reply)
-    for name in ["mail", "flat", "reply"] { _ = output("pack m {name} --limit 1M") }
-    for command in ["deliver m", "retract m flat --reason x --quotes keep"] { _ = output(command) }
+    pack_all(["mail", "flat", "reply"])
+    run_all(["deliver m", "retract m flat --reason x --quotes keep"])
     expect output("retract m flat --reason x --quotes withhold").lines()[0]
       == "Retracted reply at ACME-00000003: x (quotes mail)"
     expect not published().contains("settle")
@@ -870,7 +870,7 @@ fn release_thread(marked: Spacing?, discards_mail: Bool) {
   }
 
   write_single("reply", falcon_reply)
-  for command in ["pack m reply --limit 1M --quotes keep", "deliver m"] { _ = output(command) }
+  run_all(["pack m reply --limit 1M --quotes keep", "deliver m"])
 }
 
 test "whatever came before, retracting any duplicate deals with a reply that shows" (
@@ -933,7 +933,7 @@ test "in whatever order they come, keep names just the replies that refuse would
 
 test "the index has every document, and the log has those that are withheld" {
   with_matter(() => {
-    for command in [pack_one, pack_two, retract_prices] { _ = output(command) }
+    run_all([pack_one, pack_two, retract_prices])
     expect output("index m").starts_with("\u{feff}")
     columns = "first_page,last_page,pages,volume,id,parent,treatment,description"
     expect output("index m").lines() == [
@@ -1105,18 +1105,16 @@ test "the index and the log have the latest words, and corrections change nothin
 
 test "volumes that the portal finds too large can be packed again, and their marks stand" {
   with_matter(() => {
-    for command in [pack_one, "deliver m", pack_two] { _ = output(command) }
+    run_all([pack_one, "deliver m", pack_two])
     write_single("memo", "Project Falcon")
-    for command in ["pack m memo --limit 1M", "retract m memo --reason x"] { _ = output(command) }
+    run_all(["pack m memo --limit 1M", "retract m memo --reason x"])
     too_large = Behavior { path: "/volumes/ACME-VOL003/uploads", response: :status(413) }
     set_peer_behavior("portal", too_large)
     expect refusal("deliver m").contains("413")
     expect output("discard m") == "Discarded 2 volumes.\n"
 
     set_peer("portal", :ok)
-    for command in ["pack m memo --limit 1M", "pack m two --limit 200", "deliver m"] {
-      _ = output(command)
-    }
+    run_all(["pack m memo --limit 1M", "pack m two --limit 200", "deliver m"])
 
     expect Peers.released.size == 5 and not published().contains("Falcon")
   })
@@ -1125,9 +1123,7 @@ test "volumes that the portal finds too large can be packed again, and their mar
 test "a retracted document isn't produced after a discard and a small edit" {
   with_matter(() => {
     write_single("memo", "Project Falcon is teh plan")
-    for command in ["pack m memo --limit 1M", "retract m memo --reason x", "discard m"] {
-      _ = output(command)
-    }
+    run_all(["pack m memo --limit 1M", "retract m memo --reason x", "discard m"])
 
     write_single("memo", "Project Falcon is the plan")
     expect refusal("pack m memo --limit 1M").contains("memo was withheld")
@@ -1142,7 +1138,7 @@ test "whatever fails, a volume that may have been released is never discarded" {
     write_single("short", "Three")
     _ = output("pack m long --limit 1M")
     _ = simulate(() => run_command("deliver m"))
-    for command in ["discard m", "pack m short --limit 1M", "deliver m"] { _ = output(command) }
+    run_all(["discard m", "pack m short --limit 1M", "deliver m"])
     expect published().starts_with(output("show m ACME-VOL001")) and published().contains("Three")
   })
 }
@@ -1162,7 +1158,7 @@ fn write_minutes(passages: Str) {
 test "a batch's passages are hidden in it, and in earlier and later batches" {
   with_matter(() => {
     for name in ["earlier", "later"] { write_single(name, "Ask Ann {name}.") }
-    for command in ["pack m earlier --limit 1M", "deliver m"] { _ = output(command) }
+    run_all(["pack m earlier --limit 1M", "deliver m"])
     write_minutes("The valve defect is reportable.,privileged\nAnn,personal data")
     expect output(pack_minutes).lines() == [
       "Redacted earlier at ACME-00000001: personal data",
@@ -1170,7 +1166,7 @@ test "a batch's passages are hidden in it, and in earlier and later batches" {
       "ACME-VOL001  ACME-00000001 to ACME-00000001  1 document, 0 withheld, 1 redacted  REDACTION NOT SENT",
       "ACME-VOL002  ACME-00000002 to ACME-00000003  1 document, 0 withheld, 1 redacted  packed",
     ]
-    for command in ["pack m later --limit 1M", "deliver m"] { _ = output(command) }
+    run_all(["pack m later --limit 1M", "deliver m"])
     expect bodies(published()) == [
       "Ask ### earlier.",
       "Annual meeting. ### took notes.\nCounsel said: ################",
@@ -1252,7 +1248,7 @@ test "whatever its capitals, each list is either applied or named in a refusal" 
 test "a new reason, or a passage inside a hidden one, is a correction and makes nothing due" {
   with_matter(() => {
     write_minutes("Ann took notes,private\ndefect,private\nis,private")
-    for command in [pack_minutes, "deliver m"] { _ = output(command) }
+    run_all([pack_minutes, "deliver m"])
     released = copy Peers.released
     for row in ["ANN took -- notes!,name", "took,secret", "defect is,broken"] {
       write_minutes(row)
@@ -1272,7 +1268,7 @@ test "a passage is the same one even if a row would cut its word" {
 
     // It isn't new, so it needn't be in a document.
     write_passages("more.csv", "{"-".repeat(79)}Ann,newer")
-    for command in ["discard m", "redact m more.csv"] { _ = output(command) }
+    run_all(["discard m", "redact m more.csv"])
   })
 }
 
@@ -1281,7 +1277,7 @@ test "a redaction outlasts a discard, and covers a discarded document that comes
     write_minutes("Ann,name")
     write_single("menu", "Lunch")
     write_passages("menu/redactions.csv", "lunch,secret\nann,Name")
-    for command in [pack_minutes, "discard m", "pack m menu --limit 1M"] { _ = output(command) }
+    run_all([pack_minutes, "discard m", "pack m menu --limit 1M"])
     write_minutes("")
     expect output(pack_minutes).lines()[0] == "Redacted minutes at ACME-00000002: Name; secret"
     expect output("show m ACME-VOL002").count("#") == 8
@@ -1315,7 +1311,7 @@ const redact_widgets = "redact m widgets.csv"
 
 test "redact corrects the volumes that may be out, and releases no others" {
   with_matter(() => {
-    for command in [pack_one, "deliver m", pack_two] { _ = output(command) }
+    run_all([pack_one, "deliver m", pack_two])
     volume = "ACME-VOL001  ACME-00000001 to ACME-00000004  3 documents, 1 withheld, 1 redacted"
     expect output(redact_widgets).lines() == [
       "Redacted prices at ACME-00000002: trade secret",
@@ -1404,11 +1400,11 @@ test "whatever fails during a delivery, a redaction leaves no text, even after l
 
 test "a passage that a damaged ledger shows isn't uploaded, and redacting again hides it" {
   with_matter(() => {
-    for command in [pack_one, redact_widgets] { _ = output(command) }
+    run_all([pack_one, redact_widgets])
     saved = saved_ledger()
     replace_ledger(saved.replace(`"start":0,"end":7`, `"start":0,"end":6`))
     expect refusal("deliver m").contains("prices shows a passage") and Peers.uploads.is_empty()
-    for command in [redact_widgets, "deliver m"] { _ = output(command) }
+    run_all([redact_widgets, "deliver m"])
     expect published().contains("####### cost")
   })
 }
@@ -1416,7 +1412,7 @@ test "a passage that a damaged ledger shows isn't uploaded, and redacting again 
 test "the log refuses a damaged ledger that has a redaction outside its document" {
   (first, last) = each((0, 2), (2, 0), (0, 99_999_999), (99_999_999, 0))
   with_matter(() => {
-    for command in [pack_one, redact_widgets] { _ = output(command) }
+    run_all([pack_one, redact_widgets])
     saved = saved_ledger()
     damaged = "\"first_page\":{first},\"last_page\":{last}"
     replace_ledger(saved.replace(`"first_page":0,"last_page":0`, damaged))
@@ -1426,7 +1422,7 @@ test "the log refuses a damaged ledger that has a redaction outside its document
 
 test "a backup that's put back during a delivery can't release a passage that was hidden" {
   with_matter(() => {
-    for command in [pack_one, "deliver m", pack_two] { _ = output(command) }
+    run_all([pack_one, "deliver m", pack_two])
     backup = saved_ledger()
     write_passages("two/redactions.csv", "Widgets,x")
     Peers.upload_ms = 10_000
@@ -1490,7 +1486,7 @@ fn check_redactions(scraps: [Scrap], excerpts: [Excerpt]) {
 fn check_passages(text: Str, passages: [(Text, Wording)]) {
   with_matter(() => {
     write_single("memo", text)
-    for command in ["pack m memo --limit 1M", "deliver m"] { _ = output(command) }
+    run_all(["pack m memo --limit 1M", "deliver m"])
     original = Original { text, printed: shown_pages() }
     var given = List<(Text, Wording)>(), revision = 1
     for (passage, reason) in passages {
@@ -1569,7 +1565,7 @@ test "a partly hidden quotation still counts, even if only an email's headers sh
 test "a partly hidden quotation that got past packing is stopped before it's uploaded" {
   with_matter(() => {
     write_single("extract", "Widgets cost 7")
-    for command in [pack_one, "pack m extract --limit 1M", redact_widgets] { _ = output(command) }
+    run_all([pack_one, "pack m extract --limit 1M", redact_widgets])
     mark_by_hand("extract")
     expect refusal("deliver m").contains("prices quotes extract") and Peers.uploads.is_empty()
   })
@@ -1579,7 +1575,7 @@ test "--quotes redact hides each text and body that a document quotes, and nothi
   with_matter(() => {
     write_single("falcon", falcon_mail)
     write_single("reply", "{falcon_reply}\nThe board met, at last.")
-    for name in ["one", "falcon", "reply"] { _ = output("pack m {name} --limit 1M") }
+    pack_all(["one", "falcon", "reply"])
     _ = output("deliver m")
     lines =
       output("retract m falcon minutes --reason x --quotes redact").lines().map(line => "{line}")
@@ -1590,9 +1586,7 @@ test "--quotes redact hides each text and body that a document quotes, and nothi
     // Only the body was quoted, so the whole email isn't a passage yet.
     write_single("forward", "FYI\n{falcon_mail}")
     expect refusal("pack m forward --limit 1M").contains("forward quotes falcon")
-    for command in ["pack m forward --limit 1M --quotes redact", "deliver m"] {
-      _ = output(command)
-    }
+    run_all(["pack m forward --limit 1M --quotes redact", "deliver m"])
 
     expect bodies(published()).last() == "FYI\n#########\n#######\n\n####################."
   })
@@ -1605,7 +1599,7 @@ test "--quotes redact hides a stamped copy, and a quotation that was kept before
     for name in ["mail", "reply"] { _ = output("pack m {name} --limit 1M --quotes keep") }
     heading = "Document P-00000001 to P-00000002"
     write_single("copy", stamped("We buy\u{c}Falcon in May.", heading, "P", 1))
-    for command in ["pack m copy --limit 1M --quotes redact", "deliver m"] { _ = output(command) }
+    run_all(["pack m copy --limit 1M --quotes redact", "deliver m"])
     expect bodies(published())[1..] == [
       "Good.\n> ####################.",
       "{heading}\n\n######\n{"#".repeat(80)}",
@@ -1685,7 +1679,7 @@ test "a number that withheld documents spell in two ways is redacted for the fir
   with_matter(() => {
     write_single("first", "Acct 12-34567", reason: "x")
     write_single("second", "Acct 1234567", reason: "y")
-    for name in ["first", "second"] { _ = output("pack m {name} --limit 1M") }
+    pack_all(["first", "second"])
     write_single("cover", "Use acct 1234567 today.")
     expect refusal("pack m cover --limit 1M").contains("cover quotes first")
     expect output("pack m cover --limit 1M --quotes redact").lines()[0]
@@ -1782,7 +1776,7 @@ fn with_missed_number(story: fn()) {
 test "a saved number is hidden in later batches, and no volume is sent showing it" {
   with_missed_number(() => {
     write_single("letter", "Ref 123.456.789")
-    for command in ["pack m letter --limit 1M", "deliver m"] { _ = output(command) }
+    run_all(["pack m letter --limit 1M", "deliver m"])
     expect bodies(published()).last() == "Ref ###########"
 
     released = copy Peers.released
@@ -1809,7 +1803,7 @@ test "another spelling of a saved number hides what was missed, and keeps its da
   command = each("redact m legacy/redactions.csv", "pack m legacy --limit 1M")
   with_missed_number(() => {
     write_passages("legacy/redactions.csv", "123456789,SSN")
-    for next in [command, "deliver m"] { _ = output(next) }
+    run_all([command, "deliver m"])
     expect bodies(published()) == ["SSN: ###########", "Again: ###########", "Lee,#########"]
     expect logged() == ["form: |SSN|2027-03-01|", "payroll: |SSN|2027-03-01|"]
   })
@@ -1819,7 +1813,7 @@ test "redact doesn't succeed while a saved number shows, even if it isn't listed
   with_missed_number(() => {
     write_single("memo", "Ask Ann")
     write_passages("more.csv", "Ann,name")
-    for command in ["pack m memo --limit 1M", "redact m more.csv"] { _ = output(command) }
+    run_all(["pack m memo --limit 1M", "redact m more.csv"])
     expect bodies(published()) == ["SSN: ###########", "Again: ###########", "Lee,#########"]
   })
 }
@@ -1882,9 +1876,7 @@ test "a passage with ™ is hidden where it's written without one" {
   with_matter(() => {
     write_single("memo", zorvex_memo)
     write_passages("more.csv", "Zorvex™,private")
-    for command in ["pack m memo --limit 1M", "deliver m", "redact m more.csv"] {
-      _ = output(command)
-    }
+    run_all(["pack m memo --limit 1M", "deliver m", "redact m more.csv"])
 
     expect bodies(published()) == ["####### is late. ###### uses cobalt."]
   })
@@ -2108,7 +2100,7 @@ test "a numbered document can't get another legend, or a first one, until it's d
     files = all_files()
     expect refusal(pack_sales).contains("document {id} is already numbered, so its legend")
     expect all_files() == files
-    for command in ["discard m", pack_sales] { _ = output(command) }
+    run_all(["discard m", pack_sales])
     expect legends_of(output("show m ACME-VOL001")).join("|") == shown
   })
 }
@@ -2135,7 +2127,7 @@ test "each release has the legends, but a duplicate or a retracted page doesn't"
   with_sales(() => {
     write_single("copy", price_list)
     write_passages("more.csv", "pumps,trade secret")
-    for command in [pack_sales, "pack m copy --limit 1M"] { _ = output(command) }
+    run_all([pack_sales, "pack m copy --limit 1M"])
     for command in ["deliver m", "redact m more.csv"] {
       _ = output(command)
       expect legends_of(published()) == ["CONFIDENTIAL", eyes_only, eyes_only, "", "", "", ""]
@@ -2162,7 +2154,7 @@ test "a page keeps its legend when that word is redacted or withheld" {
     write_single("memo", "This is confidential.", legend: "confidential")
     write_passages("memo/redactions.csv", "confidential,private")
     write_single("cover", "CONFIDENTIAL", reason: "private")
-    for name in ["memo", "cover"] { _ = output("pack m {name} --limit 1M") }
+    pack_all(["memo", "cover"])
     _ = output("deliver m")
     expect published().contains("This is ############.\n\nCONFIDENTIAL\n")
   })
@@ -2173,7 +2165,7 @@ test "a copy that comes back with legends is redacted and retracted with its ori
     write_single("memo", memo_text, legend: each("confidential", "attorneys-only"))
     _ = output("pack m memo --limit 1M")
     write_single("copy", output("show m ACME-VOL001"), legend: "confidential")
-    for command in ["pack m copy --limit 1M", "deliver m"] { _ = output(command) }
+    run_all(["pack m copy --limit 1M", "deliver m"])
     legends = legends_of(published())
     write_passages("more.csv", "settling for up to,privileged")
     _ = output("redact m more.csv")
@@ -2186,9 +2178,7 @@ test "a copy that comes back with legends is redacted and retracted with its ori
 // Returns what `show` prints of a text in a matter of its own, which is called `prefix`.
 fn shown_elsewhere(prefix: Str, legend: Str, text: Str) -> Text {
   write_single("elsewhere", text, legend: legend)
-  for command in ["init {prefix} --prefix {prefix}", "pack {prefix} elsewhere --limit 1M"] {
-    _ = output(command)
-  }
+  run_all(["init {prefix} --prefix {prefix}", "pack {prefix} elsewhere --limit 1M"])
 
   output("show {prefix} {prefix}-VOL001")
 }
@@ -2210,8 +2200,8 @@ test "a document that shares only a legend with a retracted copy stays out" {
   with_matter(() => {
     write_single("secret", shown_elsewhere("Q", legend, secret))
     write_single("innocent", shown_elsewhere("R", legend, innocent))
-    for name in ["secret", "innocent"] { _ = output("pack m {name} --limit 1M") }
-    for command in ["deliver m", "retract m secret --reason x"] { _ = output(command) }
+    pack_all(["secret", "innocent"])
+    run_all(["deliver m", "retract m secret --reason x"])
     expect published().contains(innocent) and not published().contains(secret)
   })
 }
@@ -2230,7 +2220,7 @@ test "a copy is stopped though its legend's apostrophe or hyphen has changed" {
 
 test "a ledger from before legends opens, and its pages have none" {
   with_matter(() => {
-    for command in [pack_one, "deliver m"] { _ = output(command) }
+    run_all([pack_one, "deliver m"])
     saved = saved_ledger()
     earlier = saved.replace(`,"legend":"absent"`, "")
     expect not earlier.contains("legend")

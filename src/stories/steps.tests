@@ -24,6 +24,15 @@ pub fn refusal(command: Str) -> Text {
   outcome.stderr
 }
 
+// Each command has to succeed.
+pub fn run_all(commands: [Str]) {
+  for command in commands { _ = output(command) }
+}
+
+pub fn pack_all(folders: [Str]) {
+  for folder in folders { _ = output("pack m {folder} --limit 1M") }
+}
+
 // ## The matter's files
 
 pub fn saved_ledger() -> Text { read_file("m/ledger.json") else panic("init wrote it") }
