@@ -47,14 +47,23 @@ const given_files: [(Str, [u8])] = [
   ("widgets.csv", "text,reason\nwidgets,trade secret"),
 ]
 
-const pack_one = "pack m one --limit 800"
-const pack_two = "pack m two --limit 1M"
+pub const pack_one = "pack m one --limit 800"
+pub const pack_two = "pack m two --limit 1M"
+pub const retract_prices = "retract m prices --reason 'trade secret'"
+pub const redact_widgets = "redact m widgets.csv"
 
 // Runs a story on a machine that has an empty matter in the folder m.
-fn with_matter(story: fn()) {
+pub fn with_matter(story: fn()) {
   variables: [Str] = ["PORTAL_URL={peer_address("portal")}", "PORTAL_TOKEN=test-token"]
   scenarios.run(main, autostart: false, settings: variables, files: given_files, () => {
     _ = output("init m --prefix ACME")
+    story()
+  })
+}
+
+pub fn with_both_released(story: fn()) {
+  with_matter(() => {
+    run_all([pack_one, pack_two, "deliver m"])
     story()
   })
 }
@@ -351,15 +360,6 @@ test "people can pack and deliver at once, to a portal that often fails" {
 
 // ## Retracting
 
-const retract_prices = "retract m prices --reason 'trade secret'"
-
-fn with_both_released(story: fn()) {
-  with_matter(() => {
-    run_all([pack_one, pack_two, "deliver m"])
-    story()
-  })
-}
-
 test "a retraction takes back a document and its duplicates, and keeps their numbers" {
   name = each("prices", "ACME-00000003")
   with_both_released(() => {
@@ -528,30 +528,6 @@ test "a ledger from before a retraction can't finish the refused release of a du
   })
 }
 
-test "a backup that's put back during a delivery can't release a retracted text's duplicate" {
-  with_matter(() => {
-    run_all([pack_one, "deliver m", pack_two])
-    backup = saved_ledger()
-    write_single("copy", "Widgets cost 7. Gadgets cost 9.", reason: "secret")
-    Peers.upload_ms = 10_000
-
-    // The delivery uploads VOL003, corrects VOL001, and is uploading VOL003 again after 25 s.
-    _ = tasks.all(
-      () => {
-        expect refusal("deliver m").contains("disagree about ACME-VOL001")
-      },
-      () => {
-        _ = tasks.sleep(5s)
-        _ = output("pack m copy --limit 1M")
-        _ = tasks.sleep(20s)
-        expect not published().contains("Widgets")
-        replace_ledger(backup)
-      },
-    )
-    expect not published().contains("Widgets")
-  })
-}
-
 test "a ledger from before a release can't say that a retraction is done" {
   is_packed_in_backup = each(true, false)
   with_matter(() => {
@@ -588,23 +564,6 @@ test "a command isn't reported as done if the portal has gone back to an older r
   })
 }
 
-test "a retraction that a backup undoes before it's sent isn't reported as done" {
-  with_both_released(() => {
-    backup = saved_ledger()
-    Peers.upload_ms = 10_000
-    _ = tasks.all(
-      () => {
-        expect refusal(retract_prices).contains("the ledger was replaced")
-      },
-      () => {
-        _ = tasks.sleep(5s)
-        replace_ledger(backup)
-      },
-    )
-    expect published().count("Widgets") == 2
-  })
-}
-
 test "a retraction before delivery stands, but isn't reported as done, if the portal is down" {
   with_matter(() => {
     _ = output(pack_one)
@@ -613,81 +572,6 @@ test "a retraction before delivery stands, but isn't reported as done, if the po
     set_peer("portal", :ok)
     _ = output("deliver m")
     expect Peers.released.size == 2 and not published().contains("cost")
-  })
-}
-
-test "a retraction isn't alarmed by a release that's made while it asks the portal" {
-  with_matter(() => {
-    _ = output(pack_one)
-    set_peer("portal", :slow(10s))
-    _ = tasks.all(
-      () => output(retract_prices),
-      () => {
-        _ = tasks.sleep(5s)
-        set_peer("portal", :ok)
-        output("deliver m")
-      },
-    )
-    expect Peers.released.size == 2 and not published().contains("cost")
-  })
-}
-
-test "a document that's retracted while its volume is uploading is never released" {
-  with_matter(() => {
-    _ = output(pack_one)
-    Peers.upload_ms = 10_000
-    Peers.secrets = ["Settle", "Widgets"]
-    _ = tasks.all(
-      () => output("deliver m"),
-      () => {
-        _ = tasks.sleep(5s)
-        expect Peers.uploads.size == 1
-        output(retract_prices)
-      },
-    )
-    expect Peers.released.size == 2
-  })
-}
-
-test "a retraction that races a delivery leaves no text from the moment that it's done" {
-  with_matter(() => {
-    write_single("memo", "Project Falcon")
-    _ = output("pack m memo --limit 1M")
-    set_peer("portal", :slow(1s))
-
-    // The delivery makes six calls, and the retraction starts before, during or after each.
-    delay = 500ms * each(0..14)
-    _ = simulate(
-      only: [],
-      () => tasks.all(
-        () => output("deliver m"),
-        () => {
-          _ = tasks.sleep(delay)
-          _ = output("retract m memo --reason secret")
-          expect not published().contains("Falcon")
-          Peers.secrets = ["Falcon"]
-        },
-      ),
-    )
-    expect published() == output("show m ACME-VOL001")
-  })
-}
-
-test "whatever fails during a delivery, a retraction leaves no text, even after late calls" {
-  with_matter(() => {
-    _ = output(pack_two)
-    command = "retract m advice2 --reason privileged"
-    Peers.secrets = []
-    outcome = simulate(() => {
-      _ = run_command("deliver m")
-      run_command(command)
-    })
-
-    if outcome.exit_code != 0 { _ = output(command) }
-    expect not published().contains("Settle")
-    Peers.secrets = ["Settle"]
-    _ = output("deliver m")
-    expect published() == output("show m ACME-VOL001")
   })
 }
 
@@ -1307,8 +1191,6 @@ test "the log has a row for each of a redacted document's reasons, until it's re
   })
 }
 
-const redact_widgets = "redact m widgets.csv"
-
 test "redact corrects the volumes that may be out, and releases no others" {
   with_matter(() => {
     run_all([pack_one, "deliver m", pack_two])
@@ -1343,61 +1225,6 @@ test "a redaction stands, but isn't reported as done, if the portal is down" {
   })
 }
 
-test "a redaction that a backup undoes before it's sent isn't reported as done" {
-  with_both_released(() => {
-    backup = saved_ledger()
-    Peers.upload_ms = 10_000
-    _ = tasks.all(
-      () => {
-        expect refusal(redact_widgets).contains("the ledger was replaced")
-      },
-      () => {
-        _ = tasks.sleep(5s)
-        replace_ledger(backup)
-      },
-    )
-  })
-}
-
-test "a redaction that races a delivery leaves no text from the moment that it's done" {
-  with_matter(() => {
-    write_single("memo", "Widgets sell.")
-    _ = output("pack m memo --limit 1M")
-    set_peer("portal", :slow(1s))
-    delay = 500ms * each(0..14)
-    _ = simulate(
-      only: [],
-      () => tasks.all(
-        () => output("deliver m"),
-        () => {
-          _ = tasks.sleep(delay)
-          _ = output(redact_widgets)
-          expect not published().contains("Widgets")
-          Peers.secrets = ["Widgets"]
-        },
-      ),
-    )
-    expect bodies(published()) == ["####### sell."]
-  })
-}
-
-test "whatever fails during a delivery, a redaction leaves no text, even after late calls" {
-  with_matter(() => {
-    write_single("memo", "Widgets sell.")
-    _ = output("pack m memo --limit 1M")
-    outcome = simulate(() => {
-      _ = run_command("deliver m")
-      run_command(redact_widgets)
-    })
-
-    if outcome.exit_code != 0 { _ = output(redact_widgets) }
-    expect not published().contains("Widgets")
-    Peers.secrets = ["Widgets"]
-    _ = output("deliver m")
-    expect bodies(published()) == ["####### sell."]
-  })
-}
-
 test "a passage that a damaged ledger shows isn't uploaded, and redacting again hides it" {
   with_matter(() => {
     run_all([pack_one, redact_widgets])
@@ -1417,27 +1244,6 @@ test "the log refuses a damaged ledger that has a redaction outside its document
     damaged = "\"first_page\":{first},\"last_page\":{last}"
     replace_ledger(saved.replace(`"first_page":0,"last_page":0`, damaged))
     expect refusal("log m").contains("the ledger is damaged")
-  })
-}
-
-test "a backup that's put back during a delivery can't release a passage that was hidden" {
-  with_matter(() => {
-    run_all([pack_one, "deliver m", pack_two])
-    backup = saved_ledger()
-    write_passages("two/redactions.csv", "Widgets,x")
-    Peers.upload_ms = 10_000
-    _ = tasks.all(
-      () => {
-        expect refusal("deliver m").contains("disagree about ACME-VOL001")
-      },
-      () => {
-        _ = tasks.sleep(5s)
-        _ = output(pack_two)
-        _ = tasks.sleep(20s)
-        replace_ledger(backup)
-      },
-    )
-    expect not published().contains("Widgets")
   })
 }
 
@@ -2231,6 +2037,67 @@ test "a ledger from before legends opens, and its pages have none" {
 }
 
 // ## Old backups
+
+fn check_undone_before_sent(command: Str) {
+  with_both_released(() => {
+    backup = saved_ledger()
+    Peers.upload_ms = 10_000
+    _ = tasks.all(
+      () => { expect refusal(command).contains("the ledger was replaced") },
+      () => {
+        _ = tasks.sleep(5s)
+        replace_ledger(backup)
+      },
+    )
+    expect published().count("Widgets") == 2
+  })
+}
+
+test "a retraction that a backup undoes before it's sent isn't reported as done" {
+  check_undone_before_sent(retract_prices)
+}
+
+test "a redaction that a backup undoes before it's sent isn't reported as done" {
+  check_undone_before_sent(redact_widgets)
+}
+
+// Packs a batch that withholds or hides the word Widgets, and then undoes that, in one delivery.
+fn check_undone_during_delivery(write_and_pack: fn()) {
+  with_matter(() => {
+    run_all([pack_one, "deliver m", pack_two])
+    backup = saved_ledger()
+    Peers.upload_ms = 10_000
+
+    // The delivery uploads VOL003, corrects VOL001, and is uploading VOL003 again after 25 s.
+    _ = tasks.all(
+      () => {
+        expect refusal("deliver m").contains("disagree about ACME-VOL001")
+      },
+      () => {
+        _ = tasks.sleep(5s)
+        write_and_pack()
+        _ = tasks.sleep(20s)
+        expect not published().contains("Widgets")
+        replace_ledger(backup)
+      },
+    )
+    expect not published().contains("Widgets")
+  })
+}
+
+test "a backup that's put back during a delivery can't release a retracted text's duplicate" {
+  check_undone_during_delivery(() => {
+    write_single("copy", "Widgets cost 7. Gadgets cost 9.", reason: "secret")
+    _ = output("pack m copy --limit 1M")
+  })
+}
+
+test "a backup that's put back during a delivery can't release a passage that was hidden" {
+  check_undone_during_delivery(() => {
+    write_passages("two/redactions.csv", "Widgets,x")
+    _ = output(pack_two)
+  })
+}
 
 // A story with a release that fails, and a retraction that only reaches one of its volumes.
 type Event =
