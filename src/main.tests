@@ -3,8 +3,7 @@ import csv
 import tasks
 import time
 import server/scenarios {
-  Behavior, Peers, check_all_or_nothing, check_concurrent, peer_address, read_file, run_command,
-  set_peer, set_peer_behavior, write_file,
+  Behavior, Peers, peer_address, read_file, run_command, set_peer, set_peer_behavior, write_file,
 }
 import ./fake_portal { FakePortal, ReleaseFate }
 import ./logbook { Filing, Logbook, Ruling, Wording }
@@ -20,9 +19,9 @@ import ./stories/steps {
 with scenarios
 with Peers = FakePortal {}
 
-const header = "id,file,parent,decision,reason,description\n"
+pub const header = "id,file,parent,decision,reason,description\n"
 
-const first_review = header + """
+pub const first_review = header + """
   mail,mail.txt,,produce,,Cover email
   prices,prices.txt,mail,produce,,Price list
   advice,advice.txt,mail,withhold,privileged,"Advice, from counsel"
@@ -86,108 +85,6 @@ test "a damaged ledger is reported, and never replaced" {
     _ = refusal("init m --prefix ACME")
     expect saved_ledger() == "["
   })
-}
-
-// ## Packing
-
-test "batches are numbered in turn, with one placeholder for a withheld document or its duplicate" {
-  with_matter(() => {
-    expect output(pack_one).lines() == [
-      "Withheld advice at ACME-00000004: privileged",
-      "ACME-VOL001  ACME-00000001 to ACME-00000004  3 documents, 1 withheld  packed",
-      "ACME-VOL002  ACME-00000005 to ACME-00000005  1 document, 0 withheld  packed",
-    ]
-    expect output(pack_two).lines() == [
-      "Withheld advice2 at ACME-00000007: a duplicate of advice",
-      "ACME-VOL003  ACME-00000006 to ACME-00000007  2 documents, 1 withheld  packed",
-    ]
-    for name in ["ACME-VOL001", "ACME-VOL003"] {
-      volume = output("show m {name}")
-      expect volume.contains("Widgets") and volume.contains("has been withheld")
-      expect not volume.contains("Settle")
-    }
-  })
-}
-
-test "packing a batch again numbers nothing twice" {
-  with_matter(() => {
-    _ = output(pack_one)
-    expect output(pack_one) == "Nothing is new.\n"
-  })
-}
-
-table BadBatch    | file: Str         | contents: Str                               | message: Str {
-  changed_text    | "one/minutes.txt" | "Other words."                              | "minutes is already numbered"
-  new_parent      | "one/review.csv"  | "{header}prices,prices.txt,,produce,,"      | "prices is already numbered"
-  late_attachment | "one/review.csv"  | "{first_review}\nx,mail.txt,mail,produce,," | "x can't join mail"
-  missing_file    | "one/review.csv"  | "{header}x,gone.txt,,produce,,"             | "no such file"
-  outside_file    | "one/review.csv"  | "{header}x,../m/ledger.json,,produce,,"     | "ledger.json"
-  utf16           | "one/minutes.txt" | "h\u{0}i\u{0}"                              | "isn't UTF-8 text"
-}
-
-test "a bad batch changes nothing" {
-  bad = each(BadBatch.all)
-  with_matter(() => {
-    _ = output(pack_one)
-    saved = saved_ledger()
-    write_file(bad.file, bad.contents)
-    expect refusal(pack_one).contains(bad.message)
-    expect saved_ledger() == saved
-  })
-}
-
-test "a family that's over the limit is refused" {
-  with_matter(() => {
-    expect refusal("pack m one --limit 0.5K").contains("mail and its attachments need 709 bytes")
-    expect run_command("pack m one --limit big").exit_code == 2
-    expect output("status m") == "Nothing has been packed.\n"
-  })
-}
-
-table LedgerDamage | good: Str         | bad: Str {
-  size             | `"bytes":157`     | `"bytes":1`
-  parent           | `"parent":"mail"` | `"parent":"nobody"`
-}
-
-test "a volume whose record is damaged isn't sent" {
-  damage = each(LedgerDamage.all)
-  with_matter(() => {
-    _ = output(pack_one)
-    saved = saved_ledger()
-    replace_ledger(saved.replace(damage.good, damage.bad))
-    expect refusal("deliver m").contains("the ledger is damaged")
-    expect Peers.uploads.is_empty() and published() == ""
-  })
-}
-
-test "a placeholder whose mark is missing from the ledger isn't replaced by its text" {
-  with_matter(() => {
-    write_single("memo", "Project Falcon", reason: "privileged")
-    _ = output("pack m memo --limit 1M")
-    saved = saved_ledger()
-    replace_ledger(saved.cut_text(`"marks"`).0 + `"marks":{}}`)
-    expect refusal("deliver m").contains("the ledger is damaged")
-    expect Peers.uploads.is_empty() and published() == ""
-  })
-}
-
-test "a damaged copy is noticed, and packing again mends it" {
-  with_matter(() => {
-    _ = output(pack_one)
-    write_file("m/texts/{texts.digest("The board met.")}", "Settle at two million.")
-    expect refusal("show m ACME-VOL002").contains("copy of minutes is damaged")
-    _ = output(pack_one)
-    expect output("show m ACME-VOL002").contains("The board met.")
-  })
-}
-
-test "whatever fails, a batch is packed whole or not at all" {
-  with_matter(() => check_all_or_nothing(pack_two, reads: ["status m", "show m ACME-VOL001"]))
-}
-
-test "two batches that are packed at once get different numbers" {
-  set_time_limit(120s)
-  with_matter(() => check_concurrent(pack_one, pack_two, reads: ["status m"]))
 }
 
 // ## Quotations
@@ -264,97 +161,6 @@ test "a body is found under a banner, indented headers or lines that end in CR" 
     expect refusal("retract m mail --reason x").contains("reply quotes mail")
     _ = output("retract m mail --reason x --quotes redact")
     expect published().contains("Agreed.") and not published().contains("settle")
-  })
-}
-
-// ## Delivering
-
-test "volumes are released in order, just as they're shown, and only once" {
-  with_matter(() => {
-    _ = output(pack_one)
-    expect output("deliver m").lines() == [
-      "ACME-VOL001  ACME-00000001 to ACME-00000004  3 documents, 1 withheld  released",
-      "ACME-VOL002  ACME-00000005 to ACME-00000005  1 document, 0 withheld  released",
-      "Every volume is released.",
-    ]
-    expect published() == output("show m ACME-VOL001") + output("show m ACME-VOL002")
-    expect output("deliver m") == "Every volume is released.\n"
-  })
-}
-
-test "a volume that the portal garbles isn't released, and nor are those after it" {
-  with_matter(() => {
-    _ = output(pack_one)
-    Peers.garbles_uploads = true
-    expect refusal("deliver m").contains("ACME-VOL001: the portal's copy differs")
-    expect published() == ""
-  })
-}
-
-test "nothing goes to a portal that lacks the earlier volumes" {
-  with_matter(() => {
-    run_all([pack_one, "deliver m", pack_two])
-    Peers.released = Map()
-    expect refusal("deliver m").contains("disagree about ACME-VOL001")
-    expect Peers.uploads.is_empty()
-  })
-}
-
-test "a ledger from an old backup can't reuse released numbers" {
-  with_matter(() => {
-    backup = saved_ledger()
-    run_all([pack_one, "deliver m"])
-    replace_ledger(backup)
-    _ = output(pack_two)
-    expect refusal("deliver m").contains("disagree about ACME-VOL001")
-  })
-}
-
-test "a volume isn't released if a backup without it is put back during its upload" {
-  with_matter(() => {
-    backup = saved_ledger()
-    write_single("memo", "Project Falcon")
-    _ = output("pack m memo --limit 1M")
-    Peers.upload_ms = 10_000
-    _ = tasks.all(
-      () => output("deliver m"),
-      () => {
-        _ = tasks.sleep(5s)
-        replace_ledger(backup)
-      },
-    )
-    expect published() == ""
-  })
-}
-
-test "a quotation that got past packing is stopped before it's uploaded" {
-  with_matter(() => {
-    write_single("extract", "Widgets cost 7")
-    run_all([pack_one, "pack m extract --limit 1M"])
-    mark_by_hand("extract")
-    expect refusal("deliver m").contains("prices quotes extract")
-    expect Peers.uploads.is_empty() and published() == ""
-  })
-}
-
-test "whatever fails, delivering again finishes the job" {
-  with_matter(() => {
-    _ = output(pack_one)
-    if simulate(() => run_command("deliver m")).exit_code == 0 { expect Peers.released.size == 2 }
-    _ = output("deliver m")
-    expect published() == output("show m ACME-VOL001") + output("show m ACME-VOL002")
-  })
-}
-
-test "people can pack and deliver at once, to a portal that often fails" {
-  with_matter(() => {
-    _ = output(pack_one)
-    set_peer("portal", :flaky(30))
-    commands = ["deliver m", pack_two, "deliver m"]
-    _ = simulate(only: [], () => tasks.map_index(3, at => run_command(commands[at])))
-    set_peer("portal", :ok, optional: true)
-    _ = output("deliver m")
-    expect Peers.released.size == 3
   })
 }
 
@@ -488,79 +294,6 @@ test "a correction that fails is reported, and doesn't hold up the others" {
     expect refusal(retract_prices).contains("the text may be readable")
     expect output("status m").count("RETRACTION NOT SENT") == 1
     expect published().count("Widgets") == 1
-  })
-}
-
-test "a ledger from before a retraction can't bring the text back" {
-  with_both_released(() => {
-    backup = saved_ledger()
-    _ = output(retract_prices)
-    replace_ledger(backup)
-    expect refusal("retract m mail --reason x").contains("disagree about ACME-VOL001")
-    expect not published().contains("Widgets")
-  })
-}
-
-test "a ledger from before a retraction can't release a duplicate of the text" {
-  with_matter(() => {
-    run_all([pack_one, "deliver m", pack_two])
-    backup = saved_ledger()
-    _ = output(retract_prices)
-    replace_ledger(backup)
-    expect refusal("deliver m").contains("disagree about ACME-VOL001")
-    expect not published().contains("Widgets")
-  })
-}
-
-test "a ledger from before a retraction can't finish the refused release of a duplicate" {
-  with_matter(() => {
-    run_all([pack_one, "deliver m", pack_two])
-    Peers.release_fate = :refused
-    _ = refusal("deliver m")
-    Peers.release_fate = :answered
-    backup = saved_ledger()
-    set_peer_behavior("portal", Behavior { path: "/volumes/ACME-VOL003", response: :status(503) })
-    _ = refusal(retract_prices)
-    set_peer("portal", :ok)
-    replace_ledger(backup)
-    expect refusal("deliver m").contains("disagree about ACME-VOL001")
-    expect not published().contains("Widgets")
-  })
-}
-
-test "a ledger from before a release can't say that a retraction is done" {
-  is_packed_in_backup = each(true, false)
-  with_matter(() => {
-    run_all([pack_one, "deliver m"])
-    if is_packed_in_backup { _ = output(pack_two) }
-    backup = saved_ledger()
-    run_all([pack_two, "deliver m"])
-    replace_ledger(backup)
-    expect refusal(retract_prices).contains("disagree about ACME-VOL003")
-    expect published().count("Widgets") == 1
-  })
-}
-
-test "a ledger from before a release can't say that a delivery is done" {
-  with_matter(() => {
-    run_all([pack_one, "deliver m"])
-    backup = saved_ledger()
-    run_all([pack_two, "deliver m"])
-    replace_ledger(backup)
-    write_file("one/review.csv", first_review.replace("produce,,Price", "withhold,secret,Price"))
-    _ = output(pack_one)
-    expect refusal("deliver m").contains("disagree about ACME-VOL003")
-    expect published().count("Widgets") == 1
-  })
-}
-
-test "a command isn't reported as done if the portal has gone back to an older revision" {
-  command = each(retract_prices, "deliver m")
-  with_both_released(() => {
-    earlier = copy Peers.released
-    _ = output(retract_prices)
-    Peers.released = earlier
-    expect refusal(command).contains("disagree about ACME-VOL001")
   })
 }
 
@@ -982,48 +715,6 @@ test "the index and the log have the latest words, and corrections change nothin
 
       _ = output("deliver m")
     }
-  })
-}
-
-// ## Discarding
-
-test "volumes that the portal finds too large can be packed again, and their marks stand" {
-  with_matter(() => {
-    run_all([pack_one, "deliver m", pack_two])
-    write_single("memo", "Project Falcon")
-    run_all(["pack m memo --limit 1M", "retract m memo --reason x"])
-    too_large = Behavior { path: "/volumes/ACME-VOL003/uploads", response: :status(413) }
-    set_peer_behavior("portal", too_large)
-    expect refusal("deliver m").contains("413")
-    expect output("discard m") == "Discarded 2 volumes.\n"
-
-    set_peer("portal", :ok)
-    run_all(["pack m memo --limit 1M", "pack m two --limit 200", "deliver m"])
-
-    expect Peers.released.size == 5 and not published().contains("Falcon")
-  })
-}
-
-test "a retracted document isn't produced after a discard and a small edit" {
-  with_matter(() => {
-    write_single("memo", "Project Falcon is teh plan")
-    run_all(["pack m memo --limit 1M", "retract m memo --reason x", "discard m"])
-
-    write_single("memo", "Project Falcon is the plan")
-    expect refusal("pack m memo --limit 1M").contains("memo was withheld")
-    write_single("memo", "Project Falcon is the plan", reason: "x")
-    expect output("pack m memo --limit 1M").starts_with("Withheld memo")
-  })
-}
-
-test "whatever fails, a volume that may have been released is never discarded" {
-  with_matter(() => {
-    write_single("long", "One\u{c}Two")
-    write_single("short", "Three")
-    _ = output("pack m long --limit 1M")
-    _ = simulate(() => run_command("deliver m"))
-    run_all(["discard m", "pack m short --limit 1M", "deliver m"])
-    expect published().starts_with(output("show m ACME-VOL001")) and published().contains("Three")
   })
 }
 
@@ -2033,122 +1724,6 @@ test "a ledger from before legends opens, and its pages have none" {
     replace_ledger(earlier)
     expect output("show m ACME-VOL001") + output("show m ACME-VOL002") == published()
     expect output(pack_one) == "Nothing is new.\n"
-  })
-}
-
-// ## Old backups
-
-fn check_undone_before_sent(command: Str) {
-  with_both_released(() => {
-    backup = saved_ledger()
-    Peers.upload_ms = 10_000
-    _ = tasks.all(
-      () => { expect refusal(command).contains("the ledger was replaced") },
-      () => {
-        _ = tasks.sleep(5s)
-        replace_ledger(backup)
-      },
-    )
-    expect published().count("Widgets") == 2
-  })
-}
-
-test "a retraction that a backup undoes before it's sent isn't reported as done" {
-  check_undone_before_sent(retract_prices)
-}
-
-test "a redaction that a backup undoes before it's sent isn't reported as done" {
-  check_undone_before_sent(redact_widgets)
-}
-
-// Packs a batch that withholds or hides the word Widgets, and then undoes that, in one delivery.
-fn check_undone_during_delivery(write_and_pack: fn()) {
-  with_matter(() => {
-    run_all([pack_one, "deliver m", pack_two])
-    backup = saved_ledger()
-    Peers.upload_ms = 10_000
-
-    // The delivery uploads VOL003, corrects VOL001, and is uploading VOL003 again after 25 s.
-    _ = tasks.all(
-      () => {
-        expect refusal("deliver m").contains("disagree about ACME-VOL001")
-      },
-      () => {
-        _ = tasks.sleep(5s)
-        write_and_pack()
-        _ = tasks.sleep(20s)
-        expect not published().contains("Widgets")
-        replace_ledger(backup)
-      },
-    )
-    expect not published().contains("Widgets")
-  })
-}
-
-test "a backup that's put back during a delivery can't release a retracted text's duplicate" {
-  check_undone_during_delivery(() => {
-    write_single("copy", "Widgets cost 7. Gadgets cost 9.", reason: "secret")
-    _ = output("pack m copy --limit 1M")
-  })
-}
-
-test "a backup that's put back during a delivery can't release a passage that was hidden" {
-  check_undone_during_delivery(() => {
-    write_passages("two/redactions.csv", "Widgets,x")
-    _ = output(pack_two)
-  })
-}
-
-// A story with a release that fails, and a retraction that only reaches one of its volumes.
-type Event =
-  | first_batch
-  | first_delivery
-  | second_batch
-  | failed_delivery
-  | partial_retraction
-  | last_delivery
-
-fn Event.happen(self, failure: ReleaseFate) {
-  if self is :failed_delivery { Peers.release_fate = failure }
-  if self is :partial_retraction {
-    set_peer_behavior("portal", Behavior { path: "/volumes/ACME-VOL003", response: :status(503) })
-  }
-
-  _ = match self {
-    :first_batch => output(pack_one)
-    :second_batch => output(pack_two)
-    :first_delivery | :last_delivery => output("deliver m")
-    :failed_delivery => refusal("deliver m")
-    :partial_retraction => refusal(retract_prices)
-  }
-
-  Peers.release_fate = :answered
-  set_peer("portal", :ok, optional: true)
-}
-
-// Stops the story after each event, puts back each earlier ledger, and then runs `sequel`.
-fn with_each_backup(sequel: fn()) {
-  backed_up_before = each(0..Event.all.size)
-  restored_after = each(backed_up_before..Event.all.size)
-  failure = each(ReleaseFate.refused, ReleaseFate.reply_lost)
-  with_matter(() => {
-    var backups = List<Text>()
-    for event in Event.all[..restored_after + 1] {
-      backups.push(saved_ledger())
-      event.happen(failure)
-    }
-
-    replace_ledger(backups[backed_up_before])
-    sequel()
-  })
-}
-
-test "whichever backup is put back, no release has a text that the portal shows as retracted" {
-  with_each_backup(() => {
-    if published().contains("retracted") { Peers.secrets = ["Settle", "Widgets"] }
-    for command in ["deliver m", pack_one, pack_two, "deliver m", retract_prices, "deliver m"] {
-      _ = run_command(command)
-    }
   })
 }
 
