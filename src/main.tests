@@ -1,20 +1,18 @@
 // These tests run the real main on a simulated machine.
 import csv
 import tasks
-import time
 import server/scenarios { Peers, peer_address, read_file, run_command, set_peer, write_file }
 import ./fake_portal { FakePortal, ReleaseFate }
-import ./logbook { Filing, Logbook, Ruling, Wording }
+import ./logbook { Wording }
 import ./marker { Original }
 import ./model { Model, OnQuotes, Paper, Phrase, Protection, Sample }
 import ./texts
 import ./stories/batches {
-  Item, memo_text, pack_recall, recall, recall_mail, recall_reply, stamped, write_batch,
-  write_passages, write_single,
+  Item, pack_recall, recall, recall_mail, write_batch, write_passages, write_single,
 }
 import ./stories/steps {
-  all_files, bodies, logged, mark_by_hand, output, pack_all, published, refusal, replace_ledger,
-  run_all, saved_ledger, shown_pages,
+  all_files, bodies, logged, output, pack_all, published, refusal, replace_ledger, run_all,
+  saved_ledger, shown_pages,
 }
 
 with scenarios
@@ -85,243 +83,6 @@ test "a damaged ledger is reported, and never replaced" {
     expect refusal("status m").contains("the ledger is damaged")
     _ = refusal("init m --prefix ACME")
     expect saved_ledger() == "["
-  })
-}
-
-// ## Stamped copies
-
-test "a retraction finds what was shown of the document, packed as another" {
-  with_matter(() => {
-    write_single("memo", memo_text)
-    run_all(["pack m memo --limit 1M", "deliver m"])
-    write_single("copy", output("show m ACME-VOL001"))
-    run_all(["pack m copy --limit 1M", "deliver m"])
-    expect refusal("retract m memo --reason x").contains("copy quotes memo")
-    _ = output("retract m memo --reason x --quotes withhold")
-    expect not published().contains("counsel")
-  })
-}
-
-const stamped_memo: Text = stamped(memo_text, "Document P-00000001 to P-00000002", "P", 1)
-
-test "a stamped copy of a withheld document is a quotation, and not a duplicate" {
-  with_matter(() => {
-    write_batch("memo", [
-      Item { id: "memo", text: memo_text, reason: "privileged" },
-      Item { id: "copy", text: stamped_memo },
-    ])
-    expect refusal("pack m memo --limit 1M").contains("copy quotes memo")
-    expect output("pack m memo --limit 1M --quotes withhold").lines() == [
-      "Withheld memo at ACME-00000001: privileged",
-      "Withheld copy at ACME-00000002: privileged (quotes memo)",
-      "ACME-VOL001  ACME-00000001 to ACME-00000002  2 documents, 2 withheld  packed",
-    ]
-  })
-}
-
-test "the plain text of a withheld stamped copy can't be kept" {
-  heading = "Document OLD-CASE-00000041 to OLD-CASE-00000042, attached to OLD-CASE-00000040"
-  recipe = "The glaze is three parts silica\n\u{c}to one part wood ash.\n"
-  with_matter(() => {
-    write_single("old", stamped(recipe, heading, "OLD-CASE", 41), reason: "trade secret")
-    write_single("plain", "The glaze is three parts silica to one part wood ash.\n")
-    _ = output("pack m old --limit 1M")
-    expect refusal("pack m plain --limit 1M --quotes keep").contains("plain quotes old")
-  })
-}
-
-test "a stamped copy that got past packing is stopped before it's uploaded" {
-  (withheld, produced) = each((memo_text, stamped_memo[..]), (stamped_memo[..], memo_text))
-  with_matter(() => {
-    write_single("secret", withheld)
-    write_single("other", produced)
-    pack_all(["other", "secret"])
-    mark_by_hand("secret")
-    expect refusal("deliver m").contains("other quotes secret")
-    expect Peers.uploads.is_empty() and published() == ""
-  })
-}
-
-test "a delivery searches for a stamped copy that's only withheld as a duplicate" {
-  with_matter(() => {
-    write_single("memo", memo_text)
-    write_single("copy", stamped_memo)
-    write_single("flat", stamped_memo.replace("\n", " "))
-    pack_all(["memo", "copy", "flat"])
-    mark_by_hand("flat")
-    expect refusal("deliver m").contains("memo quotes copy")
-  })
-}
-
-// ## The index and the withholding log
-
-test "the index has every document, and the log has those that are withheld" {
-  with_matter(() => {
-    run_all([pack_one, pack_two, retract_prices])
-    expect output("index m").starts_with("\u{feff}")
-    columns = "first_page,last_page,pages,volume,id,parent,treatment,description"
-    expect output("index m").lines() == [
-      columns,
-      "ACME-00000001,ACME-00000001,1,ACME-VOL001,mail,,produced,Cover email",
-      "ACME-00000002,ACME-00000003,2,ACME-VOL001,prices,mail,retracted,Price list",
-      `ACME-00000004,ACME-00000004,1,ACME-VOL001,advice,mail,withheld,"Advice, from counsel"`,
-      "ACME-00000005,ACME-00000005,1,ACME-VOL002,minutes,,produced,",
-      "ACME-00000006,ACME-00000006,1,ACME-VOL003,prices2,,retracted,",
-      "ACME-00000007,ACME-00000007,1,ACME-VOL003,advice2,,withheld,",
-    ]
-    expect csv.rows(output("log m"), ',').map(row => "{row[0]} {row[4]}: {row[8..].join("|")}") == [
-      "first_page id: reason|marked_on|duplicate_of",
-      "ACME-00000002 prices: trade secret|2027-03-01|",
-      "ACME-00000004 advice: privileged|2027-03-01|",
-      "ACME-00000006 prices2: trade secret|2027-03-01|prices",
-      "ACME-00000007 advice2: privileged|2027-03-01|advice",
-    ]
-  })
-}
-
-// ## Corrections
-
-test "packing again corrects a reason and a description, and keeps the date" {
-  with_matter(() => {
-    write_batch("recall", recall)
-    _ = output("{pack_recall} --quotes keep")
-    _ = tasks.sleep(48h)
-    advice = Item { ..recall[0], reason: "privileged", description: "Email giving legal advice" }
-    write_batch("recall", [advice, Item { id: "reply", text: recall_reply }])
-    expect output(pack_recall) == "Corrected advice at ACME-00000001\n"
-    expect output(pack_recall) == "Nothing is new.\n"
-    write_file("recall/review.csv", "id,file,parent,decision,reason\nreply,reply,,produce,")
-    expect output(pack_recall) == "Nothing is new.\n"
-    expect output("index m").lines()[1..] == [
-      "ACME-00000001,ACME-00000001,1,ACME-VOL001,advice,,withheld,Email giving legal advice",
-      "ACME-00000002,ACME-00000002,1,ACME-VOL001,reply,,produced,Reply",
-    ]
-    expect logged() == ["advice: Email giving legal advice|privileged|2027-03-01|"]
-  })
-}
-
-test "retracting again corrects a reason, which a duplicate follows until it has its own" {
-  with_both_released(() => {
-    released = copy Peers.released
-    _ = tasks.sleep(48h)
-    expect output("retract m advice --reason private").lines()
-      == ["Corrected advice at ACME-00000004", "No released volume has the retracted text."]
-    expect logged()[1] == "advice2: |private|2027-03-01|advice"
-    expect output("retract m advice2 --reason own").starts_with("Corrected advice2 at")
-    _ = output("retract m advice --reason last")
-    expect logged()
-      == ["advice: Advice, from counsel|last|2027-03-01|", "advice2: |own|2027-03-01|"]
-    expect Peers.released == released
-  })
-}
-
-test "a refused command corrects nothing, and Corrected comes before Kept" {
-  with_matter(() => {
-    write_batch("recall", [
-      Item { id: "reply", text: recall_reply, description: "Old" },
-      Item { id: "advice", text: recall_mail, description: "Old" },
-    ])
-    _ = output(pack_recall)
-    write_batch("recall", recall)
-    expect refusal(pack_recall).contains("reply quotes advice")
-    expect output("index m").count("Old") == 2
-    expect output("{pack_recall} --quotes keep").lines() == [
-      "Corrected reply at ACME-00000001",
-      "Kept reply at ACME-00000001: quotes advice",
-      "Retracted advice at ACME-00000002: trade secret",
-    ]
-    expect refusal("retract m advice --reason other").contains("reply quotes advice")
-    expect logged() == ["advice: Email about the recall|trade secret|2027-03-01|"]
-  })
-}
-
-test "a document that was discarded takes its new reason" {
-  with_matter(() => {
-    for reason in ["old", "new"] {
-      write_single("memo", "Project Falcon", reason: "{reason}")
-      expect output("pack m memo --limit 1M").lines()[0]
-        == "Withheld memo at ACME-00000001: {reason}"
-      _ = output("discard m")
-    }
-  })
-}
-
-test "a correction during a delivery is kept, and causes no second revision" {
-  with_matter(() => {
-    write_batch("recall", recall)
-    _ = output("{pack_recall} --quotes keep")
-    shown = output("show m ACME-VOL001")
-    write_batch("recall", [Item { ..recall[0], reason: "privileged", description: "Advice" }])
-    set_peer("portal", :slow(1s))
-    delay = 500ms + 1s * each(0..6)
-    _ = tasks.all(
-      () => output("deliver m"),
-      () => {
-        _ = tasks.sleep(delay)
-        output(pack_recall)
-      },
-    )
-    expect logged() == ["advice: Advice|privileged|2027-03-01|"]
-    expect published() == shown and Peers.released.values()[0].release.revision == 1
-  })
-}
-
-type Rulings = List<Ruling> where 1 <= it.size <= 4
-type Amendment = pack(Rulings) | retract(Filing, Wording)
-type Amendments = List<Amendment> where 3 <= it.size <= 6
-
-fn pack_rulings(rulings: [Ruling]) -> Text {
-  items = rulings.map(ruling => Item {
-    id: ruling.filing.name,
-    text: ruling.filing.text,
-    reason: ruling.reason?.name else "",
-    description: ruling.description?.name else "",
-  })
-
-  write_batch("filings", items)
-  output("pack m filings --limit 1M --quotes withhold")
-}
-
-// Makes the amendment in the model and in the matter, and returns what the command printed.
-fn Amendment.make(self, edit book: Logbook) -> Text {
-  today = "{time.date(Clock.now())}"
-  match self {
-    :pack(drawn) => {
-      rulings = Map.of(drawn, ruling => (ruling.filing, ruling)).values()  // No id is listed twice.
-      book.apply(rulings, today)
-      pack_rulings(rulings)
-    }
-    :retract(filing, reason) => {
-      book.apply([Ruling { filing, reason, description: none }], today)
-      output("retract m {filing.name} --reason {reason.name} --quotes withhold")
-    }
-  }
-}
-
-test "the index and the log have the latest words, and corrections change nothing else" (
-  amendments: Amendments,
-) {
-  set_time_limit(120s)
-  with_matter(() => {
-    var book = Logbook()
-    _ = pack_rulings(Filing.all.map(filing => Ruling { filing, reason: none, description: none }))
-    _ = output("deliver m")
-    for amendment in amendments {
-      _ = tasks.sleep(24h)
-      was = copy book
-      volume = output("status m") + output("show m ACME-VOL001")
-      printed = amendment.make(edit book)
-      expect printed.lines().filter(line => line.contains(" at ")).map(line => "{line.cut(':').0}")
-        == book.lines_since(was)
-      expect logged() == book.log()
-      expect csv.rows(output("index m"), ',')[1..].map(row => row[7]) == book.descriptions()
-      if book.log().size == was.log().size {
-        expect output("status m") + output("show m ACME-VOL001") == volume
-        expect not printed.contains("VOL001")
-      }
-
-      _ = output("deliver m")
-    }
   })
 }
 
@@ -1032,226 +793,6 @@ test "listed and quoted passages are hidden, corrected and reported over several
       "ACME-00000005,ACME-00000005,1,ACME-VOL001,memo,,produced,",
       "ACME-00000006,ACME-00000006,1,ACME-VOL002,forward,,redacted,",
     ]
-  })
-}
-
-// ## Legends
-
-const eyes_only = "HIGHLY CONFIDENTIAL - ATTORNEYS' EYES ONLY"
-const pack_sales = "pack m sales --limit 1M"
-
-const price_list = "Valves cost 40.\n\u{c}Pumps cost 90.\n"
-
-// Each parameter is that document's legend.
-fn sales(
-  prices: Str = "attorneys-only",
-  flyer: Str = "",
-  advice: Str = "confidential",
-) -> List<Item> {
-  [
-    Item {
-      id: "mail",
-      text: "From: Sales\n\nPrices attached. Call 555-867-5309.\n",
-      legend: "confidential",
-    },
-    Item { id: "prices", text: price_list, parent: "mail", legend: prices },
-    Item { id: "flyer", text: "Open day in May.\n", parent: "mail", legend: flyer },
-    Item {
-      id: "advice",
-      text: "Settle before the trial begins.\n",
-      reason: "privileged",
-      legend: advice,
-    },
-  ]
-}
-
-// The batch is written, and not yet packed.
-fn with_sales(story: fn()) {
-  with_matter(() => {
-    write_batch("sales", sales())
-    write_passages("sales/redactions.csv", "5558675309,personal data")
-    story()
-  })
-}
-
-// Returns the line above each sheet's number.
-fn legends_of(volumes: Str) -> List<Text> {
-  volumes.trim_suffix("\u{c}").split('\u{c}').map(sheet => "{sheet.lines().last_items(2)[0]}")
-}
-
-test "each produced page has its own document's legend, above its number" {
-  with_sales(() => {
-    expect output(pack_sales).lines() == [
-      "Redacted mail at ACME-00000001: personal data",
-      "Withheld advice at ACME-00000005: privileged",
-      "ACME-VOL001  ACME-00000001 to ACME-00000005  4 documents, 1 withheld, 1 redacted  packed",
-    ]
-    prices = "Document ACME-00000002 to ACME-00000003, attached to ACME-00000001"
-    flyer = "Document ACME-00000004 to ACME-00000004, attached to ACME-00000001"
-    mail = "From: Sales\n\nPrices attached. Call ############."
-    stamp = "{" ".repeat(67)}ACME-0000000"
-    expect output("show m ACME-VOL001")
-      == [
-        "Document ACME-00000001 to ACME-00000001\n\n{mail}\n\nCONFIDENTIAL\n{stamp}1\n\u{c}",
-        "{prices}\n\nValves cost 40.\n\n{eyes_only}\n{stamp}2\n\u{c}",
-        "{prices}\n\nPumps cost 90.\n\n{eyes_only}\n{stamp}3\n\u{c}",
-        "{flyer}\n\nOpen day in May.\n\n{stamp}4\n\u{c}",
-        "Document ACME-00000005 to ACME-00000005\n\n[This document has been withheld.]\n\n{stamp}5\n\u{c}",
-      ].join("")
-  })
-}
-
-test "packing again with the same legend, or an empty cell, leaves it alone" {
-  with_sales(() => {
-    _ = output(pack_sales)
-    saved = saved_ledger()
-    write_batch(
-      "sales",
-      sales(prices: each("", "attorneys-only"), advice: each("", "confidential")),
-    )
-    expect output(pack_sales) == "Nothing is new.\n" and saved_ledger() == saved
-  })
-}
-
-test "a numbered document can't get another legend, or a first one, until it's discarded" {
-  (id, prices, flyer, advice, shown) = each(
-    ("prices", "confidential", "", "", "CONFIDENTIAL|CONFIDENTIAL|CONFIDENTIAL||"),
-    ("flyer", "", "confidential", "", "CONFIDENTIAL|||CONFIDENTIAL|"),
-    ("advice", "", "", "attorneys-only", "CONFIDENTIAL||||"),
-  )
-  with_sales(() => {
-    _ = output(pack_sales)
-    write_batch("sales", sales(prices, flyer, advice))
-    files = all_files()
-    expect refusal(pack_sales).contains("document {id} is already numbered, so its legend")
-    expect all_files() == files
-    run_all(["discard m", pack_sales])
-    expect legends_of(output("show m ACME-VOL001")).join("|") == shown
-  })
-}
-
-test "an unknown legend, or a column headed Legend, is named and changes nothing" {
-  (column, cell, named) = each(
-    ("legend", "secret", "budget"),
-    ("legend", "Confidential", "budget"),
-    ("legend", "attorneys_only", "budget"),
-    ("Legend", "confidential", "Legend"),
-  )
-  row = "budget,text,,{each("produce,", "withhold,privileged")},,{cell}"
-  with_matter(() => {
-    write_file("budget/review.csv", "{header.trim()},{column}\n{row}")
-    write_file("budget/text", "Spend less next year.\n")
-    files = all_files()
-    outcome = run_command("pack m budget --limit 1M")
-    expect (outcome.exit_code, outcome.stdout) == (1, "") and outcome.stderr.contains(named)
-    expect all_files() == files
-  })
-}
-
-test "each release has the legends, but a duplicate or a retracted page doesn't" {
-  with_sales(() => {
-    write_single("copy", price_list)
-    write_passages("more.csv", "pumps,trade secret")
-    run_all([pack_sales, "pack m copy --limit 1M"])
-    for command in ["deliver m", "redact m more.csv"] {
-      _ = output(command)
-      expect legends_of(published()) == ["CONFIDENTIAL", eyes_only, eyes_only, "", "", "", ""]
-    }
-
-    _ = output("retract m copy --reason secret")
-    expect legends_of(published()) == ["CONFIDENTIAL", "", "", "", "", "", ""]
-  })
-}
-
-test "a legend counts toward the limit" {
-  with_matter(() => {
-    write_single("memo", memo_text, legend: "attorneys-only")
-    _ = output("pack m memo --limit 1M")
-    size = output("show m ACME-VOL001").size
-    _ = output("discard m")
-    expect refusal("pack m memo --limit {size - 1}").contains("need {size} bytes")
-    _ = output("pack m memo --limit {size}")
-  })
-}
-
-test "a page keeps its legend when that word is redacted or withheld" {
-  with_matter(() => {
-    write_single("memo", "This is confidential.", legend: "confidential")
-    write_passages("memo/redactions.csv", "confidential,private")
-    write_single("cover", "CONFIDENTIAL", reason: "private")
-    pack_all(["memo", "cover"])
-    _ = output("deliver m")
-    expect published().contains("This is ############.\n\nCONFIDENTIAL\n")
-  })
-}
-
-test "a copy that comes back with legends is redacted and retracted with its original" {
-  with_matter(() => {
-    write_single("memo", memo_text, legend: each("confidential", "attorneys-only"))
-    _ = output("pack m memo --limit 1M")
-    write_single("copy", output("show m ACME-VOL001"), legend: "confidential")
-    run_all(["pack m copy --limit 1M", "deliver m"])
-    legends = legends_of(published())
-    write_passages("more.csv", "settling for up to,privileged")
-    _ = output("redact m more.csv")
-    expect not published().contains("settling") and legends_of(published()) == legends
-    expect refusal("retract m memo --reason x").contains("copy quotes memo")
-    expect refusal("retract m copy --reason x").contains("memo quotes copy")
-  })
-}
-
-// Returns what `show` prints of a text in a matter of its own, which is called `prefix`.
-fn shown_elsewhere(prefix: Str, legend: Str, text: Str) -> Text {
-  write_single("elsewhere", text, legend: legend)
-  run_all(["init {prefix} --prefix {prefix}", "pack {prefix} elsewhere --limit 1M"])
-
-  output("show {prefix} {prefix}-VOL001")
-}
-
-test "a document that shares only a legend with a retracted copy stays out" {
-  (legend, secret, innocent) = each(
-    (
-      "attorneys-only",
-      "From: ann@example.com\nSubject: FW: draft settlement\n",
-      "Widgets cost 12.00\n",
-    ),
-    ("confidential", "################\n", "Lunch is at noon.\n"),
-    (
-      "confidential",
-      "From: ann@example.com\n\nPlease keep this\n",
-      "So please keep this confidential.\n",
-    ),
-  )
-  with_matter(() => {
-    write_single("secret", shown_elsewhere("Q", legend, secret))
-    write_single("innocent", shown_elsewhere("R", legend, innocent))
-    pack_all(["secret", "innocent"])
-    run_all(["deliver m", "retract m secret --reason x"])
-    expect published().contains(innocent) and not published().contains(secret)
-  })
-}
-
-test "a copy is stopped though its legend's apostrophe or hyphen has changed" {
-  (plain, typeset) = each(("S' E", "S’ E"), (" - ", " – "), (" - ATTORNEYS'", " – ATTORNEYS’"))
-  merger = "The merger price is to be set at\u{c}forty million dollars in the spring.\n"
-  with_matter(() => {
-    write_single("merger", merger, reason: "privileged")
-    shown = shown_elsewhere("Q", "attorneys-only", merger)
-    write_single("curly", shown.replace(plain, typeset))
-    _ = output("pack m merger --limit 1M")
-    expect refusal("pack m curly --limit 1M").contains("curly quotes merger")
-  })
-}
-
-test "a ledger from before legends opens, and its pages have none" {
-  with_matter(() => {
-    run_all([pack_one, "deliver m"])
-    saved = saved_ledger()
-    earlier = saved.replace(`,"legend":"absent"`, "")
-    expect not earlier.contains("legend")
-    replace_ledger(earlier)
-    expect output("show m ACME-VOL001") + output("show m ACME-VOL002") == published()
-    expect output(pack_one) == "Nothing is new.\n"
   })
 }
 

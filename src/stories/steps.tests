@@ -66,6 +66,11 @@ pub fn bodies(volumes: Str) -> List<Text> {
   })
 }
 
+// Returns the line above each sheet's number.
+pub fn legends_of(volumes: Str) -> List<Text> {
+  volumes.trim_suffix("\u{c}").split('\u{c}').map(sheet => "{sheet.lines().last_items(2)[0]}")
+}
+
 // Returns the first volume's pages, with form feeds between them.
 pub fn shown_pages() -> Text { bodies(output("show m ACME-VOL001")).join("\u{c}") }
 
