@@ -6,7 +6,7 @@ import server/scenarios {
 import ../fake_portal { FakePortal }
 import ../main { first_review, header, pack_one, pack_two, with_matter }
 import ../texts
-import ./batches { write_single }
+import ./batches { Item, write_batch, write_single }
 import ./steps { output, published, refusal, replace_ledger, run_all, saved_ledger }
 
 with scenarios
@@ -114,7 +114,54 @@ test "two batches that are packed at once get different numbers" {
   with_matter(() => check_concurrent(pack_one, pack_two, reads: ["status m"]))
 }
 
+// An attachment of an attachment is listed before both of the emails above it.
+const nested: List<Item> = [
+  Item { id: "terms", text: "Net 30 days.\n\u{c}No refunds.\n", parent: "inner" },
+  Item { id: "memo", text: "Lunch is at noon.\n" },
+  Item { id: "mail", text: "From: ann\n\nSee below.\n" },
+  Item { id: "inner", text: "From: bob\n\nTerms attached.\n", parent: "mail" },
+  Item { id: "advice", text: "Settle before the trial begins.\n", reason: "privileged" },
+]
+
+// The batch is written, and the folder p has an empty matter whose prefix is P.
+fn with_nested(story: fn()) {
+  with_matter(() => {
+    _ = output("init p --prefix P")
+    write_batch("nested", nested)
+    story()
+  })
+}
+
+test "a family with a nested attachment fits a limit of just its size" {
+  with_nested(() => {
+    refused = run_command("pack p nested --limit 671")
+    expect (refused.exit_code, refused.stdout) == (1, "") and refused.stderr.contains("672")
+    expect output("pack p nested --limit 672").lines() == [
+      "Withheld advice at P-00000006: privileged",
+      "P-VOL001  P-00000001 to P-00000001  1 document, 0 withheld  packed",
+      "P-VOL002  P-00000002 to P-00000005  3 documents, 0 withheld  packed",
+      "P-VOL003  P-00000006 to P-00000006  1 document, 1 withheld  packed",
+    ]
+    expect output("retract p P-5 --reason 'trade secret' --preview")
+      == "Retracted terms at P-00000004: trade secret\nNothing was changed.\n"
+  })
+}
+
 // ## Discarding
+
+test "discard leaves nothing packed, and a document stays withheld though its row has changed" {
+  with_nested(() => {
+    _ = output("pack p nested --limit 672")
+    expect output("discard p") == "Discarded 3 volumes.\n"
+    expect output("status p") == "Nothing has been packed.\n"
+
+    write_batch("nested", nested.map(item => Item { ..item, reason: "" }))
+    volume = "P-VOL001  P-00000001 to P-00000006  5 documents, 1 withheld  packed\n"
+    expect output("pack p nested --limit 1K")
+      == "Withheld advice at P-00000006: privileged\n{volume}"
+    expect output("status p") == volume
+  })
+}
 
 test "volumes that the portal finds too large can be packed again, and their marks stand" {
   with_matter(() => {
