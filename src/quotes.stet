@@ -1,6 +1,7 @@
 // Finds one document's text inside another. Only letters and digits count, so a quotation is found
 // whatever its case, punctuation, line breaks and > marks.
 import ./automaton { Automaton, Match }
+import ./emails
 import ./margins { Version }
 import ./numbers { Hit, NumberFinder }
 import ./readings { Reading, run_together }
@@ -8,9 +9,6 @@ import ./spans { Span }
 
 // A shorter body, such as "Please see attached", turns up in other emails by chance.
 const min_body_words = 4
-
-// An email's headers are one of its first two paragraphs, since a banner may come above them.
-const opening_paragraphs = 2
 
 // A text with this many letters and digits is found wherever its words begin and end. A shorter
 // one, such as "No", turns up inside other words by chance, so it has to be there as whole words.
@@ -57,19 +55,13 @@ fn body_needles(text: Str) -> List<Text> {
   gather(text, version => needles_for(body_wordings(version)))
 }
 
-// Lets a CR end a line by itself. This is a second reading, since the CR may only be a stray, as in
-// CR CR LF, and would then end the headers early.
 fn body_needles_by_returns(text: Str) -> List<Text> {
-  if text.count("\r") == text.count("\r\n") { return [] }
-
-  // A sheet may end a row just after a CR and an indent, which doesn't make a blank line.
-  rows = text.split('\n').map(row => row.trim_end_chars(" ").trim_suffix("\r"))
-  body_needles(rows.join("\n").replace("\r", "\n"))
+  body_needles(emails.with_returns_as_line_ends(text) else return [])
 }
 
 fn body_wordings(version: Version) -> List<Text> {
-  text = email_body(version.text) else return []
-  bare = version.bare.map(whole => email_body(whole) else "")
+  text = emails.body_of(version.text) else return []
+  bare = version.bare.map(whole => emails.body_of(whole) else "")
   counted_wordings(Version { text, bare }, min_body_words)
 }
 
@@ -93,27 +85,6 @@ fn needles_for(wordings: [Text]) -> List<Text> {
 }
 
 fn is_long(words: Str) -> Bool { run_together(words).char_count() >= min_long_letters }
-
-// Returns what follows the headers, which are the first paragraph to have a From line.
-fn email_body(text: Str) -> Text? {
-  lines = text.lines()
-  var rest = lines[..]
-  for _ in 0..opening_paragraphs {
-    rest = rest[(try rest.find_where(line => not line.is_blank()))..]
-    paragraph = rest[..try rest.find_where(line => line.is_blank())]
-    rest = rest[paragraph.size..]
-    if paragraph.any(is_from_line) { return rest.join("\n") }
-
-    // A sheet's heading isn't a banner. A copy's body is found once its margins are removed.
-    if margins.has_heading(paragraph.join("\n")) { break }
-  }
-
-  none
-}
-
-fn is_from_line(line: Str) -> Bool {
-  line.lower_ascii().cut_text("from:") is (indent, some(_)) and indent.is_blank()
-}
 
 pub type Finder {
   ids: List<Text>,
