@@ -100,14 +100,14 @@ fn send_due(matter: Matter, goal: Goal) -> Ledger {
   if next_due(ledger, goal, []) is none { return ledger }
   destination = portal.from_env()
   _turn = matter.lock_deliveries()
-  var screen = Screen(matter, [], :whole_texts), checker = Checker([])
+  var screen = Screen(matter, [], :whole_text), checker = Checker([])
   var failed = List<Size>(), checked = 0
   loop {
     ledger = matter.load()
     at = next_due(ledger, if failed.is_empty() { goal } else { :corrections }, failed) else break
     marks = screening.all_sources(ledger)
     if screen.marks != marks {
-      screen = Screen(matter, marks, :whole_texts)
+      screen = Screen(matter, marks, :whole_text)
       checked = 0  // This may be a backup, from before a correction that has been sent.
     }
 

@@ -24,7 +24,7 @@ pub fn parse(file: Str, contents: Str) -> PassageList {
     number = reader.row_number
     reason = reader.row[reason_column].trim()
     if reason.is_blank() { fail problem(file, number, "the passage needs a reason") }
-    passage = quotes.passage_of(reason, reader.row[text_column], :whole_texts)
+    passage = quotes.passage_of(reason, reader.row[text_column], :whole_text)
       else fail problem(file, number, "the passage has no letter or digit")
     rows.push(Row { number, needles: passage.needles, reason })
   }

@@ -1,90 +1,24 @@
 // Finds one document's text inside another. Only letters and digits count, so a quotation is found
 // whatever its case, punctuation, line breaks and > marks.
 import ./automaton { Automaton, Match }
-import ./emails
-import ./margins { Version }
+import ./margins
+import ./needles { Scope }
 import ./numbers { Hit, NumberFinder }
 import ./readings { Reading, run_together }
 import ./spans { Span }
-
-// A shorter body, such as "Please see attached", turns up in other emails by chance.
-const min_body_words = 4
-
-// A text with this many letters and digits is found wherever its words begin and end. A shorter
-// one, such as "No", turns up inside other words by chance, so it has to be there as whole words.
-const min_long_letters = 16
-
-// A reply usually quotes an email's body without its headers.
-pub type Scope = whole_texts | email_bodies_too
 
 // What to look for, and what to call it: a withheld document's id, or a redaction's reason.
 pub data Passage { id: Text, needles: List<Text> }
 
 pub fn passage_of(id: Str, text: Str, scope: Scope) -> Passage? {
-  var needles = gather(text, version => needles_of(version, scope))
-  if scope is :email_bodies_too { needles += body_needles_by_returns(text) }
-  passage_with(id, needles)
+  sought = needles.of(text, scope)
+  if sought.is_empty() { none } else { Passage { id, needles: sought } }
 }
 
 // Returns a passage for the whole text, and another for an email's body if that counts by itself.
 pub fn parts_of(id: Str, text: Str) -> List<Passage> {
-  body = passage_with(id, body_needles(text) + body_needles_by_returns(text))
-  [passage_of(id, text, :whole_texts), body].filter_map(part => part)
+  [Scope.whole_text, Scope.email_body].filter_map(scope => passage_of(id, text, scope))
 }
-
-fn passage_with(id: Str, take needles: List<Text>) -> Passage? {
-  needles.dedup()
-  if needles.is_empty() { none } else { Passage { id, needles } }
-}
-
-fn gather(text: Str, needles_in: fn(Version) -> List<Text>) -> List<Text> {
-  var needles = needles_in(Version { text })
-  for version in margins.removed_from(text) { needles += needles_in(version) }
-  needles
-}
-
-fn needles_of(version: Version, scope: Scope) -> List<Text> {
-  body: List<Text> = if scope is :email_bodies_too { body_wordings(version) } else { [] }
-
-  // Whatever quotes the whole email has the letters of its body.
-  if not body.is_empty() and body.all(is_long) { return needles_for(body) }
-  needles_for(body + counted_wordings(version, min_words: 1))
-}
-
-fn body_needles(text: Str) -> List<Text> {
-  gather(text, version => needles_for(body_wordings(version)))
-}
-
-fn body_needles_by_returns(text: Str) -> List<Text> {
-  body_needles(emails.with_returns_as_line_ends(text) else return [])
-}
-
-fn body_wordings(version: Version) -> List<Text> {
-  text = emails.body_of(version.text) else return []
-  bare = version.bare.map(whole => emails.body_of(whole) else "")
-  counted_wordings(Version { text, bare }, min_body_words)
-}
-
-// Returns nothing if the text has too few words. A printed legend's don't count, since unrelated
-// documents share those, and no reading may be left with only them.
-fn counted_wordings(version: Version, min_words: Int) -> List<Text> {
-  if version.bare is some(bare) {
-    own = readings.of(bare).map(reading => reading.words.words().count())
-    if own[0] < min_words or own.has(0) { return [] }
-  }
-
-  wordings = readings.of(version.text).map(reading => reading.words)
-  if wordings[0].words().count() < min_words { return [] }
-
-  // Nothing is left of a text that's all signs, once they're taken out.
-  wordings.filter(words => not words.is_blank())
-}
-
-fn needles_for(wordings: [Text]) -> List<Text> {
-  wordings.map(words => if is_long(words) { run_together(words) } else { words })
-}
-
-fn is_long(words: Str) -> Bool { run_together(words).char_count() >= min_long_letters }
 
 pub type Finder {
   ids: List<Text>,

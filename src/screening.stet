@@ -5,9 +5,10 @@ import time
 import ./hiding
 import ./ledger { Ledger, Mark, Volume }
 import ./matter { Matter }
+import ./needles { Scope }
 import ./numbers
 import ./packing { Entry }
-import ./quotes { Finder, Passage, Scope }
+import ./quotes { Finder, Passage }
 import ./texts
 
 // What to do with a document that quotes a withheld one. Even `keep` refuses one that has the whole
@@ -227,10 +228,10 @@ fn find_quotes(
 // Returns the documents that show a marked text or an email's body. The body usually stands for the
 // whole email in the search, but it may be hidden while the headers show.
 fn all_quotes(matter: Matter, ledger: Ledger, entries: [Entry], marks: [Mark]) -> List<Quote> {
-  found = find_quotes(matter, ledger, entries, marks, :email_bodies_too)
+  found = find_quotes(matter, ledger, entries, marks, :whole_or_body)
   var by_id = Map.of(found, quote => (quote.entry.id, quote))
   redacted = entries.filter(entry => ledger.is_redacted(entry) and not by_id.has(entry.id))
-  for quote in find_quotes(matter, ledger, redacted, marks, :whole_texts) {
+  for quote in find_quotes(matter, ledger, redacted, marks, :whole_text) {
     by_id[quote.entry.id] = quote
   }
 
@@ -239,7 +240,7 @@ fn all_quotes(matter: Matter, ledger: Ledger, entries: [Entry], marks: [Mark]) -
 
 // A document that was found to have one email's body may also have all of another text.
 fn whole_quotes(matter: Matter, ledger: Ledger, found: [Quote], marks: [Mark]) -> List<Quote> {
-  find_quotes(matter, ledger, found.map(quote => quote.entry), marks, :whole_texts)
+  find_quotes(matter, ledger, found.map(quote => quote.entry), marks, :whole_text)
 }
 
 fn refuse_any(found: [Quote]) {
