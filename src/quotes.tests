@@ -57,6 +57,13 @@ test "an email's body counts by itself, unless it's only a few words" {
   expect quotes("Fwd\nFrom: ann\n\nThanks", "From: ann\n\nThanks", :whole_or_body)
 }
 
+test "the first and longest quotation is named, and words are only run together if there's none" {
+  wanted = ["Settlefortwomillion", "Pay", "Pay them"]
+  finder = Finder(wanted.filter_map(text => passage_of(text, text, :whole_text)))
+  expect finder.quoted_by("Settlefortwomillion. Pay them.") == "Settlefortwomillion"
+  expect finder.quoted_by("Settle for two million. Pay them.") == "Pay them"
+}
+
 type Word = a | ab | b
 
 table Alphabet | a: Str | b: Str {

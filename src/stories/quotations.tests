@@ -29,6 +29,18 @@ test "a document that quotes a withheld one is refused, or withheld too" {
   })
 }
 
+test "if an id has been withheld with two texts, a quotation of either takes the first reason" {
+  with_matter(() => {
+    write_single("memo", "Project Falcon", reason: "first")
+    run_all(["pack m memo --limit 1M", "discard m"])
+    write_single("memo", "Project Heron", reason: "second")
+    write_single("reply", "Is Project Heron late?")
+    _ = output("pack m memo --limit 1M")
+    expect output("pack m reply --limit 1M --quotes withhold").lines()[0]
+      == "Withheld reply at ACME-00000002: first (quotes memo)"
+  })
+}
+
 test "a quotation that only the sheet's line break sets apart is refused" {
   with_matter(() => {
     write_single("plan", "secret plan", reason: "privileged")
