@@ -7,7 +7,7 @@ import ./numbers
 import ./packing { Entry }
 import ./pages
 import ./passage_list { PassageList }
-import ./quotes { Finder, Passage }
+import ./quotes { Finder }
 import ./redactions { Redaction, Redactions, Sighting }
 import ./spans { Span }
 import ./texts
@@ -54,14 +54,18 @@ pub fn redact_listed(
   ledger.redact(redactions)
 }
 
-// Redacts passages whose ids are their reasons. `entries` has every document, numbered or not.
+// What to hide, and why.
+pub data Passage { needles: List<Text>, reason: Text }
+
+// `entries` has every document, numbered or not.
 pub fn redact_quoted(matter: Matter, edit ledger: Ledger, quoted: [Passage], entries: [Entry]) {
   claim only_redacts(old ledger, ledger)
 
   date = time.date(Clock.now())
+  given =
+    quoted.map(passage => Redaction { needles: passage.needles, reason: passage.reason, date })
   var redactions = copy ledger.redactions
-  added =
-    redactions.add(quoted.map(part => Redaction { needles: part.needles, reason: part.id, date }))
+  added = redactions.add(given)
   _ = hide(matter, edit redactions, added, entries)
   ledger.redact(redactions)
 }
@@ -113,9 +117,7 @@ fn hide(
   found
 }
 
-fn finder_for(passages: [Redaction]) -> Finder {
-  Finder(passages.map(passage => Passage { id: passage.reason, needles: passage.needles }))
-}
+fn finder_for(passages: [Redaction]) -> Finder { Finder(passages.map(passage => passage.needles)) }
 
 fn sighting(passage: Size, places: [Span], page_starts: [Int]) -> Sighting {
   Sighting {
@@ -127,7 +129,7 @@ fn sighting(passage: Size, places: [Span], page_starts: [Int]) -> Sighting {
 
 // Searches a volume again before it's sent, so that the ledger's spans aren't taken on trust.
 pub type Checker { pub readonly passages: List<Redaction>, finder: Finder }
-  claim every passage in @passages { @finder.has_needles(passage.needles) }
+  claim every at, passage in @passages { @finder.has_needles(at, passage.needles) }
 
 pub fn Checker.new(passages: [Redaction]) -> Checker {
   claim result.passages == passages
@@ -158,7 +160,8 @@ pub fn Checker.check(self, matter: Matter, ledger: Ledger, volume: Volume) {
     entry = document.entry
     if ledger.is_withheld(entry) { continue }
     text = matter.read_text(entry.id, entry.digest)
-    if @finder.quoted_by(text, ledger.hidden_in(entry)) is some(reason) {
+    if @finder.quoted_by(text, ledger.hidden_in(entry)) is some(at) {
+      reason = @passages[at].reason
       fail error.other(
         "document {entry.id} shows a passage that's redacted as {reason}: redact it again"
       )

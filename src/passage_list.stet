@@ -1,7 +1,7 @@
 // Reads a CSV file of passages to redact. Its messages never repeat the file's text.
 import csv
 import error
-import ./quotes
+import ./needles
 
 // `number` is the one that a spreadsheet shows beside the row.
 pub data Row { number: Size, needles: List<Text>, reason: Text }
@@ -24,9 +24,12 @@ pub fn parse(file: Str, contents: Str) -> PassageList {
     number = reader.row_number
     reason = reader.row[reason_column].trim()
     if reason.is_blank() { fail problem(file, number, "the passage needs a reason") }
-    passage = quotes.passage_of(reason, reader.row[text_column], :whole_text)
-      else fail problem(file, number, "the passage has no letter or digit")
-    rows.push(Row { number, needles: passage.needles, reason })
+    sought = needles.of(reader.row[text_column], :whole_text)
+    if sought.is_empty() {
+      fail problem(file, number, "the passage has no letter or digit")
+    }
+
+    rows.push(Row { number, needles: sought, reason })
   }
 }
 

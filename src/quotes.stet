@@ -7,71 +7,57 @@ import ./numbers { Hit, NumberFinder }
 import ./readings { Reading, run_together }
 import ./spans { Span }
 
-// What to look for, and what to call it: a withheld document's id, or a redaction's reason.
-pub data Passage { id: Text, needles: List<Text> }
-
-pub fn passage_of(id: Str, text: Str, scope: Scope) -> Passage? {
-  sought = needles.of(text, scope)
-  if sought.is_empty() { none } else { Passage { id, needles: sought } }
-}
-
-// Returns a passage for the whole text, and another for an email's body if that counts by itself.
-pub fn parts_of(id: Str, text: Str) -> List<Passage> {
-  [Scope.whole_text, Scope.email_body].filter_map(scope => passage_of(id, text, scope))
-}
-
+// Looks for several texts at once. Each is given as its needles, and is known by its place in that
+// list.
 pub type Finder {
-  ids: List<Text>,
-  owners: List<Size>,    // which passage each needle is from
+  owners: List<Size>,    // which text each needle is from
   automaton: Automaton,  // for the needles that aren't numbers
   numbers: NumberFinder,
-  wanted: ProofOnly<List<Passage>>,
+  wanted: ProofOnly<List<List<Text>>>,
 }
 
 // Proofs stop at these: they say what a finder was given and what it answered. That the answer
 // is right is only tested.
-pub spec fn Finder.looks_for(self, id: Str, text: Str, scope: Scope) -> Bool {
-  passage_of(id, text, scope) returns _
-    and if passage_of(id, text, scope) is some(passage) { @wanted.has(passage) } else { true }
+pub spec fn Finder.looks_for(self, at: Int, text: Str, scope: Scope) -> Bool {
+  needles.of(text, scope) returns _ and @has_needles(at, needles.of(text, scope))
 }
 
-pub spec fn Finder.has_needles(self, needles: [Text]) -> Bool {
-  any passage in @wanted { passage.needles == needles }
+pub spec fn Finder.has_needles(self, at: Int, sought: [Text]) -> Bool {
+  @wanted.get(at) is some(given) and given == sought
 }
 
 pub spec fn Finder.finds_nothing_in(self, text: Str, hidden: [Span]) -> Bool {
   @quoted_by(text, hidden) returns _ and @quoted_by(text, hidden) is none
 }
 
-pub fn Finder.new(wanted: [Passage]) -> Finder {
-  var owners = List<Size>(), needles = List<Str>()
-  for at, passage in wanted {
-    for needle in passage.needles {
+pub fn Finder.new(wanted: [List<Text>]) -> Finder {
+  var owners = List<Size>(), all = List<Str>()
+  for at, sought in wanted {
+    for needle in sought {
       owners.push(at)
-      needles.push(needle)
+      all.push(needle)
     }
   }
 
-  others = needles.map(needle => if numbers.is_number(needle) { "".bytes } else { needle.bytes })
+  others = all.map(needle => if numbers.is_number(needle) { "".bytes } else { needle.bytes })
   Finder {
-    ids: wanted.map(passage => passage.id),
     owners,
     automaton: Automaton(others),
-    numbers: NumberFinder(needles),
+    numbers: NumberFinder(all),
     wanted: proof_only(wanted),
   }
 }
 
-// Returns the id of a document that this text quotes, with or without any sheets' margins. A
+// Returns the place of a wanted text that this one quotes, with or without any sheets' margins. A
 // quotation doesn't count if all its letters and digits are `hidden`.
-pub fn Finder.quoted_by(self, text: Str, hidden: [Span] = []) -> Text? {
+pub fn Finder.quoted_by(self, text: Str, hidden: [Span] = []) -> Size? {
   for version in versions_of(text) {
     for reading in readings.to_search(version) {
       for haystack in [reading.words, run_together(reading.words)] {
         hits = @with_numbers(@automaton.longest_matches(haystack), haystack)
         shown = showing(hits, reading, haystack, hidden)
         first = shown.min_by(hit => (hit.span.start, -hit.span.end)) else continue
-        return @ids[@owners[first.needles[0]]]
+        return @owners[first.needles[0]]
       }
     }
   }
@@ -79,8 +65,8 @@ pub fn Finder.quoted_by(self, text: Str, hidden: [Span] = []) -> Text? {
   none
 }
 
-// Returns the parts of the text that each passage covers, by its place in the finder's list. These
-// are all the occurrences that `quoted_by` chooses from.
+// Returns the parts of the text that each wanted one covers, by its place. These are all the
+// occurrences that `quoted_by` chooses from.
 pub fn Finder.occurrences(self, text: Str, hidden: [Span] = []) -> Map<Size, List<Span>> {
   var places = Map<Size, List<Span>>()
   for version in versions_of(text) {
@@ -95,7 +81,7 @@ pub fn Finder.occurrences(self, text: Str, hidden: [Span] = []) -> Map<Size, Lis
     }
   }
 
-  Map.of_pairs(places.map((passage, found) => (passage, spans.merged(found))))
+  Map.of_pairs(places.map((owner, found) => (owner, spans.merged(found))))
 }
 
 // Returns the automaton's matches in a haystack, and then the numbers in it.

@@ -2,13 +2,13 @@
 import error
 import system
 import time
-import ./hiding
+import ./hiding { Passage }
 import ./ledger { Ledger, Mark, Volume }
 import ./matter { Matter }
 import ./needles { Scope }
 import ./numbers
 import ./packing { Entry }
-import ./quotes { Finder, Passage }
+import ./quotes { Finder }
 import ./texts
 
 // What to do with a document that quotes a withheld one. Even `keep` refuses one that has the whole
@@ -19,9 +19,9 @@ pub data Quote { entry: Entry, source: Mark }
 
 // Some marks, made ready to be searched for.
 pub type Screen { pub readonly marks: List<Mark>, scope: Scope, finder: Finder }
-  claim every mark in @marks {
+  claim every at, mark in @marks {
     any source: Text {
-      texts.is_named(source, mark.digest) and @finder.looks_for(mark.id, source, @scope)
+      texts.is_named(source, mark.digest) and @finder.looks_for(at, source, @scope)
     }
   }
 
@@ -47,11 +47,8 @@ spec fn Screen.passes_entry(self, ledger: Ledger, entry: Entry) -> Bool {
 pub fn Screen.new(matter: Matter, take marks: List<Mark>, scope: Scope) -> Screen {
   claim if succeeds { result.marks == marks }
 
-  passages = marks.filter_map(mark => {
-    quotes.passage_of(mark.id, matter.read_text(mark.id, mark.digest), scope)
-  })
-
-  Screen { marks, scope, finder: Finder(passages) }
+  wanted = marks.map(mark => needles.of(matter.read_text(mark.id, mark.digest), scope))
+  Screen { marks, scope, finder: Finder(wanted) }
 }
 
 // Returns those of the documents that are produced, and quote one of the marked texts.
@@ -62,8 +59,10 @@ fn Screen.search(self, matter: Matter, ledger: Ledger, entries: [Entry]) -> List
 
   entries.filter_map(entry => {
     if ledger.is_withheld(entry) { return none }
-    id = try @finder.quoted_by(matter.read_text(entry.id, entry.digest), ledger.hidden_in(entry))
-    source = @marks.first_where(mark => mark.id == id) else panic("each passage is a mark's")
+    at = try @finder.quoted_by(matter.read_text(entry.id, entry.digest), ledger.hidden_in(entry))
+
+    // After a discard, an id may be withheld with a second text. Its first reason is the one given.
+    source = @marks[..at].first_where(mark => mark.id == @marks[at].id) else @marks[at]
     Quote { entry, source }
   })
 }
@@ -148,10 +147,14 @@ fn reason_for_quoting(source: Mark) -> Text { "{source.reason} (quotes {source.i
 fn quoted_parts(matter: Matter, ledger: Ledger, found: [Quote], marks: [Mark]) -> List<Passage> {
   if found.is_empty() { return [] }
   parts = distinct(marks.flat_map(mark => {
-    quotes.parts_of(reason_for_quoting(mark), matter.read_text(mark.id, mark.digest))
+    text = matter.read_text(mark.id, mark.digest)
+    [Scope.whole_text, Scope.email_body].map(scope => Passage {
+      needles: needles.of(text, scope),
+      reason: reason_for_quoting(mark),
+    })
   }))
 
-  finder = Finder(parts)
+  finder = Finder(parts.map(part => part.needles))
   var shown = Set<Size>()
   for Quote { entry, .. } in found {
     text = matter.read_text(entry.id, entry.digest)
