@@ -3,7 +3,7 @@ import error
 import time
 import ./ledger { Ledger, Volume }
 import ./matter { Matter }
-import ./numbers
+import ./needles { Needle }
 import ./packing { Entry }
 import ./pages
 import ./passage_list { PassageList }
@@ -38,7 +38,7 @@ pub fn redact_listed(
   sought = match sweep {
     :new_only => listed.filter(at => at >= known)
     :listed_and_numbers => listed
-      + all.filter(at => redactions.passages[at].needles.any(text => numbers.is_number(text)))
+      + all.filter(at => redactions.passages[at].sought().any(needle => needle.kind is :number))
   }
 
   var found = hide(matter, edit redactions, Set.of(sought).keys(), ledger.entries())
@@ -55,15 +55,19 @@ pub fn redact_listed(
 }
 
 // What to hide, and why.
-pub data Passage { needles: List<Text>, reason: Text }
+pub data Passage { needles: List<Needle>, reason: Text }
 
 // `entries` has every document, numbered or not.
 pub fn redact_quoted(matter: Matter, edit ledger: Ledger, quoted: [Passage], entries: [Entry]) {
   claim only_redacts(old ledger, ledger)
 
   date = time.date(Clock.now())
-  given =
-    quoted.map(passage => Redaction { needles: passage.needles, reason: passage.reason, date })
+  given = quoted.map(passage => Redaction {
+    needles: needles.to_saved(passage.needles),
+    reason: passage.reason,
+    date,
+  })
+
   var redactions = copy ledger.redactions
   added = redactions.add(given)
   _ = hide(matter, edit redactions, added, entries)
@@ -117,7 +121,7 @@ fn hide(
   found
 }
 
-fn finder_for(passages: [Redaction]) -> Finder { Finder(passages.map(passage => passage.needles)) }
+fn finder_for(passages: [Redaction]) -> Finder { Finder(passages.map(passage => passage.sought())) }
 
 fn sighting(passage: Size, places: [Span], page_starts: [Int]) -> Sighting {
   Sighting {
@@ -129,7 +133,7 @@ fn sighting(passage: Size, places: [Span], page_starts: [Int]) -> Sighting {
 
 // Searches a volume again before it's sent, so that the ledger's spans aren't taken on trust.
 pub type Checker { pub readonly passages: List<Redaction>, finder: Finder }
-  claim every at, passage in @passages { @finder.has_needles(at, passage.needles) }
+  claim every at, passage in @passages { @finder.has_needles(at, passage.sought()) }
 
 pub fn Checker.new(passages: [Redaction]) -> Checker {
   claim result.passages == passages

@@ -1,22 +1,9 @@
 // Finds a short text that has many digits, such as a phone or account number. Every source divides
 // these its own way, so any whole words that run together to its letters and digits are a match.
-import unicode
 import ./automaton { Automaton }
+import ./needles { Needle }
 import ./readings { run_together }
 import ./spans { Span }
-
-// With fewer, 1,250.00 would match 125000.
-const min_digits = 7
-
-// A short text's needle has a space on both sides of each word, and a long text's has none.
-pub fn is_number(needle: Str) -> Bool {
-  needle.starts_with(" ") and needle.chars.filter(char => unicode.is_digit(char)).size >= min_digits
-}
-
-// Returns one needle for all the spellings of a number, and any other needle as it is.
-pub fn undivided(needle: Str) -> Text {
-  if is_number(needle) { " {run_together(needle)} " } else { needle }
-}
 
 // Where a match is, and which of the needles it's of, by their places in the list that was given.
 pub data Hit { span: Span, needles: [Size] }
@@ -25,17 +12,16 @@ pub data Hit { span: Span, needles: [Size] }
 pub type NumberFinder { automaton: Automaton? }
 
 // It only looks for the needles that are numbers.
-pub fn NumberFinder.new(needles: [Str]) -> NumberFinder {
-  if not needles.any(is_number) { return NumberFinder { automaton: none } }
-  letters = needles.map(needle => if is_number(needle) { run_together(needle) } else { "" })
+pub fn NumberFinder.new(needles: [Needle]) -> NumberFinder {
+  if not needles.any(needle => needle.kind is :number) { return NumberFinder { automaton: none } }
+  letters =
+    needles.map(needle => if needle.kind is :number { run_together(needle.text) } else { "" })
   NumberFinder { automaton: Automaton(letters.map(needle => needle.bytes)) }
 }
 
-// Returns every match in a reading's words, with the space at each end. Words that have been run
-// together already have none.
+// Returns every match in a reading's words, with the space at each end.
 pub fn NumberFinder.hits(self, words: Str) -> List<Hit> {
   automaton = @automaton else return []
-  if not words.starts_with(" ") { return [] }
 
   // The longest match may begin inside a word, where a shorter one doesn't.
   matches = automaton.all_matches(run_together(words))

@@ -3,7 +3,7 @@ import csv
 import error
 import ./needles
 
-// `number` is the one that a spreadsheet shows beside the row.
+// `number` is the one that a spreadsheet shows beside the row. `needles` are in their saved form.
 pub data Row { number: Size, needles: List<Text>, reason: Text }
 
 pub data PassageList { file: Text, rows: List<Row> }
@@ -29,7 +29,7 @@ pub fn parse(file: Str, contents: Str) -> PassageList {
       fail problem(file, number, "the passage has no letter or digit")
     }
 
-    rows.push(Row { number, needles: sought, reason })
+    rows.push(Row { number, needles: needles.to_saved(sought), reason })
   }
 }
 

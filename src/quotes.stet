@@ -2,7 +2,7 @@
 // whatever its case, punctuation, line breaks and > marks.
 import ./automaton { Automaton, Match }
 import ./margins
-import ./needles { Scope }
+import ./needles { Needle, Scope }
 import ./numbers { Hit, NumberFinder }
 import ./readings { Reading, run_together }
 import ./spans { Span }
@@ -13,7 +13,7 @@ pub type Finder {
   owners: List<Size>,    // which text each needle is from
   automaton: Automaton,  // for the needles that aren't numbers
   numbers: NumberFinder,
-  wanted: ProofOnly<List<List<Text>>>,
+  wanted: ProofOnly<List<List<Needle>>>,
 }
 
 // Proofs stop at these: they say what a finder was given and what it answered. That the answer
@@ -22,7 +22,7 @@ pub spec fn Finder.looks_for(self, at: Int, text: Str, scope: Scope) -> Bool {
   needles.of(text, scope) returns _ and @has_needles(at, needles.of(text, scope))
 }
 
-pub spec fn Finder.has_needles(self, at: Int, sought: [Text]) -> Bool {
+pub spec fn Finder.has_needles(self, at: Int, sought: [Needle]) -> Bool {
   @wanted.get(at) is some(given) and given == sought
 }
 
@@ -30,8 +30,8 @@ pub spec fn Finder.finds_nothing_in(self, text: Str, hidden: [Span]) -> Bool {
   @quoted_by(text, hidden) returns _ and @quoted_by(text, hidden) is none
 }
 
-pub fn Finder.new(wanted: [List<Text>]) -> Finder {
-  var owners = List<Size>(), all = List<Str>()
+pub fn Finder.new(wanted: [List<Needle>]) -> Finder {
+  var owners = List<Size>(), all = List<Needle>()
   for at, sought in wanted {
     for needle in sought {
       owners.push(at)
@@ -39,7 +39,7 @@ pub fn Finder.new(wanted: [List<Text>]) -> Finder {
     }
   }
 
-  others = all.map(needle => if numbers.is_number(needle) { "".bytes } else { needle.bytes })
+  others = all.map(needle => if needle.kind is :number { "".bytes } else { needle.text.bytes })
   Finder {
     owners,
     automaton: Automaton(others),
@@ -91,7 +91,7 @@ fn Finder.with_numbers(self, matches: [Match], haystack: Str) -> List<Hit> {
     needles: @automaton.needles_of(found),
   })
 
-  hits.append(@numbers.hits(haystack))
+  if haystack.starts_with(" ") { hits.append(@numbers.hits(haystack)) }
   hits
 }
 

@@ -1,15 +1,20 @@
 // The part of the ledger that says which passages are redacted, and what that hides of each text.
 import json { Json }
 import time
-import ./numbers
+import ./needles { Needle }
 import ./spans { Span }
 
-// `needles` are what's searched for.
+// `needles` are what's searched for, in their saved form.
 pub data Redaction { needles: List<Text>, reason: Text, date: time.Date }
 
-// The first needle says which passage this is. Any others depend on how it was laid out, and a
-// number's on how it was divided, so a passage that's given in two ways may be recorded twice.
-pub fn Redaction.key(self) -> List<Text> { @needles.first_items(1).map(numbers.undivided) }
+pub fn Redaction.sought(self) -> List<Needle> { @needles.map(text => needles.from_saved(text)) }
+
+// Says which passage this is. That goes by the first needle, which has any signs spelled out. The
+// others depend on which signs it had and where rows cut its words, and a number's on how it was
+// divided. So a passage that's given in two ways may be recorded twice, with one key.
+pub fn Redaction.key(self) -> List<Text> {
+  @needles.first_items(1).map(text => needles.from_saved(text).undivided().text)
+}
 
 // The first and last of a text's pages that have a passage. All three count from 0.
 pub data Sighting { passage: Size, first_page: Size, last_page: Size }

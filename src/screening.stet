@@ -5,8 +5,7 @@ import time
 import ./hiding { Passage }
 import ./ledger { Ledger, Mark, Volume }
 import ./matter { Matter }
-import ./needles { Scope }
-import ./numbers
+import ./needles { Needle, Scope }
 import ./packing { Entry }
 import ./quotes { Finder }
 import ./texts
@@ -166,9 +165,9 @@ fn quoted_parts(matter: Matter, ledger: Ledger, found: [Quote], marks: [Mark]) -
 
 // Keeps the first of any that are the same passage, as that's the one that a refusal names.
 fn distinct(take passages: List<Passage>) -> List<Passage> {
-  var seen = Set<List<Text>>(), firsts = List<Passage>()
+  var seen = Set<List<Needle>>(), firsts = List<Passage>()
   for passage in take passages {
-    needles = passage.needles.map(numbers.undivided)
+    needles = passage.needles.map(needle => needle.undivided())
     if seen.has(needles) { continue }
     seen.add(needles)
     firsts.push(passage)
