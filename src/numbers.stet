@@ -5,7 +5,8 @@ import ./needles { Needle }
 import ./readings { run_together }
 import ./spans { Span }
 
-// Where a match is, and which of the needles it's of, by their places in the list that was given.
+// A match, from its first letter or digit to its last, and the places of its needles in the list
+// that was given.
 pub data Hit { span: Span, needles: [Size] }
 
 // There's no automaton if there's no number, so that other searches don't pay for one.
@@ -19,7 +20,7 @@ pub fn NumberFinder.new(needles: [Needle]) -> NumberFinder {
   NumberFinder { automaton: Automaton(letters.map(needle => needle.bytes)) }
 }
 
-// Returns every match in a reading's words, with the space at each end.
+// Returns every match in a reading's words.
 pub fn NumberFinder.hits(self, words: Str) -> List<Hit> {
   automaton = @automaton else return []
 
@@ -29,9 +30,12 @@ pub fn NumberFinder.hits(self, words: Str) -> List<Hit> {
   spaces = spaces_in(words)
   var hits = List<Hit>()
   for found in matches {
-    start = space_after(spaces, found.start) else continue
-    end = space_after(spaces, found.end) else continue
-    hits.push(Hit { span: Span { start, end: end + 1 }, needles: automaton.needles_of(found) })
+    before = space_after(spaces, found.start) else continue
+    after = space_after(spaces, found.end) else continue
+    hits.push(Hit {
+      span: Span { start: before + 1, end: after },
+      needles: automaton.needles_of(found),
+    })
   }
 
   hits

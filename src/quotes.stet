@@ -2,7 +2,7 @@
 // whatever its case, punctuation, line breaks and > marks.
 import ./automaton { Automaton, Match }
 import ./margins
-import ./needles { Needle, Scope }
+import ./needles { Kind, Needle, Scope }
 import ./numbers { Hit, NumberFinder }
 import ./readings { Reading, run_together }
 import ./spans { Span }
@@ -11,6 +11,7 @@ import ./spans { Span }
 // list.
 pub type Finder {
   owners: List<Size>,    // which text each needle is from
+  kinds: List<Kind>,     // each needle's
   automaton: Automaton,  // for the needles that aren't numbers
   numbers: NumberFinder,
   wanted: ProofOnly<List<List<Needle>>>,
@@ -42,6 +43,7 @@ pub fn Finder.new(wanted: [List<Needle>]) -> Finder {
   others = all.map(needle => if needle.kind is :number { "".bytes } else { needle.text.bytes })
   Finder {
     owners,
+    kinds: all.map(needle => needle.kind),
     automaton: Automaton(others),
     numbers: NumberFinder(all),
     wanted: proof_only(wanted),
@@ -51,58 +53,84 @@ pub fn Finder.new(wanted: [List<Needle>]) -> Finder {
 // Returns the place of a wanted text that this one quotes, with or without any sheets' margins. A
 // quotation doesn't count if all its letters and digits are `hidden`.
 pub fn Finder.quoted_by(self, text: Str, hidden: [Span] = []) -> Size? {
-  for version in versions_of(text) {
-    for reading in readings.to_search(version) {
-      for haystack in [reading.words, run_together(reading.words)] {
-        hits = @with_numbers(@automaton.longest_matches(haystack), haystack)
-        shown = showing(hits, reading, haystack, hidden)
-        first = shown.min_by(hit => (hit.span.start, -hit.span.end)) else continue
-        return @owners[first.needles[0]]
-      }
-    }
-  }
+  var quoted: Size? = none
+  each_haystack(text, haystack => {
+    hits = @hits_in(haystack, @automaton.longest_matches(haystack.letters))
+    shown = haystack.showing(hits, hidden)
+    first = shown.min_by(hit => @rank(hit)) else return :go_on
+    quoted = @owners[first.needles[0]]
+    :stop
+  })
 
-  none
+  quoted
+}
+
+// The earliest hit is the one that's named. In a tie, whole words come first, and then the longest.
+fn Finder.rank(self, hit: Hit) -> (Int, Bool, Int) {
+  (hit.span.start, @kinds[hit.needles[0]] is :long, -hit.span.end)
 }
 
 // Returns the parts of the text that each wanted one covers, by its place. These are all the
 // occurrences that `quoted_by` chooses from.
 pub fn Finder.occurrences(self, text: Str, hidden: [Span] = []) -> Map<Size, List<Span>> {
   var places = Map<Size, List<Span>>()
-  for version in versions_of(text) {
-    for reading in readings.to_search(version) {
-      for haystack in [reading.words, run_together(reading.words)] {
-        hits = @with_numbers(@automaton.all_matches(haystack), haystack)
-        for at, located in reading.locate(haystack, hits.map(hit => hit.span), hidden) {
-          place = located else continue
-          for needle in hits[at].needles { places.get_or_insert(@owners[needle], []).push(place) }
-        }
-      }
+  each_haystack(text, haystack => {
+    hits = @hits_in(haystack, @automaton.all_matches(haystack.letters))
+    for at, located in haystack.locate(hits, hidden) {
+      place = located else continue
+      for needle in hits[at].needles { places.get_or_insert(@owners[needle], []).push(place) }
     }
-  }
+
+    :go_on
+  })
 
   Map.of_pairs(places.map((owner, found) => (owner, spans.merged(found))))
 }
 
 // Returns the automaton's matches in a haystack, and then the numbers in it.
-fn Finder.with_numbers(self, matches: [Match], haystack: Str) -> List<Hit> {
-  var hits = matches.map(found => Hit {
-    span: Span { start: found.start, end: found.end },
-    needles: @automaton.needles_of(found),
-  })
-
-  if haystack.starts_with(" ") { hits.append(@numbers.hits(haystack)) }
+fn Finder.hits_in(self, haystack: Haystack, matches: [Match]) -> List<Hit> {
+  var hits = matches.map(found => @hit_of(found))
+  if haystack.has_spaces { hits.append(@numbers.hits(haystack.letters)) }
   hits
 }
 
-fn showing(take hits: List<Hit>, reading: Reading, haystack: Str, hidden: [Span]) -> List<Hit> {
+fn Finder.hit_of(self, found: Match) -> Hit {
+  matched = @automaton.needles_of(found)
+
+  // A phrase is matched along with the space on each side of it.
+  space = if @kinds[matched[0]] is :phrase { 1 } else { 0 }
+  Hit { span: Span { start: found.start + space, end: found.end - space }, needles: matched }
+}
+
+// A reading's letters and digits, either with spaces around its words or run together.
+data Haystack { reading: read Reading, letters: Str, has_spaces: Bool }
+
+type Next = go_on | stop
+
+// Makes one haystack at a time, since a text may be long and a search may end early.
+fn each_haystack(text: Str, search: fn(Haystack) -> Next) {
+  versions: List<Text> = ["{text}"] + margins.blanked_in(text)
+  for version in versions {
+    for reading in readings.to_search(version) {
+      spaced = Haystack { reading, letters: reading.words, has_spaces: true }
+      if search(spaced) is :stop { return }
+      letters = run_together(reading.words)
+      if search(Haystack { reading, letters, has_spaces: false }) is :stop { return }
+    }
+  }
+}
+
+fn Haystack.locate(self, hits: [Hit], hidden: [Span]) -> List<Span?> {
+  @reading.locate(@letters, hits.map(hit => hit.span), hidden)
+}
+
+// Leaves out the hits that are wholly hidden.
+fn Haystack.showing(self, take hits: List<Hit>, hidden: [Span]) -> List<Hit> {
   if hidden.is_empty() { return hits }
   var left = List<Hit>()
-  for at, place in reading.locate(haystack, hits.map(hit => hit.span), hidden) {
+  for at, place in @locate(hits, hidden) {
     if place is not none { left.push(hits[at]) }
   }
 
   left
 }
-
-fn versions_of(text: Str) -> List<Text> { ["{text}"] + margins.blanked_in(text) }

@@ -108,18 +108,18 @@ fn end_word(edit words: Text) {
 // Where a letter is in the text, and how many of those that were traced show before and with it.
 data Letter { place: Span, shown_before: Int, shown_through: Int }
 
-// `haystack` is this reading's words, with or without their spaces. Returns where each match in it
-// is in the text, from its first letter or digit to its last, or none if all of those are hidden.
+// `haystack` is this reading's words, with or without their spaces, and each match in it runs from
+// a letter or digit to another. Returns where each is in the text, or none if all of its letters
+// and digits are hidden.
 pub fn Reading.locate(self, haystack: Str, matches: [Span], hidden: [Span]) -> List<Span?> {
   if matches.is_empty() { return [] }
-  wanted = matches.map(span => without_spaces(haystack, span))
-  var edges = wanted.map(span => span.start) + wanted.map(span => Size(span.end - 1))
+  var edges = matches.map(span => span.start) + matches.map(span => Size(span.end - 1))
   edges.sort()
   edges.dedup()
 
   is_hidden = spans.coverage(hidden, @lines.size)
   var letters = List<Letter>(), shown = 0
-  @trace(haystack, spans.merged(wanted), (at, place) => {
+  @trace(haystack, spans.merged(matches), (at, place) => {
     shown_before = shown
     if not is_hidden[place.start] { shown += 1 }
     if edges.get(letters.size) == at {
@@ -127,17 +127,12 @@ pub fn Reading.locate(self, haystack: Str, matches: [Span], hidden: [Span]) -> L
     }
   })
 
-  wanted.map(span => {
+  matches.map(span => {
     first = letters[edges.partition_point(at => at < span.start)]
     last = letters[edges.partition_point(at => at < span.end - 1)]
     if last.shown_through == first.shown_before { return none }
     Span { start: first.place.start, end: last.place.end }
   })
-}
-
-// A match of whole words has a space at each end.
-fn without_spaces(haystack: Str, span: Span) -> Span {
-  if haystack[span.start] == ' ' { Span { start: span.start + 1, end: span.end - 1 } } else { span }
 }
 
 // Calls `visit` with each byte of the letters in `haystack`, and its place in the text. That's
