@@ -8,6 +8,7 @@ import ./progress
 import ./reports
 import ./screening { Screen }
 import ./sheets
+import ./withheld_texts
 
 // Whether to send volumes for the first time, or only to put right those that may be out already.
 pub type Goal = everything | corrections
@@ -105,9 +106,9 @@ fn send_due(matter: Matter, goal: Goal) -> Ledger {
   loop {
     ledger = matter.load()
     at = next_due(ledger, if failed.is_empty() { goal } else { :corrections }, failed) else break
-    marks = screening.all_sources(ledger)
-    if screen.marks != marks {
-      screen = Screen(matter, marks, :whole_text)
+    withheld = withheld_texts.of(ledger)
+    if screen.sought != withheld {
+      screen = Screen(matter, withheld, :whole_text)
       checked = 0  // This may be a backup, from before a correction that has been sent.
     }
 

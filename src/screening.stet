@@ -9,26 +9,25 @@ import ./needles { Needle, Scope }
 import ./packing { Entry }
 import ./quotes { Finder }
 import ./texts
+import ./withheld_texts { WithheldText }
 
 // What to do with a document that quotes a withheld one. Even `keep` refuses one that has the whole
 // text: it only lets through those that share an email's body. `redact` hides what's quoted.
 pub type Policy = refuse | withhold | keep | redact
 
-pub data Quote { entry: Entry, source: Mark }
+pub data Quote { entry: Entry, source: WithheldText }
 
-// Some marks, made ready to be searched for.
-pub type Screen { pub readonly marks: List<Mark>, scope: Scope, finder: Finder }
-  claim every at, mark in @marks {
+// Some withheld texts, made ready to be searched for.
+pub type Screen { pub readonly sought: List<WithheldText>, scope: Scope, finder: Finder }
+  claim every at, withheld in @sought {
     any source: Text {
-      texts.is_named(source, mark.digest) and @finder.looks_for(at, source, @scope)
+      texts.is_named(source, withheld.digest) and @finder.looks_for(at, source, @scope)
     }
   }
 
 // The screen has every one of the ledger's marks.
 pub spec fn Screen.is_for(self, ledger: Ledger) -> Bool {
-  every _, marks in ledger.marks {
-    every mark in marks { @marks.has(mark) }
-  }
+  withheld_texts.has_every_mark(@sought, ledger)
 }
 
 // The text of each document that's produced has been searched, and nothing was found showing.
@@ -43,11 +42,11 @@ spec fn Screen.passes_entry(self, ledger: Ledger, entry: Entry) -> Bool {
   }
 }
 
-pub fn Screen.new(matter: Matter, take marks: List<Mark>, scope: Scope) -> Screen {
-  claim if succeeds { result.marks == marks }
+pub fn Screen.new(matter: Matter, take sought: List<WithheldText>, scope: Scope) -> Screen {
+  claim if succeeds { result.sought == sought }
 
-  wanted = marks.map(mark => needles.of(matter.read_text(mark.id, mark.digest), scope))
-  Screen { marks, scope, finder: Finder(wanted) }
+  wanted = sought.map(withheld => needles.of(matter.read_text(withheld.id, withheld.digest), scope))
+  Screen { sought, scope, finder: Finder(wanted) }
 }
 
 // Returns those of the documents that are produced, and quote one of the marked texts.
@@ -61,7 +60,7 @@ fn Screen.search(self, matter: Matter, ledger: Ledger, entries: [Entry]) -> List
     at = try @finder.quoted_by(matter.read_text(entry.id, entry.digest), ledger.hidden_in(entry))
 
     // After a discard, an id may be withheld with a second text. Its first reason is the one given.
-    source = @marks[..at].first_where(mark => mark.id == @marks[at].id) else @marks[at]
+    source = @sought[..at].first_where(withheld => withheld.id == @sought[at].id) else @sought[at]
     Quote { entry, source }
   })
 }
@@ -90,24 +89,24 @@ pub fn settle_quotes(
 
   packed = ledger.entries()
   entries = packed + incoming
-  var settled = withheld_texts(was, packed), withheld = withheld_texts(ledger, entries)
-  for digest in with_duplicates(ledger, packed, named) { _ = settled.swap_remove(digest) }
-  unsettled = added(settled, withheld)
+  all = withheld_texts.of(ledger, incoming)
+  unsettled = withheld_texts.distinct(all, except: settled_digests(was, all, named))
+  var withheld = withheld_texts.distinct(all)
   in_packed = all_quotes(matter, ledger, packed, unsettled)
-  in_incoming = all_quotes(matter, ledger, incoming, withheld.values())
+  in_incoming = all_quotes(matter, ledger, incoming, withheld)
   var found = in_packed + in_incoming
   if policy is :refuse { refuse_any(found) }
   if policy is :keep {
     refuse_any(
       whole_quotes(matter, ledger, in_packed, unsettled)
-        + whole_quotes(matter, ledger, in_incoming, withheld.values())
+        + whole_quotes(matter, ledger, in_incoming, withheld)
     )
     return found
   }
 
   if policy is :redact {
     quoted = quoted_parts(matter, ledger, in_packed, unsettled)
-      + quoted_parts(matter, ledger, in_incoming, withheld.values())
+      + quoted_parts(matter, ledger, in_incoming, withheld)
     hiding.redact_quoted(matter, edit ledger, distinct(quoted), entries)
     return []
   }
@@ -119,37 +118,38 @@ pub fn settle_quotes(
       ledger.withhold(entry.fingerprint, mark)
     }
 
-    settled = replace(edit withheld, withheld_texts(ledger, entries))
-    found = all_quotes(matter, ledger, entries, added(settled, withheld))
+    settled = withheld_texts.digests(withheld)
+    withheld = withheld_texts.of(ledger, incoming)
+    found = all_quotes(matter, ledger, entries, withheld_texts.distinct(withheld, except: settled))
   }
 
   []
 }
 
-// Returns the digests of the named documents and of all their duplicates. One that was discarded is
-// only known by its mark.
-fn with_duplicates(ledger: Ledger, packed: [Entry], named: [Entry]) -> List<Text> {
+// Returns the digests of the texts that `was` withheld, apart from those of the `named` documents
+// and of all their duplicates.
+fn settled_digests(was: Ledger, withheld: [WithheldText], named: [Entry]) -> Set<Text> {
   fingerprints = Set.of(named.map(entry => entry.fingerprint))
-  duplicates = packed.filter(entry => fingerprints.has(entry.fingerprint))
-  var digests = duplicates.map(entry => entry.digest)
-  for fingerprint, marks in ledger.marks {
-    if fingerprints.has(fingerprint) { digests += marks.map(mark => mark.digest) }
-  }
-
-  digests
+  reopened = withheld.filter(text => fingerprints.has(text.fingerprint))
+  withheld_texts.digests(withheld_texts.of(was)).difference(withheld_texts.digests(reopened))
 }
 
-fn reason_for_quoting(source: Mark) -> Text { "{source.reason} (quotes {source.id})" }
+fn reason_for_quoting(source: WithheldText) -> Text { "{source.reason} (quotes {source.id})" }
 
 // Returns each marked text and email body that shows in the documents that were found, under the
 // reason for redacting it. A document may show several, though its Quote only names one.
-fn quoted_parts(matter: Matter, ledger: Ledger, found: [Quote], marks: [Mark]) -> List<Passage> {
+fn quoted_parts(
+  matter: Matter,
+  ledger: Ledger,
+  found: [Quote],
+  sought: [WithheldText],
+) -> List<Passage> {
   if found.is_empty() { return [] }
-  parts = distinct(marks.flat_map(mark => {
-    text = matter.read_text(mark.id, mark.digest)
+  parts = distinct(sought.flat_map(withheld => {
+    text = matter.read_text(withheld.id, withheld.digest)
     [Scope.whole_text, Scope.email_body].map(scope => Passage {
       needles: needles.of(text, scope),
-      reason: reason_for_quoting(mark),
+      reason: reason_for_quoting(withheld),
     })
   }))
 
@@ -176,64 +176,29 @@ fn distinct(take passages: List<Passage>) -> List<Passage> {
   firsts
 }
 
-// Returns the ledger's marks, and one more for each withheld duplicate with other spacing.
-pub fn all_sources(ledger: Ledger) -> List<Mark> {
-  claim every _, marks in ledger.marks {
-    every mark in marks { result.has(mark) }
-  }
-
-  duplicates = ledger.volumes.flat_map(volume => volume.documents.filter_map(document => {
-    entry = document.entry
-    mark = try ledger.mark_of(entry)
-    if mark.digest == entry.digest { none } else { for_duplicate(mark, entry) }
-  }))
-
-  ledger.all_marks() + duplicates
-}
-
-fn for_duplicate(mark: Mark, entry: Entry) -> Mark {
-  Mark { ..mark, id: entry.id, digest: entry.digest }
-}
-
-// Returns a mark for each different text that's withheld, by its digest. A duplicate gets its own,
-// since its line breaks say where an email's body starts, and which words are headings and stamps.
-fn withheld_texts(ledger: Ledger, entries: [Entry]) -> Map<Text, Mark> {
-  var by_digest = Map<Text, Mark>()
-  for mark in ledger.all_marks() {
-    if not by_digest.has(mark.digest) { by_digest[mark.digest] = mark }
-  }
-
-  for entry in entries {
-    if not by_digest.has(entry.digest) and ledger.mark_of(entry) is some(mark) {
-      by_digest[entry.digest] = for_duplicate(mark, entry)
-    }
-  }
-
-  by_digest
-}
-
-fn added(was: Map<Text, Mark>, now: Map<Text, Mark>) -> List<Mark> {
-  now.values().filter(mark => not was.has(mark.digest))
-}
-
 fn find_quotes(
   matter: Matter,
   ledger: Ledger,
   entries: [Entry],
-  marks: [Mark],
+  sought: [WithheldText],
   scope: Scope,
 ) -> List<Quote> {
-  if entries.is_empty() or marks.is_empty() { return [] }
-  Screen(matter, marks, scope).search(matter, ledger, entries)
+  if entries.is_empty() or sought.is_empty() { return [] }
+  Screen(matter, sought, scope).search(matter, ledger, entries)
 }
 
 // Returns the documents that show a marked text or an email's body. The body usually stands for the
 // whole email in the search, but it may be hidden while the headers show.
-fn all_quotes(matter: Matter, ledger: Ledger, entries: [Entry], marks: [Mark]) -> List<Quote> {
-  found = find_quotes(matter, ledger, entries, marks, :whole_or_body)
+fn all_quotes(
+  matter: Matter,
+  ledger: Ledger,
+  entries: [Entry],
+  sought: [WithheldText],
+) -> List<Quote> {
+  found = find_quotes(matter, ledger, entries, sought, :whole_or_body)
   var by_id = Map.of(found, quote => (quote.entry.id, quote))
   redacted = entries.filter(entry => ledger.is_redacted(entry) and not by_id.has(entry.id))
-  for quote in find_quotes(matter, ledger, redacted, marks, :whole_text) {
+  for quote in find_quotes(matter, ledger, redacted, sought, :whole_text) {
     by_id[quote.entry.id] = quote
   }
 
@@ -241,8 +206,13 @@ fn all_quotes(matter: Matter, ledger: Ledger, entries: [Entry], marks: [Mark]) -
 }
 
 // A document that was found to have one email's body may also have all of another text.
-fn whole_quotes(matter: Matter, ledger: Ledger, found: [Quote], marks: [Mark]) -> List<Quote> {
-  find_quotes(matter, ledger, found.map(quote => quote.entry), marks, :whole_text)
+fn whole_quotes(
+  matter: Matter,
+  ledger: Ledger,
+  found: [Quote],
+  sought: [WithheldText],
+) -> List<Quote> {
+  find_quotes(matter, ledger, found.map(quote => quote.entry), sought, :whole_text)
 }
 
 fn refuse_any(found: [Quote]) {
