@@ -57,12 +57,17 @@ pub fn redact_listed(
 // What to hide, and why.
 pub data Passage { needles: List<Needle>, reason: Text }
 
-// `entries` has every document, numbered or not.
-pub fn redact_quoted(matter: Matter, edit ledger: Ledger, quoted: [Passage], entries: [Entry]) {
+// Hides the passages in the numbered documents and in the `incoming` ones.
+pub fn redact_everywhere(
+  matter: Matter,
+  edit ledger: Ledger,
+  passages: [Passage],
+  incoming: [Entry],
+) {
   claim only_redacts(old ledger, ledger)
 
   date = time.date(Clock.now())
-  given = quoted.map(passage => Redaction {
+  given = passages.map(passage => Redaction {
     needles: needles.to_saved(passage.needles),
     reason: passage.reason,
     date,
@@ -70,7 +75,7 @@ pub fn redact_quoted(matter: Matter, edit ledger: Ledger, quoted: [Passage], ent
 
   var redactions = copy ledger.redactions
   added = redactions.add(given)
-  _ = hide(matter, edit redactions, added, entries)
+  _ = hide(matter, edit redactions, added, ledger.entries() + incoming)
   ledger.redact(redactions)
 }
 

@@ -11,7 +11,8 @@ import ./matter { Batch, Matter, read_document }
 import ./packing { Bundle, Entry }
 import ./passage_list { PassageList }
 import ./review { Row }
-import ./screening { Policy, Quote }
+import ./screening { Quote }
+import ./settling { Policy }
 import ./sheets
 import ./texts
 
@@ -96,7 +97,7 @@ pub fn take_batch(
 
   // Settling reads other batches' texts, and a damaged one mustn't stop these from being mended.
   if not is_preview { matter.store_texts(batch) }
-  kept = screening.settle_quotes(sources, was, edit ledger, policy, incoming)
+  kept = settling.settle_quotes(sources, was, edit ledger, policy, incoming)
   add_volumes(edit ledger, new_families, limit)
   check_still_withheld(was, ledger, families)
   prove every family in rows {

@@ -18,7 +18,8 @@ import ./portal { Portal }
 import ./reports
 import ./retraction
 import ./review { Filled }
-import ./screening { Policy, Quote }
+import ./screening { Quote }
+import ./settling { Policy }
 
 // Every upload and release goes through `send`, whose claims say what has to come first.
 claim never uses Portal.upload except [delivery.send]

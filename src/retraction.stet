@@ -4,7 +4,8 @@ import time
 import ./ledger { Ledger, Mark }
 import ./matter { Matter }
 import ./packing { Entry }
-import ./screening { Policy, Quote }
+import ./screening { Quote }
+import ./settling { Policy }
 
 // Returns the quotations that it keeps.
 pub fn mark(
@@ -26,7 +27,7 @@ pub fn mark(
     named.push(entry)
   }
 
-  screening.settle_quotes(matter, was, edit ledger, policy, named: named)
+  settling.settle_quotes(matter, was, edit ledger, policy, named: named)
 }
 
 // Each name has been looked up, and that document's fingerprint, which its duplicates share, is

@@ -1,19 +1,13 @@
 // Keeps withheld text from going out inside another document.
 import error
 import system
-import time
-import ./hiding { Passage }
-import ./ledger { Ledger, Mark, Volume }
+import ./ledger { Ledger, Volume }
 import ./matter { Matter }
-import ./needles { Needle, Scope }
+import ./needles { Scope }
 import ./packing { Entry }
 import ./quotes { Finder }
 import ./texts
 import ./withheld_texts { WithheldText }
-
-// What to do with a document that quotes a withheld one. Even `keep` refuses one that has the whole
-// text: it only lets through those that share an email's body. `redact` hides what's quoted.
-pub type Policy = refuse | withhold | keep | redact
 
 pub data Quote { entry: Entry, source: WithheldText }
 
@@ -49,7 +43,6 @@ pub fn Screen.new(matter: Matter, take sought: List<WithheldText>, scope: Scope)
   Screen { sought, scope, finder: Finder(wanted) }
 }
 
-// Returns those of the documents that are produced, and quote one of the marked texts.
 fn Screen.search(self, matter: Matter, ledger: Ledger, entries: [Entry]) -> List<Quote> {
   claim if succeeds and result.is_empty() {
     every entry in entries { @passes_entry(ledger, entry) }
@@ -73,110 +66,8 @@ pub fn Screen.check(self, matter: Matter, ledger: Ledger, volume: Volume) {
   refuse_any(@search(matter, ledger, volume.documents.map(document => document.entry)))
 }
 
-// Applies the policy to the quotations of what has been withheld since `was`, and to those in the
-// `incoming` documents, which aren't in the ledger yet. Other quotations were settled before, and
-// nobody has to keep one twice, unless they have `named` its source again, or a duplicate of that.
-// Returns those it keeps.
-pub fn settle_quotes(
-  matter: Matter,
-  was: Ledger,
-  edit ledger: Ledger,
-  policy: Policy,
-  incoming: [Entry] = [],
-  named: [Entry] = [],
-) -> List<Quote> {
-  claim ledger.volumes == old ledger.volumes and ledger.follows(old ledger)
-
-  packed = ledger.entries()
-  entries = packed + incoming
-  all = withheld_texts.of(ledger, incoming)
-  unsettled = withheld_texts.distinct(all, except: settled_digests(was, all, named))
-  var withheld = withheld_texts.distinct(all)
-  in_packed = all_quotes(matter, ledger, packed, unsettled)
-  in_incoming = all_quotes(matter, ledger, incoming, withheld)
-  var found = in_packed + in_incoming
-  if policy is :refuse { refuse_any(found) }
-  if policy is :keep {
-    refuse_any(
-      whole_quotes(matter, ledger, in_packed, unsettled)
-        + whole_quotes(matter, ledger, in_incoming, withheld)
-    )
-    return found
-  }
-
-  if policy is :redact {
-    quoted = quoted_parts(matter, ledger, in_packed, unsettled)
-      + quoted_parts(matter, ledger, in_incoming, withheld)
-    hiding.redact_quoted(matter, edit ledger, distinct(quoted), entries)
-    return []
-  }
-
-  // A document that's withheld here may be quoted in its turn.
-  while not found.is_empty() {
-    for Quote { entry, source } in found {
-      mark = Mark(entry, reason_for_quoting(source), time.date(Clock.now()))
-      ledger.withhold(entry.fingerprint, mark)
-    }
-
-    settled = withheld_texts.digests(withheld)
-    withheld = withheld_texts.of(ledger, incoming)
-    found = all_quotes(matter, ledger, entries, withheld_texts.distinct(withheld, except: settled))
-  }
-
-  []
-}
-
-// Returns the digests of the texts that `was` withheld, apart from those of the `named` documents
-// and of all their duplicates.
-fn settled_digests(was: Ledger, withheld: [WithheldText], named: [Entry]) -> Set<Text> {
-  fingerprints = Set.of(named.map(entry => entry.fingerprint))
-  reopened = withheld.filter(text => fingerprints.has(text.fingerprint))
-  withheld_texts.digests(withheld_texts.of(was)).difference(withheld_texts.digests(reopened))
-}
-
-fn reason_for_quoting(source: WithheldText) -> Text { "{source.reason} (quotes {source.id})" }
-
-// Returns each marked text and email body that shows in the documents that were found, under the
-// reason for redacting it. A document may show several, though its Quote only names one.
-fn quoted_parts(
-  matter: Matter,
-  ledger: Ledger,
-  found: [Quote],
-  sought: [WithheldText],
-) -> List<Passage> {
-  if found.is_empty() { return [] }
-  parts = distinct(sought.flat_map(withheld => {
-    text = matter.read_text(withheld.id, withheld.digest)
-    [Scope.whole_text, Scope.email_body].map(scope => Passage {
-      needles: needles.of(text, scope),
-      reason: reason_for_quoting(withheld),
-    })
-  }))
-
-  finder = Finder(parts.map(part => part.needles))
-  var shown = Set<Size>()
-  for Quote { entry, .. } in found {
-    text = matter.read_text(entry.id, entry.digest)
-    shown.extend(finder.occurrences(text, ledger.hidden_in(entry)).keys())
-  }
-
-  shown.map(at => parts[at])
-}
-
-// Keeps the first of any that are the same passage, as that's the one that a refusal names.
-fn distinct(take passages: List<Passage>) -> List<Passage> {
-  var seen = Set<List<Needle>>(), firsts = List<Passage>()
-  for passage in take passages {
-    needles = passage.needles.map(needle => needle.undivided())
-    if seen.has(needles) { continue }
-    seen.add(needles)
-    firsts.push(passage)
-  }
-
-  firsts
-}
-
-fn find_quotes(
+// Returns those of the documents that are produced, and quote one of the texts.
+pub fn find_quotes(
   matter: Matter,
   ledger: Ledger,
   entries: [Entry],
@@ -187,35 +78,7 @@ fn find_quotes(
   Screen(matter, sought, scope).search(matter, ledger, entries)
 }
 
-// Returns the documents that show a marked text or an email's body. The body usually stands for the
-// whole email in the search, but it may be hidden while the headers show.
-fn all_quotes(
-  matter: Matter,
-  ledger: Ledger,
-  entries: [Entry],
-  sought: [WithheldText],
-) -> List<Quote> {
-  found = find_quotes(matter, ledger, entries, sought, :whole_or_body)
-  var by_id = Map.of(found, quote => (quote.entry.id, quote))
-  redacted = entries.filter(entry => ledger.is_redacted(entry) and not by_id.has(entry.id))
-  for quote in find_quotes(matter, ledger, redacted, sought, :whole_text) {
-    by_id[quote.entry.id] = quote
-  }
-
-  entries.filter_map(entry => by_id.get(entry.id))
-}
-
-// A document that was found to have one email's body may also have all of another text.
-fn whole_quotes(
-  matter: Matter,
-  ledger: Ledger,
-  found: [Quote],
-  sought: [WithheldText],
-) -> List<Quote> {
-  find_quotes(matter, ledger, found.map(quote => quote.entry), sought, :whole_text)
-}
-
-fn refuse_any(found: [Quote]) {
+pub fn refuse_any(found: [Quote]) {
   if found.is_empty() { return }
   list =
     system.unquoted_line(found.map(quote => "{quote.entry.id} quotes {quote.source.id}").join(", "))

@@ -2,7 +2,7 @@
 import server/scenarios { Peers, run_command }
 import ../fake_portal { FakePortal }
 import ../main { pack_one, redact_widgets, with_matter }
-import ../screening { Policy }
+import ../settling { Policy }
 import ./batches {
   Item, pack_recall, recall, recall_mail, recall_reply, stamped, write_batch, write_passages,
   write_single,
