@@ -1,17 +1,19 @@
 // Sends volumes to the portal: each is screened, uploaded, read back and only then released.
 import error
-import ./hiding { Checker }
 import ./ledger { Ledger, State, Volume }
 import ./matter { Matter }
 import ./portal { Portal, Release }
 import ./progress
 import ./reports
-import ./screening { Screen }
+import ./screening { RedactedScreen, WithheldScreen }
 import ./sheets
 import ./withheld_texts
 
 // Whether to send volumes for the first time, or only to put right those that may be out already.
 pub type Goal = everything | corrections
+
+// The two halves of the last check. Each is slow to make, so it's kept from one volume to the next.
+data Screens { withheld: WithheldScreen, redacted: RedactedScreen }
 
 pub fn deliver(matter: Matter) {
   claim if succeeds {
@@ -101,19 +103,23 @@ fn send_due(matter: Matter, goal: Goal) -> Ledger {
   if next_due(ledger, goal, []) is none { return ledger }
   destination = portal.from_env()
   _turn = matter.lock_deliveries()
-  var screen = Screen(matter, [], :whole_text), checker = Checker([])
+  var screens = Screens {
+    withheld: WithheldScreen(matter, [], :whole_text),
+    redacted: RedactedScreen([]),
+  }
+
   var failed = List<Size>(), checked = 0
   loop {
     ledger = matter.load()
     at = next_due(ledger, if failed.is_empty() { goal } else { :corrections }, failed) else break
     withheld = withheld_texts.of(ledger)
-    if screen.sought != withheld {
-      screen = Screen(matter, withheld, :whole_text)
+    if screens.withheld.sought != withheld {
+      screens.withheld = WithheldScreen(matter, withheld, :whole_text)
       checked = 0  // This may be a backup, from before a correction that has been sent.
     }
 
-    if checker.passages != ledger.redactions.passages {
-      checker = Checker(ledger.redactions.passages)
+    if screens.redacted.passages != ledger.redactions.passages {
+      screens.redacted = RedactedScreen(ledger.redactions.passages)
       checked = 0
     }
 
@@ -125,7 +131,7 @@ fn send_due(matter: Matter, goal: Goal) -> Ledger {
         checked = at
       }
 
-      send(matter, destination, screen, checker, ledger, at)
+      send(matter, destination, screens, ledger, at)
     } catch e {
       Log.line("handover: {ledger.volume_name(at)}: {e}")
       failed.push(at)
@@ -155,19 +161,13 @@ table is_due(state: State, goal: Goal) -> Bool {
 
 // The ledger isn't locked during the slow steps, so a document can still be withheld then. If one
 // is, this returns without a release, and the caller starts again from the new ledger.
-fn send(
-  matter: Matter,
-  portal: Portal,
-  screen: Screen,
-  checker: Checker,
-  ledger: Ledger,
-  at: Size,
-) {
-  proved require screen.is_for(ledger), checker.passages == ledger.redactions.passages
+fn send(matter: Matter, portal: Portal, screens: Screens, ledger: Ledger, at: Size) {
+  proved require screens.withheld.is_for(ledger),
+    screens.redacted.passages == ledger.redactions.passages
 
   // Nothing is uploaded or released until it has been searched for all that this ledger withholds
   // or redacts.
-  claim before Portal.upload(_, _, bytes) { is_fit_to_send(bytes, screen, checker, ledger, at) }
+  claim before Portal.upload(_, _, bytes) { is_fit_to_send(bytes, screens, ledger, at) }
 
   // What's released has been read back, and the release has the volume's own name and numbers.
   claim before Portal.release(_, name, release) {
@@ -175,9 +175,7 @@ fn send(
       and release.first_page == ledger.volumes[at].first_page()
       and release.last_page == ledger.volumes[at].last_page()
       and any Portal.verify(_, verified, bytes) returned digest {
-        verified == name
-          and digest == release.sha256
-          and is_fit_to_send(bytes, screen, checker, ledger, at)
+        verified == name and digest == release.sha256 and is_fit_to_send(bytes, screens, ledger, at)
       }
   }
 
@@ -199,8 +197,8 @@ fn send(
 
   name = ledger.volume_name(at)
   volume = ledger.volumes[at]
-  screen.check(matter, ledger, volume)
-  checker.check(matter, ledger, volume)
+  screens.withheld.check(matter, ledger, volume)
+  screens.redacted.check(matter, ledger, volume)
   contents = matter.render(ledger, volume)
   portal.upload(name, contents)
   sha256 = portal.verify(name, contents)
@@ -221,18 +219,12 @@ fn send(
   matter.change((edit now) => release_if_current(portal, ledger, edit now, at, name, release))
 }
 
-spec fn is_fit_to_send(
-  bytes: [u8],
-  screen: Screen,
-  checker: Checker,
-  ledger: Ledger,
-  at: Size,
-) -> Bool {
+spec fn is_fit_to_send(bytes: [u8], screens: Screens, ledger: Ledger, at: Size) -> Bool {
   at < ledger.volumes.size
     and sheets.is_printout(bytes, ledger, ledger.volumes[at])
     and bytes.size <= ledger.volumes[at].room()
-    and screen.passes(ledger, ledger.volumes[at])
-    and checker.passes(ledger, ledger.volumes[at])
+    and screens.withheld.passes(ledger, ledger.volumes[at])
+    and screens.redacted.passes(ledger, ledger.volumes[at])
 }
 
 spec fn is_latest_offer(release: Release, ledger: Ledger, at: Size) -> Bool {

@@ -1,7 +1,6 @@
 // Finds redacted passages in a matter's documents, and records what they hide.
-import error
 import time
-import ./ledger { Ledger, Volume }
+import ./ledger { Ledger }
 import ./matter { Matter }
 import ./needles { Needle }
 import ./packing { Entry }
@@ -10,7 +9,6 @@ import ./passage_list { PassageList }
 import ./quotes { Finder }
 import ./redactions { Redaction, Redactions, Sighting }
 import ./spans { Span }
-import ./texts
 
 // Which passages to look for in the numbered documents. They've been searched for the old ones
 // already, so packing a batch again needn't read the whole matter. But an earlier version missed a
@@ -126,54 +124,14 @@ fn hide(
   found
 }
 
-fn finder_for(passages: [Redaction]) -> Finder { Finder(passages.map(passage => passage.sought())) }
+pub fn finder_for(passages: [Redaction]) -> Finder {
+  Finder(passages.map(passage => passage.sought()))
+}
 
 fn sighting(passage: Size, places: [Span], page_starts: [Int]) -> Sighting {
   Sighting {
     passage,
     first_page: page_starts.partition_point(start => start <= places[0].start) - 1,
     last_page: page_starts.partition_point(start => start < places[places.size - 1].end) - 1,
-  }
-}
-
-// Searches a volume again before it's sent, so that the ledger's spans aren't taken on trust.
-pub type Checker { pub readonly passages: List<Redaction>, finder: Finder }
-  claim every at, passage in @passages { @finder.has_needles(at, passage.sought()) }
-
-pub fn Checker.new(passages: [Redaction]) -> Checker {
-  claim result.passages == passages
-
-  Checker { passages, finder: finder_for(passages) }
-}
-
-// Each document that's produced has been searched for every passage, and none was found showing.
-pub spec fn Checker.passes(self, ledger: Ledger, volume: Volume) -> Bool {
-  @passages == ledger.redactions.passages
-    and (@passages.size == 0
-      or every document in volume.documents { @passes_entry(ledger, document.entry) })
-}
-
-spec fn Checker.passes_entry(self, ledger: Ledger, entry: Entry) -> Bool {
-  ledger.marks.has(entry.fingerprint) or any source: Text {
-    texts.is_named(source, entry.digest)
-      and @finder.finds_nothing_in(source, ledger.hidden_in(entry))
-  }
-}
-
-pub fn Checker.check(self, matter: Matter, ledger: Ledger, volume: Volume) {
-  proved require @passages == ledger.redactions.passages
-  claim if succeeds { @passes(ledger, volume) }
-
-  if @passages.is_empty() { return }
-  for document in volume.documents {
-    entry = document.entry
-    if ledger.is_withheld(entry) { continue }
-    text = matter.read_text(entry.id, entry.digest)
-    if @finder.quoted_by(text, ledger.hidden_in(entry)) is some(at) {
-      reason = @passages[at].reason
-      fail error.other(
-        "document {entry.id} shows a passage that's redacted as {reason}: redact it again"
-      )
-    }
   }
 }

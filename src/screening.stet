@@ -1,18 +1,23 @@
-// Keeps withheld text from going out inside another document.
+// The last check before a volume is sent, in two halves. A WithheldScreen keeps a withheld text
+// from going out inside another document, and a RedactedScreen keeps a passage from showing.
 import error
 import system
+import ./hiding
 import ./ledger { Ledger, Volume }
 import ./matter { Matter }
 import ./needles { Scope }
 import ./packing { Entry }
 import ./quotes { Finder }
+import ./redactions { Redaction }
 import ./texts
 import ./withheld_texts { WithheldText }
+
+// ## Withheld texts
 
 pub data Quote { entry: Entry, source: WithheldText }
 
 // Some withheld texts, made ready to be searched for.
-pub type Screen { pub readonly sought: List<WithheldText>, scope: Scope, finder: Finder }
+pub type WithheldScreen { pub readonly sought: List<WithheldText>, scope: Scope, finder: Finder }
   claim every at, withheld in @sought {
     any source: Text {
       texts.is_named(source, withheld.digest) and @finder.looks_for(at, source, @scope)
@@ -20,30 +25,34 @@ pub type Screen { pub readonly sought: List<WithheldText>, scope: Scope, finder:
   }
 
 // The screen has every one of the ledger's marks.
-pub spec fn Screen.is_for(self, ledger: Ledger) -> Bool {
+pub spec fn WithheldScreen.is_for(self, ledger: Ledger) -> Bool {
   withheld_texts.has_every_mark(@sought, ledger)
 }
 
 // The text of each document that's produced has been searched, and nothing was found showing.
-pub spec fn Screen.passes(self, ledger: Ledger, volume: Volume) -> Bool {
+pub spec fn WithheldScreen.passes(self, ledger: Ledger, volume: Volume) -> Bool {
   @is_for(ledger) and every document in volume.documents { @passes_entry(ledger, document.entry) }
 }
 
-spec fn Screen.passes_entry(self, ledger: Ledger, entry: Entry) -> Bool {
+spec fn WithheldScreen.passes_entry(self, ledger: Ledger, entry: Entry) -> Bool {
   ledger.marks.has(entry.fingerprint) or any source: Text {
     texts.is_named(source, entry.digest)
       and @finder.finds_nothing_in(source, ledger.hidden_in(entry))
   }
 }
 
-pub fn Screen.new(matter: Matter, take sought: List<WithheldText>, scope: Scope) -> Screen {
+pub fn WithheldScreen.new(
+  matter: Matter,
+  take sought: List<WithheldText>,
+  scope: Scope,
+) -> WithheldScreen {
   claim if succeeds { result.sought == sought }
 
   wanted = sought.map(withheld => needles.of(matter.read_text(withheld.id, withheld.digest), scope))
-  Screen { sought, scope, finder: Finder(wanted) }
+  WithheldScreen { sought, scope, finder: Finder(wanted) }
 }
 
-fn Screen.search(self, matter: Matter, ledger: Ledger, entries: [Entry]) -> List<Quote> {
+fn WithheldScreen.search(self, matter: Matter, ledger: Ledger, entries: [Entry]) -> List<Quote> {
   claim if succeeds and result.is_empty() {
     every entry in entries { @passes_entry(ledger, entry) }
   }
@@ -58,8 +67,7 @@ fn Screen.search(self, matter: Matter, ledger: Ledger, entries: [Entry]) -> List
   })
 }
 
-// The last check before a volume is sent.
-pub fn Screen.check(self, matter: Matter, ledger: Ledger, volume: Volume) {
+pub fn WithheldScreen.check(self, matter: Matter, ledger: Ledger, volume: Volume) {
   proved require @is_for(ledger)
   claim if succeeds { @passes(ledger, volume) }
 
@@ -75,7 +83,7 @@ pub fn find_quotes(
   scope: Scope,
 ) -> List<Quote> {
   if entries.is_empty() or sought.is_empty() { return [] }
-  Screen(matter, sought, scope).search(matter, ledger, entries)
+  WithheldScreen(matter, sought, scope).search(matter, ledger, entries)
 }
 
 pub fn refuse_any(found: [Quote]) {
@@ -83,4 +91,49 @@ pub fn refuse_any(found: [Quote]) {
   list =
     system.unquoted_line(found.map(quote => "{quote.entry.id} quotes {quote.source.id}").join(", "))
   fail error.other("stopped, because withheld text would go out: {list}. See --quotes")
+}
+
+// ## Redacted passages
+
+// The redacted passages, made ready to be searched for again, so that the ledger's spans aren't
+// taken on trust.
+pub type RedactedScreen { pub readonly passages: List<Redaction>, finder: Finder }
+  claim every at, passage in @passages { @finder.has_needles(at, passage.sought()) }
+
+pub fn RedactedScreen.new(passages: [Redaction]) -> RedactedScreen {
+  claim result.passages == passages
+
+  RedactedScreen { passages, finder: hiding.finder_for(passages) }
+}
+
+// Each document that's produced has been searched for every passage, and none was found showing.
+pub spec fn RedactedScreen.passes(self, ledger: Ledger, volume: Volume) -> Bool {
+  @passages == ledger.redactions.passages
+    and (@passages.size == 0
+      or every document in volume.documents { @passes_entry(ledger, document.entry) })
+}
+
+spec fn RedactedScreen.passes_entry(self, ledger: Ledger, entry: Entry) -> Bool {
+  ledger.marks.has(entry.fingerprint) or any source: Text {
+    texts.is_named(source, entry.digest)
+      and @finder.finds_nothing_in(source, ledger.hidden_in(entry))
+  }
+}
+
+pub fn RedactedScreen.check(self, matter: Matter, ledger: Ledger, volume: Volume) {
+  proved require @passages == ledger.redactions.passages
+  claim if succeeds { @passes(ledger, volume) }
+
+  if @passages.is_empty() { return }
+  for document in volume.documents {
+    entry = document.entry
+    if ledger.is_withheld(entry) { continue }
+    text = matter.read_text(entry.id, entry.digest)
+    if @finder.quoted_by(text, ledger.hidden_in(entry)) is some(at) {
+      reason = @passages[at].reason
+      fail error.other(
+        "document {entry.id} shows a passage that's redacted as {reason}: redact it again"
+      )
+    }
+  }
 }
