@@ -15,9 +15,15 @@ const legend_letters: List<Text> = Legend.all.map(legend => letters_of(legend.wo
 data PageName { prefix: Prefix, number: Int }
 data Heading { prefix: Prefix, first_page: Int, last_page: Int }
 
-// An exact legend has just the punctuation that this program prints.
-type Kind = heading(Heading) | page_name(PageName) | legend(is_exact: Bool) | blank | other
+// An exact legend has just the punctuation that this program prints, and an altered one only has
+// its letters.
+type Punctuation = exact | altered
+
+type Kind = heading(Heading) | page_name(PageName) | legend(Punctuation) | blank | other
 data Line { text: Text, kind: Kind }
+
+// What one reading of a copy takes a line for. A legend counts as one only if it's above a stamp.
+type Role = own_text | heading_or_stamp | exact_legend | altered_legend
 
 // One way to read a text. If it keeps some printed legends, `bare` is the same without them.
 pub data Version { text: Text, bare: Text? = none }
@@ -43,62 +49,77 @@ fn blank(line: Str) -> Text {
 }
 
 // Returns nothing unless the text has a heading. A document may itself have a line like a stamp or
-// a legend, as in a list of pages to read, so there can be several answers. `erase` gives what's
-// left of a line.
+// a legend, so there can be several answers. `erase` gives what's left of a line.
 fn without_margins(text: Str, erase: fn(Str) -> Text?) -> List<Version> {
   if not text.contains("Document") { return [] }
   sheets = text.split(form_feed).map(sheet => lines_of(sheet))
-  headings = sheets.flat_map(sheet => sheet.filter_map(line => line.heading()))
-  if headings.is_empty() { return [] }
+  if not sheets.any(sheet => sheet.any(line => line.kind is :heading(_))) { return [] }
 
-  // Each choice says which of the lines are headings and stamps.
-  prefixes = Set.of(headings.map(heading => heading.prefix))
-  var choices: List<List<Bool>> = [sheets.flat_map(sheet => outermost_margins(sheet))]
   lines = sheets.flat_map(sheet => sheet)
-  choices.push_unique(all_margins(lines, (name, _) => prefixes.has(name.prefix)))
-
-  // A page that's only cited has no heading, while a stamp's is close above it.
-  choices.push_unique(all_margins(lines, (name, above) => {
-    prefixes.has(name.prefix) and above.find_last_where(heading => heading.covers(name)) is not none
-  }))
-
-  is_spread = is_double_spaced(text)
+  is_double_spaced = has_double_spacing(text)
   var versions = List<Version>()
-  for is_margin in choices {
-    with_all = with_legends(lines, is_margin, is_spread)
-    bare = erased(lines, with_all, erase)
-
-    // A line such as [CONFIDENTIAL] may be the document's own, in a copy that has printed ones too.
-    with_exact =
-      List.filled_by(lines.size, at => with_all[at] and lines[at].kind is not :legend(false))
-    for is_erased in [is_margin, with_exact] {
-      if is_erased == with_all { continue }
-      versions.push_unique(Version { text: erased(lines, is_erased, erase), bare })
-    }
-
-    versions.push_unique(Version { text: bare })
+  for is_margin in guesses_at_margins(sheets, lines) {
+    roles = roles_of(lines, is_margin, is_double_spaced)
+    for version in take versions_by_legend(lines, roles, erase) { versions.push_unique(version) }
   }
 
   versions
 }
 
-// Its line feeds come in pairs, and there are two pairs below a heading.
-fn is_double_spaced(text: Str) -> Bool {
-  plain = text.replace("\r", "")
-  plain.contains("\n\n\n\n") and plain.count("\n") == 2 * plain.count("\n\n")
+// Reads a copy without its headings and stamps, and with all, some and none of its legends.
+fn versions_by_legend(lines: [Line], roles: [Role], erase: fn(Str) -> Text?) -> List<Version> {
+  bare = keeping([:own_text], lines, roles, erase)
+  var versions = List<Version>()
+
+  // This is for a document that had its legends typed into it.
+  if roles.has(:exact_legend) {
+    text = keeping([:own_text, :exact_legend, :altered_legend], lines, roles, erase)
+    versions.push(Version { text, bare })
+  }
+
+  // This is for one with a typed line such as [CONFIDENTIAL], whatever legends were printed on it.
+  if roles.has(:altered_legend) {
+    text = keeping([:own_text, :altered_legend], lines, roles, erase)
+    versions.push(Version { text, bare })
+  }
+
+  // This is for one whose legends were all printed, even if their punctuation has changed since.
+  versions.push(Version { text: bare })
+  versions
 }
 
-fn erased(lines: [Line], is_margin: [Bool], erase: fn(Str) -> Text?) -> Text {
-  var kept = List<Text>()
+// Returns the text with each line erased unless it has one of the `kept` roles.
+fn keeping(kept: [Role], lines: [Line], roles: [Role], erase: fn(Str) -> Text?) -> Text {
+  var left = List<Text>()
   for at, line in lines {
-    if not is_margin[at] {
-      kept.push(line.text)
-    } else if erase(line.text) is some(left) {
-      kept.push(left)
+    if kept.has(roles[at]) {
+      left.push(line.text)
+    } else if erase(line.text) is some(erased) {
+      left.push(erased)
     }
   }
 
-  kept.join("\n")
+  left.join("\n")
+}
+
+// ## Headings and stamps
+
+// Each guess says which of the lines are headings and stamps. Most copies give the same for all.
+fn guesses_at_margins(sheets: [List<Line>], lines: [Line]) -> List<List<Bool>> {
+  prefixes = Set.of(lines.filter_map(line => line.heading()?.prefix))
+
+  // This is for a copy that still has its form feeds, even if its pages show other sheets.
+  var guesses: List<List<Bool>> = [sheets.flat_map(sheet => outermost_margins(sheet))]
+
+  // This is for a copy of a copy, or one that has lost its form feeds.
+  guesses.push_unique(all_margins(lines, (name, _) => prefixes.has(name.prefix)))
+
+  // This is for such a copy that also cites pages, since no heading above covers a cited page.
+  guesses.push_unique(all_margins(lines, (name, above) => {
+    prefixes.has(name.prefix) and above.find_last_where(heading => heading.covers(name)) is not none
+  }))
+
+  guesses
 }
 
 // Finds what one printing added to a sheet, whatever its body says.
@@ -112,8 +133,7 @@ fn outermost_margins(lines: [Line]) -> List<Bool> {
   List.filled_by(lines.size, at => at == top or foot == at - top)
 }
 
-// This also reads a copy of a copy, and one that has lost its form feeds. `is_stamp` is given the
-// headings above the line.
+// Finds every heading, and each page name that `is_stamp` accepts, given the headings above it.
 fn all_margins(lines: [Line], is_stamp: fn(PageName, [Heading]) -> Bool) -> List<Bool> {
   var is_margin = List<Bool>(), above = List<Heading>()
   for line in lines {
@@ -126,41 +146,66 @@ fn all_margins(lines: [Line], is_stamp: fn(PageName, [Heading]) -> Bool) -> List
   is_margin
 }
 
-// Adds the legend above each of the stamps. In a copy of a copy, one sheet's foot and the next
-// one's heading may come between the two, each with its blank line.
-fn with_legends(lines: [Line], is_margin: [Bool], is_spread: Bool) -> List<Bool> {
-  var extended = copy is_margin, body = List<Size>(), open_sheets = 0
+// ## Legends
+
+// Its line feeds come in pairs, and there are two pairs below a heading.
+fn has_double_spacing(text: Str) -> Bool {
+  plain = text.replace("\r", "")
+  plain.contains("\n\n\n\n") and plain.count("\n") == 2 * plain.count("\n\n")
+}
+
+// Finds the legend above each stamp. In a copy of a copy, an outer sheet's foot and the next one's
+// heading may come between the two. So the lines that aren't margins wait on a stack, and each
+// stamp takes its own foot off the top.
+fn roles_of(lines: [Line], is_margin: [Bool], is_double_spaced: Bool) -> List<Role> {
+  var roles =
+    is_margin.map(is_found => if is_found { Role.heading_or_stamp } else { Role.own_text })
+  var waiting = List<Size>()
+  var depth = 0  // how many sheets have had their heading, and not yet their stamp
   for at, line in lines {
     if not is_margin[at] {
-      beside = lines[max(at - 1, 0)..min(at + 2, lines.size)]
-      if line.kind is not :blank or beside.all(other => other.kind is not :heading(_)) {
-        body.push(at)
-      }
+      if not is_blank_beside_heading(lines, at) { waiting.push(at) }
     } else if line.kind is :heading(_) {
-      if open_sheets == 0 { body.clear() }
-      open_sheets += 1
+      // Unless this sheet is inside another, no later stamp's legend can be above it.
+      if depth == 0 { waiting.clear() }
+      depth += 1
     } else {
       // A stamp that was wrapped leaves its spaces behind, as a blank line.
-      has_gap = is_spread or line.text.size < pages.columns
-      if take_foot(lines, has_gap, edit body) is some(legend) { extended[legend] = true }
-      if open_sheets > 0 { open_sheets -= 1 }
+      has_gap = is_double_spaced or line.text.size < pages.columns
+      if take_foot(lines, has_gap, edit waiting) is some(legend) {
+        roles[legend] = if lines[legend].kind is :legend(:exact) {
+          :exact_legend
+        } else {
+          :altered_legend
+        }
+      }
+
+      if depth > 0 { depth -= 1 }
     }
   }
 
-  extended
+  roles
 }
 
-// `body` lists the lines above a stamp. Takes any gap, its legend and its blank line off the end,
-// and returns the legend.
-fn take_foot(lines: [Line], has_gap: Bool, edit body: List<Size>) -> Size? {
+fn is_blank_beside_heading(lines: [Line], at: Size) -> Bool {
+  beside = lines[max(at - 1, 0)..min(at + 2, lines.size)]
+  lines[at].kind is :blank and beside.any(other => other.kind is :heading(_))
+}
+
+// `waiting` has the places of the lines above a stamp. Takes any gap, the legend and the blank line
+// above that off its end, and returns the legend's place.
+fn take_foot(lines: [Line], has_gap: Bool, edit waiting: List<Size>) -> Size? {
   if has_gap {
-    while body.last() is some(at) and lines[at].kind is :blank { _ = body.pop() }
+    while waiting.last() is some(at) and lines[at].kind is :blank { _ = waiting.pop() }
   }
 
-  legend = if body.last() is some(at) and lines[at].kind is :legend(_) { body.pop() } else { none }
-  if body.last() is some(at) and lines[at].kind is :blank { _ = body.pop() }
+  has_legend = waiting.last() is some(at) and lines[at].kind is :legend(_)
+  legend = if has_legend { waiting.pop() } else { none }
+  if waiting.last() is some(at) and lines[at].kind is :blank { _ = waiting.pop() }
   legend
 }
+
+// ## Lines
 
 fn Line.heading(self) -> Heading? {
   if @kind is :heading(heading) { heading } else { none }
@@ -196,7 +241,8 @@ fn first_line(rows: [Str]) -> (Kind, Size) {
     if parse_heading(words) is some(heading) { return (:heading(heading), at + 1) }
     written = words.join(" ")
     if legend_letters.has(letters_of(written)) {
-      return (:legend(Legend.all.any(legend => legend.words == written)), at + 1)
+      is_exact = Legend.all.any(legend => legend.words == written)
+      return (:legend(if is_exact { :exact } else { :altered }), at + 1)
     }
   }
 
