@@ -16,21 +16,21 @@ import ./settling { Policy }
 import ./sheets
 import ./texts
 
-// `folder` holds review.csv, the files that it names and any redactions.csv. Documents that were
-// packed before keep their numbers, so a batch can safely be packed again, to correct their reasons
-// and descriptions. Returns the quotations that it keeps.
+// The folder at `path` holds review.csv, the files that it names and any redactions.csv. Documents
+// that were packed before keep their numbers, so a batch can safely be packed again, to correct
+// their reasons and descriptions. Returns the quotations that it keeps.
 pub fn take_batch(
   matter: Matter,
   edit ledger: Ledger,
-  folder: Path,
+  path: Path,
   limit: Int,
   policy: Policy,
   is_preview: Bool,
 ) -> List<Quote> {
   // No row is lost, and nor is its parent or a decision to withhold it.
   claim if succeeds {
-    any review.families(_) returned rows {
-      every family in rows {
+    any review.families(_) returned row_families {
+      every family in row_families {
         every row in family { is_recorded(ledger, row) }
       }
     }
@@ -38,8 +38,8 @@ pub fn take_batch(
 
   // A document that was ever marked is withheld, even if it was discarded and its text has changed.
   claim if succeeds {
-    any read_families(_, _, _) returned families {
-      every family in families {
+    any read_entries(_, _, _) returned entry_families {
+      every family in entry_families {
         every entry in family {
           ledger.is_withheld(entry) or not (old ledger).has_marked(entry.id)
         }
@@ -49,20 +49,22 @@ pub fn take_batch(
 
   // A new id is numbered as often as it's listed, which is once, and nothing else is numbered.
   claim if succeeds {
-    any review.families(_) returned rows {
+    any review.families(_) returned row_families {
       every id: Text {
         ledger.times_numbered(id)
           == if (old ledger).times_numbered(id) > 0 {
             (old ledger).times_numbered(id)
           } else {
-            review.times_listed(rows, id)
+            review.times_listed(row_families, id)
           }
       }
     }
   }
 
   claim if succeeds {
-    any review.families(_) returned rows { has_legends_of(old ledger, ledger, rows) }
+    any review.families(_) returned row_families {
+      has_legends_of(old ledger, ledger, row_families)
+    }
   }
 
   // A numbered document keeps its legend, even if its volume is only packed.
@@ -81,17 +83,17 @@ pub fn take_batch(
   claim if is_preview { Matter.store_texts never called }
 
   was = copy ledger
-  opened = io.Folder.open_to_read(folder)
-  rows = review.families(opened.read_text("review.csv"))
-  passages = read_passages(opened)
-  families = read_families(was, opened, rows)
-  batch = Batch { folder, files: files_by_digest(rows, families) }
+  folder = io.Folder.open_to_read(path)
+  row_families = review.families(folder.read_text("review.csv"))
+  passages = read_passages(folder)
+  entry_families = read_entries(was, folder, row_families)
+  batch = Batch { folder: path, files: files_by_digest(row_families, entry_families) }
   sources = matter.with_batch(batch)
-  proof described_as_listed(rows, families)
+  proof entries_are_as_listed(row_families, entry_families)
 
   // Every mark comes before any number, since a withheld document takes only one page.
-  make_marks(edit ledger, rows, families)
-  new_families = not_yet_numbered(was, families)
+  make_marks(edit ledger, row_families, entry_families)
+  new_families = not_yet_numbered(was, entry_families)
   incoming = new_families.flat_map(family => family)
   hiding.redact_listed(sources, edit ledger, passages, :new_only, incoming)
 
@@ -99,12 +101,12 @@ pub fn take_batch(
   if not is_preview { matter.store_texts(batch) }
   kept = settling.settle_quotes(sources, was, edit ledger, policy, incoming)
   add_volumes(edit ledger, new_families, limit)
-  check_still_withheld(was, ledger, families)
-  prove every family in rows {
+  check_still_withheld(was, ledger, entry_families)
+  prove every family in row_families {
     every row in family { is_recorded(ledger, row) }
   }
 
-  prove every family in families {
+  prove every family in entry_families {
     every entry in family {
       if was.times_numbered(entry.id) == 0 or entry.legend is not :absent {
         has_legend(ledger, entry.id, entry.legend.cell)
@@ -112,8 +114,8 @@ pub fn take_batch(
     }
   }
 
-  prove has_legends_of(was, ledger, rows)
-  correct_descriptions(edit ledger, rows)
+  prove has_legends_of(was, ledger, row_families)
+  correct_descriptions(edit ledger, row_families)
   kept
 }
 
@@ -127,8 +129,8 @@ spec fn is_recorded(ledger: Ledger, row: Row) -> Bool {
 }
 
 // A new document has its own row's legend, and no row's legend is ever ignored.
-spec fn has_legends_of(was: Ledger, now: Ledger, rows: [List<Row>]) -> Bool {
-  every family in rows {
+spec fn has_legends_of(was: Ledger, now: Ledger, row_families: [List<Row>]) -> Bool {
+  every family in row_families {
     every row in family {
       if was.times_numbered(row.id) == 0 or row.legend != "" { has_legend(now, row.id, row.legend) }
     }
@@ -140,47 +142,49 @@ spec fn has_legend(ledger: Ledger, id: Str, cell: Str) -> Bool {
   any entry in ledger.numbered() { entry.id == id and entry.legend.cell == cell }
 }
 
-fn read_families(ledger: Ledger, batch: io.Folder, rows: [List<Row>]) -> List<List<Entry>> {
-  claim if succeeds { are_described(rows, result) }
+fn read_entries(ledger: Ledger, folder: io.Folder, row_families: [List<Row>]) -> List<List<Entry>> {
+  claim if succeeds { are_entries_of(row_families, result) }
 
-  rows.map(family => family.map(row => describe(ledger, row, read_document(batch, row.file))))
+  row_families.map(
+    family => family.map(row => entry_of(ledger, row, read_document(folder, row.file)))
+  )
 }
 
-fn files_by_digest(rows: [List<Row>], families: [List<Entry>]) -> Map<Text, Text> {
+fn files_by_digest(row_families: [List<Row>], entry_families: [List<Entry>]) -> Map<Text, Text> {
   var files = Map<Text, Text>()
-  for at, family in rows {
-    for place, row in family { files[families[at][place].digest] = row.file }
+  for at, family in row_families {
+    for place, row in family { files[entry_families[at][place].digest] = row.file }
   }
 
   files
 }
 
-fn read_passages(batch: io.Folder) -> PassageList {
+fn read_passages(folder: io.Folder) -> PassageList {
   usual = "redactions.csv"
-  files = batch.list_names().filter(name => name.equals_no_case_ascii(usual))
+  files = folder.list_names().filter(name => name.equals_no_case_ascii(usual))
   if files.size > 1 {
     names = system.unquoted_line(files.join(", "))
     fail error.other("the batch has more than one list of passages: {names}")
   }
 
   file = files.first() else return PassageList { file: usual, rows: [] }
-  passage_list.parse(file, batch.read_text(file))
+  passage_list.parse(file, folder.read_text(file))
 }
 
-fn make_marks(edit ledger: Ledger, rows: [List<Row>], families: [List<Entry>]) {
-  proved require are_described(rows, families)
+fn make_marks(edit ledger: Ledger, row_families: [List<Row>], entry_families: [List<Entry>]) {
+  proved require are_entries_of(row_families, entry_families)
   claim ledger.volumes == old ledger.volumes and ledger.follows(old ledger)
-  claim every at, family in rows {
+  claim every at, family in row_families {
     every place, row in family {
-      row.decision is :produce or ledger.marks.has(families[at][place].fingerprint)
+      row.decision is :produce or ledger.marks.has(entry_families[at][place].fingerprint)
     }
   }
 
   today = time.date(Clock.now())
   dates = Map.of(ledger.entries(), entry => (entry.id, ledger.marked_on(entry) else today))
-  for at, family in rows {
+  for at, family in row_families {
     for place, row in family {
-      entry = families[at][place]
+      entry = entry_families[at][place]
       if row.decision is :withhold {
         ledger.withhold(entry.fingerprint, Mark(entry, row.reason, dates.get(entry.id) else today))
       }
@@ -188,7 +192,7 @@ fn make_marks(edit ledger: Ledger, rows: [List<Row>], families: [List<Entry>]) {
   }
 }
 
-fn correct_descriptions(edit ledger: Ledger, rows: [List<Row>]) {
+fn correct_descriptions(edit ledger: Ledger, row_families: [List<Row>]) {
   claim ledger.is_rewording_of(old ledger) and identical(ledger.marks, old ledger.marks)
   claim every id: Text { ledger.times_numbered(id) == (old ledger).times_numbered(id) }
   claim every row: Row {
@@ -197,16 +201,16 @@ fn correct_descriptions(edit ledger: Ledger, rows: [List<Row>]) {
 
   claim every entry in (old ledger).numbered() { has_legend(ledger, entry.id, entry.legend.cell) }
 
-  described = rows.flat_map(family => family.filter(row => not row.description.is_blank()))
+  described = row_families.flat_map(family => family.filter(row => not row.description.is_blank()))
   ledger.redescribe(Map.of(described, row => (row.id, row.description)))
 
   // Only descriptions have changed, and none of the claims about entries reads them.
   prove are_same_documents(ledger.numbered(), (old ledger).numbered())
 }
 
-fn not_yet_numbered(ledger: Ledger, families: [List<Entry>]) -> List<List<Entry>> {
+fn not_yet_numbered(ledger: Ledger, entry_families: [List<Entry>]) -> List<List<Entry>> {
   claim if succeeds {
-    every family in families {
+    every family in entry_families {
       result.has(family) or every entry in family {
         any earlier in ledger.numbered() { is_repeat(earlier, entry) }
       }
@@ -215,16 +219,18 @@ fn not_yet_numbered(ledger: Ledger, families: [List<Entry>]) -> List<List<Entry>
 
   claim if succeeds {
     every id: Text {
-      times_in(result, id) == if ledger.times_numbered(id) > 0 { 0 } else { times_in(families, id) }
+      times_in(result, id)
+        == if ledger.times_numbered(id) > 0 { 0 } else { times_in(entry_families, id) }
     }
   }
 
   packed = Map.of(ledger.entries(), entry => (entry.id, entry))
   prove every id: Text { packed.has(id) == (ledger.times_numbered(id) > 0) }
   var new_families = List<List<Entry>>()
-  for at, family in families {
+  for at, family in entry_families {
     invariant every id: Text {
-      times_in(new_families, id) == if packed.has(id) { 0 } else { times_in(families[..at], id) }
+      times_in(new_families, id)
+        == if packed.has(id) { 0 } else { times_in(entry_families[..at], id) }
     }
 
     if is_new(family, packed) { new_families.push(family) }
@@ -233,17 +239,17 @@ fn not_yet_numbered(ledger: Ledger, families: [List<Entry>]) -> List<List<Entry>
   new_families
 }
 
-fn add_volumes(edit ledger: Ledger, families: [List<Entry>], limit: Int) {
+fn add_volumes(edit ledger: Ledger, entry_families: [List<Entry>], limit: Int) {
   claim ledger.follows(old ledger) and (old ledger).volumes.is_prefix_of(ledger.volumes)
   claim if succeeds {
-    every family in families {
+    every family in entry_families {
       every entry in family { has_entry(ledger, entry) }
     }
   }
 
   claim if succeeds {
     every id: Text {
-      ledger.times_numbered(id) == (old ledger).times_numbered(id) + times_in(families, id)
+      ledger.times_numbered(id) == (old ledger).times_numbered(id) + times_in(entry_families, id)
     }
   }
 
@@ -253,7 +259,7 @@ fn add_volumes(edit ledger: Ledger, families: [List<Entry>], limit: Int) {
     }
   }
 
-  bundles = families.map(family => bundle(ledger, family))
+  bundles = entry_families.map(family => bundle(ledger, family))
   volumes = packing.pack(bundles, limit) catch e {
     fail error.other(
       "document {e.id} and its attachments need {e.bytes} bytes, over the limit of {limit}"
@@ -274,17 +280,17 @@ fn add_volumes(edit ledger: Ledger, families: [List<Entry>], limit: Int) {
   }
 
   prove ledger.numbered() == (old ledger).numbered() + packing.entries_of(bundles)
-  proof bundles_hold(families, bundles)
+  proof bundles_hold(entry_families, bundles)
 }
 
 // A mark goes by the text, so it doesn't cover a document that was discarded and has changed since.
-fn check_still_withheld(was: Ledger, now: Ledger, families: [List<Entry>]) {
-  claim fails == any family in families {
+fn check_still_withheld(was: Ledger, now: Ledger, entry_families: [List<Entry>]) {
+  claim fails == any family in entry_families {
     any entry in family { was.has_marked(entry.id) and not now.is_withheld(entry) }
   }
 
   marked = Set.of(was.all_marks().map(mark => mark.id))
-  for family in families {
+  for family in entry_families {
     for entry in family {
       if marked.has(entry.id) and not now.is_withheld(entry) {
         fail error.other(
@@ -295,7 +301,7 @@ fn check_still_withheld(was: Ledger, now: Ledger, families: [List<Entry>]) {
   }
 }
 
-fn describe(ledger: Ledger, row: Row, text: Str) -> Entry {
+fn entry_of(ledger: Ledger, row: Row, text: Str) -> Entry {
   legend = row.parse_legend()
   extent = sheets.measure(ledger, text, row.parent is not none, legend)
   Entry {

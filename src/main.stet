@@ -155,12 +155,12 @@ fn report_on<E>(edit ledger: Ledger, work: fn(edit Ledger) -> List<Quote> fails 
   Outcome { report, ledger, has_kept_quotes: not kept.is_empty() }
 }
 
-fn pack(matter: Matter, batch: Path, options: PackOptions) {
+fn pack(matter: Matter, batch_path: Path, options: PackOptions) {
   outcome = change_and_report(matter, options.preview, (edit ledger) => {
     intake.take_batch(
       matter,
       edit ledger,
-      batch,
+      batch_path,
       options.limit.bytes,
       options.quotes,
       options.preview,

@@ -18,8 +18,8 @@ pub fn Matter.new(take folder: Path) -> Matter { Matter { folder } }
 // searched before anything is stored.
 pub fn Matter.with_batch(self, take batch: Batch) -> Matter { Matter { ..self, batch } }
 
-pub fn read_document(batch: io.Folder, file: Str) -> Text {
-  contents = batch.read_text(file)
+pub fn read_document(folder: io.Folder, file: Str) -> Text {
+  contents = folder.read_text(file)
 
   // UTF-16 can pass for UTF-8, and its duplicates would then go unnoticed.
   if contents.has(0) { fail error.other("the file {file} isn't UTF-8 text") }

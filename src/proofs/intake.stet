@@ -2,18 +2,18 @@
 part of intake
 
 // Each entry has the id, the parent and the legend of the row in the same place.
-spec fn are_described(rows: [List<Row>], families: [List<Entry>]) -> Bool {
-  families.size == rows.size and every at, family in families {
-    family.size == rows[at].size and every place, entry in family {
-      entry.id == rows[at][place].id
-        and entry.parent == rows[at][place].parent
-        and entry.legend.cell == rows[at][place].legend
+spec fn are_entries_of(row_families: [List<Row>], entry_families: [List<Entry>]) -> Bool {
+  entry_families.size == row_families.size and every at, family in entry_families {
+    family.size == row_families[at].size and every place, entry in family {
+      entry.id == row_families[at][place].id
+        and entry.parent == row_families[at][place].parent
+        and entry.legend.cell == row_families[at][place].legend
     }
   }
 }
 
-spec fn times_in(families: [List<Entry>], id: Str) -> Int {
-  families.sum(family => family.count(entry => entry.id == id))
+spec fn times_in(entry_families: [List<Entry>], id: Str) -> Int {
+  entry_families.sum(family => family.count(entry => entry.id == id))
 }
 
 // The ledger has this document, though it may have made a placeholder of it.
@@ -34,19 +34,21 @@ spec fn are_same_documents(a: [Entry], b: [Entry]) -> Bool {
   }
 }
 
-proof fn described_as_listed(rows: [List<Row>], families: [List<Entry>]) {
-  require are_described(rows, families)
-  claim every id: Text { times_in(families, id) == review.times_listed(rows, id) }
+proof fn entries_are_as_listed(row_families: [List<Row>], entry_families: [List<Entry>]) {
+  require are_entries_of(row_families, entry_families)
+  claim every id: Text {
+    times_in(entry_families, id) == review.times_listed(row_families, id)
+  }
 }
 
-proof fn bundles_hold(families: [List<Entry>], bundles: [Bundle]) {
-  require bundles.size == families.size
-  require every at, family in families { are_same_documents(bundles[at].entries, family) }
+proof fn bundles_hold(entry_families: [List<Entry>], bundles: [Bundle]) {
+  require bundles.size == entry_families.size
+  require every at, family in entry_families { are_same_documents(bundles[at].entries, family) }
   claim every id: Text {
-    packing.entries_of(bundles).count(entry => entry.id == id) == times_in(families, id)
+    packing.entries_of(bundles).count(entry => entry.id == id) == times_in(entry_families, id)
   }
 
-  claim every family in families {
+  claim every family in entry_families {
     every entry in family {
       any packed in packing.entries_of(bundles) { is_same_document(packed, entry) }
     }
