@@ -1,9 +1,9 @@
 // Sends volumes to the portal: each is screened, uploaded, read back and only then released.
 import error
+import io
 import ./ledger { Ledger, State, Volume }
 import ./matter { Matter }
 import ./portal { Portal, Release }
-import ./progress
 import ./reports
 import ./screening { RedactedScreen, WithheldScreen }
 import ./sheets
@@ -265,7 +265,9 @@ fn release_if_current(
 
   portal.release(name, release)
   now.confirm(at)
-  progress.print("{reports.volume_line(now, at)}\n")
+
+  // The work has to go on even if nobody is reading. The command's last line reports the failure.
+  io.write_stdout("{reports.volume_line(now, at)}\n") catch _ {}
 }
 
 // Returns whether a volume that was built from `screened` may still go out. Besides new marks and

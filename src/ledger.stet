@@ -166,8 +166,6 @@ pub fn Ledger.new(take prefix: Prefix) -> Ledger { Ledger { prefix, volumes: [],
 pub fn Ledger.page_name(self, page: PageNumber) -> Text { "{@prefix}-{page.zero_pad(8)}" }
 pub fn Ledger.volume_name(self, at: Size) -> Text { "{@prefix}-VOL{(at + 1).zero_pad(3)}" }
 
-pub fn Ledger.documents(self) -> List<Document> { @volumes.flat_map(volume => volume.documents) }
-
 pub fn Ledger.entries(self) -> List<Entry> {
   claim result == @numbered()
 

@@ -2,7 +2,8 @@ import ./samples
 
 test "numbers run on from one volume to the next" {
   ledger = samples.two_volumes()
-  expect ledger.documents().map(document => "{document.first_page}-{document.last_page}")
+  documents = ledger.volumes.flat_map(volume => volume.documents)
+  expect documents.map(document => "{document.first_page}-{document.last_page}")
     == ["1-2", "3-3", "4-5"]
   expect ledger.page_name(4) == "ACME-00000004" and ledger.volume_name(1) == "ACME-VOL002"
 }

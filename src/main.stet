@@ -115,7 +115,8 @@ SizeLimit is FromText {
 
 data Outcome { report: Text, ledger: Ledger, has_kept_quotes: Bool }
 
-// A quotation is only kept once, so it's named on standard error if the output is lost.
+// Packing again wouldn't name the quotations that were kept, so if the output is lost, a report
+// that has any goes to standard error.
 fn Outcome.print(self) {
   io.write_stdout(@report) catch e {
     if @has_kept_quotes { io.print_error(@report.trim_end()) }
