@@ -13,7 +13,7 @@ pub data Hit { span: Span, needles: [Size] }
 pub type NumberFinder { automaton: Automaton? }
 
 // It only looks for the needles that are numbers.
-pub fn NumberFinder.new(needles: [Needle]) -> NumberFinder {
+pub fn NumberFinder.new(needles: [read Needle]) -> NumberFinder {
   if not needles.any(needle => needle.kind is :number) { return NumberFinder { automaton: none } }
   letters =
     needles.map(needle => if needle.kind is :number { run_together(needle.text) } else { "" })

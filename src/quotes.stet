@@ -32,7 +32,7 @@ pub spec fn Finder.finds_nothing_in(self, text: Str, hidden: [Span]) -> Bool {
 }
 
 pub fn Finder.new(wanted: [List<Needle>]) -> Finder {
-  var owners = List<Size>(), all = List<Needle>()
+  var owners = List<Size>(), all = List<read Needle>()
   for at, sought in wanted {
     for needle in sought {
       owners.push(at)
@@ -57,17 +57,12 @@ pub fn Finder.quoted_by(self, text: Str, hidden: [Span] = []) -> Size? {
   each_haystack(text, haystack => {
     hits = @hits_in(haystack, @automaton.longest_matches(haystack.letters))
     shown = haystack.showing(hits, hidden)
-    first = shown.min_by(hit => @rank(hit)) else return :go_on
+    first = shown.min_by(hit => (hit.span.start, -hit.span.end)) else return :go_on
     quoted = @owners[first.needles[0]]
     :stop
   })
 
   quoted
-}
-
-// The earliest hit is the one that's named. In a tie, whole words come first, and then the longest.
-fn Finder.rank(self, hit: Hit) -> (Int, Bool, Int) {
-  (hit.span.start, @kinds[hit.needles[0]] is :long, -hit.span.end)
 }
 
 // Returns the parts of the text that each wanted one covers, by its place. These are all the
