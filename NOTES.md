@@ -53,8 +53,7 @@ SPEC.md and README.md don't give these.
   its `marked_on`, and the log stops calling it a duplicate.
 - `retract` refuses a name that's one document's id and another's page number. A page number can
   also be written without its zeros, as ACME-3.
-- A quotation that was kept is asked about again if a copy of its source with other spacing is
-  packed.
+- `pack` only asks again about a kept quotation if it packs a copy of the source with other spacing.
 
 ### The search
 - A number's seven or more digits may be of any script, and needn't be next to each other. In a
